@@ -1,0 +1,42 @@
+// A booking in the old export: one line of JSON, with parallel lists of names, flights and remarks.
+import json { Json }
+import ./flights { Flight }
+import ./names { Name }
+
+pub type Locator = Text where is_locator(it), "must be capital letters and digits"
+
+fn is_locator(text: Str) -> Bool {
+  not text.is_empty() and text.bytes.all(c => c is 'A'..='Z' | '0'..='9')
+}
+
+pub data Booking {
+  locator: Locator,
+  names: List<Name>,
+  flights: List<Flight>,
+  remarks: List<Text> = [],
+}
+
+pub Booking is Json
+
+pub data Malformed { reason: Text }
+
+// Unknown fields are refused, since a misspelled "remarks" would otherwise lose every request.
+pub fn read_booking(line: [u8]) -> Booking {
+  booking = json.decode_strict<Booking>(line) catch e {
+    // The decoder sees one line at a time, so its line number isn't the export's.
+    fail Malformed { reason: "{e}".replace("line 1: ", "") }
+  }
+
+  if booking.names.is_empty() { fail Malformed { reason: `"names": can't be empty` } }
+
+  for entry, flight in booking.flights {
+    numbers = flight.name_numbers else continue
+    if numbers.is_empty() or numbers.any(number => not 1 <= number <= booking.names.size) {
+      fail Malformed {
+        reason: "\"flights[{entry}].names\": must list numbers from 1 to {booking.names.size}",
+      }
+    }
+  }
+
+  booking
+}
