@@ -89,3 +89,11 @@ pub fn Flight.lists(self, traveler: Size) -> Bool {
   numbers = @name_numbers else return true
   numbers.has(traveler + 1)
 }
+
+// Two entries are the same flight if it leaves the same airport under the same number on the same
+// local day. The instant is tested too, in case one entry gives its times in UTC.
+pub fn Flight.is_same_as(self, other: Flight) -> Bool {
+  @designator == other.designator
+    and @origin == other.origin
+    and (@departs.date() == other.departs.date() or @departs.instant == other.departs.instant)
+}

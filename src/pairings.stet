@@ -1,0 +1,65 @@
+// Decides which flight entries each traveler is still booked on. An entry is an index into the
+// booking's flights, which the old system lists in the order that they were added.
+import ./flights { Flight }
+
+fn is_live(flight: Flight, traveler: Size) -> Bool {
+  flight.lists(traveler) and flight.status() is not :canceled
+}
+
+// Only a live entry supersedes another. After a schedule change, the export can have the new times
+// before the canceled old ones, and the traveler still has that flight.
+fn is_superseded(flights: [Flight], entry: Size, traveler: Size) -> Bool {
+  flights[entry + 1..].any(later => later.is_same_as(flights[entry]) and is_live(later, traveler))
+}
+
+// What it means for a traveler and an entry to be an active pairing.
+pub spec fn is_active(flights: [Flight], entry: Int, traveler: Size) -> Bool {
+  0 <= entry < flights.size
+    and flights[entry].lists(traveler)
+    and flights[entry].status() != :canceled
+    and every later in entry + 1..flights.size {
+      not (flights[later].is_same_as(flights[entry])
+        and flights[later].lists(traveler)
+        and flights[later].status() != :canceled)
+    }
+}
+
+// Returns the traveler's active entries, in order of departure.
+pub fn active_entries(flights: [Flight], traveler: Size) -> List<Size> {
+  claim every entry: Size {
+    result.count(each => each == entry) == if is_active(flights, entry, traveler) { 1 } else { 0 }
+  }
+
+  // Nobody is booked on the same flight twice.
+  claim every first in result {
+    every second in result {
+      if first < second { not flights[second].is_same_as(flights[first]) }
+    }
+  }
+
+  var active = List<Size>()
+  for entry, flight in flights {
+    invariant every other: Size {
+      active.count(each => each == other)
+        == if other < entry and is_active(flights, other, traveler) { 1 } else { 0 }
+    }
+
+    if is_live(flight, traveler) and not is_superseded(flights, entry, traveler) {
+      active.push(entry)
+    }
+  }
+
+  active.sort_by(entry => flights[entry].departs.instant)
+  active
+}
+
+// Returns whether a later entry cancels this very departure. The export then says both that the
+// traveler flies and that they don't, which a person has to settle.
+pub fn is_contradicted(flights: [Flight], entry: Size, traveler: Size) -> Bool {
+  flights[entry + 1..].any(later => {
+    later.is_same_as(flights[entry])
+      and later.departs.instant == flights[entry].departs.instant
+      and later.lists(traveler)
+      and later.status() is :canceled
+  })
+}

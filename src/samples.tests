@@ -1,0 +1,22 @@
+// Helpers that build test data from short texts.
+import ./flights { Designator, Flight, LocalTime }
+
+// Reads a time in March 2027, such as "01T09:00Z" or "02T18:30-05:00".
+pub fn march(text: Str) -> LocalTime {
+  LocalTime.read("2027-03-{text[..8]}:00{text[8..]}") else panic("bad time in a test")
+}
+
+// Reads an entry such as "ZZ1 LHR JFK 01T09:00Z 01T12:00-05:00 HK", which may end in name numbers.
+pub fn flight(text: Str) -> Flight {
+  words = text.words().list()
+  numbers = words[6..].map(word => word.to_int() else panic("bad name number in a test"))
+  Flight {
+    designator: Designator.read(words[0]) else panic("bad flight number in a test"),
+    origin: words[1],
+    destination: words[2],
+    departs: march(words[3]),
+    arrives: march(words[4]),
+    status_code: words[5],
+    name_numbers: if numbers.is_empty() { none } else { numbers },
+  }
+}
