@@ -1,5 +1,7 @@
 // Helpers that build test data from short texts.
+import json
 import ./flights { Designator, Flight, LocalTime }
+import ./limits { Limits }
 
 // Reads a time in March 2027, such as "01T09:00Z" or "02T18:30-05:00".
 pub fn march(text: Str) -> LocalTime {
@@ -20,3 +22,9 @@ pub fn flight(text: Str) -> Flight {
     name_numbers: if numbers.is_empty() { none } else { numbers },
   }
 }
+
+pub const limits_json = `{"default":{"min_minutes":45,"max_minutes":360},`
+  + `"airports":{"JFK":{"min_minutes":90,"max_minutes":480}},`
+  + `"overland":{"LHR-LGW":{"min_minutes":180,"max_minutes":600}}}`
+
+pub fn sample_limits() -> Limits { json.decode_strict<Limits>(limits_json) }

@@ -1,0 +1,85 @@
+// Groups one traveler's flights into journeys.
+import json { Json }
+import ./flights { Flight }
+import ./limits { Limits }
+
+// What lies between two flights in a row. Anything but a connection ends the journey.
+pub type Gap =
+  | connection
+  | stopover    // longer than the limit
+  | overland    // the next flight leaves from elsewhere, and isn't a connection
+  | turnaround  // within the limits, but heading back to where the journey has been
+  | too_short
+  | overlap  // the next flight leaves before this one lands
+
+pub Gap is Json
+
+// The first journey has no gap before it.
+pub data Journey { entries: List<Size>, gap_before: Gap? }
+
+pub fn time_between(first: Flight, next: Flight) -> Duration {
+  next.departs.instant - first.arrives.instant
+}
+
+// What it means to connect: the time that really passes on the ground is within the limits.
+pub spec fn connects(first: Flight, next: Flight, limits: Limits) -> Bool {
+  micros = next.departs.instant.micros() - first.arrives.instant.micros()
+  limits.window(first.destination, next.origin) is some(window)
+    and window.min_minutes * 60_000_000 <= micros <= window.max_minutes * 60_000_000
+}
+
+fn judge_gap(first: Flight, next: Flight, limits: Limits) -> Gap {
+  claim (result == :connection) == connects(first, next, limits)
+
+  // Whatever the limits say, nobody connects to a flight that has already left.
+  claim if result == :connection { first.arrives.instant <= next.departs.instant }
+
+  ground_time = time_between(first, next)
+  if ground_time < 0s { return :overlap }
+  window = limits.window(first.destination, next.origin) else return :overland
+  if ground_time < 1m * window.min_minutes { return :too_short }
+  if ground_time <= 1m * window.max_minutes { return :connection }
+  if first.destination == next.origin { :stopover } else { :overland }
+}
+
+// Without this, a day trip would be one journey from home to home.
+fn Journey.turns_back(self, flights: [Flight], next: Flight) -> Bool {
+  @entries.any(entry => flights[entry].origin == next.destination)
+}
+
+fn Journey.gap_to(self, flights: [Flight], next: Flight, limits: Limits) -> Gap {
+  gap = judge_gap(flights[@entries[@entries.size - 1]], next, limits)
+  if gap is :connection and @turns_back(flights, next) { :turnaround } else { gap }
+}
+
+spec fn all_connect(flights: [Flight], entries: [Size], limits: Limits) -> Bool {
+  every at in 1..entries.size {
+    flights.get(entries[at - 1]) is some(first)
+      and flights.get(entries[at]) is some(next)
+      and connects(first, next, limits)
+  }
+}
+
+// The entries have to be in order of departure.
+pub fn group_journeys(flights: [Flight], entries: [Size], limits: Limits) -> List<Journey> {
+  // No flight is lost, repeated or moved.
+  claim result.flat_map(journey => journey.entries) == entries
+  claim every journey in result { all_connect(flights, journey.entries, limits) }
+
+  var journeys = List<Journey>()
+  for at, entry in entries {
+    invariant journeys.flat_map(journey => journey.entries) == entries[..at]
+    invariant every journey in journeys { all_connect(flights, journey.entries, limits) }
+
+    gap = journeys.last().map(journey => journey.gap_to(flights, flights[entry], limits))
+    if gap == :connection {
+      var journey = journeys.pop() else panic("a connection follows a journey")
+      journey.entries.push(entry)
+      journeys.push(journey)
+    } else {
+      journeys.push(Journey { entries: [entry], gap_before: gap })
+    }
+  }
+
+  journeys
+}
