@@ -17,6 +17,9 @@ pub Gap is Json
 // The first journey has no gap before it.
 pub data Journey { entries: List<Size>, gap_before: Gap? }
 
+pub fn Journey.first(self) -> Size { @entries[0] }
+pub fn Journey.last(self) -> Size { @entries[@entries.size - 1] }
+
 pub fn time_between(first: Flight, next: Flight) -> Duration {
   next.departs.instant - first.arrives.instant
 }
@@ -48,7 +51,7 @@ fn Journey.turns_back(self, flights: [Flight], next: Flight) -> Bool {
 }
 
 fn Journey.gap_to(self, flights: [Flight], next: Flight, limits: Limits) -> Gap {
-  gap = judge_gap(flights[@entries[@entries.size - 1]], next, limits)
+  gap = judge_gap(flights[@last()], next, limits)
   if gap is :connection and @turns_back(flights, next) { :turnaround } else { gap }
 }
 

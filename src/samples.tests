@@ -1,7 +1,9 @@
 // Helpers that build test data from short texts.
 import json
+import ./bookings { Booking }
 import ./flights { Designator, Flight, LocalTime }
 import ./limits { Limits }
+import ./names { Name }
 
 // Reads a time in March 2027, such as "01T09:00Z" or "02T18:30-05:00".
 pub fn march(text: Str) -> LocalTime {
@@ -28,3 +30,12 @@ pub const limits_json = `{"default":{"min_minutes":45,"max_minutes":360},`
   + `"overland":{"LHR-LGW":{"min_minutes":180,"max_minutes":600}}}`
 
 pub fn sample_limits() -> Limits { json.decode_strict<Limits>(limits_json) }
+
+pub fn booking(names: [Str], entries: [Str], remarks: [Str] = []) -> Booking {
+  Booking {
+    locator: "ABC123",
+    names: names.map(name => Name.read(name) else panic("bad name in a test")),
+    flights: entries.map(entry => flight(entry)),
+    remarks: remarks.map(remark => "{remark}"),
+  }
+}

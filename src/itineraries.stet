@@ -1,0 +1,35 @@
+// One traveler's active flights and journeys.
+import ./flights { Flight }
+import ./journeys { Journey, group_journeys }
+import ./limits { Limits }
+import ./pairings { active_entries, is_contradicted }
+import ./review { Issue, Problem }
+
+pub data Itinerary { entries: List<Size>, journeys: List<Journey> }
+
+pub fn Itinerary.new(flights: [Flight], traveler: Size, limits: Limits) -> Itinerary {
+  entries = active_entries(flights, traveler)
+  Itinerary { journeys: group_journeys(flights, entries, limits), entries }
+}
+
+pub fn Itinerary.issues(self, flights: [Flight], traveler: Size) -> List<Issue> {
+  var issues = @entries
+    .filter(entry => is_contradicted(flights, entry, traveler))
+    .map(entry => Issue { problem: :canceled_and_active, traveler, entries: [entry] })
+
+  for at in 1..@journeys.size {
+    problem: Problem = match @journeys[at].gap_before {
+      some(:overlap) => :flights_overlap
+      some(:too_short) => :connection_too_short
+      else => continue
+    }
+
+    issues.push(Issue {
+      problem,
+      traveler,
+      entries: [@journeys[at - 1].last(), @journeys[at].first()],
+    })
+  }
+
+  issues
+}

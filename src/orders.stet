@@ -1,0 +1,148 @@
+// The records that the new system gets. Travelers and entries are numbered from 1 in these.
+import json { Json }
+import ./bookings { Booking }
+import ./flights { Designator, Flight, LocalTime, Status }
+import ./itineraries { Itinerary }
+import ./journeys
+import ./limits { Limits }
+import ./names { Kind, Name }
+import ./plans { Plan, Standing, make_plan }
+import ./review { Issue, Problem }
+
+pub data Order { locator: Text, travelers: List<Traveler> }
+
+pub data Traveler {
+  number: Int,
+  name: Name,
+  kind: Kind,
+  journeys: List<Journey>,
+  discarded_entries: List<Int>,
+}
+
+pub data Journey { origin: Text, destination: Text, flights: List<Leg> }
+
+// One traveler on one flight.
+pub data Leg {
+  entry: Int,
+  flight: Designator,
+  origin: Text,
+  destination: Text,
+  departs: LocalTime,
+  arrives: LocalTime,
+  status: Status,
+  gap_before: Gap?,
+}
+
+pub data Gap { kind: journeys.Gap, minutes: Int, overland_from: Text? }
+
+pub data ReviewItem {
+  locator: Text,
+  problem: Problem,
+  holds_order: Bool,
+  explanation: Text,
+  traveler: Int?,
+  entries: List<Int>,
+}
+
+pub Order is Json
+
+pub Journey is Json {
+  origin as "from"
+  destination as "to"
+}
+
+pub Leg is Json {
+  origin as "from"
+  destination as "to"
+}
+
+pub ReviewItem is Json
+
+pub data Remodeled { order: Order, standing: Standing, review: List<ReviewItem> }
+
+pub fn remodel(booking: Booking, limits: Limits, as_of: Moment) -> Remodeled {
+  plan = make_plan(booking, limits)
+  travelers = List.filled_by(booking.names.size, traveler => traveler_of(booking, plan, traveler))
+  Remodeled {
+    order: Order { locator: booking.locator, travelers },
+    standing: plan.standing(booking, as_of),
+    review: plan.issues.map(issue => review_item(booking, issue)),
+  }
+}
+
+fn traveler_of(booking: Booking, plan: Plan, traveler: Size) -> Traveler {
+  itinerary = plan.itineraries[traveler]
+  Traveler {
+    number: traveler + 1,
+    name: booking.names[traveler],
+    kind: booking.names[traveler].kind,
+    journeys: itinerary.journeys.map(journey => journey_of(booking, plan, traveler, journey)),
+    discarded_entries: discarded_numbers(booking.flights, itinerary, traveler),
+  }
+}
+
+fn discarded_numbers(flights: [Flight], itinerary: Itinerary, traveler: Size) -> List<Int> {
+  var numbers = List<Int>()
+  for entry, flight in flights {
+    if flight.lists(traveler) and not itinerary.entries.has(entry) { numbers.push(entry + 1) }
+  }
+
+  numbers
+}
+
+fn journey_of(booking: Booking, plan: Plan, traveler: Size, journey: journeys.Journey) -> Journey {
+  Journey {
+    origin: booking.flights[journey.first()].origin,
+    destination: booking.flights[journey.last()].destination,
+    flights: journey.entries.map(entry => {
+      gap = gap_before(booking.flights, plan.itineraries[traveler], journey, entry)
+      leg_of(booking, entry, gap)
+    }),
+  }
+}
+
+fn leg_of(booking: Booking, entry: Size, gap: Gap?) -> Leg {
+  flight = booking.flights[entry]
+  Leg {
+    entry: entry + 1,
+    flight: flight.designator,
+    origin: flight.origin,
+    destination: flight.destination,
+    departs: flight.departs,
+    arrives: flight.arrives,
+    status: flight.status(),
+    gap_before: gap,
+  }
+}
+
+// Returns none for the traveler's first flight.
+fn gap_before(
+  flights: [Flight],
+  itinerary: Itinerary,
+  journey: journeys.Journey,
+  entry: Size,
+) -> Gap? {
+  kind = if entry == journey.first() { try journey.gap_before } else { journeys.Gap.connection }
+  at = itinerary.entries.find(entry) else panic("a journey's entries are in its itinerary")
+  previous = flights[itinerary.entries[at - 1]]
+  Gap {
+    kind,
+    minutes: journeys.time_between(previous, flights[entry]).seconds() / 60,
+    overland_from: if previous.destination == flights[entry].origin {
+      none
+    } else {
+      previous.destination
+    },
+  }
+}
+
+fn review_item(booking: Booking, issue: Issue) -> ReviewItem {
+  ReviewItem {
+    locator: booking.locator,
+    problem: issue.problem,
+    holds_order: issue.holds_order,
+    explanation: issue.problem.explanation,
+    traveler: issue.traveler.map(traveler => traveler + 1),
+    entries: issue.entries.map(entry => entry + 1),
+  }
+}

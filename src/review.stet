@@ -1,0 +1,18 @@
+// What a person has to look at.
+import json { Json }
+
+pub table Problem      | explanation: Str {
+  flights_overlap      | "the second flight leaves before the first one lands"
+  connection_too_short | "there's less time between these flights than the limits allow"
+  canceled_and_active  | "this flight was kept, but a later entry cancels the same departure"
+}
+
+pub Problem is Json
+
+// Travelers and entries are indexes into the booking's lists.
+pub data Issue {
+  problem: Problem,
+  holds_order: Bool = false,
+  traveler: Size? = none,
+  entries: List<Size> = [],
+}
