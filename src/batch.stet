@@ -1,0 +1,51 @@
+// Remodels a whole export, a line at a time, into the contents of the four output files.
+import json { Json }
+import ./bookings { Malformed, read_booking }
+import ./limits { Limits }
+import ./orders { remodel }
+
+// One JSON record on each line.
+pub type Records { pub readonly text: Text = "", pub readonly count: Size = 0 }
+
+fn Records.add<T: Json>(edit self, record: T) {
+  json.encode_to(record, edit @text)
+  @text.push('\n')
+  @count += 1
+}
+
+pub type Batch {
+  limits: Limits,
+  as_of: Moment,
+  line_of_locator: Map<Text, Int> = Map(),
+  pub readonly upcoming: Records = Records {},
+  pub readonly historical: Records = Records {},
+  pub readonly held: Records = Records {},
+  pub readonly review: Records = Records {},
+}
+
+pub fn Batch.new(take limits: Limits, as_of: Moment) -> Batch { Batch { limits, as_of } }
+
+pub fn Batch.add_line(edit self, line_number: Int, line: [u8]) {
+  if line.trim().is_empty() { return }
+  booking = read_booking(line)
+
+  // A second order for the same booking would repeat its travelers' flights.
+  if @line_of_locator.get(booking.locator) is some(earlier) {
+    fail Malformed { reason: "locator {booking.locator} is also on line {earlier}" }
+  }
+
+  @line_of_locator[booking.locator] = line_number
+  remodeled = remodel(booking, @limits, @as_of)
+  match remodeled.standing {
+    :upcoming => @upcoming.add(remodeled.order)
+    :historical => @historical.add(remodeled.order)
+    :held => @held.add(remodeled.order)
+  }
+
+  for item in remodeled.review { @review.add(item) }
+}
+
+pub fn Batch.summary(self) -> Text {
+  "{@upcoming.count} upcoming, {@historical.count} historical, {@held.count} held; "
+    + "{@review.count.with_noun("item", "items")} to review"
+}
