@@ -1,0 +1,115 @@
+// Reads a coded remark: [SSR] CODE [REFERENCE...] [-NAME...] [.FREE TEXT]
+import time
+import ./codes { Category, category_of, mentions_assistance }
+import ./flights { Designator, is_airport }
+import ./names { Name }
+import ./review { Problem }
+
+pub data Remark { code: Text, category: Category, who: Who, which: Which, note: Text? }
+
+// The travelers that a remark refers to. Numbers count from 1, and may be out of range.
+pub data Who { is_everyone: Bool = false, numbers: List<Int> = [], names: List<Name> = [] }
+
+// The flights that a remark refers to. Every part that's given has to fit.
+pub data Which {
+  numbers: List<Int> = [],
+  designator: Designator? = none,
+  day: DayOfYear? = none,
+  route: Route? = none,
+}
+
+pub data DayOfYear { day: Int, month: Int }
+pub data Route { origin: Text, destination: Text }
+
+data Parts { code: Text, references: List<Text>, names: List<Text>, note: Text? }
+
+fn split_remark(text: Str) -> Parts {
+  (head, note) = text.cut_text(" .")
+  pieces = head.split_text(" -").list()
+  spaced = pieces[0].upper_ascii().replace("/", " /")
+  var words = spaced.words().map(word => "{word}")
+  if words.size > 1 and words[0] == "SSR" { _ = words.remove(0) }
+  code = if words.is_empty() { "" } else { words.remove(0) }
+  Parts {
+    code,
+    references: words,
+    names: pieces[1..].map(name => "{name}"),
+    note: note.map(free_text => "{free_text.trim()}"),
+  }
+}
+
+// Fails with a Problem unless this asks for a service or a lap. A word that can't be read is never
+// skipped, since the remark would then apply to more flights than it was meant for.
+pub fn read_remark(text: Str) -> Remark {
+  parts = split_remark(text)
+  category = category_of(parts.code)
+  if category is :unknown { fail Problem.unknown_code }
+  if category is :note {
+    fail if mentions_assistance(text) { Problem.assistance_in_text } else { Problem.not_a_service }
+  }
+
+  if category is not :assistance and parts.note is some(note) and mentions_assistance(note) {
+    fail Problem.assistance_in_text
+  }
+
+  names = parts.names.map(name => Name.read(name) else fail Problem.unreadable_reference)
+  var remark = Remark {
+    code: parts.code,
+    category,
+    who: Who { names },
+    which: Which {},
+    note: parts.note,
+  }
+
+  for word in parts.references { remark.add_reference(word) }
+  remark
+}
+
+fn Remark.add_reference(edit self, word: Str) {
+  bare = word.trim_prefix("/")
+  if bare == "ALL" {
+    @who.is_everyone = true
+  } else if read_numbers(word, "/P") is some(numbers) {
+    @who.numbers.append(numbers)
+  } else if read_numbers(word, "/S") is some(numbers) {
+    @which.numbers.append(numbers)
+  } else if @which.day is none and read_day(bare) is some(day) {
+    @which.day = day
+  } else if @which.route is none and read_route(bare) is some(route) {
+    @which.route = route
+  } else if @which.designator is none and Designator.read(bare) is some(designator) {
+    @which.designator = designator
+  } else {
+    fail Problem.unreadable_reference
+  }
+}
+
+// Reads a list such as /S1,3.
+fn read_numbers(word: Str, prefix: Str) -> List<Int>? {
+  var numbers = List<Int>()
+  for digits in (try word.strip_prefix(prefix)).split(',') {
+    numbers.push(try digits.parse_digits(10))
+  }
+
+  numbers
+}
+
+// Reads a day such as 01MAR or 1MAR.
+fn read_day(word: Str) -> DayOfYear? {
+  month = try time.month_names.find_where(name => word.ends_with(name[..3].upper_ascii()))
+  DayOfYear { day: try word[..word.size - 3].parse_digits(10), month: month + 1 }
+}
+
+// Reads LHRJFK or LHR-JFK.
+fn read_route(word: Str) -> Route? {
+  origin = try word.slice(0, 3)
+  destination = word[3..].trim_prefix("-")
+  if is_airport(origin) and is_airport(destination) { Route { origin, destination } } else { none }
+}
+
+// Returns whether this remark has to hold the order if it can't be placed. An unknown code may be a
+// mistyped request for assistance, and an INFT may be the only record of an infant.
+pub fn is_vital(text: Str) -> Bool {
+  category_of(split_remark(text).code) is :assistance | :infant | :unknown
+    or mentions_assistance(text)
+}

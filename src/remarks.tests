@@ -1,0 +1,70 @@
+test "a remark with every kind of reference" {
+  expect read_remark("ssr wchr/P1,2 /S3 zz0101/1MAR LHR-JFK -LEE/ANN MS .Can't do stairs - at all ")
+    == Remark {
+      code: "WCHR",
+      category: :assistance,
+      who: Who { numbers: [1, 2], names: [Name.read("LEE/ANN MS") else panic("that's a name")] },
+      which: Which {
+        numbers: [3],
+        designator: Designator.read("ZZ101"),
+        day: DayOfYear { day: 1, month: 3 },
+        route: Route { origin: "LHR", destination: "JFK" },
+      },
+      note: "Can't do stairs - at all",
+    }
+}
+
+test "a code needs no references" {
+  expect read_remark("VGML")
+    == Remark { code: "VGML", category: :meal, who: Who {}, which: Which {}, note: none }
+  expect read_remark("XBAG ALL").who.is_everyone
+}
+
+test "a flight of the airline S7 isn't an entry number" {
+  expect read_remark("XBAG S71").which == Which { designator: Designator.read("S71") }
+  expect read_remark("XBAG /S71").which == Which { numbers: [71] }
+}
+
+test "a word that can't be read is never skipped" {
+  words = each(
+    "/S2X",
+    "/P",
+    "/S1,",
+    "P1",
+    "RAMP",
+    "ZZ1 ZZ2",
+    "01MAR 02MAR",
+    "-",
+    "/P99999999999999999999",
+    "é",
+  )
+  expect read_remark("WCHR {words}") fails :unreadable_reference
+}
+
+test "remarks that aren't services" {
+  expect read_remark(each("OSI VIP", "", "DOCS /P1 .P/GBR")) fails :not_a_service
+  expect read_remark(each("WHCR /P1", "SSR", "needs help")) fails :unknown_code
+}
+
+test "assistance under another code is noticed" {
+  text =
+    each("OSI pax needs wheelchair", "RMK WHEEL CHAIR", "VGML /P1 .ALSO WCHR,THANKS", " .blind")
+  expect read_remark(text) fails :assistance_in_text
+  expect is_vital(text)
+  expect read_remark("VGML -MAAS/JAN").category == :meal
+}
+
+test "which remarks are vital" {
+  expect is_vital(each("WCHR", "ssr blnd/P9", "INFT", "WHCR", "VGML WCHR", "SSR -LEE/ANN"))
+  expect not is_vital(each("VGML /P9", "XBAG", "OSI VIP", ""))
+}
+
+test "any text after an assistance code is read or refused, and stays vital" (rest: Text) {
+  expect is_vital("WCHC {rest}")
+  remark = read_remark("WCHC {rest}") catch problem {
+    expect problem == :unreadable_reference
+    return
+  }
+
+  expect remark.category == :assistance
+}
