@@ -18,6 +18,8 @@ pub data Booking {
 
 pub Booking is Json
 
+pub fn Booking.travelers(self) -> List<Size> { List.filled_by(@names.size, traveler => traveler) }
+
 pub data Malformed { reason: Text }
 
 // Unknown fields are refused, since a misspelled "remarks" would otherwise lose every request.

@@ -47,6 +47,17 @@ pub Name is FromText {
   }
 }
 
+// A reference may leave out the title and the given names, or give just an initial. A longer
+// beginning doesn't count, since JO may be someone other than JOHN.
+pub fn Name.fits(self, reference: Name) -> Bool {
+  is_initial = reference.given.char_count() == 1 and @given.starts_with(reference.given)
+  has_no_title_to_compare = @title.is_empty() and not reference.given.is_empty()
+  @surname == reference.surname
+    and (reference.given.is_empty() or reference.given == @given or is_initial)
+    and (reference.title.is_empty() or reference.title == @title or has_no_title_to_compare)
+    and (reference.kind is :adult or reference.kind == @kind)
+}
+
 table kind_in_suffix(after_parenthesis: Str) -> Kind? {
   "adt)" => Kind.adult
   "chd)" => Kind.child

@@ -2,6 +2,9 @@
 // booking's flights, which the old system lists in the order that they were added.
 import ./flights { Flight }
 
+// One traveler on one flight.
+pub data Pairing { traveler: Size, entry: Size }
+
 fn is_live(flight: Flight, traveler: Size) -> Bool {
   flight.lists(traveler) and flight.status() is not :canceled
 }

@@ -9,6 +9,12 @@ pub table Problem      | explanation: Str {
   not_a_service        | "this is a note, which orders have no place for"
   assistance_in_text   | "the text mentions assistance, but the code isn't for assistance"
   unreadable_reference | "something after the code isn't a traveler, a flight or a note"
+  no_such_traveler     | "nobody in the booking fits the remark"
+  ambiguous_traveler   | "the remark could be for more than one traveler"
+  travelers_disagree   | "the remark's references point to different travelers"
+  no_such_flight       | "none of the traveler's flights fits the remark"
+  ambiguous_flight     | "the remark could be for more than one flight"
+  flight_discarded     | "the remark's flight was discarded, and nothing replaces it"
 }
 
 pub Problem is Json
