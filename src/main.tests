@@ -35,6 +35,21 @@ test "each order goes to one file, in the export's order" with scenarios {
   })
 }
 
+test "a held order is in neither of the released files, even if it's in the past" with scenarios {
+  with_export(
+    [line("A", "09", ["WCHR /P2"]), line("B", "01", ["BLND /S2"]), line("C", "09", ["VGML /P2"])],
+    () => {
+      expect run_command(command)
+        == CommandResult { stdout: "1 upcoming, 0 historical, 2 held; 3 items to review\n" }
+      expect locators_in("out/upcoming.jsonl") == ["C"]
+      expect locators_in("out/held.jsonl") == ["A", "B"]
+      expect read_file("out/review.jsonl")?.lines().first()
+        == `{"locator":"A","problem":"no_such_traveler","holds_order":true,`
+          + `"explanation":"nobody in the booking fits the remark","remark":1,"text":"WCHR /P2","entries":[]}`
+    },
+  )
+}
+
 test "without --as-of, the clock divides the orders" with scenarios {
   past = line("A", "01").replace("2027", "1960")
   with_export([past, line("B", "01").replace("2027", "9000")], () => {

@@ -1,11 +1,13 @@
-// The records that the new system gets. Travelers and entries are numbered from 1 in these.
+// The records that the new system gets. Travelers, entries and remarks count from 1 in these.
 import json { Json }
 import ./bookings { Booking }
+import ./codes { Category }
 import ./flights { Designator, Flight, LocalTime, Status }
 import ./itineraries { Itinerary }
 import ./journeys
 import ./limits { Limits }
 import ./names { Kind, Name }
+import ./pairings { Pairing }
 import ./plans { Plan, Standing, make_plan }
 import ./review { Issue, Problem }
 
@@ -31,15 +33,20 @@ pub data Leg {
   arrives: LocalTime,
   status: Status,
   gap_before: Gap?,
+  services: List<Service>,
 }
 
 pub data Gap { kind: journeys.Gap, minutes: Int, overland_from: Text? }
+
+pub data Service { kind: Category, code: Text, note: Text?, remarks: List<Int> }
 
 pub data ReviewItem {
   locator: Text,
   problem: Problem,
   holds_order: Bool,
   explanation: Text,
+  remark: Int?,
+  text: Text?,
   traveler: Int?,
   entries: List<Int>,
 }
@@ -96,15 +103,15 @@ fn journey_of(booking: Booking, plan: Plan, traveler: Size, journey: journeys.Jo
     destination: booking.flights[journey.last()].destination,
     flights: journey.entries.map(entry => {
       gap = gap_before(booking.flights, plan.itineraries[traveler], journey, entry)
-      leg_of(booking, entry, gap)
+      leg_of(booking, plan, Pairing { traveler, entry }, gap)
     }),
   }
 }
 
-fn leg_of(booking: Booking, entry: Size, gap: Gap?) -> Leg {
-  flight = booking.flights[entry]
+fn leg_of(booking: Booking, plan: Plan, pairing: Pairing, gap: Gap?) -> Leg {
+  flight = booking.flights[pairing.entry]
   Leg {
-    entry: entry + 1,
+    entry: pairing.entry + 1,
     flight: flight.designator,
     origin: flight.origin,
     destination: flight.destination,
@@ -112,6 +119,12 @@ fn leg_of(booking: Booking, entry: Size, gap: Gap?) -> Leg {
     arrives: flight.arrives,
     status: flight.status(),
     gap_before: gap,
+    services: plan.services.attached_to(pairing).map(service => Service {
+      kind: service.category,
+      code: service.code,
+      note: service.note,
+      remarks: service.remarks.map(remark => remark + 1),
+    }),
   }
 }
 
@@ -142,6 +155,8 @@ fn review_item(booking: Booking, issue: Issue) -> ReviewItem {
     problem: issue.problem,
     holds_order: issue.holds_order,
     explanation: issue.problem.explanation,
+    remark: issue.remark.map(remark => remark + 1),
+    text: issue.remark.map(remark => booking.remarks[remark]),
     traveler: issue.traveler.map(traveler => traveler + 1),
     entries: issue.entries.map(entry => entry + 1),
   }

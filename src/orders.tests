@@ -19,10 +19,10 @@ test "an order as it's written" {
     == `{"locator":"ABC123","travelers":[{"number":1,"name":"LEE/ANN MS","kind":"adult",`
       + `"journeys":[{"from":"OSL","to":"JFK","flights":[`
       + `{"entry":3,"flight":"ZZ1","from":"OSL","to":"LHR","departs":"2027-03-01T09:00:00+01:00",`
-      + `"arrives":"2027-03-01T10:00:00Z","status":"confirmed"},`
+      + `"arrives":"2027-03-01T10:00:00Z","status":"confirmed","services":[]},`
       + `{"entry":1,"flight":"ZZ2","from":"LGW","to":"JFK","departs":"2027-03-01T14:00:00Z",`
       + `"arrives":"2027-03-01T17:00:00-05:00","status":"waitlisted",`
-      + `"gap_before":{"kind":"connection","minutes":240,"overland_from":"LHR"}}]}],`
+      + `"gap_before":{"kind":"connection","minutes":240,"overland_from":"LHR"},"services":[]}]}],`
       + `"discarded_entries":[2]}]}`
   expect remodeled.review == []
 }

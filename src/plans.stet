@@ -2,23 +2,37 @@
 import ./bookings { Booking }
 import ./itineraries { Itinerary }
 import ./limits { Limits }
-import ./review { Issue }
+import ./placing { place_service }
+import ./remarks { is_vital, read_remark }
+import ./review { Issue, Problem }
+import ./services { Services }
 
 pub data Plan {
   itineraries: List<Itinerary>,  // one for each name
+  services: Services,
   issues: List<Issue>,
 }
 
 pub fn make_plan(booking: Booking, limits: Limits) -> Plan {
-  itineraries =
-    List.filled_by(booking.names.size, traveler => { Itinerary(booking.flights, traveler, limits) })
-
+  itineraries = booking.travelers().map(traveler => Itinerary(booking.flights, traveler, limits))
   var issues = List<Issue>()
   for traveler, itinerary in itineraries {
     issues.append(itinerary.issues(booking.flights, traveler))
   }
 
-  Plan { itineraries, issues }
+  var services = Services()
+  for index, text in booking.remarks {
+    _ = {
+      remark = read_remark(text)
+      if remark.category is :infant { fail Problem.not_a_service }
+      services.request(index, remark, place_service(booking, itineraries, remark))
+    } catch problem {
+      issues.push(Issue { problem, holds_order: is_vital(text), remark: index })
+    }
+  }
+
+  issues.append(services.issues())
+  Plan { itineraries, services, issues }
 }
 
 pub type Standing = upcoming | historical | held

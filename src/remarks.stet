@@ -26,17 +26,23 @@ data Parts { code: Text, references: List<Text>, names: List<Text>, note: Text? 
 fn split_remark(text: Str) -> Parts {
   (head, note) = text.cut_text(" .")
   pieces = head.split_text(" -").list()
-  spaced = pieces[0].upper_ascii().replace("/", " /")
+  var references = "{pieces[0]}", names = List<Text>()
+  for piece in pieces[1..] {
+    // No name has a digit, so a word with one is a reference, even after a name.
+    names.push(piece.words().filter(word => not has_digit(word)).join(" "))
+    for word in piece.words() {
+      if has_digit(word) { references.add(" {word}") }
+    }
+  }
+
+  spaced = references.upper_ascii().replace("/", " /")
   var words = spaced.words().map(word => "{word}")
   if words.size > 1 and words[0] == "SSR" { _ = words.remove(0) }
   code = if words.is_empty() { "" } else { words.remove(0) }
-  Parts {
-    code,
-    references: words,
-    names: pieces[1..].map(name => "{name}"),
-    note: note.map(free_text => "{free_text.trim()}"),
-  }
+  Parts { code, references: words, names, note: note.map(free_text => "{free_text.trim()}") }
 }
+
+fn has_digit(word: Str) -> Bool { word.bytes.any(c => c.is_digit()) }
 
 // Fails with a Problem unless this asks for a service or a lap. A word that can't be read is never
 // skipped, since the remark would then apply to more flights than it was meant for.

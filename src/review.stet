@@ -15,14 +15,17 @@ pub table Problem      | explanation: Str {
   no_such_flight       | "none of the traveler's flights fits the remark"
   ambiguous_flight     | "the remark could be for more than one flight"
   flight_discarded     | "the remark's flight was discarded, and nothing replaces it"
+  meals_conflict       | "another remark asks for a different meal, so neither is attached to this flight"
+  repeated_bag         | "an earlier remark asks for the same bag, which is attached just once"
 }
 
 pub Problem is Json
 
-// Travelers and entries are indexes into the booking's lists.
+// Remarks, travelers and entries are indexes into the booking's lists.
 pub data Issue {
   problem: Problem,
   holds_order: Bool = false,
+  remark: Size? = none,
   traveler: Size? = none,
   entries: List<Size> = [],
 }

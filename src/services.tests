@@ -1,0 +1,66 @@
+import ./orders { Remodeled, remodel }
+import ./samples { booking, march, sample_limits }
+
+fn with_remarks(remarks: [Str]) -> Remodeled {
+  entries = ["ZZ1 LHR CDG 01T09:00Z 01T10:00Z HK", "ZZ2 CDG LHR 05T09:00Z 05T10:00Z HK"]
+  remodel(
+    booking(["LEE/ANN", "LEE/BO"], entries, remarks),
+    sample_limits(),
+    march("01T00:00Z").instant,
+  )
+}
+
+// Lists the services as in "P1S2 VGML [1, 3]", which ends with the remarks' numbers.
+fn attached(remodeled: Remodeled) -> List<Text> {
+  var lines = List<Text>()
+  for traveler in remodeled.order.travelers {
+    for leg in traveler.journeys.flat_map(journey => journey.flights) {
+      for service in leg.services {
+        lines.push("P{traveler.number}S{leg.entry} {service.code} {service.remarks}")
+      }
+    }
+  }
+
+  lines
+}
+
+fn queued(remodeled: Remodeled) -> List<Text> {
+  remodeled.review.map(item => "{item.problem} {item.text else ""} {item.entries}")
+}
+
+test "each service reaches only its traveler and flights" {
+  remodeled = with_remarks(["VGML /P1", "XBAG /P2 /S2 .23KG", "WCHR -LEE/BO ZZ1"])
+  expect attached(remodeled) == ["P1S1 VGML [1]", "P1S2 VGML [1]", "P2S1 WCHR [3]", "P2S2 XBAG [2]"]
+  expect remodeled.order.travelers[1].journeys[1].flights[0].services[0].note == "23KG"
+  expect remodeled.standing == :upcoming and queued(remodeled) == []
+}
+
+test "assistance that can't be placed holds the whole order" {
+  text =
+    each("WCHR", "WCHR /P1,3", "WCHR /P1 /S3", "WCHR /P1 RAMP", "WHCR /P1", "OSI NEEDS WHEELCHAIR")
+  remodeled = with_remarks(["VGML /P2 /S1", text])
+  expect remodeled.standing == :held
+  expect remodeled.review.map(item => (item.remark, item.holds_order)) == [(2, true)]
+  expect attached(remodeled) == ["P2S1 VGML [1]"]
+}
+
+test "any other remark that can't be placed is only queued" {
+  remodeled = with_remarks(["VGML", "XBAG /P3", "OSI VIP"])
+  expect remodeled.standing == :upcoming and attached(remodeled) == []
+  expect queued(remodeled)
+    == ["ambiguous_traveler VGML []", "no_such_traveler XBAG /P3 []", "not_a_service OSI VIP []"]
+}
+
+test "different meals are both queued, on the flight where they meet" {
+  remodeled = with_remarks(["VGML /P1", "KSML /P1 /S2", "WCHR /P1 /S2"])
+  expect attached(remodeled) == ["P1S1 VGML [1]", "P1S2 WCHR [3]"]
+  expect queued(remodeled) == ["meals_conflict VGML /P1 [2]", "meals_conflict KSML /P1 /S2 [2]"]
+}
+
+test "a repeat is attached once, and a repeated bag is queued too" {
+  remodeled = with_remarks([
+    "VGML /P1 /S1", "VGML /P1 ZZ1", "XBAG /P2 /S1", "XBAG /P2 ZZ1", "XBAG /P2 /S1 .PRAM",
+  ])
+  expect attached(remodeled) == ["P1S1 VGML [1, 2]", "P2S1 XBAG [3, 4]", "P2S1 XBAG [5]"]
+  expect queued(remodeled) == ["repeated_bag XBAG /P2 ZZ1 [1]"]
+}
