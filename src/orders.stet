@@ -33,6 +33,7 @@ pub data Leg {
   arrives: LocalTime,
   status: Status,
   gap_before: Gap?,
+  on_lap_of: Int?,
   services: List<Service>,
 }
 
@@ -119,6 +120,7 @@ fn leg_of(booking: Booking, plan: Plan, pairing: Pairing, gap: Gap?) -> Leg {
     arrives: flight.arrives,
     status: flight.status(),
     gap_before: gap,
+    on_lap_of: plan.laps.get(pairing).map(lap => lap.traveler + 1),
     services: plan.services.attached_to(pairing).map(service => Service {
       kind: service.category,
       code: service.code,

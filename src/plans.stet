@@ -1,15 +1,18 @@
 // Makes every decision about one booking. The orders module only writes them out.
 import ./bookings { Booking }
 import ./itineraries { Itinerary }
+import ./laps { LapRequest, link_infants, read_lap_request }
 import ./limits { Limits }
+import ./pairings { Pairing }
 import ./placing { place_service }
 import ./remarks { is_vital, read_remark }
-import ./review { Issue, Problem }
+import ./review { Issue }
 import ./services { Services }
 
 pub data Plan {
   itineraries: List<Itinerary>,  // one for each name
   services: Services,
+  laps: Map<Pairing, Pairing>,  // from an infant's pairing to the adult's
   issues: List<Issue>,
 }
 
@@ -20,19 +23,26 @@ pub fn make_plan(booking: Booking, limits: Limits) -> Plan {
     issues.append(itinerary.issues(booking.flights, traveler))
   }
 
-  var services = Services()
+  var services = Services(), lap_requests = List<LapRequest>()
   for index, text in booking.remarks {
     _ = {
       remark = read_remark(text)
-      if remark.category is :infant { fail Problem.not_a_service }
-      services.request(index, remark, place_service(booking, itineraries, remark))
+      if remark.category is :infant {
+        request = read_lap_request(booking, itineraries, remark)
+        services.request(index, remark, request.infant_pairings)
+        lap_requests.push(request)
+      } else {
+        services.request(index, remark, place_service(booking, itineraries, remark))
+      }
     } catch problem {
       issues.push(Issue { problem, holds_order: is_vital(text), remark: index })
     }
   }
 
+  laps = link_infants(booking, itineraries, lap_requests)
   issues.append(services.issues())
-  Plan { itineraries, services, issues }
+  issues.append(laps.issues)
+  Plan { itineraries, services, laps: laps.links, issues }
 }
 
 pub type Standing = upcoming | historical | held

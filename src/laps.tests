@@ -1,0 +1,71 @@
+import ./orders { remodel }
+import ./samples { booking, march, sample_limits }
+
+const outbound = "ZZ1 LHR CDG 01T09:00Z 01T10:00Z HK"
+const inbound = "ZZ2 CDG LHR 05T09:00Z 05T10:00Z HK"
+
+// Describes the links, as in "P3S1>P1", and then the problems, all of which have to hold the order.
+fn links(names: [Str], entries: [Str], remarks: [Str]) -> Text {
+  remodeled = remodel(booking(names, entries, remarks), sample_limits(), march("01T00:00Z").instant)
+  var parts = List<Text>()
+  for traveler in remodeled.order.travelers {
+    for leg in traveler.journeys.flat_map(journey => journey.flights) {
+      if leg.on_lap_of is some(adult) { parts.push("P{traveler.number}S{leg.entry}>P{adult}") }
+    }
+  }
+
+  for item in remodeled.review { parts.push("{item.problem}") }
+  if not remodeled.review.is_empty() and remodeled.standing is not :held { parts.push("RELEASED") }
+  parts.join(" ")
+}
+
+const couple: [Str; 3] = ["LEE/ANN", "LEE/BO", "LEE/CY (INF)"]
+const twins: [Str; 4] = ["LEE/ANN", "LEE/BO", "LEE/CY (INF)", "LEE/DI (INF)"]
+
+test "the only adult holds the infant, and a child never does" {
+  expect links(["LEE/AL MSTR", "LEE/BO", "LEE/CY (INF)"], [outbound, inbound], [])
+    == "P3S1>P2 P3S2>P2"
+  expect links(["LEE/AL MSTR", "LEE/CY (INF)"], [outbound], []) == "no_adult_on_flight"
+  expect links(["LEE/AL MSTR", "LEE/BO", "LEE/CY (INF)"], [outbound], ["INFT /P1"])
+    == "P3S1>P2 not_infant_and_adult"
+}
+
+test "a remark chooses between adults, for all flights or for one" {
+  remark = each("INFT /P2", "INFT /P2,3", "INFT /P2 -LEE/CY", "INFT -LEE/CY -LEE/BO")
+  expect links(couple, [outbound, inbound], [remark]) == "P3S1>P2 P3S2>P2"
+  expect links(couple, [outbound, inbound], ["INFT /P1 /S1", "INFT /P2 ZZ2"]) == "P3S1>P1 P3S2>P2"
+  expect links(couple, [outbound, inbound], ["INFT /P1 /S1"]) == "P3S1>P1 ambiguous_adult"
+  expect links(couple, [outbound], ["INFT /P1", "INFT /P2"]) == "ambiguous_adult"
+  expect links(couple, [outbound], ["INFT /P3"]) == "ambiguous_adult"
+}
+
+test "an infant isn't handed to someone else when the named adult is absent" {
+  entries = [outbound, inbound + " 2 3"]
+  expect links(couple, entries, ["INFT /P1"]) == "P3S1>P1 no_adult_on_flight"
+  expect links(couple, entries, ["INFT /P1", "INFT /P2 /S2"]) == "P3S1>P1 P3S2>P2"
+}
+
+test "a lap holds one infant" {
+  expect links(twins, [outbound], ["INFT /P1,3", "INFT /P1,4"]) == "P3S1>P1 lap_taken"
+  expect links(twins[1..], [outbound], []) == "P2S1>P1 lap_taken"
+  expect links(twins, [outbound], ["INFT /P1,4"]) == "P3S1>P2 P4S1>P1"
+  expect links(twins, [outbound], ["INFT /P1"])
+    == "not_infant_and_adult ambiguous_adult ambiguous_adult"
+}
+
+test "the adult may be on another entry, if it's the same flight, all the way, and confirmed" {
+  names = ["LEE/ANN", "LEE/CY (INF)"]
+  expect links(names, [outbound, "ZZ1 LHR CDG 01T09:20Z 01T10:20Z TK 1"], []) == "P2S1>P1"
+  adult_entry = each(
+    "ZZ1 LHR CDG 02T09:00Z 02T10:00Z HK 1",
+    "ZZ1 LHR FCO 01T09:00Z 01T13:00Z HK 1",
+    "ZZ1 LHR CDG 01T09:00Z 01T10:00Z HL 1",
+    "ZZ1 LHR CDG 01T09:00Z 01T10:00Z XX 1",
+  )
+  expect links(names, [outbound + " 2", adult_entry], []) == "no_adult_on_flight"
+}
+
+test "a remark about an infant who isn't listed holds the order" {
+  expect links(["LEE/ANN"], [outbound], ["INFT /P1 -LEE/CY"]) == "no_such_traveler"
+  expect links(["LEE/ANN"], [outbound], ["INFT /P1 .LEE/CY"]) == "not_infant_and_adult"
+}
