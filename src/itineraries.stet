@@ -1,13 +1,28 @@
 // One traveler's active flights and journeys.
+import ./bookings { Booking }
 import ./flights { Flight }
 import ./journeys { Journey, group_journeys }
 import ./limits { Limits }
-import ./pairings { active_entries, is_contradicted }
+import ./pairings { active_entries, is_active, is_contradicted }
 import ./review { Issue, Problem }
 
 pub data Itinerary { entries: List<Size>, journeys: List<Journey> }
 
+// The journeys have each of the traveler's active entries exactly once, and no other entry.
+pub spec fn Itinerary.is_exact(self, flights: [Flight], traveler: Size) -> Bool {
+  @journeys.flat_map(journey => journey.entries) == @entries and every entry: Size {
+    @entries.count(each => each == entry) == if is_active(flights, entry, traveler) { 1 } else { 0 }
+  }
+}
+
+pub spec fn are_exact(booking: Booking, itineraries: [Itinerary]) -> Bool {
+  itineraries.size == booking.names.size
+    and every traveler, itinerary in itineraries { itinerary.is_exact(booking.flights, traveler) }
+}
+
 pub fn Itinerary.new(flights: [Flight], traveler: Size, limits: Limits) -> Itinerary {
+  claim result.is_exact(flights, traveler)
+
   entries = active_entries(flights, traveler)
   Itinerary { journeys: group_journeys(flights, entries, limits), entries }
 }

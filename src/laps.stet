@@ -1,8 +1,8 @@
 // Links each infant to an adult on every flight.
 import ./bookings { Booking }
 import ./flights { Flight }
-import ./itineraries { Itinerary }
-import ./pairings { Pairing }
+import ./itineraries { Itinerary, are_exact }
+import ./pairings { Pairing, is_active }
 import ./placing { entries_meant, travelers_named, travelers_numbered }
 import ./remarks { Remark }
 import ./review { Issue, Problem }
@@ -37,9 +37,49 @@ pub fn read_lap_request(booking: Booking, itineraries: [Itinerary], remark: Rema
 // flight may be listed once for each of them.
 pub data Laps { links: Map<Pairing, Pairing> = Map(), issues: List<Issue> = [] }
 
+// This is an adult who is booked on the infant's flight, as far as the infant goes.
+pub spec fn can_hold(booking: Booking, lap: Pairing, infant_entry: Size) -> Bool {
+  booking.names.get(lap.traveler)?.kind == :adult
+    and is_active(booking.flights, lap.entry, lap.traveler)
+    and booking.flights.get(infant_entry) is some(flight)
+    and booking.flights[lap.entry].is_same_as(flight)
+    and booking.flights[lap.entry].destination == flight.destination
+}
+
+// Every infant has a lap on every flight, and no two have the same one.
+pub spec fn all_linked(booking: Booking, links: Map<Pairing, Pairing>) -> Bool {
+  (every infant: Pairing {
+    if booking.names.get(infant.traveler)?.kind == :infant
+        and is_active(booking.flights, infant.entry, infant.traveler) {
+      links.get(infant) is some(lap) and can_hold(booking, lap, infant.entry)
+    }
+  })
+    and every infant, lap in links {
+      every other, other_lap in links {
+        if other != infant { other_lap != lap }
+      }
+    }
+}
+
 pub fn link_infants(booking: Booking, itineraries: [Itinerary], requests: [LapRequest]) -> Laps {
+  proved require are_exact(booking, itineraries)
+  claim result.issues.any(issue => issue.holds_order) or all_linked(booking, result.links)
+
   var laps = Laps {}, taken = Set<Pairing>()
-  for infant in infant_pairings(booking, itineraries) {
+  infants = infant_pairings(booking, itineraries)
+  for at, infant in infants {
+    invariant laps.issues.any(issue => issue.holds_order)
+      or every done in infants[..at] { laps.links.has(done) }
+    invariant every linked, lap in laps.links {
+      taken.has(lap) and can_hold(booking, lap, linked.entry)
+    }
+
+    invariant every linked, lap in laps.links {
+      every other, other_lap in laps.links {
+        if other != linked { other_lap != lap }
+      }
+    }
+
     _ = {
       lap = choose_lap(booking, itineraries, requests, infant)
       if not taken.add(lap) { fail Problem.lap_taken }
@@ -58,6 +98,14 @@ pub fn link_infants(booking: Booking, itineraries: [Itinerary], requests: [LapRe
 }
 
 fn infant_pairings(booking: Booking, itineraries: [Itinerary]) -> List<Pairing> {
+  proved require are_exact(booking, itineraries)
+  claim every infant: Pairing {
+    if booking.names.get(infant.traveler)?.kind == :infant
+        and is_active(booking.flights, infant.entry, infant.traveler) {
+      result.has(infant)
+    }
+  }
+
   var pairings = List<Pairing>()
   for traveler, name in booking.names {
     if name.kind is not :infant { continue }
@@ -75,7 +123,10 @@ fn choose_lap(
   requests: [LapRequest],
   infant: Pairing,
 ) -> Pairing {
-  aboard = laps_aboard(booking, itineraries, booking.flights[infant.entry])
+  proved require are_exact(booking, itineraries)
+  claim if succeeds { can_hold(booking, result, infant.entry) }
+
+  aboard = laps_aboard(booking, itineraries, infant.entry)
   named = requests.filter_map(request => if request.infant_pairings.has(infant) {
     request.adult
   } else {
@@ -94,12 +145,15 @@ fn choose_lap(
   choices.first() else fail Problem.no_adult_on_flight
 }
 
-fn laps_aboard(booking: Booking, itineraries: [Itinerary], infant_flight: Flight) -> List<Pairing> {
+fn laps_aboard(booking: Booking, itineraries: [Itinerary], infant_entry: Size) -> List<Pairing> {
+  proved require are_exact(booking, itineraries)
+  claim every lap in result { can_hold(booking, lap, infant_entry) }
+
   var laps = List<Pairing>()
   for traveler, name in booking.names {
     if name.kind is not :adult { continue }
     for entry in itineraries[traveler].entries {
-      if accompanies(booking.flights[entry], infant_flight) {
+      if accompanies(booking.flights[entry], booking.flights[infant_entry]) {
         laps.push(Pairing { traveler, entry })
       }
     }

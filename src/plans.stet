@@ -1,7 +1,7 @@
 // Makes every decision about one booking. The orders module only writes them out.
 import ./bookings { Booking }
-import ./itineraries { Itinerary }
-import ./laps { LapRequest, link_infants, read_lap_request }
+import ./itineraries { Itinerary, are_exact }
+import ./laps { LapRequest, all_linked, link_infants, read_lap_request }
 import ./limits { Limits }
 import ./pairings { Pairing }
 import ./placing { place_service }
@@ -17,6 +17,9 @@ pub data Plan {
 }
 
 pub fn make_plan(booking: Booking, limits: Limits) -> Plan {
+  claim are_exact(booking, result.itineraries)
+  claim result.is_held() or all_linked(booking, result.laps)
+
   itineraries = booking.travelers().map(traveler => Itinerary(booking.flights, traveler, limits))
   var issues = List<Issue>()
   for traveler, itinerary in itineraries {
@@ -45,10 +48,14 @@ pub fn make_plan(booking: Booking, limits: Limits) -> Plan {
   Plan { itineraries, services, laps: laps.links, issues }
 }
 
+pub fn Plan.is_held(self) -> Bool { @issues.any(issue => issue.holds_order) }
+
 pub type Standing = upcoming | historical | held
 
 pub fn Plan.standing(self, booking: Booking, as_of: Moment) -> Standing {
-  if @issues.any(issue => issue.holds_order) { return :held }
+  claim (result == :held) == @is_held()
+
+  if @is_held() { return :held }
   has_travel_left = @itineraries.any(itinerary => {
     itinerary.entries.any(entry => booking.flights[entry].arrives.instant > as_of)
   })
