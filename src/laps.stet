@@ -12,6 +12,8 @@ pub data LapRequest { infant_pairings: List<Pairing>, adult: Size? }
 
 // The remark can leave out the infant if the booking has just one.
 pub fn read_lap_request(booking: Booking, itineraries: [Itinerary], remark: Remark) -> LapRequest {
+  proved require are_exact(booking, itineraries)
+
   var people = travelers_numbered(booking, remark.who)
   for traveler in travelers_named(booking, remark.who) { people.push_unique(traveler) }
 

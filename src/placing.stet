@@ -2,14 +2,20 @@
 // functions fail with a Problem and don't guess.
 import ./bookings { Booking }
 import ./flights { Flight }
-import ./itineraries { Itinerary }
+import ./itineraries { Itinerary, are_exact }
 import ./names { Name }
-import ./pairings { Pairing }
+import ./pairings { Pairing, is_active }
 import ./remarks { Remark, Which, Who }
 import ./review { Problem }
 
 // A remark is placed for everyone and every flight that it names, or not at all.
 pub fn place_service(booking: Booking, itineraries: [Itinerary], remark: Remark) -> List<Pairing> {
+  proved require are_exact(booking, itineraries)
+  claim if succeeds {
+    not result.is_empty()
+      and every pairing in result { is_active(booking.flights, pairing.entry, pairing.traveler) }
+  }
+
   var pairings = List<Pairing>()
   for traveler in travelers_served(booking, itineraries, remark) {
     for entry in entries_meant(booking.flights, itineraries[traveler], traveler, remark.which) {
@@ -95,6 +101,11 @@ pub fn entries_meant(
   traveler: Size,
   which: Which,
 ) -> List<Size> {
+  proved require itinerary.is_exact(flights, traveler)
+  claim if succeeds {
+    every entry in result { itinerary.entries.has(entry) }
+  }
+
   if which == Which {} {
     if itinerary.entries.is_empty() { fail Problem.no_such_flight }
     return itinerary.entries
@@ -120,8 +131,17 @@ fn entries_described(
   traveler: Size,
   which: Which,
 ) -> List<Size> {
+  proved require itinerary.is_exact(flights, traveler)
+  claim if succeeds {
+    every entry in result { itinerary.entries.has(entry) }
+  }
+
   var readings = journeys_described(flights, itinerary, which), if_none = Problem.no_such_flight
   for entry, flight in flights {
+    invariant every reading in readings {
+      every active in reading { itinerary.entries.has(active) }
+    }
+
     if not (flight.lists(traveler) and describes(which, flight)) { continue }
     if_none = :flight_discarded
     for successor in successors(flights, itinerary, entry) { readings.push_unique([successor]) }

@@ -3,9 +3,9 @@ import ./bookings { Booking }
 import ./itineraries { Itinerary, are_exact }
 import ./laps { LapRequest, all_linked, link_infants, read_lap_request }
 import ./limits { Limits }
-import ./pairings { Pairing }
+import ./pairings { Pairing, is_active }
 import ./placing { place_service }
-import ./remarks { is_vital, read_remark }
+import ./remarks { category_of_remark, is_vital, read_remark }
 import ./review { Issue }
 import ./services { Services }
 
@@ -16,9 +16,22 @@ pub data Plan {
   issues: List<Issue>,
 }
 
+// Each of these remarks that has an assistance code is on a flight that its traveler really takes.
+pub spec fn places_assistance(booking: Booking, remarks: [Text], services: Services) -> Bool {
+  every index, text in remarks {
+    if category_of_remark(text) == :assistance {
+      any pairing: Pairing {
+        is_active(booking.flights, pairing.entry, pairing.traveler)
+          and services.records(pairing, index, :assistance)
+      }
+    }
+  }
+}
+
 pub fn make_plan(booking: Booking, limits: Limits) -> Plan {
   claim are_exact(booking, result.itineraries)
   claim result.is_held() or all_linked(booking, result.laps)
+  claim result.is_held() or places_assistance(booking, booking.remarks, result.services)
 
   itineraries = booking.travelers().map(traveler => Itinerary(booking.flights, traveler, limits))
   var issues = List<Issue>()
@@ -28,6 +41,9 @@ pub fn make_plan(booking: Booking, limits: Limits) -> Plan {
 
   var services = Services(), lap_requests = List<LapRequest>()
   for index, text in booking.remarks {
+    invariant issues.any(issue => issue.holds_order)
+      or places_assistance(booking, booking.remarks[..index], services)
+
     _ = {
       remark = read_remark(text)
       if remark.category is :infant {

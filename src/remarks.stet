@@ -47,6 +47,8 @@ fn has_digit(word: Str) -> Bool { word.bytes.any(c => c.is_digit()) }
 // Fails with a Problem unless this asks for a service or a lap. A word that can't be read is never
 // skipped, since the remark would then apply to more flights than it was meant for.
 pub fn read_remark(text: Str) -> Remark {
+  claim if succeeds { result.category == category_of_remark(text) }
+
   parts = split_remark(text)
   category = category_of(parts.code)
   if category is :unknown { fail Problem.unknown_code }
@@ -113,9 +115,10 @@ fn read_route(word: Str) -> Route? {
   if is_airport(origin) and is_airport(destination) { Route { origin, destination } } else { none }
 }
 
+pub fn category_of_remark(text: Str) -> Category { category_of(split_remark(text).code) }
+
 // Returns whether this remark has to hold the order if it can't be placed. An unknown code may be a
 // mistyped request for assistance, and an INFT may be the only record of an infant.
 pub fn is_vital(text: Str) -> Bool {
-  category_of(split_remark(text).code) is :assistance | :infant | :unknown
-    or mentions_assistance(text)
+  category_of_remark(text) is :assistance | :infant | :unknown or mentions_assistance(text)
 }
