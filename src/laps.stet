@@ -40,7 +40,7 @@ pub fn read_lap_request(booking: Booking, itineraries: [Itinerary], remark: Rema
 pub data Laps { links: Map<Pairing, Pairing> = Map(), issues: List<Issue> = [] }
 
 // This is an adult who is booked on the infant's flight, as far as the infant goes.
-pub spec fn can_hold(booking: Booking, lap: Pairing, infant_entry: Size) -> Bool {
+pub spec fn can_hold(booking: Booking, lap: Pairing, infant_entry: Int) -> Bool {
   booking.names.get(lap.traveler)?.kind == :adult
     and is_active(booking.flights, lap.entry, lap.traveler)
     and booking.flights.get(infant_entry) is some(flight)

@@ -1,14 +1,18 @@
 // The records that the new system gets. Travelers, entries and remarks count from 1 in these.
+part order_rules
+
 import json { Json }
 import ./bookings { Booking }
 import ./codes { Category }
 import ./flights { Designator, Flight, LocalTime, Status }
-import ./itineraries { Itinerary }
+import ./itineraries { Itinerary, are_exact }
 import ./journeys
+import ./laps { all_linked, can_hold }
 import ./limits { Limits }
 import ./names { Kind, Name }
-import ./pairings { Pairing }
-import ./plans { Plan, Standing, make_plan }
+import ./pairings { Pairing, is_active }
+import ./plans { Plan, Standing, make_plan, places_assistance }
+import ./remarks { category_of_remark }
 import ./review { Issue, Problem }
 
 pub data Order { locator: Text, travelers: List<Traveler> }
@@ -69,22 +73,36 @@ pub ReviewItem is Json
 pub data Remodeled { order: Order, standing: Standing, review: List<ReviewItem> }
 
 pub fn remodel(booking: Booking, limits: Limits, as_of: Moment) -> Remodeled {
+  claim has_each_pairing_once(booking, result.order)
+  claim result.standing == :held or has_every_lap(booking, result.order)
+  claim result.standing == :held or has_all_assistance(booking, result.order)
+
+  // An order is held only for a reason that's in the queue.
+  claim (result.standing == :held) == result.review.any(item => item.holds_order)
+
   plan = make_plan(booking, limits)
   travelers = List.filled_by(booking.names.size, traveler => traveler_of(booking, plan, traveler))
+  order = Order { locator: booking.locator, travelers }
+  proof order_keeps_rules(booking, plan, order)
   Remodeled {
-    order: Order { locator: booking.locator, travelers },
+    order,
     standing: plan.standing(booking, as_of),
     review: plan.issues.map(issue => review_item(booking, issue)),
   }
 }
 
 fn traveler_of(booking: Booking, plan: Plan, traveler: Size) -> Traveler {
+  proved require are_exact(booking, plan.itineraries) and traveler < booking.names.size
+  claim legs_follow(result.legs(), plan, traveler, plan.itineraries[traveler].entries)
+
   itinerary = plan.itineraries[traveler]
+  written = itinerary.journeys.map(journey => journey_of(booking, plan, traveler, journey))
+  proof journeys_follow(written, plan, traveler, itinerary.journeys)
   Traveler {
     number: traveler + 1,
     name: booking.names[traveler],
     kind: booking.names[traveler].kind,
-    journeys: itinerary.journeys.map(journey => journey_of(booking, plan, traveler, journey)),
+    journeys: written,
     discarded_entries: discarded_numbers(booking.flights, itinerary, traveler),
   }
 }
@@ -99,6 +117,8 @@ fn discarded_numbers(flights: [Flight], itinerary: Itinerary, traveler: Size) ->
 }
 
 fn journey_of(booking: Booking, plan: Plan, traveler: Size, journey: journeys.Journey) -> Journey {
+  claim legs_follow(result.flights, plan, traveler, journey.entries)
+
   Journey {
     origin: booking.flights[journey.first()].origin,
     destination: booking.flights[journey.last()].destination,
@@ -110,6 +130,8 @@ fn journey_of(booking: Booking, plan: Plan, traveler: Size, journey: journeys.Jo
 }
 
 fn leg_of(booking: Booking, plan: Plan, pairing: Pairing, gap: Gap?) -> Leg {
+  claim result.follows(plan, pairing)
+
   flight = booking.flights[pairing.entry]
   Leg {
     entry: pairing.entry + 1,

@@ -12,8 +12,10 @@ import ./review { Problem }
 pub fn place_service(booking: Booking, itineraries: [Itinerary], remark: Remark) -> List<Pairing> {
   proved require are_exact(booking, itineraries)
   claim if succeeds {
-    not result.is_empty()
-      and every pairing in result { is_active(booking.flights, pairing.entry, pairing.traveler) }
+    not result.is_empty() and every pairing in result {
+      pairing.traveler < booking.names.size
+        and is_active(booking.flights, pairing.entry, pairing.traveler)
+    }
   }
 
   var pairings = List<Pairing>()

@@ -21,7 +21,8 @@ pub spec fn places_assistance(booking: Booking, remarks: [Text], services: Servi
   every index, text in remarks {
     if category_of_remark(text) == :assistance {
       any pairing: Pairing {
-        is_active(booking.flights, pairing.entry, pairing.traveler)
+        pairing.traveler < booking.names.size
+          and is_active(booking.flights, pairing.entry, pairing.traveler)
           and services.records(pairing, index, :assistance)
       }
     }

@@ -1,0 +1,163 @@
+// What `remodel` promises of an order, and the proof that writing out a plan keeps those promises.
+part of orders
+
+spec fn Traveler.legs(self) -> [Leg] { @journeys.flat_map(journey => journey.flights) }
+
+spec fn has_each_pairing_once(booking: Booking, order: Order) -> Bool {
+  order.travelers.size == booking.names.size and every index, traveler in order.travelers {
+    every entry: Int {
+      traveler.legs().count(leg => leg.entry == entry + 1)
+        == if is_active(booking.flights, entry, index) { 1 } else { 0 }
+    }
+  }
+}
+
+spec fn has_every_lap(booking: Booking, order: Order) -> Bool {
+  every index, traveler in order.travelers {
+    if booking.names.get(index)?.kind == :infant {
+      every leg in traveler.legs() { leg.has_lap(booking) }
+    }
+  }
+}
+
+spec fn Leg.has_lap(self, booking: Booking) -> Bool {
+  any lap: Pairing {
+    @on_lap_of == lap.traveler + 1 and can_hold(booking, lap, @entry - 1)
+  }
+}
+
+spec fn has_all_assistance(booking: Booking, order: Order) -> Bool {
+  every index, text in booking.remarks {
+    if category_of_remark(text) == :assistance {
+      any traveler in order.travelers {
+        any leg in traveler.legs() { leg.assists(index) }
+      }
+    }
+  }
+}
+
+spec fn Leg.assists(self, remark: Int) -> Bool {
+  any service in @services {
+    service.kind == :assistance and service.remarks.has(remark + 1)
+  }
+}
+
+// The leg has what the plan decided for this pairing.
+spec fn Leg.follows(self, plan: Plan, pairing: Pairing) -> Bool {
+  @entry == pairing.entry + 1
+    and (if plan.laps.get(pairing) is some(lap) { @on_lap_of == lap.traveler + 1 })
+    and every remark: Size {
+      if plan.services.records(pairing, remark, :assistance) { @assists(remark) }
+    }
+}
+
+spec fn legs_follow(legs: [Leg], plan: Plan, traveler: Size, entries: [Size]) -> Bool {
+  legs.size == entries.size
+    and every at, entry in entries { legs[at].follows(plan, Pairing { traveler, entry }) }
+}
+
+proof fn journeys_follow(
+  written: [Journey],
+  plan: Plan,
+  traveler: Size,
+  planned: [journeys.Journey],
+) {
+  require written.size == planned.size
+  require every at, journey in planned {
+    legs_follow(written[at].flights, plan, traveler, journey.entries)
+  }
+
+  claim legs_follow(
+    written.flat_map(journey => journey.flights),
+    plan,
+    traveler,
+    planned.flat_map(journey => journey.entries),
+  )
+
+  if planned.size > 0 {
+    journeys_follow(written[..written.size - 1], plan, traveler, planned[..planned.size - 1])
+  }
+}
+
+proof fn counts_agree(legs: [Leg], entries: [Size], entry: Int) {
+  require legs.size == entries.size, every at, each in entries { legs[at].entry == each + 1 }
+  claim legs.count(leg => leg.entry == entry + 1) == entries.count(each => each == entry)
+
+  if legs.size > 0 {
+    counts_agree(legs[..legs.size - 1], entries[..entries.size - 1], entry)
+  }
+}
+
+proof fn traveler_pairs_once(
+  booking: Booking,
+  plan: Plan,
+  index: Size,
+  traveler: Traveler,
+  entry: Int,
+) {
+  require are_exact(booking, plan.itineraries), index < booking.names.size
+  require legs_follow(traveler.legs(), plan, index, plan.itineraries[index].entries)
+  claim traveler.legs().count(leg => leg.entry == entry + 1)
+    == if is_active(booking.flights, entry, index) { 1 } else { 0 }
+
+  counts_agree(traveler.legs(), plan.itineraries[index].entries, entry)
+}
+
+proof fn infant_has_laps(booking: Booking, plan: Plan, index: Size, infant: Traveler) {
+  require are_exact(booking, plan.itineraries), index < booking.names.size
+  require legs_follow(infant.legs(), plan, index, plan.itineraries[index].entries)
+  require all_linked(booking, plan.laps), booking.names[index].kind == :infant
+  claim every leg in infant.legs() { leg.has_lap(booking) }
+
+  prove every at, entry in plan.itineraries[index].entries {
+    infant.legs()[at].has_lap(booking)
+  } by {
+    prove is_active(booking.flights, entry, index)
+    prove plan.laps.get(Pairing { traveler: index, entry }) is some(lap)
+      and can_hold(booking, lap, entry)
+  }
+}
+
+spec fn Order.follows(self, booking: Booking, plan: Plan) -> Bool {
+  are_exact(booking, plan.itineraries)
+    and @travelers.size == booking.names.size
+    and every index, traveler in @travelers {
+      legs_follow(traveler.legs(), plan, index, plan.itineraries[index].entries)
+    }
+}
+
+proof fn order_keeps_rules(booking: Booking, plan: Plan, order: Order) {
+  require order.follows(booking, plan)
+  claim has_each_pairing_once(booking, order)
+  claim if all_linked(booking, plan.laps) { has_every_lap(booking, order) }
+  claim if places_assistance(booking, booking.remarks, plan.services) {
+    has_all_assistance(booking, order)
+  }
+
+  prove every index, traveler in order.travelers {
+    every entry: Int {
+      traveler.legs().count(leg => leg.entry == entry + 1)
+        == if is_active(booking.flights, entry, index) { 1 } else { 0 }
+    }
+  } by {
+    traveler_pairs_once(booking, plan, index, traveler, entry)
+  }
+
+  prove every index, traveler in order.travelers {
+    if all_linked(booking, plan.laps) and booking.names[index].kind == :infant {
+      every leg in traveler.legs() { leg.has_lap(booking) }
+    }
+  } by {
+    infant_has_laps(booking, plan, index, traveler)
+  }
+
+  prove every pairing: Pairing, remark: Size {
+    if pairing.traveler < booking.names.size
+        and is_active(booking.flights, pairing.entry, pairing.traveler)
+        and plan.services.records(pairing, remark, :assistance) {
+      any leg in order.travelers[pairing.traveler].legs() { leg.assists(remark) }
+    }
+  } by {
+    prove plan.itineraries[pairing.traveler].entries.has(pairing.entry)
+  }
+}
