@@ -108,14 +108,6 @@ proof fn infant_has_laps(booking: Booking, plan: Plan, index: Size, infant: Trav
   require legs_follow(infant.legs(), plan, index, plan.itineraries[index].entries)
   require all_linked(booking, plan.laps), booking.names[index].kind == :infant
   claim every leg in infant.legs() { leg.has_lap(booking) }
-
-  prove every at, entry in plan.itineraries[index].entries {
-    infant.legs()[at].has_lap(booking)
-  } by {
-    prove is_active(booking.flights, entry, index)
-    prove plan.laps.get(Pairing { traveler: index, entry }) is some(lap)
-      and can_hold(booking, lap, entry)
-  }
 }
 
 spec fn Order.follows(self, booking: Booking, plan: Plan) -> Bool {
@@ -157,7 +149,5 @@ proof fn order_keeps_rules(booking: Booking, plan: Plan, order: Order) {
         and plan.services.records(pairing, remark, :assistance) {
       any leg in order.travelers[pairing.traveler].legs() { leg.assists(remark) }
     }
-  } by {
-    prove plan.itineraries[pairing.traveler].entries.has(pairing.entry)
   }
 }
