@@ -16,3 +16,13 @@ for taken in results . export.jsonl; do
   [ "$code" = 3 ]
 done
 grep -q '"names"' export.jsonl
+
+# The example in README.md.
+example=$(dirname "$0")/../example
+"$PROGRAM" "$example/export.jsonl" --limits "$example/limits.json" --out demo \
+  --as-of 2027-01-07T00:00:00Z > summary
+echo '1 upcoming, 1 historical, 1 held; 2 items to review' | diff - summary
+grep -q '"WCHR","note":"RAMP ONLY"' demo/upcoming.jsonl
+grep -q '"kind":"connection","minutes":225,"overland_from":"LHR"' demo/historical.jsonl
+grep -q H2WC5P demo/held.jsonl
+grep -q '"holds_order":true.*WCHC -MOREAU/J' demo/review.jsonl
