@@ -8,7 +8,15 @@ import ./remarks { Remark }
 import ./review { Issue, Problem }
 
 // What an INFT remark says. It may name no adult.
-pub data LapRequest { infant_pairings: List<Pairing>, adult: Size? }
+pub data LapRequest { infant: Size, entries: List<Size>, adult: Size? }
+
+pub fn LapRequest.pairings(self) -> List<Pairing> {
+  @entries.map(entry => Pairing { traveler: @infant, entry })
+}
+
+fn LapRequest.covers(self, pairing: Pairing) -> Bool {
+  @infant == pairing.traveler and @entries.has(pairing.entry)
+}
 
 // The remark can leave out the infant if the booking has just one.
 pub fn read_lap_request(booking: Booking, itineraries: [Itinerary], remark: Remark) -> LapRequest {
@@ -29,10 +37,7 @@ pub fn read_lap_request(booking: Booking, itineraries: [Itinerary], remark: Rema
 
   [infant] = infants else fail Problem.not_infant_and_adult
   entries = entries_meant(booking.flights, itineraries[infant], infant, remark.which)
-  LapRequest {
-    infant_pairings: entries.map(entry => Pairing { traveler: infant, entry }),
-    adult: adults.first(),
-  }
+  LapRequest { infant, entries, adult: adults.first() }
 }
 
 // Each link is from an infant's pairing to the adult's. They needn't be on the same entry, since a
@@ -128,32 +133,34 @@ fn choose_lap(
   proved require are_exact(booking, itineraries)
   claim if succeeds { can_hold(booking, result, infant.entry) }
 
-  aboard = laps_aboard(booking, itineraries, infant.entry)
-  named = requests.filter_map(request => if request.infant_pairings.has(infant) {
-    request.adult
-  } else {
-    none
-  })
+  var named = List<Size>()
+  for request in requests {
+    if request.covers(infant) and request.adult is some(adult) { named.push_unique(adult) }
+  }
 
-  choices = aboard.filter(lap => {
-    if named.is_empty() {
-      not is_promised(booking.flights, requests, lap)
-    } else {
-      named.has(lap.traveler)
-    }
-  })
+  choices = if named.is_empty() {
+    laps_aboard(booking, itineraries, booking.travelers(), infant.entry)
+      .filter(lap => not is_promised(booking.flights, requests, lap))
+  } else {
+    laps_aboard(booking, itineraries, named, infant.entry)
+  }
 
   if choices.size > 1 { fail Problem.ambiguous_adult }
   choices.first() else fail Problem.no_adult_on_flight
 }
 
-fn laps_aboard(booking: Booking, itineraries: [Itinerary], infant_entry: Size) -> List<Pairing> {
+fn laps_aboard(
+  booking: Booking,
+  itineraries: [Itinerary],
+  travelers: [Size],
+  infant_entry: Size,
+) -> List<Pairing> {
   proved require are_exact(booking, itineraries)
   claim every lap in result { can_hold(booking, lap, infant_entry) }
 
   var laps = List<Pairing>()
-  for traveler, name in booking.names {
-    if name.kind is not :adult { continue }
+  for traveler in travelers {
+    if booking.names[traveler].kind is not :adult { continue }
     for entry in itineraries[traveler].entries {
       if accompanies(booking.flights[entry], booking.flights[infant_entry]) {
         laps.push(Pairing { traveler, entry })
@@ -174,8 +181,6 @@ fn accompanies(adult: Flight, infant: Flight) -> Bool {
 fn is_promised(flights: [Flight], requests: [LapRequest], lap: Pairing) -> Bool {
   requests.any(request => {
     request.adult == lap.traveler
-      and request.infant_pairings.any(
-        infant => flights[infant.entry].is_same_as(flights[lap.entry])
-      )
+      and request.entries.any(entry => flights[entry].is_same_as(flights[lap.entry]))
   })
 }

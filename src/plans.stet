@@ -49,7 +49,7 @@ pub fn make_plan(booking: Booking, limits: Limits) -> Plan {
       remark = read_remark(text)
       if remark.category is :infant {
         request = read_lap_request(booking, itineraries, remark)
-        services.request(index, remark, request.infant_pairings)
+        services.request(index, remark, request.pairings())
         lap_requests.push(request)
       } else {
         services.request(index, remark, place_service(booking, itineraries, remark))
