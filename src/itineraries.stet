@@ -27,6 +27,10 @@ pub fn Itinerary.new(flights: [Flight], traveler: Size, limits: Limits) -> Itine
   Itinerary { journeys: group_journeys(flights, entries, limits), entries }
 }
 
+pub fn Itinerary.journey_with(self, entry: Size) -> read Journey {
+  @journeys.first_where(journey => journey.entries.has(entry)) else panic("the entry is active")
+}
+
 pub fn Itinerary.issues(self, flights: [Flight], traveler: Size) -> List<Issue> {
   var issues = @entries
     .filter(entry => is_contradicted(flights, entry, traveler))

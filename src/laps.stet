@@ -184,3 +184,32 @@ fn is_promised(flights: [Flight], requests: [LapRequest], lap: Pairing) -> Bool 
       and request.entries.any(entry => flights[entry].is_same_as(flights[lap.entry]))
   })
 }
+
+// A rebooking that lists only those with seats drops the infant from a flight. This finds an infant
+// who has no flights while others do, or whose adult flies part of a journey without them.
+pub fn left_out_infants(
+  booking: Booking,
+  itineraries: [Itinerary],
+  links: Map<Pairing, Pairing>,
+) -> List<Issue> {
+  var issues = List<Issue>()
+  for traveler, name in booking.names {
+    if name.kind is not :infant { continue }
+    own = itineraries[traveler].entries
+    var missed = List<Size>()
+    for entry in own {
+      lap = links.get(Pairing { traveler, entry }) else continue
+      for adult_entry in itineraries[lap.traveler].journey_with(lap.entry).entries {
+        is_aboard = own.any(each => booking.flights[each].is_same_as(booking.flights[adult_entry]))
+        if not is_aboard { missed.push_unique(adult_entry) }
+      }
+    }
+
+    stays_home = own.is_empty() and itineraries.any(itinerary => not itinerary.entries.is_empty())
+    if stays_home or not missed.is_empty() {
+      issues.push(Issue { problem: :infant_left_out, traveler, entries: missed })
+    }
+  }
+
+  issues
+}

@@ -1,7 +1,7 @@
 // Makes every decision about one booking. The orders module only writes them out.
 import ./bookings { Booking }
 import ./itineraries { Itinerary, are_exact }
-import ./laps { LapRequest, all_linked, link_infants, read_lap_request }
+import ./laps { LapRequest, all_linked, left_out_infants, link_infants, read_lap_request }
 import ./limits { Limits }
 import ./pairings { Pairing, is_active }
 import ./placing { place_service }
@@ -62,6 +62,7 @@ pub fn make_plan(booking: Booking, limits: Limits) -> Plan {
   laps = link_infants(booking, itineraries, lap_requests)
   issues.append(services.issues())
   issues.append(laps.issues)
+  issues.append(left_out_infants(booking, itineraries, laps.links))
   Plan { itineraries, services, laps: laps.links, issues }
 }
 
