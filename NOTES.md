@@ -26,3 +26,32 @@ SPEC.md gives no formats, so README.md defines them. These choices are the owner
    and never by comparing the clocks of two places.
 5. No remark vanishes. It's attached to a traveler's flight or it's in the review queue.
 6. A run writes all of its results or none, and never replaces a file.
+
+## Other rules
+
+- A canceled entry never cancels another entry. If it comes after an active one for the very same
+  departure, the flight is kept and queued for review.
+- Waitlisted and requested flights are active, and keep their status in the order.
+- A flight's day is its local day of departure. Entries that leave at the same instant count as the
+  same day, whatever their offsets.
+- A booking with no active flights is historical. An order that has to be held is held even if it's
+  in the past.
+- The export and the limits may have no unknown fields. Blank lines in the export are skipped.
+- The title MSTR makes a child, unless a suffix such as (INF) says otherwise.
+- Names match regardless of case, spaces, hyphens, apostrophes and dots, but accents count. A given
+  name has to be whole or an initial.
+- A remark may begin with SSR. One with an unreadable reference is queued whole, and so is one that
+  fits only some of the travelers or flights that it names.
+- A remark with no traveler is ambiguous even if the other candidates have canceled that flight.
+- A baby meal (BBML) with no traveler is for the infant.
+- Notes such as OSI, RMK and DOCS are queued, since an order has no place for them.
+- Free text that mentions assistance under another code holds the order, and that remark isn't
+  attached.
+- Two different meals for one traveler and flight are both left off that flight, and queued.
+- Remarks with the same code and text on one flight make one service. A repeated bag is also queued,
+  since it may be a second bag.
+- An INFT remark is kept as a service on the infant's flights, so that its text isn't lost.
+- An infant is never given to another adult when the named one isn't aboard. A confirmed infant needs
+  a confirmed adult.
+- An infant who has no flights while others do, or who misses part of their adult's journey, is
+  queued. That alone doesn't hold the order.
