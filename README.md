@@ -38,6 +38,7 @@ position, from 1.
 A flight with no `names` is for everyone. Its status is confirmed (HK KK KL RR SC TK), waitlisted
 (HL TL UU), requested (HN NN TN) or canceled (HX NO UC UN WK XX). An entry is discarded if it's
 canceled, or if a later one that isn't canceled has the same traveler, flight number, origin and day.
+But a confirmed entry always wins over one that's only waitlisted or requested.
 
 A remark is a code, then any of these references, and then any free text after a space and a dot.
 [src/codes.stet](src/codes.stet) lists the codes.

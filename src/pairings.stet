@@ -12,7 +12,20 @@ fn is_live(flight: Flight, traveler: Size) -> Bool {
 // Only a live entry supersedes another. After a schedule change, the export can have the new times
 // before the canceled old ones, and the traveler still has that flight.
 fn is_superseded(flights: [Flight], entry: Size, traveler: Size) -> Bool {
-  flights[entry + 1..].any(later => later.is_same_as(flights[entry]) and is_live(later, traveler))
+  for other, flight in flights {
+    if flight.is_same_as(flights[entry])
+        and is_live(flight, traveler)
+        and rank(flights, other) > rank(flights, entry) {
+      return true
+    }
+  }
+
+  false
+}
+
+// The later entry wins, except that joining a waitlist doesn't give up a confirmed seat.
+fn rank(flights: [Flight], entry: Size) -> (Bool, Size) {
+  (flights[entry].status() is :confirmed, entry)
 }
 
 // What it means for a traveler and an entry to be an active pairing.
@@ -20,10 +33,16 @@ pub spec fn is_active(flights: [Flight], entry: Int, traveler: Size) -> Bool {
   0 <= entry < flights.size
     and flights[entry].lists(traveler)
     and flights[entry].status() != :canceled
-    and every later in entry + 1..flights.size {
-      not (flights[later].is_same_as(flights[entry])
-        and flights[later].lists(traveler)
-        and flights[later].status() != :canceled)
+    and every other, rival in flights {
+      if rival.is_same_as(flights[entry])
+          and rival.lists(traveler)
+          and rival.status() != :canceled {
+        if (rival.status() == :confirmed) == (flights[entry].status() == :confirmed) {
+          other <= entry
+        } else {
+          rival.status() != :confirmed
+        }
+      }
     }
 }
 

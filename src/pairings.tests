@@ -19,6 +19,14 @@ test "a later entry for the same flight supersedes it, only for those that it li
   expect active_entries(flights, 1) == [1]
 }
 
+test "a confirmed seat wins over a waitlist for the same flight, in either order" {
+  confirmed = flight("ZZ1 LHR CDG 01T09:00Z 01T10:00Z HK")
+  waiting = flight("ZZ1 LHR CDG 01T09:00Z 01T10:00Z {each("HL", "HN")}")
+  expect active_entries([confirmed, waiting], 0) == [0]
+  expect active_entries([waiting, confirmed], 0) == [1]
+  expect active_entries([waiting, waiting], 0) == [1]
+}
+
 test "the same departure written in UTC is still the same flight" {
   flights = [
     flight("ZZ1 JFK LHR 01T22:00-05:00 02T10:00Z HK"),
