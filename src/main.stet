@@ -50,22 +50,22 @@ fn read_export(file: cli.File, edit batch: Batch) {
 }
 
 // The folder appears whole or not at all, so orders are never seen without their review queue.
-fn save(folder: Path, batch: Batch) {
+fn save(folder: cli.File, batch: Batch) {
   options = system.TreeOptions { max_total_bytes: Size.largest(), allow_empty_target: true }
-  file_trees.save_tree_with(folder, options, (edit tree) => {
+  file_trees.save_tree_with(folder.path(), options, (edit tree) => {
     tree.add_file("upcoming.jsonl", add => add(batch.upcoming.text))
     tree.add_file("historical.jsonl", add => add(batch.historical.text))
     tree.add_file("held.jsonl", add => add(batch.held.text))
     tree.add_file("review.jsonl", add => add(batch.review.text))
   }) catch e {
-    fail Failure.write_failed("can't save the results: {e}")
+    fail Failure.write_failed("can't save the results in {folder}: {e}")
   }
 }
 
 fn run(options: Options) {
   var batch = Batch(read_limits(options.limits), options.as_of?.instant else Clock.now())
   read_export(options.export, edit batch)
-  save(options.out.path(), batch)
+  save(options.out, batch)
   Console.print(batch.summary())
 }
 

@@ -87,7 +87,11 @@ test "earlier results are never replaced" with scenarios {
   with_export([line("A", "01")], () => {
     expect run_command(command).exit_code == 0
     write_file("export", line("B", "01"))
-    expect run_command(command).exit_code == 3
+    expect run_command(command) == CommandResult {
+      exit_code: 3,
+      stderr: "remodel: can't save the results in out: it already exists\n",
+    }
+
     expect locators_in("out/historical.jsonl") == ["A"]
   })
 }
