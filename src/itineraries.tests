@@ -1,0 +1,92 @@
+import ./orders { Leg, remodel }
+import ./samples { booking, march, sample_limits }
+
+// Describes a leg, as in "3 connection 120 WCHR lap P1".
+fn describe(leg: Leg) -> Text {
+  var words: List<Text> = ["{leg.entry}"]
+  if leg.gap_before is some(gap) { words.push("{gap.kind} {gap.minutes}") }
+  for service in leg.services { words.push(service.code) }
+  if leg.on_lap_of is some(adult) { words.push("lap P{adult}") }
+  words.join(" ")
+}
+
+// Returns a line of journeys for each traveler, a line for each review item, and the standing.
+fn outcome(entries: [Str], remarks: [Str] = [], names: [Str] = ["LEE/ANN MRS"]) -> List<Text> {
+  remodeled = remodel(booking(names, entries, remarks), sample_limits(), march("01T00:00Z").instant)
+  travelers = remodeled.order.travelers.map(traveler => {
+    traveler.journeys.map(journey => "[{journey.flights.map(describe).join(", ")}]").join(" ")
+  })
+
+  items = remodeled.review.map(item => {
+    who = item.traveler.map(number => " P{number}") else ""
+    "{item.problem}{who} {item.entries}"
+  })
+
+  travelers + items + ["{remodeled.standing}"]
+}
+
+const to_dublin = "ZZ5 LHR DUB 01T08:00Z 01T09:00Z HK"
+const from_dublin = "ZZ6 DUB JFK 01T11:00Z 01T14:00-05:00 HK"
+const later_to_dublin = "ZZ7 LHR DUB 01T08:30Z 01T09:30Z HL"
+const nonstop = "ZZ1 LHR JFK 01T10:00Z 01T13:00-05:00 HK"
+
+test "a waitlist for a later first flight leaves the wheelchair on the confirmed connection" {
+  expect outcome([to_dublin, later_to_dublin, from_dublin], ["WCHR LHRJFK"])
+    == ["[1 WCHR, 3 connection 120 WCHR] [2]", "unconfirmed_alternative P1 [2]", "upcoming"]
+}
+
+test "a route that fits a confirmed journey and an alternative is ambiguous" {
+  expect outcome([to_dublin, nonstop.replace("HK", "HL"), from_dublin], ["WCHR LHRJFK"]) == [
+    "[1, 3 connection 120] [2]",
+    "unconfirmed_alternative P1 [2]",
+    "ambiguous_flight []",
+    "held",
+  ]
+}
+
+test "an alternative makes no overland gap, and gets a meal that's for every flight" {
+  entries = [
+    nonstop,
+    "ZZ3 LHR JFK 01T19:00Z 01T22:00-05:00 HL",
+    "ZZ2 JFK LHR 08T18:00-05:00 09T06:00Z HK",
+  ]
+  expect outcome(entries, ["VGML"])
+    == ["[1 VGML] [3 stopover 10380 VGML] [2 VGML]", "unconfirmed_alternative P1 [2]", "upcoming"]
+}
+
+test "alternatives may leave just as the confirmed flights do, and never connect to each other" {
+  entries = [
+    to_dublin,
+    from_dublin,
+    "ZZ8 LHR AMS 01T08:00Z 01T10:15+01:00 HL",
+    "ZZ9 AMS JFK 01T12:00+01:00 01T14:30-05:00 HL",
+  ]
+  expect outcome(entries, ["WCHR LHRJFK"]) == [
+    "[1 WCHR, 2 connection 120 WCHR] [3] [4]",
+    "unconfirmed_alternative P1 [3]",
+    "unconfirmed_alternative P1 [4]",
+    "upcoming",
+  ]
+}
+
+test "an infant has a lap on an alternative too, and it's queued for each traveler" {
+  entries = [to_dublin, later_to_dublin.replace("HL", "NN"), from_dublin]
+  expect outcome(entries, ["INFT /P1"], ["LEE/ANN MRS", "LEE/EVE (INF)"]) == [
+    "[1, 3 connection 120] [2]",
+    "[1 INFT lap P1, 3 connection 120 INFT lap P1] [2 INFT lap P1]",
+    "unconfirmed_alternative P1 [2]",
+    "unconfirmed_alternative P2 [2]",
+    "upcoming",
+  ]
+}
+
+test "someone else's confirmed flight doesn't make a waitlist an alternative" {
+  entries = [to_dublin + " 1", later_to_dublin + " 2", from_dublin]
+  expect outcome(entries, ["WCHR /P2 LHRJFK"], ["LEE/ANN MRS", "LEE/BO MR"])
+    == ["[1, 3 connection 120]", "[2 WCHR, 3 connection 90 WCHR]", "upcoming"]
+}
+
+test "a waitlist for another day is grouped like any other flight" {
+  expect outcome([nonstop, "ZZ3 LHR JFK 02T19:00Z 02T22:00-05:00 HL"])
+    == ["[1] [2 overland 1500]", "upcoming"]
+}
