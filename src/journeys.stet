@@ -63,16 +63,36 @@ spec fn all_connect(flights: [Flight], entries: [Size], limits: Limits) -> Bool 
   }
 }
 
+// The next flight goes to an airport that this journey has already left.
+pub spec fn Journey.has_left(self, flights: [Flight], next: Flight) -> Bool {
+  any entry in @entries { flights.get(entry)?.origin == next.destination }
+}
+
+// Two flights in a row that connect are only in different journeys at a turnaround.
+spec fn splits_at_turnarounds(flights: [Flight], journeys: [Journey], limits: Limits) -> Bool {
+  every at in 1..journeys.size {
+    if journeys[at - 1].entries.last() is some(last_entry)
+        and journeys[at].entries.first() is some(next_entry)
+        and flights.get(last_entry) is some(last)
+        and flights.get(next_entry) is some(next)
+        and connects(last, next, limits) {
+      journeys[at - 1].has_left(flights, next)
+    }
+  }
+}
+
 // The entries have to be in order of departure.
 pub fn group_journeys(flights: [Flight], entries: [Size], limits: Limits) -> List<Journey> {
   // No flight is lost, repeated or moved.
   claim result.flat_map(journey => journey.entries) == entries
   claim every journey in result { all_connect(flights, journey.entries, limits) }
+  claim splits_at_turnarounds(flights, result, limits)
 
   var journeys = List<Journey>()
   for at, entry in entries {
     invariant journeys.flat_map(journey => journey.entries) == entries[..at]
     invariant every journey in journeys { all_connect(flights, journey.entries, limits) }
+    invariant splits_at_turnarounds(flights, journeys, limits)
 
     gap = journeys.last().map(journey => journey.gap_to(flights, flights[entry], limits))
     if gap == :connection {

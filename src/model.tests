@@ -28,6 +28,14 @@ table Party    | numbers: [Int] {
   all_but_bo   | [1, 3, 4]
 }
 
+table State  | code: Str {
+  confirmed  | "HK"
+  retimed    | "TK"
+  waitlisted | "HL"
+  requested  | "NN"
+  canceled   | "XX"
+}
+
 type Small = Int where 1 <= it <= 4
 type Slot = Int where 0 <= it <= 24
 
@@ -37,7 +45,7 @@ data Entry {
   destination: Place,
   slot: Slot,
   zone: Zone,
-  is_canceled: Bool,
+  state: State,
   party: Party,
 }
 
@@ -45,6 +53,11 @@ data Entry {
 fn Entry.departs(self) -> Int { 1440 + 45 * @slot }
 fn Entry.arrives(self) -> Int { @departs() + 90 }
 fn Entry.local_day(self) -> Int { (@departs() + 60 * @zone.hours) / 1440 }
+fn Entry.is_confirmed(self) -> Bool { @state is :confirmed | :retimed }
+
+fn Entry.is_for(self, traveler: Int) -> Bool {
+  @state is not :canceled and @party.numbers.has(traveler)
+}
 
 fn clock_text(minutes: Int, zone: Zone) -> Text {
   local = minutes + 60 * zone.hours
@@ -59,7 +72,7 @@ fn remodel_entries(entries: [Entry], remarks: [Text]) -> Remodeled {
       .put("to", entry.destination.code)
       .put("departs", clock_text(entry.departs(), entry.zone))
       .put("arrives", clock_text(entry.arrives(), Zone.all[entry.slot % 3]))
-      .put("status", if entry.is_canceled { "XX" } else { "HK" })
+      .put("status", entry.state.code)
       .put("names", copy entry.party.numbers)
       .finish()
   })
@@ -69,9 +82,10 @@ fn remodel_entries(entries: [Entry], remarks: [Text]) -> Remodeled {
   remodel(read_booking(line), sample_limits(), march("01T00:00Z").instant)
 }
 
+fn are_on_one_day(a: Entry, b: Entry) -> Bool { a.local_day() == b.local_day() or a.slot == b.slot }
+
 fn are_one_flight(a: Entry, b: Entry) -> Bool {
-  (a.number, a.origin) == (b.number, b.origin)
-    and (a.local_day() == b.local_day() or a.slot == b.slot)
+  (a.number, a.origin) == (b.number, b.origin) and are_on_one_day(a, b)
 }
 
 fn is_within_limits(a: Entry, b: Entry) -> Bool {
@@ -83,28 +97,64 @@ fn is_within_limits(a: Entry, b: Entry) -> Bool {
   }
 }
 
-// Returns the entries' numbers, by journey.
-fn model_journeys(entries: [Entry], traveler: Int) -> List<List<Int>> {
+// Returns the numbers of the traveler's active entries, by departure and then by number.
+fn model_active(entries: [Entry], traveler: Int) -> List<Int> {
   var kept = List<Int>()
-  for at, entry in reverse entries {
-    if entry.is_canceled or not entry.party.numbers.has(traveler) { continue }
-    is_replaced = entries[at + 1..].any(later => {
-      not later.is_canceled and later.party.numbers.has(traveler) and are_one_flight(entry, later)
-    })
+  for at, entry in entries {
+    if not entry.is_for(traveler) { continue }
+    var is_replaced = false
+    for rival_at, rival in entries {
+      wins = if rival.is_confirmed() == entry.is_confirmed() {
+        rival_at > at
+      } else {
+        rival.is_confirmed()
+      }
+
+      if wins and rival.is_for(traveler) and are_one_flight(entry, rival) { is_replaced = true }
+    }
 
     if not is_replaced { kept.push(at + 1) }
   }
 
-  var journeys = List<List<Int>>()
-  for number in kept.sorted_by(number => (entries[number - 1].slot, number)) {
+  kept.sorted_by(number => (entries[number - 1].slot, number))
+}
+
+fn model_alternatives(entries: [Entry], traveler: Int) -> List<Int> {
+  active = model_active(entries, traveler)
+  seats = active.map(number => entries[number - 1]).filter(entry => entry.is_confirmed())
+  var busy_slots = Set<Int>()
+  for at in 1..seats.size {
+    if not is_within_limits(seats[at - 1], seats[at]) { continue }
+    for slot in seats[at - 1].slot..=seats[at].slot { busy_slots.add(slot) }
+  }
+
+  active.filter(number => {
+    entry = entries[number - 1]
+    has_seat = seats.any(seat => {
+      (seat.origin, seat.destination) == (entry.origin, entry.destination)
+        and are_on_one_day(seat, entry)
+    })
+
+    not entry.is_confirmed() and (has_seat or busy_slots.has(entry.slot))
+  })
+}
+
+// Returns the entries' numbers, by journey, with the minutes on the ground before each.
+fn model_journeys(entries: [Entry], traveler: Int) -> List<List<(Int, Int?)>> {
+  alternatives = model_alternatives(entries, traveler)
+  var journeys = List<List<(Int, Int?)>>()
+  for number in model_active(entries, traveler) {
+    if alternatives.has(number) { continue }
     next = entries[number - 1]
-    so_far = (journeys.last() else []).map(earlier => entries[earlier - 1])
+    so_far = (journeys.last() else []).map(((earlier, _)) => entries[earlier - 1])
     goes_on = so_far.last() is some(last)
       and is_within_limits(last, next)
       and so_far.all(earlier => earlier.origin != next.destination)
-    if goes_on { journeys[journeys.size - 1].push(number) } else { journeys.push([number]) }
+    leg = (number, so_far.last().map(last => next.departs() - last.arrives()))
+    if goes_on { journeys[journeys.size - 1].push(leg) } else { journeys.push([leg]) }
   }
 
+  for number in alternatives { journeys.push([(number, none)]) }
   journeys
 }
 
@@ -114,8 +164,59 @@ fn legs_of(traveler: Traveler) -> List<Leg> {
 
 test "journeys match the model" (entries: List<Entry>) {
   for traveler in remodel_entries(entries, []).order.travelers {
-    expect traveler.journeys.map(journey => journey.flights.map(leg => leg.entry))
-      == model_journeys(entries, traveler.number)
+    expect traveler.journeys.map(
+      journey => journey.flights.map(leg => (leg.entry, leg.gap_before?.minutes))
+    ) == model_journeys(entries, traveler.number)
+  }
+}
+
+test "each alternative is queued once, with no hold, overlap or short connection" (
+  entries: List<Entry>,
+) {
+  remodeled = remodel_entries(entries, [])
+  for traveler in 1..=4 {
+    alternatives = model_alternatives(entries, traveler)
+    items = remodeled.review.filter(item => item.traveler == traveler)
+    queued = items.filter(item => item.problem.name == "unconfirmed_alternative")
+    expect queued.map(item => item.entries) == alternatives.map(number => [number].list())
+    expect queued.all(item => not item.holds_order)
+    for item in items {
+      if item.problem is :flights_overlap | :connection_too_short {
+        expect item.entries.all(number => not alternatives.has(number))
+      }
+    }
+  }
+}
+
+// This doesn't ask what an alternative is. The seats leave in slots 8 and 12.
+test "whatever I wait for during my connection, my wheelchair is on both flights or I'm held" (
+  waits: List<Entry>,
+) {
+  first = Entry {
+    number: 1,
+    origin: :heathrow,
+    destination: :paris,
+    slot: 8,
+    zone: :utc,
+    state: :confirmed,
+    party: :ann,
+  }
+
+  second = Entry { ..first, origin: :paris, destination: :new_york, slot: 12 }
+  others = waits.map(wait => Entry {
+    ..wait,
+    slot: 8 + wait.slot % 5,
+    state: if wait.is_confirmed() { :waitlisted } else { wait.state },
+    party: :ann,
+  })
+
+  remodeled = remodel_entries([first, second].list() + others, ["WCHR /P1 LHRJFK"])
+  legs = remodeled.order.travelers[0].journeys[0].flights
+  expect legs.map(leg => leg.entry) == [1, 2]
+  if remodeled.standing is :held {
+    expect others.any(other => (other.origin, other.destination) == (:heathrow, :new_york))
+  } else {
+    expect legs.all(leg => leg.services.any(service => service.code == "WCHR"))
   }
 }
 

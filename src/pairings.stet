@@ -46,6 +46,20 @@ pub spec fn is_active(flights: [Flight], entry: Int, traveler: Size) -> Bool {
     }
 }
 
+// The order of departure, in which a tie goes to the earlier entry.
+pub spec fn leaves_before(flights: [Flight], entry: Size, other: Size) -> Bool {
+  entry < flights.size
+    and other < flights.size
+    and (flights[entry].departs.instant < flights[other].departs.instant
+      or (flights[entry].departs.instant == flights[other].departs.instant and entry < other))
+}
+
+pub spec fn is_in_order(flights: [Flight], entries: [Size]) -> Bool {
+  every later in 0..entries.size {
+    every earlier in 0..later { leaves_before(flights, entries[earlier], entries[later]) }
+  }
+}
+
 // Returns the traveler's active entries, in order of departure.
 pub fn active_entries(flights: [Flight], traveler: Size) -> List<Size> {
   claim every entry: Size {
@@ -59,11 +73,17 @@ pub fn active_entries(flights: [Flight], traveler: Size) -> List<Size> {
     }
   }
 
+  claim is_in_order(flights, result)
+
   var active = List<Size>()
   for entry, flight in flights {
     invariant every other: Size {
       active.count(each => each == other)
         == if other < entry and is_active(flights, other, traveler) { 1 } else { 0 }
+    }
+
+    invariant every later in 0..active.size {
+      every earlier in 0..later { active[earlier] < active[later] }
     }
 
     if is_live(flight, traveler) and not is_superseded(flights, entry, traveler) {
