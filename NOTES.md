@@ -2,6 +2,15 @@
 
 ## Open questions about the spec
 
+- **May a waitlist that's no alternative cause a turnaround?** Someone is waitlisted JFK-LHR, which
+  connects to a confirmed LHR-DUB-JFK. DUB-JFK then heads back to where the journey began, and so
+  starts a new one. That splits a confirmed connection, but a booking with no alternative has to keep
+  its answer, so it's left. A `WCHR LHRJFK` there fits no journey, and holds the order.
+- **Should assistance that fits only an alternative hold the order?** Someone is confirmed
+  OSL-LHR-DUB-JFK, and waitlisted LHR-JFK during it. `WCHR LHRJFK` fits just the waitlist, since a
+  route can't be part of a journey. Remarks keep their rules, so it goes there alone, the alternative
+  is queued, and the order is released with no wheelchair on the confirmed flights.
+
 SPEC.md gives no formats, so README.md defines them. These choices are the owner's to confirm:
 
 - **Does an infant with no adult hold the order?** The spec only says so of assistance. But a
@@ -17,8 +26,8 @@ SPEC.md gives no formats, so README.md defines them. These choices are the owner
 
 ## Rules that must always hold
 
-1. Each flight that I'm still booked on is in my order exactly once, and no canceled or superseded
-   flight is.
+1. Each flight that I'm still booked on, alternatives included, is in my order exactly once, and no
+   canceled or superseded flight is.
 2. My baby has an adult's lap on every flight. That adult is on the same flight, and holds no other
    baby. Otherwise the order isn't released.
 3. If I asked for assistance and it can't be placed, nothing of my order is released.
@@ -26,6 +35,8 @@ SPEC.md gives no formats, so README.md defines them. These choices are the owner
    and never by comparing the clocks of two places.
 5. No remark vanishes. It's attached to a traveler's flight or it's in the review queue.
 6. A run writes all of its results or none, and never replaces a file.
+7. A waitlist never splits my confirmed connection, apart from the turnaround in the first question.
+8. If I have no alternative, all of my flights are grouped alike, whether or not they're confirmed.
 
 ## Other rules
 
@@ -33,7 +44,7 @@ SPEC.md gives no formats, so README.md defines them. These choices are the owner
   departure, the flight is kept and queued for review.
 - Waitlisted and requested flights are active, and keep their status in the order.
 - A flight's day is its local day of departure. Entries that leave at the same instant count as the
-  same day, whatever their offsets.
+  same day, whatever their offsets, and that goes for alternatives too.
 - A booking with no active flights is historical. An order that has to be held is held even if it's
   in the past.
 - The export and the limits may have no unknown fields. Blank lines in the export are skipped.

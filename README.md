@@ -74,8 +74,9 @@ Only `default` is required. Both ends are allowed, and an `overland` pair applie
 
 An order has `travelers`, each of whom has `journeys` of `flights`, and `discarded_entries`. A flight
 has its `services`, with the numbers of the remarks behind them, and for an infant, `on_lap_of`.
-After a traveler's first flight, `gap_before` gives the `minutes` on the ground, `overland_from` if
-the airport changes, and one of these kinds. All but the first start a new journey.
+On all but a traveler's first flight and their alternatives, `gap_before` gives the `minutes` on the
+ground, `overland_from` if the airport changes, and one of these kinds. All but the first start a
+new journey.
 
 | Kind | The next flight |
 |-|-|
@@ -85,18 +86,39 @@ the airport changes, and one of these kinds. All but the first start a new journ
 | turnaround | would connect, but goes to an airport that the journey has already left |
 | too_short, overlap | leaves too soon, or before the last one lands. Both are queued for review |
 
+### Alternatives
+
+A traveler's waitlisted or requested flight is an *alternative* if either of these is true:
+
+- They have a confirmed flight with the same origin, destination and local day of departure.
+- It leaves between the departures of two confirmed flights of theirs, both instants included. Those
+  two are consecutive among their confirmed flights, with a ground time that's within the limits.
+
+Their other flights get the journeys and gaps that they'd have without the alternatives. Then come
+the alternatives, by departure and then by entry, each as a journey of its own. Each is queued for
+that traveler as `unconfirmed_alternative`, which doesn't hold the order, and raises no overlap or
+short connection. Remarks and laps apply to these journeys as to any others, so a route that fits
+both a confirmed journey and an alternative is ambiguous.
+
+The export can't show every alternative. Any other unconfirmed flight, such as a waitlist for the
+next day, is grouped as if it will be flown, and isn't queued as an alternative.
+
 ## What's proved, and what's tested
 
 These are proved for every booking that has been read:
 
-- Each active pairing of a traveler and a flight entry is in the order exactly once, and no other is.
+- Each active pairing of a traveler and a flight entry, alternatives included, is in the order
+  exactly once, and no other is.
 - Unless the order is held, each of an infant's flights names an adult who is booked on that flight,
   to the same destination.
 - Unless the order is held, each remark with an assistance code is attached to some flight in the
   order. That it reaches just the travelers and flights that it means is only tested.
 - An order is held exactly when one of its review items says so.
 - When flights are grouped, the real time between two in a journey is within the limits found for
-  those airports. Finding the limits, and not splitting a journey needlessly, are only tested.
+  those airports. Finding the limits is only tested.
+- When a traveler's flights are grouped, nothing comes between two consecutive confirmed flights that
+  connect. They share a journey, unless the second goes to an airport that the journey has left.
+  Just which flights are alternatives, queuing them, and writing out the gaps are only tested.
 
 The proofs rely on these, which are only tested: reading the export, its times and its codes, and
 deciding whom an entry lists and which entries are the same flight. So is the rest, including that no

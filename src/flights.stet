@@ -90,10 +90,12 @@ pub fn Flight.lists(self, traveler: Size) -> Bool {
   numbers.has(traveler + 1)
 }
 
-// Two entries are the same flight if it leaves the same airport under the same number on the same
-// local day. The instant is tested too, in case one entry gives its times in UTC.
+// This is the local day. The instant is tested too, in case one entry gives its times in UTC.
+pub fn Flight.leaves_on_day_of(self, other: Flight) -> Bool {
+  @departs.date() == other.departs.date() or @departs.instant == other.departs.instant
+}
+
+// Two entries are the same flight if it leaves the same airport under the same number on one day.
 pub fn Flight.is_same_as(self, other: Flight) -> Bool {
-  @designator == other.designator
-    and @origin == other.origin
-    and (@departs.date() == other.departs.date() or @departs.instant == other.departs.instant)
+  @designator == other.designator and @origin == other.origin and @leaves_on_day_of(other)
 }

@@ -1,12 +1,13 @@
 // One traveler's active flights and journeys.
 import ./bookings { Booking }
 import ./flights { Flight }
-import ./journeys { Journey, connects, group_journeys }
+import ./journeys { Journey, connects, group_journeys, judge_gap, lone_journeys }
 import ./limits { Limits }
-import ./pairings { active_entries, is_active, is_contradicted, leaves_before }
+import ./pairings { active_entries, is_active, is_contradicted, is_in_order, leaves_before }
 import ./review { Issue, Problem }
 
-pub data Itinerary { entries: List<Size>, journeys: List<Journey> }
+// The alternatives are among the entries too. They come last, each as a journey of its own.
+pub data Itinerary { entries: List<Size>, journeys: List<Journey>, alternatives: List<Size> }
 
 // The journeys have each of the traveler's active entries exactly once, and no other entry.
 pub spec fn Itinerary.is_exact(self, flights: [Flight], traveler: Size) -> Bool {
@@ -63,8 +64,86 @@ pub fn Itinerary.new(flights: [Flight], traveler: Size, limits: Limits) -> Itine
     }
   }
 
-  entries = active_entries(flights, traveler)
-  Itinerary { journeys: group_journeys(flights, entries, limits), entries }
+  active = active_entries(flights, traveler)
+  seats = active.filter(entry => flights[entry].status() is :confirmed)
+  alternatives = active.filter(entry => is_alternative(flights, seats, flights[entry], limits))
+  planned = active.filter(entry => not alternatives.has(entry))
+  proof permutation_partition(
+    active,
+    entry => not alternatives.has(entry),
+    entry => is_alternative(flights, seats, flights[entry], limits),
+  )
+  prove is_permutation(planned + alternatives, active)
+  prove is_in_order(flights, seats)
+  prove is_in_order(flights, planned)
+  prove every entry: Size { seats.has(entry) == is_seat(flights, entry, traveler) }
+  prove every entry in planned { is_active(flights, entry, traveler) }
+  prove every entry in seats { planned.has(entry) }
+  prove every entry in planned { not is_alternative(flights, seats, flights[entry], limits) }
+  prove every first: Size, next: Size {
+    if is_confirmed_connection(flights, traveler, limits, first, next) {
+      are_neighbors(planned, first, next)
+    }
+  } by {
+    // They're neighbors among the seats, so whatever else leaves between them is an alternative.
+    neighbors_in_order(flights, seats, first, next)
+    neighbors_in_order(flights, planned, first, next)
+  }
+
+  Itinerary {
+    entries: planned + alternatives,
+    journeys: group_journeys(flights, planned, limits) + lone_journeys(alternatives),
+    alternatives,
+  }
+}
+
+// An alternative is an unconfirmed flight that the traveler would take in place of confirmed ones.
+// The seats are their confirmed entries, in order of departure.
+fn is_alternative(flights: [Flight], seats: [Size], flight: Flight, limits: Limits) -> Bool {
+  claim if flight.status() == :confirmed { not result }
+  claim every at in 1..seats.size {
+    if flights.get(seats[at - 1]) is some(first)
+        and flights.get(seats[at]) is some(next)
+        and flight.status() != :confirmed
+        and connects(first, next, limits)
+        and first.departs.instant <= flight.departs.instant <= next.departs.instant {
+      result
+    }
+  }
+
+  if flight.status() is :confirmed { return false }
+  for at, entry in seats {
+    seat = flights[entry]
+    if seat.origin == flight.origin
+        and seat.destination == flight.destination
+        and seat.leaves_on_day_of(flight) {
+      return true
+    }
+
+    if seats.get(at + 1) is some(next)
+        and seat.departs.instant <= flight.departs.instant <= flights[next].departs.instant
+        and judge_gap(seat, flights[next], limits) is :connection {
+      return true
+    }
+  }
+
+  false
+}
+
+spec fn are_neighbors(entries: [Size], first: Size, next: Size) -> Bool {
+  entries.has(first) and every at, entry in entries {
+    if entry == first { entries.get(at + 1) == next }
+  }
+}
+
+proof fn neighbors_in_order(flights: [Flight], entries: [Size], first: Size, next: Size) {
+  require is_in_order(flights, entries), entries.has(first), entries.has(next)
+  require leaves_before(flights, first, next)
+  require every entry in entries {
+    not (leaves_before(flights, first, entry) and leaves_before(flights, entry, next))
+  }
+
+  claim are_neighbors(entries, first, next)
 }
 
 pub fn Itinerary.journey_with(self, entry: Size) -> read Journey {
@@ -88,6 +167,10 @@ pub fn Itinerary.issues(self, flights: [Flight], traveler: Size) -> List<Issue> 
       traveler,
       entries: [@journeys[at - 1].last(), @journeys[at].first()],
     })
+  }
+
+  for entry in @alternatives {
+    issues.push(Issue { problem: :unconfirmed_alternative, traveler, entries: [entry] })
   }
 
   issues

@@ -14,7 +14,7 @@ pub type Gap =
 
 pub Gap is Json
 
-// The first journey has no gap before it.
+// The first journey has no gap before it, and nor has an alternative.
 pub data Journey { entries: List<Size>, gap_before: Gap? }
 
 pub fn Journey.first(self) -> Size { @entries[0] }
@@ -31,7 +31,7 @@ pub spec fn connects(first: Flight, next: Flight, limits: Limits) -> Bool {
     and window.min_minutes * 60_000_000 <= micros <= window.max_minutes * 60_000_000
 }
 
-fn judge_gap(first: Flight, next: Flight, limits: Limits) -> Gap {
+pub fn judge_gap(first: Flight, next: Flight, limits: Limits) -> Gap {
   claim (result == :connection) == connects(first, next, limits)
 
   // Whatever the limits say, nobody connects to a flight that has already left.
@@ -79,6 +79,13 @@ spec fn splits_at_turnarounds(flights: [Flight], journeys: [Journey], limits: Li
       journeys[at - 1].has_left(flights, next)
     }
   }
+}
+
+// Makes each flight a journey of its own.
+pub fn lone_journeys(entries: [Size]) -> List<Journey> {
+  claim result.flat_map(journey => journey.entries) == entries
+
+  entries.map(entry => Journey { entries: [entry], gap_before: none })
 }
 
 // The entries have to be in order of departure.

@@ -152,7 +152,7 @@ fn leg_of(booking: Booking, plan: Plan, pairing: Pairing, gap: Gap?) -> Leg {
   }
 }
 
-// Returns none for the traveler's first flight.
+// Returns none for the traveler's first flight, and for an alternative.
 fn gap_before(
   flights: [Flight],
   itinerary: Itinerary,

@@ -1,27 +1,28 @@
 // What a person has to look at.
 import json { Json }
 
-pub table Problem      | explanation: Str {
-  flights_overlap      | "the second flight leaves before the first one lands"
-  connection_too_short | "there's less time between these flights than the limits allow"
-  canceled_and_active  | "this flight was kept, but a later entry cancels the same departure"
-  unknown_code         | "the code isn't known, so this may be a request for assistance"
-  not_a_service        | "this is a note, which orders have no place for"
-  assistance_in_text   | "the text mentions assistance, but the code isn't for assistance"
-  unreadable_reference | "something after the code isn't a traveler, a flight or a note"
-  no_such_traveler     | "nobody in the booking fits the remark"
-  ambiguous_traveler   | "the remark could be for more than one traveler"
-  travelers_disagree   | "the remark's references point to different travelers"
-  no_such_flight       | "none of the traveler's flights fits the remark"
-  ambiguous_flight     | "the remark could be for more than one flight"
-  flight_discarded     | "the remark's flight was discarded, and nothing replaces it"
-  meals_conflict       | "another remark asks for a different meal, so neither is attached to this flight"
-  repeated_bag         | "an earlier remark asks for the same bag, which is attached just once"
-  not_infant_and_adult | "an INFT remark has to be for one listed infant and one adult"
-  no_adult_on_flight   | "the infant's adult isn't on this flight, or no adult on it is free"
-  ambiguous_adult      | "more than one adult could hold the infant on this flight"
-  lap_taken            | "the adult already holds another infant on this flight"
-  infant_left_out      | "the infant has no flights, or misses part of their adult's journey"
+pub table Problem         | explanation: Str {
+  flights_overlap         | "the second flight leaves before the first one lands"
+  connection_too_short    | "there's less time between these flights than the limits allow"
+  canceled_and_active     | "this flight was kept, but a later entry cancels the same departure"
+  unconfirmed_alternative | "this flight isn't confirmed, and is an alternative to confirmed travel"
+  unknown_code            | "the code isn't known, so this may be a request for assistance"
+  not_a_service           | "this is a note, which orders have no place for"
+  assistance_in_text      | "the text mentions assistance, but the code isn't for assistance"
+  unreadable_reference    | "something after the code isn't a traveler, a flight or a note"
+  no_such_traveler        | "nobody in the booking fits the remark"
+  ambiguous_traveler      | "the remark could be for more than one traveler"
+  travelers_disagree      | "the remark's references point to different travelers"
+  no_such_flight          | "none of the traveler's flights fits the remark"
+  ambiguous_flight        | "the remark could be for more than one flight"
+  flight_discarded        | "the remark's flight was discarded, and nothing replaces it"
+  meals_conflict          | "another remark asks for a different meal, so neither is attached to this flight"
+  repeated_bag            | "an earlier remark asks for the same bag, which is attached just once"
+  not_infant_and_adult    | "an INFT remark has to be for one listed infant and one adult"
+  no_adult_on_flight      | "the infant's adult isn't on this flight, or no adult on it is free"
+  ambiguous_adult         | "more than one adult could hold the infant on this flight"
+  lap_taken               | "the adult already holds another infant on this flight"
+  infant_left_out         | "the infant has no flights, or misses part of their adult's journey"
 }
 
 pub Problem is Json
