@@ -1,4 +1,6 @@
 // One traveler's active flights and journeys.
+part itinerary_rules
+
 import ./bookings { Booking }
 import ./flights { Flight }
 import ./journeys { Journey, connects, group_journeys, judge_gap, lone_journeys }
@@ -19,28 +21,6 @@ pub spec fn Itinerary.is_exact(self, flights: [Flight], traveler: Size) -> Bool 
 pub spec fn are_exact(booking: Booking, itineraries: [Itinerary]) -> Bool {
   itineraries.size == booking.names.size
     and every traveler, itinerary in itineraries { itinerary.is_exact(booking.flights, traveler) }
-}
-
-spec fn is_seat(flights: [Flight], entry: Size, traveler: Size) -> Bool {
-  is_active(flights, entry, traveler) and flights[entry].status() == :confirmed
-}
-
-// Two of the traveler's confirmed flights connect, and none of their others leaves between them.
-spec fn is_confirmed_connection(
-  flights: [Flight],
-  traveler: Size,
-  limits: Limits,
-  first: Size,
-  next: Size,
-) -> Bool {
-  is_seat(flights, first, traveler)
-    and is_seat(flights, next, traveler)
-    and connects(flights[first], flights[next], limits)
-    and every other: Size {
-      if is_seat(flights, other, traveler) {
-        not (leaves_before(flights, first, other) and leaves_before(flights, other, next))
-      }
-    }
 }
 
 pub fn Itinerary.new(flights: [Flight], traveler: Size, limits: Limits) -> Itinerary {
@@ -68,17 +48,18 @@ pub fn Itinerary.new(flights: [Flight], traveler: Size, limits: Limits) -> Itine
   seats = active.filter(entry => flights[entry].status() is :confirmed)
   alternatives = active.filter(entry => is_alternative(flights, seats, flights[entry], limits))
   planned = active.filter(entry => not alternatives.has(entry))
+
+  // No flight is lost or repeated.
   proof permutation_partition(
     active,
     entry => not alternatives.has(entry),
     entry => is_alternative(flights, seats, flights[entry], limits),
   )
-  prove is_permutation(planned + alternatives, active)
+
+  // No confirmed connection is split.
   prove is_in_order(flights, seats)
   prove is_in_order(flights, planned)
   prove every entry: Size { seats.has(entry) == is_seat(flights, entry, traveler) }
-  prove every entry in planned { is_active(flights, entry, traveler) }
-  prove every entry in seats { planned.has(entry) }
   prove every entry in planned { not is_alternative(flights, seats, flights[entry], limits) }
   prove every first: Size, next: Size {
     if is_confirmed_connection(flights, traveler, limits, first, next) {
@@ -128,22 +109,6 @@ fn is_alternative(flights: [Flight], seats: [Size], flight: Flight, limits: Limi
   }
 
   false
-}
-
-spec fn are_neighbors(entries: [Size], first: Size, next: Size) -> Bool {
-  entries.has(first) and every at, entry in entries {
-    if entry == first { entries.get(at + 1) == next }
-  }
-}
-
-proof fn neighbors_in_order(flights: [Flight], entries: [Size], first: Size, next: Size) {
-  require is_in_order(flights, entries), entries.has(first), entries.has(next)
-  require leaves_before(flights, first, next)
-  require every entry in entries {
-    not (leaves_before(flights, first, entry) and leaves_before(flights, entry, next))
-  }
-
-  claim are_neighbors(entries, first, next)
 }
 
 pub fn Itinerary.journey_with(self, entry: Size) -> read Journey {
