@@ -11,19 +11,6 @@
   route can't be part of a journey. Remarks keep their rules, so it goes there alone, the alternative
   is queued, and the order is released with no wheelchair on the confirmed flights.
 
-SPEC.md gives no formats, so README.md defines them. These choices are the owner's to confirm:
-
-- **Does an infant with no adult hold the order?** The spec only says so of assistance. But a
-  released order can't keep an infant linked on every flight otherwise, so it's held.
-- **Does a remark with an unknown code hold the order?** It's held, since `WHCR` may be a mistyped
-  request for a wheelchair.
-- **Do overlapping flights or too short a connection hold the order?** They're queued for review,
-  and the order is released.
-- **Is a trip that has begun historical or upcoming?** It's upcoming until its last flight lands,
-  and is never split between the two.
-- **Should one malformed booking stop the run?** It does, since skipping it would lose its
-  travelers. So does a locator that's used twice, though old systems do reuse them over the years.
-
 ## Rules that must always hold
 
 1. Each flight that I'm still booked on, alternatives included, is in my order exactly once, and no
@@ -40,6 +27,15 @@ SPEC.md gives no formats, so README.md defines them. These choices are the owner
 
 ## Other rules
 
+- The formats of the export, the limits and the results are those that README.md defines.
+- An infant with no adult holds the order.
+- A remark with an unknown code holds the order, since `WHCR` may be a mistyped request for a
+  wheelchair.
+- Overlapping flights and too short a connection are queued for review, and don't hold the order.
+- A trip that has begun is upcoming until its last flight lands, and is never split between the
+  historical and upcoming orders.
+- One malformed booking stops the run, since skipping it would lose its travelers. So does a locator
+  that's used twice.
 - A canceled entry never cancels another entry. If it comes after an active one for the very same
   departure, the flight is kept and queued for review.
 - Waitlisted and requested flights are active, and keep their status in the order.
