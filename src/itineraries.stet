@@ -60,6 +60,8 @@ pub fn Itinerary.new(flights: [Flight], traveler: Size, limits: Limits) -> Itine
   prove is_in_order(flights, seats)
   prove is_in_order(flights, planned)
   prove every entry: Size { seats.has(entry) == is_seat(flights, entry, traveler) }
+  prove every entry in planned { is_active(flights, entry, traveler) }
+  prove every entry in seats { planned.has(entry) }
   prove every entry in planned { not is_alternative(flights, seats, flights[entry], limits) }
   prove every first: Size, next: Size {
     if is_confirmed_connection(flights, traveler, limits, first, next) {
@@ -68,6 +70,10 @@ pub fn Itinerary.new(flights: [Flight], traveler: Size, limits: Limits) -> Itine
   } by {
     // They're neighbors among the seats, so whatever else leaves between them is an alternative.
     neighbors_in_order(flights, seats, first, next)
+    prove every entry in planned {
+      not (leaves_before(flights, first, entry) and leaves_before(flights, entry, next))
+    }
+
     neighbors_in_order(flights, planned, first, next)
   }
 
