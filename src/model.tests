@@ -5,41 +5,41 @@ import ./bookings { read_booking }
 import ./orders { Leg, Remodeled, Traveler, remodel }
 import ./samples { march, sample_limits }
 
-const names = `["LEE/ANN","LEE/BO","LEE/CY (INF)","LEE/DI (INF)"]`
+const twins = `["LEE/ANN","LEE/BO","LEE/CY (INF)","LEE/DI (INF)"]`
 
-table Place | code: Str {
-  heathrow  | "LHR"
-  gatwick   | "LGW"
-  new_york  | "JFK"
-  paris     | "CDG"
+pub table Place | code: Str {
+  heathrow      | "LHR"
+  gatwick       | "LGW"
+  new_york      | "JFK"
+  paris         | "CDG"
 }
 
-table Zone | hours: Int | text: Str {
-  utc      | 0          | "Z"
-  west     | -5         | "-05:00"
-  east     | 13         | "+13:00"
+pub table Zone | hours: Int | text: Str {
+  utc          | 0          | "Z"
+  west         | -5         | "-05:00"
+  east         | 13         | "+13:00"
 }
 
-table Party    | numbers: [Int] {
-  everyone     | [1, 2, 3, 4]
-  ann          | [1]
-  ann_and_baby | [1, 3]
-  bo_and_baby  | [2, 4]
-  all_but_bo   | [1, 3, 4]
+pub table Party | numbers: [Int] {
+  everyone      | [1, 2, 3, 4]
+  ann           | [1]
+  ann_and_baby  | [1, 3]
+  bo_and_baby   | [2, 4]
+  all_but_bo    | [1, 3, 4]
 }
 
-table State  | code: Str {
-  confirmed  | "HK"
-  retimed    | "TK"
-  waitlisted | "HL"
-  requested  | "NN"
-  canceled   | "XX"
+pub table State | code: Str {
+  confirmed     | "HK"
+  retimed       | "TK"
+  waitlisted    | "HL"
+  requested     | "NN"
+  canceled      | "XX"
 }
 
 type Small = Int where 1 <= it <= 4
 type Slot = Int where 0 <= it <= 24
 
-data Entry {
+pub data Entry {
   number: Small,
   origin: Place,
   destination: Place,
@@ -52,8 +52,8 @@ data Entry {
 // Minutes count from the start of March in UTC. Steps of 45 often land exactly on a limit.
 fn Entry.departs(self) -> Int { 1440 + 45 * @slot }
 fn Entry.arrives(self) -> Int { @departs() + 90 }
-fn Entry.local_day(self) -> Int { (@departs() + 60 * @zone.hours) / 1440 }
-fn Entry.is_confirmed(self) -> Bool { @state is :confirmed | :retimed }
+pub fn Entry.local_day(self) -> Int { (@departs() + 60 * @zone.hours) / 1440 }
+pub fn Entry.is_confirmed(self) -> Bool { @state is :confirmed | :retimed }
 
 fn Entry.is_for(self, traveler: Int) -> Bool {
   @state is not :canceled and @party.numbers.has(traveler)
@@ -64,7 +64,7 @@ fn clock_text(minutes: Int, zone: Zone) -> Text {
   "2027-03-0{local / 1440 + 1}T{(local / 60 % 24).zero_pad(2)}:{(local % 60).zero_pad(2)}:00{zone.text}"
 }
 
-fn remodel_entries(entries: [Entry], remarks: [Text]) -> Remodeled {
+pub fn export_line(names: Str, entries: [Entry], remarks: [Text]) -> Text {
   flights = entries.map(entry => {
     json.object()
       .put("flight", "ZZ{entry.number}")
@@ -78,13 +78,20 @@ fn remodel_entries(entries: [Entry], remarks: [Text]) -> Remodeled {
   })
 
   remarks_json = remarks.map(remark => json.quote(remark)).join(",")
-  line = "\{\"locator\":\"A\",\"names\":{names},\"flights\":[{flights.join(",")}],\"remarks\":[{remarks_json}]}"
+  "\{\"locator\":\"A\",\"names\":{names},\"flights\":[{flights.join(",")}],\"remarks\":[{remarks_json}]}"
+}
+
+pub fn remodel_line(line: Str) -> Remodeled {
   remodel(read_booking(line), sample_limits(), march("01T00:00Z").instant)
+}
+
+fn remodel_entries(entries: [Entry], remarks: [Text]) -> Remodeled {
+  remodel_line(export_line(twins, entries, remarks))
 }
 
 fn are_on_one_day(a: Entry, b: Entry) -> Bool { a.local_day() == b.local_day() or a.slot == b.slot }
 
-fn are_one_flight(a: Entry, b: Entry) -> Bool {
+pub fn are_one_flight(a: Entry, b: Entry) -> Bool {
   (a.number, a.origin) == (b.number, b.origin) and are_on_one_day(a, b)
 }
 
@@ -98,7 +105,7 @@ fn is_within_limits(a: Entry, b: Entry) -> Bool {
 }
 
 // Returns the numbers of the traveler's active entries, by departure and then by number.
-fn model_active(entries: [Entry], traveler: Int) -> List<Int> {
+pub fn model_active(entries: [Entry], traveler: Int) -> List<Int> {
   var kept = List<Int>()
   for at, entry in entries {
     if not entry.is_for(traveler) { continue }
@@ -140,7 +147,7 @@ fn model_alternatives(entries: [Entry], traveler: Int) -> List<Int> {
 }
 
 // Returns the entries' numbers, by journey, with the minutes on the ground before each.
-fn model_journeys(entries: [Entry], traveler: Int) -> List<List<(Int, Int?)>> {
+pub fn model_journeys(entries: [Entry], traveler: Int) -> List<List<(Int, Int?)>> {
   alternatives = model_alternatives(entries, traveler)
   var journeys = List<List<(Int, Int?)>>()
   for number in model_active(entries, traveler) {
@@ -158,7 +165,7 @@ fn model_journeys(entries: [Entry], traveler: Int) -> List<List<(Int, Int?)>> {
   journeys
 }
 
-fn legs_of(traveler: Traveler) -> List<Leg> {
+pub fn legs_of(traveler: Traveler) -> List<Leg> {
   traveler.journeys.flat_map(journey => journey.flights)
 }
 

@@ -1,0 +1,221 @@
+// Compares where drawn remarks end up with a slow model of README.md, which shares no code with the
+// program. Travelers, entries and remarks count from 1. A pairing is a traveler and an entry.
+import ./draws { Request, Sample, draw_samples }
+import ./model { Entry, are_one_flight, legs_of, model_active, model_journeys, remodel_line }
+
+fn Sample.entry(self, number: Int) -> Entry { @entries[number - 1] }
+
+fn Sample.listed(self, traveler: Int) -> List<Int> {
+  List
+    .filled_by(@entries.size, at => Int(at + 1))
+    .filter(number => @entry(number).party.numbers.has(traveler))
+}
+
+fn only<T: Copy + Equal>(choices: [T]) -> T? {
+  first = try choices.first()
+  if choices.all(choice => choice == first) { first } else { none }
+}
+
+fn Request.names_no_flight(self) -> Bool {
+  @entries.is_empty() and @flight is none and @day is none and @route is none
+}
+
+fn Request.fits_day(self, entry: Entry) -> Bool { @day is none or @day == entry.local_day() + 1 }
+
+fn Request.fits(self, entry: Entry) -> Bool {
+  (@flight is none or @flight == entry.number)
+    and (@route is none or @route == (entry.origin, entry.destination))
+    and @fits_day(entry)
+}
+
+fn Request.spans(self, first: Entry, last: Entry) -> Bool {
+  @flight is none and @route == (first.origin, last.destination) and @fits_day(first)
+}
+
+// Returns the active entries that a remark on this one could move to.
+fn Sample.heirs(self, traveler: Int, number: Int) -> List<Int> {
+  active = model_active(@entries, traveler)
+  if active.has(number) { return [number] }
+  gone = @entry(number)
+  same = active.filter(other => are_one_flight(@entry(other), gone))
+  if not same.is_empty() { return same }
+
+  active.filter(other => {
+    entry = @entry(other)
+    (entry.origin, entry.destination, entry.local_day())
+      == (gone.origin, gone.destination, gone.local_day())
+  })
+}
+
+// Returns none unless the request has just one reading for this traveler.
+fn Sample.flights_meant(self, request: Request, traveler: Int) -> List<Int>? {
+  active = model_active(@entries, traveler)
+  if request.names_no_flight() {
+    return if active.is_empty() { none } else { active }
+  }
+
+  fitting = @listed(traveler).filter(number => request.fits(@entry(number)))
+  if not request.entries.is_empty() {
+    var meant = List<Int>()
+    for number in request.entries {
+      if not fitting.has(number) { return none }
+      meant.push_unique(try only(@heirs(traveler, number)))
+    }
+
+    return meant
+  }
+
+  journeys = model_journeys(@entries, traveler)
+    .map(journey => journey.map(((number, _)) => number))
+    .filter(numbers => request.spans(@entry(numbers[0]), @entry(numbers[numbers.size - 1])))
+  only(journeys + fitting.flat_map(number => @heirs(traveler, number)).map(heir => [heir].list()))
+}
+
+const everyone: List<Int> = [1, 2, 3, 4]
+
+fn Sample.is_infant(self, traveler: Int) -> Bool { @people[traveler - 1].age is :infant }
+
+// Returns those whom the request gives by number, and those that it gives by name.
+fn Sample.people_given(self, request: Request) -> (Set<Int>, Set<Int>)? {
+  if not request.travelers.all(number => everyone.has(number)) { return none }
+  var named = Set<Int>()
+  for alias in request.aliases {
+    named.add(try only(everyone.filter(traveler => alias.people.has(@people[traveler - 1]))))
+  }
+
+  (Set.of(request.travelers), named)
+}
+
+// This counts the entries that were discarded too.
+fn Sample.was_booked_on(self, request: Request, traveler: Int) -> Bool {
+  listed = @listed(traveler)
+  if not request.entries.is_empty() { return listed.any(number => request.entries.has(number)) }
+
+  request.names_no_flight() or listed.any(first => {
+    request.fits(@entry(first)) or listed.any(last => request.spans(@entry(first), @entry(last)))
+  })
+}
+
+fn Sample.travelers_meant(self, request: Request) -> List<Int>? {
+  (numbered, named) = try @people_given(request)
+  given = numbered.union(named)
+  if not given.is_empty() {
+    agree = numbered.is_empty() or named.is_empty() or numbered == named
+    return if agree and not request.is_for_all { given.keys() } else { none }
+  }
+
+  candidates = everyone.filter(traveler => {
+    @is_infant(traveler) == (request.code is :baby_meal) and @was_booked_on(request, traveler)
+  })
+
+  if not request.is_for_all { return [try only(candidates)] }
+  flying = candidates.filter(traveler => not model_active(@entries, traveler).is_empty())
+  if flying.is_empty() { none } else { flying }
+}
+
+// Returns the infant of an INFT remark, and the adult if it names one.
+fn Sample.infant_and_adult(self, request: Request) -> (Int, Int?)? {
+  (numbered, named) = try @people_given(request)
+  given = numbered.union(named).keys()
+  holders = given.filter(traveler => not @is_infant(traveler))
+  if request.is_for_all or holders.size > 1 { return none }
+  if holders.any(traveler => @people[traveler - 1].age is :child) { return none }
+
+  infants = if given.size > holders.size { given } else { everyone }
+  (try only(infants.filter(traveler => @is_infant(traveler))), holders.first())
+}
+
+fn Request.hides_assistance(self) -> Bool {
+  @note == "NEEDS A WHEELCHAIR" and @code is not :wheelchair | :escort
+}
+
+// Returns the pairings that the request is for, or no pairings if it can't be placed.
+fn Sample.pairings_meant(self, request: Request) -> List<(Int, Int)> {
+  if request.code is :note | :mistyped or request.hides_assistance() { return [] }
+  travelers = if request.code is :infant {
+    [(@infant_and_adult(request) else return []).0].list()
+  } else {
+    @travelers_meant(request) else return []
+  }
+
+  var pairings = List<(Int, Int)>()
+  for traveler in travelers {
+    for entry in (@flights_meant(request, traveler) else return []) {
+      pairings.push((traveler, entry))
+    }
+  }
+
+  pairings.sorted()
+}
+
+fn Sample.has_two_meals(self, pairing: (Int, Int)) -> Bool {
+  [draws.Code.vegan, :baby_meal].all(code => {
+    @requests.any(request => request.code == code and @pairings_meant(request).has(pairing))
+  })
+}
+
+fn Request.is_vital(self) -> Bool {
+  @code is :wheelchair | :escort | :infant | :mistyped or @hides_assistance()
+}
+
+fn check_remarks(sample: Sample) {
+  line = sample.line()
+  remodeled = remodel_line(line)
+  for at, request in sample.requests {
+    var attached = List<(Int, Int)>()
+    for traveler in remodeled.order.travelers {
+      for leg in legs_of(traveler) {
+        for service in leg.services.filter(each => each.remarks.has(at + 1)) {
+          expect service.code == request.code.text and service.note == request.note
+          attached.push((traveler.number, leg.entry))
+        }
+      }
+    }
+
+    pairings = sample.pairings_meant(request)
+    is_meal = request.code is :vegan | :baby_meal
+    clashing = pairings.filter(pairing => is_meal and sample.has_two_meals(pairing))
+    expect (line, at, attached.sorted())
+      == (line, at, pairings.filter(pairing => not clashing.has(pairing)))
+
+    items = remodeled.review.filter(item => item.remark == at + 1)
+    expect items.all(item => item.text == request.text())
+    if pairings.is_empty() {
+      expect items.map(item => item.holds_order) == [request.is_vital()]
+    } else {
+      queued = items.filter(item => item.problem is not :repeated_bag)
+      expect queued.map(item => (item.traveler else 0, item.entries[0])).sorted() == clashing
+      expect items.all(item => not item.holds_order)
+    }
+  }
+}
+
+test "each remark reaches just the travelers and flights that it means, or is queued" (seed: u64) {
+  for sample in draw_samples(seed, 20) { check_remarks(sample) }
+}
+
+// Without this, the draws could drift until no remark fits and the test above shows nothing.
+test "the draws have every kind of reference, both placed and refused" {
+  var seen = Map<(Text, Bool), Int>()
+  for sample in draw_samples(1, 1500) {
+    for request in sample.requests {
+      pairings = sample.pairings_meant(request)
+      for (kind, is_used) in [
+        ("ALL", request.is_for_all),
+        ("/P", not request.travelers.is_empty()),
+        ("name", not request.aliases.is_empty()),
+        ("no traveler", request.travelers.is_empty() and request.aliases.is_empty()),
+        ("/S", not request.entries.is_empty()),
+        ("flight", request.flight is not none),
+        ("day", request.day is not none),
+        ("route", request.route is not none),
+        ("journey", request.route is not none and not sample.entries.any(e => request.fits(e))),
+        ("INFT", request.code is :infant),
+      ] {
+        if is_used { seen.increment((kind, pairings.is_empty())) }
+      }
+    }
+  }
+
+  expect seen.size == 20 and seen.all((_, count) => count >= 10)
+}
