@@ -72,7 +72,8 @@ pub fn link_infants(booking: Booking, itineraries: [Itinerary], requests: [LapRe
   proved require are_exact(booking, itineraries)
   claim result.issues.any(issue => issue.holds_order) or all_linked(booking, result.links)
 
-  var laps = Laps {}, taken = Set<Pairing>()
+  // An adult's lap is taken on their own entry, and they carry an infant on the infant's entry.
+  var laps = Laps {}, taken = Set<Pairing>(), carrying = Set<Pairing>()
   infants = infant_pairings(booking, itineraries)
   for at, infant in infants {
     invariant laps.issues.any(issue => issue.holds_order)
@@ -89,7 +90,12 @@ pub fn link_infants(booking: Booking, itineraries: [Itinerary], requests: [LapRe
 
     _ = {
       lap = choose_lap(booking, itineraries, requests, infant)
-      if not taken.add(lap) { fail Problem.lap_taken }
+      if taken.has(lap) or is_carrying(booking.flights, carrying, lap.traveler, infant.entry) {
+        fail Problem.lap_taken
+      }
+
+      taken.add(lap)
+      carrying.add(Pairing { traveler: lap.traveler, entry: infant.entry })
       laps.links[infant] = lap
     } catch problem {
       laps.issues.push(Issue {
@@ -102,6 +108,19 @@ pub fn link_infants(booking: Booking, itineraries: [Itinerary], requests: [LapRe
   }
 
   laps
+}
+
+// Two infants' entries can be the same flight and still match different entries of the adult's, if
+// their offsets put one departure on two days.
+fn is_carrying(flights: [Flight], carrying: Set<Pairing>, adult: Size, infant_entry: Size) -> Bool {
+  for entry, flight in flights {
+    if flight.is_same_as(flights[infant_entry])
+        and carrying.has(Pairing { traveler: adult, entry }) {
+      return true
+    }
+  }
+
+  false
 }
 
 fn infant_pairings(booking: Booking, itineraries: [Itinerary]) -> List<Pairing> {

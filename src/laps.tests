@@ -80,3 +80,13 @@ test "an infant who was dropped from a rebooking is queued, and the order is rel
   expect links(names, [outbound, inbound + " 1"], []) == "P2S1>P1"
   expect links(names, [outbound.replace("HK", "XX")], []) == ""
 }
+
+test "a lap holds one infant even if their offsets put one departure on two days" {
+  entries = [
+    "ZZ1 JFK LHR 01T22:00-05:00 02T10:00Z HK 2",
+    "ZZ1 JFK LHR 02T03:00Z 02T10:00Z HK 3",
+    "ZZ1 JFK LHR 01T22:15-05:00 02T10:15Z TK 1",
+    "ZZ1 JFK LHR 02T22:00-05:00 03T10:00Z HK 1",
+  ]
+  expect links(twins[1..], entries, []) == "P2S1>P1 lap_taken"
+}

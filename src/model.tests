@@ -26,6 +26,8 @@ pub table Party | numbers: [Int] {
   ann_and_baby  | [1, 3]
   bo_and_baby   | [2, 4]
   all_but_bo    | [1, 3, 4]
+  first_baby    | [3]
+  second_baby   | [4]
 }
 
 pub table State | code: Str {
@@ -290,7 +292,8 @@ test "infants each have their own adult aboard, or the order is held" (
 
   for first in legs_of(travelers[2]) {
     for second in legs_of(travelers[3]) {
-      if first.entry == second.entry and first.on_lap_of is not none {
+      if are_one_flight(entries[first.entry - 1], entries[second.entry - 1])
+          and first.on_lap_of is not none {
         expect first.on_lap_of != second.on_lap_of
       }
     }

@@ -1,7 +1,8 @@
-// Compares where drawn remarks end up with a slow model of README.md, which shares no code with the
-// program. Travelers, entries and remarks count from 1. A pairing is a traveler and an entry.
+// Compares where drawn remarks and infants end up with a slow model of README.md, which shares no
+// code with the program. Numbers count from 1 here. A pairing is a traveler and an entry.
 import ./draws { Request, Sample, draw_samples }
-import ./model { Entry, are_one_flight, legs_of, model_active, model_journeys, remodel_line }
+import ./model { Entry, Zone, are_one_flight, legs_of, model_active, model_journeys, remodel_line }
+import ./orders { Remodeled }
 
 fn Sample.entry(self, number: Int) -> Entry { @entries[number - 1] }
 
@@ -218,4 +219,102 @@ test "the draws have every kind of reference, both placed and refused" {
   }
 
   expect seen.size == 20 and seen.all((_, count) => count >= 10)
+}
+
+// Returns the pairings of the infants for whom a remark names this adult.
+fn Sample.pairings_named_for(self, adult: Int) -> List<(Int, Int)> {
+  @requests
+    .filter(request => request.code is :infant and @infant_and_adult(request)?.1 == adult)
+    .flat_map(request => @pairings_meant(request))
+}
+
+// Returns the adult's pairing, if there's exactly one to choose.
+fn Sample.lap_for(self, infant: Int, number: Int) -> (Int, Int)? {
+  flight = @entry(number)
+  adults = everyone.filter(traveler => @people[traveler - 1].age is :adult)
+  named = adults.filter(adult => @pairings_named_for(adult).has((infant, number)))
+  var laps = List<(Int, Int)>()
+  for adult in adults {
+    for own in model_active(@entries, adult) {
+      seat = @entry(own)
+      is_aboard = are_one_flight(seat, flight)
+        and seat.destination == flight.destination
+        and (seat.is_confirmed() or not flight.is_confirmed())
+      is_free =
+        @pairings_named_for(adult).all(((_, other)) => not are_one_flight(@entry(other), seat))
+      if is_aboard and (named.has(adult) or (named.is_empty() and is_free)) {
+        laps.push((adult, own))
+      }
+    }
+  }
+
+  if laps.size == 1 { laps[0] } else { none }
+}
+
+fn check_laps(sample: Sample) -> Remodeled {
+  line = sample.line()
+  remodeled = remodel_line(line)
+  var must_hold =
+    sample.requests.any(request => request.is_vital() and sample.pairings_meant(request).is_empty())
+  var taken = List<(Int, Int, Int)>()  // An adult, their entry, and their infant's entry.
+  for traveler in remodeled.order.travelers {
+    for leg in legs_of(traveler) {
+      var holder: Int? = none
+      if sample.is_infant(traveler.number) {
+        if sample.lap_for(traveler.number, leg.entry) is some((adult, own))
+            and not taken.any(((other, other_own, entry)) => {
+              other == adult
+                and (other_own == own
+                  or are_one_flight(sample.entry(entry), sample.entry(leg.entry)))
+            }) {
+          holder = adult
+          taken.push((adult, own, leg.entry))
+        } else {
+          must_hold = true
+        }
+      }
+
+      expect (line, traveler.number, leg.entry, leg.on_lap_of)
+        == (line, traveler.number, leg.entry, holder)
+    }
+  }
+
+  expect (line, remodeled.standing is :held) == (line, must_hold)
+  remodeled
+}
+
+test "each infant is on the lap that's meant, and an order is held only when it has to be" (
+  seed: u64,
+) {
+  for sample in draw_samples(seed, 10) {
+    _ = check_laps(sample)
+
+    // Most of those are held for a remark, so try them with just the remarks that can be placed.
+    requests = sample.requests.filter(request => not sample.pairings_meant(request).is_empty())
+    _ = check_laps(Sample { ..sample, requests })
+  }
+}
+
+// Each infant has an entry of their own and Ann has two, all for ZZ1 from New York. They
+// leave at one of three instants, and each entry's offset may put it on either of two days.
+test "no adult holds two infants on one flight, however its entries are written" {
+  var departures = List<Entry>()
+  for (slot, zone) in [(0, Zone.west), (0, :utc), (2, :west), (2, :utc), (4, :west), (4, :utc)] {
+    departures.push(Entry {
+      number: 1,
+      origin: :new_york,
+      destination: :paris,
+      slot,
+      zone,
+      state: :confirmed,
+      party: :ann,
+    })
+  }
+
+  first = Entry { ..departures[each(0..2)], party: :first_baby }
+  second = Entry { ..departures[each(0..6)], party: :second_baby }
+  entries: List<Entry> = [first, second, departures[each(0..6)], departures[each(0..6)]]
+  remodeled = check_laps(Sample { people: [:ann, :al, :cy, :di], entries, requests: [] })
+  laps = remodeled.order.travelers[2..].map(infant => legs_of(infant)[0].on_lap_of)
+  if are_one_flight(first, second) { expect laps != [1, 1] and remodeled.standing == :held }
 }
