@@ -12,6 +12,43 @@ spec fn has_each_pairing_once(booking: Booking, order: Order) -> Bool {
   }
 }
 
+spec fn copies_booking(booking: Booking, order: Order) -> Bool {
+  order.locator == booking.locator and every index, traveler in order.travelers {
+    traveler.is_named(booking, index)
+      and traveler.lists_discards(booking.flights, index)
+      and every leg in traveler.legs() { leg.copies_entry(booking.flights) }
+  }
+}
+
+spec fn Traveler.is_named(self, booking: Booking, index: Size) -> Bool {
+  booking.names.get(index) is some(name)
+    and @number == index + 1
+    and @name == name
+    and @kind == name.kind
+}
+
+spec fn Traveler.lists_discards(self, flights: [Flight], index: Size) -> Bool {
+  every number: Int {
+    @discarded_entries.has(number) == is_discarded(flights, number - 1, index)
+  }
+}
+
+spec fn is_discarded(flights: [Flight], entry: Int, traveler: Size) -> Bool {
+  0 <= entry < flights.size
+    and flights[entry].lists(traveler)
+    and not is_active(flights, entry, traveler)
+}
+
+spec fn Leg.copies_entry(self, flights: [Flight]) -> Bool {
+  1 <= @entry <= flights.size
+    and @flight == flights[@entry - 1].designator
+    and @origin == flights[@entry - 1].origin
+    and @destination == flights[@entry - 1].destination
+    and @departs == flights[@entry - 1].departs
+    and @arrives == flights[@entry - 1].arrives
+    and @status == flights[@entry - 1].status()
+}
+
 spec fn has_every_lap(booking: Booking, order: Order) -> Bool {
   every index, traveler in order.travelers {
     if booking.names.get(index)?.kind == :infant {
@@ -43,39 +80,54 @@ spec fn Leg.assists(self, remark: Int) -> Bool {
 }
 
 // The leg has what the plan decided for this pairing.
-spec fn Leg.follows(self, plan: Plan, pairing: Pairing) -> Bool {
+spec fn Leg.follows(self, booking: Booking, plan: Plan, pairing: Pairing) -> Bool {
   @entry == pairing.entry + 1
+    and @copies_entry(booking.flights)
     and (if plan.laps.get(pairing) is some(lap) { @on_lap_of == lap.traveler + 1 })
     and every remark: Size {
       if plan.services.records(pairing, remark, :assistance) { @assists(remark) }
     }
 }
 
-spec fn legs_follow(legs: [Leg], plan: Plan, traveler: Size, entries: [Size]) -> Bool {
+spec fn legs_follow(
+  legs: [Leg],
+  booking: Booking,
+  plan: Plan,
+  traveler: Size,
+  entries: [Size],
+) -> Bool {
   legs.size == entries.size
-    and every at, entry in entries { legs[at].follows(plan, Pairing { traveler, entry }) }
+    and every at, entry in entries { legs[at].follows(booking, plan, Pairing { traveler, entry }) }
 }
 
 proof fn journeys_follow(
   written: [Journey],
+  booking: Booking,
   plan: Plan,
   traveler: Size,
   planned: [journeys.Journey],
 ) {
   require written.size == planned.size
   require every at, journey in planned {
-    legs_follow(written[at].flights, plan, traveler, journey.entries)
+    legs_follow(written[at].flights, booking, plan, traveler, journey.entries)
   }
 
   claim legs_follow(
     written.flat_map(journey => journey.flights),
+    booking,
     plan,
     traveler,
     planned.flat_map(journey => journey.entries),
   )
 
   if planned.size > 0 {
-    journeys_follow(written[..written.size - 1], plan, traveler, planned[..planned.size - 1])
+    journeys_follow(
+      written[..written.size - 1],
+      booking,
+      plan,
+      traveler,
+      planned[..planned.size - 1],
+    )
   }
 }
 
@@ -96,7 +148,7 @@ proof fn traveler_pairs_once(
   entry: Int,
 ) {
   require are_exact(booking, plan.itineraries), index < booking.names.size
-  require legs_follow(traveler.legs(), plan, index, plan.itineraries[index].entries)
+  require legs_follow(traveler.legs(), booking, plan, index, plan.itineraries[index].entries)
   claim traveler.legs().count(leg => leg.entry == entry + 1)
     == if is_active(booking.flights, entry, index) { 1 } else { 0 }
 
@@ -105,22 +157,26 @@ proof fn traveler_pairs_once(
 
 proof fn infant_has_laps(booking: Booking, plan: Plan, index: Size, infant: Traveler) {
   require are_exact(booking, plan.itineraries), index < booking.names.size
-  require legs_follow(infant.legs(), plan, index, plan.itineraries[index].entries)
+  require legs_follow(infant.legs(), booking, plan, index, plan.itineraries[index].entries)
   require all_linked(booking, plan.laps), booking.names[index].kind == :infant
   claim every leg in infant.legs() { leg.has_lap(booking) }
 }
 
 spec fn Order.follows(self, booking: Booking, plan: Plan) -> Bool {
   are_exact(booking, plan.itineraries)
+    and @locator == booking.locator
     and @travelers.size == booking.names.size
     and every index, traveler in @travelers {
-      legs_follow(traveler.legs(), plan, index, plan.itineraries[index].entries)
+      traveler.is_named(booking, index)
+        and traveler.lists_discards(booking.flights, index)
+        and legs_follow(traveler.legs(), booking, plan, index, plan.itineraries[index].entries)
     }
 }
 
 proof fn order_keeps_rules(booking: Booking, plan: Plan, order: Order) {
   require order.follows(booking, plan)
   claim has_each_pairing_once(booking, order)
+  claim copies_booking(booking, order)
   claim if all_linked(booking, plan.laps) { has_every_lap(booking, order) }
   claim if places_assistance(booking, booking.remarks, plan.services) {
     has_all_assistance(booking, order)

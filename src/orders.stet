@@ -74,6 +74,7 @@ pub data Remodeled { order: Order, standing: Standing, review: List<ReviewItem> 
 
 pub fn remodel(booking: Booking, limits: Limits, as_of: Moment) -> Remodeled {
   claim has_each_pairing_once(booking, result.order)
+  claim copies_booking(booking, result.order)
   claim result.standing == :held or has_every_lap(booking, result.order)
   claim result.standing == :held or has_all_assistance(booking, result.order)
 
@@ -93,11 +94,12 @@ pub fn remodel(booking: Booking, limits: Limits, as_of: Moment) -> Remodeled {
 
 fn traveler_of(booking: Booking, plan: Plan, traveler: Size) -> Traveler {
   proved require are_exact(booking, plan.itineraries) and traveler < booking.names.size
-  claim legs_follow(result.legs(), plan, traveler, plan.itineraries[traveler].entries)
+  claim result.is_named(booking, traveler) and result.lists_discards(booking.flights, traveler)
+  claim legs_follow(result.legs(), booking, plan, traveler, plan.itineraries[traveler].entries)
 
   itinerary = plan.itineraries[traveler]
   written = itinerary.journeys.map(journey => journey_of(booking, plan, traveler, journey))
-  proof journeys_follow(written, plan, traveler, itinerary.journeys)
+  proof journeys_follow(written, booking, plan, traveler, itinerary.journeys)
   Traveler {
     number: traveler + 1,
     name: booking.names[traveler],
@@ -108,8 +110,17 @@ fn traveler_of(booking: Booking, plan: Plan, traveler: Size) -> Traveler {
 }
 
 fn discarded_numbers(flights: [Flight], itinerary: Itinerary, traveler: Size) -> List<Int> {
+  proved require itinerary.is_exact(flights, traveler)
+  claim every number: Int {
+    result.has(number) == is_discarded(flights, number - 1, traveler)
+  }
+
   var numbers = List<Int>()
   for entry, flight in flights {
+    invariant every number: Int {
+      numbers.has(number) == (number <= entry and is_discarded(flights, number - 1, traveler))
+    }
+
     if flight.lists(traveler) and not itinerary.entries.has(entry) { numbers.push(entry + 1) }
   }
 
@@ -117,7 +128,7 @@ fn discarded_numbers(flights: [Flight], itinerary: Itinerary, traveler: Size) ->
 }
 
 fn journey_of(booking: Booking, plan: Plan, traveler: Size, journey: journeys.Journey) -> Journey {
-  claim legs_follow(result.flights, plan, traveler, journey.entries)
+  claim legs_follow(result.flights, booking, plan, traveler, journey.entries)
 
   Journey {
     origin: booking.flights[journey.first()].origin,
@@ -130,7 +141,7 @@ fn journey_of(booking: Booking, plan: Plan, traveler: Size, journey: journeys.Jo
 }
 
 fn leg_of(booking: Booking, plan: Plan, pairing: Pairing, gap: Gap?) -> Leg {
-  claim result.follows(plan, pairing)
+  claim result.follows(booking, plan, pairing)
 
   flight = booking.flights[pairing.entry]
   Leg {
