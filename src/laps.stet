@@ -44,33 +44,58 @@ pub fn read_lap_request(booking: Booking, itineraries: [Itinerary], remark: Rema
 // flight may be listed once for each of them.
 pub data Laps { links: Map<Pairing, Pairing> = Map(), issues: List<Issue> = [] }
 
-// This is an adult who is booked on the infant's flight, as far as the infant goes.
+// This is an adult who is booked on the infant's flight, as far as the infant goes, and who is
+// confirmed if the infant is.
 pub spec fn can_hold(booking: Booking, lap: Pairing, infant_entry: Int) -> Bool {
   booking.names.get(lap.traveler)?.kind == :adult
     and is_active(booking.flights, lap.entry, lap.traveler)
     and booking.flights.get(infant_entry) is some(flight)
     and booking.flights[lap.entry].is_same_as(flight)
     and booking.flights[lap.entry].destination == flight.destination
+    and (if flight.status() == :confirmed { booking.flights[lap.entry].status() == :confirmed })
 }
 
-// Every infant has a lap on every flight, and no two have the same one.
+pub spec fn is_infant_pairing(booking: Booking, pairing: Pairing) -> Bool {
+  booking.names.get(pairing.traveler)?.kind == :infant
+    and is_active(booking.flights, pairing.entry, pairing.traveler)
+}
+
+// Every infant has a lap on every flight.
 pub spec fn all_linked(booking: Booking, links: Map<Pairing, Pairing>) -> Bool {
-  (every infant: Pairing {
-    if booking.names.get(infant.traveler)?.kind == :infant
-        and is_active(booking.flights, infant.entry, infant.traveler) {
+  every infant: Pairing {
+    if is_infant_pairing(booking, infant) {
       links.get(infant) is some(lap) and can_hold(booking, lap, infant.entry)
     }
-  })
-    and every infant, lap in links {
-      every other, other_lap in links {
-        if other != infant { other_lap != lap }
-      }
+  }
+}
+
+// The two infants would be on one adult's lap at once.
+pub spec fn would_share(
+  flights: [Flight],
+  infant: Pairing,
+  lap: Pairing,
+  other: Pairing,
+  other_lap: Pairing,
+) -> Bool {
+  lap == other_lap
+    or (lap.traveler == other_lap.traveler
+      and infant.entry < flights.size
+      and other.entry < flights.size
+      and flights[other.entry].is_same_as(flights[infant.entry]))
+}
+
+pub spec fn none_shared(flights: [Flight], links: Map<Pairing, Pairing>) -> Bool {
+  every infant, lap in links {
+    every other, other_lap in links {
+      if other != infant { not would_share(flights, infant, lap, other, other_lap) }
     }
+  }
 }
 
 pub fn link_infants(booking: Booking, itineraries: [Itinerary], requests: [LapRequest]) -> Laps {
   proved require are_exact(booking, itineraries)
   claim result.issues.any(issue => issue.holds_order) or all_linked(booking, result.links)
+  claim none_shared(booking.flights, result.links)
 
   // An adult's lap is taken on their own entry, and they carry an infant on the infant's entry.
   var laps = Laps {}, taken = Set<Pairing>(), carrying = Set<Pairing>()
@@ -79,19 +104,25 @@ pub fn link_infants(booking: Booking, itineraries: [Itinerary], requests: [LapRe
     invariant laps.issues.any(issue => issue.holds_order)
       or every done in infants[..at] { laps.links.has(done) }
     invariant every linked, lap in laps.links {
-      taken.has(lap) and can_hold(booking, lap, linked.entry)
+      taken.has(lap)
+        and carrying.has(Pairing { traveler: lap.traveler, entry: linked.entry })
+        and can_hold(booking, lap, linked.entry)
     }
 
-    invariant every linked, lap in laps.links {
-      every other, other_lap in laps.links {
-        if other != linked { other_lap != lap }
-      }
-    }
+    invariant none_shared(booking.flights, laps.links)
 
     _ = {
       lap = choose_lap(booking, itineraries, requests, infant)
       if taken.has(lap) or is_carrying(booking.flights, carrying, lap.traveler, infant.entry) {
         fail Problem.lap_taken
+      }
+
+      prove every other, other_lap in laps.links {
+        not would_share(booking.flights, infant, lap, other, other_lap)
+      }
+
+      prove every other, other_lap in laps.links {
+        not would_share(booking.flights, other, other_lap, infant, lap)
       }
 
       taken.add(lap)
@@ -113,6 +144,10 @@ pub fn link_infants(booking: Booking, itineraries: [Itinerary], requests: [LapRe
 // Two infants' entries can be the same flight and still match different entries of the adult's, if
 // their offsets put one departure on two days.
 fn is_carrying(flights: [Flight], carrying: Set<Pairing>, adult: Size, infant_entry: Size) -> Bool {
+  claim result == any entry, flight in flights {
+    carrying.has(Pairing { traveler: adult, entry }) and flight.is_same_as(flights[infant_entry])
+  }
+
   for entry, flight in flights {
     if flight.is_same_as(flights[infant_entry])
         and carrying.has(Pairing { traveler: adult, entry }) {
@@ -126,10 +161,7 @@ fn is_carrying(flights: [Flight], carrying: Set<Pairing>, adult: Size, infant_en
 fn infant_pairings(booking: Booking, itineraries: [Itinerary]) -> List<Pairing> {
   proved require are_exact(booking, itineraries)
   claim every infant: Pairing {
-    if booking.names.get(infant.traveler)?.kind == :infant
-        and is_active(booking.flights, infant.entry, infant.traveler) {
-      result.has(infant)
-    }
+    if is_infant_pairing(booking, infant) { result.has(infant) }
   }
 
   var pairings = List<Pairing>()

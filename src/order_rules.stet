@@ -63,6 +63,29 @@ spec fn Leg.has_lap(self, booking: Booking) -> Bool {
   }
 }
 
+// No two travelers on the same flight are on the same adult's lap, whichever entries list them.
+spec fn shares_no_lap(booking: Booking, order: Order) -> Bool {
+  every index, traveler in order.travelers {
+    every other_index, other in order.travelers {
+      if index != other_index {
+        are_held_apart(booking.flights, traveler.legs(), other.legs())
+      }
+    }
+  }
+}
+
+spec fn are_held_apart(flights: [Flight], legs: [Leg], other_legs: [Leg]) -> Bool {
+  every leg in legs {
+    every other in other_legs {
+      if leg.on_lap_of is not none and leg.on_lap_of == other.on_lap_of {
+        1 <= leg.entry <= flights.size
+          and 1 <= other.entry <= flights.size
+          and not flights[other.entry - 1].is_same_as(flights[leg.entry - 1])
+      }
+    }
+  }
+}
+
 spec fn has_all_assistance(booking: Booking, order: Order) -> Bool {
   every index, text in booking.remarks {
     if category_of_remark(text) == :assistance {
@@ -83,7 +106,11 @@ spec fn Leg.assists(self, remark: Int) -> Bool {
 spec fn Leg.follows(self, booking: Booking, plan: Plan, pairing: Pairing) -> Bool {
   @entry == pairing.entry + 1
     and @copies_entry(booking.flights)
-    and (if plan.laps.get(pairing) is some(lap) { @on_lap_of == lap.traveler + 1 })
+    and (if plan.laps.get(pairing) is some(lap) {
+      @on_lap_of == lap.traveler + 1
+    } else {
+      @on_lap_of is none
+    })
     and every remark: Size {
       if plan.services.records(pairing, remark, :assistance) { @assists(remark) }
     }
@@ -178,6 +205,7 @@ proof fn order_keeps_rules(booking: Booking, plan: Plan, order: Order) {
   claim has_each_pairing_once(booking, order)
   claim copies_booking(booking, order)
   claim if all_linked(booking, plan.laps) { has_every_lap(booking, order) }
+  claim if none_shared(booking.flights, plan.laps) { shares_no_lap(booking, order) }
   claim if places_assistance(booking, booking.remarks, plan.services) {
     has_all_assistance(booking, order)
   }

@@ -7,7 +7,7 @@ import ./codes { Category }
 import ./flights { Designator, Flight, LocalTime, Status }
 import ./itineraries { Itinerary, are_exact }
 import ./journeys
-import ./laps { all_linked, can_hold }
+import ./laps { all_linked, can_hold, none_shared }
 import ./limits { Limits }
 import ./names { Kind, Name }
 import ./pairings { Pairing, is_active }
@@ -76,6 +76,7 @@ pub fn remodel(booking: Booking, limits: Limits, as_of: Moment) -> Remodeled {
   claim has_each_pairing_once(booking, result.order)
   claim copies_booking(booking, result.order)
   claim result.standing == :held or has_every_lap(booking, result.order)
+  claim shares_no_lap(booking, result.order)
   claim result.standing == :held or has_all_assistance(booking, result.order)
 
   // An order is held only for a reason that's in the queue.
