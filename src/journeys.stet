@@ -24,15 +24,38 @@ pub fn time_between(first: Flight, next: Flight) -> Duration {
   next.departs.instant - first.arrives.instant
 }
 
+pub const micros_per_minute = 60_000_000
+
+pub spec fn micros_between(first: Flight, next: Flight) -> Int {
+  next.departs.instant.micros() - first.arrives.instant.micros()
+}
+
 // What it means to connect: the time that really passes on the ground is within the limits.
 pub spec fn connects(first: Flight, next: Flight, limits: Limits) -> Bool {
-  micros = next.departs.instant.micros() - first.arrives.instant.micros()
+  micros = micros_between(first, next)
   limits.window(first.destination, next.origin) is some(window)
-    and window.min_minutes * 60_000_000 <= micros <= window.max_minutes * 60_000_000
+    and window.min_minutes * micros_per_minute <= micros <= window.max_minutes * micros_per_minute
+}
+
+// What each kind of gap means. Whether a connection turns back depends on the whole journey.
+spec fn Gap.lies_between(self, first: Flight, next: Flight, limits: Limits) -> Bool {
+  micros = micros_between(first, next)
+  window = limits.window(first.destination, next.origin)
+  is_too_soon = window is some(allowed) and micros < allowed.min_minutes * micros_per_minute
+  is_too_late = window is some(allowed) and micros > allowed.max_minutes * micros_per_minute
+  match self {
+    :connection | :turnaround => connects(first, next, limits)
+    :stopover => first.destination == next.origin and is_too_late
+    :overland =>
+      first.destination != next.origin and micros >= 0 and (window is none or is_too_late)
+    :too_short => micros >= 0 and is_too_soon
+    :overlap => micros < 0
+  }
 }
 
 pub fn judge_gap(first: Flight, next: Flight, limits: Limits) -> Gap {
   claim (result == :connection) == connects(first, next, limits)
+  claim result != :turnaround and result.lies_between(first, next, limits)
 
   // Whatever the limits say, nobody connects to a flight that has already left.
   claim if result == :connection { first.arrives.instant <= next.departs.instant }

@@ -23,9 +23,29 @@ pub data Limits {
 
 pub Limits is Json { usual as "default" }
 
+spec fn leads(pair: Str, landing: Str, leaving: Str) -> Bool {
+  pair.bytes == landing.bytes + ['-'] + leaving.bytes
+}
+
 // Returns the time allowed between landing at one airport and leaving from another or the same one.
 // Returns none if the two airports don't connect at all.
 pub fn Limits.window(self, landing: Airport, leaving: Airport) -> Window? {
+  // An airport's own limits come before the default.
+  claim if landing == leaving {
+    result == if @airports.has(landing) { @airports[landing] } else { @usual }
+  }
+
+  // A change of airport has just the limits that are listed for it, in that direction.
+  claim if landing != leaving {
+    every pair, window in @overland {
+      if leads(pair, landing, leaving) { result == window }
+    }
+  }
+
+  claim if landing != leaving and result is not none {
+    any pair, _ in @overland { leads(pair, landing, leaving) }
+  }
+
   if landing == leaving { return @airports.get(landing) else @usual }
   @overland.get("{landing}-{leaving}")
 }
