@@ -3,7 +3,9 @@ part itinerary_rules
 
 import ./bookings { Booking }
 import ./flights { Flight }
-import ./journeys { Journey, connects, group_journeys, judge_gap, lone_journeys }
+import ./journeys {
+  Journey, are_alone, are_grouped, connects, group_journeys, judge_gap, lone_journeys,
+}
 import ./limits { Limits }
 import ./pairings { active_entries, is_active, is_contradicted, is_in_order, leaves_before }
 import ./review { Issue, Problem }
@@ -25,24 +27,8 @@ pub spec fn are_exact(booking: Booking, itineraries: [Itinerary]) -> Bool {
 
 pub fn Itinerary.new(flights: [Flight], traveler: Size, limits: Limits) -> Itinerary {
   claim result.is_exact(flights, traveler)
-
-  // Nothing comes between the two flights of a confirmed connection.
-  claim every at, first in result.entries {
-    every next: Size {
-      if is_confirmed_connection(flights, traveler, limits, first, next) {
-        result.entries.get(at + 1) == next
-      }
-    }
-  }
-
-  // Nor does a journey end there, unless the second flight turns back.
-  claim every at in 1..result.journeys.size {
-    if result.journeys[at - 1].entries.last() is some(first)
-        and result.journeys[at].entries.first() is some(next)
-        and is_confirmed_connection(flights, traveler, limits, first, next) {
-      result.journeys[at - 1].has_left(flights, flights[next])
-    }
-  }
+  claim result.is_grouped(flights, traveler, limits)
+  claim result.keeps_connections(flights, traveler, limits)
 
   active = active_entries(flights, traveler)
   seats = active.filter(entry => flights[entry].status() is :confirmed)
@@ -77,26 +63,33 @@ pub fn Itinerary.new(flights: [Flight], traveler: Size, limits: Limits) -> Itine
     neighbors_in_order(flights, planned, first, next)
   }
 
-  Itinerary {
-    entries: planned + alternatives,
-    journeys: group_journeys(flights, planned, limits) + lone_journeys(alternatives),
-    alternatives,
+  // Just the right flights are set aside.
+  prove every entry in active {
+    is_alternative(flights, seats, flights[entry], limits)
+      == stands_in_for_seats(flights, traveler, limits, flights[entry])
+  } by {
+    seats_decide_alternatives(flights, traveler, limits, seats, flights[entry])
   }
+
+  prove is_in_order(flights, alternatives)
+  prove every entry in alternatives { is_active(flights, entry, traveler) }
+  prove every entry: Size { active.has(entry) == is_active(flights, entry, traveler) }
+  prove every entry: Size {
+    alternatives.has(entry)
+      == (is_active(flights, entry, traveler)
+        and stands_in_for_seats(flights, traveler, limits, flights[entry]))
+  }
+
+  grouped = group_journeys(flights, planned, limits)
+  lone = lone_journeys(alternatives)
+  prove (grouped + lone)[..grouped.size] == grouped and (grouped + lone)[grouped.size..] == lone
+  Itinerary { entries: planned + alternatives, journeys: grouped + lone, alternatives }
 }
 
 // An alternative is an unconfirmed flight that the traveler would take in place of confirmed ones.
 // The seats are their confirmed entries, in order of departure.
 fn is_alternative(flights: [Flight], seats: [Size], flight: Flight, limits: Limits) -> Bool {
-  claim if flight.status() == :confirmed { not result }
-  claim every at in 1..seats.size {
-    if flights.get(seats[at - 1]) is some(first)
-        and flights.get(seats[at]) is some(next)
-        and flight.status() != :confirmed
-        and connects(first, next, limits)
-        and first.departs.instant <= flight.departs.instant <= next.departs.instant {
-      result
-    }
-  }
+  claim result == stands_in_for(flights, seats, limits, flight)
 
   if flight.status() is :confirmed { return false }
   for at, entry in seats {

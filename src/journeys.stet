@@ -104,9 +104,49 @@ spec fn splits_at_turnarounds(flights: [Flight], journeys: [Journey], limits: Li
   }
 }
 
+spec fn never_turns_back(flights: [Flight], entries: [Size]) -> Bool {
+  every later in 1..entries.size {
+    every earlier in 0..later {
+      flights.get(entries[earlier])?.origin != flights.get(entries[later])?.destination
+    }
+  }
+}
+
+// This journey's gap says why it isn't part of the one before.
+spec fn Journey.starts_after(self, before: Journey, flights: [Flight], limits: Limits) -> Bool {
+  before.entries.last() is some(last_entry)
+    and @entries.first() is some(next_entry)
+    and flights.get(last_entry) is some(last)
+    and flights.get(next_entry) is some(next)
+    and @gap_before is some(gap)
+    and gap != :connection
+    and gap.lies_between(last, next, limits)
+    and (if gap == :turnaround { before.has_left(flights, next) })
+}
+
+// Each journey goes on for just as long as its flights connect without turning back.
+pub spec fn are_grouped(flights: [Flight], journeys: [Journey], limits: Limits) -> Bool {
+  (every journey in journeys {
+    not journey.entries.is_empty()
+      and all_connect(flights, journey.entries, limits)
+      and never_turns_back(flights, journey.entries)
+  })
+    and journeys.first()?.gap_before is none
+    and every at in 1..journeys.size {
+      journeys[at].starts_after(journeys[at - 1], flights, limits)
+    }
+}
+
+pub spec fn are_alone(journeys: [Journey], entries: [Size]) -> Bool {
+  journeys.size == entries.size and every at, journey in journeys {
+    journey.entries == [entries[at]] and journey.gap_before is none
+  }
+}
+
 // Makes each flight a journey of its own.
 pub fn lone_journeys(entries: [Size]) -> List<Journey> {
   claim result.flat_map(journey => journey.entries) == entries
+  claim are_alone(result, entries)
 
   entries.map(entry => Journey { entries: [entry], gap_before: none })
 }
@@ -115,13 +155,13 @@ pub fn lone_journeys(entries: [Size]) -> List<Journey> {
 pub fn group_journeys(flights: [Flight], entries: [Size], limits: Limits) -> List<Journey> {
   // No flight is lost, repeated or moved.
   claim result.flat_map(journey => journey.entries) == entries
-  claim every journey in result { all_connect(flights, journey.entries, limits) }
+  claim are_grouped(flights, result, limits)
   claim splits_at_turnarounds(flights, result, limits)
 
   var journeys = List<Journey>()
   for at, entry in entries {
     invariant journeys.flat_map(journey => journey.entries) == entries[..at]
-    invariant every journey in journeys { all_connect(flights, journey.entries, limits) }
+    invariant are_grouped(flights, journeys, limits)
     invariant splits_at_turnarounds(flights, journeys, limits)
 
     gap = journeys.last().map(journey => journey.gap_to(flights, flights[entry], limits))
