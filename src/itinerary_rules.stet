@@ -1,8 +1,15 @@
 // What an itinerary promises about its journeys, and the lemmas for proving that.
 part of itineraries
 
+pub spec fn all_grouped(booking: Booking, limits: Limits, itineraries: [Itinerary]) -> Bool {
+  every traveler, itinerary in itineraries {
+    itinerary.is_grouped(booking.flights, traveler, limits)
+      and itinerary.keeps_connections(booking.flights, traveler, limits)
+  }
+}
+
 // The flights are grouped in order of departure, and then come the alternatives, one by one.
-pub spec fn Itinerary.is_grouped(self, flights: [Flight], traveler: Size, limits: Limits) -> Bool {
+spec fn Itinerary.is_grouped(self, flights: [Flight], traveler: Size, limits: Limits) -> Bool {
   count = @journeys.size - @alternatives.size
   count >= 0
     and are_grouped(flights, @journeys[..count], limits)
@@ -18,7 +25,7 @@ pub spec fn Itinerary.is_grouped(self, flights: [Flight], traveler: Size, limits
 
 // Nothing comes between the two flights of a confirmed connection. Nor does a journey end there,
 // unless the second flight turns back.
-pub spec fn Itinerary.keeps_connections(
+spec fn Itinerary.keeps_connections(
   self,
   flights: [Flight],
   traveler: Size,

@@ -49,6 +49,72 @@ spec fn Leg.copies_entry(self, flights: [Flight]) -> Bool {
     and @status == flights[@entry - 1].status()
 }
 
+spec fn shows_itineraries(booking: Booking, order: Order, itineraries: [Itinerary]) -> Bool {
+  order.travelers.size == itineraries.size and every index, traveler in order.travelers {
+    traveler.shows(booking.flights, itineraries[index].journeys)
+  }
+}
+
+spec fn Traveler.shows(self, flights: [Flight], planned: [journeys.Journey]) -> Bool {
+  @journeys.size == planned.size
+    and every position, journey in @journeys { journey.shows(flights, planned, position) }
+}
+
+spec fn Journey.shows(
+  self,
+  flights: [Flight],
+  planned: [journeys.Journey],
+  position: Size,
+) -> Bool {
+  planned.get(position) is some(journey)
+    and @flights.size == journey.entries.size
+    and @flights.first()?.origin == @origin
+    and @flights.last()?.destination == @destination
+    and every at, leg in @flights {
+      leg.entry == journey.entries[at] + 1
+        and is_gap_before(leg.gap_before, flights, planned, position, at)
+    }
+}
+
+// Inside a journey, every gap is a connection. The one before it is from the previous journey's
+// end.
+spec fn is_gap_before(
+  gap: Gap?,
+  flights: [Flight],
+  planned: [journeys.Journey],
+  position: Size,
+  at: Size,
+) -> Bool {
+  journey = planned.get(position) else return false
+  entry = journey.entries.get(at) else return false
+  if at == 0 and journey.gap_before is none { return gap is none }
+
+  before = if at > 0 {
+    journey.entries.get(at - 1)
+  } else {
+    planned.get(position - 1)?.entries.last()
+  }
+
+  gap is some(written)
+    and (if at > 0 { written.kind == :connection } else { journey.gap_before == written.kind })
+    and before is some(previous_entry)
+    and flights.get(previous_entry) is some(previous)
+    and flights.get(entry) is some(next)
+    and written.measures(previous, next)
+}
+
+// The minutes are those that really pass, and only a part of a minute is dropped.
+spec fn Gap.measures(self, previous: Flight, next: Flight) -> Bool {
+  dropped = micros_between(previous, next) - @minutes * micros_per_minute
+  -micros_per_minute < dropped < micros_per_minute
+    and (if micros_between(previous, next) >= 0 { dropped >= 0 })
+    and (if previous.destination == next.origin {
+      @overland_from is none
+    } else {
+      @overland_from == previous.destination
+    })
+}
+
 spec fn has_every_lap(booking: Booking, order: Order) -> Bool {
   every index, traveler in order.travelers {
     if booking.names.get(index)?.kind == :infant {

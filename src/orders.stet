@@ -5,8 +5,8 @@ import json { Json }
 import ./bookings { Booking }
 import ./codes { Category }
 import ./flights { Designator, Flight, LocalTime, Status }
-import ./itineraries { Itinerary, are_exact }
-import ./journeys
+import ./itineraries { Itinerary, all_grouped, are_exact }
+import ./journeys { micros_between, micros_per_minute }
 import ./laps { all_linked, can_hold, none_shared }
 import ./limits { Limits }
 import ./names { Kind, Name }
@@ -70,11 +70,22 @@ pub Leg is Json {
 
 pub ReviewItem is Json
 
-pub data Remodeled { order: Order, standing: Standing, review: List<ReviewItem> }
+pub data Remodeled {
+  order: Order,
+  standing: Standing,
+  review: List<ReviewItem>,
+  itineraries: ProofOnly<List<Itinerary>>,  // lets the claims name the order's journeys by entry
+}
 
 pub fn remodel(booking: Booking, limits: Limits, as_of: Moment) -> Remodeled {
   claim has_each_pairing_once(booking, result.order)
   claim copies_booking(booking, result.order)
+
+  // The order has just the journeys and gaps that the rules call for.
+  claim are_exact(booking, result.itineraries)
+  claim all_grouped(booking, limits, result.itineraries)
+  claim shows_itineraries(booking, result.order, result.itineraries)
+
   claim result.standing == :held or has_every_lap(booking, result.order)
   claim shares_no_lap(booking, result.order)
   claim result.standing == :held or has_all_assistance(booking, result.order)
@@ -90,6 +101,7 @@ pub fn remodel(booking: Booking, limits: Limits, as_of: Moment) -> Remodeled {
     order,
     standing: plan.standing(booking, as_of),
     review: plan.issues.map(issue => review_item(booking, issue)),
+    itineraries: proof_only(plan.itineraries),
   }
 }
 
@@ -97,9 +109,10 @@ fn traveler_of(booking: Booking, plan: Plan, traveler: Size) -> Traveler {
   proved require are_exact(booking, plan.itineraries) and traveler < booking.names.size
   claim result.is_named(booking, traveler) and result.lists_discards(booking.flights, traveler)
   claim legs_follow(result.legs(), booking, plan, traveler, plan.itineraries[traveler].entries)
+  claim result.shows(booking.flights, plan.itineraries[traveler].journeys)
 
   itinerary = plan.itineraries[traveler]
-  written = itinerary.journeys.map(journey => journey_of(booking, plan, traveler, journey))
+  written = List.filled_by(itinerary.journeys.size, at => journey_of(booking, plan, traveler, at))
   proof journeys_follow(written, booking, plan, traveler, itinerary.journeys)
   Traveler {
     number: traveler + 1,
@@ -128,21 +141,32 @@ fn discarded_numbers(flights: [Flight], itinerary: Itinerary, traveler: Size) ->
   numbers
 }
 
-fn journey_of(booking: Booking, plan: Plan, traveler: Size, journey: journeys.Journey) -> Journey {
-  claim legs_follow(result.flights, booking, plan, traveler, journey.entries)
+fn journey_of(booking: Booking, plan: Plan, traveler: Size, position: Size) -> Journey {
+  proved require traveler < plan.itineraries.size
+    and position < plan.itineraries[traveler].journeys.size
+  claim legs_follow(
+    result.flights,
+    booking,
+    plan,
+    traveler,
+    plan.itineraries[traveler].journeys[position].entries,
+  )
+  claim result.shows(booking.flights, plan.itineraries[traveler].journeys, position)
 
+  planned = plan.itineraries[traveler].journeys
+  journey = planned[position]
   Journey {
     origin: booking.flights[journey.first()].origin,
     destination: booking.flights[journey.last()].destination,
-    flights: journey.entries.map(entry => {
-      gap = gap_before(booking.flights, plan.itineraries[traveler], journey, entry)
-      leg_of(booking, plan, Pairing { traveler, entry }, gap)
+    flights: List.filled_by(journey.entries.size, at => {
+      gap = gap_before(booking.flights, planned, position, at)
+      leg_of(booking, plan, Pairing { traveler, entry: journey.entries[at] }, gap)
     }),
   }
 }
 
 fn leg_of(booking: Booking, plan: Plan, pairing: Pairing, gap: Gap?) -> Leg {
-  claim result.follows(booking, plan, pairing)
+  claim result.follows(booking, plan, pairing) and result.gap_before == gap
 
   flight = booking.flights[pairing.entry]
   Leg {
@@ -164,24 +188,28 @@ fn leg_of(booking: Booking, plan: Plan, pairing: Pairing, gap: Gap?) -> Leg {
   }
 }
 
-// Returns none for the traveler's first flight, and for an alternative.
-fn gap_before(
-  flights: [Flight],
-  itinerary: Itinerary,
-  journey: journeys.Journey,
-  entry: Size,
-) -> Gap? {
-  kind = if entry == journey.first() { try journey.gap_before } else { journeys.Gap.connection }
-  at = itinerary.entries.find(entry) else panic("a journey's entries are in its itinerary")
-  previous = flights[itinerary.entries[at - 1]]
+// Returns the gap before the flight at `at` in the journey at `position`. There's none for the
+// traveler's first flight, or for an alternative.
+fn gap_before(flights: [Flight], planned: [journeys.Journey], position: Size, at: Size) -> Gap? {
+  claim is_gap_before(result, flights, planned, position, at)
+
+  journey = planned[position]
+  next = flights[journey.entries[at]]
+  if at > 0 {
+    return gap_between(flights[journey.entries[at - 1]], next, :connection)
+  }
+
+  kind = try journey.gap_before
+  gap_between(flights[planned[position - 1].last()], next, kind)
+}
+
+fn gap_between(previous: Flight, next: Flight, kind: journeys.Gap) -> Gap {
+  claim result.kind == kind and result.measures(previous, next)
+
   Gap {
     kind,
-    minutes: journeys.time_between(previous, flights[entry]).seconds() / 60,
-    overland_from: if previous.destination == flights[entry].origin {
-      none
-    } else {
-      previous.destination
-    },
+    minutes: journeys.time_between(previous, next).seconds() / 60,
+    overland_from: if previous.destination == next.origin { none } else { previous.destination },
   }
 }
 

@@ -1,6 +1,6 @@
 // Makes every decision about one booking. The orders module only writes them out.
 import ./bookings { Booking }
-import ./itineraries { Itinerary, are_exact }
+import ./itineraries { Itinerary, all_grouped, are_exact }
 import ./laps {
   LapRequest, all_linked, left_out_infants, link_infants, none_shared, read_lap_request,
 }
@@ -33,6 +33,7 @@ pub spec fn places_assistance(booking: Booking, remarks: [Text], services: Servi
 
 pub fn make_plan(booking: Booking, limits: Limits) -> Plan {
   claim are_exact(booking, result.itineraries)
+  claim all_grouped(booking, limits, result.itineraries)
   claim result.is_held() or all_linked(booking, result.laps)
   claim none_shared(booking.flights, result.laps)
   claim result.is_held() or places_assistance(booking, booking.remarks, result.services)
