@@ -2,7 +2,7 @@
 import ./bookings { Booking }
 import ./flights { Flight }
 import ./itineraries { Itinerary, are_exact }
-import ./pairings { Pairing, is_active }
+import ./pairings { Pairing, is_active, pairings_of }
 import ./placing { entries_meant, travelers_named, travelers_numbered }
 import ./remarks { Remark }
 import ./review { Issue, Problem }
@@ -10,9 +10,7 @@ import ./review { Issue, Problem }
 // What an INFT remark says. It may name no adult.
 pub data LapRequest { infant: Size, entries: List<Size>, adult: Size? }
 
-pub fn LapRequest.pairings(self) -> List<Pairing> {
-  @entries.map(entry => Pairing { traveler: @infant, entry })
-}
+pub fn LapRequest.pairings(self) -> List<Pairing> { pairings_of(@infant, @entries) }
 
 fn LapRequest.covers(self, pairing: Pairing) -> Bool {
   @infant == pairing.traveler and @entries.has(pairing.entry)

@@ -5,6 +5,15 @@ import ./flights { Flight }
 // One traveler on one flight.
 pub data Pairing { traveler: Size, entry: Size }
 
+pub fn pairings_of(traveler: Size, entries: [Size]) -> List<Pairing> {
+  claim result.size == entries.size
+  claim every pairing: Pairing {
+    result.has(pairing) == (pairing.traveler == traveler and entries.has(pairing.entry))
+  }
+
+  entries.map(entry => Pairing { traveler, entry })
+}
+
 fn is_live(flight: Flight, traveler: Size) -> Bool {
   flight.lists(traveler) and flight.status() is not :canceled
 }

@@ -1,10 +1,13 @@
 // Works out which travelers and flights a remark means. Where there's more than one reading, these
 // functions fail with a Problem and don't guess.
+part placing_rules
+
 import ./bookings { Booking }
 import ./flights { Flight }
 import ./itineraries { Itinerary, are_exact }
+import ./journeys { Journey }
 import ./names { Name }
-import ./pairings { Pairing, is_active }
+import ./pairings { Pairing, is_active, pairings_of }
 import ./remarks { Remark, Which, Who }
 import ./review { Problem }
 
@@ -18,11 +21,29 @@ pub fn place_service(booking: Booking, itineraries: [Itinerary], remark: Remark)
     }
   }
 
-  var pairings = List<Pairing>()
-  for traveler in travelers_served(booking, itineraries, remark) {
-    for entry in entries_meant(booking.flights, itineraries[traveler], traveler, remark.which) {
-      pairings.push(Pairing { traveler, entry })
+  claim succeeds == can_serve(booking, itineraries, remark)
+  claim if succeeds {
+    every pairing: Pairing {
+      result.has(pairing) == serves(booking, itineraries, remark, pairing)
     }
+  }
+
+  var pairings = List<Pairing>()
+  travelers = travelers_served(booking, itineraries, remark)
+  for done, traveler in travelers {
+    invariant pairings.is_empty() == (done == 0)
+    invariant every earlier in travelers[..done] {
+      are_flights_clear(booking.flights, itineraries[earlier], earlier, remark.which)
+    }
+
+    invariant every pairing: Pairing {
+      pairings.has(pairing)
+        == (travelers[..done].has(pairing.traveler)
+          and serves(booking, itineraries, remark, pairing))
+    }
+
+    entries = entries_meant(booking.flights, itineraries[traveler], traveler, remark.which)
+    pairings.append(pairings_of(traveler, entries))
   }
 
   if pairings.is_empty() { fail Problem.no_such_traveler }
@@ -30,6 +51,12 @@ pub fn place_service(booking: Booking, itineraries: [Itinerary], remark: Remark)
 }
 
 fn travelers_served(booking: Booking, itineraries: [Itinerary], remark: Remark) -> List<Size> {
+  proved require are_exact(booking, itineraries)
+  claim (succeeds and not result.is_empty()) == are_travelers_clear(booking, remark)
+  claim if succeeds {
+    every traveler: Size { result.has(traveler) == is_served(booking, remark, traveler) }
+  }
+
   numbered = travelers_numbered(booking, remark.who)
   named = travelers_named(booking, remark.who)
   if numbered.is_empty() and named.is_empty() {
@@ -38,18 +65,49 @@ fn travelers_served(booking: Booking, itineraries: [Itinerary], remark: Remark) 
 
   if remark.who.is_everyone { fail Problem.travelers_disagree }
   if named.is_empty() { return numbered }
+  proof increasing_lists_agree(numbered, named)
   if numbered.is_empty() or numbered == named { named } else { fail Problem.travelers_disagree }
 }
 
 // With no name, a baby meal is for an infant, and anything else is for someone with a seat.
 fn travelers_implied(booking: Booking, itineraries: [Itinerary], remark: Remark) -> List<Size> {
+  proved require are_exact(booking, itineraries)
+  claim if succeeds {
+    every traveler: Size {
+      result.has(traveler) == is_implied(booking, remark, traveler)
+    }
+  }
+
+  claim if succeeds and not remark.who.is_everyone { result.size <= 1 }
+  claim if fails {
+    not remark.who.is_everyone and every only: Size {
+      if is_implied(booking, remark, only) {
+        any other: Size { other != only and is_implied(booking, remark, other) }
+      }
+    }
+  }
+
   candidates = booking.travelers().filter(traveler => {
     (booking.names[traveler].kind is :infant) == (remark.code == "BBML")
       and concerns(booking.flights, traveler, remark.which)
   })
 
+  prove is_increasing(candidates)
+  prove every traveler, itinerary in itineraries {
+    is_flying(booking.flights, traveler) == not itinerary.entries.is_empty()
+  } by {
+    has_active_entries(booking.flights, itinerary, traveler)
+  }
+
   if remark.who.is_everyone {
     return candidates.filter(traveler => not itineraries[traveler].entries.is_empty())
+  }
+
+  prove every traveler in candidates { is_implied(booking, remark, traveler) }
+  prove if candidates.size > 1 {
+    candidates[0] != candidates[1]
+      and is_implied(booking, remark, candidates[0])
+      and is_implied(booking, remark, candidates[1])
   }
 
   if candidates.size > 1 { fail Problem.ambiguous_traveler }
@@ -58,6 +116,12 @@ fn travelers_implied(booking: Booking, itineraries: [Itinerary], remark: Remark)
 }
 
 pub fn travelers_numbered(booking: Booking, who: Who) -> List<Size> {
+  claim succeeds == every number in who.numbers { 1 <= number <= booking.names.size }
+  claim if succeeds {
+    is_increasing(result)
+      and every traveler: Size { result.has(traveler) == is_numbered(booking, who, traveler) }
+  }
+
   distinct(
     who.numbers.map(
       number => index_of(number, booking.names.size) else fail Problem.no_such_traveler
@@ -66,10 +130,19 @@ pub fn travelers_numbered(booking: Booking, who: Who) -> List<Size> {
 }
 
 pub fn travelers_named(booking: Booking, who: Who) -> List<Size> {
+  claim succeeds == every name in who.names { is_unique(booking, name) }
+  claim if succeeds {
+    is_increasing(result)
+      and every traveler: Size { result.has(traveler) == is_named(booking, who, traveler) }
+  }
+
   distinct(who.names.map(name => traveler_named(booking, name)))
 }
 
 fn traveler_named(booking: Booking, name: Name) -> Size {
+  claim succeeds == is_unique(booking, name)
+  claim if succeeds { answers_to(booking, name, result) }
+
   match booking.travelers().filter(traveler => booking.names[traveler].fits(name)) {
     [] => fail Problem.no_such_traveler
     [traveler] => traveler
@@ -80,6 +153,8 @@ fn traveler_named(booking: Booking, name: Name) -> Size {
 // Discarded entries count here. A request may be from someone who has since left the flight, so it
 // can't pass to whoever remains.
 fn concerns(flights: [Flight], traveler: Size, which: Which) -> Bool {
+  claim result == was_booked_on(flights, traveler, which)
+
   if which == Which {} { return true }
   if not which.numbers.is_empty() {
     return which.numbers.any(number => {
@@ -108,6 +183,13 @@ pub fn entries_meant(
     every entry in result { itinerary.entries.has(entry) }
   }
 
+  claim succeeds == are_flights_clear(flights, itinerary, traveler, which)
+  claim if succeeds {
+    not result.is_empty() and every entry: Size {
+      result.has(entry) == is_meant(flights, itinerary, traveler, which, entry)
+    }
+  }
+
   if which == Which {} {
     if itinerary.entries.is_empty() { fail Problem.no_such_flight }
     return itinerary.entries
@@ -117,14 +199,37 @@ pub fn entries_meant(
     return entries_described(flights, itinerary, traveler, which)
   }
 
-  distinct(which.numbers.map(number => {
-    entry = index_of(number, flights.size) else fail Problem.no_such_flight
-    if not (flights[entry].lists(traveler) and describes(which, flights[entry])) {
-      fail Problem.no_such_flight
-    }
+  distinct(which.numbers.map(number => entry_numbered(flights, itinerary, traveler, which, number)))
+}
 
-    only_reading(successors(flights, itinerary, entry), :flight_discarded)
-  }))
+fn entry_numbered(
+  flights: [Flight],
+  itinerary: Itinerary,
+  traveler: Size,
+  which: Which,
+  number: Int,
+) -> Size {
+  proved require itinerary.is_exact(flights, traveler)
+  claim succeeds
+    == (is_described(flights, traveler, which, number - 1)
+      and has_one_successor(flights, traveler, number - 1))
+  claim if succeeds { itinerary.entries.has(result) }
+  claim if succeeds {
+    every active: Size {
+      (active == result) == stands_for(flights, traveler, active, number - 1)
+    }
+  }
+
+  entry = index_of(number, flights.size) else fail Problem.no_such_flight
+  if not (flights[entry].lists(traveler) and describes(which, flights[entry])) {
+    fail Problem.no_such_flight
+  }
+
+  readings = successors(flights, itinerary, traveler, entry)
+  prove every active in readings { stands_for(flights, traveler, active, entry) }
+  prove if readings.size > 1 { readings[0] != readings[1] }
+  prove if readings.size > 1 { not has_one_successor(flights, traveler, entry) }
+  only_reading(readings, :flight_discarded)
 }
 
 fn entries_described(
@@ -138,18 +243,73 @@ fn entries_described(
     every entry in result { itinerary.entries.has(entry) }
   }
 
-  var readings = journeys_described(flights, itinerary, which), if_none = Problem.no_such_flight
-  for entry, flight in flights {
-    invariant every reading in readings {
-      every active in reading { itinerary.entries.has(active) }
+  proved require which.numbers.is_empty() and not gives_no_flight(which)
+  claim succeeds == has_one_reading(flights, itinerary, traveler, which)
+  claim if succeeds {
+    not result.is_empty() and every entry: Size {
+      result.has(entry) == is_meant(flights, itinerary, traveler, which, entry)
     }
-
-    if not (flight.lists(traveler) and describes(which, flight)) { continue }
-    if_none = :flight_discarded
-    for successor in successors(flights, itinerary, entry) { readings.push_unique([successor]) }
   }
 
-  only_reading(readings, if_none)
+  var readings = journeys_described(flights, itinerary, which)
+  spec spanned = readings
+  reached = entries_reached(flights, itinerary, traveler, which)
+  prove every reading in spanned {
+    every entry in reading { itinerary.entries.has(entry) }
+  }
+
+  for done, entry in reached {
+    invariant spanned.is_prefix_of(readings)
+    invariant every earlier in reached[..done] { readings.has([earlier]) }
+    invariant every at in spanned.size..readings.size {
+      readings[at].size == 1
+        and reached.has(readings[at][0])
+        and (at == 0 or readings[at] != readings[0])
+    }
+
+    readings.push_unique([entry])
+  }
+
+  prove every at in spanned.size..readings.size {
+    is_reached(flights, traveler, which, readings[at][0])
+  }
+
+  prove if readings.size > 1 and spanned.size == 0 { readings[0][0] != readings[1][0] }
+  prove if readings.size > 1 and spanned.size == 1 { spanned[0] != [readings[1][0]] }
+  prove if readings.size > 1 { not has_one_reading(flights, itinerary, traveler, which) } by {
+    cases spanned.size == 0
+  }
+
+  was_listed = flights.any(flight => flight.lists(traveler) and describes(which, flight))
+  only_reading(readings, if was_listed { :flight_discarded } else { :no_such_flight })
+}
+
+fn entries_reached(
+  flights: [Flight],
+  itinerary: Itinerary,
+  traveler: Size,
+  which: Which,
+) -> List<Size> {
+  proved require itinerary.is_exact(flights, traveler)
+  claim every active: Size {
+    result.has(active) == is_reached(flights, traveler, which, active)
+  }
+
+  var reached = List<Size>()
+  for entry, flight in flights {
+    invariant every active: Size {
+      reached.has(active) == any earlier in 0..entry {
+        is_described(flights, traveler, which, earlier)
+          and stands_for(flights, traveler, active, earlier)
+      }
+    }
+
+    if flight.lists(traveler) and describes(which, flight) {
+      reached.append(successors(flights, itinerary, traveler, entry))
+    }
+  }
+
+  reached
 }
 
 fn only_reading<T: Copy>(readings: [T], if_none: Problem) -> T {
@@ -159,7 +319,13 @@ fn only_reading<T: Copy>(readings: [T], if_none: Problem) -> T {
 
 // Returns the active entries that may stand for this one: itself, or else the same flight, or else
 // a rebooking on the same route and local day.
-fn successors(flights: [Flight], itinerary: Itinerary, entry: Size) -> List<Size> {
+fn successors(flights: [Flight], itinerary: Itinerary, traveler: Size, entry: Size) -> List<Size> {
+  proved require itinerary.is_exact(flights, traveler)
+  claim every active: Size {
+    result.count(each => each == active)
+      == if stands_for(flights, traveler, active, entry) { 1 } else { 0 }
+  }
+
   if itinerary.entries.has(entry) { return [entry] }
   discarded = flights[entry]
   same = itinerary.entries.filter(active => flights[active].is_same_as(discarded))
@@ -174,6 +340,10 @@ fn successors(flights: [Flight], itinerary: Itinerary, entry: Size) -> List<Size
 
 // A route with no flight number may give the two ends of a whole journey.
 fn journeys_described(flights: [Flight], itinerary: Itinerary, which: Which) -> List<List<Size>> {
+  claim result == itinerary.journeys
+    .filter(journey => spans_journey(flights, which, journey))
+    .map(journey => journey.entries)
+
   route = which.route else return []
   if which.designator is not none { return [] }
 
@@ -187,6 +357,8 @@ fn journeys_described(flights: [Flight], itinerary: Itinerary, which: Which) -> 
 }
 
 fn describes(which: Which, flight: Flight) -> Bool {
+  claim result == fits(which, flight)
+
   if which.designator is some(designator) and designator != flight.designator { return false }
   if which.route is some(route)
       and (route.origin != flight.origin or route.destination != flight.destination) {
@@ -207,6 +379,9 @@ fn index_of(number: Int, count: Size) -> Size? {
 }
 
 fn distinct(take indexes: List<Size>) -> List<Size> {
+  claim is_increasing(result)
+    and every index: Size { result.has(index) == (old indexes).has(index) }
+
   indexes.sort()
   indexes.dedup()
   indexes

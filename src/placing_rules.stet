@@ -1,0 +1,272 @@
+// Which travelers and flights a remark means, and when that's clear. These say it without the lists
+// that the code builds.
+part of placing
+
+// This pairing is one that a remark for a service is about.
+pub spec fn serves(
+  booking: Booking,
+  itineraries: [Itinerary],
+  remark: Remark,
+  pairing: Pairing,
+) -> Bool {
+  is_served(booking, remark, pairing.traveler)
+    and itineraries.get(pairing.traveler) is some(itinerary)
+    and is_meant(booking.flights, itinerary, pairing.traveler, remark.which, pairing.entry)
+}
+
+// The remark has just one reading, which gives each of its travelers a flight.
+pub spec fn can_serve(booking: Booking, itineraries: [Itinerary], remark: Remark) -> Bool {
+  are_travelers_clear(booking, remark) and every traveler, itinerary in itineraries {
+    if is_served(booking, remark, traveler) {
+      are_flights_clear(booking.flights, itinerary, traveler, remark.which)
+    }
+  }
+}
+
+spec fn is_served(booking: Booking, remark: Remark, traveler: Size) -> Bool {
+  if gives_nobody(remark.who) {
+    is_implied(booking, remark, traveler)
+  } else {
+    is_given(booking, remark.who, traveler)
+  }
+}
+
+spec fn are_travelers_clear(booking: Booking, remark: Remark) -> Bool {
+  who = remark.who
+  has_one_reading = if gives_nobody(who) {
+    who.is_everyone or every first: Size, second: Size {
+      if is_implied(booking, remark, first) and is_implied(booking, remark, second) {
+        first == second
+      }
+    }
+  } else {
+    not who.is_everyone
+      and (who.numbers.is_empty() or who.names.is_empty() or every traveler: Size {
+        is_numbered(booking, who, traveler) == is_named(booking, who, traveler)
+      })
+  }
+
+  are_known(booking, who)
+    and has_one_reading
+    and any traveler: Size { is_served(booking, remark, traveler) }
+}
+
+spec fn gives_nobody(who: Who) -> Bool { who.numbers.is_empty() and who.names.is_empty() }
+
+pub spec fn is_given(booking: Booking, who: Who, traveler: Size) -> Bool {
+  is_numbered(booking, who, traveler) or is_named(booking, who, traveler)
+}
+
+spec fn is_numbered(booking: Booking, who: Who, traveler: Size) -> Bool {
+  traveler < booking.names.size and who.numbers.has(traveler + 1)
+}
+
+spec fn is_named(booking: Booking, who: Who, traveler: Size) -> Bool {
+  any name in who.names { answers_to(booking, name, traveler) }
+}
+
+spec fn answers_to(booking: Booking, name: Name, traveler: Size) -> Bool {
+  traveler < booking.names.size and booking.names[traveler].fits(name)
+}
+
+// Each number and each name picks out one traveler.
+pub spec fn are_known(booking: Booking, who: Who) -> Bool {
+  (every number in who.numbers { 1 <= number <= booking.names.size })
+    and every name in who.names { is_unique(booking, name) }
+}
+
+spec fn is_unique(booking: Booking, name: Name) -> Bool {
+  (any traveler: Size { answers_to(booking, name, traveler) }) and every first: Size, second: Size {
+    if answers_to(booking, name, first) and answers_to(booking, name, second) { first == second }
+  }
+}
+
+// ALL leaves out those who have no flights left.
+spec fn is_implied(booking: Booking, remark: Remark, traveler: Size) -> Bool {
+  traveler < booking.names.size
+    and (booking.names[traveler].kind == :infant) == (remark.code == "BBML")
+    and was_booked_on(booking.flights, traveler, remark.which)
+    and (if remark.who.is_everyone { is_flying(booking.flights, traveler) })
+}
+
+spec fn is_flying(flights: [Flight], traveler: Size) -> Bool {
+  any entry: Size { is_active(flights, entry, traveler) }
+}
+
+// Discarded entries count, and so do any two entries that could be the ends of a route.
+spec fn was_booked_on(flights: [Flight], traveler: Size, which: Which) -> Bool {
+  opaque
+  if gives_no_flight(which) { return true }
+  if not which.numbers.is_empty() {
+    return any number in which.numbers {
+      1 <= number <= flights.size and flights[number - 1].lists(traveler)
+    }
+  }
+
+  any first in flights {
+    first.lists(traveler)
+      and (fits(which, first)
+        or any last in flights { last.lists(traveler) and spans(which, first, last) })
+  }
+}
+
+spec fn gives_no_flight(which: Which) -> Bool {
+  which.numbers.is_empty()
+    and which.designator is none
+    and which.day is none
+    and which.route is none
+}
+
+spec fn fits(which: Which, flight: Flight) -> Bool {
+  (if which.designator is some(designator) { designator == flight.designator })
+    and (if which.route is some(route) {
+      route.origin == flight.origin and route.destination == flight.destination
+    })
+    and fits_day(which, flight)
+}
+
+spec fn spans(which: Which, first: Flight, last: Flight) -> Bool {
+  which.designator is none
+    and which.route is some(route)
+    and route.origin == first.origin
+    and route.destination == last.destination
+    and fits_day(which, first)
+}
+
+spec fn fits_day(which: Which, flight: Flight) -> Bool {
+  if which.day is some(wanted) {
+    flight.departs.date().day == wanted.day and flight.departs.date().month == wanted.month
+  }
+}
+
+// The references mean this active entry of the traveler's.
+pub spec fn is_meant(
+  flights: [Flight],
+  itinerary: Itinerary,
+  traveler: Size,
+  which: Which,
+  entry: Size,
+) -> Bool {
+  opaque
+  if gives_no_flight(which) { return is_active(flights, entry, traveler) }
+  if not which.numbers.is_empty() {
+    return any number in which.numbers { stands_for(flights, traveler, entry, number - 1) }
+  }
+
+  is_reached(flights, traveler, which, entry) or any journey in itinerary.journeys {
+    spans_journey(flights, which, journey) and journey.entries.has(entry)
+  }
+}
+
+pub spec fn are_flights_clear(
+  flights: [Flight],
+  itinerary: Itinerary,
+  traveler: Size,
+  which: Which,
+) -> Bool {
+  opaque
+  if gives_no_flight(which) { return is_flying(flights, traveler) }
+  if not which.numbers.is_empty() {
+    return every number in which.numbers {
+      is_described(flights, traveler, which, number - 1)
+        and has_one_successor(flights, traveler, number - 1)
+    }
+  }
+
+  has_one_reading(flights, itinerary, traveler, which)
+}
+
+// A description has to fit one flight or one journey, or a flight that is a whole journey.
+spec fn has_one_reading(
+  flights: [Flight],
+  itinerary: Itinerary,
+  traveler: Size,
+  which: Which,
+) -> Bool {
+  spanned = itinerary.journeys.filter(journey => spans_journey(flights, which, journey))
+  if spanned.size > 1 { return false }
+  if spanned.size == 1 {
+    return every entry: Size {
+      if is_reached(flights, traveler, which, entry) { spanned[0].entries == [entry] }
+    }
+  }
+
+  (any entry: Size { is_reached(flights, traveler, which, entry) })
+    and every first: Size, second: Size {
+      if is_reached(flights, traveler, which, first)
+          and is_reached(flights, traveler, which, second) {
+        first == second
+      }
+    }
+}
+
+spec fn spans_journey(flights: [Flight], which: Which, journey: Journey) -> Bool {
+  journey.entries.first() is some(first_entry)
+    and journey.entries.last() is some(last_entry)
+    and flights.get(first_entry) is some(first)
+    and flights.get(last_entry) is some(last)
+    and spans(which, first, last)
+}
+
+spec fn is_described(flights: [Flight], traveler: Size, which: Which, entry: Int) -> Bool {
+  0 <= entry < flights.size and flights[entry].lists(traveler) and fits(which, flights[entry])
+}
+
+spec fn is_reached(flights: [Flight], traveler: Size, which: Which, active: Size) -> Bool {
+  any entry in 0..flights.size {
+    is_described(flights, traveler, which, entry) and stands_for(flights, traveler, active, entry)
+  }
+}
+
+// An active entry stands for itself. A discarded one moves to the same flight, or if there's none,
+// to a rebooking on the same route and local day.
+spec fn stands_for(flights: [Flight], traveler: Size, active: Size, entry: Int) -> Bool {
+  opaque
+  if not (0 <= entry < flights.size and is_active(flights, active, traveler)) { return false }
+  if is_active(flights, entry, traveler) { return active == entry }
+  if any same: Size {
+    is_active(flights, same, traveler) and flights[same].is_same_as(flights[entry])
+  } {
+    return flights[active].is_same_as(flights[entry])
+  }
+
+  flights[active].origin == flights[entry].origin
+    and flights[active].destination == flights[entry].destination
+    and flights[active].departs.date() == flights[entry].departs.date()
+}
+
+spec fn has_one_successor(flights: [Flight], traveler: Size, entry: Int) -> Bool {
+  (any active: Size { stands_for(flights, traveler, active, entry) })
+    and every first: Size, second: Size {
+      if stands_for(flights, traveler, first, entry)
+          and stands_for(flights, traveler, second, entry) {
+        first == second
+      }
+    }
+}
+
+pub spec fn is_increasing(indexes: [Size]) -> Bool {
+  every later in 0..indexes.size {
+    every earlier in 0..later { indexes[earlier] < indexes[later] }
+  }
+}
+
+proof fn increasing_lists_agree(first: [Size], second: [Size]) {
+  require is_increasing(first), is_increasing(second)
+  claim first == second or any index: Size { first.has(index) != second.has(index) }
+
+  if every index: Size { first.has(index) == second.has(index) } {
+    same_members_sorted(first, second, (a, b) => a < b)
+  }
+}
+
+proof fn has_active_entries(flights: [Flight], itinerary: Itinerary, traveler: Size) {
+  require itinerary.is_exact(flights, traveler)
+  claim every entry: Size {
+    itinerary.entries.has(entry) == is_active(flights, entry, traveler)
+  }
+
+  claim is_flying(flights, traveler) == not itinerary.entries.is_empty()
+
+  prove if itinerary.entries.first() is some(entry) { is_active(flights, entry, traveler) }
+}
