@@ -1,10 +1,15 @@
 // Links each infant to an adult on every flight.
+part lap_rules
+
 import ./bookings { Booking }
 import ./flights { Flight }
 import ./itineraries { Itinerary, are_exact }
+import ./names { Kind }
 import ./pairings { Pairing, is_active, pairings_of }
-import ./placing { entries_meant, travelers_named, travelers_numbered }
-import ./remarks { Remark }
+import ./placing {
+  are_flights_clear, are_known, entries_meant, is_given, is_increasing, is_meant, travelers_given,
+}
+import ./remarks { Remark, Who }
 import ./review { Issue, Problem }
 
 // What an INFT remark says. It may name no adult.
@@ -16,79 +21,58 @@ fn LapRequest.covers(self, pairing: Pairing) -> Bool {
   @infant == pairing.traveler and @entries.has(pairing.entry)
 }
 
-// The remark can leave out the infant if the booking has just one.
 pub fn read_lap_request(booking: Booking, itineraries: [Itinerary], remark: Remark) -> LapRequest {
   proved require are_exact(booking, itineraries)
+  claim succeeds == can_request_lap(booking, itineraries, remark)
+  claim if succeeds { result.says(booking, itineraries, remark) }
 
-  var people = travelers_numbered(booking, remark.who)
-  for traveler in travelers_named(booking, remark.who) { people.push_unique(traveler) }
+  (infant, adult) = infant_and_adult(booking, remark.who)
+  entries = entries_meant(booking.flights, itineraries[infant], infant, remark.which)
+  LapRequest { infant, entries, adult }
+}
 
-  adults = people.filter(traveler => booking.names[traveler].kind is :adult)
-  var infants = people.filter(traveler => booking.names[traveler].kind is :infant)
-  if remark.who.is_everyone or adults.size > 1 or adults.size + infants.size < people.size {
+// The remark can leave out the infant if the booking has just one.
+fn infant_and_adult(booking: Booking, who: Who) -> (Size, Size?) {
+  claim succeeds == is_infant_and_adult(booking, who)
+  claim if succeeds {
+    every traveler: Size {
+      (result.0 == traveler) == is_infant_meant(booking, who, traveler)
+        and (result.1 == traveler) == is_given_as(booking, who, :adult, traveler)
+    }
+  }
+
+  people = travelers_given(booking, who)
+  adults = of_kind(booking, people, :adult)
+  prove every adult in adults { is_given_as(booking, who, :adult, adult) }
+  prove if adults.size > 1 { adults[0] != adults[1] }
+  if who.is_everyone or adults.size > 1 or people.any(each => booking.names[each].kind is :child) {
     fail Problem.not_infant_and_adult
   }
 
-  if infants.is_empty() {
-    infants = booking.travelers().filter(traveler => booking.names[traveler].kind is :infant)
+  var infants = of_kind(booking, people, :infant)
+  if infants.is_empty() { infants = of_kind(booking, booking.travelers(), :infant) }
+  prove every traveler: Size {
+    infants.has(traveler) == is_infant_meant(booking, who, traveler)
   }
 
+  prove every infant in infants { is_infant_meant(booking, who, infant) }
+  prove if infants.size > 1 { infants[0] != infants[1] }
   [infant] = infants else fail Problem.not_infant_and_adult
-  entries = entries_meant(booking.flights, itineraries[infant], infant, remark.which)
-  LapRequest { infant, entries, adult: adults.first() }
+  (infant, adults.first())
+}
+
+fn of_kind(booking: Booking, travelers: [Size], kind: Kind) -> List<Size> {
+  claim if is_increasing(travelers) { is_increasing(result) }
+  claim every traveler: Size {
+    result.has(traveler) == (travelers.has(traveler) and booking.names.get(traveler)?.kind == kind)
+  }
+
+  travelers.filter(traveler => booking.names[traveler].kind == kind)
 }
 
 // Each link is from an infant's pairing to the adult's. They needn't be on the same entry, since a
 // flight may be listed once for each of them.
 pub data Laps { links: Map<Pairing, Pairing> = Map(), issues: List<Issue> = [] }
-
-// This is an adult who is booked on the infant's flight, as far as the infant goes, and who is
-// confirmed if the infant is.
-pub spec fn can_hold(booking: Booking, lap: Pairing, infant_entry: Int) -> Bool {
-  booking.names.get(lap.traveler)?.kind == :adult
-    and is_active(booking.flights, lap.entry, lap.traveler)
-    and booking.flights.get(infant_entry) is some(flight)
-    and booking.flights[lap.entry].is_same_as(flight)
-    and booking.flights[lap.entry].destination == flight.destination
-    and (if flight.status() == :confirmed { booking.flights[lap.entry].status() == :confirmed })
-}
-
-pub spec fn is_infant_pairing(booking: Booking, pairing: Pairing) -> Bool {
-  booking.names.get(pairing.traveler)?.kind == :infant
-    and is_active(booking.flights, pairing.entry, pairing.traveler)
-}
-
-// Every infant has a lap on every flight.
-pub spec fn all_linked(booking: Booking, links: Map<Pairing, Pairing>) -> Bool {
-  every infant: Pairing {
-    if is_infant_pairing(booking, infant) {
-      links.get(infant) is some(lap) and can_hold(booking, lap, infant.entry)
-    }
-  }
-}
-
-// The two infants would be on one adult's lap at once.
-pub spec fn would_share(
-  flights: [Flight],
-  infant: Pairing,
-  lap: Pairing,
-  other: Pairing,
-  other_lap: Pairing,
-) -> Bool {
-  lap == other_lap
-    or (lap.traveler == other_lap.traveler
-      and infant.entry < flights.size
-      and other.entry < flights.size
-      and flights[other.entry].is_same_as(flights[infant.entry]))
-}
-
-pub spec fn none_shared(flights: [Flight], links: Map<Pairing, Pairing>) -> Bool {
-  every infant, lap in links {
-    every other, other_lap in links {
-      if other != infant { not would_share(flights, infant, lap, other, other_lap) }
-    }
-  }
-}
 
 pub fn link_infants(booking: Booking, itineraries: [Itinerary], requests: [LapRequest]) -> Laps {
   proved require are_exact(booking, itineraries)

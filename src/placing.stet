@@ -115,7 +115,18 @@ fn travelers_implied(booking: Booking, itineraries: [Itinerary], remark: Remark)
   candidates
 }
 
-pub fn travelers_numbered(booking: Booking, who: Who) -> List<Size> {
+// Returns everyone whom the references give, by number or by name.
+pub fn travelers_given(booking: Booking, who: Who) -> List<Size> {
+  claim succeeds == are_known(booking, who)
+  claim if succeeds {
+    is_increasing(result)
+      and every traveler: Size { result.has(traveler) == is_given(booking, who, traveler) }
+  }
+
+  distinct(travelers_numbered(booking, who) + travelers_named(booking, who))
+}
+
+fn travelers_numbered(booking: Booking, who: Who) -> List<Size> {
   claim succeeds == every number in who.numbers { 1 <= number <= booking.names.size }
   claim if succeeds {
     is_increasing(result)
@@ -129,7 +140,7 @@ pub fn travelers_numbered(booking: Booking, who: Who) -> List<Size> {
   )
 }
 
-pub fn travelers_named(booking: Booking, who: Who) -> List<Size> {
+fn travelers_named(booking: Booking, who: Who) -> List<Size> {
   claim succeeds == every name in who.names { is_unique(booking, name) }
   claim if succeeds {
     is_increasing(result)

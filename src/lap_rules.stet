@@ -1,0 +1,109 @@
+// What an INFT remark means, and what makes a lap right.
+part of laps
+
+// This pairing is one of the infant's that an INFT remark is about.
+pub spec fn requests_lap(
+  booking: Booking,
+  itineraries: [Itinerary],
+  remark: Remark,
+  pairing: Pairing,
+) -> Bool {
+  is_infant_meant(booking, remark.who, pairing.traveler)
+    and itineraries.get(pairing.traveler) is some(itinerary)
+    and is_meant(booking.flights, itinerary, pairing.traveler, remark.which, pairing.entry)
+}
+
+pub spec fn can_request_lap(booking: Booking, itineraries: [Itinerary], remark: Remark) -> Bool {
+  is_infant_and_adult(booking, remark.who) and every traveler, itinerary in itineraries {
+    if is_infant_meant(booking, remark.who, traveler) {
+      are_flights_clear(booking.flights, itinerary, traveler, remark.which)
+    }
+  }
+}
+
+pub spec fn LapRequest.says(
+  self,
+  booking: Booking,
+  itineraries: [Itinerary],
+  remark: Remark,
+) -> Bool {
+  not @entries.is_empty()
+    and (every pairing: Pairing {
+      @covers(pairing) == requests_lap(booking, itineraries, remark, pairing)
+    })
+    and every traveler: Size {
+      (@adult == traveler) == is_given_as(booking, remark.who, :adult, traveler)
+    }
+}
+
+// The references come to one infant, at most one adult, and nobody else.
+spec fn is_infant_and_adult(booking: Booking, who: Who) -> Bool {
+  are_known(booking, who)
+    and not who.is_everyone
+    and (every traveler: Size { not is_given_as(booking, who, :child, traveler) })
+    and (any traveler: Size { is_infant_meant(booking, who, traveler) })
+    and every first: Size, second: Size {
+      if first != second {
+        not (is_given_as(booking, who, :adult, first) and is_given_as(booking, who, :adult, second))
+          and not (is_infant_meant(booking, who, first) and is_infant_meant(booking, who, second))
+      }
+    }
+}
+
+spec fn is_given_as(booking: Booking, who: Who, kind: Kind, traveler: Size) -> Bool {
+  is_given(booking, who, traveler) and booking.names.get(traveler)?.kind == kind
+}
+
+spec fn is_infant_meant(booking: Booking, who: Who, traveler: Size) -> Bool {
+  booking.names.get(traveler)?.kind == :infant
+    and (is_given(booking, who, traveler)
+      or every other: Size { not is_given_as(booking, who, :infant, other) })
+}
+
+// This is an adult who is booked on the infant's flight, as far as the infant goes, and who is
+// confirmed if the infant is.
+pub spec fn can_hold(booking: Booking, lap: Pairing, infant_entry: Int) -> Bool {
+  booking.names.get(lap.traveler)?.kind == :adult
+    and is_active(booking.flights, lap.entry, lap.traveler)
+    and booking.flights.get(infant_entry) is some(flight)
+    and booking.flights[lap.entry].is_same_as(flight)
+    and booking.flights[lap.entry].destination == flight.destination
+    and (if flight.status() == :confirmed { booking.flights[lap.entry].status() == :confirmed })
+}
+
+pub spec fn is_infant_pairing(booking: Booking, pairing: Pairing) -> Bool {
+  booking.names.get(pairing.traveler)?.kind == :infant
+    and is_active(booking.flights, pairing.entry, pairing.traveler)
+}
+
+// Every infant has a lap on every flight.
+pub spec fn all_linked(booking: Booking, links: Map<Pairing, Pairing>) -> Bool {
+  every infant: Pairing {
+    if is_infant_pairing(booking, infant) {
+      links.get(infant) is some(lap) and can_hold(booking, lap, infant.entry)
+    }
+  }
+}
+
+// The two infants would be on one adult's lap at once.
+pub spec fn would_share(
+  flights: [Flight],
+  infant: Pairing,
+  lap: Pairing,
+  other: Pairing,
+  other_lap: Pairing,
+) -> Bool {
+  lap == other_lap
+    or (lap.traveler == other_lap.traveler
+      and infant.entry < flights.size
+      and other.entry < flights.size
+      and flights[other.entry].is_same_as(flights[infant.entry]))
+}
+
+pub spec fn none_shared(flights: [Flight], links: Map<Pairing, Pairing>) -> Bool {
+  every infant, lap in links {
+    every other, other_lap in links {
+      if other != infant { not would_share(flights, infant, lap, other, other_lap) }
+    }
+  }
+}
