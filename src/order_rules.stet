@@ -152,6 +152,66 @@ spec fn are_held_apart(flights: [Flight], legs: [Leg], other_legs: [Leg]) -> Boo
   }
 }
 
+spec fn has_just_what_is_asked(booking: Booking, order: Order, itineraries: [Itinerary]) -> Bool {
+  every pairing: Pairing {
+    if order.travelers.get(pairing.traveler) is some(traveler) {
+      every leg in traveler.legs() {
+        if leg.entry == pairing.entry + 1 { leg.has_services_asked(booking, itineraries, pairing) }
+      }
+    }
+  }
+}
+
+// Two different meals are both left off.
+spec fn Leg.has_services_asked(
+  self,
+  booking: Booking,
+  itineraries: [Itinerary],
+  pairing: Pairing,
+) -> Bool {
+  (every service in @services { service.has_remarks() }) and every index: Size, request: Request {
+    provides(@services, index, request)
+      == (is_asked(booking, itineraries, index, pairing, request)
+        and not is_other_meal_asked(booking, itineraries, pairing, request))
+  }
+}
+
+spec fn is_asked(
+  booking: Booking,
+  itineraries: [Itinerary],
+  index: Size,
+  pairing: Pairing,
+  request: Request,
+) -> Bool {
+  index < booking.remarks.size
+    and asks(booking, itineraries, booking.remarks[index], pairing, request)
+}
+
+spec fn is_other_meal_asked(
+  booking: Booking,
+  itineraries: [Itinerary],
+  pairing: Pairing,
+  request: Request,
+) -> Bool {
+  any index: Size, other: Request {
+    is_asked(booking, itineraries, index, pairing, other) and request.clashes_with(other)
+  }
+}
+
+spec fn Service.has_remarks(self) -> Bool {
+  not @remarks.is_empty() and every number in @remarks { Size.of(number - 1) is not none }
+}
+
+// The remark with this index is behind a service that has this kind, code and note.
+spec fn provides(written: [Service], index: Size, request: Request) -> Bool {
+  any service in written {
+    service.kind == request.category
+      and service.code == request.code
+      and service.note == request.note
+      and service.remarks.has(index + 1)
+  }
+}
+
 spec fn has_all_assistance(booking: Booking, order: Order) -> Bool {
   every index, text in booking.remarks {
     if category_of_remark(text) == :assistance {
@@ -177,8 +237,11 @@ spec fn Leg.follows(self, booking: Booking, plan: Plan, pairing: Pairing) -> Boo
     } else {
       @on_lap_of is none
     })
-    and every remark: Size {
-      if plan.services.records(pairing, remark, :assistance) { @assists(remark) }
+    and (every service in @services { service.has_remarks() })
+    and every index: Size, request: Request {
+      provides(@services, index, request)
+        == (plan.services.records(pairing, index, request)
+          and not plan.services.has_other_meal(pairing, request))
     }
 }
 
@@ -272,9 +335,6 @@ proof fn order_keeps_rules(booking: Booking, plan: Plan, order: Order) {
   claim copies_booking(booking, order)
   claim if all_linked(booking, plan.laps) { has_every_lap(booking, order) }
   claim if none_shared(booking.flights, plan.laps) { shares_no_lap(booking, order) }
-  claim if places_assistance(booking, booking.remarks, plan.services) {
-    has_all_assistance(booking, order)
-  }
 
   prove every index, traveler in order.travelers {
     every entry: Int {
@@ -292,12 +352,60 @@ proof fn order_keeps_rules(booking: Booking, plan: Plan, order: Order) {
   } by {
     infant_has_laps(booking, plan, index, traveler)
   }
+}
 
-  prove every pairing: Pairing, remark: Size {
+// Each active pairing has a leg, and each leg is an active pairing's.
+proof fn legs_are_pairings(booking: Booking, plan: Plan, order: Order, pairing: Pairing) {
+  require order.follows(booking, plan), pairing.traveler < order.travelers.size
+  claim every leg in order.travelers[pairing.traveler].legs() {
+    if leg.entry == pairing.entry + 1 {
+      leg.follows(booking, plan, pairing)
+        and is_active(booking.flights, pairing.entry, pairing.traveler)
+    }
+  }
+
+  claim if is_active(booking.flights, pairing.entry, pairing.traveler) {
+    any leg in order.travelers[pairing.traveler].legs() { leg.entry == pairing.entry + 1 }
+  }
+}
+
+proof fn order_has_services(booking: Booking, plan: Plan, order: Order) {
+  require order.follows(booking, plan)
+  require records_just_what_is_asked(booking, plan.itineraries, booking.remarks, plan.services)
+  claim has_just_what_is_asked(booking, order, plan.itineraries)
+
+  prove every pairing: Pairing, request: Request {
+    plan.services.has_other_meal(pairing, request)
+      == is_other_meal_asked(booking, plan.itineraries, pairing, request)
+  }
+
+  prove every pairing: Pairing {
+    if pairing.traveler < order.travelers.size {
+      every leg in order.travelers[pairing.traveler].legs() {
+        if leg.entry == pairing.entry + 1 {
+          leg.has_services_asked(booking, plan.itineraries, pairing)
+        }
+      }
+    }
+  } by {
+    legs_are_pairings(booking, plan, order, pairing)
+  }
+}
+
+proof fn order_has_assistance(booking: Booking, plan: Plan, order: Order) {
+  require order.follows(booking, plan),
+    records_just_what_is_asked(booking, plan.itineraries, booking.remarks, plan.services)
+  require places_or_queues(booking, plan.itineraries, booking.remarks, plan.issues)
+  claim plan.is_held() or has_all_assistance(booking, order)
+
+  prove every pairing: Pairing, index: Size, request: Request {
     if pairing.traveler < booking.names.size
         and is_active(booking.flights, pairing.entry, pairing.traveler)
-        and plan.services.records(pairing, remark, :assistance) {
-      any leg in order.travelers[pairing.traveler].legs() { leg.assists(remark) }
+        and request.category == :assistance
+        and plan.services.records(pairing, index, request) {
+      any leg in order.travelers[pairing.traveler].legs() { leg.assists(index) }
     }
+  } by {
+    legs_are_pairings(booking, plan, order, pairing)
   }
 }

@@ -11,9 +11,12 @@ import ./laps { all_linked, can_hold, none_shared }
 import ./limits { Limits }
 import ./names { Kind, Name }
 import ./pairings { Pairing, is_active }
-import ./plans { Plan, Standing, make_plan, places_assistance }
+import ./plans {
+  Plan, Standing, asks, can_place, make_plan, places_or_queues, records_just_what_is_asked,
+}
 import ./remarks { category_of_remark }
 import ./review { Issue, Problem }
+import ./services { Request, has_remark }
 
 pub data Order { locator: Text, travelers: List<Traveler> }
 
@@ -88,6 +91,9 @@ pub fn remodel(booking: Booking, limits: Limits, as_of: Moment) -> Remodeled {
 
   claim result.standing == :held or has_every_lap(booking, result.order)
   claim shares_no_lap(booking, result.order)
+
+  // Each remark is on just the travelers and flights that it means.
+  claim has_just_what_is_asked(booking, result.order, result.itineraries)
   claim result.standing == :held or has_all_assistance(booking, result.order)
 
   // An order is held only for a reason that's in the queue.
@@ -97,6 +103,8 @@ pub fn remodel(booking: Booking, limits: Limits, as_of: Moment) -> Remodeled {
   travelers = List.filled_by(booking.names.size, traveler => traveler_of(booking, plan, traveler))
   order = Order { locator: booking.locator, travelers }
   proof order_keeps_rules(booking, plan, order)
+  proof order_has_services(booking, plan, order)
+  proof order_has_assistance(booking, plan, order)
   Remodeled {
     order,
     standing: plan.standing(booking, as_of),
@@ -179,13 +187,22 @@ fn leg_of(booking: Booking, plan: Plan, pairing: Pairing, gap: Gap?) -> Leg {
     status: flight.status(),
     gap_before: gap,
     on_lap_of: plan.laps.get(pairing).map(lap => lap.traveler + 1),
-    services: plan.services.attached_to(pairing).map(service => Service {
-      kind: service.category,
-      code: service.code,
-      note: service.note,
-      remarks: service.remarks.map(remark => remark + 1),
-    }),
+    services: services_of(plan.services.attached_to(pairing)),
   }
+}
+
+fn services_of(attached: [services.Service]) -> List<Service> {
+  claim every service in result { service.has_remarks() }
+  claim every index: Size, request: Request {
+    provides(result, index, request) == has_remark(attached, index, request)
+  }
+
+  attached.map(service => Service {
+    kind: service.request.category,
+    code: service.request.code,
+    note: service.request.note,
+    remarks: service.remarks.map(remark => remark + 1),
+  })
 }
 
 // Returns the gap before the flight at `at` in the journey at `position`. There's none for the

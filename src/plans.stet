@@ -1,15 +1,18 @@
 // Makes every decision about one booking. The orders module only writes them out.
+part plan_rules
+
 import ./bookings { Booking }
 import ./itineraries { Itinerary, all_grouped, are_exact }
 import ./laps {
-  LapRequest, all_linked, left_out_infants, link_infants, none_shared, read_lap_request,
+  LapRequest, all_linked, can_request_lap, left_out_infants, link_infants, none_shared,
+  read_lap_request, requests_lap,
 }
 import ./limits { Limits }
 import ./pairings { Pairing, is_active }
-import ./placing { place_service }
+import ./placing { can_serve, place_service, serves }
 import ./remarks { category_of_remark, is_vital, read_remark }
 import ./review { Issue }
-import ./services { Services }
+import ./services { Request, Services, is_asked_by, request_in }
 
 pub data Plan {
   itineraries: List<Itinerary>,  // one for each name
@@ -18,25 +21,13 @@ pub data Plan {
   issues: List<Issue>,
 }
 
-// Each of these remarks that has an assistance code is on a flight that its traveler really takes.
-pub spec fn places_assistance(booking: Booking, remarks: [Text], services: Services) -> Bool {
-  every index, text in remarks {
-    if category_of_remark(text) == :assistance {
-      any pairing: Pairing {
-        pairing.traveler < booking.names.size
-          and is_active(booking.flights, pairing.entry, pairing.traveler)
-          and services.records(pairing, index, :assistance)
-      }
-    }
-  }
-}
-
 pub fn make_plan(booking: Booking, limits: Limits) -> Plan {
   claim are_exact(booking, result.itineraries)
   claim all_grouped(booking, limits, result.itineraries)
   claim result.is_held() or all_linked(booking, result.laps)
   claim none_shared(booking.flights, result.laps)
-  claim result.is_held() or places_assistance(booking, booking.remarks, result.services)
+  claim records_just_what_is_asked(booking, result.itineraries, booking.remarks, result.services)
+  claim places_or_queues(booking, result.itineraries, booking.remarks, result.issues)
 
   itineraries = booking.travelers().map(traveler => Itinerary(booking.flights, traveler, limits))
   var issues = List<Issue>()
@@ -44,30 +35,65 @@ pub fn make_plan(booking: Booking, limits: Limits) -> Plan {
     issues.append(itinerary.issues(booking.flights, traveler))
   }
 
-  var services = Services(), lap_requests = List<LapRequest>()
-  for index, text in booking.remarks {
-    invariant issues.any(issue => issue.holds_order)
-      or places_assistance(booking, booking.remarks[..index], services)
+  placed = place_remarks(booking, itineraries)
+  laps = link_infants(booking, itineraries, placed.lap_requests)
+  issues.append(placed.issues)
+  issues.append(placed.services.issues())
+  issues.append(laps.issues)
+  issues.append(left_out_infants(booking, itineraries, laps.links))
+  Plan { itineraries, services: placed.services, laps: laps.links, issues }
+}
 
-    _ = {
-      remark = read_remark(text)
-      if remark.category is :infant {
-        request = read_lap_request(booking, itineraries, remark)
-        services.request(index, remark, request.pairings())
-        lap_requests.push(request)
-      } else {
-        services.request(index, remark, place_service(booking, itineraries, remark))
-      }
-    } catch problem {
+data Placed { services: Services, lap_requests: List<LapRequest>, issues: List<Issue> }
+
+fn place_remarks(booking: Booking, itineraries: [Itinerary]) -> Placed {
+  proved require are_exact(booking, itineraries)
+  claim records_just_what_is_asked(booking, itineraries, booking.remarks, result.services)
+  claim places_or_queues(booking, itineraries, booking.remarks, result.issues)
+
+  var services = Services(), lap_requests = List<LapRequest>(), issues = List<Issue>()
+  for index, text in booking.remarks {
+    invariant records_just_what_is_asked(booking, itineraries, booking.remarks[..index], services)
+    invariant places_or_queues(booking, itineraries, booking.remarks[..index], issues)
+
+    placement = place_remark(booking, itineraries, text) catch problem {
       issues.push(Issue { problem, holds_order: is_vital(text), remark: index })
+      continue
+    }
+
+    services.request(index, placement.request, placement.pairings)
+    if placement.lap_request is some(request) { lap_requests.push(request) }
+  }
+
+  Placed { services, lap_requests, issues }
+}
+
+data Placement { request: Request, pairings: List<Pairing>, lap_request: LapRequest? = none }
+
+fn place_remark(booking: Booking, itineraries: [Itinerary], text: Str) -> Placement {
+  proved require are_exact(booking, itineraries)
+  claim succeeds == can_place(booking, itineraries, text)
+  claim if succeeds {
+    every pairing: Pairing, request: Request {
+      asks(booking, itineraries, text, pairing, request)
+        == (request == result.request and result.pairings.has(pairing))
     }
   }
 
-  laps = link_infants(booking, itineraries, lap_requests)
-  issues.append(services.issues())
-  issues.append(laps.issues)
-  issues.append(left_out_infants(booking, itineraries, laps.links))
-  Plan { itineraries, services, laps: laps.links, issues }
+  claim if succeeds {
+    result.pairings.first() is some(pairing)
+      and asks(booking, itineraries, text, pairing, result.request)
+      and has_a_flight(booking, itineraries, text)
+  }
+
+  remark = read_remark(text)
+  request = request_in(remark)
+  if remark.category is not :infant {
+    return Placement { request, pairings: place_service(booking, itineraries, remark) }
+  }
+
+  lap_request = read_lap_request(booking, itineraries, remark)
+  Placement { request, pairings: lap_request.pairings(), lap_request }
 }
 
 pub fn Plan.is_held(self) -> Bool { @issues.any(issue => issue.holds_order) }

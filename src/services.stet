@@ -4,72 +4,104 @@ import ./pairings { Pairing }
 import ./remarks { Remark }
 import ./review { Issue, Problem }
 
+// What a remark asks for, whoever it's for.
+pub data Request { category: Category, code: Text, note: Text? }
+
+// A traveler has one meal on a flight, and the wrong one could be unsafe for them.
+pub spec fn Request.clashes_with(self, other: Request) -> Bool {
+  @category == :meal and other.category == :meal and @code != other.code
+}
+
+pub fn request_in(remark: Remark) -> Request {
+  claim is_asked_by(result, remark)
+
+  Request { category: remark.category, code: remark.code, note: remark.note }
+}
+
+pub spec fn is_asked_by(request: Request, remark: Remark) -> Bool {
+  request.category == remark.category
+    and request.code == remark.code
+    and request.note == remark.note
+}
+
 // Agents often enter a request again after a rebooking, so one service may have several remarks.
-pub data Service { category: Category, code: Text, note: Text?, remarks: List<Size> }
+pub data Service { request: Request, remarks: List<Size> } where not remarks.is_empty()
 
 pub type Services { requested: Map<Pairing, List<Service>> = Map() }
 
 pub fn Services.new() -> Services { Services {} }
 
 // The remark with this index is behind one of the pairing's services.
-pub spec fn Services.records(self, pairing: Pairing, index: Size, category: Category) -> Bool {
-  @requested.get(pairing) is some(services) and has_remark(services, index, category)
+pub spec fn Services.records(self, pairing: Pairing, index: Size, request: Request) -> Bool {
+  @requested.get(pairing) is some(services) and has_remark(services, index, request)
 }
 
-spec fn has_remark(services: [Service], index: Size, category: Category) -> Bool {
-  any service in services { service.category == category and service.remarks.has(index) }
+pub spec fn has_remark(services: [Service], index: Size, request: Request) -> Bool {
+  any service in services { service.request == request and service.remarks.has(index) }
 }
 
-spec fn Services.keeps(self, before: Services) -> Bool {
-  every pairing: Pairing, index: Size, category: Category {
-    if before.records(pairing, index, category) { @records(pairing, index, category) }
+pub spec fn Services.has_other_meal(self, pairing: Pairing, request: Request) -> Bool {
+  any index: Size, other: Request {
+    @records(pairing, index, other) and request.clashes_with(other)
   }
 }
 
-pub fn Services.request(edit self, index: Size, remark: Remark, pairings: [Pairing]) {
-  claim every pairing in pairings { @records(pairing, index, remark.category) }
-  claim @keeps(old self)
+pub fn Services.request(edit self, index: Size, request: Request, pairings: [Pairing]) {
+  claim @adds_to(old self, index, request, pairings)
 
   for done, pairing in pairings {
-    invariant every earlier in pairings[..done] { @records(earlier, index, remark.category) }
-    invariant @keeps(old self)
+    invariant @adds_to(old self, index, request, pairings[..done])
 
-    add_request(edit @requested.get_or_insert(pairing, []), index, remark)
+    add_request(edit @requested.get_or_insert(pairing, []), index, request)
   }
 }
 
-fn add_request(edit services: List<Service>, index: Size, remark: Remark) {
-  claim has_remark(services, index, remark.category)
-  claim every other: Size, category: Category {
-    if has_remark(old services, other, category) { has_remark(services, other, category) }
+// The request is on these pairings now, and nothing else has changed.
+spec fn Services.adds_to(
+  self,
+  before: Services,
+  index: Size,
+  request: Request,
+  pairings: [Pairing],
+) -> Bool {
+  every pairing: Pairing, other_index: Size, other: Request {
+    @records(pairing, other_index, other)
+      == (before.records(pairing, other_index, other)
+        or (other_index == index and other == request and pairings.has(pairing)))
+  }
+}
+
+fn add_request(edit services: List<Service>, index: Size, request: Request) {
+  claim every other_index: Size, other: Request {
+    has_remark(services, other_index, other)
+      == (has_remark(old services, other_index, other)
+        or (other_index == index and other == request))
   }
 
-  if services.find_where(service => service.is_repeated_by(remark)) is some(at) {
+  if services.find_where(service => service.request == request) is some(at) {
     services[at].remarks.push(index)
   } else {
-    services.push(Service {
-      category: remark.category,
-      code: remark.code,
-      note: remark.note,
-      remarks: [index],
-    })
+    services.push(Service { request, remarks: [index] })
   }
 }
 
-fn Service.is_repeated_by(self, remark: Remark) -> Bool {
-  @category == remark.category and @code == remark.code and @note == remark.note
-}
-
-// A traveler has one meal on a flight, and the wrong one could be unsafe for them.
 fn is_in_conflict(service: Service, services: [Service]) -> Bool {
-  service.category is :meal
-    and services.any(other => other.category is :meal and other.code != service.code)
+  claim result == any index: Size, other: Request {
+    has_remark(services, index, other) and service.request.clashes_with(other)
+  }
+
+  prove every other in services { has_remark(services, other.remarks[0], other.request) }
+  service.request.category is :meal
+    and services.any(
+      other => other.request.category is :meal and other.request.code != service.request.code
+    )
 }
 
 pub fn Services.attached_to(self, pairing: Pairing) -> List<Service> {
-  // Assistance is never left off.
-  claim every index: Size {
-    if @records(pairing, index, :assistance) { has_remark(result, index, :assistance) }
+  // Only a meal is ever left off, and only if there's a different one.
+  claim every index: Size, request: Request {
+    has_remark(result, index, request)
+      == (@records(pairing, index, request) and not @has_other_meal(pairing, request))
   }
 
   services = @requested.get(pairing) else return []
@@ -82,7 +114,7 @@ pub fn Services.issues(self) -> List<Issue> {
     for service in services {
       if is_in_conflict(service, services) {
         issues.append(issues_for(:meals_conflict, service.remarks, pairing))
-      } else if service.category is :bag {
+      } else if service.request.category is :bag {
         // The repeat may be a second bag.
         issues.append(issues_for(:repeated_bag, service.remarks[1..], pairing))
       }

@@ -1,0 +1,70 @@
+// What a plan promises about the remarks.
+part of plans
+
+// The text reads as a request, and it's clear which travelers and flights it's for.
+pub spec fn can_place(booking: Booking, itineraries: [Itinerary], text: Str) -> Bool {
+  read_remark(text) returns remark
+    and if remark.category == :infant {
+      can_request_lap(booking, itineraries, remark)
+    } else {
+      can_serve(booking, itineraries, remark)
+    }
+}
+
+// The text can be placed, and asks for this on this pairing.
+pub spec fn asks(
+  booking: Booking,
+  itineraries: [Itinerary],
+  text: Str,
+  pairing: Pairing,
+  request: Request,
+) -> Bool {
+  opaque
+  can_place(booking, itineraries, text)
+    and read_remark(text) returns remark
+    and is_asked_by(request, remark)
+    and if remark.category == :infant {
+      requests_lap(booking, itineraries, remark, pairing)
+    } else {
+      serves(booking, itineraries, remark, pairing)
+    }
+}
+
+pub spec fn records_just_what_is_asked(
+  booking: Booking,
+  itineraries: [Itinerary],
+  remarks: [Text],
+  services: Services,
+) -> Bool {
+  every pairing: Pairing, index: Size, request: Request {
+    services.records(pairing, index, request)
+      == (index < remarks.size and asks(booking, itineraries, remarks[index], pairing, request))
+  }
+}
+
+// Each remark is for at least one flight that its traveler really takes, or else it's queued.
+pub spec fn places_or_queues(
+  booking: Booking,
+  itineraries: [Itinerary],
+  remarks: [Text],
+  issues: [Issue],
+) -> Bool {
+  every index, text in remarks {
+    if can_place(booking, itineraries, text) {
+      has_a_flight(booking, itineraries, text)
+    } else {
+      any issue in issues {
+        issue.remark == index and issue.holds_order == is_vital(text)
+      }
+    }
+  }
+}
+
+spec fn has_a_flight(booking: Booking, itineraries: [Itinerary], text: Str) -> Bool {
+  any pairing: Pairing, request: Request {
+    asks(booking, itineraries, text, pairing, request)
+      and request.category == category_of_remark(text)
+      and pairing.traveler < booking.names.size
+      and is_active(booking.flights, pairing.entry, pairing.traveler)
+  }
+}
