@@ -228,6 +228,56 @@ spec fn Leg.assists(self, remark: Int) -> Bool {
   }
 }
 
+spec fn keeps_every_remark(booking: Booking, order: Order, review: [ReviewItem]) -> Bool {
+  every index, _ in booking.remarks {
+    is_attached(order, index) or any item in review { item.quotes(booking, index) }
+  }
+}
+
+spec fn is_attached(order: Order, index: Size) -> Bool {
+  any traveler in order.travelers {
+    any leg in traveler.legs() {
+      any service in leg.services { service.remarks.has(index + 1) }
+    }
+  }
+}
+
+spec fn ReviewItem.quotes(self, booking: Booking, index: Size) -> Bool {
+  booking.remarks.get(index) is some(text)
+    and @locator == booking.locator
+    and @remark == index + 1
+    and @text == text
+}
+
+spec fn queues_clashing_meals(
+  booking: Booking,
+  itineraries: [Itinerary],
+  review: [ReviewItem],
+) -> Bool {
+  every pairing: Pairing, index: Size, request: Request {
+    if is_asked(booking, itineraries, index, pairing, request)
+        and is_other_meal_asked(booking, itineraries, pairing, request) {
+      any item in review { item.is_clash(booking, index, pairing) }
+    }
+  }
+}
+
+spec fn ReviewItem.is_clash(self, booking: Booking, index: Size, pairing: Pairing) -> Bool {
+  @problem == :meals_conflict
+    and @quotes(booking, index)
+    and @traveler == pairing.traveler + 1
+    and @entries == [pairing.entry + 1]
+}
+
+spec fn ReviewItem.reports(self, booking: Booking, issue: Issue) -> Bool {
+  @problem == issue.problem
+    and @holds_order == issue.holds_order
+    and (if issue.remark is some(index) { @quotes(booking, index) })
+    and (if issue.traveler is some(traveler) { @traveler == traveler + 1 })
+    and @entries.size == issue.entries.size
+    and every at, entry in issue.entries { @entries[at] == entry + 1 }
+}
+
 // The leg has what the plan decided for this pairing.
 spec fn Leg.follows(self, booking: Booking, plan: Plan, pairing: Pairing) -> Bool {
   @entry == pairing.entry + 1
@@ -404,6 +454,39 @@ proof fn order_has_assistance(booking: Booking, plan: Plan, order: Order) {
         and request.category == :assistance
         and plan.services.records(pairing, index, request) {
       any leg in order.travelers[pairing.traveler].legs() { leg.assists(index) }
+    }
+  } by {
+    legs_are_pairings(booking, plan, order, pairing)
+  }
+}
+
+proof fn order_keeps_remarks(booking: Booking, plan: Plan, order: Order, review: [ReviewItem]) {
+  require order.follows(booking, plan)
+  require records_just_what_is_asked(booking, plan.itineraries, booking.remarks, plan.services)
+  require places_or_queues(booking, plan.itineraries, booking.remarks, plan.issues)
+  require plan.services.queues_clashes(plan.issues)
+  require review.size == plan.issues.size
+  require every at, issue in plan.issues { review[at].reports(booking, issue) }
+  claim queues_clashing_meals(booking, plan.itineraries, review)
+  claim keeps_every_remark(booking, order, review)
+
+  prove every pairing: Pairing, index: Size {
+    if has_clash(plan.issues, index, pairing) {
+      any item in review { item.is_clash(booking, index, pairing) }
+    }
+  }
+
+  prove every pairing: Pairing, request: Request {
+    plan.services.has_other_meal(pairing, request)
+      == is_other_meal_asked(booking, plan.itineraries, pairing, request)
+  }
+
+  prove every pairing: Pairing, index: Size, request: Request {
+    if pairing.traveler < booking.names.size
+        and is_active(booking.flights, pairing.entry, pairing.traveler)
+        and plan.services.records(pairing, index, request)
+        and not plan.services.has_other_meal(pairing, request) {
+      is_attached(order, index)
     }
   } by {
     legs_are_pairings(booking, plan, order, pairing)

@@ -16,7 +16,7 @@ import ./plans {
 }
 import ./remarks { category_of_remark }
 import ./review { Issue, Problem }
-import ./services { Request, has_remark }
+import ./services { Request, has_clash, has_remark }
 
 pub data Order { locator: Text, travelers: List<Traveler> }
 
@@ -96,6 +96,10 @@ pub fn remodel(booking: Booking, limits: Limits, as_of: Moment) -> Remodeled {
   claim has_just_what_is_asked(booking, result.order, result.itineraries)
   claim result.standing == :held or has_all_assistance(booking, result.order)
 
+  // No remark vanishes, and nor does a meal that's left off just one of its flights.
+  claim keeps_every_remark(booking, result.order, result.review)
+  claim queues_clashing_meals(booking, result.itineraries, result.review)
+
   // An order is held only for a reason that's in the queue.
   claim (result.standing == :held) == result.review.any(item => item.holds_order)
 
@@ -105,10 +109,12 @@ pub fn remodel(booking: Booking, limits: Limits, as_of: Moment) -> Remodeled {
   proof order_keeps_rules(booking, plan, order)
   proof order_has_services(booking, plan, order)
   proof order_has_assistance(booking, plan, order)
+  review = plan.issues.map(issue => review_item(booking, issue))
+  proof order_keeps_remarks(booking, plan, order, review)
   Remodeled {
     order,
     standing: plan.standing(booking, as_of),
-    review: plan.issues.map(issue => review_item(booking, issue)),
+    review,
     itineraries: proof_only(plan.itineraries),
   }
 }
@@ -231,6 +237,8 @@ fn gap_between(previous: Flight, next: Flight, kind: journeys.Gap) -> Gap {
 }
 
 fn review_item(booking: Booking, issue: Issue) -> ReviewItem {
+  claim result.reports(booking, issue)
+
   ReviewItem {
     locator: booking.locator,
     problem: issue.problem,

@@ -28,6 +28,7 @@ pub fn make_plan(booking: Booking, limits: Limits) -> Plan {
   claim none_shared(booking.flights, result.laps)
   claim records_just_what_is_asked(booking, result.itineraries, booking.remarks, result.services)
   claim places_or_queues(booking, result.itineraries, booking.remarks, result.issues)
+  claim result.services.queues_clashes(result.issues)
 
   itineraries = booking.travelers().map(traveler => Itinerary(booking.flights, traveler, limits))
   var issues = List<Issue>()

@@ -108,16 +108,63 @@ pub fn Services.attached_to(self, pairing: Pairing) -> List<Service> {
   services.filter(service => not is_in_conflict(service, services))
 }
 
+// Each meal that's left off a flight is queued for that traveler and flight.
+pub spec fn Services.queues_clashes(self, issues: [Issue]) -> Bool {
+  every pairing: Pairing, index: Size, request: Request {
+    if @records(pairing, index, request) and @has_other_meal(pairing, request) {
+      has_clash(issues, index, pairing)
+    }
+  }
+}
+
+pub spec fn has_clash(issues: [Issue], index: Size, pairing: Pairing) -> Bool {
+  any issue in issues {
+    issue.problem == :meals_conflict
+      and issue.remark == index
+      and issue.traveler == pairing.traveler
+      and issue.entries == [pairing.entry]
+  }
+}
+
 pub fn Services.issues(self) -> List<Issue> {
+  claim @queues_clashes(result)
+
   var issues = List<Issue>()
   for pairing, services in @requested {
-    for service in services {
-      if is_in_conflict(service, services) {
-        issues.append(issues_for(:meals_conflict, service.remarks, pairing))
-      } else if service.request.category is :bag {
-        // The repeat may be a second bag.
-        issues.append(issues_for(:repeated_bag, service.remarks[1..], pairing))
+    invariant every done: Pairing, index: Size, request: Request {
+      if not _rest.has(done) and @records(done, index, request) and @has_other_meal(done, request) {
+        has_clash(issues, index, done)
       }
+    }
+
+    issues.append(issues_on(pairing, services))
+  }
+
+  issues
+}
+
+fn issues_on(pairing: Pairing, services: [Service]) -> List<Issue> {
+  claim every index: Size, request: Request, other_index: Size, other: Request {
+    if has_remark(services, index, request)
+        and has_remark(services, other_index, other)
+        and request.clashes_with(other) {
+      has_clash(result, index, pairing)
+    }
+  }
+
+  var issues = List<Issue>()
+  for at, service in services {
+    invariant every done in services[..at] {
+      if is_in_conflict(done, services) {
+        every index in done.remarks { has_clash(issues, index, pairing) }
+      }
+    }
+
+    if is_in_conflict(service, services) {
+      issues.append(issues_for(:meals_conflict, service.remarks, pairing))
+    } else if service.request.category is :bag {
+      // The repeat may be a second bag.
+      issues.append(issues_for(:repeated_bag, service.remarks[1..], pairing))
     }
   }
 
@@ -125,6 +172,10 @@ pub fn Services.issues(self) -> List<Issue> {
 }
 
 fn issues_for(problem: Problem, remarks: [Size], pairing: Pairing) -> List<Issue> {
+  claim if problem == :meals_conflict {
+    every index in remarks { has_clash(result, index, pairing) }
+  }
+
   remarks.map(remark => Issue {
     problem,
     remark,
