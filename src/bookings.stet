@@ -18,7 +18,13 @@ pub data Booking {
 
 pub Booking is Json
 
-pub fn Booking.travelers(self) -> List<Size> { List.filled_by(@names.size, traveler => traveler) }
+pub fn Booking.travelers(self) -> List<Size> {
+  claim every traveler: Size {
+    result.count(each => each == traveler) == if traveler < @names.size { 1 } else { 0 }
+  }
+
+  List.filled_by(@names.size, traveler => traveler)
+}
 
 pub data Malformed { reason: Text }
 

@@ -50,7 +50,7 @@ spec fn is_infant_and_adult(booking: Booking, who: Who) -> Bool {
     }
 }
 
-spec fn is_given_as(booking: Booking, who: Who, kind: Kind, traveler: Size) -> Bool {
+pub spec fn is_given_as(booking: Booking, who: Who, kind: Kind, traveler: Size) -> Bool {
   is_given(booking, who, traveler) and booking.names.get(traveler)?.kind == kind
 }
 
@@ -74,6 +74,55 @@ pub spec fn can_hold(booking: Booking, lap: Pairing, infant_entry: Int) -> Bool 
 pub spec fn is_infant_pairing(booking: Booking, pairing: Pairing) -> Bool {
   booking.names.get(pairing.traveler)?.kind == :infant
     and is_active(booking.flights, pairing.entry, pairing.traveler)
+}
+
+// One of the requests names this adult for this infant and flight.
+pub spec fn is_named_for(requests: [LapRequest], adult: Size, infant: Pairing) -> Bool {
+  any request in requests { request.adult == adult and request.covers(infant) }
+}
+
+// The adult is named for some infant on this flight.
+spec fn is_spoken_for(flights: [Flight], requests: [LapRequest], lap: Pairing) -> Bool {
+  any request in requests {
+    request.adult == lap.traveler and any entry in request.entries {
+      entry < flights.size
+        and lap.entry < flights.size
+        and flights[entry].is_same_as(flights[lap.entry])
+    }
+  }
+}
+
+// If any adult is named for the infant, then no other will do.
+spec fn is_choice(booking: Booking, requests: [LapRequest], infant: Pairing, lap: Pairing) -> Bool {
+  can_hold(booking, lap, infant.entry)
+    and if any adult: Size { is_named_for(requests, adult, infant) } {
+      is_named_for(requests, lap.traveler, infant)
+    } else {
+      not is_spoken_for(booking.flights, requests, lap)
+    }
+}
+
+// This lap is the infant's only choice.
+pub spec fn is_lap_meant(
+  booking: Booking,
+  requests: [LapRequest],
+  infant: Pairing,
+  lap: Pairing,
+) -> Bool {
+  opaque
+  is_choice(booking, requests, infant, lap) and every other: Pairing {
+    if is_choice(booking, requests, infant, other) { other == lap }
+  }
+}
+
+pub spec fn are_as_meant(
+  booking: Booking,
+  requests: [LapRequest],
+  links: Map<Pairing, Pairing>,
+) -> Bool {
+  every infant, lap in links {
+    is_infant_pairing(booking, infant) and is_lap_meant(booking, requests, infant, lap)
+  }
 }
 
 // Every infant has a lap on every flight.

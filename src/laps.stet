@@ -17,7 +17,7 @@ pub data LapRequest { infant: Size, entries: List<Size>, adult: Size? }
 
 pub fn LapRequest.pairings(self) -> List<Pairing> { pairings_of(@infant, @entries) }
 
-fn LapRequest.covers(self, pairing: Pairing) -> Bool {
+pub fn LapRequest.covers(self, pairing: Pairing) -> Bool {
   @infant == pairing.traveler and @entries.has(pairing.entry)
 }
 
@@ -78,6 +78,7 @@ pub fn link_infants(booking: Booking, itineraries: [Itinerary], requests: [LapRe
   proved require are_exact(booking, itineraries)
   claim result.issues.any(issue => issue.holds_order) or all_linked(booking, result.links)
   claim none_shared(booking.flights, result.links)
+  claim are_as_meant(booking, requests, result.links)
 
   // An adult's lap is taken on their own entry, and they carry an infant on the infant's entry.
   var laps = Laps {}, taken = Set<Pairing>(), carrying = Set<Pairing>()
@@ -92,6 +93,7 @@ pub fn link_infants(booking: Booking, itineraries: [Itinerary], requests: [LapRe
     }
 
     invariant none_shared(booking.flights, laps.links)
+    invariant are_as_meant(booking, requests, laps.links)
 
     _ = {
       lap = choose_lap(booking, itineraries, requests, infant)
@@ -143,13 +145,19 @@ fn is_carrying(flights: [Flight], carrying: Set<Pairing>, adult: Size, infant_en
 fn infant_pairings(booking: Booking, itineraries: [Itinerary]) -> List<Pairing> {
   proved require are_exact(booking, itineraries)
   claim every infant: Pairing {
-    if is_infant_pairing(booking, infant) { result.has(infant) }
+    result.count(each => each == infant) == if is_infant_pairing(booking, infant) { 1 } else { 0 }
   }
 
   var pairings = List<Pairing>()
   for traveler, name in booking.names {
-    if name.kind is not :infant { continue }
-    for entry in itineraries[traveler].entries { pairings.push(Pairing { traveler, entry }) }
+    invariant every infant: Pairing {
+      pairings.count(each => each == infant)
+        == if infant.traveler < traveler and is_infant_pairing(booking, infant) { 1 } else { 0 }
+    }
+
+    if name.kind is :infant {
+      pairings.append(pairings_of(traveler, itineraries[traveler].entries))
+    }
   }
 
   pairings
@@ -164,22 +172,66 @@ fn choose_lap(
   infant: Pairing,
 ) -> Pairing {
   proved require are_exact(booking, itineraries)
+  proved require infant.entry < booking.flights.size
   claim if succeeds { can_hold(booking, result, infant.entry) }
+  claim every lap: Pairing {
+    (succeeds and result == lap) == is_lap_meant(booking, requests, infant, lap)
+  }
+
+  choices = lap_choices(booking, itineraries, requests, infant)
+  prove every lap: Pairing {
+    choices.has(lap) == is_choice(booking, requests, infant, lap)
+  }
+
+  prove every lap in choices { is_choice(booking, requests, infant, lap) }
+  prove if choices.size > 1 { choices[0] != choices[1] }
+  if choices.size > 1 { fail Problem.ambiguous_adult }
+  choices.first() else fail Problem.no_adult_on_flight
+}
+
+fn lap_choices(
+  booking: Booking,
+  itineraries: [Itinerary],
+  requests: [LapRequest],
+  infant: Pairing,
+) -> List<Pairing> {
+  proved require are_exact(booking, itineraries), infant.entry < booking.flights.size
+  claim every lap: Pairing {
+    result.count(each => each == lap)
+      == if is_choice(booking, requests, infant, lap) { 1 } else { 0 }
+  }
+
+  named = adults_named(requests, infant)
+  prove every adult in named { is_named_for(requests, adult, infant) }
+  prove named.is_empty() == every adult: Size { not is_named_for(requests, adult, infant) }
+  if not named.is_empty() {
+    return laps_aboard(booking, itineraries, named, infant.entry)
+  }
+
+  aboard = laps_aboard(booking, itineraries, booking.travelers(), infant.entry)
+  prove every lap: Pairing {
+    aboard.count(each => each == lap) == if can_hold(booking, lap, infant.entry) { 1 } else { 0 }
+  }
+
+  aboard.filter(lap => not is_promised(booking.flights, requests, lap))
+}
+
+fn adults_named(requests: [LapRequest], infant: Pairing) -> List<Size> {
+  claim every adult: Size {
+    result.count(each => each == adult) == if is_named_for(requests, adult, infant) { 1 } else { 0 }
+  }
 
   var named = List<Size>()
-  for request in requests {
+  for at, request in requests {
+    invariant every adult: Size {
+      named.count(each => each == adult)
+        == if is_named_for(requests[..at], adult, infant) { 1 } else { 0 }
+    }
+
     if request.covers(infant) and request.adult is some(adult) { named.push_unique(adult) }
   }
 
-  choices = if named.is_empty() {
-    laps_aboard(booking, itineraries, booking.travelers(), infant.entry)
-      .filter(lap => not is_promised(booking.flights, requests, lap))
-  } else {
-    laps_aboard(booking, itineraries, named, infant.entry)
-  }
-
-  if choices.size > 1 { fail Problem.ambiguous_adult }
-  choices.first() else fail Problem.no_adult_on_flight
+  named
 }
 
 fn laps_aboard(
@@ -188,17 +240,32 @@ fn laps_aboard(
   travelers: [Size],
   infant_entry: Size,
 ) -> List<Pairing> {
-  proved require are_exact(booking, itineraries)
-  claim every lap in result { can_hold(booking, lap, infant_entry) }
+  proved require are_exact(booking, itineraries), infant_entry < booking.flights.size
+  claim every lap: Pairing {
+    result.count(each => each == lap)
+      == if can_hold(booking, lap, infant_entry) {
+        travelers.count(each => each == lap.traveler)
+      } else {
+        0
+      }
+  }
 
   var laps = List<Pairing>()
-  for traveler in travelers {
-    if booking.names[traveler].kind is not :adult { continue }
-    for entry in itineraries[traveler].entries {
-      if accompanies(booking.flights[entry], booking.flights[infant_entry]) {
-        laps.push(Pairing { traveler, entry })
-      }
+  for done, traveler in travelers {
+    invariant every lap: Pairing {
+      laps.count(each => each == lap)
+        == if can_hold(booking, lap, infant_entry) {
+          travelers[..done].count(each => each == lap.traveler)
+        } else {
+          0
+        }
     }
+
+    if booking.names[traveler].kind is not :adult { continue }
+    aboard = itineraries[traveler].entries.filter(
+      entry => accompanies(booking.flights[entry], booking.flights[infant_entry])
+    )
+    laps.append(pairings_of(traveler, aboard))
   }
 
   laps
@@ -212,6 +279,8 @@ fn accompanies(adult: Flight, infant: Flight) -> Bool {
 }
 
 fn is_promised(flights: [Flight], requests: [LapRequest], lap: Pairing) -> Bool {
+  claim result == is_spoken_for(flights, requests, lap)
+
   requests.any(request => {
     request.adult == lap.traveler
       and request.entries.any(entry => flights[entry].is_same_as(flights[lap.entry]))

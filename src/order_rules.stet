@@ -129,6 +129,20 @@ spec fn Leg.has_lap(self, booking: Booking) -> Bool {
   }
 }
 
+spec fn has_laps_meant(booking: Booking, order: Order, requests: [LapRequest]) -> Bool {
+  every infant: Pairing {
+    if order.travelers.get(infant.traveler) is some(traveler) {
+      every leg in traveler.legs() {
+        if leg.entry == infant.entry + 1 and leg.on_lap_of is some(number) {
+          is_infant_pairing(booking, infant) and any lap: Pairing {
+            number == lap.traveler + 1 and is_lap_meant(booking, requests, infant, lap)
+          }
+        }
+      }
+    }
+  }
+}
+
 // No two travelers on the same flight are on the same adult's lap, whichever entries list them.
 spec fn shares_no_lap(booking: Booking, order: Order) -> Bool {
   every index, traveler in order.travelers {
@@ -417,6 +431,11 @@ proof fn legs_are_pairings(booking: Booking, plan: Plan, order: Order, pairing: 
   claim if is_active(booking.flights, pairing.entry, pairing.traveler) {
     any leg in order.travelers[pairing.traveler].legs() { leg.entry == pairing.entry + 1 }
   }
+}
+
+proof fn order_has_laps_meant(booking: Booking, plan: Plan, order: Order) {
+  require order.follows(booking, plan), are_as_meant(booking, plan.lap_requests, plan.laps)
+  claim has_laps_meant(booking, order, plan.lap_requests)
 }
 
 proof fn order_has_services(booking: Booking, plan: Plan, order: Order) {

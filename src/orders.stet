@@ -7,12 +7,15 @@ import ./codes { Category }
 import ./flights { Designator, Flight, LocalTime, Status }
 import ./itineraries { Itinerary, all_grouped, are_exact }
 import ./journeys { micros_between, micros_per_minute }
-import ./laps { all_linked, can_hold, none_shared }
+import ./laps {
+  LapRequest, all_linked, are_as_meant, can_hold, is_infant_pairing, is_lap_meant, none_shared,
+}
 import ./limits { Limits }
 import ./names { Kind, Name }
 import ./pairings { Pairing, is_active }
 import ./plans {
-  Plan, Standing, asks, can_place, make_plan, places_or_queues, records_just_what_is_asked,
+  Plan, Standing, are_lap_requests, asks, can_place, make_plan, places_or_queues,
+  records_just_what_is_asked,
 }
 import ./remarks { category_of_remark }
 import ./review { Issue, Problem }
@@ -77,7 +80,10 @@ pub data Remodeled {
   order: Order,
   standing: Standing,
   review: List<ReviewItem>,
-  itineraries: ProofOnly<List<Itinerary>>,  // lets the claims name the order's journeys by entry
+
+  // These exist only for the claims on `remodel`, which say what they hold.
+  itineraries: ProofOnly<List<Itinerary>>,
+  lap_requests: ProofOnly<List<LapRequest>>,
 }
 
 pub fn remodel(booking: Booking, limits: Limits, as_of: Moment) -> Remodeled {
@@ -89,6 +95,9 @@ pub fn remodel(booking: Booking, limits: Limits, as_of: Moment) -> Remodeled {
   claim all_grouped(booking, limits, result.itineraries)
   claim shows_itineraries(booking, result.order, result.itineraries)
 
+  // Each infant is on the lap that's meant, and alone there.
+  claim are_lap_requests(booking, result.itineraries, booking.remarks, result.lap_requests)
+  claim has_laps_meant(booking, result.order, result.lap_requests)
   claim result.standing == :held or has_every_lap(booking, result.order)
   claim shares_no_lap(booking, result.order)
 
@@ -107,6 +116,7 @@ pub fn remodel(booking: Booking, limits: Limits, as_of: Moment) -> Remodeled {
   travelers = List.filled_by(booking.names.size, traveler => traveler_of(booking, plan, traveler))
   order = Order { locator: booking.locator, travelers }
   proof order_keeps_rules(booking, plan, order)
+  proof order_has_laps_meant(booking, plan, order)
   proof order_has_services(booking, plan, order)
   proof order_has_assistance(booking, plan, order)
   review = plan.issues.map(issue => review_item(booking, issue))
@@ -116,6 +126,7 @@ pub fn remodel(booking: Booking, limits: Limits, as_of: Moment) -> Remodeled {
     standing: plan.standing(booking, as_of),
     review,
     itineraries: proof_only(plan.itineraries),
+    lap_requests: plan.lap_requests,
   }
 }
 

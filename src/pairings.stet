@@ -11,6 +11,11 @@ pub fn pairings_of(traveler: Size, entries: [Size]) -> List<Pairing> {
     result.has(pairing) == (pairing.traveler == traveler and entries.has(pairing.entry))
   }
 
+  claim every pairing: Pairing {
+    result.count(each => each == pairing)
+      == if pairing.traveler == traveler { entries.count(each => each == pairing.entry) } else { 0 }
+  }
+
   entries.map(entry => Pairing { traveler, entry })
 }
 

@@ -68,3 +68,31 @@ spec fn has_a_flight(booking: Booking, itineraries: [Itinerary], text: Str) -> B
       and is_active(booking.flights, pairing.entry, pairing.traveler)
   }
 }
+
+// The requests name just the adults that the INFT remarks do, for the same infants and flights.
+pub spec fn are_lap_requests(
+  booking: Booking,
+  itineraries: [Itinerary],
+  remarks: [Text],
+  requests: [LapRequest],
+) -> Bool {
+  every adult: Size, infant: Pairing {
+    is_named_for(requests, adult, infant)
+      == any text in remarks { names_adult(booking, itineraries, text, adult, infant) }
+  }
+}
+
+spec fn names_adult(
+  booking: Booking,
+  itineraries: [Itinerary],
+  text: Str,
+  adult: Size,
+  infant: Pairing,
+) -> Bool {
+  opaque
+  can_place(booking, itineraries, text)
+    and read_remark(text) returns remark
+    and remark.category == :infant
+    and is_given_as(booking, remark.who, :adult, adult)
+    and requests_lap(booking, itineraries, remark, infant)
+}

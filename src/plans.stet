@@ -4,8 +4,8 @@ part plan_rules
 import ./bookings { Booking }
 import ./itineraries { Itinerary, all_grouped, are_exact }
 import ./laps {
-  LapRequest, all_linked, can_request_lap, left_out_infants, link_infants, none_shared,
-  read_lap_request, requests_lap,
+  LapRequest, all_linked, are_as_meant, can_request_lap, is_given_as, is_named_for,
+  left_out_infants, link_infants, none_shared, read_lap_request, requests_lap,
 }
 import ./limits { Limits }
 import ./pairings { Pairing, is_active }
@@ -17,6 +17,7 @@ import ./services { Request, Services, is_asked_by, request_in }
 pub data Plan {
   itineraries: List<Itinerary>,  // one for each name
   services: Services,
+  lap_requests: ProofOnly<List<LapRequest>>,
   laps: Map<Pairing, Pairing>,  // from an infant's pairing to the adult's
   issues: List<Issue>,
 }
@@ -26,6 +27,8 @@ pub fn make_plan(booking: Booking, limits: Limits) -> Plan {
   claim all_grouped(booking, limits, result.itineraries)
   claim result.is_held() or all_linked(booking, result.laps)
   claim none_shared(booking.flights, result.laps)
+  claim are_lap_requests(booking, result.itineraries, booking.remarks, result.lap_requests)
+  claim are_as_meant(booking, result.lap_requests, result.laps)
   claim records_just_what_is_asked(booking, result.itineraries, booking.remarks, result.services)
   claim places_or_queues(booking, result.itineraries, booking.remarks, result.issues)
   claim result.services.queues_clashes(result.issues)
@@ -38,11 +41,18 @@ pub fn make_plan(booking: Booking, limits: Limits) -> Plan {
 
   placed = place_remarks(booking, itineraries)
   laps = link_infants(booking, itineraries, placed.lap_requests)
+  spec lap_requests = placed.lap_requests
   issues.append(placed.issues)
   issues.append(placed.services.issues())
   issues.append(laps.issues)
   issues.append(left_out_infants(booking, itineraries, laps.links))
-  Plan { itineraries, services: placed.services, laps: laps.links, issues }
+  Plan {
+    itineraries,
+    services: placed.services,
+    lap_requests: proof_only(lap_requests),
+    laps: laps.links,
+    issues,
+  }
 }
 
 data Placed { services: Services, lap_requests: List<LapRequest>, issues: List<Issue> }
@@ -51,11 +61,13 @@ fn place_remarks(booking: Booking, itineraries: [Itinerary]) -> Placed {
   proved require are_exact(booking, itineraries)
   claim records_just_what_is_asked(booking, itineraries, booking.remarks, result.services)
   claim places_or_queues(booking, itineraries, booking.remarks, result.issues)
+  claim are_lap_requests(booking, itineraries, booking.remarks, result.lap_requests)
 
   var services = Services(), lap_requests = List<LapRequest>(), issues = List<Issue>()
   for index, text in booking.remarks {
     invariant records_just_what_is_asked(booking, itineraries, booking.remarks[..index], services)
     invariant places_or_queues(booking, itineraries, booking.remarks[..index], issues)
+    invariant are_lap_requests(booking, itineraries, booking.remarks[..index], lap_requests)
 
     placement = place_remark(booking, itineraries, text) catch problem {
       issues.push(Issue { problem, holds_order: is_vital(text), remark: index })
@@ -85,6 +97,14 @@ fn place_remark(booking: Booking, itineraries: [Itinerary], text: Str) -> Placem
     result.pairings.first() is some(pairing)
       and asks(booking, itineraries, text, pairing, result.request)
       and has_a_flight(booking, itineraries, text)
+  }
+
+  claim every adult: Size, infant: Pairing {
+    names_adult(booking, itineraries, text, adult, infant)
+      == (succeeds
+        and result.lap_request is some(request)
+        and request.adult == adult
+        and request.covers(infant))
   }
 
   remark = read_remark(text)
