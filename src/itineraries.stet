@@ -8,7 +8,7 @@ import ./journeys {
 }
 import ./limits { Limits }
 import ./pairings { active_entries, is_active, is_contradicted, is_in_order, leaves_before }
-import ./review { Issue, Problem }
+import ./review { Issue, Problem, any_holds }
 
 // The alternatives are among the entries too. They come last, each as a journey of its own.
 pub data Itinerary { entries: List<Size>, journeys: List<Journey>, alternatives: List<Size> }
@@ -115,6 +115,8 @@ pub fn Itinerary.journey_with(self, entry: Size) -> read Journey {
 }
 
 pub fn Itinerary.issues(self, flights: [Flight], traveler: Size) -> List<Issue> {
+  claim not any_holds(result)
+
   var issues = @entries
     .filter(entry => is_contradicted(flights, entry, traveler))
     .map(entry => Issue { problem: :canceled_and_active, traveler, entries: [entry] })

@@ -125,6 +125,25 @@ pub spec fn are_as_meant(
   }
 }
 
+// Each infant has one lap to choose on each flight, and no two would be on the same one.
+pub spec fn can_link_all(booking: Booking, requests: [LapRequest]) -> Bool {
+  opaque
+  (every infant: Pairing {
+    if is_infant_pairing(booking, infant) {
+      any lap: Pairing { is_lap_meant(booking, requests, infant, lap) }
+    }
+  })
+    and every infant: Pairing, lap: Pairing, other: Pairing, other_lap: Pairing {
+      if infant != other
+          and is_infant_pairing(booking, infant)
+          and is_infant_pairing(booking, other)
+          and is_lap_meant(booking, requests, infant, lap)
+          and is_lap_meant(booking, requests, other, other_lap) {
+        not would_share(booking.flights, infant, lap, other, other_lap)
+      }
+    }
+}
+
 // Every infant has a lap on every flight.
 pub spec fn all_linked(booking: Booking, links: Map<Pairing, Pairing>) -> Bool {
   every infant: Pairing {
@@ -153,6 +172,21 @@ pub spec fn none_shared(flights: [Flight], links: Map<Pairing, Pairing>) -> Bool
   every infant, lap in links {
     every other, other_lap in links {
       if other != infant { not would_share(flights, infant, lap, other, other_lap) }
+    }
+  }
+}
+
+proof fn links_show_all_can_link(
+  booking: Booking,
+  requests: [LapRequest],
+  links: Map<Pairing, Pairing>,
+) {
+  require are_as_meant(booking, requests, links), none_shared(booking.flights, links)
+  claim if all_linked(booking, links) { can_link_all(booking, requests) }
+
+  prove every infant: Pairing, lap: Pairing {
+    if links.has(infant) and is_lap_meant(booking, requests, infant, lap) {
+      links.get(infant) == lap
     }
   }
 }

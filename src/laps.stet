@@ -10,7 +10,7 @@ import ./placing {
   are_flights_clear, are_known, entries_meant, is_given, is_increasing, is_meant, travelers_given,
 }
 import ./remarks { Remark, Who }
-import ./review { Issue, Problem }
+import ./review { Issue, Problem, any_holds }
 
 // What an INFT remark says. It may name no adult.
 pub data LapRequest { infant: Size, entries: List<Size>, adult: Size? }
@@ -79,6 +79,7 @@ pub fn link_infants(booking: Booking, itineraries: [Itinerary], requests: [LapRe
   claim result.issues.any(issue => issue.holds_order) or all_linked(booking, result.links)
   claim none_shared(booking.flights, result.links)
   claim are_as_meant(booking, requests, result.links)
+  claim any_holds(result.issues) == not can_link_all(booking, requests)
 
   // An adult's lap is taken on their own entry, and they carry an infant on the infant's entry.
   var laps = Laps {}, taken = Set<Pairing>(), carrying = Set<Pairing>()
@@ -94,10 +95,29 @@ pub fn link_infants(booking: Booking, itineraries: [Itinerary], requests: [LapRe
 
     invariant none_shared(booking.flights, laps.links)
     invariant are_as_meant(booking, requests, laps.links)
+    invariant if can_link_all(booking, requests) { laps.issues.is_empty() }
+    invariant every linked, _ in laps.links { infants[..at].has(linked) }
+    invariant every lap in taken {
+      any _, other_lap in laps.links { other_lap == lap }
+    }
+
+    invariant every carried in carrying {
+      any linked, lap in laps.links {
+        lap.traveler == carried.traveler and linked.entry == carried.entry
+      }
+    }
+
+    prove is_infant_pairing(booking, infant) and not infants[..at].has(infant)
+    prove not laps.links.has(infant)
 
     _ = {
       lap = choose_lap(booking, itineraries, requests, infant)
       if taken.has(lap) or is_carrying(booking.flights, carrying, lap.traveler, infant.entry) {
+        prove any other, other_lap in laps.links {
+          would_share(booking.flights, infant, lap, other, other_lap)
+        }
+
+        prove not can_link_all(booking, requests)
         fail Problem.lap_taken
       }
 
@@ -122,6 +142,7 @@ pub fn link_infants(booking: Booking, itineraries: [Itinerary], requests: [LapRe
     }
   }
 
+  proof links_show_all_can_link(booking, requests, laps.links)
   laps
 }
 
@@ -294,6 +315,8 @@ pub fn left_out_infants(
   itineraries: [Itinerary],
   links: Map<Pairing, Pairing>,
 ) -> List<Issue> {
+  claim not any_holds(result)
+
   var issues = List<Issue>()
   for traveler, name in booking.names {
     if name.kind is not :infant { continue }

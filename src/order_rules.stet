@@ -283,6 +283,12 @@ spec fn ReviewItem.is_clash(self, booking: Booking, index: Size, pairing: Pairin
     and @entries == [pairing.entry + 1]
 }
 
+spec fn has_travel_left(order: Order, as_of: Moment) -> Bool {
+  any traveler in order.travelers {
+    any leg in traveler.legs() { leg.arrives.instant > as_of }
+  }
+}
+
 spec fn ReviewItem.reports(self, booking: Booking, issue: Issue) -> Bool {
   @problem == issue.problem
     and @holds_order == issue.holds_order

@@ -8,14 +8,15 @@ import ./flights { Designator, Flight, LocalTime, Status }
 import ./itineraries { Itinerary, all_grouped, are_exact }
 import ./journeys { micros_between, micros_per_minute }
 import ./laps {
-  LapRequest, all_linked, are_as_meant, can_hold, is_infant_pairing, is_lap_meant, none_shared,
+  LapRequest, all_linked, are_as_meant, can_hold, can_link_all, is_infant_pairing, is_lap_meant,
+  none_shared,
 }
 import ./limits { Limits }
 import ./names { Kind, Name }
 import ./pairings { Pairing, is_active }
 import ./plans {
-  Plan, Standing, are_lap_requests, asks, can_place, make_plan, places_or_queues,
-  records_just_what_is_asked,
+  Plan, Standing, are_lap_requests, asks, can_place, has_vital_unplaced, make_plan,
+  places_or_queues, records_just_what_is_asked,
 }
 import ./remarks { category_of_remark }
 import ./review { Issue, Problem }
@@ -109,8 +110,15 @@ pub fn remodel(booking: Booking, limits: Limits, as_of: Moment) -> Remodeled {
   claim keeps_every_remark(booking, result.order, result.review)
   claim queues_clashing_meals(booking, result.itineraries, result.review)
 
-  // An order is held only for a reason that's in the queue.
+  // An order is held only when it has to be, and for a reason that's in the queue.
+  claim (result.standing == :held)
+    == (has_vital_unplaced(booking, result.itineraries, booking.remarks)
+      or not can_link_all(booking, result.lap_requests))
   claim (result.standing == :held) == result.review.any(item => item.holds_order)
+
+  // A released order is upcoming until its last flight lands.
+  claim result.standing == :held
+    or (result.standing == :upcoming) == has_travel_left(result.order, as_of)
 
   plan = make_plan(booking, limits)
   travelers = List.filled_by(booking.names.size, traveler => traveler_of(booking, plan, traveler))

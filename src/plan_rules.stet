@@ -96,3 +96,11 @@ spec fn names_adult(
     and is_given_as(booking, remark.who, :adult, adult)
     and requests_lap(booking, itineraries, remark, infant)
 }
+
+pub spec fn has_vital_unplaced(
+  booking: Booking,
+  itineraries: [Itinerary],
+  remarks: [Text],
+) -> Bool {
+  any text in remarks { is_vital(text) and not can_place(booking, itineraries, text) }
+}

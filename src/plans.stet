@@ -4,14 +4,14 @@ part plan_rules
 import ./bookings { Booking }
 import ./itineraries { Itinerary, all_grouped, are_exact }
 import ./laps {
-  LapRequest, all_linked, are_as_meant, can_request_lap, is_given_as, is_named_for,
+  LapRequest, all_linked, are_as_meant, can_link_all, can_request_lap, is_given_as, is_named_for,
   left_out_infants, link_infants, none_shared, read_lap_request, requests_lap,
 }
 import ./limits { Limits }
 import ./pairings { Pairing, is_active }
 import ./placing { can_serve, place_service, serves }
 import ./remarks { category_of_remark, is_vital, read_remark }
-import ./review { Issue }
+import ./review { Issue, any_holds }
 import ./services { Request, Services, is_asked_by, request_in }
 
 pub data Plan {
@@ -32,6 +32,9 @@ pub fn make_plan(booking: Booking, limits: Limits) -> Plan {
   claim records_just_what_is_asked(booking, result.itineraries, booking.remarks, result.services)
   claim places_or_queues(booking, result.itineraries, booking.remarks, result.issues)
   claim result.services.queues_clashes(result.issues)
+  claim result.is_held()
+    == (has_vital_unplaced(booking, result.itineraries, booking.remarks)
+      or not can_link_all(booking, result.lap_requests))
 
   itineraries = booking.travelers().map(traveler => Itinerary(booking.flights, traveler, limits))
   var issues = List<Issue>()
@@ -62,12 +65,15 @@ fn place_remarks(booking: Booking, itineraries: [Itinerary]) -> Placed {
   claim records_just_what_is_asked(booking, itineraries, booking.remarks, result.services)
   claim places_or_queues(booking, itineraries, booking.remarks, result.issues)
   claim are_lap_requests(booking, itineraries, booking.remarks, result.lap_requests)
+  claim any_holds(result.issues) == has_vital_unplaced(booking, itineraries, booking.remarks)
 
   var services = Services(), lap_requests = List<LapRequest>(), issues = List<Issue>()
   for index, text in booking.remarks {
     invariant records_just_what_is_asked(booking, itineraries, booking.remarks[..index], services)
     invariant places_or_queues(booking, itineraries, booking.remarks[..index], issues)
     invariant are_lap_requests(booking, itineraries, booking.remarks[..index], lap_requests)
+    invariant any_holds(issues)
+      == has_vital_unplaced(booking, itineraries, booking.remarks[..index])
 
     placement = place_remark(booking, itineraries, text) catch problem {
       issues.push(Issue { problem, holds_order: is_vital(text), remark: index })
@@ -123,6 +129,13 @@ pub type Standing = upcoming | historical | held
 
 pub fn Plan.standing(self, booking: Booking, as_of: Moment) -> Standing {
   claim (result == :held) == @is_held()
+  claim if result != :held {
+    (result == :upcoming) == any itinerary in @itineraries {
+      any entry in itinerary.entries {
+        booking.flights.get(entry) is some(flight) and flight.arrives.instant > as_of
+      }
+    }
+  }
 
   if @is_held() { return :held }
   has_travel_left = @itineraries.any(itinerary => {

@@ -35,3 +35,7 @@ pub data Issue {
   traveler: Size? = none,
   entries: List<Size> = [],
 }
+
+pub spec fn any_holds(issues: [Issue]) -> Bool {
+  any issue in issues { issue.holds_order }
+}
