@@ -2,12 +2,14 @@
 import json { Json }
 import ./bookings { Malformed, read_booking }
 import ./limits { Limits }
-import ./orders { remodel }
+import ./orders { Remodeled, remodel }
 
 // One JSON record on each line.
 pub type Records { pub readonly text: Text = "", pub readonly count: Size = 0 }
 
 fn Records.add<T: Json>(edit self, record: T) {
+  claim @count == old @count + 1
+
   json.encode_to(record, edit @text)
   @text.push('\n')
   @count += 1
@@ -26,6 +28,11 @@ pub type Batch {
 pub fn Batch.new(take limits: Limits, as_of: Moment) -> Batch { Batch { limits, as_of } }
 
 pub fn Batch.add_line(edit self, line_number: Int, line: [u8]) {
+  claim if succeeds and not line.trim().is_empty() {
+    read_booking(line) returns booking
+      and @has_filed(remodel(booking, old @limits, old @as_of), old self)
+  }
+
   if line.trim().is_empty() { return }
   booking = read_booking(line)
 
@@ -43,6 +50,18 @@ pub fn Batch.add_line(edit self, line_number: Int, line: [u8]) {
   }
 
   for item in remodeled.review { @review.add(item) }
+}
+
+// The order is in the file for its standing and in no other, and its review items are queued.
+spec fn Batch.has_filed(self, remodeled: Remodeled, before: Batch) -> Bool {
+  @upcoming.gains(before.upcoming, remodeled.standing == :upcoming)
+    and @historical.gains(before.historical, remodeled.standing == :historical)
+    and @held.gains(before.held, remodeled.standing == :held)
+    and @review.count == before.review.count + remodeled.review.size
+}
+
+spec fn Records.gains(self, before: Records, is_chosen: Bool) -> Bool {
+  if is_chosen { @count == before.count + 1 } else { self == before }
 }
 
 pub fn Batch.summary(self) -> Text {

@@ -23,6 +23,13 @@ Options is cli.Cli {
   as_of as "--as-of TIME"
 }
 
+// The results are saved in one go or not at all, and only if every line of the export was accepted.
+claim never uses files except [files.read, save]
+
+claim before save(_, _) {
+  save never called and read_export returned _ and Batch.add_line never failed
+}
+
 // Each case holds the message for the user.
 type Failure = bad_input(Text) | read_failed(Text) | write_failed(Text)
 
