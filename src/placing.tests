@@ -95,7 +95,7 @@ test "flights by number, by description or as a journey" {
 
 test "a day is the local day of departure" {
   expect for_ann("WCHR 05MAR") == "P1S4"
-  expect for_ann("WCHR 06MAR") == "no_such_flight"
+  expect for_ann(each("WCHR 06MAR", "WCHR 05APR")) == "no_such_flight"
 }
 
 test "a remark follows a flight that was retimed or rebooked" {

@@ -20,6 +20,20 @@ test "a code needs no references" {
   expect read_remark("XBAG ALL").who.is_everyone
 }
 
+test "numbers may be given in several words, and after a name" {
+  remark = read_remark("WCHR /P1 /S4/P2,3 -LEE/ANN /S5 ZZ1 01MAR -LEE/BO")
+  expect remark.who.numbers == [1, 2, 3] and remark.which.numbers == [4, 5]
+  expect remark.who.names.map(name => "{name}") == ["LEE/ANN", "LEE/BO"]
+  expect remark.which.designator is not none and remark.which.day is not none
+}
+
+test "a day in each month" {
+  for at, month in "JAN FEB MAR APR MAY JUN JUL AUG SEP OCT NOV DEC".words().list() {
+    expect read_remark("WCHR 28{month}").which
+      == Which { day: DayOfYear { day: 28, month: at + 1 } }
+  }
+}
+
 test "a flight of the airline S7 isn't an entry number" {
   expect read_remark("XBAG S71").which == Which { designator: Designator.read("S71") }
   expect read_remark("XBAG /S71").which == Which { numbers: [71] }
@@ -34,6 +48,7 @@ test "a word that can't be read is never skipped" {
     "RAMP",
     "ZZ1 ZZ2",
     "01MAR 02MAR",
+    "LHRJFK JFKLHR",
     "-",
     "/P99999999999999999999",
     "é",

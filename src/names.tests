@@ -1,0 +1,33 @@
+fn fits(written: Str, reference: Str) -> Bool {
+  name = Name.read(written) else panic("bad name in a test")
+  name.fits(Name.read(reference) else panic("bad reference in a test"))
+}
+
+test "case and punctuation don't count, but accents do" {
+  expect fits("ST. JOHN-O'NEIL/MARY ANN", each("stjohnoneil/mary-ann", "ST JOHN O NEIL/M."))
+  expect fits("MÜLLER/ÉVA", each("müller/éva", "MÜLLER/É"))
+  expect not fits("MÜLLER/ÉVA", each("MULLER/ÉVA", "MÜLLER/EVA", "MÜLLER/E"))
+}
+
+test "a given name has to be whole or an initial" {
+  expect fits("LEE/MARY ANN", each("LEE", "LEE/", "LEE/M", "LEE/MARYANN"))
+  expect not fits("LEE/MARY ANN", each("LEE/MA", "LEE/MARY", "LEE/ANN", "LEE/A", "LE/MARY ANN"))
+  expect not fits("LEE/M", "LEE/MARY")
+}
+
+test "a title may be left out of either name, but two titles have to agree" {
+  title = each("MR", "MRS", "MS", "MISS", "MSTR", "MX", "DR", "PROF", "REV")
+  expect fits("LEE/JO {title}", each("LEE/JO", "LEE/{title}", "LEE/J {title}."))
+  expect not fits("LEE/JO {title}", if title == "DR" { "LEE/JO MS" } else { "LEE/JO DR" })
+  expect fits("LEE/JO", "LEE/JO MS")
+
+  // A title alone says too little about someone who has none.
+  expect not fits("LEE/JO", "LEE/MS")
+}
+
+test "a reference to a child or an infant fits only one of those" {
+  expect fits("LEE/JO (INF)", each("LEE (INF)", "LEE/JO"))
+  expect not fits(each("LEE/JO", "LEE/JO (CHD)"), "LEE/JO (INF)")
+  expect not fits("LEE/JO", "LEE/JO MSTR")
+  expect Name.read("LEE/JO MSTR (ADT)")?.kind == :adult
+}
