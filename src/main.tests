@@ -72,6 +72,16 @@ test "every bad line is reported, and nothing is written" with scenarios {
   })
 }
 
+test "a locator can't be used again, however many bookings come between" with scenarios {
+  with_export([line("A", "01"), line("B", "01"), line("C", "09"), line("A", "09")], () => {
+    expect run_command(command) == CommandResult {
+      exit_code: 1,
+      stderr: "remodel: export:4: locator A is also on line 1\n"
+        + "remodel: nothing was written: 1 bad line\n",
+    }
+  })
+}
+
 test "missing files, bad limits and a time with no offset" with scenarios {
   with_export([], () => {
     expect run_command("gone --limits limits --out out")

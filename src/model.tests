@@ -97,13 +97,16 @@ pub fn are_one_flight(a: Entry, b: Entry) -> Bool {
   (a.number, a.origin) == (b.number, b.origin) and are_on_one_day(a, b)
 }
 
-fn is_within_limits(a: Entry, b: Entry) -> Bool {
-  wait = b.departs() - a.arrives()
+fn limits_between(a: Entry, b: Entry) -> (Int, Int)? {
   match (a.destination, b.origin) {
-    (:new_york, :new_york) => 90 <= wait <= 480
-    (:heathrow, :gatwick) => 180 <= wait <= 600
-    else => a.destination == b.origin and 45 <= wait <= 360
+    (:new_york, :new_york) => (90, 480)
+    (:heathrow, :gatwick) => (180, 600)
+    else => if a.destination == b.origin { (45, 360) } else { none }
   }
+}
+
+fn is_within_limits(a: Entry, b: Entry) -> Bool {
+  limits_between(a, b) is some((least, most)) and least <= b.departs() - a.arrives() <= most
 }
 
 // Returns the numbers of the traveler's active entries, by departure and then by number.
@@ -165,6 +168,36 @@ pub fn model_journeys(entries: [Entry], traveler: Int) -> List<List<(Int, Int?)>
 
   for number in alternatives { journeys.push([(number, none)]) }
   journeys
+}
+
+// Describes what's queued about the traveler's flights, as in "flights_overlap [2, 1]".
+pub fn model_flight_problems(entries: [Entry], traveler: Int) -> List<Text> {
+  active = model_active(entries, traveler)
+  alternatives = model_alternatives(entries, traveler)
+  var problems = alternatives.map(number => "unconfirmed_alternative [{number}]")
+  for number in active {
+    kept = entries[number - 1]
+    if entries[number..].any(later => {
+      later.state is :canceled
+        and later.party.numbers.has(traveler)
+        and (later.number, later.origin, later.slot) == (kept.number, kept.origin, kept.slot)
+    }) {
+      problems.push("canceled_and_active [{number}]")
+    }
+  }
+
+  planned = active.filter(number => not alternatives.has(number))
+  for at in 1..planned.size {
+    (first, next) = (entries[planned[at - 1] - 1], entries[planned[at] - 1])
+    wait = next.departs() - first.arrives()
+    if wait < 0 {
+      problems.push("flights_overlap [{planned[at - 1]}, {planned[at]}]")
+    } else if limits_between(first, next) is some((least, _)) and wait < least {
+      problems.push("connection_too_short [{planned[at - 1]}, {planned[at]}]")
+    }
+  }
+
+  problems
 }
 
 pub fn legs_of(traveler: Traveler) -> List<Leg> {

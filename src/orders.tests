@@ -27,6 +27,20 @@ test "an order as it's written" {
   expect remodeled.review == []
 }
 
+test "a lap, a service and a traveler's review item as they're written" {
+  entries = ["ZZ1 OSL LHR 01T09:00Z 01T10:00Z HK", "ZZ1 OSL LHR 01T09:00Z 01T10:00Z XX 2"]
+  sample = booking(["LEE/ANN", "LEE/CY (INF)"], entries, ["BBML .NO DAIRY"])
+  remodeled = remodel(sample, sample_limits(), march("01T00:00Z").instant)
+  expect json.encode(remodeled.order.travelers[1].journeys[0].flights[0]).ends_with(
+    `"status":"confirmed","on_lap_of":1,`
+      + `"services":[{"kind":"meal","code":"BBML","note":"NO DAIRY","remarks":[1]}]}`
+  )
+  expect json.encode(remodeled.review)
+    == `[{"locator":"ABC123","problem":"canceled_and_active","holds_order":false,`
+      + `"explanation":"this flight was kept, but a later entry cancels the same departure",`
+      + `"traveler":2,"entries":[1]}]`
+}
+
 test "travelers in one booking get their own journeys" {
   order = remodel_on(
     "01T00:00Z",

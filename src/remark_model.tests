@@ -1,7 +1,10 @@
 // Compares where drawn remarks and infants end up with a slow model of README.md, which shares no
 // code with the program. Numbers count from 1 here. A pairing is a traveler and an entry.
 import ./draws { Request, Sample, draw_samples }
-import ./model { Entry, Zone, are_one_flight, legs_of, model_active, model_journeys, remodel_line }
+import ./model {
+  Entry, Zone, are_one_flight, legs_of, model_active, model_flight_problems, model_journeys,
+  remodel_line,
+}
 import ./orders { Remodeled }
 
 fn Sample.entry(self, number: Int) -> Entry { @entries[number - 1] }
@@ -292,6 +295,70 @@ test "each infant is on the lap that's meant, and an order is held only when it 
     // Most of those are held for a remark, so try them with just the remarks that can be placed.
     requests = sample.requests.filter(request => not sample.pairings_meant(request).is_empty())
     _ = check_laps(Sample { ..sample, requests })
+  }
+}
+
+// Returns the entries that the infant's adults fly without them, in the journeys that they share.
+fn Sample.entries_missed(self, remodeled: Remodeled, infant: Int) -> List<Int> {
+  own = model_active(@entries, infant)
+  var missed = List<Int>()
+  for leg in legs_of(remodeled.order.travelers[infant - 1]) {
+    if leg.on_lap_of is none { continue }
+    (adult, lap) = @lap_for(infant, leg.entry) else panic("check_laps has compared the laps")
+    for journey in model_journeys(@entries, adult) {
+      if not journey.any(((number, _)) => number == lap) { continue }
+      for (number, _) in journey {
+        if own.all(each => not are_one_flight(@entry(each), @entry(number))) {
+          missed.push_unique(number)
+        }
+      }
+    }
+  }
+
+  missed
+}
+
+// Describes the items about this traveler that don't hold the order, other than clashing meals.
+fn Sample.warnings(self, remodeled: Remodeled, traveler: Int) -> List<Text> {
+  var warnings = model_flight_problems(@entries, traveler)
+  if @is_infant(traveler) {
+    missed = @entries_missed(remodeled, traveler)
+    flying = everyone.filter(each => not model_active(@entries, each).is_empty())
+    if not missed.is_empty() or not (flying.is_empty() or flying.has(traveler)) {
+      warnings.push("infant_left_out {missed}")
+    }
+  }
+
+  var bags = Set<(Int, Text?)>()
+  for at, request in @requests {
+    if request.code is not :bag { continue }
+    for (owner, entry) in @pairings_meant(request) {
+      if owner == traveler and not bags.add((entry, request.note)) {
+        warnings.push("repeated_bag [{entry}] for remark {at + 1}")
+      }
+    }
+  }
+
+  warnings.sorted()
+}
+
+test "each traveler's doubtful flights, repeated bags and missed flights are queued" (seed: u64) {
+  for sample in draw_samples(seed, 10) {
+    line = sample.line()
+    remodeled = check_laps(sample)
+    for traveler in everyone {
+      queued = remodeled.review
+        .filter(
+          item => item.traveler == traveler
+            and not item.holds_order
+            and item.problem is not :meals_conflict
+        )
+        .map(
+          item => "{item.problem} {item.entries}{item.remark.map(number => " for remark {number}") else ""}"
+        )
+      expect (line, traveler, queued.sorted())
+        == (line, traveler, sample.warnings(remodeled, traveler))
+    }
   }
 }
 

@@ -64,3 +64,8 @@ test "a repeat is attached once, and a repeated bag is queued too" {
   expect attached(remodeled) == ["P1S1 VGML [1, 2]", "P2S1 XBAG [3, 4]", "P2S1 XBAG [5]"]
   expect queued(remodeled) == ["repeated_bag XBAG /P2 ZZ1 [1]"]
 }
+
+test "each repeat of a bag is queued" {
+  remodeled = with_remarks(["XBAG /P1 /S1", "XBAG /P1 ZZ1", "XBAG /P1 01MAR"])
+  expect queued(remodeled) == ["repeated_bag XBAG /P1 ZZ1 [1]", "repeated_bag XBAG /P1 01MAR [1]"]
+}
