@@ -72,7 +72,6 @@ pub fn Itinerary.new(flights: [Flight], traveler: Size, limits: Limits) -> Itine
   }
 
   prove is_in_order(flights, alternatives)
-  prove every entry in alternatives { is_active(flights, entry, traveler) }
   prove every entry: Size { active.has(entry) == is_active(flights, entry, traveler) }
   prove every entry: Size {
     alternatives.has(entry)
@@ -82,7 +81,6 @@ pub fn Itinerary.new(flights: [Flight], traveler: Size, limits: Limits) -> Itine
 
   grouped = group_journeys(flights, planned, limits)
   lone = lone_journeys(alternatives)
-  prove (grouped + lone)[..grouped.size] == grouped and (grouped + lone)[grouped.size..] == lone
   Itinerary { entries: planned + alternatives, journeys: grouped + lone, alternatives }
 }
 

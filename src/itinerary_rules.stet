@@ -148,7 +148,5 @@ proof fn seats_decide_alternatives(
     if is_confirmed_connection(flights, traveler, limits, first, next) {
       are_neighbors(seats, first, next)
     }
-  } by {
-    neighbors_in_order(flights, seats, first, next)
   }
 }

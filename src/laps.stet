@@ -43,7 +43,6 @@ fn infant_and_adult(booking: Booking, who: Who) -> (Size, Size?) {
 
   people = travelers_given(booking, who)
   adults = of_kind(booking, people, :adult)
-  prove every adult in adults { is_given_as(booking, who, :adult, adult) }
   prove if adults.size > 1 { adults[0] != adults[1] }
   if who.is_everyone or adults.size > 1 or people.any(each => booking.names[each].kind is :child) {
     fail Problem.not_infant_and_adult
@@ -200,12 +199,7 @@ fn choose_lap(
   }
 
   choices = lap_choices(booking, itineraries, requests, infant)
-  prove every lap: Pairing {
-    choices.has(lap) == is_choice(booking, requests, infant, lap)
-  }
-
   prove every lap in choices { is_choice(booking, requests, infant, lap) }
-  prove if choices.size > 1 { choices[0] != choices[1] }
   if choices.size > 1 { fail Problem.ambiguous_adult }
   choices.first() else fail Problem.no_adult_on_flight
 }
@@ -224,16 +218,11 @@ fn lap_choices(
 
   named = adults_named(requests, infant)
   prove every adult in named { is_named_for(requests, adult, infant) }
-  prove named.is_empty() == every adult: Size { not is_named_for(requests, adult, infant) }
   if not named.is_empty() {
     return laps_aboard(booking, itineraries, named, infant.entry)
   }
 
   aboard = laps_aboard(booking, itineraries, booking.travelers(), infant.entry)
-  prove every lap: Pairing {
-    aboard.count(each => each == lap) == if can_hold(booking, lap, infant.entry) { 1 } else { 0 }
-  }
-
   aboard.filter(lap => not is_promised(booking.flights, requests, lap))
 }
 

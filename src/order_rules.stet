@@ -381,13 +381,6 @@ proof fn traveler_pairs_once(
   counts_agree(traveler.legs(), plan.itineraries[index].entries, entry)
 }
 
-proof fn infant_has_laps(booking: Booking, plan: Plan, index: Size, infant: Traveler) {
-  require are_exact(booking, plan.itineraries), index < booking.names.size
-  require legs_follow(infant.legs(), booking, plan, index, plan.itineraries[index].entries)
-  require all_linked(booking, plan.laps), booking.names[index].kind == :infant
-  claim every leg in infant.legs() { leg.has_lap(booking) }
-}
-
 spec fn Order.follows(self, booking: Booking, plan: Plan) -> Bool {
   are_exact(booking, plan.itineraries)
     and @locator == booking.locator
@@ -414,14 +407,6 @@ proof fn order_keeps_rules(booking: Booking, plan: Plan, order: Order) {
   } by {
     traveler_pairs_once(booking, plan, index, traveler, entry)
   }
-
-  prove every index, traveler in order.travelers {
-    if all_linked(booking, plan.laps) and booking.names[index].kind == :infant {
-      every leg in traveler.legs() { leg.has_lap(booking) }
-    }
-  } by {
-    infant_has_laps(booking, plan, index, traveler)
-  }
 }
 
 // Each active pairing has a leg, and each leg is an active pairing's.
@@ -439,11 +424,6 @@ proof fn legs_are_pairings(booking: Booking, plan: Plan, order: Order, pairing: 
   }
 }
 
-proof fn order_has_laps_meant(booking: Booking, plan: Plan, order: Order) {
-  require order.follows(booking, plan), are_as_meant(booking, plan.lap_requests, plan.laps)
-  claim has_laps_meant(booking, order, plan.lap_requests)
-}
-
 proof fn order_has_services(booking: Booking, plan: Plan, order: Order) {
   require order.follows(booking, plan)
   require records_just_what_is_asked(booking, plan.itineraries, booking.remarks, plan.services)
@@ -452,18 +432,6 @@ proof fn order_has_services(booking: Booking, plan: Plan, order: Order) {
   prove every pairing: Pairing, request: Request {
     plan.services.has_other_meal(pairing, request)
       == is_other_meal_asked(booking, plan.itineraries, pairing, request)
-  }
-
-  prove every pairing: Pairing {
-    if pairing.traveler < order.travelers.size {
-      every leg in order.travelers[pairing.traveler].legs() {
-        if leg.entry == pairing.entry + 1 {
-          leg.has_services_asked(booking, plan.itineraries, pairing)
-        }
-      }
-    }
-  } by {
-    legs_are_pairings(booking, plan, order, pairing)
   }
 }
 

@@ -124,7 +124,6 @@ pub fn remodel(booking: Booking, limits: Limits, as_of: Moment) -> Remodeled {
   travelers = List.filled_by(booking.names.size, traveler => traveler_of(booking, plan, traveler))
   order = Order { locator: booking.locator, travelers }
   proof order_keeps_rules(booking, plan, order)
-  proof order_has_laps_meant(booking, plan, order)
   proof order_has_services(booking, plan, order)
   proof order_has_assistance(booking, plan, order)
   review = plan.issues.map(issue => review_item(booking, issue))

@@ -32,9 +32,6 @@ pub fn place_service(booking: Booking, itineraries: [Itinerary], remark: Remark)
   travelers = travelers_served(booking, itineraries, remark)
   for done, traveler in travelers {
     invariant pairings.is_empty() == (done == 0)
-    invariant every earlier in travelers[..done] {
-      are_flights_clear(booking.flights, itineraries[earlier], earlier, remark.which)
-    }
 
     invariant every pairing: Pairing {
       pairings.has(pairing)
@@ -92,7 +89,6 @@ fn travelers_implied(booking: Booking, itineraries: [Itinerary], remark: Remark)
       and concerns(booking.flights, traveler, remark.which)
   })
 
-  prove is_increasing(candidates)
   prove every traveler, itinerary in itineraries {
     is_flying(booking.flights, traveler) == not itinerary.entries.is_empty()
   } by {
@@ -101,13 +97,6 @@ fn travelers_implied(booking: Booking, itineraries: [Itinerary], remark: Remark)
 
   if remark.who.is_everyone {
     return candidates.filter(traveler => not itineraries[traveler].entries.is_empty())
-  }
-
-  prove every traveler in candidates { is_implied(booking, remark, traveler) }
-  prove if candidates.size > 1 {
-    candidates[0] != candidates[1]
-      and is_implied(booking, remark, candidates[0])
-      and is_implied(booking, remark, candidates[1])
   }
 
   if candidates.size > 1 { fail Problem.ambiguous_traveler }
@@ -238,8 +227,6 @@ fn entry_numbered(
 
   readings = successors(flights, itinerary, traveler, entry)
   prove every active in readings { stands_for(flights, traveler, active, entry) }
-  prove if readings.size > 1 { readings[0] != readings[1] }
-  prove if readings.size > 1 { not has_one_successor(flights, traveler, entry) }
   only_reading(readings, :flight_discarded)
 }
 

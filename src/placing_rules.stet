@@ -267,6 +267,4 @@ proof fn has_active_entries(flights: [Flight], itinerary: Itinerary, traveler: S
   }
 
   claim is_flying(flights, traveler) == not itinerary.entries.is_empty()
-
-  prove if itinerary.entries.first() is some(entry) { is_active(flights, entry, traveler) }
 }

@@ -69,6 +69,7 @@ fn place_remarks(booking: Booking, itineraries: [Itinerary]) -> Placed {
 
   var services = Services(), lap_requests = List<LapRequest>(), issues = List<Issue>()
   for index, text in booking.remarks {
+    // The claims hold for the remarks so far.
     invariant records_just_what_is_asked(booking, itineraries, booking.remarks[..index], services)
     invariant places_or_queues(booking, itineraries, booking.remarks[..index], issues)
     invariant are_lap_requests(booking, itineraries, booking.remarks[..index], lap_requests)
