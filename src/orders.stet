@@ -1,5 +1,5 @@
 // The records that the new system gets. Travelers, entries and remarks count from 1 in these.
-part order_rules
+part order_rules, order_proofs
 
 import json { Json }
 import ./bookings { Booking }
@@ -88,6 +88,7 @@ pub data Remodeled {
 }
 
 pub fn remodel(booking: Booking, limits: Limits, as_of: Moment) -> Remodeled {
+  // Each active pairing is there once, just as the booking has it.
   claim has_each_pairing_once(booking, result.order)
   claim copies_booking(booking, result.order)
 

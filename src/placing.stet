@@ -32,7 +32,6 @@ pub fn place_service(booking: Booking, itineraries: [Itinerary], remark: Remark)
   travelers = travelers_served(booking, itineraries, remark)
   for done, traveler in travelers {
     invariant pairings.is_empty() == (done == 0)
-
     invariant every pairing: Pairing {
       pairings.has(pairing)
         == (travelers[..done].has(pairing.traveler)
@@ -237,11 +236,11 @@ fn entries_described(
   which: Which,
 ) -> List<Size> {
   proved require itinerary.is_exact(flights, traveler)
+  proved require which.numbers.is_empty() and not gives_no_flight(which)
   claim if succeeds {
     every entry in result { itinerary.entries.has(entry) }
   }
 
-  proved require which.numbers.is_empty() and not gives_no_flight(which)
   claim succeeds == has_one_reading(flights, itinerary, traveler, which)
   claim if succeeds {
     not result.is_empty() and every entry: Size {
@@ -282,6 +281,7 @@ fn entries_described(
   only_reading(readings, if was_listed { :flight_discarded } else { :no_such_flight })
 }
 
+// Returns the active entries that stand for the ones described, perhaps with repeats.
 fn entries_reached(
   flights: [Flight],
   itinerary: Itinerary,
