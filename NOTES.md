@@ -10,6 +10,11 @@
   OSL-LHR-DUB-JFK, and waitlisted LHR-JFK during it. `WCHR LHRJFK` fits just the waitlist, since a
   route can't be part of a journey. Remarks keep their rules, so it goes there alone, the alternative
   is queued, and the order is released with no wheelchair on the confirmed flights.
+- **Can an export give one airport's departures with different offsets?** ZZ1 leaves JFK nightly at
+  22:00-05:00. Written in UTC, the flight on 1 March is dated 2 March, and so counts as the same
+  flight as the next night's. One of them then supersedes the other, or an infant on the first gets
+  an adult on the second, and the order is released with nothing queued. The rule is to use the
+  supplied offsets, so it's left. If real exports mix them, such bookings should be held.
 
 ## Rules that must always hold
 
@@ -60,5 +65,7 @@
 - An INFT remark is kept as a service on the infant's flights, so that its text isn't lost.
 - An infant is never given to another adult when the named one isn't aboard. A confirmed infant needs
   a confirmed adult.
+- If two infants on the same flight would get the same adult, even through different entries, the
+  one who's listed first keeps that lap in the held draft, and the other is queued.
 - An infant who has no flights while others do, or who misses part of their adult's journey, is
   queued. That alone doesn't hold the order.

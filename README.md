@@ -105,26 +105,49 @@ next day, is grouped as if it will be flown, and isn't queued as an alternative.
 
 ## What's proved, and what's tested
 
-These are proved for every booking that has been read:
+These are proved of the order and review items that are made from any booking that has been read.
+The claims are on `remodel` in [src/orders.stet](src/orders.stet).
 
-- Each active pairing of a traveler and a flight entry, alternatives included, is in the order
-  exactly once, and no other is.
-- Unless the order is held, each of an infant's flights names an adult who is booked on that flight,
-  to the same destination.
-- Unless the order is held, each remark with an assistance code is attached to some flight in the
-  order. That it reaches just the travelers and flights that it means is only tested.
-- An order is held exactly when one of its review items says so.
-- When flights are grouped, the real time between two in a journey is within the limits found for
-  those airports. Finding the limits is only tested.
-- When a traveler's flights are grouped, nothing comes between two consecutive confirmed flights that
-  connect. They share a journey, unless the second goes to an airport that the journey has left.
-  Just which flights are alternatives, queuing them, and writing out the gaps are only tested.
+- **Flights.** Each active pairing of a traveler and a flight entry, alternatives included, is in the
+  order exactly once, and no other is. It has that entry's flight number, airports, times and status.
+  The traveler's other entries are listed as discarded.
+- **Journeys.** Flights are grouped in order of departure, and a journey goes on for just as long as
+  they connect without turning back. That's judged by the time that really passes, and by the limits
+  listed for those airports. Each gap has the right kind, `minutes` and `overland_from`.
+- **Alternatives** are just the flights described above, and come last. Nothing comes between two
+  consecutive confirmed flights that connect, and they share a journey unless the second turns back.
+- **Remarks.** A remark with one reading is on every traveler and flight that it means, with its code
+  and text, and on no other. The one exception is two different meals on a flight, which are both
+  left off it and queued. Any other remark is attached nowhere, and is queued, so none vanishes.
+- **Assistance.** Unless the order is held, each remark with an assistance code has been placed.
+- **Laps.** Unless the order is held, each of an infant's flights names an adult who is booked on
+  that flight, to the same destination, and is confirmed if the infant is. That's an adult whom an
+  `INFT` names, or if none does, the only free one. Even in a held draft, two infants on the same
+  flight never have the same adult.
+- **Holds.** An order is held exactly when a remark of a kind that holds it can't be placed, or an
+  infant has no single lap of their own. One of its review items then says so, and otherwise none
+  does. A released order is upcoming exactly when one of its flights lands after `--as-of`.
 
-The proofs rely on these, which are only tested: reading the export, its times and its codes, and
-deciding whom an entry lists and which entries are the same flight. So is the rest, including that no
-two infants in an order share a lap, that no other remark vanishes, that an order is held only when
-it has to be, and that each order goes to the right file. The tests compare generated bookings with a
-plain model, and kill the program and cut its power as it saves.
+Two more things are proved of a run. Each booking adds one record to the orders of its standing and
+none to the other two, and adds as many review records as it has items. Files are only written by one
+save, which never follows a malformed line.
+
+The proofs stop at these, which they take on trust and which are only tested:
+
+- Reading the export and the limits, including times, status codes and names.
+- Reading a remark's text into a code and references, what each code is, whether text mentions
+  assistance, and which kinds of remark hold an order. A remark that's wrongly refused here would be
+  queued, and might hold its order, with every proof still true.
+- Whether a name in a remark fits a traveler, whom an entry lists, a flight's local day, and which
+  entries are the same flight.
+- The review items about flights, repeated bags and left-out infants, and which problem is given for
+  a remark that can't be placed or a missing lap.
+- Writing the records as JSON, each under its file's name, refusing a repeated locator, and saving
+  all four files or none without replacing any.
+
+The proofs are about calls that return, so they don't rule out a crash. The tests compare drawn
+bookings, with every kind of reference in their remarks, with plain models of the journeys, remarks,
+laps and review queue. They also kill the program and cut its power as it saves.
 
 Results are kept in memory until they're saved. An export of 50,000 bookings (53 MB) takes about a
 second and 125 MB.

@@ -53,3 +53,12 @@ test "a canceled entry never takes a live one with it" {
   expect active_entries(canceled, 0) == [0] and is_contradicted(canceled, 0, 0)
   expect not is_contradicted(canceled, 0, 1)
 }
+
+// This is an open question in NOTES.md.
+test "an entry in UTC is taken at its word, so the next night's flight supersedes it" {
+  flights = [
+    flight("ZZ1 JFK LHR 02T03:00Z 02T10:00Z HK"),
+    flight("ZZ1 JFK LHR 02T22:00-05:00 03T10:00Z HK"),
+  ]
+  expect active_entries(flights, 0) == [1]
+}
