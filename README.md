@@ -128,9 +128,9 @@ The claims are on `remodel` in [src/orders.stet](src/orders.stet).
   infant has no single lap of their own. One of its review items then says so, and otherwise none
   does. A released order is upcoming exactly when one of its flights lands after `--as-of`.
 
-Two more things are proved of a run. Each booking adds one record to the orders of its standing and
-none to the other two, and adds as many review records as it has items. Files are only written by one
-save, which never follows a malformed line.
+Two more things are proved of a run. Each order is counted under its own standing and adds nothing to
+the records of the other two, so a held order is never among the released ones. And files are only
+written by one save, which never follows a refused line.
 
 The proofs stop at these, which they take on trust and which are only tested:
 
