@@ -25,6 +25,9 @@ pub fn read_lap_request(booking: Booking, itineraries: [Itinerary], remark: Rema
   proved require are_exact(booking, itineraries)
   claim succeeds == can_request_lap(booking, itineraries, remark)
   claim if succeeds { result.says(booking, itineraries, remark) }
+  claim if succeeds {
+    every entry in result.entries { is_active(booking.flights, entry, result.infant) }
+  }
 
   (infant, adult) = infant_and_adult(booking, remark.who)
   entries = entries_meant(booking.flights, itineraries[infant], infant, remark.which)

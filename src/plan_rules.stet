@@ -104,3 +104,18 @@ pub spec fn has_vital_unplaced(
 ) -> Bool {
   any text in remarks { is_vital(text) and not can_place(booking, itineraries, text) }
 }
+
+// Without a pairing to point to, the prover takes a long search to find one.
+proof fn shows_a_flight(
+  booking: Booking,
+  itineraries: [Itinerary],
+  text: Str,
+  pairing: Pairing,
+  request: Request,
+) {
+  require asks(booking, itineraries, text, pairing, request)
+  require request.category == category_of_remark(text)
+  require pairing.traveler < booking.names.size,
+    is_active(booking.flights, pairing.entry, pairing.traveler)
+  claim has_a_flight(booking, itineraries, text)
+}

@@ -100,12 +100,7 @@ fn place_remark(booking: Booking, itineraries: [Itinerary], text: Str) -> Placem
     }
   }
 
-  claim if succeeds {
-    result.pairings.first() is some(pairing)
-      and asks(booking, itineraries, text, pairing, result.request)
-      and has_a_flight(booking, itineraries, text)
-  }
-
+  claim if succeeds { has_a_flight(booking, itineraries, text) }
   claim every adult: Size, infant: Pairing {
     names_adult(booking, itineraries, text, adult, infant)
       == (succeeds
@@ -117,11 +112,15 @@ fn place_remark(booking: Booking, itineraries: [Itinerary], text: Str) -> Placem
   remark = read_remark(text)
   request = request_in(remark)
   if remark.category is not :infant {
-    return Placement { request, pairings: place_service(booking, itineraries, remark) }
+    pairings = place_service(booking, itineraries, remark)
+    proof shows_a_flight(booking, itineraries, text, pairings[0], request)
+    return Placement { request, pairings }
   }
 
   lap_request = read_lap_request(booking, itineraries, remark)
-  Placement { request, pairings: lap_request.pairings(), lap_request }
+  pairings = lap_request.pairings()
+  proof shows_a_flight(booking, itineraries, text, pairings[0], request)
+  Placement { request, pairings, lap_request }
 }
 
 pub fn Plan.is_held(self) -> Bool { @issues.any(issue => issue.holds_order) }
