@@ -91,8 +91,7 @@ test "a lap holds one infant even if their offsets put one departure on two days
   expect links(twins[1..], entries, []) == "P2S1>P1 lap_taken"
 }
 
-// This is an open question in NOTES.md.
-test "an entry in UTC is taken at its word, so its adult may really fly a day later" {
+test "an infant isn't released with an adult who may really fly a day later" {
   entries = ["ZZ1 JFK LHR 02T03:00Z 02T10:00Z HK 2", "ZZ1 JFK LHR 02T22:00-05:00 03T10:00Z HK 1"]
-  expect links(["LEE/ANN", "LEE/CY (INF)"], entries, []) == "P2S1>P1"
+  expect links(["LEE/ANN", "LEE/CY (INF)"], entries, []) == "P2S1>P1 unclear_day"
 }

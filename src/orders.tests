@@ -78,3 +78,10 @@ test "flights that don't fit together are queued, and the order is released" {
     == ["canceled_and_active [1]", "connection_too_short [1, 2]", "flights_overlap [2, 3]"]
   expect remodeled.review.all(item => item.traveler == 1)
 }
+
+test "an order is held if only their offsets put two nights' flights on one day" {
+  entries = ["ZZ1 JFK LHR 02T03:00Z 02T10:00Z HK", "ZZ1 JFK LHR 02T22:00-05:00 03T10:00Z HK"]
+  remodeled = remodel_on("01T00:00Z", ["LEE/ANN"], entries)
+  expect remodeled.standing == :held
+  expect remodeled.review.map(item => "{item.problem} {item.entries}") == ["unclear_day [1, 2]"]
+}

@@ -54,7 +54,7 @@ test "a canceled entry never takes a live one with it" {
   expect not is_contradicted(canceled, 0, 1)
 }
 
-// This is an open question in NOTES.md.
+// Such an order is only a draft, since it's held.
 test "an entry in UTC is taken at its word, so the next night's flight supersedes it" {
   flights = [
     flight("ZZ1 JFK LHR 02T03:00Z 02T10:00Z HK"),
