@@ -1,0 +1,64 @@
+// Here the test knows what the program can't: that the airport's true offset is `zone`. One of two
+// flights is written in it, and the other in any offset.
+import ./bookings { Booking }
+import ./flights { Flight, LocalTime }
+import ./model { legs_of }
+import ./orders { Remodeled, remodel }
+import ./samples { booking, flight, march, sample_limits }
+
+// Returns an entry that leaves this many hours after 2 March begins at the airport.
+fn entry_at(text: Str, hour: Int, zone: Str, written_in: Str) -> Flight {
+  instant = march("02T00:00{zone}").instant + 1h * hour
+  offset = march("02T00:00{written_in}").offset
+  Flight {
+    ..flight(text.replace("TIMES", "01T00:00Z 01T01:00Z")),
+    departs: LocalTime { instant, offset },
+    arrives: LocalTime { instant: instant + 7h, offset },
+  }
+}
+
+// Remodels the two entries at many hours, and checks the orders in which they're on different days.
+fn on_different_days(sample: Booking, entries: (Str, Str), check: fn(Remodeled)) {
+  zone = each("-05:00", "Z", "+13:00")
+  other = each("-05:00", "Z", "+13:00")
+  (first_zone, second_zone) = each((zone, other), (other, zone))
+  for first in 0..48 by 3 {
+    for second in 0..48 by 3 {
+      if first / 24 == second / 24 { continue }
+      flights: List<Flight> = [
+        entry_at(entries.0, first, zone, first_zone),
+        entry_at(entries.1, second, zone, second_zone),
+      ]
+      check(remodel(Booking { ..sample, flights }, sample_limits(), march("01T00:00Z").instant))
+    }
+  }
+}
+
+test "I'm never released without a flight because I have the same one on another day" {
+  entries = ("ZZ1 JFK LHR TIMES HK", "ZZ1 JFK CDG TIMES HK")
+  on_different_days(booking(["LEE/ANN"], []), entries, remodeled => {
+    expect remodeled.standing == :held or legs_of(remodeled.order.travelers[0]).size == 2
+  })
+}
+
+test "my baby is never released with an adult who flies on another day" {
+  entries = ("ZZ1 JFK LHR TIMES HK 1", "ZZ1 JFK LHR TIMES HK 2")
+  on_different_days(booking(["LEE/ANN", "LEE/CY (INF)"], []), entries, remodeled => {
+    expect remodeled.standing == :held
+  })
+}
+
+test "my wheelchair is never released on another day's flight when mine is canceled" {
+  entries = ("ZZ1 JFK LHR TIMES XX", "ZZ3 JFK LHR TIMES HK")
+  on_different_days(booking(["LEE/ANN"], [], ["WCHR /S1"]), entries, remodeled => {
+    expect remodeled.standing == :held
+  })
+}
+
+test "my waitlist is never released as an alternative to another day's flight" {
+  entries = ("ZZ1 JFK LHR TIMES HK", "ZZ3 JFK LHR TIMES HL")
+  on_different_days(booking(["LEE/ANN"], []), entries, remodeled => {
+    expect remodeled.standing == :held
+      or remodeled.review.all(item => item.problem is not :unconfirmed_alternative)
+  })
+}
