@@ -10,11 +10,6 @@
   OSL-LHR-DUB-JFK, and waitlisted LHR-JFK during it. `WCHR LHRJFK` fits just the waitlist, since a
   route can't be part of a journey. Remarks keep their rules, so it goes there alone, the alternative
   is queued, and the order is released with no wheelchair on the confirmed flights.
-- **Can an export give one airport's departures with different offsets?** ZZ1 leaves JFK nightly at
-  22:00-05:00. Written in UTC, the flight on 1 March is dated 2 March, and so counts as the same
-  flight as the next night's. One of them then supersedes the other, or an infant on the first gets
-  an adult on the second, and the order is released with nothing queued. The rule is to use the
-  supplied offsets, so it's left. If real exports mix them, such bookings should be held.
 
 ## Rules that must always hold
 

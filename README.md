@@ -58,7 +58,9 @@ A remark on a discarded entry moves to the same flight, or to a rebooking on the
 only free adult on the flight.
 
 An order is held if an infant lacks a lap, or if a remark can't be placed that asks for assistance,
-mentions it, is an `INFT` or has an unknown code.
+mentions it, is an `INFT` or has an unknown code. It's also held, as `unclear_day`, if two entries
+from one airport have the same date and the same number or destination, but by the offset of one of
+them they leave on different days. Write both in the airport's local time to settle that.
 
 ## The limits
 
@@ -124,9 +126,10 @@ The claims are on `remodel` in [src/orders.stet](src/orders.stet).
   that flight, to the same destination, and is confirmed if the infant is. That's an adult whom an
   `INFT` names, or if none does, the only free one. Even in a held draft, two infants on the same
   flight never have the same adult.
-- **Holds.** An order is held exactly when a remark of a kind that holds it can't be placed, or an
-  infant has no single lap of their own. One of its review items then says so, and otherwise none
-  does. A released order is upcoming exactly when one of its flights lands after `--as-of`.
+- **Holds.** An order is held exactly when a remark of a kind that holds it can't be placed, an
+  infant has no single lap of their own, or a day is unclear. One of its review items then says so,
+  and otherwise none does. A released order is upcoming exactly when one of its flights lands after
+  `--as-of`.
 
 Two more things are proved of a run. Each order is counted under its own standing and adds nothing to
 the records of the other two, so a held order is never among the released ones. And files are only
@@ -138,8 +141,8 @@ The proofs stop at these, which they take on trust and which are only tested:
 - Reading a remark's text into a code and references, what each code is, whether text mentions
   assistance, and which kinds of remark hold an order. A remark that's wrongly refused here would be
   queued, and might hold its order, with every proof still true.
-- Whether a name in a remark fits a traveler, whom an entry lists, a flight's local day, and which
-  entries are the same flight.
+- Whether a name in a remark fits a traveler, whom an entry lists, a flight's local day and
+  whether that's unclear, and which entries are the same flight.
 - The review items about flights, repeated bags and left-out infants, and which problem is given for
   a remark that can't be placed or a missing lap.
 - Writing the records as JSON, each under its file's name, refusing a repeated locator, and saving

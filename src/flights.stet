@@ -49,6 +49,11 @@ pub LocalTime is FromText {
 // The date on the local calendar, which is how airlines name a flight.
 pub fn LocalTime.date(self) -> time.Date { time.date(@instant + 1m * @offset) }
 
+// Returns whether the other time is on the same date, going by this one's offset.
+fn LocalTime.has_date_of(self, other: LocalTime) -> Bool {
+  @date() == LocalTime { instant: other.instant, offset: @offset }.date()
+}
+
 pub type Status = confirmed | waitlisted | requested | canceled
 pub Status is Json
 
@@ -98,4 +103,14 @@ pub fn Flight.leaves_on_day_of(self, other: Flight) -> Bool {
 // Two entries are the same flight if it leaves the same airport under the same number on one day.
 pub fn Flight.is_same_as(self, other: Flight) -> Bool {
   @designator == other.designator and @origin == other.origin and @leaves_on_day_of(other)
+}
+
+// One of these could be taken for the other, or for its rebooking, since they count as leaving on
+// one day. But their offsets differ, and by one of those they leave on different days.
+pub fn Flight.has_unclear_day_with(self, other: Flight) -> Bool {
+  @departs.offset != other.departs.offset
+    and @origin == other.origin
+    and (@designator == other.designator or @destination == other.destination)
+    and @leaves_on_day_of(other)
+    and not (@departs.has_date_of(other.departs) and other.departs.has_date_of(@departs))
 }

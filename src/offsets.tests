@@ -62,3 +62,15 @@ test "my waitlist is never released as an alternative to another day's flight" {
       or remodeled.review.all(item => item.problem is not :unconfirmed_alternative)
   })
 }
+
+test "offsets that differ hold no order unless they leave a day in doubt" {
+  other = each(
+    "ZZ1 JFK LHR 14T04:30Z 15T12:00Z HK",       // the same departure, in UTC
+    "ZZ1 JFK LHR 14T23:30-04:00 15T12:00Z HK",  // the next night, once the clocks have changed
+    "ZZ1 JFK LHR 13T15:00-05:00 15T12:00Z HK",  // the same day and offset
+    "ZZ3 JFK CDG 13T03:00Z 15T12:00Z HK",       // another number and route
+    "ZZ1 BOS LHR 13T03:00Z 15T12:00Z HK",       // another airport
+  )
+  sample = booking(["LEE/ANN"], ["ZZ1 JFK LHR 13T23:30-05:00 14T12:00Z HK", other])
+  expect remodel(sample, sample_limits(), march("01T00:00Z").instant).standing == :upcoming
+}

@@ -13,7 +13,7 @@ import ./laps {
 }
 import ./limits { Limits }
 import ./names { Kind, Name }
-import ./pairings { Pairing, is_active }
+import ./pairings { Pairing, has_unclear_day, is_active }
 import ./plans {
   Plan, Standing, are_lap_requests, asks, can_place, has_vital_unplaced, make_plan,
   places_or_queues, records_just_what_is_asked,
@@ -114,7 +114,8 @@ pub fn remodel(booking: Booking, limits: Limits, as_of: Moment) -> Remodeled {
   // An order is held only when it has to be, and for a reason that's in the queue.
   claim (result.standing == :held)
     == (has_vital_unplaced(booking, result.itineraries, booking.remarks)
-      or not can_link_all(booking, result.lap_requests))
+      or not can_link_all(booking, result.lap_requests)
+      or has_unclear_day(booking.flights))
   claim (result.standing == :held) == result.review.any(item => item.holds_order)
 
   // A released order is upcoming until its last flight lands.

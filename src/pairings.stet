@@ -1,6 +1,7 @@
 // Decides which flight entries each traveler is still booked on. An entry is an index into the
 // booking's flights, which the old system lists in the order that they were added.
 import ./flights { Flight }
+import ./review { Issue, any_holds }
 
 // One traveler on one flight.
 pub data Pairing { traveler: Size, entry: Size }
@@ -118,4 +119,27 @@ pub fn is_contradicted(flights: [Flight], entry: Size, traveler: Size) -> Bool {
       and later.lists(traveler)
       and later.status() is :canceled
   })
+}
+
+pub spec fn has_unclear_day(flights: [Flight]) -> Bool {
+  any entry in 0..flights.size {
+    any earlier in 0..entry { flights[earlier].has_unclear_day_with(flights[entry]) }
+  }
+}
+
+// The export doesn't say which offset is the airport's own. A wrong guess could discard a flight,
+// or put an infant with an adult who flies on another day, so each of these holds the order.
+pub fn unclear_days(flights: [Flight]) -> List<Issue> {
+  claim any_holds(result) == has_unclear_day(flights)
+
+  var issues = List<Issue>()
+  for entry, flight in flights {
+    invariant any_holds(issues) == has_unclear_day(flights[..entry])
+
+    if flights[..entry].find_where(other => other.has_unclear_day_with(flight)) is some(earlier) {
+      issues.push(Issue { problem: :unclear_day, holds_order: true, entries: [earlier, entry] })
+    }
+  }
+
+  issues
 }

@@ -8,7 +8,7 @@ import ./laps {
   left_out_infants, link_infants, none_shared, read_lap_request, requests_lap,
 }
 import ./limits { Limits }
-import ./pairings { Pairing, is_active }
+import ./pairings { Pairing, has_unclear_day, is_active, unclear_days }
 import ./placing { can_serve, place_service, serves }
 import ./remarks { category_of_remark, is_vital, read_remark }
 import ./review { Issue, any_holds }
@@ -34,10 +34,11 @@ pub fn make_plan(booking: Booking, limits: Limits) -> Plan {
   claim result.services.queues_clashes(result.issues)
   claim result.is_held()
     == (has_vital_unplaced(booking, result.itineraries, booking.remarks)
-      or not can_link_all(booking, result.lap_requests))
+      or not can_link_all(booking, result.lap_requests)
+      or has_unclear_day(booking.flights))
 
   itineraries = booking.travelers().map(traveler => Itinerary(booking.flights, traveler, limits))
-  var issues = List<Issue>()
+  var issues = unclear_days(booking.flights)
   for traveler, itinerary in itineraries {
     issues.append(itinerary.issues(booking.flights, traveler))
   }

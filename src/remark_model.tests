@@ -2,8 +2,8 @@
 // code with the program. Numbers count from 1 here. A pairing is a traveler and an entry.
 import ./draws { Request, Sample, draw_samples }
 import ./model {
-  Entry, Zone, are_one_flight, legs_of, model_active, model_flight_problems, model_journeys,
-  remodel_line,
+  Entry, Zone, are_one_flight, legs_of, model_active, model_flight_problems, model_has_unclear_day,
+  model_journeys, remodel_line,
 }
 import ./orders { Remodeled }
 
@@ -282,7 +282,10 @@ fn check_laps(sample: Sample) -> Remodeled {
     }
   }
 
-  expect (line, remodeled.standing is :held) == (line, must_hold)
+  expect (line, remodeled.standing is :held)
+    == (line, must_hold or model_has_unclear_day(sample.entries))
+  expect remodeled.review.any(item => item.holds_order and item.problem is not :unclear_day)
+    == must_hold
   remodeled
 }
 
