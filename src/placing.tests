@@ -103,3 +103,10 @@ test "a remark follows a flight that was retimed or rebooked" {
   expect for_ann(each("WCHR /S3", "WCHR ZZ3", "WCHR JFKOSL")) == "P1S4"
   expect for_ann(each("WCHR /S6", "WCHR /S2,6", "WCHR ZZ5")) == "flight_discarded"
 }
+
+test "a curly apostrophe doesn't take someone out of the running" {
+  names = ["O’NEIL/ANN", "O'NEIL/AL"]
+  entries = ["ZZ1 LHR CDG 01T09:00Z 01T10:00Z HK"]
+  expect placed(names, entries, "WCHR -O'NEIL/A") == "ambiguous_traveler"
+  expect placed(names, entries, "WCHR -O'NEIL/ANN") == "P1S1"
+}
