@@ -1,3 +1,5 @@
+import unicode
+
 fn fits(written: Str, reference: Str) -> Bool {
   name = Name.read(written) else panic("bad name in a test")
   name.fits(Name.read(reference) else panic("bad reference in a test"))
@@ -7,6 +9,35 @@ test "case and punctuation don't count, but accents do" {
   expect fits("ST. JOHN-O'NEIL/MARY ANN", each("stjohnoneil/mary-ann", "ST JOHN O NEIL/M."))
   expect fits("MÜLLER/ÉVA", each("müller/éva", "MÜLLER/É"))
   expect not fits("MÜLLER/ÉVA", each("MULLER/ÉVA", "MÜLLER/EVA", "MÜLLER/E"))
+}
+
+// Returns every character in one of Unicode's categories.
+fn characters_in(category: Str) -> List<Char> {
+  ends = unicode.category_ranges(category) else panic("bad category in a test")
+  var characters = List<Char>()
+  for range in ends.chunks(2) {
+    for code in range[0]..=range[1] {
+      characters.push(Char.of(u32(code)) else panic("not a character"))
+    }
+  }
+
+  characters
+}
+
+test "no kind of space, hyphen or apostrophe counts, in a name or in a reference" {
+  for mark in characters_in("Zs") + characters_in("Pd") + "'’‘ʼʻ`´\u{ad}".char_list() {
+    marked = "O{mark}NEIL/MARY{mark}ANN"
+    expect (marked, fits(marked, "O'NEIL/MARY ANN"), fits("ONEIL/MARY-ANN", marked))
+      == (marked, true, true)
+    expect not fits(marked, "O'NEIL/MARY")
+  }
+}
+
+test "any kind of space sets a title apart" {
+  for space in characters_in("Zs") {
+    expect fits("LEE/JO{space}MS", "LEE/JO")
+    expect Name.read("LEE/JO{space}MSTR")?.kind == :child
+  }
 }
 
 test "a given name has to be whole or an initial" {
