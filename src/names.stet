@@ -21,7 +21,7 @@ pub Name is FromText {
   fn read(text: Str) -> Name? {
     (name, suffix) = unicode.name_key(text).cut('(')
     (surname, after_surname) = name.cut('/')
-    var words = (after_surname else "").words().list()
+    var words = unicode.words(after_surname else "")
     var title = ""
     if words.last() is some(last) and titles.has(last.trim_suffix(".")) {
       title = last.trim_suffix(".")
@@ -66,6 +66,11 @@ table kind_in_suffix(after_parenthesis: Str) -> Kind? {
 }
 
 // Agents type O'NEIL, O NEIL and ONEIL for the same person.
-fn comparable(part: Str) -> Text {
-  part.replace(" ", "").replace("-", "").replace("'", "").replace(".", "")
+fn comparable(part: Str) -> Text { unicode.split_where(part, is_ignored).join("") }
+
+fn is_ignored(c: Char) -> Bool {
+  c is '.' | '\'' | '’' | '‘' | 'ʼ' | 'ʻ' | '`' | '´'
+    or c.is_space()
+    or unicode.category(c) is :dash_punctuation
+    or unicode.is_default_ignorable(c)
 }
