@@ -45,6 +45,11 @@ test "a name's suffix gives its kind, and MSTR is a child" {
   expect Name.read("SUKARNO")?.kind == :adult
 }
 
+test "an infant whose suffix has no parentheses isn't taken for an adult" {
+  expect refusal("(INF)", "INF")
+    == `"names[1]": must end in (INF), (CHD) or the title MSTR, or else leave those words out`
+}
+
 test "flight numbers" {
   expect Designator.read("9W012A").map(designator => "{designator}") == "9W12A"
   expect Designator.read(each("", "ZZ", "ZZA", "12345", "ZZ12345", "01MAR", "Zé1", "ZZ1é")) is none

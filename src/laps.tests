@@ -95,3 +95,7 @@ test "an infant isn't released with an adult who may really fly a day later" {
   entries = ["ZZ1 JFK LHR 02T03:00Z 02T10:00Z HK 2", "ZZ1 JFK LHR 02T22:00-05:00 03T10:00Z HK 1"]
   expect links(["LEE/ANN", "LEE/CY (INF)"], entries, []) == "P2S1>P1 unclear_day"
 }
+
+test "a boy who has just one name holds no infant" {
+  expect links(["BUDI MSTR", "LEE/CY (INF)"], [outbound], []) == "no_adult_on_flight"
+}

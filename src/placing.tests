@@ -110,3 +110,10 @@ test "a curly apostrophe doesn't take someone out of the running" {
   expect placed(names, entries, "WCHR -O'NEIL/A") == "ambiguous_traveler"
   expect placed(names, entries, "WCHR -O'NEIL/ANN") == "P1S1"
 }
+
+test "a name fits without any of its titles" {
+  entries = ["ZZ1 LHR CDG 01T09:00Z 01T10:00Z HK"]
+  expect placed(["LEE/ANN PROF DR", "LEE/ANN (CHD)"], entries, "WCHR -LEE/ANN")
+    == "ambiguous_traveler"
+  expect placed(["SUKARNO MR"], entries, "WCHR -SUKARNO") == "P1S1"
+}
