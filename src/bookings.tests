@@ -50,6 +50,39 @@ test "an infant whose suffix has no parentheses isn't taken for an adult" {
     == `"names[1]": must end in (INF), (CHD) or the title MSTR, or else leave those words out`
 }
 
+test "however a name is marked as a child's or an infant's, it's never read as an adult's" {
+  mark = each("MSTR", "mstr.", "CHD", "INF", "(CHD)", "(INF)", "[INF]", "（INF）", "INF)")
+  layout = each(
+    "LEE/SAM@",
+    "BUDI@",
+    "LEE/@ SAM",
+    "LEE@/SAM",
+    "LEE/SAM@ JR",
+    "LEE/SAM@ DR",
+    "LEE/SAM MISS@",
+  )
+  name = layout.replace("@", each(" ", ".", "/", "-", "\u{a0}") + mark)
+  booking = read_booking(line.replace("OKAFOR/IFE (INF)", name)) catch e {
+    expect e.reason.starts_with(`"names[1]": must`)
+    return
+  }
+
+  expect booking.names[1].kind != :adult
+}
+
+test "only a name whose kind is in doubt is refused for those letters" {
+  name = each(
+    "ARMSTRONG/INFANT",
+    "INFANTE/RICHD",
+    "INFÉ/AL",
+    "BUDI MSTR",
+    "LEE/SAMMSTR (CHD)",
+    "INF/AL (ADT)",
+  )
+  expect refusal("OKAFOR/IFE (INF)", name) == "accepted"
+  expect refusal("OKAFOR/IFE (INF)", "LEE/SAMMSTR") != "accepted"
+}
+
 test "flight numbers" {
   expect Designator.read("9W012A").map(designator => "{designator}") == "9W12A"
   expect Designator.read(each("", "ZZ", "ZZA", "12345", "ZZ12345", "01MAR", "Zé1", "ZZ1é")) is none

@@ -56,6 +56,17 @@ test "a title may be left out of either name, but two titles have to agree" {
   expect not fits("LEE/JO", "LEE/MS")
 }
 
+test "any of someone's titles may be left out, even if they have just one name" {
+  name = each("LEE/JO", "SUKARNO")
+  titles = each("MS", "PROF DR", "Prof. Dr. Ms.")
+  for reference in ["", titles] + titles.words().list() {
+    expect fits("{name} {titles}", "{name} {reference}")
+  }
+
+  expect not fits("{name} {titles}", "{name} DR MR")
+  expect fits("REV", "REV") and not fits("MR", "REV")
+}
+
 test "a reference to a child or an infant fits only one of those" {
   expect fits("LEE/JO (INF)", each("LEE (INF)", "LEE/JO"))
   expect not fits(each("LEE/JO", "LEE/JO (CHD)"), "LEE/JO (INF)")
