@@ -44,7 +44,9 @@
 - A booking with no active flights is historical. An order that has to be held is held even if it's
   in the past.
 - The export and the limits may have no unknown fields. Blank lines in the export are skipped.
-- The title MSTR makes a child, unless a suffix such as (INF) says otherwise.
+- The title MSTR makes a child, unless a suffix such as (INF) says otherwise. A name with no suffix
+  that has INF, CHD or MSTR anywhere else, as in `LEE/CY INF` or `LEE/SAMMSTR`, is malformed.
+- A name may have several titles, which come last, and needs no given name or slash before them.
 - Names match regardless of case, spaces, hyphens, apostrophes and dots, but accents count. A given
   name has to be whole or an initial.
 - A remark may begin with SSR. One with an unreadable reference is queued whole, and so is one that

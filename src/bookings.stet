@@ -37,6 +37,13 @@ pub fn read_booking(line: [u8]) -> Booking {
 
   if booking.names.is_empty() { fail Malformed { reason: `"names": can't be empty` } }
 
+  if booking.names.find_where(name => name.hides_kind()) is some(traveler) {
+    fail Malformed {
+      reason: "\"names[{traveler}]\": must end in (INF), (CHD) or the title MSTR, "
+        + "or else leave those words out",
+    }
+  }
+
   for entry, flight in booking.flights {
     numbers = flight.name_numbers else continue
     if numbers.is_empty() or numbers.any(number => not 1 <= number <= booking.names.size) {

@@ -6,10 +6,17 @@ import unicode
 pub type Kind = adult | child | infant
 pub Kind is Json
 
-const titles: List<Text> = ["mr", "mrs", "ms", "miss", "mstr", "mx", "dr", "prof", "rev"]
+const known_titles: List<Text> = ["mr", "mrs", "ms", "miss", "mstr", "mx", "dr", "prof", "rev"]
 
-// The surname, given names and title are kept in a form for comparing, and may be empty.
-pub type Name { written: Text, surname: Text, given: Text, title: Text, pub readonly kind: Kind }
+// The surname, given names and titles are kept in a form for comparing, and may be empty.
+pub type Name {
+  written: Text,
+  surname: Text,
+  given: Text,
+  titles: List<Text>,
+  suffix: Kind?,
+  pub readonly kind: Kind,
+}
 
 pub Name is Shown {
   fn text(self) -> Text { @written }
@@ -19,42 +26,53 @@ pub Name is FromText {
   misfit = "must be a name, such as OKAFOR/ADA MRS or OKAFOR/IFE (INF)"
 
   fn read(text: Str) -> Name? {
-    (name, suffix) = unicode.name_key(text).cut('(')
-    (surname, after_surname) = name.cut('/')
-    var words = unicode.words(after_surname else "")
-    var title = ""
-    if words.last() is some(last) and titles.has(last.trim_suffix(".")) {
-      title = last.trim_suffix(".")
-      words.truncate(words.size - 1)
-    }
+    (titled, after_parenthesis) = unicode.name_key(text).cut('(')
+    var suffix: Kind? = none
+    if after_parenthesis is some(code) { suffix = try kind_in_suffix(code) }
 
-    kind = if suffix is some(code) {
-      try kind_in_suffix(code)
-    } else if title == "mstr" {
-      Kind.child
-    } else {
-      Kind.adult
-    }
-
+    (name, titles) = split_titles(titled)
+    (surname, given) = name.cut('/')
     if comparable(surname).is_empty() { return none }
     Name {
       written: text,
       surname: comparable(surname),
-      given: comparable(words.join("")),
-      title,
-      kind,
+      given: comparable(given else ""),
+      titles,
+      suffix,
+      kind: suffix else if titles.has("mstr") { Kind.child } else { Kind.adult },
     }
   }
 }
 
-// A reference may leave out the title and the given names, or give just an initial. A longer
+// Titles come last, even with no given names. The first word is never one, since it's the surname.
+fn split_titles(titled: Str) -> (Text, List<Text>) {
+  spaced = titled.replace("/", "/ ")
+  var words = unicode.words(spaced), titles = List<Text>()
+  while words.size > 1 and known_titles.has(words[words.size - 1].trim_suffix(".")) {
+    titles.push(words.remove(words.size - 1).trim_suffix("."))
+  }
+
+  (words.join(" "), titles)
+}
+
+// Returns whether a mark of a child or an infant has been read as a part of the name, as in
+// LEE/CY INF or LEE/SAMMSTR. They'd pass for an adult, who needs no lap and may hold an infant.
+pub fn Name.hides_kind(self) -> Bool {
+  if @suffix is not none { return false }
+  (name, _) = split_titles(unicode.name_key(@written))
+  unicode
+    .split_where(name, c => not unicode.is_letter(c))
+    .any(word => word is "inf" | "chd" or word.ends_with("mstr"))
+}
+
+// A reference may leave out titles and the given names, or give just an initial. A longer
 // beginning doesn't count, since JO may be someone other than JOHN.
 pub fn Name.fits(self, reference: Name) -> Bool {
   is_initial = reference.given.char_count() == 1 and @given.starts_with(reference.given)
-  has_no_title_to_compare = @title.is_empty() and not reference.given.is_empty()
+  has_no_title_to_compare = @titles.is_empty() and not reference.given.is_empty()
   @surname == reference.surname
     and (reference.given.is_empty() or reference.given == @given or is_initial)
-    and (reference.title.is_empty() or reference.title == @title or has_no_title_to_compare)
+    and (reference.titles.all(title => @titles.has(title)) or has_no_title_to_compare)
     and (reference.kind is :adult or reference.kind == @kind)
 }
 
