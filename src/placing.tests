@@ -117,3 +117,12 @@ test "a name fits without any of its titles" {
     == "ambiguous_traveler"
   expect placed(["SUKARNO MR"], entries, "WCHR -SUKARNO") == "P1S1"
 }
+
+test "MSTR may mean a baby boy, and (ADT) never means a child" {
+  entries = ["ZZ1 LHR CDG 01T09:00Z 01T10:00Z HK"]
+  brothers = ["LEE/JO MSTR (INF)", "LEE/JACK MSTR"]
+  expect placed(brothers, entries, "MEDA -LEE/J MSTR") == "ambiguous_traveler"
+  expect placed(brothers, entries, "MEDA -LEE/JO MSTR") == "P1S1"
+  expect placed(["LEE/ANN", "LEE/JO (CHD)"], entries, "WCHR -LEE/JO (ADT)") == "no_such_traveler"
+  expect placed(["LEE/JO", "LEE/JO (CHD)"], entries, "WCHR -LEE/JO (ADT)") == "P1S1"
+}
