@@ -73,3 +73,14 @@ test "a reference to a child or an infant fits only one of those" {
   expect not fits("LEE/JO", "LEE/JO MSTR")
   expect Name.read("LEE/JO MSTR (ADT)")?.kind == :adult
 }
+
+test "everyone answers to any shortening of their name, and a suffix fits just its own kind" {
+  title = each("", "MR", "MISS", "MSTR")
+  suffix = each("", "(ADT)", "(CHD)", "(INF)")
+  written = "LEE/JO {title} {suffix}"
+  shortened = "LEE/{each("JO", "J", "")} {each(title, "")}"
+  expect fits(written, shortened) and fits(written, "{shortened} {suffix}")
+  for (other, kind) in [("(ADT)", Kind.adult), ("(CHD)", :child), ("(INF)", :infant)] {
+    expect fits(written, "{shortened} {other}") == (Name.read(written)?.kind == kind)
+  }
+}
