@@ -48,7 +48,8 @@
   that has INF, CHD or MSTR anywhere else, as in `LEE/CY INF` or `LEE/SAMMSTR`, is malformed.
 - A name may have several titles, which come last, and needs no given name or slash before them.
 - Names match regardless of case, spaces, hyphens, apostrophes and dots, but accents count. A given
-  name has to be whole or an initial.
+  name has to be whole or an initial. A suffix in a remark, (ADT) included, fits just that kind of
+  traveler, but MSTR may mean an infant.
 - A remark may begin with SSR. One with an unreadable reference is queued whole, and so is one that
   fits only some of the travelers or flights that it names.
 - A remark with no traveler is ambiguous even if the other candidates have canceled that flight.

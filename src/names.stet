@@ -73,7 +73,13 @@ pub fn Name.fits(self, reference: Name) -> Bool {
   @surname == reference.surname
     and (reference.given.is_empty() or reference.given == @given or is_initial)
     and (reference.titles.all(title => @titles.has(title)) or has_no_title_to_compare)
-    and (reference.kind is :adult or reference.kind == @kind)
+    and @fits_kind(reference)
+}
+
+// Without a suffix, MSTR says only that he's a boy, and so he may be an infant.
+fn Name.fits_kind(self, reference: Name) -> Bool {
+  if reference.suffix is some(kind) { return @kind == kind }
+  not reference.titles.has("mstr") or @titles.has("mstr") or @kind is not :adult
 }
 
 table kind_in_suffix(after_parenthesis: Str) -> Kind? {
