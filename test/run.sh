@@ -17,6 +17,11 @@ for taken in results . export.jsonl; do
 done
 grep -q '"names"' export.jsonl
 
+# The results are written by the time the summary is, so losing it doesn't fail the run.
+"$PROGRAM" export.jsonl --limits limits.json --out unreported > /dev/full 2> errors
+grep -q LEE/ANN unreported/historical.jsonl
+grep -q "the results were saved, but the summary wasn't printed" errors
+
 # The example in README.md.
 example=$(dirname "$0")/../example
 "$PROGRAM" "$example/export.jsonl" --limits "$example/limits.json" --out demo \
