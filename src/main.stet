@@ -73,7 +73,9 @@ fn run(options: Options) {
   var batch = Batch(read_limits(options.limits), options.as_of?.instant else Clock.now())
   read_export(options.export, edit batch)
   save(options.out, batch)
-  Console.print(batch.summary())
+  io.write_stdout("{batch.summary()}\n") catch e {
+    _ = report(0, "the results were saved, but the summary wasn't printed: {e}")
+  }
 }
 
 fn report(exit_code: u8, message: Str) -> u8 {
