@@ -69,3 +69,9 @@ test "each repeat of a bag is queued" {
   remodeled = with_remarks(["XBAG /P1 /S1", "XBAG /P1 ZZ1", "XBAG /P1 01MAR"])
   expect queued(remodeled) == ["repeated_bag XBAG /P1 ZZ1 [1]", "repeated_bag XBAG /P1 01MAR [1]"]
 }
+
+test "a dot with nothing after it doesn't make a second bag" {
+  remodeled = with_remarks(["XBAG /P1 /S1", each("XBAG /P1 /S1 .", "XBAG /P1 /S1 .  ")])
+  expect attached(remodeled) == ["P1S1 XBAG [1, 2]"]
+  expect remodeled.review.map(item => item.problem) == [:repeated_bag]
+}
