@@ -83,3 +83,12 @@ test "any text after an assistance code is read or refused, and stays vital" (re
 
   expect remark.category == :assistance
 }
+
+test "free text is kept without the space around it, and is none if that's all it has" (
+  text: Text,
+) {
+  for free_text in [text[..], "", " \t"] {
+    note = read_remark("WCHR .{free_text}").note
+    expect if free_text.is_blank() { note is none } else { note == "{free_text.trim()}" }
+  }
+}
