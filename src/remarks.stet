@@ -24,7 +24,8 @@ pub data Route { origin: Text, destination: Text }
 data Parts { code: Text, references: List<Text>, names: List<Text>, note: Text? }
 
 fn split_remark(text: Str) -> Parts {
-  (head, note) = text.cut_text(" .")
+  (head, after_dot) = text.cut_text(" .")
+  free_text = (after_dot else "").trim()
   pieces = head.split_text(" -").list()
   var references = "{pieces[0]}", names = List<Text>()
   for piece in pieces[1..] {
@@ -39,7 +40,12 @@ fn split_remark(text: Str) -> Parts {
   var words = spaced.words().map(word => "{word}")
   if words.size > 1 and words[0] == "SSR" { _ = words.remove(0) }
   code = if words.is_empty() { "" } else { words.remove(0) }
-  Parts { code, references: words, names, note: note.map(free_text => "{free_text.trim()}") }
+  Parts {
+    code,
+    references: words,
+    names,
+    note: if free_text.is_empty() { none } else { "{free_text}" },
+  }
 }
 
 fn has_digit(word: Str) -> Bool { word.bytes.any(c => c.is_digit()) }
