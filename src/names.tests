@@ -46,6 +46,11 @@ test "a given name has to be whole or an initial" {
   expect not fits("LEE/M", "LEE/MARY")
 }
 
+test "an initial is one letter, however many accents it has" {
+  expect fits("KAYA/İPEK", "KAYA/İ") and not fits("KAYA/İPEK", "KAYA/İP")
+  expect fits("OJO/Ọ̀LA", "OJO/Ọ̀") and not fits("OJO/OLA", "OJO/Ọ̀")
+}
+
 test "a title may be left out of either name, but two titles have to agree" {
   title = each("MR", "MRS", "MS", "MISS", "MSTR", "MX", "DR", "PROF", "REV")
   expect fits("LEE/JO {title}", each("LEE/JO", "LEE/{title}", "LEE/J {title}."))
