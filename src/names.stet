@@ -68,7 +68,7 @@ pub fn Name.hides_kind(self) -> Bool {
 // A reference may leave out titles and the given names, or give just an initial. A longer
 // beginning doesn't count, since JO may be someone other than JOHN.
 pub fn Name.fits(self, reference: Name) -> Bool {
-  is_initial = reference.given.char_count() == 1 and @given.starts_with(reference.given)
+  is_initial = unicode.grapheme_count(reference.given) == 1 and @given.starts_with(reference.given)
   has_no_title_to_compare = @titles.is_empty() and not reference.given.is_empty()
   @surname == reference.surname
     and (reference.given.is_empty() or reference.given == @given or is_initial)
