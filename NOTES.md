@@ -6,10 +6,27 @@
   connects to a confirmed LHR-DUB-JFK. DUB-JFK then heads back to where the journey began, and so
   starts a new one. That splits a confirmed connection, but a booking with no alternative has to keep
   its answer, so it's left. A `WCHR LHRJFK` there fits no journey, and holds the order.
-- **Should assistance that fits only an alternative hold the order?** Someone is confirmed
-  OSL-LHR-DUB-JFK, and waitlisted LHR-JFK during it. `WCHR LHRJFK` fits just the waitlist, since a
-  route can't be part of a journey. Remarks keep their rules, so it goes there alone, the alternative
-  is queued, and the order is released with no wheelchair on the confirmed flights.
+- **Should assistance that ends up only on a waitlist hold the order?** Remarks keep their rules, so
+  each of these is released with no wheelchair on the confirmed flights. Holding them would be safer.
+  - Someone is confirmed OSL-LHR-DUB-JFK, and waitlisted LHR-JFK during it. `WCHR LHRJFK` fits just
+    the waitlist, since a route can't be part of a journey. Only the alternative is queued.
+  - `WCHR /S1` is on a canceled ZZ1. They're confirmed on ZZ3 and waitlisted on ZZ1 again, so it
+    moves to the waitlist. Only the alternative is queued.
+  - `WCHR /S1` is on a canceled LHR-JFK. They're confirmed LHR-DUB-JFK, and waitlisted on that
+    evening's LHR-JFK, so it moves there. That's no alternative, and nothing is queued.
+- **Should every note hold its order?** Assistance in free text is found by a list of words.
+  `OSI PAX CANNOT WALK` and `OSI GUIDE DOG` have none of them, so they're queued as notes and the
+  order is released. No list can be complete, but holding every note would hold most real orders.
+- **Should doubt about an adult's flight hold their infant's order?** If a later entry cancels the
+  adult's departure alone, that's queued, and the infant is released on their lap. If their entries
+  have one number and day but different times, they count as one flight, and nothing is queued.
+- **Is every departure in its airport's local time?** Offsets that disagree about a day hold the
+  order. But if both entries are in UTC, nothing shows that they're on different local days, and one
+  supersedes the other. Telling would take a table of the airports' time zones.
+- **Are two meals with one code and different text different meals?** `SPML .SEAFOOD` and
+  `SPML .NO SEAFOOD` are both attached, with nothing queued, as are `VGML` and `VGML .NO ONION`.
+- **Does `ALL /S1` reach other entries for the same flight?** If the flight is listed once for each
+  traveler, `WCHR ALL /S1` goes only to those whom entry 1 lists, and nothing is queued.
 
 ## Rules that must always hold
 
@@ -53,11 +70,13 @@
 - A remark may begin with SSR. One with an unreadable reference is queued whole, and so is one that
   fits only some of the travelers or flights that it names.
 - A remark with no traveler is ambiguous even if the other candidates have canceled that flight.
+- ALL leaves out someone who has no flights left. If they've lost just the flight that it names, and
+  nothing replaces that, the remark is queued whole.
 - A baby meal (BBML) with no traveler is for the infant.
 - Notes such as OSI, RMK and DOCS are queued, since an order has no place for them.
 - Free text that mentions assistance under another code holds the order, and that remark isn't
-  attached.
-- Two different meals for one traveler and flight are both left off that flight, and queued.
+  attached. In a note, or a remark that can't be placed, a name such as MAAS counts as a mention.
+- Two meals with different codes for one traveler and flight are both left off it, and queued.
 - Remarks with the same code and text on one flight make one service. A repeated bag is also queued,
   since it may be a second bag.
 - An INFT remark is kept as a service on the infant's flights, so that its text isn't lost.

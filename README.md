@@ -7,8 +7,8 @@ what it can't place for a person to review.
     stet build
     tmp/main example/export.jsonl --limits example/limits.json --out tmp/results --as-of 2027-01-07T00:00:00Z
 
-That prints `1 upcoming, 1 historical, 1 held; 2 items to review`, and creates a folder that only you
-can read, with one JSON record on each line of these files:
+That prints `1 upcoming, 1 historical, 1 held; 2 items to review`, and creates a folder of these
+files, which only you can read. Each has one JSON record on each line.
 
 | File | Contents |
 |-|-|
@@ -35,13 +35,16 @@ position, from 1.
  "remarks": ["INFT /P1", "CHML -OKAFOR/TOBI", "WCHR /P1 ZZ801 .RAMP ONLY"]}
 ```
 
+A name is a surname, a slash and given names, then any titles, and then (CHD) or (INF) unless it's an
+adult's. The title MSTR makes a child too.
+
 A flight with no `names` is for everyone. Its status is confirmed (HK KK KL RR SC TK), waitlisted
 (HL TL UU), requested (HN NN TN) or canceled (HX NO UC UN WK XX). An entry is discarded if it's
 canceled, or if a later one that isn't canceled has the same traveler, flight number, origin and day.
 But a confirmed entry always wins over one that's only waitlisted or requested.
 
 A remark is a code, then any of these references, and then any free text after a space and a dot.
-[src/codes.stet](src/codes.stet) lists the codes.
+[src/codes.stet](src/codes.stet) lists the codes, and the words that count as mentioning assistance.
 
 | Reference | Meaning |
 |-|-|
@@ -119,13 +122,15 @@ The claims are on `remodel` in [src/orders.stet](src/orders.stet).
 - **Alternatives** are just the flights described above, and come last. Nothing comes between two
   consecutive confirmed flights that connect, and they share a journey unless the second turns back.
 - **Remarks.** A remark with one reading is on every traveler and flight that it means, with its code
-  and text, and on no other. The one exception is two different meals on a flight, which are both
-  left off it and queued. Any other remark is attached nowhere, and is queued, so none vanishes.
-- **Assistance.** Unless the order is held, each remark with an assistance code has been placed.
+  and text, and on no other. The one exception is two meals with different codes on a flight, which
+  are both left off it and queued. Any other remark is attached nowhere, and is queued, so none
+  vanishes.
+- **Assistance.** Unless the order is held, each remark with an assistance code has been placed. Its
+  only flight may be a waitlisted one.
 - **Laps.** Unless the order is held, each of an infant's flights names an adult who is booked on
-  that flight, to the same destination, and is confirmed if the infant is. That's an adult whom an
-  `INFT` names, or if none does, the only free one. Even in a held draft, two infants on the same
-  flight never have the same adult.
+  that flight, to the same destination, and is confirmed if the infant is. Their two entries may give
+  different times on that day. The adult is one whom an `INFT` names, or if none does, the only free
+  one. Even in a held draft, two infants on the same flight never have the same adult.
 - **Holds.** An order is held exactly when a remark of a kind that holds it can't be placed, an
   infant has no single lap of their own, or a day is unclear. One of its review items then says so,
   and otherwise none does. A released order is upcoming exactly when one of its flights lands after
@@ -137,7 +142,7 @@ written by one save, which never follows a refused line.
 
 The proofs stop at these, which they take on trust and which are only tested:
 
-- Reading the export and the limits, including times, status codes and names.
+- Reading the export and the limits, including times, status codes, names and who is an infant.
 - Reading a remark's text into a code and references, what each code is, whether text mentions
   assistance, and which kinds of remark hold an order. A remark that's wrongly refused here would be
   queued, and might hold its order, with every proof still true.
