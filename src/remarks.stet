@@ -1,5 +1,6 @@
 // Reads a coded remark: [SSR] CODE [REFERENCE...] [-NAME...] [.FREE TEXT]
 import time
+import unicode
 import ./codes { Category, category_of, mentions_assistance }
 import ./flights { Designator, is_airport }
 import ./names { Name }
@@ -25,7 +26,7 @@ data Parts { code: Text, references: List<Text>, names: List<Text>, note: Text? 
 
 fn split_remark(text: Str) -> Parts {
   (head, after_dot) = text.cut_text(" .")
-  free_text = (after_dot else "").trim()
+  free_text = unicode.trim(after_dot else "")
   pieces = head.split_text(" -").list()
   var references = "{pieces[0]}", names = List<Text>()
   for piece in pieces[1..] {

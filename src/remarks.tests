@@ -87,8 +87,8 @@ test "any text after an assistance code is read or refused, and stays vital" (re
 test "free text is kept without the space around it, and is none if that's all it has" (
   text: Text,
 ) {
-  for free_text in [text[..], "", " \t"] {
+  for free_text in [text[..], "", " \t", "\u{2028}", "\u{a0}23KG\u{a0}"] {
     note = read_remark("WCHR .{free_text}").note
-    expect if free_text.is_blank() { note is none } else { note == "{free_text.trim()}" }
+    expect if free_text.is_blank() { note is none } else { note == "{unicode.trim(free_text)}" }
   }
 }
