@@ -126,3 +126,13 @@ test "MSTR may mean a baby boy, and (ADT) never means a child" {
   expect placed(["LEE/ANN", "LEE/JO (CHD)"], entries, "WCHR -LEE/JO (ADT)") == "no_such_traveler"
   expect placed(["LEE/JO", "LEE/JO (CHD)"], entries, "WCHR -LEE/JO (ADT)") == "P1S1"
 }
+
+test "a remark follows a rebooking that leaves at the same instant, and is written in UTC" {
+  entries = [
+    "ZZ1 JFK LHR 01T22:00-05:00 02T10:00Z XX",
+    "YY7 JFK LHR 02T03:00Z 02T10:00Z HK",
+    "ZZ3 JFK LHR 01T09:00-05:00 01T21:00Z HL",
+  ]
+  expect placed(["LEE/ANN"], entries, "WCHR /S1") == "ambiguous_flight"
+  expect placed(["LEE/ANN"], entries[..2], "WCHR /S1") == "P1S2"
+}
