@@ -74,3 +74,24 @@ test "offsets that differ hold no order unless they leave a day in doubt" {
   sample = booking(["LEE/ANN"], ["ZZ1 JFK LHR 13T23:30-05:00 14T12:00Z HK", other])
   expect remodel(sample, sample_limits(), march("01T00:00Z").instant).standing == :upcoming
 }
+
+test "two entries that leave at one instant are on one day for every purpose, in any offsets" {
+  zone = each("-05:00", "Z", "+13:00")
+  other = each("-05:00", "Z", "+13:00")
+  for hour in 0..24 {
+    flights: List<Flight> = [
+      entry_at("ZZ1 JFK LHR TIMES XX 1", hour, zone, zone),   // canceled
+      entry_at("ZZ3 JFK LHR TIMES HK 1", hour, zone, zone),   // superseded
+      entry_at("ZZ3 JFK LHR TIMES HK 1", hour, zone, other),  // the rebooking
+      entry_at("ZZ3 JFK LHR TIMES HK 2 3", hour, zone, zone),
+      entry_at("ZZ5 JFK LHR TIMES HL 3", hour, zone, other),  // an alternative
+    ]
+    sample = booking(["LEE/ANN", "LEE/CY (INF)", "LEE/DI (CHD)"], [], ["WCHR /S1"])
+    remodeled = remodel(Booking { ..sample, flights }, sample_limits(), march("01T00:00Z").instant)
+    travelers = remodeled.order.travelers
+    expect legs_of(travelers[0]).map(leg => (leg.entry, leg.services.size)) == [(3, 1)]
+    expect legs_of(travelers[1]).map(leg => leg.on_lap_of) == [1]
+    expect remodeled.review.map(item => "{item.problem} {item.entries}")
+      == ["unconfirmed_alternative [5]"]
+  }
+}
