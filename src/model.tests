@@ -91,7 +91,9 @@ fn remodel_entries(entries: [Entry], remarks: [Text]) -> Remodeled {
   remodel_line(export_line(twins, entries, remarks))
 }
 
-fn are_on_one_day(a: Entry, b: Entry) -> Bool { a.local_day() == b.local_day() or a.slot == b.slot }
+pub fn are_on_one_day(a: Entry, b: Entry) -> Bool {
+  a.local_day() == b.local_day() or a.slot == b.slot
+}
 
 pub fn are_one_flight(a: Entry, b: Entry) -> Bool {
   (a.number, a.origin) == (b.number, b.origin) and are_on_one_day(a, b)

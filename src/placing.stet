@@ -332,7 +332,7 @@ fn successors(flights: [Flight], itinerary: Itinerary, traveler: Size, entry: Si
   itinerary.entries.filter(active => {
     flights[active].origin == discarded.origin
       and flights[active].destination == discarded.destination
-      and flights[active].departs.date() == discarded.departs.date()
+      and flights[active].leaves_on_day_of(discarded)
   })
 }
 

@@ -232,7 +232,7 @@ spec fn stands_for(flights: [Flight], traveler: Size, active: Size, entry: Int) 
 
   flights[active].origin == flights[entry].origin
     and flights[active].destination == flights[entry].destination
-    and flights[active].departs.date() == flights[entry].departs.date()
+    and flights[active].leaves_on_day_of(flights[entry])
 }
 
 spec fn has_one_successor(flights: [Flight], traveler: Size, entry: Int) -> Bool {

@@ -2,8 +2,8 @@
 // code with the program. Numbers count from 1 here. A pairing is a traveler and an entry.
 import ./draws { Request, Sample, draw_samples }
 import ./model {
-  Entry, Zone, are_one_flight, legs_of, model_active, model_flight_problems, model_has_unclear_day,
-  model_journeys, remodel_line,
+  Entry, Zone, are_on_one_day, are_one_flight, legs_of, model_active, model_flight_problems,
+  model_has_unclear_day, model_journeys, remodel_line,
 }
 import ./orders { Remodeled }
 
@@ -46,8 +46,8 @@ fn Sample.heirs(self, traveler: Int, number: Int) -> List<Int> {
 
   active.filter(other => {
     entry = @entry(other)
-    (entry.origin, entry.destination, entry.local_day())
-      == (gone.origin, gone.destination, gone.local_day())
+    (entry.origin, entry.destination) == (gone.origin, gone.destination)
+      and are_on_one_day(entry, gone)
   })
 }
 
