@@ -85,3 +85,10 @@ test "an order is held if only their offsets put two nights' flights on one day"
   expect remodeled.standing == :held
   expect remodeled.review.map(item => "{item.problem} {item.entries}") == ["unclear_day [1, 2]"]
 }
+
+test "an order is held if only their offsets put a flight and its retiming on different days" {
+  entries = ["ZZ1 JFK BOS 01T18:00-05:00 01T19:00-05:00 HK", "ZZ1 JFK BOS 02T01:00Z 02T02:00Z TK"]
+  remodeled = remodel_on("01T00:00Z", ["LEE/ANN"], entries)
+  expect remodeled.review.map(item => "{item.problem} {item.entries}") == ["unclear_day [1, 2]"]
+  expect remodeled.standing == :held
+}
