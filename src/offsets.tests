@@ -17,6 +17,10 @@ fn entry_at(text: Str, hour: Int, zone: Str, written_in: Str) -> Flight {
   }
 }
 
+fn remodel_with(sample: Booking, take flights: List<Flight>) -> Remodeled {
+  remodel(Booking { ..sample, flights }, sample_limits(), march("01T00:00Z").instant)
+}
+
 // Remodels the two entries at many hours, and checks the orders in which they're on different days.
 fn on_different_days(sample: Booking, entries: (Str, Str), check: fn(Remodeled)) {
   zone = each("-05:00", "Z", "+13:00")
@@ -29,7 +33,7 @@ fn on_different_days(sample: Booking, entries: (Str, Str), check: fn(Remodeled))
         entry_at(entries.0, first, zone, first_zone),
         entry_at(entries.1, second, zone, second_zone),
       ]
-      check(remodel(Booking { ..sample, flights }, sample_limits(), march("01T00:00Z").instant))
+      check(remodel_with(sample, flights))
     }
   }
 }
@@ -63,6 +67,39 @@ test "my waitlist is never released as an alternative to another day's flight" {
   })
 }
 
+// Lists what was decided for the first traveler, without the times as they're written.
+fn decisions(remodeled: Remodeled) -> List<Text> {
+  legs = legs_of(remodeled.order.travelers[0])
+  legs.map(leg => "entry {leg.entry} has {leg.services.map(service => service.code)}")
+    + remodeled.review.map(item => "{item.problem} {item.entries}")
+}
+
+test "if I'm released, it's with the order that the airport's own time would have given me" {
+  (earlier, later) = each(
+    ("ZZ1 JFK LHR TIMES HK", "ZZ1 JFK CDG TIMES TK"),
+    ("ZZ1 JFK LHR TIMES XX", "ZZ3 JFK LHR TIMES HK"),
+    ("ZZ1 JFK LHR TIMES HK", "ZZ3 JFK LHR TIMES HL"),
+  )
+  sample = booking(["LEE/ANN"], [], ["VGML /S1"])
+  zone = each("-05:00", "Z", "+13:00")
+  other = each("-05:00", "Z", "+13:00")
+  (first_zone, second_zone) = each((zone, other), (other, zone))
+  for first in 0..48 by 3 {
+    for second in 0..48 by 3 {
+      mixed = remodel_with(sample, [
+        entry_at(earlier, first, zone, first_zone),
+        entry_at(later, second, zone, second_zone),
+      ])
+      local = remodel_with(sample, [
+        entry_at(earlier, first, zone, zone),
+        entry_at(later, second, zone, zone),
+      ])
+      expect local.standing == :upcoming
+      if mixed.standing is not :held { expect decisions(mixed) == decisions(local) }
+    }
+  }
+}
+
 test "offsets that differ hold no order unless they leave a day in doubt" {
   other = each(
     "ZZ1 JFK LHR 14T04:30Z 15T12:00Z HK",       // the same departure, in UTC
@@ -87,7 +124,7 @@ test "two entries that leave at one instant are on one day for every purpose, in
       entry_at("ZZ5 JFK LHR TIMES HL 3", hour, zone, other),  // an alternative
     ]
     sample = booking(["LEE/ANN", "LEE/CY (INF)", "LEE/DI (CHD)"], [], ["WCHR /S1"])
-    remodeled = remodel(Booking { ..sample, flights }, sample_limits(), march("01T00:00Z").instant)
+    remodeled = remodel_with(sample, flights)
     travelers = remodeled.order.travelers
     expect legs_of(travelers[0]).map(leg => (leg.entry, leg.services.size)) == [(3, 1)]
     expect legs_of(travelers[1]).map(leg => leg.on_lap_of) == [1]
