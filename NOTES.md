@@ -22,7 +22,9 @@
   have one number and day but different times, they count as one flight, and nothing is queued.
 - **Is every departure in its airport's local time?** Offsets that disagree about a day hold the
   order. But if both entries are in UTC, nothing shows that they're on different local days, and one
-  supersedes the other. Telling would take a table of the airports' time zones.
+  supersedes the other. And where the clocks change between two flights on one day, one that leaves
+  within an hour of midnight may hold the order needlessly. Telling would take a table of the
+  airports' time zones.
 - **Are two meals with one code and different text different meals?** `SPML .SEAFOOD` and
   `SPML .NO SEAFOOD` are both attached, with nothing queued, as are `VGML` and `VGML .NO ONION`.
 - **Does `ALL /S1` reach other entries for the same flight?** If the flight is listed once for each
@@ -57,7 +59,9 @@
   departure, the flight is kept and queued for review.
 - Waitlisted and requested flights are active, and keep their status in the order.
 - A flight's day is its local day of departure. Entries that leave at the same instant count as the
-  same day, whatever their offsets, and that goes for alternatives too.
+  same day, whatever their offsets, and that goes for alternatives and rebookings too.
+- Entries with different dates, whose offsets are at most an hour apart, are on different days. The
+  clocks may have changed, so that doesn't hold the order.
 - A booking with no active flights is historical. An order that has to be held is held even if it's
   in the past.
 - The export and the limits may have no unknown fields. Blank lines in the export are skipped.

@@ -62,8 +62,9 @@ only free adult on the flight.
 
 An order is held if an infant lacks a lap, or if a remark can't be placed that asks for assistance,
 mentions it, is an `INFT` or has an unknown code. It's also held, as `unclear_day`, if two entries
-from one airport have the same date and the same number or destination, but by the offset of one of
-them they leave on different days. Write both in the airport's local time to settle that.
+from one airport have the same number or destination, and writing one in the other's offset would
+change whether they leave on the same day. To settle that, write both in one offset that gives each
+its local date.
 
 ## The limits
 

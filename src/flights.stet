@@ -105,12 +105,16 @@ pub fn Flight.is_same_as(self, other: Flight) -> Bool {
   @designator == other.designator and @origin == other.origin and @leaves_on_day_of(other)
 }
 
-// One of these could be taken for the other, or for its rebooking, since they count as leaving on
-// one day. But their offsets differ, and by one of those they leave on different days.
+// One of these may be the other, its rebooking or its alternative, if they leave on one day. But
+// their offsets differ, and writing both in one of those would change whether they do.
 pub fn Flight.has_unclear_day_with(self, other: Flight) -> Bool {
-  @departs.offset != other.departs.offset
-    and @origin == other.origin
-    and (@designator == other.designator or @destination == other.destination)
-    and @leaves_on_day_of(other)
-    and not (@departs.has_date_of(other.departs) and other.departs.has_date_of(@departs))
+  if @departs.offset == other.departs.offset or @origin != other.origin { return false }
+  if @designator != other.designator and @destination != other.destination { return false }
+
+  is_one_day_here = @departs.has_date_of(other.departs)
+  is_one_day_there = other.departs.has_date_of(@departs)
+  if @leaves_on_day_of(other) { return not (is_one_day_here and is_one_day_there) }
+
+  // An airport's clocks may change by an hour between two days' flights.
+  (is_one_day_here or is_one_day_there) and (@departs.offset - other.departs.offset).abs() > 60
 }

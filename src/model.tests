@@ -99,13 +99,12 @@ pub fn are_one_flight(a: Entry, b: Entry) -> Bool {
   (a.number, a.origin) == (b.number, b.origin) and are_on_one_day(a, b)
 }
 
-// Returns whether two entries are on one day as they're written, but not by one of their clocks.
+// Returns whether one entry's clock would change whether it's on the same day as another.
 pub fn model_has_unclear_day(entries: [Entry]) -> Bool {
   entries.any(a => entries.any(b => {
     a.origin == b.origin
       and (a.number == b.number or a.destination == b.destination)
-      and a.local_day() == b.local_day()
-      and a.local_day() != Entry { ..b, zone: a.zone }.local_day()
+      and are_on_one_day(a, b) != are_on_one_day(a, Entry { ..b, zone: a.zone })
   }))
 }
 

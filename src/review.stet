@@ -5,7 +5,7 @@ pub table Problem         | explanation: Str {
   flights_overlap         | "the second flight leaves before the first one lands"
   connection_too_short    | "there's less time between these flights than the limits allow"
   canceled_and_active     | "this flight was kept, but a later entry cancels the same departure"
-  unclear_day             | "these have the same date, but by one's offset they leave on different days"
+  unclear_day             | "whether these leave on one day depends on which offset is the airport's"
   unconfirmed_alternative | "this flight isn't confirmed, and is an alternative to confirmed travel"
   unknown_code            | "the code isn't known, so this may be a request for assistance"
   not_a_service           | "this is a note, which orders have no place for"
