@@ -136,3 +136,9 @@ test "a remark follows a rebooking that leaves at the same instant, and is writt
   expect placed(["LEE/ANN"], entries, "WCHR /S1") == "ambiguous_flight"
   expect placed(["LEE/ANN"], entries[..2], "WCHR /S1") == "P1S2"
 }
+
+test "a wheelchair for a MRS never goes to the baby" {
+  entries = ["ZZ1 LHR CDG 01T09:00Z 01T10:00Z HK"]
+  expect placed(["LEE/ANN MS", "LEE/AMY (INF)"], entries, "WCHR -LEE/A MRS") == "no_such_traveler"
+  expect placed(["LEE/ANN MRS", "LEE/AMY (INF)"], entries, "WCHR -LEE/A MRS") == "P1S1"
+}
