@@ -89,3 +89,16 @@ test "everyone answers to any shortening of their name, and a suffix fits just i
     expect fits(written, "{shortened} {other}") == (Name.read(written)?.kind == kind)
   }
 }
+
+test "a title fits someone who has none only if they could have it at their age" {
+  (titles, suffixes) = each(
+    ("MRS DR PROF REV", "(ADT)"),
+    ("MR MS MISS MX", "(ADT) (CHD) (INF)"),
+    ("MSTR", "(CHD) (INF)"),
+  )
+  suffix = each("(ADT)", "(CHD)", "(INF)")
+  for title in titles.words() {
+    expect (title, fits("LEE/JO {suffix}", "LEE/J {title}")) == (title, suffixes.contains(suffix))
+    expect fits("LEE/JO {title} {suffix}", "LEE/J {title}")
+  }
+}
