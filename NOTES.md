@@ -71,6 +71,8 @@
 - Names match regardless of case, spaces, hyphens, apostrophes and dots, but accents count. A given
   name has to be whole or an initial. A suffix in a remark, (ADT) included, fits just that kind of
   traveler, but MSTR may mean an infant.
+- A title in a remark has to be one of the traveler's. After a given name or an initial, it also fits
+  someone who has none, unless it's MSTR for an adult, or MRS, DR, PROF or REV for anyone else.
 - A remark may begin with SSR. One with an unreadable reference is queued whole, and so is one that
   fits only some of the travelers or flights that it names.
 - A remark with no traveler is ambiguous even if the other candidates have canceled that flight.

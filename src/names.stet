@@ -76,10 +76,16 @@ pub fn Name.fits(self, reference: Name) -> Bool {
     and @fits_kind(reference)
 }
 
-// Without a suffix, MSTR says only that he's a boy, and so he may be an infant.
 fn Name.fits_kind(self, reference: Name) -> Bool {
   if reference.suffix is some(kind) { return @kind == kind }
-  not reference.titles.has("mstr") or @titles.has("mstr") or @kind is not :adult
+  reference.titles.all(title => @titles.has(title) or suits(title, @kind))
+}
+
+// MSTR says only that he's a boy, and so he may be an infant. Children get booked as MR and MS too.
+table suits(title: Str, kind: Kind) -> Bool {
+  "mstr"                           | :adult            => false
+  "mrs" or "dr" or "prof" or "rev" | :child or :infant => false
+  _                                | _                 => true
 }
 
 table kind_in_suffix(after_parenthesis: Str) -> Kind? {
