@@ -29,6 +29,13 @@
   `SPML .NO SEAFOOD` are both attached, with nothing queued, as are `VGML` and `VGML .NO ONION`.
 - **Does `ALL /S1` reach other entries for the same flight?** If the flight is listed once for each
   traveler, `WCHR ALL /S1` goes only to those whom entry 1 lists, and nothing is queued.
+- **Does the old system write infants or names in other ways?** `LEE/CY INFANT` and `LEE/CY INFT` are
+  read as adults, and `2LEE/ANN MRS/BO MR` as one traveler, with nothing queued. `OSI 1INF LEE/CY` is
+  queued as a note, and doesn't hold the order. If real exports have these, they should be refused.
+- **Should a title choose someone who has none?** With `LEE/JO DR` and `LEE/JO (CHD)`,
+  `WCHR -LEE/JO MR` goes to the child, and nothing is queued. It could be ambiguous instead.
+- **Is there a list of meal codes?** Any two letters or digits and ML make a meal, so a mistyped
+  `V6ML` is attached as it's written. With a list, it would be an unknown code and hold the order.
 
 ## Rules that must always hold
 
