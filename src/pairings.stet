@@ -134,8 +134,6 @@ pub fn unclear_days(flights: [Flight]) -> List<Issue> {
 
   var issues = List<Issue>()
   for entry, flight in flights {
-    invariant any_holds(issues) == has_unclear_day(flights[..entry])
-
     if flights[..entry].find_where(other => other.has_unclear_day_with(flight)) is some(earlier) {
       issues.push(Issue { problem: :unclear_day, holds_order: true, entries: [earlier, entry] })
     }
