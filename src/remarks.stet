@@ -45,7 +45,7 @@ fn split_remark(text: Str) -> Parts {
     code,
     references: words,
     names,
-    note: if free_text.is_empty() { none } else { "{free_text}" },
+    note: if free_text.is_blank() { none } else { "{free_text}" },
   }
 }
 

@@ -71,7 +71,8 @@ test "each repeat of a bag is queued" {
 }
 
 test "a dot with nothing after it doesn't make a second bag" {
-  remodeled = with_remarks(["XBAG /P1 /S1", each("XBAG /P1 /S1 .", "XBAG /P1 /S1 .  ")])
+  remodeled =
+    with_remarks(["XBAG /P1 /S1", "XBAG /P1 /S1 .{each("", "  ", "\u{feff}", "\u{200b}")}"])
   expect attached(remodeled) == ["P1S1 XBAG [1, 2]"]
   expect remodeled.review.map(item => item.problem) == [:repeated_bag]
 }
