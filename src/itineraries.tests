@@ -133,6 +133,7 @@ test "a route that fits only an alternative is attached to it alone" {
   expect outcome(entries, ["WCHR LHRJFK"]) == [
     "[1, 2 connection 60, 3 connection 120] [4 WCHR]",
     "unconfirmed_alternative P1 [4]",
-    "upcoming",
+    "assistance_unconfirmed P1 [1, 2, 3]",
+    "held",
   ]
 }
