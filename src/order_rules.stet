@@ -241,6 +241,25 @@ spec fn Leg.assists(self, remark: Int) -> Bool {
   }
 }
 
+// Any assistance on a traveler's unconfirmed flight is on all of their confirmed flights too.
+spec fn confirms_assistance(order: Order) -> Bool {
+  every traveler in order.travelers {
+    every leg in traveler.legs() {
+      every other in traveler.legs() {
+        if leg.status == :confirmed and other.status != :confirmed { leg.has_assistance_of(other) }
+      }
+    }
+  }
+}
+
+spec fn Leg.has_assistance_of(self, other: Leg) -> Bool {
+  every wanted in other.services {
+    if wanted.kind == :assistance {
+      any service in @services { service.kind == :assistance and service.code == wanted.code }
+    }
+  }
+}
+
 spec fn keeps_every_remark(booking: Booking, order: Order, review: [ReviewItem]) -> Bool {
   every index, _ in booking.remarks {
     is_attached(order, index) or any item in review { item.quotes(booking, index) }

@@ -107,6 +107,9 @@ pub fn remodel(booking: Booking, limits: Limits, as_of: Moment) -> Remodeled {
   claim has_just_what_is_asked(booking, result.order, result.itineraries)
   claim result.standing == :held or has_all_assistance(booking, result.order)
 
+  // Nobody's assistance depends on a waitlist clearing.
+  claim result.standing == :held or confirms_assistance(result.order)
+
   // No remark vanishes, and nor does a meal that's left off just one of its flights.
   claim keeps_every_remark(booking, result.order, result.review)
   claim queues_clashing_meals(booking, result.itineraries, result.review)
