@@ -6,14 +6,6 @@
   connects to a confirmed LHR-DUB-JFK. DUB-JFK then heads back to where the journey began, and so
   starts a new one. That splits a confirmed connection, but a booking with no alternative has to keep
   its answer, so it's left. A `WCHR LHRJFK` there fits no journey, and holds the order.
-- **Should assistance that ends up only on a waitlist hold the order?** Remarks keep their rules, so
-  each of these is released with no wheelchair on the confirmed flights. Holding them would be safer.
-  - Someone is confirmed OSL-LHR-DUB-JFK, and waitlisted LHR-JFK during it. `WCHR LHRJFK` fits just
-    the waitlist, since a route can't be part of a journey. Only the alternative is queued.
-  - `WCHR /S1` is on a canceled ZZ1. They're confirmed on ZZ3 and waitlisted on ZZ1 again, so it
-    moves to the waitlist. Only the alternative is queued.
-  - `WCHR /S1` is on a canceled LHR-JFK. They're confirmed LHR-DUB-JFK, and waitlisted on that
-    evening's LHR-JFK, so it moves there. That's no alternative, and nothing is queued.
 - **Should every note hold its order?** Assistance in free text is found by a list of words.
   `OSI PAX CANNOT WALK` and `OSI GUIDE DOG` have none of them, so they're queued as notes and the
   order is released. No list can be complete, but holding every note would hold most real orders.
@@ -50,6 +42,8 @@
 6. A run writes all of its results or none, and never replaces a file.
 7. A waitlist never splits my confirmed connection, apart from the turnaround in the first question.
 8. If I have no alternative, all of my flights are grouped alike, whether or not they're confirmed.
+9. If my order is released, any assistance on an unconfirmed flight of mine is on all of my confirmed
+   flights too.
 
 ## Other rules
 

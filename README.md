@@ -60,11 +60,19 @@ A remark on a discarded entry moves to the same flight, or to a rebooking on the
 `INFT` names an adult, and the infant too if there are several. Without it, an infant goes to the
 only free adult on the flight.
 
+### Holds
+
 An order is held if an infant lacks a lap, or if a remark can't be placed that asks for assistance,
 mentions it, is an `INFT` or has an unknown code. It's also held, as `unclear_day`, if two entries
 from one airport have the same number or destination, and writing one in the other's offset would
 change whether they leave on the same day. To settle that, write both in one offset that gives each
-its local date.
+its local date. These problems hold an order too:
+
+- `assistance_unconfirmed`: a traveler has an assistance code on a waitlisted or requested flight,
+  and a confirmed flight of theirs lacks that code, whatever the free text. It's queued once for the
+  traveler, with those confirmed entries in ascending order. The export can't show which flight a
+  waitlist stands for, so **some of these holds are needless**, as when a wheelchair is only wanted
+  on a waitlisted flight home.
 
 ## The limits
 
@@ -126,16 +134,16 @@ The claims are on `remodel` in [src/orders.stet](src/orders.stet).
   and text, and on no other. The one exception is two meals with different codes on a flight, which
   are both left off it and queued. Any other remark is attached nowhere, and is queued, so none
   vanishes.
-- **Assistance.** Unless the order is held, each remark with an assistance code has been placed. Its
-  only flight may be a waitlisted one.
+- **Assistance.** Unless the order is held, each remark with an assistance code has been placed, and
+  any such code on a traveler's unconfirmed flight is on all of their confirmed flights too.
 - **Laps.** Unless the order is held, each of an infant's flights names an adult who is booked on
   that flight, to the same destination, and is confirmed if the infant is. Their two entries may give
   different times on that day. The adult is one whom an `INFT` names, or if none does, the only free
   one. Even in a held draft, two infants on the same flight never have the same adult.
-- **Holds.** An order is held exactly when a remark of a kind that holds it can't be placed, an
-  infant has no single lap of their own, or a day is unclear. One of its review items then says so,
-  and otherwise none does. A released order is upcoming exactly when one of its flights lands after
-  `--as-of`.
+- **Holds.** An order is held exactly when a remark of a kind that holds it can't be placed, a
+  traveler's confirmed flight lacks assistance that an unconfirmed one has, a day is unclear, or an
+  infant has no single lap of their own. One of its review items then says so, and otherwise none
+  does. A released order is upcoming exactly when one of its flights lands after `--as-of`.
 
 Two more things are proved of a run. Each order is counted under its own standing and adds nothing to
 the records of the other two, so a held order is never among the released ones. And files are only
@@ -149,8 +157,8 @@ The proofs stop at these, which they take on trust and which are only tested:
   queued, and might hold its order, with every proof still true.
 - Whether a name in a remark fits a traveler, whom an entry lists, a flight's local day and
   whether that's unclear, and which entries are the same flight.
-- The review items about flights, repeated bags and left-out infants, and which problem is given for
-  a remark that can't be placed or a missing lap.
+- The review items about flights, repeated bags and left-out infants, which problem is given for a
+  remark that can't be placed, and the problem, traveler and entries that are given for a hold.
 - Writing the records as JSON, each under its file's name, refusing a repeated locator, and saving
   all four files or none without replacing any.
 

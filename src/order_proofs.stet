@@ -165,6 +165,52 @@ proof fn order_has_assistance(booking: Booking, plan: Plan, order: Order) {
   }
 }
 
+proof fn leg_has_assistance(booking: Booking, plan: Plan, pairing: Pairing, leg: Leg, code: Text) {
+  require leg.follows(booking, plan, pairing)
+  claim leg.has_assistance(code) == plan.services.assists(pairing, code)
+
+  if leg.services.find_where(service => service.kind == :assistance and service.code == code)
+      is some(at) {
+    service = leg.services[at]
+    request = Request { category: :assistance, code, note: service.note }
+    prove provides(leg.services, service.remarks[0] - 1, request)
+  }
+}
+
+proof fn legs_confirm_assistance(booking: Booking, plan: Plan, traveler: Size, legs: [Leg]) {
+  require are_exact(booking, plan.itineraries), traveler < booking.names.size
+  require legs_follow(legs, booking, plan, traveler, plan.itineraries[traveler].entries)
+  claim is_assistance_confirmed(legs) == every entry: Size {
+    not is_unassisted(booking.flights, plan.services, traveler, entry)
+  }
+
+  entries = plan.itineraries[traveler].entries
+  prove every entry: Size {
+    entries.has(entry) == is_active(booking.flights, entry, traveler)
+  }
+
+  prove every at, entry in entries {
+    every code: Text {
+      legs[at].has_assistance(code) == plan.services.assists(Pairing { traveler, entry }, code)
+    }
+  } by {
+    leg_has_assistance(booking, plan, Pairing { traveler, entry }, legs[at], code)
+  }
+}
+
+proof fn order_confirms_assistance(booking: Booking, plan: Plan, order: Order) {
+  require order.follows(booking, plan)
+  claim confirms_assistance(order) == not has_unassisted(booking, plan.services)
+
+  prove every index, traveler in order.travelers {
+    is_assistance_confirmed(traveler.legs()) == every entry: Size {
+      not is_unassisted(booking.flights, plan.services, index, entry)
+    }
+  } by {
+    legs_confirm_assistance(booking, plan, index, traveler.legs())
+  }
+}
+
 proof fn order_keeps_remarks(booking: Booking, plan: Plan, order: Order, review: [ReviewItem]) {
   require order.follows(booking, plan)
   require records_just_what_is_asked(booking, plan.itineraries, booking.remarks, plan.services)

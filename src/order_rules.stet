@@ -243,21 +243,24 @@ spec fn Leg.assists(self, remark: Int) -> Bool {
 
 // Any assistance on a traveler's unconfirmed flight is on all of their confirmed flights too.
 spec fn confirms_assistance(order: Order) -> Bool {
-  every traveler in order.travelers {
-    every leg in traveler.legs() {
-      every other in traveler.legs() {
-        if leg.status == :confirmed and other.status != :confirmed { leg.has_assistance_of(other) }
+  every traveler in order.travelers { is_assistance_confirmed(traveler.legs()) }
+}
+
+spec fn is_assistance_confirmed(legs: [Leg]) -> Bool {
+  every leg in legs {
+    every other in legs {
+      if leg.status == :confirmed and other.status != :confirmed {
+        every code: Text {
+          if other.has_assistance(code) { leg.has_assistance(code) }
+        }
       }
     }
   }
 }
 
-spec fn Leg.has_assistance_of(self, other: Leg) -> Bool {
-  every wanted in other.services {
-    if wanted.kind == :assistance {
-      any service in @services { service.kind == :assistance and service.code == wanted.code }
-    }
-  }
+spec fn Leg.has_assistance(self, code: Text) -> Bool {
+  opaque
+  any service in @services { service.kind == :assistance and service.code == code }
 }
 
 spec fn keeps_every_remark(booking: Booking, order: Order, review: [ReviewItem]) -> Bool {

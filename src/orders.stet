@@ -2,6 +2,7 @@
 part order_rules, order_proofs
 
 import json { Json }
+import ./assistance { has_unassisted, is_unassisted }
 import ./bookings { Booking }
 import ./codes { Category }
 import ./flights { Designator, Flight, LocalTime, Status }
@@ -117,6 +118,7 @@ pub fn remodel(booking: Booking, limits: Limits, as_of: Moment) -> Remodeled {
   // An order is held only when it has to be, and for a reason that's in the queue.
   claim (result.standing == :held)
     == (has_vital_unplaced(booking, result.itineraries, booking.remarks)
+      or not confirms_assistance(result.order)
       or not can_link_all(booking, result.lap_requests)
       or has_unclear_day(booking.flights))
   claim (result.standing == :held) == result.review.any(item => item.holds_order)
@@ -131,6 +133,7 @@ pub fn remodel(booking: Booking, limits: Limits, as_of: Moment) -> Remodeled {
   proof order_keeps_rules(booking, plan, order)
   proof order_has_services(booking, plan, order)
   proof order_has_assistance(booking, plan, order)
+  proof order_confirms_assistance(booking, plan, order)
   review = plan.issues.map(issue => review_item(booking, issue))
   proof order_keeps_remarks(booking, plan, order, review)
   Remodeled {

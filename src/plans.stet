@@ -1,6 +1,7 @@
 // Makes every decision about one booking. The orders module only writes them out.
 part plan_rules
 
+import ./assistance { has_unassisted, unconfirmed_assistance }
 import ./bookings { Booking }
 import ./itineraries { Itinerary, all_grouped, are_exact }
 import ./laps {
@@ -34,6 +35,7 @@ pub fn make_plan(booking: Booking, limits: Limits) -> Plan {
   claim result.services.queues_clashes(result.issues)
   claim result.is_held()
     == (has_vital_unplaced(booking, result.itineraries, booking.remarks)
+      or has_unassisted(booking, result.services)
       or not can_link_all(booking, result.lap_requests)
       or has_unclear_day(booking.flights))
 
@@ -48,6 +50,7 @@ pub fn make_plan(booking: Booking, limits: Limits) -> Plan {
   spec lap_requests = placed.lap_requests
   issues.append(placed.issues)
   issues.append(placed.services.issues())
+  issues.append(unconfirmed_assistance(booking, itineraries, placed.services))
   issues.append(laps.issues)
   issues.append(left_out_infants(booking, itineraries, laps.links))
   Plan {

@@ -6,6 +6,7 @@ import ./model {
   model_has_unclear_day, model_journeys, remodel_line,
 }
 import ./orders { Remodeled }
+import ./review { Problem }
 
 fn Sample.entry(self, number: Int) -> Entry { @entries[number - 1] }
 
@@ -254,6 +255,35 @@ fn Sample.lap_for(self, infant: Int, number: Int) -> (Int, Int)? {
   if laps.size == 1 { laps[0] } else { none }
 }
 
+// Returns the traveler's confirmed entries that lack a code which an unconfirmed one has.
+fn Sample.entries_unassisted(self, traveler: Int) -> List<Int> {
+  active = model_active(@entries, traveler)
+  var lacking = List<Int>()
+  for code in [draws.Code.wheelchair, :escort] {
+    assisted = @requests
+      .filter(request => request.code == code)
+      .flat_map(request => @pairings_meant(request))
+    if assisted.all(((owner, number)) => owner != traveler or @entry(number).is_confirmed()) {
+      continue
+    }
+
+    for number in active {
+      if @entry(number).is_confirmed() and not assisted.has((traveler, number)) {
+        lacking.push_unique(number)
+      }
+    }
+  }
+
+  lacking.sorted()
+}
+
+// Lists the traveler and the entries of each review item that has this problem.
+fn queued_as(remodeled: Remodeled, problem: Problem) -> List<(Int?, List<Int>)> {
+  remodeled.review
+    .filter(item => item.problem == problem)
+    .map(item => (item.traveler, item.entries))
+}
+
 fn check_laps(sample: Sample) -> Remodeled {
   line = sample.line()
   remodeled = remodel_line(line)
@@ -282,6 +312,16 @@ fn check_laps(sample: Sample) -> Remodeled {
     }
   }
 
+  var unassisted = List<(Int?, List<Int>)>()
+  for traveler in everyone {
+    entries = sample.entries_unassisted(traveler)
+    if not entries.is_empty() {
+      unassisted.push((traveler, entries))
+      must_hold = true
+    }
+  }
+
+  expect (line, queued_as(remodeled, :assistance_unconfirmed)) == (line, unassisted)
   expect (line, remodeled.standing is :held)
     == (line, must_hold or model_has_unclear_day(sample.entries))
   expect remodeled.review.any(item => item.holds_order and item.problem is not :unclear_day)

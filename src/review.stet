@@ -10,6 +10,7 @@ pub table Problem         | explanation: Str {
   unknown_code            | "the code isn't known, so this may be a request for assistance"
   not_a_service           | "this is a note, which orders have no place for"
   assistance_in_text      | "the text mentions assistance, but the code isn't for assistance"
+  assistance_unconfirmed  | "these confirmed flights lack assistance that an unconfirmed flight has"
   unreadable_reference    | "something after the code isn't a traveler, a flight or a note"
   no_such_traveler        | "nobody in the booking fits the remark"
   ambiguous_traveler      | "the remark could be for more than one traveler"

@@ -108,6 +108,23 @@ pub fn Services.attached_to(self, pairing: Pairing) -> List<Service> {
   services.filter(service => not is_in_conflict(service, services))
 }
 
+pub spec fn Services.assists(self, pairing: Pairing, code: Text) -> Bool {
+  opaque
+  any index: Size, request: Request {
+    @records(pairing, index, request) and request.category == :assistance and request.code == code
+  }
+}
+
+pub fn Services.assistance_codes(self, pairing: Pairing) -> List<Text> {
+  claim every code: Text { result.has(code) == @assists(pairing, code) }
+
+  services = @requested.get(pairing) else return []
+  prove every service in services { @records(pairing, service.remarks[0], service.request) }
+  services.filter_map(service => {
+    if service.request.category is :assistance { service.request.code } else { none }
+  })
+}
+
 // Each meal that's left off a flight is queued for that traveler and flight.
 pub spec fn Services.queues_clashes(self, issues: [Issue]) -> Bool {
   every pairing: Pairing, index: Size, request: Request {
