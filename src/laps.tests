@@ -1,4 +1,5 @@
 import ./orders { remodel }
+import ./outcomes { outcome }
 import ./samples { booking, march, sample_limits }
 
 const outbound = "ZZ1 LHR CDG 01T09:00Z 01T10:00Z HK"
@@ -55,7 +56,9 @@ test "a lap holds one infant" {
 
 test "the adult may be on another entry, if it's the same flight, all the way, and confirmed" {
   names = ["LEE/ANN", "LEE/CY (INF)"]
-  expect links(names, [outbound, "ZZ1 LHR CDG 01T09:20Z 01T10:20Z TK 1"], []) == "P2S1>P1"
+  expect links(names, [outbound, "ZZ1 LHR CDG 01T09:00Z 01T10:20Z TK 1"], []) == "P2S1>P1"
+  expect links(names, [outbound, "ZZ1 LHR CDG 01T09:20Z 01T10:20Z TK 1"], [])
+    == "P2S1>P1 lap_in_doubt"
   adult_entry = each(
     "ZZ1 LHR CDG 02T09:00Z 02T10:00Z HK 1",
     "ZZ1 LHR FCO 01T09:00Z 01T13:00Z HK 1",
@@ -98,4 +101,35 @@ test "an infant isn't released with an adult who may really fly a day later" {
 
 test "a boy who has just one name holds no infant" {
   expect links(["BUDI MSTR", "LEE/CY (INF)"], [outbound], []) == "no_adult_on_flight"
+}
+
+const mother_and_baby: [Str; 2] = ["LEE/ANN MRS", "LEE/EVE (INF)"]
+const nonstop = "ZZ1 LHR JFK 01T10:00Z 01T13:00-05:00"
+
+test "a lap is in doubt if the adult's entry leaves at another instant" {
+  entries = [
+    "ZZ1 LHR JFK 01T06:00Z 01T09:00-05:00 HK 1",
+    "ZZ1 LHR JFK 01T20:00Z 01T23:00-05:00 HK 2",
+  ]
+  expect outcome(entries, [], mother_and_baby)
+    == ["[1]", "[2 lap P1]", "lap_in_doubt P2 [2]", "held"]
+}
+
+test "a lap isn't in doubt if one instant is written in two offsets" {
+  entries = ["ZZ2 JFK LHR 08T18:00-05:00 09T06:00Z HK 1", "ZZ2 JFK LHR 08T23:00Z 09T06:00Z HK 2"]
+  expect outcome(entries, [], mother_and_baby) == ["[1]", "[2 lap P1]", "upcoming"]
+}
+
+test "a lap is in doubt if a later entry cancels the adult's departure alone" {
+  expect outcome(["{nonstop} HK", "{nonstop} XX 1"], ["INFT /P1"], mother_and_baby)
+    == ["[1]", "[1 INFT lap P1]", "canceled_and_active P1 [1]", "lap_in_doubt P2 [1]", "held"]
+}
+
+test "a lap isn't in doubt if both departures are canceled, by one entry or by one each" {
+  entries: List<Str> = each(
+    [nonstop + " HK", nonstop + " XX"],
+    [nonstop + " HK", nonstop + " XX 1", nonstop + " XX 2"],
+  )
+  expect outcome(entries, [], mother_and_baby)
+    == ["[1]", "[1 lap P1]", "canceled_and_active P1 [1]", "canceled_and_active P2 [1]", "upcoming"]
 }
