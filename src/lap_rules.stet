@@ -71,6 +71,17 @@ pub spec fn can_hold(booking: Booking, lap: Pairing, infant_entry: Int) -> Bool 
     and (if flight.status() == :confirmed { booking.flights[lap.entry].status() == :confirmed })
 }
 
+// The adult leaves at the same instant as the infant, and if a later entry cancels the adult's
+// departure, then one cancels the infant's too.
+pub spec fn leaves_with(flights: [Flight], lap: Pairing, infant: Size, infant_entry: Int) -> Bool {
+  flights.get(lap.entry) is some(adult_flight)
+    and flights.get(infant_entry) is some(infant_flight)
+    and adult_flight.departs.instant == infant_flight.departs.instant
+    and (if is_canceled_later(flights, lap.entry, lap.traveler) {
+      is_canceled_later(flights, infant_entry, infant)
+    })
+}
+
 pub spec fn is_infant_pairing(booking: Booking, pairing: Pairing) -> Bool {
   booking.names.get(pairing.traveler)?.kind == :infant
     and is_active(booking.flights, pairing.entry, pairing.traveler)

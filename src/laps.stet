@@ -5,7 +5,7 @@ import ./bookings { Booking }
 import ./flights { Flight }
 import ./itineraries { Itinerary, are_exact }
 import ./names { Kind }
-import ./pairings { Pairing, is_active, pairings_of }
+import ./pairings { Pairing, is_active, is_canceled_later, pairings_of }
 import ./placing {
   are_flights_clear, are_known, entries_meant, is_given, is_increasing, is_meant, travelers_given,
 }

@@ -117,14 +117,16 @@ spec fn Gap.measures(self, previous: Flight, next: Flight) -> Bool {
 spec fn has_every_lap(booking: Booking, order: Order) -> Bool {
   every index, traveler in order.travelers {
     if booking.names.get(index)?.kind == :infant {
-      every leg in traveler.legs() { leg.has_lap(booking) }
+      every leg in traveler.legs() { leg.has_lap(booking, index) }
     }
   }
 }
 
-spec fn Leg.has_lap(self, booking: Booking) -> Bool {
+spec fn Leg.has_lap(self, booking: Booking, infant: Size) -> Bool {
   any lap: Pairing {
-    @on_lap_of == lap.traveler + 1 and can_hold(booking, lap, @entry - 1)
+    @on_lap_of == lap.traveler + 1
+      and can_hold(booking, lap, @entry - 1)
+      and leaves_with(booking.flights, lap, infant, @entry - 1)
   }
 }
 

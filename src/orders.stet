@@ -10,7 +10,7 @@ import ./itineraries { Itinerary, all_grouped, are_exact }
 import ./journeys { micros_between, micros_per_minute }
 import ./laps {
   LapRequest, all_linked, are_as_meant, can_hold, can_link_all, is_infant_pairing, is_lap_meant,
-  none_shared,
+  leaves_with, none_shared,
 }
 import ./limits { Limits }
 import ./names { Kind, Name }

@@ -110,9 +110,22 @@ pub fn active_entries(flights: [Flight], traveler: Size) -> List<Size> {
   active
 }
 
+pub spec fn is_canceled_later(flights: [Flight], entry: Int, traveler: Size) -> Bool {
+  flights.get(entry) is some(kept) and any later, flight in flights {
+    later > entry
+      and flight.status() == :canceled
+      and flight.lists(traveler)
+      and flight.designator == kept.designator
+      and flight.origin == kept.origin
+      and flight.departs.instant == kept.departs.instant
+  }
+}
+
 // Returns whether a later entry cancels this very departure. The export then says both that the
 // traveler flies and that they don't, which a person has to settle.
 pub fn is_contradicted(flights: [Flight], entry: Size, traveler: Size) -> Bool {
+  claim result == is_canceled_later(flights, entry, traveler)
+
   flights[entry + 1..].any(later => {
     later.is_same_as(flights[entry])
       and later.departs.instant == flights[entry].departs.instant
