@@ -9,9 +9,6 @@
 - **Should every note hold its order?** Assistance in free text is found by a list of words.
   `OSI PAX CANNOT WALK` and `OSI GUIDE DOG` have none of them, so they're queued as notes and the
   order is released. No list can be complete, but holding every note would hold most real orders.
-- **Should doubt about an adult's flight hold their infant's order?** If a later entry cancels the
-  adult's departure alone, that's queued, and the infant is released on their lap. If their entries
-  have one number and day but different times, they count as one flight, and nothing is queued.
 - **Is every departure in its airport's local time?** Offsets that disagree about a day hold the
   order. But if both entries are in UTC, nothing shows that they're on different local days, and one
   supersedes the other. And where the clocks change between two flights on one day, one that leaves
@@ -44,6 +41,8 @@
 8. If I have no alternative, all of my flights are grouped alike, whether or not they're confirmed.
 9. If my order is released, any assistance on an unconfirmed flight of mine is on all of my confirmed
    flights too.
+10. If my order is released, my baby leaves at the same instant as their adult, whose departure no
+    later entry cancels unless a later entry cancels the baby's too.
 
 ## Other rules
 
@@ -89,6 +88,8 @@
 - An INFT remark is kept as a service on the infant's flights, so that its text isn't lost.
 - An infant is never given to another adult when the named one isn't aboard. A confirmed infant needs
   a confirmed adult.
+- A lap isn't in doubt if both departures are `canceled_and_active`, even through separate entries,
+  or if only the infant's is.
 - If two infants on the same flight would get the same adult, even through different entries, the
   one who's listed first keeps that lap in the held draft, and the other is queued.
 - An infant who has no flights while others do, or who misses part of their adult's journey, is

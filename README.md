@@ -73,6 +73,9 @@ its local date. These problems hold an order too:
   traveler, with those confirmed entries in ascending order. The export can't show which flight a
   waitlist stands for, so **some of these holds are needless**, as when a wheelchair is only wanted
   on a waitlisted flight home.
+- `lap_in_doubt`: the entries of an infant and their adult leave at different instants, or a later
+  entry cancels the departure (`canceled_and_active`) for the adult and not for the infant. It's
+  queued for each such infant and flight, with the infant's entry. The draft keeps the lap.
 
 ## The limits
 
@@ -137,13 +140,15 @@ The claims are on `remodel` in [src/orders.stet](src/orders.stet).
 - **Assistance.** Unless the order is held, each remark with an assistance code has been placed, and
   any such code on a traveler's unconfirmed flight is on all of their confirmed flights too.
 - **Laps.** Unless the order is held, each of an infant's flights names an adult who is booked on
-  that flight, to the same destination, and is confirmed if the infant is. Their two entries may give
-  different times on that day. The adult is one whom an `INFT` names, or if none does, the only free
-  one. Even in a held draft, two infants on the same flight never have the same adult.
+  that flight, to the same destination, and is confirmed if the infant is. They leave at the same
+  instant, and if a later entry cancels the adult's departure, one cancels the infant's too. The
+  adult is one whom an `INFT` names, or if none does, the only free one. Even in a held draft, two
+  infants on the same flight never have the same adult.
 - **Holds.** An order is held exactly when a remark of a kind that holds it can't be placed, a
   traveler's confirmed flight lacks assistance that an unconfirmed one has, a day is unclear, or an
-  infant has no single lap of their own. One of its review items then says so, and otherwise none
-  does. A released order is upcoming exactly when one of its flights lands after `--as-of`.
+  infant has no single lap of their own, or one that's in doubt. One of its review items then says
+  so, and otherwise none does. A released order is upcoming exactly when one of its flights lands
+  after `--as-of`.
 
 Two more things are proved of a run. Each order is counted under its own standing and adds nothing to
 the records of the other two, so a held order is never among the released ones. And files are only

@@ -164,6 +164,20 @@ pub spec fn all_linked(booking: Booking, links: Map<Pairing, Pairing>) -> Bool {
   }
 }
 
+pub spec fn all_leave_together(flights: [Flight], links: Map<Pairing, Pairing>) -> Bool {
+  every infant, lap in links { leaves_with(flights, lap, infant.traveler, infant.entry) }
+}
+
+// The adult who is meant to hold some infant may not be aboard.
+pub spec fn has_lap_in_doubt(booking: Booking, requests: [LapRequest]) -> Bool {
+  opaque
+  any infant: Pairing, lap: Pairing {
+    is_infant_pairing(booking, infant)
+      and is_lap_meant(booking, requests, infant, lap)
+      and not leaves_with(booking.flights, lap, infant.traveler, infant.entry)
+  }
+}
+
 // The two infants would be on one adult's lap at once.
 pub spec fn would_share(
   flights: [Flight],
@@ -187,13 +201,16 @@ pub spec fn none_shared(flights: [Flight], links: Map<Pairing, Pairing>) -> Bool
   }
 }
 
-proof fn links_show_all_can_link(
+proof fn links_are_the_laps_meant(
   booking: Booking,
   requests: [LapRequest],
   links: Map<Pairing, Pairing>,
 ) {
   require are_as_meant(booking, requests, links), none_shared(booking.flights, links)
   claim if all_linked(booking, links) { can_link_all(booking, requests) }
+  claim if all_linked(booking, links) {
+    has_lap_in_doubt(booking, requests) != all_leave_together(booking.flights, links)
+  }
 
   prove every infant: Pairing, lap: Pairing {
     if links.has(infant) and is_lap_meant(booking, requests, infant, lap) {

@@ -5,7 +5,7 @@ import ./bookings { Booking }
 import ./flights { Flight }
 import ./itineraries { Itinerary, are_exact }
 import ./names { Kind }
-import ./pairings { Pairing, is_active, is_canceled_later, pairings_of }
+import ./pairings { Pairing, is_active, is_canceled_later, is_contradicted, pairings_of }
 import ./placing {
   are_flights_clear, are_known, entries_meant, is_given, is_increasing, is_meant, travelers_given,
 }
@@ -82,6 +82,8 @@ pub fn link_infants(booking: Booking, itineraries: [Itinerary], requests: [LapRe
   claim none_shared(booking.flights, result.links)
   claim are_as_meant(booking, requests, result.links)
   claim any_holds(result.issues) == not can_link_all(booking, requests)
+  claim any_holds(result.issues)
+    or has_lap_in_doubt(booking, requests) != all_leave_together(booking.flights, result.links)
 
   // An adult's lap is taken on their own entry, and they carry an infant on the infant's entry.
   var laps = Laps {}, taken = Set<Pairing>(), carrying = Set<Pairing>()
@@ -144,7 +146,7 @@ pub fn link_infants(booking: Booking, itineraries: [Itinerary], requests: [LapRe
     }
   }
 
-  proof links_show_all_can_link(booking, requests, laps.links)
+  proof links_are_the_laps_meant(booking, requests, laps.links)
   laps
 }
 
@@ -298,6 +300,28 @@ fn is_promised(flights: [Flight], requests: [LapRequest], lap: Pairing) -> Bool 
     request.adult == lap.traveler
       and request.entries.any(entry => flights[entry].is_same_as(flights[lap.entry]))
   })
+}
+
+// An adult who is booked on the infant's flight may still not be aboard. The draft keeps the link.
+pub fn laps_in_doubt(flights: [Flight], links: Map<Pairing, Pairing>) -> List<Issue> {
+  claim any_holds(result) == not all_leave_together(flights, links)
+
+  var issues = List<Issue>()
+  for infant, lap in links {
+    is_canceled_alone = is_contradicted(flights, lap.entry, lap.traveler)
+      and not is_contradicted(flights, infant.entry, infant.traveler)
+    if is_canceled_alone
+        or flights[lap.entry].departs.instant != flights[infant.entry].departs.instant {
+      issues.push(Issue {
+        problem: :lap_in_doubt,
+        holds_order: true,
+        traveler: infant.traveler,
+        entries: [infant.entry],
+      })
+    }
+  }
+
+  issues
 }
 
 // A rebooking that lists only those with seats drops the infant from a flight. This finds an infant

@@ -108,7 +108,10 @@ proof fn order_keeps_rules(booking: Booking, plan: Plan, order: Order) {
   require order.follows(booking, plan)
   claim has_each_pairing_once(booking, order)
   claim copies_booking(booking, order)
-  claim if all_linked(booking, plan.laps) { has_every_lap(booking, order) }
+  claim if all_linked(booking, plan.laps) and all_leave_together(booking.flights, plan.laps) {
+    has_every_lap(booking, order)
+  }
+
   claim if none_shared(booking.flights, plan.laps) { shares_no_lap(booking, order) }
 
   prove every index, traveler in order.travelers {

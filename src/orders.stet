@@ -9,8 +9,8 @@ import ./flights { Designator, Flight, LocalTime, Status }
 import ./itineraries { Itinerary, all_grouped, are_exact }
 import ./journeys { micros_between, micros_per_minute }
 import ./laps {
-  LapRequest, all_linked, are_as_meant, can_hold, can_link_all, is_infant_pairing, is_lap_meant,
-  leaves_with, none_shared,
+  LapRequest, all_leave_together, all_linked, are_as_meant, can_hold, can_link_all,
+  has_lap_in_doubt, is_infant_pairing, is_lap_meant, leaves_with, none_shared,
 }
 import ./limits { Limits }
 import ./names { Kind, Name }
@@ -120,6 +120,7 @@ pub fn remodel(booking: Booking, limits: Limits, as_of: Moment) -> Remodeled {
     == (has_vital_unplaced(booking, result.itineraries, booking.remarks)
       or not confirms_assistance(result.order)
       or not can_link_all(booking, result.lap_requests)
+      or has_lap_in_doubt(booking, result.lap_requests)
       or has_unclear_day(booking.flights))
   claim (result.standing == :held) == result.review.any(item => item.holds_order)
 

@@ -5,8 +5,9 @@ import ./assistance { has_unassisted, unconfirmed_assistance }
 import ./bookings { Booking }
 import ./itineraries { Itinerary, all_grouped, are_exact }
 import ./laps {
-  LapRequest, all_linked, are_as_meant, can_link_all, can_request_lap, is_given_as, is_named_for,
-  left_out_infants, link_infants, none_shared, read_lap_request, requests_lap,
+  LapRequest, all_leave_together, all_linked, are_as_meant, can_link_all, can_request_lap,
+  has_lap_in_doubt, is_given_as, is_named_for, laps_in_doubt, left_out_infants, link_infants,
+  none_shared, read_lap_request, requests_lap,
 }
 import ./limits { Limits }
 import ./pairings { Pairing, has_unclear_day, is_active, unclear_days }
@@ -27,6 +28,7 @@ pub fn make_plan(booking: Booking, limits: Limits) -> Plan {
   claim are_exact(booking, result.itineraries)
   claim all_grouped(booking, limits, result.itineraries)
   claim result.is_held() or all_linked(booking, result.laps)
+  claim result.is_held() or all_leave_together(booking.flights, result.laps)
   claim none_shared(booking.flights, result.laps)
   claim are_lap_requests(booking, result.itineraries, booking.remarks, result.lap_requests)
   claim are_as_meant(booking, result.lap_requests, result.laps)
@@ -37,6 +39,7 @@ pub fn make_plan(booking: Booking, limits: Limits) -> Plan {
     == (has_vital_unplaced(booking, result.itineraries, booking.remarks)
       or has_unassisted(booking, result.services)
       or not can_link_all(booking, result.lap_requests)
+      or has_lap_in_doubt(booking, result.lap_requests)
       or has_unclear_day(booking.flights))
 
   itineraries = booking.travelers().map(traveler => Itinerary(booking.flights, traveler, limits))
@@ -52,6 +55,7 @@ pub fn make_plan(booking: Booking, limits: Limits) -> Plan {
   issues.append(placed.services.issues())
   issues.append(unconfirmed_assistance(booking, itineraries, placed.services))
   issues.append(laps.issues)
+  issues.append(laps_in_doubt(booking.flights, laps.links))
   issues.append(left_out_infants(booking, itineraries, laps.links))
   Plan {
     itineraries,

@@ -277,6 +277,10 @@ fn Sample.entries_unassisted(self, traveler: Int) -> List<Int> {
   lacking.sorted()
 }
 
+fn Sample.is_canceled_and_active(self, traveler: Int, number: Int) -> Bool {
+  model_flight_problems(@entries, traveler).has("canceled_and_active [{number}]")
+}
+
 // Lists the traveler and the entries of each review item that has this problem.
 fn queued_as(remodeled: Remodeled, problem: Problem) -> List<(Int?, List<Int>)> {
   remodeled.review
@@ -290,6 +294,7 @@ fn check_laps(sample: Sample) -> Remodeled {
   var must_hold =
     sample.requests.any(request => request.is_vital() and sample.pairings_meant(request).is_empty())
   var taken = List<(Int, Int, Int)>()  // An adult, their entry, and their infant's entry.
+  var in_doubt = List<(Int?, List<Int>)>()
   for traveler in remodeled.order.travelers {
     for leg in legs_of(traveler) {
       var holder: Int? = none
@@ -302,6 +307,12 @@ fn check_laps(sample: Sample) -> Remodeled {
             }) {
           holder = adult
           taken.push((adult, own, leg.entry))
+          if sample.entry(own).slot != sample.entry(leg.entry).slot
+              or (sample.is_canceled_and_active(adult, own)
+                and not sample.is_canceled_and_active(traveler.number, leg.entry)) {
+            in_doubt.push((traveler.number, [leg.entry]))
+            must_hold = true
+          }
         } else {
           must_hold = true
         }
@@ -311,6 +322,8 @@ fn check_laps(sample: Sample) -> Remodeled {
         == (line, traveler.number, leg.entry, holder)
     }
   }
+
+  expect (line, queued_as(remodeled, :lap_in_doubt)) == (line, in_doubt)
 
   var unassisted = List<(Int?, List<Int>)>()
   for traveler in everyone {

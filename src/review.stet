@@ -24,6 +24,7 @@ pub table Problem         | explanation: Str {
   no_adult_on_flight      | "the infant's adult isn't on this flight, or no adult on it is free"
   ambiguous_adult         | "more than one adult could hold the infant on this flight"
   lap_taken               | "the adult already holds another infant on this flight"
+  lap_in_doubt            | "the infant's adult leaves at another time, or their departure alone is canceled"
   infant_left_out         | "the infant has no flights, or misses part of their adult's journey"
 }
 
