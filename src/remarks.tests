@@ -1,3 +1,5 @@
+import ./outcomes { outcome }
+
 test "a remark with every kind of reference" {
   expect read_remark("ssr wchr/P1,2 /S3 zz0101/1MAR LHR-JFK -LEE/ANN MS .Can't do stairs - at all ")
     == Remark {
@@ -91,4 +93,16 @@ test "free text is kept without the space around it, and is none if that's all i
     note = read_remark("WCHR .{free_text}").note
     expect if free_text.is_blank() { note is none } else { note == "{unicode.trim(free_text)}" }
   }
+}
+
+// Returns the review items and the standing of a booking that has one flight.
+fn verdict_on(remarks: [Str], names: [Str] = ["LEE/ANN MRS"]) -> List<Text> {
+  copy outcome(["ZZ1 LHR JFK 01T10:00Z 01T13:00-05:00 HK"], remarks, names)[names.size..]
+}
+
+test "a plain request in a note holds the order" {
+  note = each("OSI PAX CANNOT WALK", "OSI guide dog", "OSI PAX NEEDS WCHAIR", "OSI W/CHAIR RQD")
+  expect verdict_on([note]) == ["assistance_in_text []", "held"]
+  expect verdict_on(["OSI CONTACT MR WALKER", "RMK CHAIRMAN OF DOGAN LTD"])
+    == ["not_a_service []", "not_a_service []", "upcoming"]
 }
