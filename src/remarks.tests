@@ -106,3 +106,35 @@ test "a plain request in a note holds the order" {
   expect verdict_on(["OSI CONTACT MR WALKER", "RMK CHAIRMAN OF DOGAN LTD"])
     == ["not_a_service []", "not_a_service []", "upcoming"]
 }
+
+// Returns the word in each case, between each kind of character that isn't a letter.
+fn as_whole_word(word: Str) -> List<Text> {
+  marks = ["", " ", "/", "-", ",", ".", "(", "'", "_", "1", "\t", "\u{a0}", "’", "\u{267f}\u{fe0f}"]
+  var texts = List<Text>()
+  for cased in ["{word}", word.lower_ascii(), word[..1] + word[1..].lower_ascii()] {
+    for before in marks {
+      for after in marks { texts.push("{before}{cased}{after}") }
+    }
+  }
+
+  texts
+}
+
+// Returns longer words that have this one in them. Letters with accents are letters too.
+fn inside_longer_words(word: Str) -> List<Text> {
+  ["Q", "er", "É", "ü", "E\u{301}", "Ж"].flat_map(
+    letters => [word + letters, letters + word].list()
+  )
+}
+
+test "a plain word holds the order wherever mentions count, unless it's part of a longer word" {
+  word = each("WALK", "DOG", "WCHAIR", "CHAIR")
+  layout = each("OSI @", "RMK PAX .NEEDS @ TOO", " .@", "VGML .@", "XBAG /P1 .@", "XBAG /P9 @")
+  for text in as_whole_word(word) {
+    expect (text, verdict_on([layout.replace("@", text)]).last()) == (text, "held")
+  }
+
+  for text in inside_longer_words(word) + ["DOG\u{306}AN"] {
+    expect (text, verdict_on([layout.replace("@", text)]).last()) == (text, "upcoming")
+  }
+}
