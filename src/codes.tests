@@ -28,3 +28,8 @@ test "plain words for assistance are noticed, but not inside other words" {
   for word in words.words() { expect mentions_assistance("pax: {word}, thanks") }
   expect not mentions_assistance(each("", "23KG", "WHEELED BAG", "UNASSISTED", "MEDAL"))
 }
+
+test "no kind of space, quote or dash hides a mention" {
+  mark = each("\u{a0}", "“", "’", "—", "…", "\u{267f}\u{fe0f}")
+  expect mentions_assistance("NEEDS{mark}{each("WHEELCHAIR", "WCH", "WCHR")}{mark}TOO")
+}
