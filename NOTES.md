@@ -6,9 +6,6 @@
   connects to a confirmed LHR-DUB-JFK. DUB-JFK then heads back to where the journey began, and so
   starts a new one. That splits a confirmed connection, but a booking with no alternative has to keep
   its answer, so it's left. A `WCHR LHRJFK` there fits no journey, and holds the order.
-- **Should every note hold its order?** Assistance in free text is found by a list of words.
-  `OSI PAX CANNOT WALK` and `OSI GUIDE DOG` have none of them, so they're queued as notes and the
-  order is released. No list can be complete, but holding every note would hold most real orders.
 - **Is every departure in its airport's local time?** Offsets that disagree about a day hold the
   order. But if both entries are in UTC, nothing shows that they're on different local days, and one
   supersedes the other. And where the clocks change between two flights on one day, one that leaves
@@ -82,6 +79,8 @@
 - Notes such as OSI, RMK and DOCS are queued, since an order has no place for them.
 - Free text that mentions assistance under another code holds the order, and that remark isn't
   attached. In a note, or a remark that can't be placed, a name such as MAAS counts as a mention.
+- In a mention, the letters of any alphabet are part of a word, so WALKÜRE isn't WALK. Anything else
+  ends the word, even a curly quote or a no-break space.
 - Two meals with different codes for one traveler and flight are both left off it, and queued.
 - Remarks with the same code and text on one flight make one service. A repeated bag is also queued,
   since it may be a second bag.

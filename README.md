@@ -77,6 +77,10 @@ its local date. These problems hold an order too:
   entry cancels the departure (`canceled_and_active`) for the adult and not for the infant. It's
   queued for each such infant and flight, with the infant's entry. The draft keeps the lap.
 
+Mentions of assistance are found by a list, in either case. It includes the whole words WALK, DOG,
+WCHAIR and CHAIR, where a word is a run of letters, so `W/CHAIR` counts and `WALKER` doesn't. **No
+list is complete, so the notes of released orders still need reading.** They're in review.jsonl.
+
 ## The limits
 
 ```json

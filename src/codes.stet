@@ -1,5 +1,6 @@
 // What a remark's code asks for.
 import json { Json }
+import unicode
 
 pub type Category = meal | bag | assistance | infant | note | unknown
 pub Category is Json
@@ -32,13 +33,16 @@ const assistance_words: List<Text> = [
   "UNACCOMP",
 ]
 
-const not_letters = ascii_set_where(c => c is not 'A'..='Z')
-
 pub fn mentions_assistance(text: Str) -> Bool {
-  upper = text.upper_ascii()
-  upper.split_in(not_letters).any(word => {
-    word is "WHEEL" | "WCH"
+  has_word(text, word => {
+    word is "WHEEL" | "WCH" | "WCHAIR" | "CHAIR" | "WALK" | "DOG"
       or assistance_codes.has(word)
       or assistance_words.any(start => word.starts_with(start))
   })
+}
+
+// A word is a run of letters, so WALKÜRE isn't WALK. It's passed on with a to z in capitals.
+fn has_word(text: Str, is_wanted: fn(Str) -> Bool) -> Bool {
+  upper = unicode.nfc(text).upper_ascii()
+  unicode.split_where(upper, c => not unicode.is_letter(c)).any(is_wanted)
 }
