@@ -138,3 +138,11 @@ test "a plain word holds the order wherever mentions count, unless it's part of 
     expect (text, verdict_on([layout.replace("@", text)]).last()) == (text, "upcoming")
   }
 }
+
+test "a note about an infant holds the order if none is listed" {
+  expect verdict_on([each("OSI 1INF LEE/CY", "RMK .travels with infant")])
+    == ["unlisted_infant []", "held"]
+  expect verdict_on(["OSI 1INF LEE/EVE"], ["LEE/ANN MRS", "LEE/EVE (INF)"])
+    == ["not_a_service []", "upcoming"]
+  expect verdict_on(["RMK INFO SENT"]) == ["not_a_service []", "upcoming"]
+}
