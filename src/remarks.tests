@@ -146,3 +146,27 @@ test "a note about an infant holds the order if none is listed" {
     == ["not_a_service []", "upcoming"]
   expect verdict_on(["RMK INFO SENT"]) == ["not_a_service []", "upcoming"]
 }
+
+test "any note with a whole word for an infant holds just the orders that have no infant" {
+  word = each("INF", "INFT", "INFANT")
+  layout = each("OSI @", "RMK PAX .WITH @ TOO", " .@", "SSR OTHS /P1 @", "CHLD @")
+  without_infant = ["LEE/ANN", "LEE/AL (CHD)"]
+  for text in as_whole_word(word) {
+    note = layout.replace("@", text)
+    expect (note, verdict_on([note], without_infant)) == (note, ["unlisted_infant []", "held"])
+    expect (note, verdict_on([note], ["LEE/ANN", "LEE/CY (INF)"]))
+      == (note, ["not_a_service []", "upcoming"])
+  }
+
+  for text in inside_longer_words(word) {
+    note = layout.replace("@", text)
+    expect (note, verdict_on([note], without_infant)) == (note, ["not_a_service []", "upcoming"])
+  }
+}
+
+test "a word for an infant changes no other problem, and doesn't count outside a note" {
+  expect verdict_on(["OSI INFANT NEEDS OXYGEN"]) == ["assistance_in_text []", "held"]
+  expect verdict_on(["INF LEE/CY"]) == ["unknown_code []", "held"]
+  expect verdict_on(["BBML .FOR INFANT"]) == ["no_such_traveler []", "upcoming"]
+  expect verdict_on(["XBAG .INFANT SEAT"]) == ["upcoming"]
+}
