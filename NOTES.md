@@ -16,8 +16,8 @@
 - **Does `ALL /S1` reach other entries for the same flight?** If the flight is listed once for each
   traveler, `WCHR ALL /S1` goes only to those whom entry 1 lists, and nothing is queued.
 - **Does the old system write infants or names in other ways?** `LEE/CY INFANT` and `LEE/CY INFT` are
-  read as adults, and `2LEE/ANN MRS/BO MR` as one traveler, with nothing queued. `OSI 1INF LEE/CY` is
-  queued as a note, and doesn't hold the order. If real exports have these, they should be refused.
+  read as adults, and `2LEE/ANN MRS/BO MR` as one traveler, with nothing queued. If real exports
+  have these, they should be refused.
 - **Should a title choose someone who has none?** With `LEE/JO DR` and `LEE/JO (CHD)`,
   `WCHR -LEE/JO MR` goes to the child, and nothing is queued. It could be ambiguous instead.
 - **Is there a list of meal codes?** Any two letters or digits and ML make a meal, so a mistyped
@@ -85,6 +85,8 @@
 - Remarks with the same code and text on one flight make one service. A repeated bag is also queued,
   since it may be a second bag.
 - An INFT remark is kept as a service on the infant's flights, so that its text isn't lost.
+- For `unlisted_infant`, a note is a remark with no code, or with one such as OSI, RMK or DOCS. A name
+  such as RAJ/INFANT counts there. The free text of a service, as in `XBAG .INFANT SEAT`, doesn't.
 - An infant is never given to another adult when the named one isn't aboard. A confirmed infant needs
   a confirmed adult.
 - A lap isn't in doubt if both departures are `canceled_and_active`, even through separate entries,

@@ -76,6 +76,8 @@ its local date. These problems hold an order too:
 - `lap_in_doubt`: the entries of an infant and their adult leave at different instants, or a later
   entry cancels the departure (`canceled_and_active`) for the adult and not for the infant. It's
   queued for each such infant and flight, with the infant's entry. The draft keeps the lap.
+- `unlisted_infant`: the booking lists no infant, and a note has the whole word INF, INFT or INFANT,
+  as in `OSI 1INF LEE/CY`. If it mentions assistance too, it's queued as `assistance_in_text`.
 
 Mentions of assistance are found by a list, in either case. It includes the whole words WALK, DOG,
 WCHAIR and CHAIR, where a word is a run of letters, so `W/CHAIR` counts and `WALKER` doesn't. **No

@@ -41,6 +41,10 @@ pub fn mentions_assistance(text: Str) -> Bool {
   })
 }
 
+pub fn mentions_infant(text: Str) -> Bool {
+  has_word(text, word => word is "INF" | "INFT" | "INFANT")
+}
+
 // A word is a run of letters, so WALKÜRE isn't WALK. It's passed on with a to z in capitals.
 fn has_word(text: Str, is_wanted: fn(Str) -> Bool) -> Bool {
   upper = unicode.nfc(text).upper_ascii()

@@ -116,8 +116,8 @@ fn draw_request(edit rng: Rng, entries: [Entry]) -> Request {
 
   while rng.chance(0.25) { request.aliases.push(one_of(edit rng, Alias.all)) }
   while rng.chance(0.2) { request.entries.push(rng.between(1, entries.size + 1)) }
-  if rng.chance(0.15) {
-    request.note = one_of(edit rng, ["23KG", "NEEDS A WHEELCHAIR"])
+  if rng.chance(0.225) {
+    request.note = one_of(edit rng, ["23KG", "NEEDS A WHEELCHAIR", "WITH 1INF"])
   }
 
   var first = rng.choice(entries) else return request

@@ -54,7 +54,7 @@ pub spec fn places_or_queues(
       has_a_flight(booking, itineraries, text)
     } else {
       any issue in issues {
-        issue.remark == index and issue.holds_order == is_vital(text)
+        issue.remark == index and issue.holds_order == holds_if_unplaced(booking, text)
       }
     }
   }
@@ -97,12 +97,18 @@ spec fn names_adult(
     and requests_lap(booking, itineraries, remark, infant)
 }
 
+spec fn holds_if_unplaced(booking: Booking, text: Str) -> Bool {
+  is_vital(text) or notes_unlisted_infant(text, booking.names)
+}
+
 pub spec fn has_vital_unplaced(
   booking: Booking,
   itineraries: [Itinerary],
   remarks: [Text],
 ) -> Bool {
-  any text in remarks { is_vital(text) and not can_place(booking, itineraries, text) }
+  any text in remarks {
+    holds_if_unplaced(booking, text) and not can_place(booking, itineraries, text)
+  }
 }
 
 // Without a pairing to point to, the prover takes a long search to find one.

@@ -12,8 +12,8 @@ import ./laps {
 import ./limits { Limits }
 import ./pairings { Pairing, has_unclear_day, is_active, unclear_days }
 import ./placing { can_serve, place_service, serves }
-import ./remarks { category_of_remark, is_vital, read_remark }
-import ./review { Issue, any_holds }
+import ./remarks { category_of_remark, is_vital, notes_unlisted_infant, read_remark }
+import ./review { Issue, Problem, any_holds }
 import ./services { Request, Services, is_asked_by, request_in }
 
 pub data Plan {
@@ -85,7 +85,7 @@ fn place_remarks(booking: Booking, itineraries: [Itinerary]) -> Placed {
       == has_vital_unplaced(booking, itineraries, booking.remarks[..index])
 
     placement = place_remark(booking, itineraries, text) catch problem {
-      issues.push(Issue { problem, holds_order: is_vital(text), remark: index })
+      issues.push(unplaced_issue(booking, index, problem))
       continue
     }
 
@@ -94,6 +94,16 @@ fn place_remarks(booking: Booking, itineraries: [Itinerary]) -> Placed {
   }
 
   Placed { services, lap_requests, issues }
+}
+
+fn unplaced_issue(booking: Booking, remark: Size, problem: Problem) -> Issue {
+  text = booking.remarks[remark]
+  lacks_infant = notes_unlisted_infant(text, booking.names)
+  Issue {
+    problem: if lacks_infant and problem is :not_a_service { :unlisted_infant } else { problem },
+    holds_order: is_vital(text) or lacks_infant,
+    remark,
+  }
 }
 
 data Placement { request: Request, pairings: List<Pairing>, lap_request: LapRequest? = none }

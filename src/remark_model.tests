@@ -159,8 +159,12 @@ fn Sample.has_two_meals(self, pairing: (Int, Int)) -> Bool {
   })
 }
 
-fn Request.is_vital(self) -> Bool {
-  @code is :wheelchair | :escort | :infant | :mistyped or @hides_assistance()
+fn Sample.is_vital(self, request: Request) -> Bool {
+  request.code is :wheelchair | :escort | :infant | :mistyped
+    or request.hides_assistance()
+    or (request.code is :note
+      and request.note == "WITH 1INF"
+      and not everyone.any(traveler => @is_infant(traveler)))
 }
 
 fn check_remarks(sample: Sample) {
@@ -186,7 +190,7 @@ fn check_remarks(sample: Sample) {
     items = remodeled.review.filter(item => item.remark == at + 1)
     expect items.all(item => item.text == request.text())
     if pairings.is_empty() {
-      expect items.map(item => item.holds_order) == [request.is_vital()]
+      expect items.map(item => item.holds_order) == [sample.is_vital(request)]
     } else {
       queued = items.filter(item => item.problem is not :repeated_bag)
       expect queued.map(item => (item.traveler else 0, item.entries[0])).sorted() == clashing
@@ -291,8 +295,9 @@ fn queued_as(remodeled: Remodeled, problem: Problem) -> List<(Int?, List<Int>)> 
 fn check_laps(sample: Sample) -> Remodeled {
   line = sample.line()
   remodeled = remodel_line(line)
-  var must_hold =
-    sample.requests.any(request => request.is_vital() and sample.pairings_meant(request).is_empty())
+  var must_hold = sample.requests.any(
+    request => sample.is_vital(request) and sample.pairings_meant(request).is_empty()
+  )
   var taken = List<(Int, Int, Int)>()  // An adult, their entry, and their infant's entry.
   var in_doubt = List<(Int?, List<Int>)>()
   for traveler in remodeled.order.travelers {

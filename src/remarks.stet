@@ -1,7 +1,7 @@
 // Reads a coded remark: [SSR] CODE [REFERENCE...] [-NAME...] [.FREE TEXT]
 import time
 import unicode
-import ./codes { Category, category_of, mentions_assistance }
+import ./codes { Category, category_of, mentions_assistance, mentions_infant }
 import ./flights { Designator, is_airport }
 import ./names { Name }
 import ./review { Problem }
@@ -128,4 +128,11 @@ pub fn category_of_remark(text: Str) -> Category { category_of(split_remark(text
 // mistyped request for assistance, and an INFT may be the only record of an infant.
 pub fn is_vital(text: Str) -> Bool {
   category_of_remark(text) is :assistance | :infant | :unknown or mentions_assistance(text)
+}
+
+// Returns whether this is a note about an infant, though none of the names is an infant's.
+pub fn notes_unlisted_infant(text: Str, names: [Name]) -> Bool {
+  names.all(name => name.kind is not :infant)
+    and mentions_infant(text)
+    and category_of_remark(text) is :note
 }

@@ -20,6 +20,7 @@ pub table Problem         | explanation: Str {
   flight_discarded        | "the remark's flight was discarded, and nothing replaces it"
   meals_conflict          | "another remark asks for a different meal, so neither is attached to this flight"
   repeated_bag            | "an earlier remark asks for the same bag, which is attached just once"
+  unlisted_infant         | "the note mentions an infant, but none of the names is an infant's"
   not_infant_and_adult    | "an INFT remark has to be for one listed infant and one adult"
   no_adult_on_flight      | "the infant's adult isn't on this flight, or no adult on it is free"
   ambiguous_adult         | "more than one adult could hold the infant on this flight"
