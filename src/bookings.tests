@@ -46,7 +46,7 @@ test "a name's suffix gives its kind, and MSTR is a child" {
 }
 
 test "an infant whose suffix has no parentheses isn't taken for an adult" {
-  expect refusal("(INF)", "INF")
+  expect refusal("(INF)", each("INF", "INFANT", "INFT", "CHLD"))
     == `"names[1]": must end in (INF), (CHD) or the title MSTR, or else leave those words out`
 }
 
@@ -72,7 +72,8 @@ test "however a name is marked as a child's or an infant's, it's never read as a
 
 test "only a name whose kind is in doubt is refused for those letters" {
   name = each(
-    "ARMSTRONG/INFANT",
+    "ARMSTRONG/AL",
+    "RAJ/INFANT MR (ADT)",
     "INFANTE/RICHD",
     "INFÉ/AL",
     "BUDI MSTR",
@@ -81,6 +82,19 @@ test "only a name whose kind is in doubt is refused for those letters" {
   )
   expect refusal("OKAFOR/IFE (INF)", name) == "accepted"
   expect refusal("OKAFOR/IFE (INF)", "LEE/SAMMSTR") != "accepted"
+}
+
+test "a suffix lets a real name through, and a longer word needs none" {
+  names = `"RAJ/INFANT MR (ADT)","INFANTE/ANA MRS"`
+  booking = read_booking(line.replace(`"OKAFOR/ADA MRS","OKAFOR/IFE (INF)"`, names))
+  expect booking.names.map(name => name.kind) == [:adult, :adult]
+}
+
+const needs_own_name =
+  `"names[1]": must have at most one slash, since each traveler needs a name of their own`
+
+test "two travelers can't share a name" {
+  expect refusal("OKAFOR/IFE (INF)", "2LEE/ANN MRS/BO MR") == needs_own_name
 }
 
 test "flight numbers" {
