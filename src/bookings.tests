@@ -70,6 +70,25 @@ test "however a name is marked as a child's or an infant's, it's never read as a
   expect booking.names[1].kind != :adult
 }
 
+test "INFANT, INFT and CHLD are refused just where INF is" {
+  word = each("INFANT", "INFT", "CHLD", "Infant", "chld")
+  layout = each(
+    "LEE/CY @",
+    "@",
+    "@/CY",
+    "LEE/@ CY MR",
+    "LEE/CY-@.",
+    "LEE/CY 1@",
+    "LEE/CY @ MSTR",
+    "LEE/CY [@]",
+    "LEE/@E",
+    "LEE/É@",
+  )
+  name = layout + each("", " (ADT)", " (CHD)", " (INF)")
+  expect refusal("OKAFOR/IFE (INF)", name.replace("@", word))
+    == refusal("OKAFOR/IFE (INF)", name.replace("@", "INF"))
+}
+
 test "only a name whose kind is in doubt is refused for those letters" {
   name = each(
     "ARMSTRONG/AL",
@@ -95,6 +114,17 @@ const needs_own_name =
 
 test "two travelers can't share a name" {
   expect refusal("OKAFOR/IFE (INF)", "2LEE/ANN MRS/BO MR") == needs_own_name
+}
+
+test "any name with a second slash is refused for that, whatever its titles and suffixes" {
+  people = ["", "ANN", "ANN MRS", " MR", "AL (ADT)", "BO (CHD)", "CY (INF)", "CY INF", "DI/ED"]
+  surname = each("LEE", "2LEE", "")
+  for first in people {
+    for second in people {
+      name = "{surname}/{first}/{second}"
+      expect (name, refusal("OKAFOR/IFE (INF)", name)) == (name, needs_own_name)
+    }
+  }
 }
 
 test "flight numbers" {

@@ -170,3 +170,7 @@ test "a word for an infant changes no other problem, and doesn't count outside a
   expect verdict_on(["BBML .FOR INFANT"]) == ["no_such_traveler []", "upcoming"]
   expect verdict_on(["XBAG .INFANT SEAT"]) == ["upcoming"]
 }
+
+test "a name in a remark is read even if a booking couldn't list it" {
+  expect read_remark("VGML -{each("RAJ/INFANT", "LEE/ANN/BO")}").who.names.size == 1
+}
