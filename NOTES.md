@@ -15,9 +15,6 @@
   `SPML .NO SEAFOOD` are both attached, with nothing queued, as are `VGML` and `VGML .NO ONION`.
 - **Does `ALL /S1` reach other entries for the same flight?** If the flight is listed once for each
   traveler, `WCHR ALL /S1` goes only to those whom entry 1 lists, and nothing is queued.
-- **Does the old system write infants or names in other ways?** `LEE/CY INFANT` and `LEE/CY INFT` are
-  read as adults, and `2LEE/ANN MRS/BO MR` as one traveler, with nothing queued. If real exports
-  have these, they should be refused.
 - **Should a title choose someone who has none?** With `LEE/JO DR` and `LEE/JO (CHD)`,
   `WCHR -LEE/JO MR` goes to the child, and nothing is queued. It could be ambiguous instead.
 - **Is there a list of meal codes?** Any two letters or digits and ML make a meal, so a mistyped
@@ -63,7 +60,7 @@
   in the past.
 - The export and the limits may have no unknown fields. Blank lines in the export are skipped.
 - The title MSTR makes a child, unless a suffix such as (INF) says otherwise. A name with no suffix
-  that has INF, CHD or MSTR anywhere else, as in `LEE/CY INF` or `LEE/SAMMSTR`, is malformed.
+  is malformed if MSTR ends any of its words but a title, as in `LEE/SAMMSTR`.
 - A name may have several titles, which come last, and needs no given name or slash before them.
 - Names match regardless of case, spaces, hyphens, apostrophes and dots, but accents count. A given
   name has to be whole or an initial. A suffix in a remark, (ADT) included, fits just that kind of

@@ -36,7 +36,9 @@ position, from 1.
 ```
 
 A name is a surname, a slash and given names, then any titles, and then (CHD) or (INF) unless it's an
-adult's. The title MSTR makes a child too.
+adult's. The title MSTR makes a child too. A name with no suffix is malformed if it has the word INF,
+INFT, INFANT, CHD or CHLD, so write a real one as `RAJ/INFANT MR (ADT)`. So is any name with a second
+slash, such as `2LEE/ANN MRS/BO MR`, since each traveler needs a name of their own.
 
 A flight with no `names` is for everyone. Its status is confirmed (HK KK KL RR SC TK), waitlisted
 (HL TL UU), requested (HN NN TN) or canceled (HX NO UC UN WK XX). An entry is discarded if it's

@@ -31,12 +31,18 @@ pub data Malformed { reason: Text }
 // Unknown fields are refused, since a misspelled "remarks" would otherwise lose every request.
 pub fn read_booking(line: [u8]) -> Booking {
   booking = json.decode_strict<Booking>(line) catch e {
+    // Two travelers who share a name may not read as a name at all, as in 2LEE/AL (CHD)/BO (CHD).
+    if line.utf8() is some(text) and json.try_decode<WrittenNames>(text) is some(written) {
+      refuse_shared_names(written.names)
+    }
+
     // The decoder sees one line at a time, so its line number isn't the export's.
     fail Malformed { reason: "{e}".replace("line 1: ", "") }
   }
 
   if booking.names.is_empty() { fail Malformed { reason: `"names": can't be empty` } }
 
+  refuse_shared_names(booking.names.map(name => "{name}"))
   if booking.names.find_where(name => name.hides_kind()) is some(traveler) {
     fail Malformed {
       reason: "\"names[{traveler}]\": must end in (INF), (CHD) or the title MSTR, "
@@ -54,4 +60,17 @@ pub fn read_booking(line: [u8]) -> Booking {
   }
 
   booking
+}
+
+data WrittenNames { names: List<Text> }
+
+WrittenNames is Json
+
+fn refuse_shared_names(written: [Text]) {
+  if written.find_where(name => name.count("/") > 1) is some(traveler) {
+    fail Malformed {
+      reason: "\"names[{traveler}]\": must have at most one slash, "
+        + "since each traveler needs a name of their own",
+    }
+  }
 }

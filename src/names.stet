@@ -62,7 +62,7 @@ pub fn Name.hides_kind(self) -> Bool {
   (name, _) = split_titles(unicode.name_key(@written))
   unicode
     .split_where(name, c => not unicode.is_letter(c))
-    .any(word => word is "inf" | "chd" or word.ends_with("mstr"))
+    .any(word => word is "inf" | "inft" | "infant" | "chd" | "chld" or word.ends_with("mstr"))
 }
 
 // A reference may leave out titles and the given names, or give just an initial. A longer
