@@ -2,23 +2,9 @@
 
 ## Open questions about the spec
 
-- **May a waitlist that's no alternative cause a turnaround?** Someone is waitlisted JFK-LHR, which
-  connects to a confirmed LHR-DUB-JFK. DUB-JFK then heads back to where the journey began, and so
-  starts a new one. That splits a confirmed connection, but a booking with no alternative has to keep
-  its answer, so it's left. A `WCHR LHRJFK` there fits no journey, and holds the order.
-- **Is every departure in its airport's local time?** Offsets that disagree about a day hold the
-  order. But if both entries are in UTC, nothing shows that they're on different local days, and one
-  supersedes the other. And where the clocks change between two flights on one day, one that leaves
-  within an hour of midnight may hold the order needlessly. Telling would take a table of the
-  airports' time zones.
-- **Are two meals with one code and different text different meals?** `SPML .SEAFOOD` and
-  `SPML .NO SEAFOOD` are both attached, with nothing queued, as are `VGML` and `VGML .NO ONION`.
-- **Does `ALL /S1` reach other entries for the same flight?** If the flight is listed once for each
-  traveler, `WCHR ALL /S1` goes only to those whom entry 1 lists, and nothing is queued.
-- **Should a title choose someone who has none?** With `LEE/JO DR` and `LEE/JO (CHD)`,
-  `WCHR -LEE/JO MR` goes to the child, and nothing is queued. It could be ambiguous instead.
-- **Is there a list of meal codes?** Any two letters or digits and ML make a meal, so a mistyped
-  `V6ML` is attached as it's written. With a list, it would be an unknown code and hold the order.
+- **Is a lap in doubt if two later entries cancel the adult and the infant separately?** The flight is
+  then `canceled_and_active` for both, so the order is released with those two items, just as when one
+  entry cancels both. Rule 10 could be read more strictly, to need the same entry to cancel both.
 
 ## Rules that must always hold
 
@@ -31,7 +17,7 @@
    and never by comparing the clocks of two places.
 5. No remark vanishes. It's attached to a traveler's flight or it's in the review queue.
 6. A run writes all of its results or none, and never replaces a file.
-7. A waitlist never splits my confirmed connection, apart from the turnaround in the first question.
+7. A waitlist never splits my confirmed connection, except by a turnaround, as described below.
 8. If I have no alternative, all of my flights are grouped alike, whether or not they're confirmed.
 9. If my order is released, any assistance on an unconfirmed flight of mine is on all of my confirmed
    flights too.
@@ -52,6 +38,9 @@
 - A canceled entry never cancels another entry. If it comes after an active one for the very same
   departure, the flight is kept and queued for review.
 - Waitlisted and requested flights are active, and keep their status in the order.
+- A waitlist that's no alternative may cause a turnaround. If a waitlisted JFK-LHR connects to a
+  confirmed LHR-DUB-JFK, then DUB-JFK starts a new journey, and a `WCHR LHRJFK` fits none and holds
+  the order.
 - A flight's day is its local day of departure. Entries that leave at the same instant count as the
   same day, whatever their offsets, and that goes for alternatives and rebookings too.
 - Entries with different dates, whose offsets are at most an hour apart, are on different days. The
@@ -66,19 +55,24 @@
   name has to be whole or an initial. A suffix in a remark, (ADT) included, fits just that kind of
   traveler, but MSTR may mean an infant.
 - A title in a remark has to be one of the traveler's. After a given name or an initial, it also fits
-  someone who has none, unless it's MSTR for an adult, or MRS, DR, PROF or REV for anyone else.
+  someone who has none, unless it's MSTR for an adult, or MRS, DR, PROF or REV for anyone else. So
+  with `LEE/JO DR` and `LEE/JO (CHD)`, `-LEE/JO MR` means the child.
 - A remark may begin with SSR. One with an unreadable reference is queued whole, and so is one that
   fits only some of the travelers or flights that it names.
 - A remark with no traveler is ambiguous even if the other candidates have canceled that flight.
 - ALL leaves out someone who has no flights left. If they've lost just the flight that it names, and
   nothing replaces that, the remark is queued whole.
+- `ALL /S1` is for just those whom entry 1 lists, even if other entries are for the same flight.
+- Any code of four characters that ends in ML is a meal, so a mistyped `V6ML` is attached as written.
 - A baby meal (BBML) with no traveler is for the infant.
 - Notes such as OSI, RMK and DOCS are queued, since an order has no place for them.
 - Free text that mentions assistance under another code holds the order, and that remark isn't
   attached. In a note, or a remark that can't be placed, a name such as MAAS counts as a mention.
 - In a mention, the letters of any alphabet are part of a word, so WALKÜRE isn't WALK. Anything else
   ends the word, even a curly quote or a no-break space.
-- Two meals with different codes for one traveler and flight are both left off it, and queued.
+- Two meals with different codes for one traveler and flight are both left off it, and queued. Two
+  with one code and different text, such as `SPML .SEAFOOD` and `SPML .NO SEAFOOD`, are both
+  attached, and nothing is queued.
 - Remarks with the same code and text on one flight make one service. A repeated bag is also queued,
   since it may be a second bag.
 - An INFT remark is kept as a service on the infant's flights, so that its text isn't lost.
@@ -86,8 +80,6 @@
   such as RAJ/INFANT counts there. The free text of a service, as in `XBAG .INFANT SEAT`, doesn't.
 - An infant is never given to another adult when the named one isn't aboard. A confirmed infant needs
   a confirmed adult.
-- A lap isn't in doubt if both departures are `canceled_and_active`, even through separate entries,
-  or if only the infant's is.
 - If two infants on the same flight would get the same adult, even through different entries, the
   one who's listed first keeps that lap in the held draft, and the other is queued.
 - An infant who has no flights while others do, or who misses part of their adult's journey, is

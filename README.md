@@ -45,6 +45,13 @@ A flight with no `names` is for everyone. Its status is confirmed (HK KK KL RR S
 canceled, or if a later one that isn't canceled has the same traveler, flight number, origin and day.
 But a confirmed entry always wins over one that's only waitlisted or requested.
 
+**Write each departure in its airport's local time,** since that gives the flight's day, and the
+program knows no time zones. Offsets that disagree about a day hold the order, but nothing shows the
+mistake if both entries are in UTC. Two nights' flights can then count as one, so that one is
+discarded, or a retimed flight can count as two. A remark can also reach the wrong day's flight, and
+an alternative can be misjudged. Even in local time, a flight within an hour of midnight may be held
+needlessly on the day that the clocks change.
+
 A remark is a code, then any of these references, and then any free text after a space and a dot.
 [src/codes.stet](src/codes.stet) lists the codes, and the words that count as mentioning assistance.
 
@@ -166,8 +173,8 @@ The proofs stop at these, which they take on trust and which are only tested:
 
 - Reading the export and the limits, including times, status codes, names and who is an infant.
 - Reading a remark's text into a code and references, what each code is, whether text mentions
-  assistance, and which kinds of remark hold an order. A remark that's wrongly refused here would be
-  queued, and might hold its order, with every proof still true.
+  assistance or an unlisted infant, and which kinds of remark hold an order. A remark that's wrongly
+  refused here would be queued, and might hold its order, with every proof still true.
 - Whether a name in a remark fits a traveler, whom an entry lists, a flight's local day and
   whether that's unclear, and which entries are the same flight.
 - The review items about flights, repeated bags and left-out infants, which problem is given for a

@@ -142,3 +142,8 @@ test "a wheelchair for a MRS never goes to the baby" {
   expect placed(["LEE/ANN MS", "LEE/AMY (INF)"], entries, "WCHR -LEE/A MRS") == "no_such_traveler"
   expect placed(["LEE/ANN MRS", "LEE/AMY (INF)"], entries, "WCHR -LEE/A MRS") == "P1S1"
 }
+
+test "ALL on an entry doesn't reach other entries for the same flight" {
+  entries = ["ZZ1 LHR CDG 01T09:00Z 01T10:00Z HK 1", "ZZ1 LHR CDG 01T09:00Z 01T10:00Z HK 2"]
+  expect placed(["LEE/ANN", "LEE/BO"], entries, "WCHR ALL /S1") == "P1S1"
+}

@@ -58,6 +58,12 @@ test "different meals are both queued, on the flight where they meet" {
   expect queued(remodeled) == ["meals_conflict VGML /P1 [2]", "meals_conflict KSML /P1 /S2 [2]"]
 }
 
+test "one meal code with two texts is attached twice, even if it's mistyped" {
+  code = each("SPML", "V6ML")
+  remodeled = with_remarks(["{code} /P1 /S1 .SEAFOOD", "{code} /P1 /S1 .NO SEAFOOD"])
+  expect attached(remodeled) == ["P1S1 {code} [1]", "P1S1 {code} [2]"] and queued(remodeled) == []
+}
+
 test "a repeat is attached once, and a repeated bag is queued too" {
   remodeled = with_remarks([
     "VGML /P1 /S1", "VGML /P1 ZZ1", "XBAG /P2 /S1", "XBAG /P2 ZZ1", "XBAG /P2 /S1 .PRAM",
