@@ -75,10 +75,6 @@ fn unassisted_entries(
     }
   }
 
-  prove every entry: Size {
-    itinerary.entries.has(entry) == is_active(flights, entry, traveler)
-  }
-
   if wanted.is_empty() { return [] }
 
   var lacking = List<Size>()

@@ -80,6 +80,8 @@ fn place_remarks(booking: Booking, itineraries: [Itinerary]) -> Placed {
     // The claims hold for the remarks so far.
     invariant records_just_what_is_asked(booking, itineraries, booking.remarks[..index], services)
     invariant places_or_queues(booking, itineraries, booking.remarks[..index], issues)
+
+    // The lap requests are those of the INFT remarks so far.
     invariant are_lap_requests(booking, itineraries, booking.remarks[..index], lap_requests)
     invariant any_holds(issues)
       == has_vital_unplaced(booking, itineraries, booking.remarks[..index])
