@@ -2,31 +2,39 @@
 
 ## Open questions about the spec
 
-- **Is a lap in doubt if two later entries cancel the adult and the infant separately?** The flight is
-  then `canceled_and_active` for both, so the order is released with those two items, just as when one
-  entry cancels both. Rule 10 could be read more strictly, to need the same entry to cancel both.
+- **May a reviewer dismiss a request that has no assistance code of its own?** Only a remark's own
+  code makes a decision `refused`. So `OSI NEEDS WCHR`, `OSI CANNOT WALK` and a mistyped `WHCR` can
+  each be dismissed, which releases the order. The program can't tell these from a needless hold, such
+  as one for the surname MAAS, so it records who decided and why.
+- **May a reviewer dismiss the only record of a baby?** If the names list no infant, then dismissing
+  an `INFT` or `OSI 1INF` releases the order with no baby in it, since any remark may be dismissed.
+  Rules 2 and 10 are kept for each infant whom the names list.
 
 ## Rules that must always hold
 
 1. Each flight that I'm still booked on, alternatives included, is in my order exactly once, and no
    canceled or superseded flight is.
 2. My baby has an adult's lap on every flight. That adult is on the same flight, and holds no other
-   baby. Otherwise the order isn't released.
-3. If I asked for assistance and it can't be placed, nothing of my order is released.
+   baby. Otherwise the order isn't released, whatever a reviewer decides.
+3. If I asked for assistance and it can't be placed, nothing of my order is released. A reviewer may
+   dismiss or reword a mere mention, but no decision releases an assistance code of mine unplaced.
 4. My connections are judged by the time that really passes, using the supplied offsets and limits,
    and never by comparing the clocks of two places.
-5. No remark vanishes. It's attached to a traveler's flight or it's in the review queue.
+5. No remark vanishes. It's attached to a traveler's flight, or it's in the review queue, or it's
+   recorded as dismissed, with who did it and why.
 6. A run writes all of its results or none, and never replaces a file.
 7. A waitlist never splits my confirmed connection, except by a turnaround, as described below.
 8. If I have no alternative, all of my flights are grouped alike, whether or not they're confirmed.
 9. If my order is released, any assistance on an unconfirmed flight of mine is on all of my confirmed
-   flights too.
+   flights too, unless a reviewer has accepted that very `assistance_unconfirmed` item.
 10. If my order is released, my baby leaves at the same instant as their adult, whose departure no
-    later entry cancels unless a later entry cancels the baby's too.
+    later entry cancels unless a later entry cancels the baby's too. No decision waives this.
+11. A decision is only carried out on the version of my booking that its reviewer saw.
 
 ## Other rules
 
-- The formats of the export, the limits and the results are those that README.md defines.
+- The formats of the export, the limits, the decisions and the results are those that README.md
+  defines.
 - An infant with no adult holds the order.
 - A remark with an unknown code holds the order, since `WHCR` may be a mistyped request for a
   wheelchair.
@@ -84,3 +92,13 @@
   one who's listed first keeps that lap in the held draft, and the other is queued.
 - An infant who has no flights while others do, or who misses part of their adult's journey, is
   queued. That alone doesn't hold the order.
+- If separate later entries cancel an adult's departure and their infant's, the lap isn't in doubt.
+  The order is released, with `canceled_and_active` for both, as when one entry cancels both.
+- A decision's field is mistyped if it's null, and unknown if it belongs to another action, as `as`
+  does beside `dismiss`. A text of nothing but white space, of any script, is blank.
+- A decision of the right shape is never malformed for what it names. An unknown problem is
+  `refused`, remark 0 is `no_match`, and a locator or version has to match exactly, case included.
+- Only a well-formed line counts as having decided a remark or an item. The same `add` may be repeated.
+- A reread remark's code is read as any other, so `ssr wchr` may be reread as `WCHR /P1`.
+- A `stale_decision` has no remark, text or traveler, and comes after its booking's other items.
+- Bad lines of the decisions are reported before those of the export, and are counted with them.
