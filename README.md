@@ -15,7 +15,7 @@ files, which only you can read. Each has one JSON record on each line.
 | upcoming.jsonl | Orders with a flight that lands after `--as-of`, which is now by default |
 | historical.jsonl | The other released orders |
 | held.jsonl | Drafts of the orders that mustn't be loaded yet |
-| review.jsonl | Each problem, with its booking, its remark or flights, and whether it `holds_order` |
+| review.jsonl | Each problem, with its booking's `locator` and `version`, its remark or flights, and whether it `holds_order` |
 
 To settle a problem, mend the export and run again into a new folder. The exit code is 0 if the
 results were written, even with held orders. It's 1 for malformed input, where every bad line is

@@ -1,5 +1,7 @@
 // A booking in the old export: one line of JSON, with parallel lists of names, flights and remarks.
+import codec
 import json { Json }
+import sha256
 import ./flights { Flight }
 import ./names { Name }
 
@@ -14,9 +16,10 @@ pub data Booking {
   names: List<Name>,
   flights: List<Flight>,
   remarks: List<Text> = [],
+  version: Text = "",  // This is worked out from the line, which can't give it.
 }
 
-pub Booking is Json
+pub Booking is Json { skip version }
 
 pub fn Booking.travelers(self) -> List<Size> {
   claim every traveler: Size {
@@ -30,7 +33,7 @@ pub data Malformed { reason: Text }
 
 // Unknown fields are refused, since a misspelled "remarks" would otherwise lose every request.
 pub fn read_booking(line: [u8]) -> Booking {
-  booking = json.decode_strict<Booking>(line) catch e {
+  var booking = json.decode_strict<Booking>(line) catch e {
     // Two travelers who share a name may not read as a name at all, as in 2LEE/AL (CHD)/BO (CHD).
     if line.utf8() is some(text) and json.try_decode<WrittenNames>(text) is some(written) {
       refuse_shared_names(written.names)
@@ -59,6 +62,7 @@ pub fn read_booking(line: [u8]) -> Booking {
     }
   }
 
+  booking.version = codec.hex(sha256.sha256(line.trim())[..8])
   booking
 }
 

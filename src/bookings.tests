@@ -24,6 +24,17 @@ test "reads a booking" {
   expect flight.lists(1) and not flight.lists(0)
 }
 
+test "a version is the start of the line's SHA-256, without the white space at its ends" {
+  short = `{"locator":"A","names":["LEE/ANN"],"flights":[]}`
+  expect read_booking(each("", " \t") + short + each("", " \r")).version == "2acee2a2880b712b"
+  expect read_booking(short.replace(",", ", ")).version == "2431c8772405392f"
+}
+
+test "a line can't give its own version" {
+  expect refusal(`"remarks"`, `"version":"0","remarks"`)
+    == "the name at column 220 isn't allowed here"
+}
+
 test "a malformed booking is refused, with the field at fault" {
   expect refusal("-05:00", "").contains(`"flights[0].departs": must be a time with its UTC offset`)
   expect refusal("T10:00", "T03:00").contains("must arrive after it departs")

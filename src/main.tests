@@ -44,7 +44,7 @@ test "a held order is in neither of the released files, even if it's in the past
       expect locators_in("out/upcoming.jsonl") == ["C"]
       expect locators_in("out/held.jsonl") == ["A", "B"]
       expect read_file("out/review.jsonl")?.lines().first()
-        == `{"locator":"A","problem":"no_such_traveler","holds_order":true,`
+        == `{"locator":"A","version":"e524bc4c650a5b76","problem":"no_such_traveler","holds_order":true,`
           + `"explanation":"nobody in the booking fits the remark","remark":1,"text":"WCHR /P2","entries":[]}`
     },
   )

@@ -55,6 +55,7 @@ pub data Service { kind: Category, code: Text, note: Text?, remarks: List<Int> }
 
 pub data ReviewItem {
   locator: Text,
+  version: Text,
   problem: Problem,
   holds_order: Bool,
   explanation: Text,
@@ -268,6 +269,7 @@ fn review_item(booking: Booking, issue: Issue) -> ReviewItem {
 
   ReviewItem {
     locator: booking.locator,
+    version: booking.version,
     problem: issue.problem,
     holds_order: issue.holds_order,
     explanation: issue.problem.explanation,

@@ -36,7 +36,7 @@ test "a lap, a service and a traveler's review item as they're written" {
       + `"services":[{"kind":"meal","code":"BBML","note":"NO DAIRY","remarks":[1]}]}`
   )
   expect json.encode(remodeled.review)
-    == `[{"locator":"ABC123","problem":"canceled_and_active","holds_order":false,`
+    == `[{"locator":"ABC123","version":"v1","problem":"canceled_and_active","holds_order":false,`
       + `"explanation":"this flight was kept, but a later entry cancels the same departure",`
       + `"traveler":2,"entries":[1]}]`
 }

@@ -37,5 +37,6 @@ pub fn booking(names: [Str], entries: [Str], remarks: [Str] = []) -> Booking {
     names: names.map(name => Name.read(name) else panic("bad name in a test")),
     flights: entries.map(entry => flight(entry)),
     remarks: remarks.map(remark => "{remark}"),
+    version: "v1",
   }
 }
