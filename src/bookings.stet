@@ -29,6 +29,10 @@ pub fn Booking.travelers(self) -> List<Size> {
   List.filled_by(@names.size, traveler => traveler)
 }
 
+pub fn Booking.remark_numbered(self, number: Int) -> read Text? {
+  if 1 <= number <= @remarks.size { @remarks[number - 1] } else { none }
+}
+
 pub data Malformed { reason: Text }
 
 // Unknown fields are refused, since a misspelled "remarks" would otherwise lose every request.

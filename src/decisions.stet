@@ -29,6 +29,11 @@ pub data Item { problem: Text, traveler: Int, entries: List<Int> }
 
 pub type Action = reread(remark: Int, text: Text) | dismiss(remark: Int) | add(Text) | accept(Item)
 
+// Returns the number of the export's remark that this is about.
+pub fn Action.remark(self) -> Int? {
+  if self is :reread(number, _) | :dismiss(number) { number } else { none }
+}
+
 pub data Decision { line: Int, written: Written, action: Action }
 
 pub fn read_decision(line_number: Int, line: [u8]) -> Decision {

@@ -1,10 +1,10 @@
 // The proof that writing out a plan keeps the promises in order_rules.stet.
 part of orders
 
-spec fn ReviewItem.reports(self, booking: Booking, issue: Issue) -> Bool {
+spec fn ReviewItem.reports(self, booking: Booking, remarks: [Text?], issue: Issue) -> Bool {
   @problem == issue.problem
     and @holds_order == issue.holds_order
-    and (if issue.remark is some(index) { @quotes(booking, index) })
+    and (if issue.remark is some(index) { @quotes(booking, remarks, index) })
     and (if issue.traveler is some(traveler) { @traveler == traveler + 1 })
     and @entries.size == issue.entries.size
     and every at, entry in issue.entries { @entries[at] == entry + 1 }
@@ -139,22 +139,22 @@ proof fn legs_are_pairings(booking: Booking, plan: Plan, order: Order, pairing: 
   }
 }
 
-proof fn order_has_services(booking: Booking, plan: Plan, order: Order) {
+proof fn order_has_services(booking: Booking, remarks: [Text?], plan: Plan, order: Order) {
   require order.follows(booking, plan)
-  require records_just_what_is_asked(booking, plan.itineraries, booking.remarks, plan.services)
-  claim has_just_what_is_asked(booking, order, plan.itineraries)
+  require records_just_what_is_asked(booking, plan.itineraries, remarks, plan.services)
+  claim has_just_what_is_asked(booking, remarks, order, plan.itineraries)
 
   prove every pairing: Pairing, request: Request {
     plan.services.has_other_meal(pairing, request)
-      == is_other_meal_asked(booking, plan.itineraries, pairing, request)
+      == is_other_meal_asked(booking, remarks, plan.itineraries, pairing, request)
   }
 }
 
-proof fn order_has_assistance(booking: Booking, plan: Plan, order: Order) {
+proof fn order_has_assistance(booking: Booking, remarks: [Text?], plan: Plan, order: Order) {
   require order.follows(booking, plan),
-    records_just_what_is_asked(booking, plan.itineraries, booking.remarks, plan.services)
-  require places_or_queues(booking, plan.itineraries, booking.remarks, plan.issues)
-  claim plan.is_held() or has_all_assistance(booking, order)
+    records_just_what_is_asked(booking, plan.itineraries, remarks, plan.services)
+  require places_or_queues(booking, plan.itineraries, remarks, plan.issues)
+  claim plan.is_held() or has_all_assistance(remarks, order)
 
   prove every pairing: Pairing, index: Size, request: Request {
     if pairing.traveler < booking.names.size
@@ -214,25 +214,31 @@ proof fn order_confirms_assistance(booking: Booking, plan: Plan, order: Order) {
   }
 }
 
-proof fn order_keeps_remarks(booking: Booking, plan: Plan, order: Order, review: [ReviewItem]) {
+proof fn order_keeps_remarks(
+  booking: Booking,
+  remarks: [Text?],
+  plan: Plan,
+  order: Order,
+  review: [ReviewItem],
+) {
   require order.follows(booking, plan)
-  require records_just_what_is_asked(booking, plan.itineraries, booking.remarks, plan.services)
-  require places_or_queues(booking, plan.itineraries, booking.remarks, plan.issues)
+  require records_just_what_is_asked(booking, plan.itineraries, remarks, plan.services)
+  require places_or_queues(booking, plan.itineraries, remarks, plan.issues)
   require plan.services.queues_clashes(plan.issues)
   require review.size == plan.issues.size
-  require every at, issue in plan.issues { review[at].reports(booking, issue) }
-  claim queues_clashing_meals(booking, plan.itineraries, review)
-  claim keeps_every_remark(booking, order, review)
+  require every at, issue in plan.issues { review[at].reports(booking, remarks, issue) }
+  claim queues_clashing_meals(booking, remarks, plan.itineraries, review)
+  claim keeps_every_remark(booking, remarks, order, review)
 
   prove every pairing: Pairing, index: Size {
     if has_clash(plan.issues, index, pairing) {
-      any item in review { item.is_clash(booking, index, pairing) }
+      any item in review { item.is_clash(booking, remarks, index, pairing) }
     }
   }
 
   prove every pairing: Pairing, request: Request {
     plan.services.has_other_meal(pairing, request)
-      == is_other_meal_asked(booking, plan.itineraries, pairing, request)
+      == is_other_meal_asked(booking, remarks, plan.itineraries, pairing, request)
   }
 
   prove every pairing: Pairing, index: Size, request: Request {

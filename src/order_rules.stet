@@ -167,11 +167,18 @@ spec fn are_held_apart(flights: [Flight], legs: [Leg], other_legs: [Leg]) -> Boo
   }
 }
 
-spec fn has_just_what_is_asked(booking: Booking, order: Order, itineraries: [Itinerary]) -> Bool {
+spec fn has_just_what_is_asked(
+  booking: Booking,
+  remarks: [Text?],
+  order: Order,
+  itineraries: [Itinerary],
+) -> Bool {
   every pairing: Pairing {
     if order.travelers.get(pairing.traveler) is some(traveler) {
       every leg in traveler.legs() {
-        if leg.entry == pairing.entry + 1 { leg.has_services_asked(booking, itineraries, pairing) }
+        if leg.entry == pairing.entry + 1 {
+          leg.has_services_asked(booking, remarks, itineraries, pairing)
+        }
       }
     }
   }
@@ -181,35 +188,39 @@ spec fn has_just_what_is_asked(booking: Booking, order: Order, itineraries: [Iti
 spec fn Leg.has_services_asked(
   self,
   booking: Booking,
+  remarks: [Text?],
   itineraries: [Itinerary],
   pairing: Pairing,
 ) -> Bool {
   (every service in @services { service.has_remarks() }) and every index: Size, request: Request {
     provides(@services, index, request)
-      == (is_asked(booking, itineraries, index, pairing, request)
-        and not is_other_meal_asked(booking, itineraries, pairing, request))
+      == (is_asked(booking, remarks, itineraries, index, pairing, request)
+        and not is_other_meal_asked(booking, remarks, itineraries, pairing, request))
   }
 }
 
 spec fn is_asked(
   booking: Booking,
+  remarks: [Text?],
   itineraries: [Itinerary],
   index: Size,
   pairing: Pairing,
   request: Request,
 ) -> Bool {
-  index < booking.remarks.size
-    and asks(booking, itineraries, booking.remarks[index], pairing, request)
+  index < remarks.size
+    and remarks[index] is some(text)
+    and asks(booking, itineraries, text, pairing, request)
 }
 
 spec fn is_other_meal_asked(
   booking: Booking,
+  remarks: [Text?],
   itineraries: [Itinerary],
   pairing: Pairing,
   request: Request,
 ) -> Bool {
   any index: Size, other: Request {
-    is_asked(booking, itineraries, index, pairing, other) and request.clashes_with(other)
+    is_asked(booking, remarks, itineraries, index, pairing, other) and request.clashes_with(other)
   }
 }
 
@@ -227,9 +238,9 @@ spec fn provides(written: [Service], index: Size, request: Request) -> Bool {
   }
 }
 
-spec fn has_all_assistance(booking: Booking, order: Order) -> Bool {
-  every index, text in booking.remarks {
-    if category_of_remark(text) == :assistance {
+spec fn has_all_assistance(remarks: [Text?], order: Order) -> Bool {
+  every index, remark in remarks {
+    if remark is some(text) and category_of_remark(text) == :assistance {
       any traveler in order.travelers {
         any leg in traveler.legs() { leg.assists(index) }
       }
@@ -265,9 +276,16 @@ spec fn Leg.has_assistance(self, code: Text) -> Bool {
   any service in @services { service.kind == :assistance and service.code == code }
 }
 
-spec fn keeps_every_remark(booking: Booking, order: Order, review: [ReviewItem]) -> Bool {
-  every index, _ in booking.remarks {
-    is_attached(order, index) or any item in review { item.quotes(booking, index) }
+spec fn keeps_every_remark(
+  booking: Booking,
+  remarks: [Text?],
+  order: Order,
+  review: [ReviewItem],
+) -> Bool {
+  every index, remark in remarks {
+    remark is none
+      or is_attached(order, index)
+      or any item in review { item.quotes(booking, remarks, index) }
   }
 }
 
@@ -279,8 +297,9 @@ spec fn is_attached(order: Order, index: Size) -> Bool {
   }
 }
 
-spec fn ReviewItem.quotes(self, booking: Booking, index: Size) -> Bool {
-  booking.remarks.get(index) is some(text)
+spec fn ReviewItem.quotes(self, booking: Booking, remarks: [Text?], index: Size) -> Bool {
+  index < remarks.size
+    and remarks[index] is some(text)
     and @locator == booking.locator
     and @remark == index + 1
     and @text == text
@@ -288,20 +307,27 @@ spec fn ReviewItem.quotes(self, booking: Booking, index: Size) -> Bool {
 
 spec fn queues_clashing_meals(
   booking: Booking,
+  remarks: [Text?],
   itineraries: [Itinerary],
   review: [ReviewItem],
 ) -> Bool {
   every pairing: Pairing, index: Size, request: Request {
-    if is_asked(booking, itineraries, index, pairing, request)
-        and is_other_meal_asked(booking, itineraries, pairing, request) {
-      any item in review { item.is_clash(booking, index, pairing) }
+    if is_asked(booking, remarks, itineraries, index, pairing, request)
+        and is_other_meal_asked(booking, remarks, itineraries, pairing, request) {
+      any item in review { item.is_clash(booking, remarks, index, pairing) }
     }
   }
 }
 
-spec fn ReviewItem.is_clash(self, booking: Booking, index: Size, pairing: Pairing) -> Bool {
+spec fn ReviewItem.is_clash(
+  self,
+  booking: Booking,
+  remarks: [Text?],
+  index: Size,
+  pairing: Pairing,
+) -> Bool {
   @problem == :meals_conflict
-    and @quotes(booking, index)
+    and @quotes(booking, remarks, index)
     and @traveler == pairing.traveler + 1
     and @entries == [pairing.entry + 1]
 }

@@ -5,6 +5,7 @@ import json { Json }
 import ./assistance { has_unassisted, is_unassisted }
 import ./bookings { Booking }
 import ./codes { Category }
+import ./decisions { Decision }
 import ./flights { Designator, Flight, LocalTime, Status }
 import ./itineraries { Itinerary, all_grouped, are_exact }
 import ./journeys { micros_between, micros_per_minute }
@@ -22,6 +23,7 @@ import ./plans {
 import ./remarks { category_of_remark }
 import ./review { Issue, Problem }
 import ./services { Request, has_clash, has_remark }
+import ./settling { Verdict, decided_remarks, verdict_on }
 
 pub data Order { locator: Text, travelers: List<Traveler> }
 
@@ -83,13 +85,20 @@ pub data Remodeled {
   order: Order,
   standing: Standing,
   review: List<ReviewItem>,
+  verdicts: List<Verdict>,  // one for each decision
 
   // These exist only for the claims on `remodel`, which say what they hold.
+  remarks: ProofOnly<List<Text?>>,
   itineraries: ProofOnly<List<Itinerary>>,
   lap_requests: ProofOnly<List<LapRequest>>,
 }
 
-pub fn remodel(booking: Booking, limits: Limits, as_of: Moment) -> Remodeled {
+pub fn remodel(
+  booking: Booking,
+  limits: Limits,
+  as_of: Moment,
+  decisions: [Decision] = [],
+) -> Remodeled {
   // Each active pairing is there once, just as the booking has it.
   claim has_each_pairing_once(booking, result.order)
   claim copies_booking(booking, result.order)
@@ -100,25 +109,25 @@ pub fn remodel(booking: Booking, limits: Limits, as_of: Moment) -> Remodeled {
   claim shows_itineraries(booking, result.order, result.itineraries)
 
   // Each infant is on the lap that's meant, and alone there.
-  claim are_lap_requests(booking, result.itineraries, booking.remarks, result.lap_requests)
+  claim are_lap_requests(booking, result.itineraries, result.remarks, result.lap_requests)
   claim has_laps_meant(booking, result.order, result.lap_requests)
   claim result.standing == :held or has_every_lap(booking, result.order)
   claim shares_no_lap(booking, result.order)
 
   // Each remark is on just the travelers and flights that it means.
-  claim has_just_what_is_asked(booking, result.order, result.itineraries)
-  claim result.standing == :held or has_all_assistance(booking, result.order)
+  claim has_just_what_is_asked(booking, result.remarks, result.order, result.itineraries)
+  claim result.standing == :held or has_all_assistance(result.remarks, result.order)
 
   // Nobody's assistance depends on a waitlist clearing.
   claim result.standing == :held or confirms_assistance(result.order)
 
   // No remark vanishes, and nor does a meal that's left off just one of its flights.
-  claim keeps_every_remark(booking, result.order, result.review)
-  claim queues_clashing_meals(booking, result.itineraries, result.review)
+  claim keeps_every_remark(booking, result.remarks, result.order, result.review)
+  claim queues_clashing_meals(booking, result.remarks, result.itineraries, result.review)
 
   // An order is held only when it has to be, and for a reason that's in the queue.
   claim (result.standing == :held)
-    == (has_vital_unplaced(booking, result.itineraries, booking.remarks)
+    == (has_vital_unplaced(booking, result.itineraries, result.remarks)
       or not confirms_assistance(result.order)
       or not can_link_all(booking, result.lap_requests)
       or has_lap_in_doubt(booking, result.lap_requests)
@@ -129,19 +138,22 @@ pub fn remodel(booking: Booking, limits: Limits, as_of: Moment) -> Remodeled {
   claim result.standing == :held
     or (result.standing == :upcoming) == has_travel_left(result.order, as_of)
 
-  plan = make_plan(booking, limits)
+  remarks = decided_remarks(booking, decisions)
+  plan = make_plan(booking, remarks, limits)
   travelers = List.filled_by(booking.names.size, traveler => traveler_of(booking, plan, traveler))
   order = Order { locator: booking.locator, travelers }
   proof order_keeps_rules(booking, plan, order)
-  proof order_has_services(booking, plan, order)
-  proof order_has_assistance(booking, plan, order)
+  proof order_has_services(booking, remarks, plan, order)
+  proof order_has_assistance(booking, remarks, plan, order)
   proof order_confirms_assistance(booking, plan, order)
-  review = plan.issues.map(issue => review_item(booking, issue))
-  proof order_keeps_remarks(booking, plan, order, review)
+  review = plan.issues.map(issue => review_item(booking, remarks, issue))
+  proof order_keeps_remarks(booking, remarks, plan, order, review)
   Remodeled {
     order,
     standing: plan.standing(booking, as_of),
     review,
+    verdicts: decisions.map(decision => verdict_on(booking, decision)),
+    remarks: proof_only(remarks),
     itineraries: proof_only(plan.itineraries),
     lap_requests: plan.lap_requests,
   }
@@ -264,8 +276,8 @@ fn gap_between(previous: Flight, next: Flight, kind: journeys.Gap) -> Gap {
   }
 }
 
-fn review_item(booking: Booking, issue: Issue) -> ReviewItem {
-  claim result.reports(booking, issue)
+fn review_item(booking: Booking, remarks: [Text?], issue: Issue) -> ReviewItem {
+  claim result.reports(booking, remarks, issue)
 
   ReviewItem {
     locator: booking.locator,
@@ -274,7 +286,9 @@ fn review_item(booking: Booking, issue: Issue) -> ReviewItem {
     holds_order: issue.holds_order,
     explanation: issue.problem.explanation,
     remark: issue.remark.map(remark => remark + 1),
-    text: issue.remark.map(remark => booking.remarks[remark]),
+    text: issue.remark.map(
+      remark => remarks[remark] else panic("a dismissed remark is never queued")
+    ),
     traveler: issue.traveler.map(traveler => traveler + 1),
     entries: issue.entries.map(entry => entry + 1),
   }

@@ -33,12 +33,14 @@ pub spec fn asks(
 pub spec fn records_just_what_is_asked(
   booking: Booking,
   itineraries: [Itinerary],
-  remarks: [Text],
+  remarks: [Text?],
   services: Services,
 ) -> Bool {
   every pairing: Pairing, index: Size, request: Request {
     services.records(pairing, index, request)
-      == (index < remarks.size and asks(booking, itineraries, remarks[index], pairing, request))
+      == (index < remarks.size
+        and remarks[index] is some(text)
+        and asks(booking, itineraries, text, pairing, request))
   }
 }
 
@@ -46,15 +48,17 @@ pub spec fn records_just_what_is_asked(
 pub spec fn places_or_queues(
   booking: Booking,
   itineraries: [Itinerary],
-  remarks: [Text],
+  remarks: [Text?],
   issues: [Issue],
 ) -> Bool {
-  every index, text in remarks {
-    if can_place(booking, itineraries, text) {
-      has_a_flight(booking, itineraries, text)
-    } else {
-      any issue in issues {
-        issue.remark == index and issue.holds_order == holds_if_unplaced(booking, text)
+  every index, remark in remarks {
+    if remark is some(text) {
+      if can_place(booking, itineraries, text) {
+        has_a_flight(booking, itineraries, text)
+      } else {
+        any issue in issues {
+          issue.remark == index and issue.holds_order == holds_if_unplaced(booking, text)
+        }
       }
     }
   }
@@ -73,12 +77,13 @@ spec fn has_a_flight(booking: Booking, itineraries: [Itinerary], text: Str) -> B
 pub spec fn are_lap_requests(
   booking: Booking,
   itineraries: [Itinerary],
-  remarks: [Text],
+  remarks: [Text?],
   requests: [LapRequest],
 ) -> Bool {
   every adult: Size, infant: Pairing {
-    is_named_for(requests, adult, infant)
-      == any text in remarks { names_adult(booking, itineraries, text, adult, infant) }
+    is_named_for(requests, adult, infant) == any remark in remarks {
+      remark is some(text) and names_adult(booking, itineraries, text, adult, infant)
+    }
   }
 }
 
@@ -104,10 +109,12 @@ spec fn holds_if_unplaced(booking: Booking, text: Str) -> Bool {
 pub spec fn has_vital_unplaced(
   booking: Booking,
   itineraries: [Itinerary],
-  remarks: [Text],
+  remarks: [Text?],
 ) -> Bool {
-  any text in remarks {
-    holds_if_unplaced(booking, text) and not can_place(booking, itineraries, text)
+  any remark in remarks {
+    remark is some(text)
+      and holds_if_unplaced(booking, text)
+      and not can_place(booking, itineraries, text)
   }
 }
 

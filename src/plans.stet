@@ -24,19 +24,21 @@ pub data Plan {
   issues: List<Issue>,
 }
 
-pub fn make_plan(booking: Booking, limits: Limits) -> Plan {
+// The remarks stand in for the booking's own, which reviewers may have changed. One that's none was
+// dismissed.
+pub fn make_plan(booking: Booking, remarks: [Text?], limits: Limits) -> Plan {
   claim are_exact(booking, result.itineraries)
   claim all_grouped(booking, limits, result.itineraries)
   claim result.is_held() or all_linked(booking, result.laps)
   claim result.is_held() or all_leave_together(booking.flights, result.laps)
   claim none_shared(booking.flights, result.laps)
-  claim are_lap_requests(booking, result.itineraries, booking.remarks, result.lap_requests)
+  claim are_lap_requests(booking, result.itineraries, remarks, result.lap_requests)
   claim are_as_meant(booking, result.lap_requests, result.laps)
-  claim records_just_what_is_asked(booking, result.itineraries, booking.remarks, result.services)
-  claim places_or_queues(booking, result.itineraries, booking.remarks, result.issues)
+  claim records_just_what_is_asked(booking, result.itineraries, remarks, result.services)
+  claim places_or_queues(booking, result.itineraries, remarks, result.issues)
   claim result.services.queues_clashes(result.issues)
   claim result.is_held()
-    == (has_vital_unplaced(booking, result.itineraries, booking.remarks)
+    == (has_vital_unplaced(booking, result.itineraries, remarks)
       or has_unassisted(booking, result.services)
       or not can_link_all(booking, result.lap_requests)
       or has_lap_in_doubt(booking, result.lap_requests)
@@ -48,7 +50,7 @@ pub fn make_plan(booking: Booking, limits: Limits) -> Plan {
     issues.append(itinerary.issues(booking.flights, traveler))
   }
 
-  placed = place_remarks(booking, itineraries)
+  placed = place_remarks(booking, itineraries, remarks)
   laps = link_infants(booking, itineraries, placed.lap_requests)
   spec lap_requests = placed.lap_requests
   issues.append(placed.issues)
@@ -68,26 +70,26 @@ pub fn make_plan(booking: Booking, limits: Limits) -> Plan {
 
 data Placed { services: Services, lap_requests: List<LapRequest>, issues: List<Issue> }
 
-fn place_remarks(booking: Booking, itineraries: [Itinerary]) -> Placed {
+fn place_remarks(booking: Booking, itineraries: [Itinerary], remarks: [Text?]) -> Placed {
   proved require are_exact(booking, itineraries)
-  claim records_just_what_is_asked(booking, itineraries, booking.remarks, result.services)
-  claim places_or_queues(booking, itineraries, booking.remarks, result.issues)
-  claim are_lap_requests(booking, itineraries, booking.remarks, result.lap_requests)
-  claim any_holds(result.issues) == has_vital_unplaced(booking, itineraries, booking.remarks)
+  claim records_just_what_is_asked(booking, itineraries, remarks, result.services)
+  claim places_or_queues(booking, itineraries, remarks, result.issues)
+  claim are_lap_requests(booking, itineraries, remarks, result.lap_requests)
+  claim any_holds(result.issues) == has_vital_unplaced(booking, itineraries, remarks)
 
   var services = Services(), lap_requests = List<LapRequest>(), issues = List<Issue>()
-  for index, text in booking.remarks {
+  for index, remark in remarks {
     // The claims hold for the remarks so far.
-    invariant records_just_what_is_asked(booking, itineraries, booking.remarks[..index], services)
-    invariant places_or_queues(booking, itineraries, booking.remarks[..index], issues)
+    invariant records_just_what_is_asked(booking, itineraries, remarks[..index], services)
+    invariant places_or_queues(booking, itineraries, remarks[..index], issues)
 
     // The lap requests are those of the INFT remarks so far.
-    invariant are_lap_requests(booking, itineraries, booking.remarks[..index], lap_requests)
-    invariant any_holds(issues)
-      == has_vital_unplaced(booking, itineraries, booking.remarks[..index])
+    invariant are_lap_requests(booking, itineraries, remarks[..index], lap_requests)
+    invariant any_holds(issues) == has_vital_unplaced(booking, itineraries, remarks[..index])
 
+    text = remark else continue
     placement = place_remark(booking, itineraries, text) catch problem {
-      issues.push(unplaced_issue(booking, index, problem))
+      issues.push(unplaced_issue(booking, index, text, problem))
       continue
     }
 
@@ -98,8 +100,7 @@ fn place_remarks(booking: Booking, itineraries: [Itinerary]) -> Placed {
   Placed { services, lap_requests, issues }
 }
 
-fn unplaced_issue(booking: Booking, remark: Size, problem: Problem) -> Issue {
-  text = booking.remarks[remark]
+fn unplaced_issue(booking: Booking, remark: Size, text: Str, problem: Problem) -> Issue {
   lacks_infant = notes_unlisted_infant(text, booking.names)
   Issue {
     problem: if lacks_infant and problem is :not_a_service { :unlisted_infant } else { problem },

@@ -122,7 +122,9 @@ fn read_route(word: Str) -> Route? {
   if is_airport(origin) and is_airport(destination) { Route { origin, destination } } else { none }
 }
 
-pub fn category_of_remark(text: Str) -> Category { category_of(split_remark(text).code) }
+pub fn code_of_remark(text: Str) -> Text { split_remark(text).code }
+
+pub fn category_of_remark(text: Str) -> Category { category_of(code_of_remark(text)) }
 
 // Returns whether this remark has to hold the order if it can't be placed. An unknown code may be a
 // mistyped request for assistance, and an INFT may be the only record of an infant.

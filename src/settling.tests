@@ -1,0 +1,98 @@
+import json
+import ./decisions { read_decision }
+import ./orders { Remodeled, remodel }
+import ./samples { booking, march, sample_limits }
+
+const couple: List<Text> = ["LEE/ANN", "LEE/BO"]
+const family: List<Text> = ["LEE/ANN", "LEE/BO", "LEE/CY (INF)"]
+const outbound = "ZZ1 LHR JFK 01T09:00Z 01T17:00Z HK"
+
+// An action is a decision's last fields. One that begins with "old " is for another version.
+fn decide(sample: Booking, actions: [Str]) -> Remodeled {
+  decisions = List.filled_by(actions.size, at => {
+    version = if actions[at].starts_with("old ") { "v0" } else { "v1" }
+    signed = `"locator":"ABC123","by":"desk 4","reason":"asked"`
+    read_decision(at + 1, "\{{signed},\"version\":\"{version}\",{actions[at].trim_prefix("old ")}}")
+  })
+
+  remodel(sample, sample_limits(), march("01T00:00Z").instant, decisions)
+}
+
+// Returns a line for each outcome, service, lap and review item, and then the standing.
+fn settled(sample: Booking, actions: [Str]) -> List<Text> {
+  remodeled = decide(sample, actions)
+  var lines = remodeled.verdicts.map(verdict => "{verdict.outcome}")
+  for traveler in remodeled.order.travelers {
+    for leg in traveler.journeys.flat_map(journey => journey.flights) {
+      place = "P{traveler.number}S{leg.entry}"
+      for service in leg.services { lines.push("{place} {service.code} {service.remarks}") }
+      if leg.on_lap_of is some(adult) { lines.push("{place} lap P{adult}") }
+    }
+  }
+
+  for item in remodeled.review {
+    lines.push("{item.problem} {item.text else "{item.entries}"}")
+  }
+
+  lines + ["{remodeled.standing}"]
+}
+
+fn with_remarks(remarks: [Str]) -> Booking { booking(couple, [outbound], remarks) }
+
+test "a reread remark keeps its number, and is placed or queued by its new text" {
+  sample = with_remarks(["VGML /P1", "OSI CANNOT WALK"])
+  expect settled(sample, [`"reread":2,"as":"WCHC /P2"`])
+    == ["applied", "P1S1 VGML [1]", "P2S1 WCHC [2]", "upcoming"]
+  expect settled(sample, [`"reread":2,"as":"WCHC /P5"`, `"reread":1,"as":"OSI VIP"`])
+    == ["applied", "applied", "not_a_service OSI VIP", "no_such_traveler WCHC /P5", "held"]
+}
+
+test "a dismissed remark affects nothing, and the others keep their numbers" {
+  expect settled(with_remarks(["VGML /P1", "KSML /P1", "ADTK"]), [`"dismiss":1`, `"dismiss":3`])
+    == ["applied", "applied", "P1S1 KSML [2]", "upcoming"]
+  expect settled(booking(family, [outbound], ["INFT /P1", "INFT /P2"]), [`"dismiss":1`])
+    == ["applied", "P3S1 INFT [2]", "P3S1 lap P2", "upcoming"]
+}
+
+test "an order is held if a decision takes away its infant's lap" {
+  action = each(`"dismiss":1`, `"reread":1,"as":"OSI VIP"`, `"add":"INFT /P2"`)
+  lines = settled(booking(family, [outbound], ["INFT /P1"]), [action])
+  expect lines[0] == "applied" and lines.last_items(2) == ["ambiguous_adult [1]", "held"]
+}
+
+test "added remarks are numbered after the booking's own, and can't be decided again" {
+  actions = [`"add":"XBAG /P1"`, `"dismiss":1`, `"add":"VGML /P2"`, `"dismiss":2`]
+  expect settled(with_remarks(["OSI VIP"]), actions)
+    == ["applied", "applied", "applied", "no_match", "P1S1 XBAG [2]", "P2S1 VGML [3]", "upcoming"]
+}
+
+test "an assistance code can be reread, but never dismissed or changed" {
+  sample = with_remarks([each("WCHR", "ssr wchr", "WCHR/P3")])
+  action = each(`"dismiss":1`, `"reread":1,"as":"WCHS /P1"`, `"reread":1,"as":"OSI WCHR"`)
+  expect settled(sample, [action]) == ["refused"] + settled(sample, [])
+  expect settled(sample, [`"reread":1,"as":"SSR Wchr/P1"`])
+    == ["applied", "P1S1 WCHR [1]", "upcoming"]
+}
+
+test "assistance that's already placed can't be dismissed either" {
+  expect settled(with_remarks(["BLND /P1"]), [`"dismiss":1`])
+    == ["refused", "P1S1 BLND [1]", "upcoming"]
+}
+
+test "a remark that the export lacks is no match" {
+  number = each(0, -1, 2, Int.min_value(), Int.max_value())
+  action = each("\"dismiss\":{number}", "\"reread\":{number},\"as\":\"WCHR\"")
+  expect settled(with_remarks(["VGML /P1"]), [action]) == ["no_match", "P1S1 VGML [1]", "upcoming"]
+}
+
+test "a verdict has its decision's fields, and the export's text if it changed one" {
+  actions = [`"reread":1,"as":"KSML /P1"`, `"dismiss":2`, `"dismiss":3`, `"add":"XBAG /P1"`]
+  verdicts = decide(with_remarks(["VGML", "OSI VIP", "DEAF"]), actions).verdicts
+  signed = `"locator":"ABC123","version":"v1","by":"desk 4","reason":"asked"`
+  expect verdicts.map(verdict => json.encode(verdict).replace(signed, "…")) == [
+    `{"line":1,…,"reread":1,"as":"KSML /P1","outcome":"applied","was":"VGML"}`,
+    `{"line":2,…,"dismiss":2,"outcome":"applied","was":"OSI VIP"}`,
+    `{"line":3,…,"dismiss":3,"outcome":"refused"}`,
+    `{"line":4,…,"add":"XBAG /P1","outcome":"applied"}`,
+  ]
+}
