@@ -34,6 +34,11 @@ pub fn Action.remark(self) -> Int? {
   if self is :reread(number, _) | :dismiss(number) { number } else { none }
 }
 
+// Returns the text that this would give a remark.
+pub fn Action.new_text(self) -> read Text? {
+  if self is :reread(_, text) | :add(text) { text } else { none }
+}
+
 pub data Decision { line: Int, written: Written, action: Action }
 
 pub fn read_decision(line_number: Int, line: [u8]) -> Decision {

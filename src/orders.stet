@@ -23,7 +23,7 @@ import ./plans {
 import ./remarks { category_of_remark }
 import ./review { Issue, Problem }
 import ./services { Request, has_clash, has_remark }
-import ./settling { Verdict, decided_remarks, verdict_on }
+import ./settling { Verdict, decided_issues, decided_remarks, has_vital_stale, verdict_on }
 
 pub data Order { locator: Text, travelers: List<Traveler> }
 
@@ -65,6 +65,7 @@ pub data ReviewItem {
   text: Text?,
   traveler: Int?,
   entries: List<Int>,
+  decision: Int?,
 }
 
 pub Order is Json
@@ -131,7 +132,8 @@ pub fn remodel(
       or not confirms_assistance(result.order)
       or not can_link_all(booking, result.lap_requests)
       or has_lap_in_doubt(booking, result.lap_requests)
-      or has_unclear_day(booking.flights))
+      or has_unclear_day(booking.flights)
+      or has_vital_stale(booking, decisions))
   claim (result.standing == :held) == result.review.any(item => item.holds_order)
 
   // A released order is upcoming until its last flight lands.
@@ -146,11 +148,12 @@ pub fn remodel(
   proof order_has_services(booking, remarks, plan, order)
   proof order_has_assistance(booking, remarks, plan, order)
   proof order_confirms_assistance(booking, plan, order)
-  review = plan.issues.map(issue => review_item(booking, remarks, issue))
+  queue = decided_issues(booking, decisions, plan.issues)
+  review = queue.map(issue => review_item(booking, remarks, issue))
   proof order_keeps_remarks(booking, remarks, plan, order, review)
   Remodeled {
     order,
-    standing: plan.standing(booking, as_of),
+    standing: plan.standing(booking, queue, as_of),
     review,
     verdicts: decisions.map(decision => verdict_on(booking, decision)),
     remarks: proof_only(remarks),
@@ -291,5 +294,6 @@ fn review_item(booking: Booking, remarks: [Text?], issue: Issue) -> ReviewItem {
     ),
     traveler: issue.traveler.map(traveler => traveler + 1),
     entries: issue.entries.map(entry => entry + 1),
+    decision: issue.decision,
   }
 }

@@ -102,7 +102,7 @@ spec fn names_adult(
     and requests_lap(booking, itineraries, remark, infant)
 }
 
-spec fn holds_if_unplaced(booking: Booking, text: Str) -> Bool {
+pub spec fn holds_if_unplaced(booking: Booking, text: Str) -> Bool {
   is_vital(text) or notes_unlisted_infant(text, booking.names)
 }
 

@@ -144,12 +144,13 @@ fn place_remark(booking: Booking, itineraries: [Itinerary], text: Str) -> Placem
   Placement { request, pairings, lap_request }
 }
 
-pub fn Plan.is_held(self) -> Bool { @issues.any(issue => issue.holds_order) }
+pub spec fn Plan.is_held(self) -> Bool { any_holds(@issues) }
 
 pub type Standing = upcoming | historical | held
 
-pub fn Plan.standing(self, booking: Booking, as_of: Moment) -> Standing {
-  claim (result == :held) == @is_held()
+// The queue is the plan's issues, as the reviewers' decisions leave them.
+pub fn Plan.standing(self, booking: Booking, queue: [Issue], as_of: Moment) -> Standing {
+  claim (result == :held) == any_holds(queue)
   claim if result != :held {
     (result == :upcoming) == any itinerary in @itineraries {
       any entry in itinerary.entries {
@@ -158,7 +159,7 @@ pub fn Plan.standing(self, booking: Booking, as_of: Moment) -> Standing {
     }
   }
 
-  if @is_held() { return :held }
+  if queue.any(issue => issue.holds_order) { return :held }
   has_travel_left = @itineraries.any(itinerary => {
     itinerary.entries.any(entry => booking.flights[entry].arrives.instant > as_of)
   })

@@ -27,6 +27,7 @@ pub table Problem         | explanation: Str {
   lap_taken               | "the adult already holds another infant on this flight"
   lap_in_doubt            | "the infant's adult leaves at another time, or their departure alone is canceled"
   infant_left_out         | "the infant has no flights, or misses part of their adult's journey"
+  stale_decision          | "the booking has changed since this decision, so it wasn't carried out"
 }
 
 pub Problem is Json
@@ -38,6 +39,7 @@ pub data Issue {
   remark: Size? = none,
   traveler: Size? = none,
   entries: List<Size> = [],
+  decision: Int? = none,  // its line number
 }
 
 pub spec fn any_holds(issues: [Issue]) -> Bool {

@@ -1,9 +1,13 @@
 // Decides what becomes of each of a booking's decisions, and carries out those that apply.
+part settling_rules
+
 import format { Flat }
 import json { Json }
 import ./bookings { Booking }
 import ./decisions { Decision, Written }
-import ./remarks { category_of_remark, code_of_remark }
+import ./plans { holds_if_unplaced }
+import ./remarks { category_of_remark, code_of_remark, is_vital, notes_unlisted_infant }
+import ./review { Issue }
 
 pub type Outcome = no_booking | stale | refused | no_match | applied
 pub Outcome is Json
@@ -47,6 +51,19 @@ pub fn decided_remarks(booking: Booking, decisions: [Decision]) -> List<Text?> {
   }
 
   remarks
+}
+
+// Returns the review queue as the decisions leave it.
+pub fn decided_issues(booking: Booking, decisions: [Decision], issues: [Issue]) -> List<Issue> {
+  stale = decisions.filter(decision => obstacle(booking, decision) == :stale)
+  issues + stale.map(decision => stale_issue(booking, decision))
+}
+
+// The decision may be the only record of a request, so it holds the order as a remark would.
+fn stale_issue(booking: Booking, decision: Decision) -> Issue {
+  holds_order = decision.action.new_text() is some(text)
+    and (is_vital(text) or notes_unlisted_infant(text, booking.names))
+  Issue { problem: :stale_decision, holds_order, decision: decision.line }
 }
 
 pub fn verdict_on(booking: Booking, decision: Decision) -> Verdict {

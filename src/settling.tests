@@ -96,3 +96,33 @@ test "a verdict has its decision's fields, and the export's text if it changed o
     `{"line":4,…,"add":"XBAG /P1","outcome":"applied"}`,
   ]
 }
+
+test "a decision for another version changes nothing, and is queued under its line" {
+  action = each(`"dismiss":1`, `"dismiss":9`, `"reread":1,"as":"KSML /P1"`, `"add":"OSI VIP"`)
+  actions: List<Text> = [`"add":"XBAG /P1"`, "old {action}", `"add":"BIKE /P1"`]
+  sample = with_remarks(["VGML /P1"])
+  expect settled(sample, actions) == [
+    "applied", "stale", "applied", "P1S1 VGML [1]", "P1S1 XBAG [2]", "P1S1 BIKE [3]",
+    "stale_decision []", "upcoming",
+  ]
+  expect json.encode(decide(sample, actions).review)
+    == `[{"locator":"ABC123","version":"v1","problem":"stale_decision","holds_order":false,`
+      + `"explanation":"the booking has changed since this decision, so it wasn't carried out",`
+      + `"entries":[],"decision":2}]`
+}
+
+test "a stale decision is never refused" {
+  expect settled(with_remarks(["WCHR /P1"]), [`old "dismiss":1`])
+    == ["stale", "P1S1 WCHR [1]", "stale_decision []", "upcoming"]
+}
+
+test "a stale text holds the order if it would as a remark that can't be placed" {
+  text = each("WCHR /P1", "WHCR", "INFT /P1", "OSI CANNOT WALK", "VGML .BLIND", "OSI 1INF")
+  action = each("old \"add\":\"{text}\"", "old \"reread\":9,\"as\":\"{text}\"")
+  expect settled(with_remarks([]), [action]) == ["stale", "stale_decision []", "held"]
+}
+
+test "a stale note about an infant doesn't hold an order that lists one" {
+  expect settled(booking(["LEE/ANN", "LEE/CY (INF)"], [outbound]), [`old "add":"OSI 1INF"`])
+    == ["stale", "P2S1 lap P1", "stale_decision []", "upcoming"]
+}
