@@ -203,7 +203,7 @@ proof fn legs_confirm_assistance(booking: Booking, plan: Plan, traveler: Size, l
 
 proof fn order_confirms_assistance(booking: Booking, plan: Plan, order: Order) {
   require order.follows(booking, plan)
-  claim confirms_assistance(order) == not has_unassisted(booking, plan.services)
+  claim confirms_assistance(order, [], []) == not has_unassisted(booking, plan.services)
 
   prove every index, traveler in order.travelers {
     is_assistance_confirmed(traveler.legs()) == every entry: Size {

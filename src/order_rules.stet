@@ -254,9 +254,12 @@ spec fn Leg.assists(self, remark: Int) -> Bool {
   }
 }
 
-// Any assistance on a traveler's unconfirmed flight is on all of their confirmed flights too.
-spec fn confirms_assistance(order: Order) -> Bool {
-  every traveler in order.travelers { is_assistance_confirmed(traveler.legs()) }
+// Any assistance on a traveler's unconfirmed flight is on all of their confirmed flights too,
+// unless a reviewer has waived that for them.
+spec fn confirms_assistance(order: Order, decisions: [Decision], verdicts: [Verdict]) -> Bool {
+  every index, traveler in order.travelers {
+    is_assistance_confirmed(traveler.legs()) or is_waived(decisions, verdicts, index)
+  }
 }
 
 spec fn is_assistance_confirmed(legs: [Leg]) -> Bool {

@@ -23,7 +23,7 @@ import ./plans {
 import ./remarks { category_of_remark }
 import ./review { Issue, Problem }
 import ./services { Request, has_clash, has_remark }
-import ./settling { Verdict, decided_issues, decided_remarks, has_vital_stale, verdict_on }
+import ./settling { Verdict, decided_remarks, has_vital_stale, is_waived, settle }
 
 pub data Order { locator: Text, travelers: List<Traveler> }
 
@@ -119,8 +119,8 @@ pub fn remodel(
   claim has_just_what_is_asked(booking, result.remarks, result.order, result.itineraries)
   claim result.standing == :held or has_all_assistance(result.remarks, result.order)
 
-  // Nobody's assistance depends on a waitlist clearing.
-  claim result.standing == :held or confirms_assistance(result.order)
+  // Nobody's assistance depends on a waitlist clearing, unless a reviewer has accepted that.
+  claim result.standing == :held or confirms_assistance(result.order, decisions, result.verdicts)
 
   // No remark vanishes, and nor does a meal that's left off just one of its flights.
   claim keeps_every_remark(booking, result.remarks, result.order, result.review)
@@ -129,7 +129,7 @@ pub fn remodel(
   // An order is held only when it has to be, and for a reason that's in the queue.
   claim (result.standing == :held)
     == (has_vital_unplaced(booking, result.itineraries, result.remarks)
-      or not confirms_assistance(result.order)
+      or not confirms_assistance(result.order, decisions, result.verdicts)
       or not can_link_all(booking, result.lap_requests)
       or has_lap_in_doubt(booking, result.lap_requests)
       or has_unclear_day(booking.flights)
@@ -148,14 +148,14 @@ pub fn remodel(
   proof order_has_services(booking, remarks, plan, order)
   proof order_has_assistance(booking, remarks, plan, order)
   proof order_confirms_assistance(booking, plan, order)
-  queue = decided_issues(booking, decisions, plan.issues)
-  review = queue.map(issue => review_item(booking, remarks, issue))
+  settled = settle(booking, decisions, plan.issues)
+  review = settled.queue.map(issue => review_item(booking, remarks, issue))
   proof order_keeps_remarks(booking, remarks, plan, order, review)
   Remodeled {
     order,
-    standing: plan.standing(booking, queue, as_of),
+    standing: plan.standing(booking, settled.queue, as_of),
     review,
-    verdicts: decisions.map(decision => verdict_on(booking, decision)),
+    verdicts: settled.verdicts,
     remarks: proof_only(remarks),
     itineraries: proof_only(plan.itineraries),
     lap_requests: plan.lap_requests,

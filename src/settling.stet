@@ -4,7 +4,7 @@ part settling_rules
 import format { Flat }
 import json { Json }
 import ./bookings { Booking }
-import ./decisions { Decision, Written }
+import ./decisions { Decision, Item, Written }
 import ./plans { holds_if_unplaced }
 import ./remarks { category_of_remark, code_of_remark, is_vital, notes_unlisted_infant }
 import ./review { Issue }
@@ -33,8 +33,13 @@ fn obstacle(booking: Booking, decision: Decision) -> Outcome? {
       if category_of_remark(was) is :assistance { :refused } else { none }
     }
     :add(_) => none
-    :accept(_) => :refused
+    :accept(item) => if can_be_accepted(item.problem) { none } else { :refused }
   }
+}
+
+fn can_be_accepted(problem: Str) -> Bool {
+  problem is "flights_overlap" | "connection_too_short" | "canceled_and_active"
+    | "unconfirmed_alternative" | "infant_left_out" | "assistance_unconfirmed"
 }
 
 // Returns the remarks as the decisions leave them. A dismissed one is none, and keeps its place.
@@ -53,10 +58,42 @@ pub fn decided_remarks(booking: Booking, decisions: [Decision]) -> List<Text?> {
   remarks
 }
 
-// Returns the review queue as the decisions leave it.
-pub fn decided_issues(booking: Booking, decisions: [Decision], issues: [Issue]) -> List<Issue> {
-  stale = decisions.filter(decision => obstacle(booking, decision) == :stale)
-  issues + stale.map(decision => stale_issue(booking, decision))
+pub data Settled { queue: List<Issue>, verdicts: List<Verdict> }
+
+// The issues are those of the booking with its decided remarks, so the order of the decisions
+// doesn't matter to an acceptance.
+pub fn settle(booking: Booking, decisions: [Decision], issues: [Issue]) -> Settled {
+  var accepted = Set<Item>(), stale = List<Issue>()
+  for decision in decisions {
+    match obstacle(booking, decision) {
+      none => if decision.action is :accept(item) { accepted.add(item) }
+      some(:stale) => stale.push(stale_issue(booking, decision))
+      else => {}
+    }
+  }
+
+  var queue = List<Issue>(), matched = Set<Item>()
+  for issue in issues {
+    if not accepted.is_empty() and item_of(issue) is some(item) and accepted.has(item) {
+      matched.add(item)
+    } else {
+      queue.push(issue)
+    }
+  }
+
+  Settled {
+    queue: queue + stale,
+    verdicts: decisions.map(decision => verdict_on(booking, decision, matched)),
+  }
+}
+
+fn item_of(issue: Issue) -> Item? {
+  traveler = try issue.traveler
+  Item {
+    problem: issue.problem.name,
+    traveler: traveler + 1,
+    entries: issue.entries.map(entry => entry + 1),
+  }
 }
 
 // The decision may be the only record of a request, so it holds the order as a remark would.
@@ -66,8 +103,10 @@ fn stale_issue(booking: Booking, decision: Decision) -> Issue {
   Issue { problem: :stale_decision, holds_order, decision: decision.line }
 }
 
-pub fn verdict_on(booking: Booking, decision: Decision) -> Verdict {
-  outcome = obstacle(booking, decision) else :applied
+fn verdict_on(booking: Booking, decision: Decision, matched: Set<Item>) -> Verdict {
+  is_unmatched = decision.action is :accept(item) and not matched.has(item)
+  outcome: Outcome = obstacle(booking, decision)
+    else if is_unmatched { :no_match } else { :applied }
   was: Text? = if outcome is :applied and decision.action.remark() is some(number) {
     booking.remarks[number - 1]
   } else {

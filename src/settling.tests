@@ -1,6 +1,7 @@
 import json
 import ./decisions { read_decision }
 import ./orders { Remodeled, remodel }
+import ./review { Problem }
 import ./samples { booking, march, sample_limits }
 
 const couple: List<Text> = ["LEE/ANN", "LEE/BO"]
@@ -125,4 +126,81 @@ test "a stale text holds the order if it would as a remark that can't be placed"
 test "a stale note about an infant doesn't hold an order that lists one" {
   expect settled(booking(["LEE/ANN", "LEE/CY (INF)"], [outbound]), [`old "add":"OSI 1INF"`])
     == ["stale", "P2S1 lap P1", "stale_decision []", "upcoming"]
+}
+
+fn accept(problem: Str, traveler: Int, entries: [Int]) -> Text {
+  "\"accept\":\"{problem}\",\"traveler\":{traveler},\"entries\":{entries}"
+}
+
+const waitlist_home = "ZZ2 JFK LHR 08T09:00Z 08T17:00Z HL"
+
+test "an accepted item leaves the queue, and nothing else changes" {
+  sample = booking(
+    ["LEE/ANN", "LEE/CY (INF)"],
+    [
+      "ZZ1 OSL LHR 01T09:00Z 01T10:00Z HK 1",
+      "ZZ2 LHR CDG 01T10:30Z 01T11:30Z HK 1",
+      "ZZ3 CDG FCO 01T11:00Z 01T13:00Z HK 1",
+      "ZZ1 OSL LHR 01T09:00Z 01T10:00Z XX 1",
+      "ZZ4 CDG FCO 01T15:00Z 01T17:00Z HL 1",
+    ],
+    ["WCHR /P1 /S5"],
+  )
+  before = decide(sample, [])
+  expect Set.of(before.review.map(item => item.problem)).size == 6
+
+  chosen = before.review[each(0..6)]
+  after = decide(sample, [accept(chosen.problem.name, chosen.traveler else 0, chosen.entries)])
+  expect after.verdicts.map(verdict => verdict.outcome) == [:applied]
+  expect after.review == before.review.filter(item => item != chosen)
+  expect after.order == before.order
+  expect (after.standing is :upcoming) == (chosen.problem is :assistance_unconfirmed)
+}
+
+test "just six problems can be accepted" {
+  names = Problem.all.map(problem => "{problem}") + ["FLIGHTS_OVERLAP", "anything"]
+  allowed = names.filter(name => settled(with_remarks([]), [accept(name, 1, [1])])[0] != "refused")
+  expect allowed == [
+    "flights_overlap", "connection_too_short", "canceled_and_active", "unconfirmed_alternative",
+    "assistance_unconfirmed", "infant_left_out",
+  ]
+}
+
+test "an acceptance needs the very problem, traveler, list and version" {
+  sample = booking(
+    couple,
+    [outbound, "ZZ3 JFK LAX 02T09:00Z 02T15:00Z HK", waitlist_home],
+    ["WCHR /P1 /S3"],
+  )
+  right = accept("assistance_unconfirmed", 1, [1, 2])
+  wrong = each(
+    accept("flights_overlap", 1, [1, 2]),
+    accept("assistance_unconfirmed", 2, [1, 2]),
+    accept("assistance_unconfirmed", 1, [1]),
+    accept("assistance_unconfirmed", 1, [2, 1]),
+  )
+  expect settled(sample, [right]) == ["applied", "P1S3 WCHR [1]", "upcoming"]
+  expect settled(sample, [wrong]) == ["no_match"] + settled(sample, [])
+  expect settled(sample, ["old {right}"])
+    == ["stale", "P1S3 WCHR [1]", "assistance_unconfirmed [1, 2]", "stale_decision []", "held"]
+}
+
+test "one traveler's acceptance doesn't release another's assistance" {
+  sample = booking(couple, [outbound, waitlist_home], ["WCHR ALL /S2"])
+  remodeled = decide(sample, [accept("assistance_unconfirmed", 2, [1])])
+  expect remodeled.review.map(item => item.traveler) == [1] and remodeled.standing == :held
+}
+
+test "an acceptance is matched after the other decisions, wherever it is" {
+  sample = booking(couple, [outbound, waitlist_home])
+  (waiver, request) = (accept("assistance_unconfirmed", 1, [1]), `"add":"WCHR /P1 /S2"`)
+  expect settled(sample, [waiver, request]) == ["applied", "applied", "P1S2 WCHR [1]", "upcoming"]
+  expect settled(sample, [request, waiver, `"add":"WCHR /P1 /S1"`])
+    == ["applied", "no_match", "applied", "P1S1 WCHR [2]", "P1S2 WCHR [1]", "upcoming"]
+}
+
+test "accepting an adult's canceled flight leaves the lap in doubt" {
+  sample = booking(["LEE/ANN", "LEE/CY (INF)"], [outbound, outbound.replace("HK", "XX 1")])
+  expect settled(sample, [accept("canceled_and_active", 1, [1]), accept("lap_in_doubt", 2, [1])])
+    == ["applied", "refused", "P2S1 lap P1", "lap_in_doubt [1]", "held"]
 }

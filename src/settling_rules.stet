@@ -13,3 +13,13 @@ pub spec fn has_vital_stale(booking: Booking, decisions: [Decision]) -> Bool {
       and holds_if_unplaced(booking, text)
   }
 }
+
+// An applied decision accepts this traveler's `assistance_unconfirmed`.
+pub spec fn is_waived(decisions: [Decision], verdicts: [Verdict], traveler: Size) -> Bool {
+  any at, decision in decisions {
+    verdicts.get(at)?.outcome == :applied
+      and decision.action is :accept(item)
+      and item.problem == "assistance_unconfirmed"
+      and item.traveler == traveler + 1
+  }
+}
