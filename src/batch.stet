@@ -1,6 +1,7 @@
-// Remodels a whole export, a line at a time, into the contents of the four output files.
+// Remodels a whole export, a line at a time, into the contents of the output files.
 import json { Json }
 import ./bookings { Malformed, read_booking }
+import ./ledger { Ledger }
 import ./limits { Limits }
 import ./orders { Remodeled, remodel }
 
@@ -18,6 +19,7 @@ fn Records.add<T: Json>(edit self, record: T) {
 pub type Batch {
   limits: Limits,
   as_of: Moment,
+  pub readonly ledger: Ledger,
   line_of_locator: Map<Text, Int> = Map(),
   pub readonly upcoming: Records = Records {},
   pub readonly historical: Records = Records {},
@@ -25,12 +27,17 @@ pub type Batch {
   pub readonly review: Records = Records {},
 }
 
-pub fn Batch.new(take limits: Limits, as_of: Moment) -> Batch { Batch { limits, as_of } }
+pub fn Batch.new(take limits: Limits, as_of: Moment, take ledger: Ledger) -> Batch {
+  Batch { limits, as_of, ledger }
+}
 
 pub fn Batch.add_line(edit self, line_number: Int, line: [u8]) {
   claim if succeeds and not line.trim().is_empty() {
     read_booking(line) returns booking
-      and @has_filed(remodel(booking, old @limits, old @as_of), old self)
+      and @has_filed(
+        remodel(booking, old @limits, old @as_of, (old @ledger).decisions_for(booking.locator)),
+        old self,
+      )
   }
 
   if line.trim().is_empty() { return }
@@ -42,7 +49,7 @@ pub fn Batch.add_line(edit self, line_number: Int, line: [u8]) {
   }
 
   @line_of_locator[booking.locator] = line_number
-  remodeled = remodel(booking, @limits, @as_of)
+  remodeled = remodel(booking, @limits, @as_of, @ledger.decisions_for(booking.locator))
   match remodeled.standing {
     :upcoming => @upcoming.add(remodeled.order)
     :historical => @historical.add(remodeled.order)
@@ -50,6 +57,7 @@ pub fn Batch.add_line(edit self, line_number: Int, line: [u8]) {
   }
 
   for item in remodeled.review { @review.add(item) }
+  for verdict in remodeled.verdicts { @ledger.record(verdict) }
 }
 
 // The order is in the file for its standing and in no other, and its review items are queued.
@@ -62,6 +70,12 @@ spec fn Batch.has_filed(self, remodeled: Remodeled, before: Batch) -> Bool {
 
 spec fn Records.gains(self, before: Records, is_chosen: Bool) -> Bool {
   if is_chosen { @count == before.count + 1 } else { self == before }
+}
+
+pub fn Batch.outcomes(self) -> Records {
+  var outcomes = Records {}
+  for _, verdict in @ledger.verdicts { outcomes.add(verdict) }
+  outcomes
 }
 
 pub fn Batch.summary(self) -> Text {

@@ -1,33 +1,40 @@
-// remodel EXPORT --limits FILE --out FOLDER [--as-of TIME]
+// remodel EXPORT --limits FILE --out FOLDER [--decisions FILE] [--as-of TIME]
 import cli
 import file_trees
 import io
 import json
 import system
 import ./batch { Batch }
+import ./bookings { Malformed }
 import ./flights { LocalTime }
+import ./ledger { Ledger }
 import ./limits { Limits }
 
 // Remodels an old booking export into orders, with a queue of what needs review.
 data Options {
-  export: cli.File,   // the old bookings, one line of JSON for each
-  limits: cli.File,   // the connection limits, as JSON
-  out: cli.File,      // a new folder for the results
-  as_of: LocalTime?,  // orders that ended by then are historical (default: now)
+  export: cli.File,      // the old bookings, one line of JSON for each
+  limits: cli.File,      // the connection limits, as JSON
+  out: cli.File,         // a new folder for the results
+  decisions: cli.File?,  // the reviewers' decisions, one line of JSON for each
+  as_of: LocalTime?,     // orders that ended by then are historical (default: now)
 }
 
 Options is cli.Cli {
   export as "EXPORT"
   limits as "--limits FILE"
   out as "--out FOLDER"
+  decisions as "--decisions FILE"
   as_of as "--as-of TIME"
 }
 
-// The results are saved in one go or not at all, and only if every line of the export was accepted.
+// The results are saved in one go or not at all, and only if every line of both files was accepted.
 claim never uses files except [files.read, save]
 
-claim before save(_, _) {
-  save never called and read_export returned _ and Batch.add_line never failed
+claim before save(_, _, _) {
+  save never called
+    and read_inputs returned _
+    and Batch.add_line never failed
+    and Ledger.add_line never failed
 }
 
 // Each case holds the message for the user.
@@ -39,11 +46,28 @@ fn read_limits(file: cli.File) -> Limits {
 }
 
 // Reports every malformed line before it fails, so that they can all be mended at once.
-fn read_export(file: cli.File, edit batch: Batch) {
+fn read_inputs(options: Options) -> Batch {
+  limits = read_limits(options.limits)
+  var ledger = Ledger(), malformed = 0
+  if options.decisions is some(file) {
+    malformed += read_lines(file, (line_number, line) => ledger.add_line(line_number, line))
+  }
+
+  var batch = Batch(limits, options.as_of?.instant else Clock.now(), ledger)
+  malformed += read_lines(options.export, (line_number, line) => batch.add_line(line_number, line))
+  if malformed > 0 {
+    fail Failure.bad_input("nothing was written: {malformed.with_noun("bad line", "bad lines")}")
+  }
+
+  batch
+}
+
+// Returns how many lines were malformed, having reported each.
+fn read_lines(file: cli.File, add_line: fn(Int, [u8]) fails Malformed) -> Size {
   var line_number = 0, malformed = 0
   io.reader(file.path()).each_line(line => {
     line_number += 1
-    batch.add_line(line_number, line) catch e {
+    add_line(line_number, line) catch e {
       malformed += 1
       _ = report(1, "{file}:{line_number}: {e.reason}")
     }
@@ -51,29 +75,31 @@ fn read_export(file: cli.File, edit batch: Batch) {
     fail Failure.read_failed("{e}")
   }
 
-  if malformed > 0 {
-    fail Failure.bad_input("nothing was written: {malformed.with_noun("bad line", "bad lines")}")
-  }
+  malformed
 }
 
 // The folder appears whole or not at all, so orders are never seen without their review queue.
-fn save(folder: cli.File, batch: Batch) {
+fn save(folder: cli.File, batch: Batch, has_decisions: Bool) {
   options = system.TreeOptions { max_total_bytes: Size.largest(), allow_empty_target: true }
   file_trees.save_tree_with(folder.path(), options, (edit tree) => {
     tree.add_file("upcoming.jsonl", add => add(batch.upcoming.text))
     tree.add_file("historical.jsonl", add => add(batch.historical.text))
     tree.add_file("held.jsonl", add => add(batch.held.text))
     tree.add_file("review.jsonl", add => add(batch.review.text))
+    if has_decisions {
+      tree.add_file("outcomes.jsonl", add => add(batch.outcomes().text))
+    }
   }) catch e {
     fail Failure.write_failed("can't save the results in {folder}: {e}")
   }
 }
 
 fn run(options: Options) {
-  var batch = Batch(read_limits(options.limits), options.as_of?.instant else Clock.now())
-  read_export(options.export, edit batch)
-  save(options.out, batch)
-  io.write_stdout("{batch.summary()}\n") catch e {
+  batch = read_inputs(options)
+  has_decisions = options.decisions is not none
+  save(options.out, batch, has_decisions)
+  ending = if has_decisions { "; {batch.ledger.summary()}" } else { "" }
+  io.write_stdout("{batch.summary()}{ending}\n") catch e {
     _ = report(0, "the results were saved, but the summary wasn't printed: {e}")
   }
 }

@@ -3,6 +3,7 @@ import json
 import server/scenarios {
   CommandResult, check_all_or_nothing, read_file, run_command, start_command, write_file,
 }
+import ./bookings { read_booking }
 import ./samples { booking, limits_json }
 
 const command = "export --limits limits --out out --as-of 2027-03-05T00:00:00Z"
@@ -119,4 +120,80 @@ test "of two runs at once into one folder, just one succeeds" with scenarios {
 
 test "whatever fails, all four files are there or none is" with scenarios {
   with_export([line("A", "01"), line("B", "09")], () => check_all_or_nothing(command))
+}
+
+const deciding = "{command} --decisions decided"
+
+fn decision(booking_line: Str, action: Str) -> Text {
+  seen = read_booking(booking_line)
+  "\{\"locator\":\"{seen.locator}\",\"version\":\"{seen.version}\","
+    + "\"by\":\"desk 4\",\"reason\":\"asked\",{action}}"
+}
+
+test "every decision has an outcome, in the file's order" with scenarios {
+  (first, second) = (line("A", "09", ["WCHR /P2"]), line("B", "09", ["OSI VIP"]))
+  decisions = [
+    decision(second, `"dismiss":1`),
+    decision(line("C", "09"), `"add":"WCHR"`),
+    decision(first, `"reread":1,"as":"WCHR /P1"`),
+    decision(line("B", "08"), `"add":"VGML"`),
+  ]
+  with_export([first, second], () => {
+    write_file("decided", decisions.join("\r\n \r\n"))
+    expect run_command(deciding) == CommandResult {
+      stdout: "2 upcoming, 0 historical, 0 held; 1 item to review; decisions applied: 2 of 4\n",
+    }
+
+    fields = decisions.map(text => "{text[1..text.size - 1]}")
+    expect read_file("out/outcomes.jsonl")
+      == "\{\"line\":1,{fields[0]},\"outcome\":\"applied\",\"was\":\"OSI VIP\"}\n"
+        + "\{\"line\":3,{fields[1]},\"outcome\":\"no_booking\"}\n"
+        + "\{\"line\":5,{fields[2]},\"outcome\":\"applied\",\"was\":\"WCHR /P2\"}\n"
+        + "\{\"line\":7,{fields[3]},\"outcome\":\"stale\"}\n"
+    expect json.parse(read_file("out/review.jsonl") else "").at("decision").int() == 7
+  })
+}
+
+test "there are outcomes just when the option is given, even for an empty file" with scenarios {
+  with_export([line("A", "09")], () => {
+    write_file("decided", "")
+    expect run_command(deciding).stdout.ends_with("to review; decisions applied: 0 of 0\n")
+    expect read_file("out/outcomes.jsonl") == ""
+    expect run_command(command.replace("out out", "out plain")).exit_code == 0
+    expect read_file("plain/outcomes.jsonl") is none
+  })
+}
+
+test "every bad line of both files is reported, and nothing is written" with scenarios {
+  with_export([line("A", "01"), "[]"], () => {
+    dismissal = decision(line("A", "01"), `"dismiss":1`)
+    write_file("decided", concat(["{dismissal}\n[]\n\n{dismissal}\n".bytes, [0xff]]))
+    expect run_command(deciding) == CommandResult {
+      exit_code: 1,
+      stderr: "remodel: decided:2: must be an object\n"
+        + "remodel: decided:4: remark 1 is also decided on line 1\n"
+        + "remodel: decided:5: must be JSON in UTF-8\n"
+        + "remodel: export:2: must be an object\n"
+        + "remodel: nothing was written: 4 bad lines\n",
+    }
+
+    expect read_file("out/historical.jsonl") is none
+  })
+}
+
+test "an unreadable file exits with 2, even if the other has a bad line" with scenarios {
+  with_export(["[]"], () => {
+    expect run_command(deciding)
+      == CommandResult { exit_code: 2, stderr: "remodel: \"decided\": no such file or folder\n" }
+    write_file("decided", "[]")
+    expect run_command(deciding.replace("export", "gone")).exit_code == 2
+  })
+}
+
+test "whatever fails, all five files are there or none is" with scenarios {
+  noted = line("A", "01", ["OSI VIP"])
+  with_export([noted], () => {
+    write_file("decided", decision(noted, `"dismiss":1`))
+    check_all_or_nothing(deciding)
+  })
 }
