@@ -1,0 +1,287 @@
+// Worked cases of reviewers' decisions, run through the real main. The versions are the owner's.
+import json
+import server/scenarios { CommandResult, read_file, run_command, write_file }
+import ./main
+
+const outbound = `{"flight":"ZZ1","from":"LHR","to":"JFK","departs":"2027-03-01T10:00:00Z",`
+  + `"arrives":"2027-03-01T13:00:00-05:00","status":"HK"}`
+
+const home = `{"flight":"ZZ2","from":"JFK","to":"LHR","departs":"2027-03-08T18:00:00-05:00",`
+  + `"arrives":"2027-03-09T06:00:00Z","status":"HK"}`
+
+const waitlist_home = home.replace("HK", "HL")
+
+const to_dublin = `{"flight":"ZZ5","from":"LHR","to":"DUB","departs":"2027-03-01T08:00:00Z",`
+  + `"arrives":"2027-03-01T09:00:00Z","status":"HK"}`
+
+const from_dublin = `{"flight":"ZZ6","from":"DUB","to":"JFK","departs":"2027-03-01T11:00:00Z",`
+  + `"arrives":"2027-03-01T14:00:00-05:00","status":"HK"}`
+
+const ann = "LEE/ANN MRS"
+const bo = "LEE/BO MR"
+const eve = "LEE/EVE (INF)"
+
+fn booking(locator: Str, names: [Str], flights: [Str], remarks: [Str]) -> Text {
+  "\{\"locator\":\"{locator}\",\"names\":[{quoted(names)}],\"flights\":[{flights.join(",")}],"
+    + "\"remarks\":[{quoted(remarks)}]}"
+}
+
+fn quoted(texts: [Str]) -> Text { texts.map(text => json.quote(text)).join(",") }
+
+fn decision(locator: Str, version: Str, action: Str, reason: Str = "asked") -> Text {
+  "\{\"locator\":\"{locator}\",\"version\":\"{version}\",\"by\":\"desk 4\","
+    + "\"reason\":\"{reason}\",{action}}"
+}
+
+fn accept(problem: Str, traveler: Int, entries: [Int]) -> Text {
+  "\"accept\":\"{problem}\",\"traveler\":{traveler},\"entries\":{entries}"
+}
+
+fn run_on(export: [Str], decisions: [Str], check: fn(CommandResult)) {
+  scenarios.run(main.main, autostart: false, () => {
+    write_file("export", export.join("\n") + "\n")
+    write_file("decided", decisions.join("\n") + "\n")
+    write_file("limits", `{"default":{"min_minutes":45,"max_minutes":360}}`)
+    check(
+      run_command(
+        "export --limits limits --decisions decided --out out --as-of 2027-01-07T00:00:00Z"
+      )
+    )
+  })
+}
+
+fn records(name: Str) -> List<json.Doc> {
+  (read_file("out/{name}.jsonl") else panic("{name} is missing")).lines().map(json.parse)
+}
+
+// Describes each record by those of these fields that it has.
+fn fields(name: Str, wanted: [Str]) -> List<Text> {
+  records(name).map(record => {
+    wanted.filter_map(field => record.root().get(field)?.json().replace("\"", "")).join(" ")
+  })
+}
+
+fn outcomes() -> List<Text> { fields("outcomes", ["line", "outcome", "was"]) }
+
+fn queue() -> List<Text> {
+  fields("review", ["locator", "problem", "holds_order", "text", "decision"])
+}
+
+// Describes each order by its services, its laps and the gaps between its journeys.
+fn orders(name: Str) -> List<Text> {
+  records(name).map(order => {
+    var text = "{order.at("locator").text()}"
+    for traveler in order.at("travelers").items() {
+      for journey in traveler.at("journeys").items() {
+        for leg in journey.at("flights").items() {
+          place = "P{traveler.at("number").int()}S{leg.at("entry").int()}"
+          if leg.get("gap_before") is some(gap) and gap.at("kind").text() == "too_short" {
+            text.add(", {place} too_short")
+          }
+
+          if leg.get("on_lap_of") is some(adult) { text.add(", {place} lap P{adult.int()}") }
+          for service in leg.at("services").items() {
+            text.add(", {place} {service.at("code").text()} {service.at("remarks").json()}")
+          }
+        }
+      }
+    }
+
+    text
+  })
+}
+
+test "remarks are reread" with scenarios {
+  export = [
+    booking("READ1A", ["MOREAU/JEAN MR", "MOREAU/JULIE MRS"], [outbound], ["WCHC -MOREAU/J"]),
+    booking(
+      "READ1B",
+      [ann],
+      [outbound, home],
+      ["VGML", "SSR WCHR ZZ HK1 LHRJFK0001Y01MAR-1LEE/ANNMRS"],
+    ),
+    booking("READ1C", [ann], [outbound], ["OSI PAX CANNOT WALK"]),
+    booking("READ1D", [ann, bo], [outbound], ["WCHR"]),
+  ]
+  decisions = [
+    decision("READ1A", "6ba32445ea34d8f7", `"reread":1,"as":"WCHC /P2"`),
+    decision("READ1B", "b6db432004e3432a", `"reread":2,"as":"WCHR /S1"`),
+    decision("READ1C", "7791711fee4e2ba5", `"reread":1,"as":"WCHC /P1"`),
+    decision("READ1D", "a92b25e0baed11bf", `"reread":1,"as":"WCHR /P5"`),
+  ]
+  run_on(export, decisions, ran => {
+    expect ran == CommandResult {
+      stdout: "3 upcoming, 0 historical, 1 held; 1 item to review; decisions applied: 4 of 4\n",
+    }
+
+    expect orders("upcoming") == [
+      "READ1A, P2S1 WCHC [1]",
+      "READ1B, P1S1 VGML [1], P1S1 WCHR [2], P1S2 VGML [1]",
+      "READ1C, P1S1 WCHC [1]",
+    ]
+    expect queue() == ["READ1D no_such_traveler true WCHR /P5"]
+    expect fields("review", ["version"]) == ["a92b25e0baed11bf"]
+  })
+}
+
+test "remarks are dismissed" with scenarios {
+  export = [
+    booking(
+      "DISM2A",
+      ["BLINDELL/AL MR"],
+      [outbound],
+      ["CTCM -BLINDELL/AL .4412345", "ADTK .BY 01FEB"],
+    ),
+    booking("DISM2B", [ann], [outbound], ["VGML", "KSML"]),
+    booking("DISM2C", [ann, bo, eve], [outbound], ["INFT /P1", "INFT /P2"]),
+  ]
+  decisions = [
+    decision("DISM2A", "0758a67e40803392", `"dismiss":1`),
+    decision("DISM2A", "0758a67e40803392", `"dismiss":2`),
+    decision("DISM2B", "acedbb7e7a993422", `"dismiss":1`),
+    decision("DISM2C", "f686f8a2ce9d951c", `"dismiss":1`),
+  ]
+  run_on(export, decisions, ran => {
+    expect ran == CommandResult {
+      stdout: "3 upcoming, 0 historical, 0 held; 0 items to review; decisions applied: 4 of 4\n",
+    }
+
+    expect orders("upcoming")
+      == ["DISM2A", "DISM2B, P1S1 KSML [2]", "DISM2C, P3S1 lap P2, P3S1 INFT [2]"]
+    expect fields("outcomes", ["was"])
+      == ["CTCM -BLINDELL/AL .4412345", "ADTK .BY 01FEB", "VGML", "INFT /P1"]
+  })
+}
+
+test "remarks are added" with scenarios {
+  export = [
+    booking("ADD3A", [ann, bo, eve], [outbound, home], ["VGML /P1"]),
+    booking("ADD3B", [ann, bo, eve, "LEE/FAY (INF)"], [outbound], []),
+  ]
+  decisions = [
+    decision("ADD3A", "a6854f165e0245a7", `"add":"INFT /P2 /S1"`),
+    decision("ADD3B", "801ecfeabb92c9fb", `"add":"INFT /P1,3"`),
+    decision("ADD3A", "a6854f165e0245a7", `"add":"INFT /P1 /S2"`),
+    decision("ADD3B", "801ecfeabb92c9fb", `"add":"INFT /P1,4"`),
+  ]
+  run_on(export, decisions, ran => {
+    expect ran == CommandResult {
+      stdout: "1 upcoming, 0 historical, 1 held; 1 item to review; decisions applied: 4 of 4\n",
+    }
+
+    expect orders("upcoming") == [
+      "ADD3A, P1S1 VGML [1], P1S2 VGML [1], P3S1 lap P2, P3S1 INFT [2], P3S2 lap P1, P3S2 INFT [3]",
+    ]
+    expect queue() == ["ADD3B lap_taken true"]
+  })
+}
+
+test "items are accepted" with scenarios {
+  too_soon = from_dublin.replace("T11:00", "T09:40").replace("T14:00", "T12:40")
+  alternative = to_dublin.replace("ZZ5", "ZZ7").replace(":00:00Z", ":10:00Z").replace("HK", "HL")
+  export = [
+    booking("TAKE4A", [ann], [outbound, waitlist_home], ["WCHR /S2"]),
+    booking("TAKE4B", [ann], [to_dublin, too_soon, alternative], []),
+    booking("TAKE4C", [ann], [outbound, waitlist_home], ["WCHR /S2"]),
+  ]
+  decisions = [
+    decision("TAKE4A", "cbc2ec0a34f64e6c", accept("assistance_unconfirmed", 1, [1])),
+    decision("TAKE4B", "7a4c5225aa3bab42", accept("connection_too_short", 1, [1, 2])),
+    decision("TAKE4B", "7a4c5225aa3bab42", accept("unconfirmed_alternative", 1, [3])),
+    decision("TAKE4C", "90d1bb92bc8fbe13", accept("assistance_unconfirmed", 1, [2])),
+  ]
+  run_on(export, decisions, ran => {
+    expect ran == CommandResult {
+      stdout: "2 upcoming, 0 historical, 1 held; 1 item to review; decisions applied: 3 of 4\n",
+    }
+
+    expect outcomes() == ["1 applied", "2 applied", "3 applied", "4 no_match"]
+    expect orders("upcoming") == ["TAKE4A, P1S2 WCHR [1]", "TAKE4B, P1S2 too_short"]
+    expect queue() == ["TAKE4C assistance_unconfirmed true"]
+  })
+}
+
+test "assistance codes and laps can't be waived" with scenarios {
+  canceled = outbound.replace(`"HK"`, `"XX","names":[1]`)
+  export = [
+    booking("KEEP5A", [ann, bo], [outbound], ["SSR WCHR"]),
+    booking("KEEP5B", [ann, bo], [outbound], ["WCHR", "BLND"]),
+    booking("KEEP5C", [ann, eve], [outbound, canceled], []),
+  ]
+  decisions = [
+    decision("KEEP5A", "d727da59a904831c", `"dismiss":1`),
+    decision("KEEP5B", "862f00de9d485b1d", `"reread":1,"as":"VGML /P1"`),
+    decision("KEEP5B", "862f00de9d485b1d", `"reread":2,"as":"DEAF /P1"`),
+    decision("KEEP5C", "f72fcf9db8fa9012", accept("lap_in_doubt", 2, [1])),
+    decision("KEEP5C", "f72fcf9db8fa9012", accept("canceled_and_active", 1, [1])),
+  ]
+  run_on(export, decisions, ran => {
+    expect ran == CommandResult {
+      stdout: "0 upcoming, 0 historical, 3 held; 4 items to review; decisions applied: 1 of 5\n",
+    }
+
+    expect outcomes() == ["1 refused", "2 refused", "3 refused", "4 refused", "5 applied"]
+    expect queue().last() == "KEEP5C lap_in_doubt true"
+  })
+}
+
+test "decisions that no longer fit the export" with scenarios {
+  export = [
+    booking("OLD6A", [bo, ann], [outbound], []),
+    booking("OLD6B", [ann], [outbound, home], ["OSI VIP"]),
+    booking("OLD6C", [ann], [outbound], ["VGML"]),
+  ]
+  decisions = [
+    decision("OLD6A", "71cf22466d959247", `"add":"WCHR /P1"`),
+    decision("OLD6B", "85eded75e301faac", `"dismiss":1`),
+    decision("GONE6", "18a9327f66f95e5c", `"dismiss":1`),
+    decision("OLD6C", "60f78b9825880210", `"dismiss":2`),
+  ]
+  run_on(export, decisions, ran => {
+    expect ran == CommandResult {
+      stdout: "2 upcoming, 0 historical, 1 held; 3 items to review; decisions applied: 0 of 4\n",
+    }
+
+    expect outcomes() == ["1 stale", "2 stale", "3 no_booking", "4 no_match"]
+    expect orders("held") == ["OLD6A"]
+    expect queue() == [
+      "OLD6A stale_decision true 1",
+      "OLD6B not_a_service false OSI VIP",
+      "OLD6B stale_decision false 2",
+    ]
+  })
+}
+
+test "malformed decisions" with scenarios {
+  export = [
+    booking("BAD7A", [ann], [outbound], ["OSI VIP", "RMK PAID", "RMK CALLED", "RMK EMAILED"]),
+  ]
+  version = "7f1a711eb14d2908"
+  decisions = [
+    decision("BAD7A", version, `"dismiss":1`),
+    decision("BAD7A", version, `"reread":1,"as":"VGML"`),
+    decision("BAD7A", version, `"dismiss":2,"add":"VGML"`),
+    decision("BAD7A", version, `"dismiss":3`, reason: " "),
+    decision("BAD7A", version, `"reread":4`),
+    decision("BAD7A", version, `"ad":"WCHR"`),
+  ]
+  run_on(export, decisions, ran => {
+    expect ran.exit_code == 1 and ran.stdout == "" and read_file("out/review.jsonl") is none
+    expect ran.stderr.lines().map(line => "{line.words().get(1) else ""}")
+      == ["decided:2:", "decided:3:", "decided:4:", "decided:5:", "decided:6:", "nothing"]
+  })
+}
+
+test "white space is ignored, and an acceptance waits for a later line" with scenarios {
+  line = booking("LATE8A", [ann], [to_dublin, from_dublin, waitlist_home], ["WCHR /S3"])
+  waiver = decision("LATE8A", "ef8e3fadff6cce82", accept("assistance_unconfirmed", 1, [2]))
+  request = decision("LATE8A", "ef8e3fadff6cce82", `"add":"WCHR /S1"`)
+  run_on(["  {line} \r"], ["", waiver, "", request], ran => {
+    expect ran == CommandResult {
+      stdout: "1 upcoming, 0 historical, 0 held; 0 items to review; decisions applied: 2 of 2\n",
+    }
+
+    expect outcomes() == ["2 applied", "4 applied"]
+    expect orders("upcoming") == ["LATE8A, P1S1 WCHR [2], P1S3 WCHR [1]"]
+  })
+}
