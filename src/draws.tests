@@ -108,7 +108,7 @@ fn draw_entry(edit rng: Rng, earlier: [Entry]) -> Entry {
   }
 }
 
-fn draw_request(edit rng: Rng, entries: [Entry]) -> Request {
+pub fn draw_request(edit rng: Rng, entries: [Entry]) -> Request {
   var request = Request { code: one_of(edit rng, Code.all), is_for_all: rng.chance(0.2) }
   while rng.chance(0.35) {
     request.travelers.push(one_of(edit rng, [1, 1, 1, 2, 2, 3, 4, 5]))
