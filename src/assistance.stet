@@ -3,7 +3,7 @@ import ./bookings { Booking }
 import ./flights { Flight }
 import ./itineraries { Itinerary, are_exact }
 import ./pairings { Pairing, is_active }
-import ./review { Issue, any_holds }
+import ./review { Issue, any_holds_firmly }
 import ./services { Services }
 
 // The traveler is confirmed on this entry, and it lacks an assistance code that one of their
@@ -24,10 +24,33 @@ pub spec fn is_unassisted(
     }
 }
 
-pub spec fn has_unassisted(booking: Booking, services: Services) -> Bool {
-  any traveler: Size, entry: Size {
-    traveler < booking.names.size and is_unassisted(booking.flights, services, traveler, entry)
-  }
+// Each traveler with such an entry has one hold that a reviewer can waive, and there's no other.
+pub spec fn queues_unassisted(booking: Booking, services: Services, issues: [Issue]) -> Bool {
+  (every issue in issues {
+    if issue.is_waivable() { lists_unassisted(booking, services, issue) }
+  })
+    and (every traveler: Size, entry: Size {
+      if traveler < booking.names.size
+          and is_unassisted(booking.flights, services, traveler, entry) {
+        any issue in issues { issue.is_waivable() and issue.traveler == traveler }
+      }
+    })
+    and every issue in issues {
+      every other in issues {
+        if issue.is_waivable() and other.is_waivable() and issue.traveler == other.traveler {
+          issue == other
+        }
+      }
+    }
+}
+
+spec fn lists_unassisted(booking: Booking, services: Services, issue: Issue) -> Bool {
+  issue.problem == :assistance_unconfirmed
+    and issue.holds_order
+    and issue.traveler is some(traveler)
+    and traveler < booking.names.size
+    and issue.entries.first() is some(entry)
+    and is_unassisted(booking.flights, services, traveler, entry)
 }
 
 // The export can't show which confirmed flights a waitlist stands for, so all of them count.
@@ -37,10 +60,28 @@ pub fn unconfirmed_assistance(
   services: Services,
 ) -> List<Issue> {
   proved require are_exact(booking, itineraries)
-  claim any_holds(result) == has_unassisted(booking, services)
+  claim queues_unassisted(booking, services, result) and not any_holds_firmly(result)
 
   var issues = List<Issue>()
   for traveler, itinerary in itineraries {
+    invariant every issue in issues {
+      lists_unassisted(booking, services, issue)
+        and issue.traveler is some(done)
+        and done < traveler
+    }
+
+    invariant every done: Size, entry: Size {
+      if done < traveler and is_unassisted(booking.flights, services, done, entry) {
+        any issue in issues { issue.traveler == done }
+      }
+    }
+
+    invariant every issue in issues {
+      every other in issues {
+        if issue.traveler == other.traveler { issue == other }
+      }
+    }
+
     entries = unassisted_entries(booking.flights, itinerary, services, traveler)
     if not entries.is_empty() {
       issues.push(Issue { problem: :assistance_unconfirmed, holds_order: true, traveler, entries })

@@ -8,7 +8,7 @@ import ./journeys {
 }
 import ./limits { Limits }
 import ./pairings { active_entries, is_active, is_contradicted, is_in_order, leaves_before }
-import ./review { Issue, Problem, any_holds }
+import ./review { Issue, Problem, any_holds, none_waivable }
 
 // The alternatives are among the entries too. They come last, each as a journey of its own.
 pub data Itinerary { entries: List<Size>, journeys: List<Journey>, alternatives: List<Size> }
@@ -113,7 +113,7 @@ pub fn Itinerary.journey_with(self, entry: Size) -> read Journey {
 }
 
 pub fn Itinerary.issues(self, flights: [Flight], traveler: Size) -> List<Issue> {
-  claim not any_holds(result)
+  claim not any_holds(result) and none_waivable(result)
 
   var issues = @entries
     .filter(entry => is_contradicted(flights, entry, traveler))

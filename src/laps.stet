@@ -10,7 +10,7 @@ import ./placing {
   are_flights_clear, are_known, entries_meant, is_given, is_increasing, is_meant, travelers_given,
 }
 import ./remarks { Remark, Who }
-import ./review { Issue, Problem, any_holds }
+import ./review { Issue, Problem, any_holds, none_waivable }
 
 // What an INFT remark says. It may name no adult.
 pub data LapRequest { infant: Size, entries: List<Size>, adult: Size? }
@@ -82,6 +82,7 @@ pub fn link_infants(booking: Booking, itineraries: [Itinerary], requests: [LapRe
   claim none_shared(booking.flights, result.links)
   claim are_as_meant(booking, requests, result.links)
   claim any_holds(result.issues) == not can_link_all(booking, requests)
+  claim none_waivable(result.issues)
   claim any_holds(result.issues)
     or has_lap_in_doubt(booking, requests) != all_leave_together(booking.flights, result.links)
 
@@ -98,6 +99,7 @@ pub fn link_infants(booking: Booking, itineraries: [Itinerary], requests: [LapRe
     }
 
     invariant none_shared(booking.flights, laps.links)
+    invariant none_waivable(laps.issues)
     invariant are_as_meant(booking, requests, laps.links)
     invariant if can_link_all(booking, requests) { laps.issues.is_empty() }
     invariant every linked, _ in laps.links { infants[..at].has(linked) }
@@ -305,6 +307,7 @@ fn is_promised(flights: [Flight], requests: [LapRequest], lap: Pairing) -> Bool 
 // An adult who is booked on the infant's flight may still not be aboard. The draft keeps the link.
 pub fn laps_in_doubt(flights: [Flight], links: Map<Pairing, Pairing>) -> List<Issue> {
   claim any_holds(result) == not all_leave_together(flights, links)
+  claim none_waivable(result)
 
   var issues = List<Issue>()
   for infant, lap in links {
@@ -331,7 +334,7 @@ pub fn left_out_infants(
   itineraries: [Itinerary],
   links: Map<Pairing, Pairing>,
 ) -> List<Issue> {
-  claim not any_holds(result)
+  claim not any_holds(result) and none_waivable(result)
 
   var issues = List<Issue>()
   for traveler, name in booking.names {

@@ -154,14 +154,14 @@ proof fn order_has_assistance(booking: Booking, remarks: [Text?], plan: Plan, or
   require order.follows(booking, plan),
     records_just_what_is_asked(booking, plan.itineraries, remarks, plan.services)
   require places_or_queues(booking, plan.itineraries, remarks, plan.issues)
-  claim plan.is_held() or has_all_assistance(remarks, order)
+  claim any_holds_firmly(plan.issues) or has_all_assistance(remarks, order)
 
   prove every pairing: Pairing, index: Size, request: Request {
     if pairing.traveler < booking.names.size
         and is_active(booking.flights, pairing.entry, pairing.traveler)
         and request.category == :assistance
         and plan.services.records(pairing, index, request) {
-      any leg in order.travelers[pairing.traveler].legs() { leg.assists(index) }
+      any leg in order.travelers[pairing.traveler].legs() { leg.assists(index, request.code) }
     }
   } by {
     legs_are_pairings(booking, plan, order, pairing)
@@ -203,9 +203,7 @@ proof fn legs_confirm_assistance(booking: Booking, plan: Plan, traveler: Size, l
 
 proof fn order_confirms_assistance(booking: Booking, plan: Plan, order: Order) {
   require order.follows(booking, plan)
-  claim confirms_assistance(order, [], []) == not has_unassisted(booking, plan.services)
-
-  prove every index, traveler in order.travelers {
+  claim every index, traveler in order.travelers {
     is_assistance_confirmed(traveler.legs()) == every entry: Size {
       not is_unassisted(booking.flights, plan.services, index, entry)
     }
@@ -214,24 +212,75 @@ proof fn order_confirms_assistance(booking: Booking, plan: Plan, order: Order) {
   }
 }
 
+// An acceptance takes no remark out of the queue, and lifts no firm hold.
+proof fn settling_keeps_issues(
+  booking: Booking,
+  remarks: [Text?],
+  plan: Plan,
+  decisions: [Decision],
+  settled: Settled,
+) {
+  require settled.settles(booking, decisions, plan.issues)
+  require places_or_queues(booking, plan.itineraries, remarks, plan.issues)
+  require plan.services.queues_clashes(plan.issues)
+  claim places_or_queues(booking, plan.itineraries, remarks, settled.queue)
+  claim plan.services.queues_clashes(settled.queue)
+
+  prove every issue in plan.issues {
+    if is_accepted(booking, decisions, issue) {
+      issue.traveler is not none and issue.problem.is_acceptable()
+    }
+  }
+}
+
+proof fn settling_waives_assistance(
+  booking: Booking,
+  plan: Plan,
+  order: Order,
+  decisions: [Decision],
+  settled: Settled,
+) {
+  require order.follows(booking, plan), queues_unassisted(booking, plan.services, plan.issues)
+  require settled.settles(booking, decisions, plan.issues),
+    are_judged(booking, decisions, settled.verdicts)
+  claim any_holds(settled.queue)
+    == (any_holds_firmly(plan.issues)
+      or has_vital_stale(booking, decisions)
+      or not confirms_assistance(order, decisions, settled.verdicts))
+
+  order_confirms_assistance(booking, plan, order)
+  prove every issue in plan.issues {
+    if is_accepted(booking, decisions, issue) {
+      issue.traveler is not none and issue.problem.is_acceptable()
+    }
+  }
+
+  prove every issue in plan.issues {
+    if issue.is_waivable() and issue.traveler is some(traveler) {
+      is_accepted(booking, decisions, issue) == is_waived(decisions, settled.verdicts, traveler)
+    }
+  }
+}
+
 proof fn order_keeps_remarks(
   booking: Booking,
   remarks: [Text?],
   plan: Plan,
   order: Order,
+  queue: [Issue],
   review: [ReviewItem],
 ) {
   require order.follows(booking, plan)
   require records_just_what_is_asked(booking, plan.itineraries, remarks, plan.services)
-  require places_or_queues(booking, plan.itineraries, remarks, plan.issues)
-  require plan.services.queues_clashes(plan.issues)
-  require review.size == plan.issues.size
-  require every at, issue in plan.issues { review[at].reports(booking, remarks, issue) }
+  require places_or_queues(booking, plan.itineraries, remarks, queue)
+  require plan.services.queues_clashes(queue)
+  require review.size == queue.size
+  require every at, issue in queue { review[at].reports(booking, remarks, issue) }
   claim queues_clashing_meals(booking, remarks, plan.itineraries, review)
   claim keeps_every_remark(booking, remarks, order, review)
 
   prove every pairing: Pairing, index: Size {
-    if has_clash(plan.issues, index, pairing) {
+    if has_clash(queue, index, pairing) {
       any item in review { item.is_clash(booking, remarks, index, pairing) }
     }
   }

@@ -242,15 +242,25 @@ spec fn has_all_assistance(remarks: [Text?], order: Order) -> Bool {
   every index, remark in remarks {
     if remark is some(text) and category_of_remark(text) == :assistance {
       any traveler in order.travelers {
-        any leg in traveler.legs() { leg.assists(index) }
+        any leg in traveler.legs() { leg.assists(index, code_of_remark(text)) }
       }
     }
   }
 }
 
-spec fn Leg.assists(self, remark: Int) -> Bool {
+spec fn has_exported_assistance(booking: Booking, order: Order) -> Bool {
+  every index, text in booking.remarks {
+    if category_of_remark(text) == :assistance {
+      any traveler in order.travelers {
+        any leg in traveler.legs() { leg.assists(index, code_of_remark(text)) }
+      }
+    }
+  }
+}
+
+spec fn Leg.assists(self, remark: Int, code: Text) -> Bool {
   any service in @services {
-    service.kind == :assistance and service.remarks.has(remark + 1)
+    service.kind == :assistance and service.code == code and service.remarks.has(remark + 1)
   }
 }
 

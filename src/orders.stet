@@ -2,7 +2,7 @@
 part order_rules, order_proofs
 
 import json { Json }
-import ./assistance { has_unassisted, is_unassisted }
+import ./assistance { is_unassisted, queues_unassisted }
 import ./bookings { Booking }
 import ./codes { Category }
 import ./decisions { Decision }
@@ -20,10 +20,13 @@ import ./plans {
   Plan, Standing, are_lap_requests, asks, can_place, has_vital_unplaced, make_plan,
   places_or_queues, records_just_what_is_asked,
 }
-import ./remarks { category_of_remark }
-import ./review { Issue, Problem }
+import ./remarks { category_of_remark, code_of_remark }
+import ./review { Issue, Problem, any_holds, any_holds_firmly }
 import ./services { Request, has_clash, has_remark }
-import ./settling { Verdict, decided_remarks, has_vital_stale, is_waived, settle }
+import ./settling {
+  Settled, Verdict, are_decided, are_judged, decided_remarks, has_vital_stale, is_accepted,
+  is_dismissed, is_waived, records_dismissals, settle,
+}
 
 pub data Order { locator: Text, travelers: List<Traveler> }
 
@@ -100,6 +103,10 @@ pub fn remodel(
   as_of: Moment,
   decisions: [Decision] = [],
 ) -> Remodeled {
+  // Only a decision for this version of the booking is applied, and only those change its remarks.
+  claim are_judged(booking, decisions, result.verdicts)
+  claim are_decided(booking, decisions, result.remarks)
+
   // Each active pairing is there once, just as the booking has it.
   claim has_each_pairing_once(booking, result.order)
   claim copies_booking(booking, result.order)
@@ -119,11 +126,18 @@ pub fn remodel(
   claim has_just_what_is_asked(booking, result.remarks, result.order, result.itineraries)
   claim result.standing == :held or has_all_assistance(result.remarks, result.order)
 
+  // No decision releases an order without an assistance code that the export asks for.
+  claim result.standing == :held or has_exported_assistance(booking, result.order)
+
   // Nobody's assistance depends on a waitlist clearing, unless a reviewer has accepted that.
   claim result.standing == :held or confirms_assistance(result.order, decisions, result.verdicts)
 
   // No remark vanishes, and nor does a meal that's left off just one of its flights.
   claim keeps_every_remark(booking, result.remarks, result.order, result.review)
+  claim every index, remark in result.remarks {
+    if remark is none { is_dismissed(booking, decisions, result.verdicts, index) }
+  }
+
   claim queues_clashing_meals(booking, result.remarks, result.itineraries, result.review)
 
   // An order is held only when it has to be, and for a reason that's in the queue.
@@ -147,10 +161,12 @@ pub fn remodel(
   proof order_keeps_rules(booking, plan, order)
   proof order_has_services(booking, remarks, plan, order)
   proof order_has_assistance(booking, remarks, plan, order)
-  proof order_confirms_assistance(booking, plan, order)
   settled = settle(booking, decisions, plan.issues)
+  proof records_dismissals(booking, decisions, settled.verdicts, remarks)
+  proof settling_keeps_issues(booking, remarks, plan, decisions, settled)
+  proof settling_waives_assistance(booking, plan, order, decisions, settled)
   review = settled.queue.map(issue => review_item(booking, remarks, issue))
-  proof order_keeps_remarks(booking, remarks, plan, order, review)
+  proof order_keeps_remarks(booking, remarks, plan, order, settled.queue, review)
   Remodeled {
     order,
     standing: plan.standing(booking, settled.queue, as_of),

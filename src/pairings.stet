@@ -1,7 +1,7 @@
 // Decides which flight entries each traveler is still booked on. An entry is an index into the
 // booking's flights, which the old system lists in the order that they were added.
 import ./flights { Flight }
-import ./review { Issue, any_holds }
+import ./review { Issue, any_holds, none_waivable }
 
 // One traveler on one flight.
 pub data Pairing { traveler: Size, entry: Size }
@@ -143,7 +143,7 @@ pub spec fn has_unclear_day(flights: [Flight]) -> Bool {
 // The export doesn't say which offset is the airport's own. A wrong guess could discard a flight,
 // or put an infant with an adult who flies on another day, so each of these holds the order.
 pub fn unclear_days(flights: [Flight]) -> List<Issue> {
-  claim any_holds(result) == has_unclear_day(flights)
+  claim any_holds(result) == has_unclear_day(flights) and none_waivable(result)
 
   var issues = List<Issue>()
   for entry, flight in flights {

@@ -57,7 +57,9 @@ pub spec fn places_or_queues(
         has_a_flight(booking, itineraries, text)
       } else {
         any issue in issues {
-          issue.remark == index and issue.holds_order == holds_if_unplaced(booking, text)
+          issue.remark == index
+            and issue.traveler is none
+            and issue.holds_order == holds_if_unplaced(booking, text)
         }
       }
     }
@@ -68,6 +70,7 @@ spec fn has_a_flight(booking: Booking, itineraries: [Itinerary], text: Str) -> B
   any pairing: Pairing, request: Request {
     asks(booking, itineraries, text, pairing, request)
       and request.category == category_of_remark(text)
+      and request.code == code_of_remark(text)
       and pairing.traveler < booking.names.size
       and is_active(booking.flights, pairing.entry, pairing.traveler)
   }
@@ -127,7 +130,7 @@ proof fn shows_a_flight(
   request: Request,
 ) {
   require asks(booking, itineraries, text, pairing, request)
-  require request.category == category_of_remark(text)
+  require request.category == category_of_remark(text), request.code == code_of_remark(text)
   require pairing.traveler < booking.names.size,
     is_active(booking.flights, pairing.entry, pairing.traveler)
   claim has_a_flight(booking, itineraries, text)

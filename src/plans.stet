@@ -1,7 +1,7 @@
 // Makes every decision about one booking. The orders module only writes them out.
 part plan_rules
 
-import ./assistance { has_unassisted, unconfirmed_assistance }
+import ./assistance { queues_unassisted, unconfirmed_assistance }
 import ./bookings { Booking }
 import ./itineraries { Itinerary, all_grouped, are_exact }
 import ./laps {
@@ -12,8 +12,10 @@ import ./laps {
 import ./limits { Limits }
 import ./pairings { Pairing, has_unclear_day, is_active, unclear_days }
 import ./placing { can_serve, place_service, serves }
-import ./remarks { category_of_remark, is_vital, notes_unlisted_infant, read_remark }
-import ./review { Issue, Problem, any_holds }
+import ./remarks {
+  category_of_remark, code_of_remark, is_vital, notes_unlisted_infant, read_remark,
+}
+import ./review { Issue, Problem, any_holds, any_holds_firmly, none_waivable }
 import ./services { Request, Services, is_asked_by, request_in }
 
 pub data Plan {
@@ -29,17 +31,17 @@ pub data Plan {
 pub fn make_plan(booking: Booking, remarks: [Text?], limits: Limits) -> Plan {
   claim are_exact(booking, result.itineraries)
   claim all_grouped(booking, limits, result.itineraries)
-  claim result.is_held() or all_linked(booking, result.laps)
-  claim result.is_held() or all_leave_together(booking.flights, result.laps)
+  claim any_holds_firmly(result.issues) or all_linked(booking, result.laps)
+  claim any_holds_firmly(result.issues) or all_leave_together(booking.flights, result.laps)
   claim none_shared(booking.flights, result.laps)
   claim are_lap_requests(booking, result.itineraries, remarks, result.lap_requests)
   claim are_as_meant(booking, result.lap_requests, result.laps)
   claim records_just_what_is_asked(booking, result.itineraries, remarks, result.services)
   claim places_or_queues(booking, result.itineraries, remarks, result.issues)
   claim result.services.queues_clashes(result.issues)
-  claim result.is_held()
+  claim queues_unassisted(booking, result.services, result.issues)
+  claim any_holds_firmly(result.issues)
     == (has_vital_unplaced(booking, result.itineraries, remarks)
-      or has_unassisted(booking, result.services)
       or not can_link_all(booking, result.lap_requests)
       or has_lap_in_doubt(booking, result.lap_requests)
       or has_unclear_day(booking.flights))
@@ -76,6 +78,7 @@ fn place_remarks(booking: Booking, itineraries: [Itinerary], remarks: [Text?]) -
   claim places_or_queues(booking, itineraries, remarks, result.issues)
   claim are_lap_requests(booking, itineraries, remarks, result.lap_requests)
   claim any_holds(result.issues) == has_vital_unplaced(booking, itineraries, remarks)
+  claim none_waivable(result.issues)
 
   var services = Services(), lap_requests = List<LapRequest>(), issues = List<Issue>()
   for index, remark in remarks {
@@ -143,8 +146,6 @@ fn place_remark(booking: Booking, itineraries: [Itinerary], text: Str) -> Placem
   proof shows_a_flight(booking, itineraries, text, pairings[0], request)
   Placement { request, pairings, lap_request }
 }
-
-pub spec fn Plan.is_held(self) -> Bool { any_holds(@issues) }
 
 pub type Standing = upcoming | historical | held
 

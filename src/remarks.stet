@@ -54,7 +54,9 @@ fn has_digit(word: Str) -> Bool { word.bytes.any(c => c.is_digit()) }
 // Fails with a Problem unless this asks for a service or a lap. A word that can't be read is never
 // skipped, since the remark would then apply to more flights than it was meant for.
 pub fn read_remark(text: Str) -> Remark {
-  claim if succeeds { result.category == category_of_remark(text) }
+  claim if succeeds {
+    result.category == category_of_remark(text) and result.code == code_of_remark(text)
+  }
 
   parts = split_remark(text)
   category = category_of(parts.code)

@@ -45,3 +45,23 @@ pub data Issue {
 pub spec fn any_holds(issues: [Issue]) -> Bool {
   any issue in issues { issue.holds_order }
 }
+
+pub spec fn Problem.is_acceptable(self) -> Bool {
+  self is :flights_overlap | :connection_too_short | :canceled_and_active | :unconfirmed_alternative
+    | :infant_left_out | :assistance_unconfirmed
+}
+
+// Accepting this issue could lift a hold. A decision can't name one that has no traveler.
+pub spec fn Issue.is_waivable(self) -> Bool {
+  @traveler is not none
+    and (@problem == :assistance_unconfirmed or (@holds_order and @problem.is_acceptable()))
+}
+
+pub spec fn none_waivable(issues: [Issue]) -> Bool {
+  every issue in issues { not issue.is_waivable() }
+}
+
+// The order is held whatever a reviewer accepts.
+pub spec fn any_holds_firmly(issues: [Issue]) -> Bool {
+  any issue in issues { issue.holds_order and not issue.is_waivable() }
+}

@@ -2,7 +2,7 @@
 import ./codes { Category }
 import ./pairings { Pairing }
 import ./remarks { Remark }
-import ./review { Issue, Problem, any_holds }
+import ./review { Issue, Problem, any_holds, none_waivable }
 
 // What a remark asks for, whoever it's for.
 pub data Request { category: Category, code: Text, note: Text? }
@@ -144,7 +144,7 @@ pub spec fn has_clash(issues: [Issue], index: Size, pairing: Pairing) -> Bool {
 }
 
 pub fn Services.issues(self) -> List<Issue> {
-  claim not any_holds(result)
+  claim not any_holds(result) and none_waivable(result)
   claim @queues_clashes(result)
 
   var issues = List<Issue>()
@@ -162,7 +162,7 @@ pub fn Services.issues(self) -> List<Issue> {
 }
 
 fn issues_on(pairing: Pairing, services: [Service]) -> List<Issue> {
-  claim not any_holds(result)
+  claim not any_holds(result) and none_waivable(result)
   claim every index: Size, request: Request, other_index: Size, other: Request {
     if has_remark(services, index, request)
         and has_remark(services, other_index, other)
@@ -191,7 +191,7 @@ fn issues_on(pairing: Pairing, services: [Service]) -> List<Issue> {
 }
 
 fn issues_for(problem: Problem, remarks: [Size], pairing: Pairing) -> List<Issue> {
-  claim not any_holds(result)
+  claim not any_holds(result) and (problem == :assistance_unconfirmed or none_waivable(result))
   claim if problem == :meals_conflict {
     every index in remarks { has_clash(result, index, pairing) }
   }

@@ -7,7 +7,7 @@ import ./bookings { Booking }
 import ./decisions { Decision, Item, Written }
 import ./plans { holds_if_unplaced }
 import ./remarks { category_of_remark, code_of_remark, is_vital, notes_unlisted_infant }
-import ./review { Issue }
+import ./review { Issue, Problem, any_holds }
 
 pub type Outcome = no_booking | stale | refused | no_match | applied
 pub Outcome is Json
@@ -19,6 +19,9 @@ pub Verdict is Json
 
 // Returns the outcome of a decision that the export alone rules out.
 fn obstacle(booking: Booking, decision: Decision) -> Outcome? {
+  claim (result is none) == is_allowed(booking, decision)
+  claim (result == :stale) == is_stale(booking, decision) and result != :applied
+
   if decision.written.locator != booking.locator { return :no_booking }
   if decision.written.version != booking.version { return :stale }
 
@@ -44,8 +47,13 @@ fn can_be_accepted(problem: Str) -> Bool {
 
 // Returns the remarks as the decisions leave them. A dismissed one is none, and keeps its place.
 pub fn decided_remarks(booking: Booking, decisions: [Decision]) -> List<Text?> {
+  claim are_decided(booking, decisions, result)
+  claim keeps_assistance_codes(booking, result)
+
   var remarks: List<Text?> = booking.remarks.map(text => some(text))
-  for decision in decisions {
+  for at, decision in decisions {
+    invariant are_decided(booking, decisions[..at], remarks)
+
     if obstacle(booking, decision) is not none { continue }
     match decision.action {
       :reread(number, text) => remarks[number - 1] = text
@@ -63,8 +71,18 @@ pub data Settled { queue: List<Issue>, verdicts: List<Verdict> }
 // The issues are those of the booking with its decided remarks, so the order of the decisions
 // doesn't matter to an acceptance.
 pub fn settle(booking: Booking, decisions: [Decision], issues: [Issue]) -> Settled {
+  claim are_judged(booking, decisions, result.verdicts)
+  claim result.settles(booking, decisions, issues)
+
   var accepted = Set<Item>(), stale = List<Issue>()
-  for decision in decisions {
+  for at, decision in decisions {
+    invariant any_holds(stale) == has_vital_stale(booking, decisions[..at])
+    invariant every item: Item {
+      accepted.has(item) == any done in decisions[..at] {
+        is_allowed(booking, done) and done.action == :accept(item)
+      }
+    }
+
     match obstacle(booking, decision) {
       none => if decision.action is :accept(item) { accepted.add(item) }
       some(:stale) => stale.push(stale_issue(booking, decision))
@@ -73,7 +91,20 @@ pub fn settle(booking: Booking, decisions: [Decision], issues: [Issue]) -> Settl
   }
 
   var queue = List<Issue>(), matched = Set<Item>()
-  for issue in issues {
+  for at, issue in issues {
+    invariant every done in issues[..at] {
+      is_accepted(booking, decisions, done) or queue.has(done)
+    }
+
+    invariant any_holds(queue) == any done in issues[..at] {
+      done.holds_order and not is_accepted(booking, decisions, done)
+    }
+
+    invariant every item: Item {
+      matched.has(item)
+        == (accepted.has(item) and any done in issues[..at] { is_named_by(done, item) })
+    }
+
     if not accepted.is_empty() and item_of(issue) is some(item) and accepted.has(item) {
       matched.add(item)
     } else {
@@ -88,6 +119,8 @@ pub fn settle(booking: Booking, decisions: [Decision], issues: [Issue]) -> Settl
 }
 
 fn item_of(issue: Issue) -> Item? {
+  claim every item: Item { (result == item) == is_named_by(issue, item) }
+
   traveler = try issue.traveler
   Item {
     problem: issue.problem.name,
@@ -98,12 +131,19 @@ fn item_of(issue: Issue) -> Item? {
 
 // The decision may be the only record of a request, so it holds the order as a remark would.
 fn stale_issue(booking: Booking, decision: Decision) -> Issue {
+  claim result.holds_order == has_vital_text(booking, decision)
+
   holds_order = decision.action.new_text() is some(text)
     and (is_vital(text) or notes_unlisted_infant(text, booking.names))
   Issue { problem: :stale_decision, holds_order, decision: decision.line }
 }
 
 fn verdict_on(booking: Booking, decision: Decision, matched: Set<Item>) -> Verdict {
+  claim result.judges(booking, decision)
+  claim if decision.action is :accept(item) {
+    (result.outcome == :applied) == (is_allowed(booking, decision) and matched.has(item))
+  }
+
   is_unmatched = decision.action is :accept(item) and not matched.has(item)
   outcome: Outcome = obstacle(booking, decision)
     else if is_unmatched { :no_match } else { :applied }

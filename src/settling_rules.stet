@@ -5,13 +5,146 @@ spec fn is_stale(booking: Booking, decision: Decision) -> Bool {
   decision.written.locator == booking.locator and decision.written.version != booking.version
 }
 
+// The decision is for this very version of the booking, and is one that a reviewer may make.
+spec fn is_allowed(booking: Booking, decision: Decision) -> Bool {
+  decision.written.locator == booking.locator
+    and decision.written.version == booking.version
+    and match decision.action {
+      :reread(number, text) => 1 <= number <= booking.remarks.size
+        and (category_of_remark(booking.remarks[number - 1]) != :assistance
+          or code_of_remark(text) == code_of_remark(booking.remarks[number - 1]))
+      :dismiss(number) => 1 <= number <= booking.remarks.size
+        and category_of_remark(booking.remarks[number - 1]) != :assistance
+      :add(_) => true
+      :accept(item) => any problem: Problem {
+        problem.name == item.problem and problem.is_acceptable()
+      }
+    }
+}
+
+// Each decision is on record as it was written. Only one that's allowed is applied, and it always
+// is, unless it's an acceptance, which also needs its item.
+pub spec fn are_judged(booking: Booking, decisions: [Decision], verdicts: [Verdict]) -> Bool {
+  verdicts.size == decisions.size
+    and every at, decision in decisions { verdicts[at].judges(booking, decision) }
+}
+
+spec fn Verdict.judges(self, booking: Booking, decision: Decision) -> Bool {
+  @line == decision.line
+    and @written.value == decision.written
+    and (@outcome == :stale) == is_stale(booking, decision)
+    and (if @outcome == :applied { is_allowed(booking, decision) })
+    and (if is_allowed(booking, decision) and decision.action is not :accept(_) {
+      @outcome == :applied
+    })
+    and (if @outcome == :applied and decision.action is :reread(number, _) | :dismiss(number) {
+      1 <= number <= booking.remarks.size and @was == booking.remarks[number - 1]
+    })
+}
+
+// Each of the export's remarks is as an allowed decision has it, or else is untouched. After them
+// come the added ones, in order.
+pub spec fn are_decided(booking: Booking, decisions: [Decision], remarks: [Text?]) -> Bool {
+  remarks.size >= booking.remarks.size
+    and (every index, text in booking.remarks {
+      (any decision in decisions { rewrites(booking, decision, index, remarks[index]) })
+        or (remarks[index] == text and every decision in decisions {
+          not (is_allowed(booking, decision) and decision.action.remark() == index + 1)
+        })
+    })
+    and remarks[booking.remarks.size..] == added_by(booking, decisions)
+}
+
+spec fn rewrites(booking: Booking, decision: Decision, index: Size, remark: Text?) -> Bool {
+  is_allowed(booking, decision) and match decision.action {
+    :reread(number, text) => number == index + 1 and remark == text
+    :dismiss(number) => number == index + 1 and remark is none
+    else => false
+  }
+}
+
+spec fn added_by(booking: Booking, decisions: [Decision]) -> [Text?] {
+  claim every remark in result { remark is not none }
+
+  last = decisions.last() else return []
+  before = added_by(booking, decisions[..decisions.size - 1])
+  if is_allowed(booking, last) and last.action is :add(text) {
+    before + [some(text)]
+  } else {
+    before
+  }
+}
+
+// Each remark that the export has with an assistance code is still there with that code.
+pub spec fn keeps_assistance_codes(booking: Booking, remarks: [Text?]) -> Bool {
+  every index, was in booking.remarks {
+    if category_of_remark(was) == :assistance {
+      index < remarks.size
+        and remarks[index] is some(text)
+        and code_of_remark(text) == code_of_remark(was)
+    }
+  }
+}
+
+// An applied decision dismisses this remark, and its verdict has the remark's text.
+pub spec fn is_dismissed(
+  booking: Booking,
+  decisions: [Decision],
+  verdicts: [Verdict],
+  index: Size,
+) -> Bool {
+  index < booking.remarks.size and any at, decision in decisions {
+    decision.action is :dismiss(number)
+      and number == index + 1
+      and verdicts.get(at) is some(verdict)
+      and verdict.outcome == :applied
+      and verdict.written.value == decision.written
+      and verdict.was == booking.remarks[index]
+  }
+}
+
 // A decision for another version has a text that mustn't be lost.
 pub spec fn has_vital_stale(booking: Booking, decisions: [Decision]) -> Bool {
   any decision in decisions {
-    is_stale(booking, decision)
-      and decision.action is :reread(_, text) | :add(text)
-      and holds_if_unplaced(booking, text)
+    is_stale(booking, decision) and has_vital_text(booking, decision)
   }
+}
+
+spec fn has_vital_text(booking: Booking, decision: Decision) -> Bool {
+  decision.action is :reread(_, text) | :add(text) and holds_if_unplaced(booking, text)
+}
+
+spec fn is_named_by(issue: Issue, item: Item) -> Bool {
+  item.problem == issue.problem.name
+    and issue.traveler is some(traveler)
+    and item.traveler == traveler + 1
+    and item.entries == issue.entries.map(entry => entry + 1)
+}
+
+pub spec fn is_accepted(booking: Booking, decisions: [Decision], issue: Issue) -> Bool {
+  any decision in decisions {
+    is_allowed(booking, decision) and decision.action is :accept(item) and is_named_by(issue, item)
+  }
+}
+
+// Just the accepted issues leave the queue, and only a stale decision can add a hold.
+pub spec fn Settled.settles(
+  self,
+  booking: Booking,
+  decisions: [Decision],
+  issues: [Issue],
+) -> Bool {
+  (every issue in issues { is_accepted(booking, decisions, issue) or @queue.has(issue) })
+    and any_holds(@queue)
+      == (has_vital_stale(booking, decisions) or any issue in issues {
+        issue.holds_order and not is_accepted(booking, decisions, issue)
+      })
+    and every at, decision in decisions {
+      if decision.action is :accept(item) {
+        (@verdicts.get(at)?.outcome == :applied)
+          == (is_allowed(booking, decision) and any issue in issues { is_named_by(issue, item) })
+      }
+    }
 }
 
 // An applied decision accepts this traveler's `assistance_unconfirmed`.
@@ -21,5 +154,21 @@ pub spec fn is_waived(decisions: [Decision], verdicts: [Verdict], traveler: Size
       and decision.action is :accept(item)
       and item.problem == "assistance_unconfirmed"
       and item.traveler == traveler + 1
+  }
+}
+
+pub proof fn records_dismissals(
+  booking: Booking,
+  decisions: [Decision],
+  verdicts: [Verdict],
+  remarks: [Text?],
+) {
+  require are_judged(booking, decisions, verdicts), are_decided(booking, decisions, remarks)
+  claim every index, remark in remarks {
+    if remark is none { is_dismissed(booking, decisions, verdicts, index) }
+  }
+
+  prove every index in booking.remarks.size..remarks.size {
+    remarks[index] == added_by(booking, decisions)[index - booking.remarks.size]
   }
 }
