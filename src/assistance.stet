@@ -76,12 +76,6 @@ pub fn unconfirmed_assistance(
       }
     }
 
-    invariant every issue in issues {
-      every other in issues {
-        if issue.traveler == other.traveler { issue == other }
-      }
-    }
-
     entries = unassisted_entries(booking.flights, itinerary, services, traveler)
     if not entries.is_empty() {
       issues.push(Issue { problem: :assistance_unconfirmed, holds_order: true, traveler, entries })

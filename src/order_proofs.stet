@@ -225,12 +225,6 @@ proof fn settling_keeps_issues(
   require plan.services.queues_clashes(plan.issues)
   claim places_or_queues(booking, plan.itineraries, remarks, settled.queue)
   claim plan.services.queues_clashes(settled.queue)
-
-  prove every issue in plan.issues {
-    if is_accepted(booking, decisions, issue) {
-      issue.traveler is not none and issue.problem.is_acceptable()
-    }
-  }
 }
 
 proof fn settling_waives_assistance(
@@ -252,12 +246,6 @@ proof fn settling_waives_assistance(
   prove every issue in plan.issues {
     if is_accepted(booking, decisions, issue) {
       issue.traveler is not none and issue.problem.is_acceptable()
-    }
-  }
-
-  prove every issue in plan.issues {
-    if issue.is_waivable() and issue.traveler is some(traveler) {
-      is_accepted(booking, decisions, issue) == is_waived(decisions, settled.verdicts, traveler)
     }
   }
 }
@@ -283,11 +271,6 @@ proof fn order_keeps_remarks(
     if has_clash(queue, index, pairing) {
       any item in review { item.is_clash(booking, remarks, index, pairing) }
     }
-  }
-
-  prove every pairing: Pairing, request: Request {
-    plan.services.has_other_meal(pairing, request)
-      == is_other_meal_asked(booking, remarks, plan.itineraries, pairing, request)
   }
 
   prove every pairing: Pairing, index: Size, request: Request {

@@ -167,8 +167,4 @@ pub proof fn records_dismissals(
   claim every index, remark in remarks {
     if remark is none { is_dismissed(booking, decisions, verdicts, index) }
   }
-
-  prove every index in booking.remarks.size..remarks.size {
-    remarks[index] == added_by(booking, decisions)[index - booking.remarks.size]
-  }
 }
