@@ -16,11 +16,79 @@ files, which only you can read. Each has one JSON record on each line.
 | historical.jsonl | The other released orders |
 | held.jsonl | Drafts of the orders that mustn't be loaded yet |
 | review.jsonl | Each problem, with its booking's `locator` and `version`, its remark or flights, and whether it `holds_order` |
+| outcomes.jsonl | What became of each decision. It's only there with `--decisions` |
 
-To settle a problem, mend the export and run again into a new folder. The exit code is 0 if the
-results were written, even with held orders. It's 1 for malformed input, where every bad line is
-reported and nothing is written, 2 for a wrong option or an unreadable file, and 3 if the results
-can't be saved, as when the folder already has files in it.
+The exit code is 0 if the results were written, even with held orders. It's 1 for malformed input,
+where every bad line of the export and the decisions is reported and nothing is written, 2 for a
+wrong option or an unreadable file, and 3 if the results can't be saved, as when the folder already
+has files in it.
+
+## Releasing a held order
+
+1. Find the items in review.jsonl that have `"holds_order":true`. In the example, the wheelchair could
+   be for Jean or Julie Moreau:
+
+   ```json
+   {"locator": "H2WC5P", "version": "dd0313b614e7b485", "problem": "ambiguous_traveler",
+    "holds_order": true, "explanation": "the remark could be for more than one traveler",
+    "remark": 1, "text": "WCHC -MOREAU/J", "entries": []}
+   ```
+
+2. Find out what's meant, and add a decision to a file, all on one line. Copy the item's `locator`
+   and `version`, and say who you are and why. held.jsonl shows that Julie is traveler 2, so
+   [example/decisions.jsonl](example/decisions.jsonl) has:
+
+   ```json
+   {"locator": "H2WC5P", "version": "dd0313b614e7b485", "by": "desk 4",
+    "reason": "Julie confirmed by phone", "reread": 1, "as": "WCHC /P2"}
+   ```
+
+3. Run again with that file, into a new folder:
+
+       tmp/main example/export.jsonl --limits example/limits.json --decisions example/decisions.jsonl \
+         --out tmp/settled --as-of 2027-01-07T00:00:00Z
+
+   That prints `2 upcoming, 1 historical, 0 held; 1 item to review; decisions applied: 1 of 1`, and
+   H2WC5P is now in upcoming.jsonl, with Julie's wheelchair.
+
+4. If fewer were applied than you wrote, read outcomes.jsonl. **A decision that's `no_booking`,
+   `refused` or `no_match` shows nowhere else.** Keep the file and give it to every later run, since
+   nothing else remembers the decisions.
+
+A problem that no decision can settle, such as `unclear_day`, has to be mended in the export.
+
+### Decisions
+
+Each line that isn't blank has the texts `locator`, `version`, `by` and `reason`, and one action:
+
+| Action | Effect |
+|-|-|
+| `"reread": 2, "as": "WCHR /P1"` | The export's remark 2 has this text, and keeps its number |
+| `"dismiss": 2` | The export's remark 2 is neither attached nor queued, and affects nothing. The others keep their numbers |
+| `"add": "INFT /P1"` | The booking gains this remark. Those that are applied are numbered after its own, in the file's order |
+| `"accept": "flights_overlap", "traveler": 1, "entries": [1, 2]` | The item with exactly that problem, traveler and list leaves the queue, and no longer holds the order. It's matched after the booking's other decisions |
+
+Any of the export's remarks may be reread or dismissed, queued or not, and a new text is placed,
+queued and held like any other. **Only a remark's own assistance code is protected.** Dismissing
+`OSI CANNOT WALK`, a mistyped `WHCR` or an `OSI 1INF` lifts its hold, so do that only when nobody
+needs the help, or no baby is coming.
+
+A line is malformed if it has a missing, unknown or mistyped field, a blank text, or other than one
+action. So is one with the same locator and version as an earlier line that decides the same remark
+or accepts the same item.
+
+A booking's version is the first 16 hex digits of the SHA-256 of its line, without white space at
+either end, so any other change to the line makes its decisions stale. Each decision gets the first
+outcome that fits, and only the last carries it out. outcomes.jsonl has them in the file's order, each
+with its own fields, its `line` and its `outcome`.
+
+| Outcome | Meaning |
+|-|-|
+| no_booking | The export lacks that locator |
+| stale | The booking has another version. `stale_decision` is queued, with the line's number as `decision`. It holds the order if the `as` or `add` text would as a remark that can't be placed. Look at the booking again, and then delete the line or give it the new version |
+| refused | It dismisses a remark with an assistance code, or rereads one under another code. Or it accepts anything but `flights_overlap`, `connection_too_short`, `canceled_and_active`, `unconfirmed_alternative`, `infant_left_out` or `assistance_unconfirmed` |
+| no_match | There's no such remark in the export, or no such item |
+| applied | It was carried out. A reread or a dismissal also has `was`, the export's text |
 
 ## The export
 
@@ -81,7 +149,7 @@ its local date. These problems hold an order too:
   and a confirmed flight of theirs lacks that code, whatever the free text. It's queued once for the
   traveler, with those confirmed entries in ascending order. The export can't show which flight a
   waitlist stands for, so **some of these holds are needless**, as when a wheelchair is only wanted
-  on a waitlisted flight home.
+  on a waitlisted flight home. A reviewer may accept those.
 - `lap_in_doubt`: the entries of an infant and their adult leave at different instants, or a later
   entry cancels the departure (`canceled_and_active`) for the adult and not for the infant. It's
   queued for each such infant and flight, with the infant's entry. The draft keeps the lap.
@@ -137,9 +205,13 @@ next day, is grouped as if it will be flown, and isn't queued as an alternative.
 
 ## What's proved, and what's tested
 
-These are proved of the order and review items that are made from any booking that has been read.
-The claims are on `remodel` in [src/orders.stet](src/orders.stet).
+These are proved of the order and review items that are made from any booking that has been read,
+with any list of decisions. A remark here is one as the decisions leave it. The claims are on
+`remodel` in [src/orders.stet](src/orders.stet).
 
+- **Decisions.** One is only applied if it has the booking's locator and version, and isn't of a kind
+  that's refused. Any such reread or dismissal of one of the export's remarks is applied, and so is
+  any such `add`. Nothing else changes the remarks.
 - **Flights.** Each active pairing of a traveler and a flight entry, alternatives included, is in the
   order exactly once, and no other is. It has that entry's flight number, airports, times and status.
   The traveler's other entries are listed as discarded.
@@ -150,28 +222,33 @@ The claims are on `remodel` in [src/orders.stet](src/orders.stet).
   consecutive confirmed flights that connect, and they share a journey unless the second turns back.
 - **Remarks.** A remark with one reading is on every traveler and flight that it means, with its code
   and text, and on no other. The one exception is two meals with different codes on a flight, which
-  are both left off it and queued. Any other remark is attached nowhere, and is queued, so none
-  vanishes.
-- **Assistance.** Unless the order is held, each remark with an assistance code has been placed, and
-  any such code on a traveler's unconfirmed flight is on all of their confirmed flights too.
-- **Laps.** Unless the order is held, each of an infant's flights names an adult who is booked on
-  that flight, to the same destination, and is confirmed if the infant is. They leave at the same
+  are both left off it and queued. Any other remark is attached nowhere, and is queued. A dismissed
+  one is recorded with its text, who did it and why, so none vanishes.
+- **Assistance.** Unless the order is held, each remark with an assistance code has been placed. So has
+  each that the export has, under that code, whatever was decided. Any such code on a traveler's
+  unconfirmed flight is on all of their confirmed flights too, unless an applied decision accepts
+  that traveler's `assistance_unconfirmed`.
+- **Laps.** Unless the order is held, each of a listed infant's flights names an adult who is booked
+  on that flight, to the same destination, and is confirmed if the infant is. They leave at the same
   instant, and if a later entry cancels the adult's departure, one cancels the infant's too. The
   adult is one whom an `INFT` names, or if none does, the only free one. Even in a held draft, two
   infants on the same flight never have the same adult.
 - **Holds.** An order is held exactly when a remark of a kind that holds it can't be placed, a
-  traveler's confirmed flight lacks assistance that an unconfirmed one has, a day is unclear, or an
-  infant has no single lap of their own, or one that's in doubt. One of its review items then says
-  so, and otherwise none does. A released order is upcoming exactly when one of its flights lands
-  after `--as-of`.
+  traveler's confirmed flight lacks assistance that an unconfirmed one has and that isn't accepted,
+  a day is unclear, a stale decision has a text of a kind that holds it, or an infant has no single
+  lap of their own, or one that's in doubt. One of its review items then says so, and otherwise none
+  does. A released order is upcoming exactly when one of its flights lands after `--as-of`.
 
 Two more things are proved of a run. Each order is counted under its own standing and adds nothing to
 the records of the other two, so a held order is never among the released ones. And files are only
-written by one save, which never follows a refused line.
+written by one save, which never follows a malformed line of either file.
 
 The proofs stop at these, which they take on trust and which are only tested:
 
 - Reading the export and the limits, including times, status codes, names and who is an infant.
+- Working out a booking's version, reading the decisions, refusing a repeated one, handing each
+  booking its own, and gathering their outcomes in the file's order.
+- Which of `no_booking`, `refused` and `no_match` a decision gets, and what a `stale_decision` says.
 - Reading a remark's text into a code and references, what each code is, whether text mentions
   assistance or an unlisted infant, and which kinds of remark hold an order. A remark that's wrongly
   refused here would be queued, and might hold its order, with every proof still true.
@@ -180,11 +257,12 @@ The proofs stop at these, which they take on trust and which are only tested:
 - The review items about flights, repeated bags and left-out infants, which problem is given for a
   remark that can't be placed, and the problem, traveler and entries that are given for a hold.
 - Writing the records as JSON, each under its file's name, refusing a repeated locator, and saving
-  all four files or none without replacing any.
+  all of the files or none without replacing any.
 
 The proofs are about calls that return, so they don't rule out a crash. The tests compare drawn
 bookings, with every kind of reference in their remarks, with plain models of the journeys, remarks,
-laps and review queue. They also kill the program and cut its power as it saves.
+laps and review queue, and drawn decisions with editing the export by hand. They also kill the
+program and cut its power as it saves.
 
 Results are kept in memory until they're saved. An export of 50,000 bookings (53 MB) takes about a
-second and 125 MB.
+second and 125 MB, or 175 MB with a decision for each.

@@ -31,3 +31,11 @@ grep -q '"WCHR","note":"RAMP ONLY"' demo/upcoming.jsonl
 grep -q '"kind":"connection","minutes":225,"overland_from":"LHR"' demo/historical.jsonl
 grep -q H2WC5P demo/held.jsonl
 grep -q '"holds_order":true.*WCHC -MOREAU/J' demo/review.jsonl
+
+# Its walk from a held order to a released one.
+grep -q '"locator":"H2WC5P","version":"dd0313b614e7b485"' demo/review.jsonl
+"$PROGRAM" "$example/export.jsonl" --limits "$example/limits.json" --out settled \
+  --decisions "$example/decisions.jsonl" --as-of 2027-01-07T00:00:00Z > summary
+echo '2 upcoming, 1 historical, 0 held; 1 item to review; decisions applied: 1 of 1' | diff - summary
+grep -q 'H2WC5P.*MOREAU/JULIE.*"code":"WCHC"' settled/upcoming.jsonl
+grep -q '"outcome":"applied","was":"WCHC -MOREAU/J"' settled/outcomes.jsonl
