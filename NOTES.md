@@ -2,26 +2,27 @@
 
 ## Open questions about the spec
 
-- **May a reviewer dismiss a request that has no assistance code of its own?** Only a remark's own
-  code makes a decision `refused`. So `OSI NEEDS WCHR`, `OSI CANNOT WALK` and a mistyped `WHCR` can
-  each be dismissed, which releases the order. The program can't tell these from a needless hold, such
-  as one for the surname MAAS, so it records who decided and why.
-- **May a reviewer dismiss the only record of a baby?** If the names list no infant, then dismissing
-  an `INFT` or `OSI 1INF` releases the order with no baby in it, since any remark may be dismissed.
-  Rules 2 and 10 are kept for each infant whom the names list.
+- **May `--skip` drop a request for assistance?** The ticket skips every remark with a listed code,
+  but `--skip OSI` would then release `OSI CANNOT WALK` unread, against SPEC.md and rule 3. So the rule
+  wins. A remark with an assistance code is never skipped, and nor is one that mentions assistance
+  and can't be placed. A needless hold, as for the surname MAAS in a DOCS, still takes a decision.
+- **May `--skip` drop the only record of a baby?** That would release a baby with no lap, against
+  rule 2, and only a reviewer has been allowed to say that none is coming. So if the names list no
+  infant, an `INFT` or a note such as `OSI 1INF` isn't skipped, and holds the order. If they list one,
+  both are skipped, even though they might be about a second baby.
 
 ## Rules that must always hold
 
 1. Each flight that I'm still booked on, alternatives included, is in my order exactly once, and no
    canceled or superseded flight is.
 2. My baby has an adult's lap on every flight. That adult is on the same flight, and holds no other
-   baby. Otherwise the order isn't released, whatever a reviewer decides.
+   baby. Otherwise the order isn't released. If the names list my baby, no decision waives this.
 3. If I asked for assistance and it can't be placed, nothing of my order is released. A reviewer may
    dismiss or reword a mere mention, but no decision releases an assistance code of mine unplaced.
 4. My connections are judged by the time that really passes, using the supplied offsets and limits,
    and never by comparing the clocks of two places.
 5. No remark vanishes. It's attached to a traveler's flight, or it's in the review queue, or it's
-   recorded as dismissed, with who did it and why.
+   recorded as dismissed, with who did it and why, or it's in skipped.jsonl.
 6. A run writes all of its results or none, and never replaces a file.
 7. A waitlist never splits my confirmed connection, except by a turnaround, as described below.
 8. If I have no alternative, all of my flights are grouped alike, whether or not they're confirmed.
@@ -30,6 +31,8 @@
 10. If my order is released, my baby leaves at the same instant as their adult, whose departure no
     later entry cancels unless a later entry cancels the baby's too. No decision waives this.
 11. A decision is only carried out on the version of my booking that its reviewer saw.
+12. A remark is only skipped if `--skip` lists its code, so without the option none is.
+13. Each skipped remark is in skipped.jsonl exactly once, and is neither attached nor queued.
 
 ## Other rules
 
@@ -102,3 +105,9 @@
 - A reread remark's code is read as any other, so `ssr wchr` may be reread as `WCHR /P1`.
 - A `stale_decision` has no remark, text or traveler, and comes after its booking's other items.
 - Bad lines of the decisions are reported before those of the export, and are counted with them.
+- A reviewer may dismiss a request that has no assistance code of its own, such as `OSI NEEDS WCHR` or
+  a mistyped `WHCR`, since the program can't tell it from a needless hold.
+- If the names list no infant, a reviewer may dismiss an `INFT` or `OSI 1INF`, which releases the order
+  with no baby in it.
+- Listing an assistance code in `--skip` isn't a wrong option. It just skips nothing.
+- The remarks of a held order are skipped and recorded like those of a released one.
