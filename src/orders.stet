@@ -17,8 +17,8 @@ import ./limits { Limits }
 import ./names { Kind, Name }
 import ./pairings { Pairing, has_unclear_day, is_active }
 import ./plans {
-  Plan, Standing, are_lap_requests, asks, can_place, has_vital_unplaced, make_plan,
-  places_or_queues, records_just_what_is_asked,
+  Plan, Standing, are_lap_requests, asks, can_place, has_vital_unplaced, make_itineraries,
+  make_plan, places_or_queues, records_just_what_is_asked,
 }
 import ./remarks { category_of_remark, code_of_remark }
 import ./review { Issue, Problem, any_holds, any_holds_firmly }
@@ -27,6 +27,7 @@ import ./settling {
   Settled, Verdict, are_decided, are_judged, decided_remarks, has_vital_stale, is_accepted,
   is_dismissed, is_waived, records_dismissals, settle,
 }
+import ./skipping { SkipList, Skipped, sift_remarks }
 
 pub data Order { locator: Text, travelers: List<Traveler> }
 
@@ -90,6 +91,7 @@ pub data Remodeled {
   standing: Standing,
   review: List<ReviewItem>,
   verdicts: List<Verdict>,  // one for each decision
+  skipped: List<Skipped>,
 
   // These exist only for the claims on `remodel`, which say what they hold.
   remarks: ProofOnly<List<Text?>>,
@@ -102,6 +104,7 @@ pub fn remodel(
   limits: Limits,
   as_of: Moment,
   decisions: [Decision] = [],
+  skip_list: SkipList = SkipList(),
 ) -> Remodeled {
   // Only a decision for this version of the booking is applied, and only those change its remarks.
   claim are_judged(booking, decisions, result.verdicts)
@@ -154,8 +157,10 @@ pub fn remodel(
   claim result.standing == :held
     or (result.standing == :upcoming) == has_travel_left(result.order, as_of)
 
-  remarks = decided_remarks(booking, decisions)
-  plan = make_plan(booking, remarks, limits)
+  itineraries = make_itineraries(booking, limits)
+  sifted = sift_remarks(booking, itineraries, decided_remarks(booking, decisions), skip_list)
+  remarks = sifted.kept
+  plan = make_plan(booking, itineraries, remarks)
   travelers = List.filled_by(booking.names.size, traveler => traveler_of(booking, plan, traveler))
   order = Order { locator: booking.locator, travelers }
   proof order_keeps_rules(booking, plan, order)
@@ -172,6 +177,7 @@ pub fn remodel(
     standing: plan.standing(booking, settled.queue, as_of),
     review,
     verdicts: settled.verdicts,
+    skipped: sifted.skipped,
     remarks: proof_only(remarks),
     itineraries: proof_only(plan.itineraries),
     lap_requests: plan.lap_requests,

@@ -26,11 +26,18 @@ pub data Plan {
   issues: List<Issue>,
 }
 
+pub fn make_itineraries(booking: Booking, limits: Limits) -> List<Itinerary> {
+  claim are_exact(booking, result)
+  claim all_grouped(booking, limits, result)
+
+  booking.travelers().map(traveler => Itinerary(booking.flights, traveler, limits))
+}
+
 // The remarks stand in for the booking's own, which reviewers may have changed. One that's none was
-// dismissed.
-pub fn make_plan(booking: Booking, remarks: [Text?], limits: Limits) -> Plan {
-  claim are_exact(booking, result.itineraries)
-  claim all_grouped(booking, limits, result.itineraries)
+// dismissed or skipped.
+pub fn make_plan(booking: Booking, take itineraries: List<Itinerary>, remarks: [Text?]) -> Plan {
+  proved require are_exact(booking, itineraries)
+  claim identical(result.itineraries, old itineraries)
   claim any_holds_firmly(result.issues) or all_linked(booking, result.laps)
   claim any_holds_firmly(result.issues) or all_leave_together(booking.flights, result.laps)
   claim none_shared(booking.flights, result.laps)
@@ -46,7 +53,6 @@ pub fn make_plan(booking: Booking, remarks: [Text?], limits: Limits) -> Plan {
       or has_lap_in_doubt(booking, result.lap_requests)
       or has_unclear_day(booking.flights))
 
-  itineraries = booking.travelers().map(traveler => Itinerary(booking.flights, traveler, limits))
   var issues = unclear_days(booking.flights)
   for traveler, itinerary in itineraries {
     issues.append(itinerary.issues(booking.flights, traveler))
@@ -110,6 +116,14 @@ fn unplaced_issue(booking: Booking, remark: Size, text: Str, problem: Problem) -
     holds_order: is_vital(text) or lacks_infant,
     remark,
   }
+}
+
+pub fn is_placeable(booking: Booking, itineraries: [Itinerary], text: Str) -> Bool {
+  proved require are_exact(booking, itineraries)
+  claim result == can_place(booking, itineraries, text)
+
+  _ = place_remark(booking, itineraries, text) catch _ { return false }
+  true
 }
 
 data Placement { request: Request, pairings: List<Pairing>, lap_request: LapRequest? = none }

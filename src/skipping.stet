@@ -1,4 +1,10 @@
 // Sets aside the remarks whose codes the user doesn't migrate.
+import json { Json }
+import ./bookings { Booking }
+import ./codes { category_of, mentions_assistance }
+import ./itineraries { Itinerary, are_exact }
+import ./plans { is_placeable }
+import ./remarks { code_of_remark, notes_unlisted_infant }
 
 pub type SkipList { codes: Set<Text> = Set() }  // in capitals
 
@@ -21,4 +27,57 @@ pub SkipList is FromText {
 
 fn is_code(text: Str) -> Bool {
   not text.is_empty() and text.bytes.all(c => c is 'A'..='Z' | '0'..='9')
+}
+
+// `remark` counts from 1.
+pub data Skipped { locator: Text, version: Text, remark: Int, text: Text }
+
+pub Skipped is Json
+
+// A skipped remark is none in `kept`, as a dismissed one is, so the others keep their numbers.
+pub data Sifted { kept: List<Text?>, skipped: List<Skipped> }
+
+pub fn sift_remarks(
+  booking: Booking,
+  itineraries: [Itinerary],
+  take remarks: List<Text?>,
+  skip_list: SkipList,
+) -> Sifted {
+  proved require are_exact(booking, itineraries)
+
+  if skip_list.codes.is_empty() { return Sifted { kept: remarks, skipped: [] } }
+
+  var kept = List<Text?>(), skipped = List<Skipped>()
+  for index, remark in remarks {
+    if remark is some(text) and should_skip(booking, itineraries, skip_list, text) {
+      kept.push(none)
+      skipped.push(Skipped {
+        locator: booking.locator,
+        version: booking.version,
+        remark: index + 1,
+        text,
+      })
+    } else {
+      kept.push(remark)
+    }
+  }
+
+  Sifted { kept, skipped }
+}
+
+// Nobody reads a skipped remark before its order is released, so the list can't drop a request for
+// assistance or the only record of an infant.
+fn should_skip(booking: Booking, itineraries: [Itinerary], skip_list: SkipList, text: Str) -> Bool {
+  proved require are_exact(booking, itineraries)
+
+  code = code_of_remark(text)
+  if not skip_list.has(code) { return false }
+
+  category = category_of(code)
+  if category is :assistance { return false }
+  if category is :infant and booking.names.all(name => name.kind is not :infant) { return false }
+  if notes_unlisted_infant(text, booking.names) { return false }
+
+  // In a remark that can be placed, a mention is only a reference, such as the surname MAAS.
+  not mentions_assistance(text) or is_placeable(booking, itineraries, text)
 }
