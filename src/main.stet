@@ -1,4 +1,4 @@
-// remodel EXPORT --limits FILE --out FOLDER [--decisions FILE] [--as-of TIME]
+// remodel EXPORT --limits FILE --out FOLDER [--decisions FILE] [--skip CODES] [--as-of TIME]
 import cli
 import file_trees
 import io
@@ -9,6 +9,7 @@ import ./bookings { Malformed }
 import ./flights { LocalTime }
 import ./ledger { Ledger }
 import ./limits { Limits }
+import ./skipping { SkipList }
 
 // Remodels an old booking export into orders, with a queue of what needs review.
 data Options {
@@ -16,6 +17,7 @@ data Options {
   limits: cli.File,      // the connection limits, as JSON
   out: cli.File,         // a new folder for the results
   decisions: cli.File?,  // the reviewers' decisions, one line of JSON for each
+  skip: SkipList?,       // leave out the remarks with these codes, such as DOCS,TKNE
   as_of: LocalTime?,     // orders that ended by then are historical (default: now)
 }
 
@@ -24,13 +26,14 @@ Options is cli.Cli {
   limits as "--limits FILE"
   out as "--out FOLDER"
   decisions as "--decisions FILE"
+  skip as "--skip CODES"
   as_of as "--as-of TIME"
 }
 
 // The results are saved in one go or not at all, and only if every line of both files was accepted.
 claim never uses files except [files.read, save]
 
-claim before save(_, _, _) {
+claim before save(_, _) {
   save never called
     and read_inputs returned _
     and Batch.add_line never failed
@@ -53,7 +56,8 @@ fn read_inputs(options: Options) -> Batch {
     malformed += read_lines(file, (line_number, line) => ledger.add_line(line_number, line))
   }
 
-  var batch = Batch(limits, options.as_of?.instant else Clock.now(), ledger)
+  as_of = options.as_of?.instant else Clock.now()
+  var batch = Batch(limits, as_of, ledger, options.skip else SkipList())
   malformed += read_lines(options.export, (line_number, line) => batch.add_line(line_number, line))
   if malformed > 0 {
     fail Failure.bad_input("nothing was written: {malformed.with_noun("bad line", "bad lines")}")
@@ -79,27 +83,32 @@ fn read_lines(file: cli.File, add_line: fn(Int, [u8]) fails Malformed) -> Size {
 }
 
 // The folder appears whole or not at all, so orders are never seen without their review queue.
-fn save(folder: cli.File, batch: Batch, has_decisions: Bool) {
-  options = system.TreeOptions { max_total_bytes: Size.largest(), allow_empty_target: true }
-  file_trees.save_tree_with(folder.path(), options, (edit tree) => {
+fn save(options: Options, batch: Batch) {
+  tree_options = system.TreeOptions { max_total_bytes: Size.largest(), allow_empty_target: true }
+  file_trees.save_tree_with(options.out.path(), tree_options, (edit tree) => {
     tree.add_file("upcoming.jsonl", add => add(batch.upcoming.text))
     tree.add_file("historical.jsonl", add => add(batch.historical.text))
     tree.add_file("held.jsonl", add => add(batch.held.text))
     tree.add_file("review.jsonl", add => add(batch.review.text))
-    if has_decisions {
+    if options.decisions is not none {
       tree.add_file("outcomes.jsonl", add => add(batch.outcomes().text))
     }
+
+    if options.skip is not none {
+      tree.add_file("skipped.jsonl", add => add(batch.skipped.text))
+    }
   }) catch e {
-    fail Failure.write_failed("can't save the results in {folder}: {e}")
+    fail Failure.write_failed("can't save the results in {options.out}: {e}")
   }
 }
 
 fn run(options: Options) {
   batch = read_inputs(options)
-  has_decisions = options.decisions is not none
-  save(options.out, batch, has_decisions)
-  ending = if has_decisions { "; {batch.ledger.summary()}" } else { "" }
-  io.write_stdout("{batch.summary()}{ending}\n") catch e {
+  save(options, batch)
+  var summary = batch.summary()
+  if options.decisions is not none { summary.add("; {batch.ledger.summary()}") }
+  if options.skip is not none { summary.add("; remarks skipped: {batch.skipped.count}") }
+  io.write_stdout("{summary}\n") catch e {
     _ = report(0, "the results were saved, but the summary wasn't printed: {e}")
   }
 }

@@ -197,3 +197,26 @@ test "whatever fails, all five files are there or none is" with scenarios {
     check_all_or_nothing(deciding)
   })
 }
+
+test "skipped remarks are saved in the export's order, even a held order's" with scenarios {
+  held = line("B", "09", ["OSI VIP", "WCHR /P2", "OSI VIP"])
+  flown = line("A", "01", ["ssr tkne .125"])
+  with_export([held, flown], () => {
+    expect run_command("{command} --skip TKNE,osi") == CommandResult {
+      stdout: "0 upcoming, 1 historical, 1 held; 1 item to review; remarks skipped: 3\n",
+    }
+
+    saved = (read_file("out/skipped.jsonl") else panic("nothing was saved"))
+      .replace(read_booking(held).version, "vB")
+      .replace(read_booking(flown).version, "vA")
+    expect saved.lines() == [
+      `{"locator":"B","version":"vB","remark":1,"text":"OSI VIP"}`,
+      `{"locator":"B","version":"vB","remark":3,"text":"OSI VIP"}`,
+      `{"locator":"A","version":"vA","remark":1,"text":"ssr tkne .125"}`,
+    ]
+  })
+}
+
+test "whatever fails, the skipped remarks are saved with the orders or not at all" with scenarios {
+  with_export([line("A", "01", ["OSI VIP"])], () => check_all_or_nothing("{command} --skip OSI"))
+}
