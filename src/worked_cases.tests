@@ -1,4 +1,4 @@
-// Worked cases of reviewers' decisions, run through the real main. The versions are the owner's.
+// Worked cases of decisions and skipping, run through the real main. The versions are the owner's.
 import json
 import server/scenarios { CommandResult, read_file, run_command, write_file }
 import ./main
@@ -38,15 +38,15 @@ fn accept(problem: Str, traveler: Int, entries: [Int]) -> Text {
 }
 
 fn run_on(export: [Str], decisions: [Str], check: fn(CommandResult)) {
+  run_with("--decisions decided", export, decisions, check)
+}
+
+fn run_with(options: Str, export: [Str], decisions: [Str], check: fn(CommandResult)) {
   scenarios.run(main.main, autostart: false, () => {
     write_file("export", export.join("\n") + "\n")
     write_file("decided", decisions.join("\n") + "\n")
     write_file("limits", `{"default":{"min_minutes":45,"max_minutes":360}}`)
-    check(
-      run_command(
-        "export --limits limits --decisions decided --out out --as-of 2027-01-07T00:00:00Z"
-      )
-    )
+    check(run_command("export --limits limits {options} --out out --as-of 2027-01-07T00:00:00Z"))
   })
 }
 
@@ -283,5 +283,109 @@ test "white space is ignored, and an acceptance waits for a later line" with sce
 
     expect outcomes() == ["2 applied", "4 applied"]
     expect orders("upcoming") == ["LATE8A, P1S1 WCHR [2], P1S3 WCHR [1]"]
+  })
+}
+
+fn skipped() -> List<Text> { fields("skipped", ["locator", "remark", "text"]) }
+
+fn routine_export() -> List<Text> {
+  remarks = ["DOCS .P/GBR/123", "TKNE .1251234567890C1", "VGML", "ADTK .BY 01FEB", "OSI VIP"]
+  [
+    booking("SKIP1A", [ann], [outbound], remarks),
+    booking("SKIP1B", [ann], [outbound.replace("2027", "2026")], ["ADTK .BY 01FEB"]),
+  ]
+}
+
+test "routine remarks are skipped" with scenarios {
+  run_with("--skip DOCS,TKNE,OSI,ADTK", routine_export(), [], ran => {
+    expect ran == CommandResult {
+      stdout: "1 upcoming, 1 historical, 0 held; 0 items to review; remarks skipped: 5\n",
+    }
+
+    expect orders("upcoming") == ["SKIP1A, P1S1 VGML [3]"]
+    expect skipped() == [
+      "SKIP1A 1 DOCS .P/GBR/123",
+      "SKIP1A 2 TKNE .1251234567890C1",
+      "SKIP1A 4 ADTK .BY 01FEB",
+      "SKIP1A 5 OSI VIP",
+      "SKIP1B 1 ADTK .BY 01FEB",
+    ]
+  })
+}
+
+test "nothing is skipped without the option" with scenarios {
+  run_with("", routine_export(), [], ran => {
+    expect ran == CommandResult { stdout: "0 upcoming, 0 historical, 2 held; 5 items to review\n" }
+    expect read_file("out/skipped.jsonl") is none
+  })
+}
+
+test "a whole code is matched, in either case" with scenarios {
+  remarks = ["ssr adtk .BY 01FEB", "ADTK/P1", "FOID /P9 ZZ HK1", "RMK ADTK SENT"]
+  export = [
+    booking("CODE3A", [ann], [outbound], remarks),
+    booking("CODE3B", [ann], [outbound], ["ADTKX", "DOCS .P/GBR/123"]),
+  ]
+  run_with("--skip adtk,Foid,ADTK,DOC", export, [], ran => {
+    expect ran == CommandResult {
+      stdout: "1 upcoming, 0 historical, 1 held; 3 items to review; remarks skipped: 3\n",
+    }
+
+    expect skipped()
+      == ["CODE3A 1 ssr adtk .BY 01FEB", "CODE3A 2 ADTK/P1", "CODE3A 3 FOID /P9 ZZ HK1"]
+  })
+}
+
+test "skipped services neither repeat nor conflict" with scenarios {
+  line = booking("BAGS4A", [ann], [outbound], ["XBAG .23KG", "XBAG .23KG", "KSML", "VGML"])
+  run_with("--skip XBAG,KSML", [line], [], ran => {
+    expect ran == CommandResult {
+      stdout: "1 upcoming, 0 historical, 0 held; 0 items to review; remarks skipped: 3\n",
+    }
+
+    expect orders("upcoming") == ["BAGS4A, P1S1 VGML [4]"]
+  })
+}
+
+test "decisions come before skipping" with scenarios {
+  remarks = ["ADTK .BY 01FEB", "OSI KOSHER MEAL PLEASE", "DCOS .P/GBR/123", "OSI VIP"]
+  line = booking("DESK5A", [ann], [outbound], remarks)
+  version = "86635ba062b686a9"
+  decisions = [
+    decision("DESK5A", version, `"dismiss":1`),
+    decision("DESK5A", version, `"reread":2,"as":"KSML"`),
+    decision("DESK5A", version, `"reread":3,"as":"DOCS .P/GBR/123"`),
+    decision("DESK5A", version, `"add":"OSI CALLED 05JAN"`),
+  ]
+  run_with("--decisions decided --skip DOCS,OSI,ADTK", [line], decisions, ran => {
+    expect ran == CommandResult {
+      stdout: "1 upcoming, 0 historical, 0 held; 0 items to review; decisions applied: 4 of 4; "
+        + "remarks skipped: 3\n",
+    }
+
+    expect orders("upcoming") == ["DESK5A, P1S1 KSML [2]"]
+    expect skipped()
+      == ["DESK5A 3 DOCS .P/GBR/123", "DESK5A 4 OSI VIP", "DESK5A 5 OSI CALLED 05JAN"]
+  })
+}
+
+test "skipped.jsonl is saved even if it's empty" with scenarios {
+  line = booking("NONE6A", [ann, bo], [outbound], ["VGML /P1", "FOID /P2 .PP123"])
+  run_with("--skip ADTK", [line], [], ran => {
+    expect ran == CommandResult {
+      stdout: "0 upcoming, 0 historical, 1 held; 1 item to review; remarks skipped: 0\n",
+    }
+
+    expect read_file("out/skipped.jsonl") == ""
+  })
+}
+
+test "a bad list of codes is a wrong option" with scenarios {
+  codes = each("DOCS,,ADTK", "DOCS ADTK", "")
+  run_with("--skip '{codes}'", routine_export()[..1], [], ran => {
+    expect ran.exit_code == 2 and ran.stdout == "" and read_file("out/review.jsonl") is none
+    expect ran.stderr
+      == "remodel: --skip must be codes of letters and digits with commas between, "
+        + "such as DOCS,TKNE (see --help)\n"
   })
 }
