@@ -27,7 +27,10 @@ import ./settling {
   Settled, Verdict, are_decided, are_judged, decided_remarks, has_vital_stale, is_accepted,
   is_dismissed, is_waived, records_dismissals, settle,
 }
-import ./skipping { SkipList, Skipped, sift_remarks }
+import ./skipping {
+  SkipList, Skipped, are_safe_to_release, are_sifted, lists_skipped, sift_remarks,
+  sifting_keeps_holds,
+}
 
 pub data Order { locator: Text, travelers: List<Traveler> }
 
@@ -94,6 +97,7 @@ pub data Remodeled {
   skipped: List<Skipped>,
 
   // These exist only for the claims on `remodel`, which say what they hold.
+  decided: ProofOnly<List<Text?>>,
   remarks: ProofOnly<List<Text?>>,
   itineraries: ProofOnly<List<Itinerary>>,
   lap_requests: ProofOnly<List<LapRequest>>,
@@ -108,7 +112,15 @@ pub fn remodel(
 ) -> Remodeled {
   // Only a decision for this version of the booking is applied, and only those change its remarks.
   claim are_judged(booking, decisions, result.verdicts)
-  claim are_decided(booking, decisions, result.remarks)
+  claim are_decided(booking, decisions, result.decided)
+
+  // After that, a remark is only skipped if its code is listed, and is then recorded exactly once.
+  claim are_sifted(booking, result.itineraries, skip_list, result.decided, result.remarks)
+  claim lists_skipped(booking, result.decided, result.remarks, result.skipped)
+  claim every record in result.skipped { skip_list.has(code_of_remark(record.text)) }
+
+  // No list of codes releases an order whose assistance or baby nobody has looked into.
+  claim result.standing == :held or are_safe_to_release(booking, result.itineraries, result.decided)
 
   // Each active pairing is there once, just as the booking has it.
   claim has_each_pairing_once(booking, result.order)
@@ -127,7 +139,7 @@ pub fn remodel(
 
   // Each remark is on just the travelers and flights that it means.
   claim has_just_what_is_asked(booking, result.remarks, result.order, result.itineraries)
-  claim result.standing == :held or has_all_assistance(result.remarks, result.order)
+  claim result.standing == :held or has_all_assistance(result.decided, result.order)
 
   // No decision releases an order without an assistance code that the export asks for.
   claim result.standing == :held or has_exported_assistance(booking, result.order)
@@ -137,7 +149,7 @@ pub fn remodel(
 
   // No remark vanishes, and nor does a meal that's left off just one of its flights.
   claim keeps_every_remark(booking, result.remarks, result.order, result.review)
-  claim every index, remark in result.remarks {
+  claim every index, remark in result.decided {
     if remark is none { is_dismissed(booking, decisions, result.verdicts, index) }
   }
 
@@ -158,7 +170,9 @@ pub fn remodel(
     or (result.standing == :upcoming) == has_travel_left(result.order, as_of)
 
   itineraries = make_itineraries(booking, limits)
-  sifted = sift_remarks(booking, itineraries, decided_remarks(booking, decisions), skip_list)
+  unsifted = decided_remarks(booking, decisions)
+  spec decided = unsifted
+  sifted = sift_remarks(booking, itineraries, unsifted, skip_list)
   remarks = sifted.kept
   plan = make_plan(booking, itineraries, remarks)
   travelers = List.filled_by(booking.names.size, traveler => traveler_of(booking, plan, traveler))
@@ -167,8 +181,9 @@ pub fn remodel(
   proof order_has_services(booking, remarks, plan, order)
   proof order_has_assistance(booking, remarks, plan, order)
   settled = settle(booking, decisions, plan.issues)
-  proof records_dismissals(booking, decisions, settled.verdicts, remarks)
+  proof records_dismissals(booking, decisions, settled.verdicts, decided)
   proof settling_keeps_issues(booking, remarks, plan, decisions, settled)
+  proof sifting_keeps_holds(booking, plan.itineraries, skip_list, decided, remarks, settled.queue)
   proof settling_waives_assistance(booking, plan, order, decisions, settled)
   review = settled.queue.map(issue => review_item(booking, remarks, issue))
   proof order_keeps_remarks(booking, remarks, plan, order, settled.queue, review)
@@ -178,6 +193,7 @@ pub fn remodel(
     review,
     verdicts: settled.verdicts,
     skipped: sifted.skipped,
+    decided: proof_only(decided),
     remarks: proof_only(remarks),
     itineraries: proof_only(plan.itineraries),
     lap_requests: plan.lap_requests,

@@ -3,7 +3,9 @@ part of plans
 
 // The text reads as a request, and it's clear which travelers and flights it's for.
 pub spec fn can_place(booking: Booking, itineraries: [Itinerary], text: Str) -> Bool {
-  read_remark(text) returns remark
+  // Only the first form says that the call ends, which lets a proof use its claims.
+  read_remark(text) returns _
+    and read_remark(text) returns remark
     and if remark.category == :infant {
       can_request_lap(booking, itineraries, remark)
     } else {

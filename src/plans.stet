@@ -55,6 +55,8 @@ pub fn make_plan(booking: Booking, take itineraries: List<Itinerary>, remarks: [
 
   var issues = unclear_days(booking.flights)
   for traveler, itinerary in itineraries {
+    invariant none_waivable(issues) and any_holds(issues) == has_unclear_day(booking.flights)
+
     issues.append(itinerary.issues(booking.flights, traveler))
   }
 

@@ -58,6 +58,8 @@ pub fn read_remark(text: Str) -> Remark {
     result.category == category_of_remark(text) and result.code == code_of_remark(text)
   }
 
+  claim if succeeds { result.category != :note }
+
   parts = split_remark(text)
   category = category_of(parts.code)
   if category is :unknown { fail Problem.unknown_code }

@@ -1,10 +1,13 @@
 // Sets aside the remarks whose codes the user doesn't migrate.
+part skipping_rules
+
 import json { Json }
 import ./bookings { Booking }
 import ./codes { category_of, mentions_assistance }
 import ./itineraries { Itinerary, are_exact }
-import ./plans { is_placeable }
-import ./remarks { code_of_remark, notes_unlisted_infant }
+import ./plans { can_place, holds_if_unplaced, is_placeable, places_or_queues }
+import ./remarks { category_of_remark, code_of_remark, is_vital, notes_unlisted_infant }
+import ./review { Issue, any_holds }
 
 pub type SkipList { codes: Set<Text> = Set() }  // in capitals
 
@@ -44,11 +47,16 @@ pub fn sift_remarks(
   skip_list: SkipList,
 ) -> Sifted {
   proved require are_exact(booking, itineraries)
+  claim are_sifted(booking, itineraries, skip_list, old remarks, result.kept)
+  claim lists_skipped(booking, old remarks, result.kept, result.skipped)
 
   if skip_list.codes.is_empty() { return Sifted { kept: remarks, skipped: [] } }
 
   var kept = List<Text?>(), skipped = List<Skipped>()
   for index, remark in remarks {
+    invariant are_sifted(booking, itineraries, skip_list, remarks[..index], kept)
+    invariant lists_skipped(booking, remarks[..index], kept, skipped)
+
     if remark is some(text) and should_skip(booking, itineraries, skip_list, text) {
       kept.push(none)
       skipped.push(Skipped {
@@ -69,6 +77,7 @@ pub fn sift_remarks(
 // assistance or the only record of an infant.
 fn should_skip(booking: Booking, itineraries: [Itinerary], skip_list: SkipList, text: Str) -> Bool {
   proved require are_exact(booking, itineraries)
+  claim result == is_skipped(booking, itineraries, skip_list, text)
 
   code = code_of_remark(text)
   if not skip_list.has(code) { return false }

@@ -1,0 +1,119 @@
+// Which remarks are skipped, and what's recorded of them.
+part of skipping
+
+// This asks for assistance that can't be placed, or may be the only record of an infant.
+spec fn needs_reviewer(booking: Booking, itineraries: [Itinerary], text: Str) -> Bool {
+  (mentions_assistance(text) and not can_place(booking, itineraries, text))
+    or notes_unlisted_infant(text, booking.names)
+    or (category_of_remark(text) == :infant
+      and every name in booking.names { name.kind != :infant })
+}
+
+spec fn is_skipped(
+  booking: Booking,
+  itineraries: [Itinerary],
+  skip_list: SkipList,
+  text: Str,
+) -> Bool {
+  skip_list.has(code_of_remark(text))
+    and category_of_remark(text) != :assistance
+    and not needs_reviewer(booking, itineraries, text)
+}
+
+// Just the skipped remarks are taken out, and the others keep their places.
+pub spec fn are_sifted(
+  booking: Booking,
+  itineraries: [Itinerary],
+  skip_list: SkipList,
+  remarks: [Text?],
+  kept: [Text?],
+) -> Bool {
+  kept.size == remarks.size and every index, remark in remarks {
+    if remark is some(text) and is_skipped(booking, itineraries, skip_list, text) {
+      kept[index] is none
+    } else {
+      kept[index] == remark
+    }
+  }
+}
+
+// Each remark that was taken out has exactly one record. There's no other, and they're in order.
+pub spec fn lists_skipped(
+  booking: Booking,
+  remarks: [Text?],
+  kept: [Text?],
+  skipped: [Skipped],
+) -> Bool {
+  kept.size == remarks.size
+    and (every index, remark in remarks {
+      skipped.count(record => record.remark == index + 1)
+        == if kept[index] == remark { 0 } else { 1 }
+    })
+    and (every record in skipped { record.quotes(booking, remarks) })
+    and every at in 1..skipped.size { skipped[at - 1].remark < skipped[at].remark }
+}
+
+spec fn Skipped.quotes(self, booking: Booking, remarks: [Text?]) -> Bool {
+  @locator == booking.locator
+    and @version == booking.version
+    and 1 <= @remark <= remarks.size
+    and remarks[@remark - 1] == @text
+}
+
+// No remark mentions assistance that can't be placed, or an infant when the names list none.
+pub spec fn are_safe_to_release(
+  booking: Booking,
+  itineraries: [Itinerary],
+  remarks: [Text?],
+) -> Bool {
+  every remark in remarks {
+    if remark is some(text) { is_safe_to_release(booking, itineraries, text) }
+  }
+}
+
+// The prover can't tell that reading a text never runs out of memory, so `returns` supposes it.
+spec fn is_safe_to_release(booking: Booking, itineraries: [Itinerary], text: Str) -> Bool {
+  opaque
+  if is_vital(text) returns _
+      and category_of_remark(text) returns category
+      and mentions_assistance(text) returns has_mention
+      and notes_unlisted_infant(text, booking.names) returns has_unlisted_infant {
+    (if has_mention { can_place(booking, itineraries, text) })
+      and (if category == :infant { booking.names.any(name => name.kind == :infant) })
+      and not has_unlisted_infant
+  }
+}
+
+proof fn unheld_remark_is_safe(booking: Booking, itineraries: [Itinerary], text: Str) {
+  require can_place(booking, itineraries, text) or not holds_if_unplaced(booking, text)
+  claim is_safe_to_release(booking, itineraries, text)
+}
+
+pub proof fn sifting_keeps_holds(
+  booking: Booking,
+  itineraries: [Itinerary],
+  skip_list: SkipList,
+  remarks: [Text?],
+  kept: [Text?],
+  queue: [Issue],
+) {
+  require are_sifted(booking, itineraries, skip_list, remarks, kept)
+  require places_or_queues(booking, itineraries, kept, queue)
+  claim any_holds(queue) or are_safe_to_release(booking, itineraries, remarks)
+
+  prove every remark in kept {
+    if remark is some(text) and not any_holds(queue) {
+      is_safe_to_release(booking, itineraries, text)
+    }
+  } by {
+    if remark is some(written) and not any_holds(queue) {
+      unheld_remark_is_safe(booking, itineraries, written)
+    }
+  }
+
+  prove every index, remark in remarks {
+    if remark is some(text) and kept[index] is none {
+      is_safe_to_release(booking, itineraries, text)
+    }
+  }
+}
