@@ -25,7 +25,7 @@ import ./review { Issue, Problem, any_holds, any_holds_firmly }
 import ./services { Request, has_clash, has_remark }
 import ./settling {
   Settled, Verdict, are_decided, are_judged, decided_remarks, has_vital_stale, is_accepted,
-  is_dismissed, is_waived, records_dismissals, settle,
+  is_dismissed, is_waived, settle,
 }
 import ./skipping {
   SkipList, Skipped, are_safe_to_release, are_sifted, lists_skipped, sift_remarks,
@@ -181,7 +181,6 @@ pub fn remodel(
   proof order_has_services(booking, remarks, plan, order)
   proof order_has_assistance(booking, remarks, plan, order)
   settled = settle(booking, decisions, plan.issues)
-  proof records_dismissals(booking, decisions, settled.verdicts, decided)
   proof settling_keeps_issues(booking, remarks, plan, decisions, settled)
   proof sifting_keeps_holds(booking, plan.itineraries, skip_list, decided, remarks, settled.queue)
   proof settling_waives_assistance(booking, plan, order, decisions, settled)

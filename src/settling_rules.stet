@@ -156,15 +156,3 @@ pub spec fn is_waived(decisions: [Decision], verdicts: [Verdict], traveler: Size
       and item.traveler == traveler + 1
   }
 }
-
-pub proof fn records_dismissals(
-  booking: Booking,
-  decisions: [Decision],
-  verdicts: [Verdict],
-  remarks: [Text?],
-) {
-  require are_judged(booking, decisions, verdicts), are_decided(booking, decisions, remarks)
-  claim every index, remark in remarks {
-    if remark is none { is_dismissed(booking, decisions, verdicts, index) }
-  }
-}

@@ -5,7 +5,7 @@ import json { Json }
 import ./bookings { Booking }
 import ./codes { category_of, mentions_assistance }
 import ./itineraries { Itinerary, are_exact }
-import ./plans { can_place, holds_if_unplaced, is_placeable, places_or_queues }
+import ./plans { can_place, is_placeable, places_or_queues }
 import ./remarks { category_of_remark, code_of_remark, is_vital, notes_unlisted_infant }
 import ./review { Issue, any_holds }
 

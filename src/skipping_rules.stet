@@ -84,11 +84,6 @@ spec fn is_safe_to_release(booking: Booking, itineraries: [Itinerary], text: Str
   }
 }
 
-proof fn unheld_remark_is_safe(booking: Booking, itineraries: [Itinerary], text: Str) {
-  require can_place(booking, itineraries, text) or not holds_if_unplaced(booking, text)
-  claim is_safe_to_release(booking, itineraries, text)
-}
-
 pub proof fn sifting_keeps_holds(
   booking: Booking,
   itineraries: [Itinerary],
@@ -100,20 +95,4 @@ pub proof fn sifting_keeps_holds(
   require are_sifted(booking, itineraries, skip_list, remarks, kept)
   require places_or_queues(booking, itineraries, kept, queue)
   claim any_holds(queue) or are_safe_to_release(booking, itineraries, remarks)
-
-  prove every remark in kept {
-    if remark is some(text) and not any_holds(queue) {
-      is_safe_to_release(booking, itineraries, text)
-    }
-  } by {
-    if remark is some(written) and not any_holds(queue) {
-      unheld_remark_is_safe(booking, itineraries, written)
-    }
-  }
-
-  prove every index, remark in remarks {
-    if remark is some(text) and kept[index] is none {
-      is_safe_to_release(booking, itineraries, text)
-    }
-  }
 }
