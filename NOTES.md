@@ -111,3 +111,4 @@
   with no baby in it.
 - Listing an assistance code in `--skip` isn't a wrong option. It just skips nothing.
 - The remarks of a held order are skipped and recorded like those of a released one.
+- If `--skip` is given twice, only the last list counts.

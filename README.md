@@ -17,6 +17,7 @@ files, which only you can read. Each has one JSON record on each line.
 | held.jsonl | Drafts of the orders that mustn't be loaded yet |
 | review.jsonl | Each problem, with its booking's `locator` and `version`, its remark or flights, and whether it `holds_order` |
 | outcomes.jsonl | What became of each decision. It's only there with `--decisions` |
+| skipped.jsonl | Each remark that was skipped. It's only there with `--skip` |
 
 The exit code is 0 if the results were written, even with held orders. It's 1 for malformed input,
 where every bad line of the export and the decisions is reported and nothing is written, 2 for a
@@ -90,6 +91,35 @@ with its own fields, its `line` and its `outcome`.
 | no_match | There's no such remark in the export, or no such item |
 | applied | It was carried out. A reread or a dismissal also has `was`, the export's text |
 
+## Skipping routine remarks
+
+    tmp/main export.jsonl --limits limits.json --skip DOCS,TKNE,OSI,ADTK --out results
+
+A remark with a listed code is neither attached nor queued, and doesn't hold its order. The others
+keep their numbers. Give all of the codes in one list, with commas between. Each is made of the letters
+A to Z, in either case, or digits, and has to match a remark's whole code. So ADTK skips
+`ssr adtk .BY 01FEB`, but not `ADTKX` or `RMK ADTK SENT`.
+
+The summary then ends like `; remarks skipped: 3`, and skipped.jsonl has those remarks, in the export's
+order and then by number:
+
+```json
+{"locator": "DESK5A", "version": "86635ba062b686a9", "remark": 4, "text": "OSI VIP"}
+```
+
+Decisions come first. A reread or added remark goes by its new text, and a dismissed one isn't also
+skipped. The list makes no difference to a stale decision.
+
+**These are never skipped, even if their code is listed.** They're attached, or hold the order, as
+they would without the option:
+
+- A remark with an assistance code, such as `WCHR`.
+- One that mentions assistance and can't be placed, such as `OSI CANNOT WALK`.
+- An `INFT`, or a note such as `OSI 1INF`, if the names list no infant.
+
+Take care with listing INFT. An infant then goes to the only free adult, whoever the remark named, and
+the order is held if there isn't just one.
+
 ## The export
 
 Each line is one booking, which is spread out here. Names, flights and remarks are numbered by
@@ -158,7 +188,8 @@ its local date. These problems hold an order too:
 
 Mentions of assistance are found by a list, in either case. It includes the whole words WALK, DOG,
 WCHAIR and CHAIR, where a word is a run of letters, so `W/CHAIR` counts and `WALKER` doesn't. **No
-list is complete, so the notes of released orders still need reading.** They're in review.jsonl.
+list is complete, so the notes of released orders still need reading.** They're in review.jsonl, or
+in skipped.jsonl if they were skipped.
 
 ## The limits
 
@@ -206,12 +237,18 @@ next day, is grouped as if it will be flown, and isn't queued as an alternative.
 ## What's proved, and what's tested
 
 These are proved of the order and review items that are made from any booking that has been read,
-with any list of decisions. A remark here is one as the decisions leave it. The claims are on
-`remodel` in [src/orders.stet](src/orders.stet).
+with any decisions and any codes to skip. A remark here is one as the decisions leave it, and Remarks,
+Laps and Holds are about those that aren't skipped. The claims are on `remodel` in
+[src/orders.stet](src/orders.stet).
 
 - **Decisions.** One is only applied if it has the booking's locator and version, and isn't of a kind
   that's refused. Any such reread or dismissal of one of the export's remarks is applied, and so is
-  any such `add`. Nothing else changes the remarks.
+  any such `add`. Apart from skipping, nothing else changes the remarks.
+- **Skipping.** A remark is skipped exactly when its code is listed and it's none of the three kinds
+  that are never skipped. It's then attached nowhere, and has exactly one record, with its booking,
+  number and text. There's no other record, and they're in order of number. Whatever is listed, the
+  order is held if a remark mentions assistance and can't be placed, or if the names list no infant
+  and there's an `INFT` or a note about one.
 - **Flights.** Each active pairing of a traveler and a flight entry, alternatives included, is in the
   order exactly once, and no other is. It has that entry's flight number, airports, times and status.
   The traveler's other entries are listed as discarded.
@@ -248,6 +285,7 @@ The proofs stop at these, which they take on trust and which are only tested:
 - Reading the export and the limits, including times, status codes, names and who is an infant.
 - Working out a booking's version, reading the decisions, refusing a repeated one, handing each
   booking its own, and gathering their outcomes in the file's order.
+- Reading the list of codes to skip, and that no review item is about a skipped remark.
 - Which of `no_booking`, `refused` and `no_match` a decision gets, and what a `stale_decision` says.
 - Reading a remark's text into a code and references, what each code is, whether text mentions
   assistance or an unlisted infant, and which kinds of remark hold an order. A remark that's wrongly
@@ -261,8 +299,8 @@ The proofs stop at these, which they take on trust and which are only tested:
 
 The proofs are about calls that return, so they don't rule out a crash. The tests compare drawn
 bookings, with every kind of reference in their remarks, with plain models of the journeys, remarks,
-laps and review queue, and drawn decisions with editing the export by hand. They also kill the
-program and cut its power as it saves.
+laps and review queue, and drawn decisions and lists of codes with editing the export by hand. They
+also kill the program and cut its power as it saves.
 
 Results are kept in memory until they're saved. An export of 50,000 bookings (53 MB) takes about a
 second and 125 MB, or 175 MB with a decision for each.
