@@ -236,66 +236,73 @@ next day, is grouped as if it will be flown, and isn't queued as an alternative.
 
 ## What's proved, and what's tested
 
-These are proved of the order and review items that are made from any booking that has been read,
-with any decisions and any codes to skip. A remark here is one as the decisions leave it, and Remarks,
-Laps and Holds are about those that aren't skipped. The claims are on `remodel` in
-[src/orders.stet](src/orders.stet).
+These rules are proved of each booking once it has been read, whatever the decisions and the codes to
+skip. The claims are on `remodel` in [src/orders.stet](src/orders.stet). A remark here is one as the
+decisions leave it. A skipped one counts for nothing under Remarks, Laps and Holds.
 
-- **Decisions.** One is only applied if it has the booking's locator and version, and isn't of a kind
-  that's refused. Any such reread or dismissal of one of the export's remarks is applied, and so is
-  any such `add`. Apart from skipping, nothing else changes the remarks.
-- **Skipping.** A remark is skipped exactly when its code is listed and it's none of the three kinds
-  that are never skipped. It's then attached nowhere, and has exactly one record, with its booking,
-  number and text. There's no other record, and they're in order of number. Whatever is listed, the
-  order is held if a remark mentions assistance and can't be placed, or if the names list no infant
-  and there's an `INFT` or a note about one.
-- **Flights.** Each active pairing of a traveler and a flight entry, alternatives included, is in the
-  order exactly once, and no other is. It has that entry's flight number, airports, times and status.
-  The traveler's other entries are listed as discarded.
+- **Flights.** A traveler's order has each flight that they're still booked on exactly once,
+  alternatives included, and no other. It has the export's flight number, airports, times and status.
+  Their other entries are listed as discarded.
 - **Journeys.** Flights are grouped in order of departure, and a journey goes on for just as long as
   they connect without turning back. That's judged by the time that really passes, and by the limits
   listed for those airports. Each gap has the right kind, `minutes` and `overland_from`.
-- **Alternatives** are just the flights described above, and come last. Nothing comes between two
-  consecutive confirmed flights that connect, and they share a journey unless the second turns back.
-- **Remarks.** A remark with one reading is on every traveler and flight that it means, with its code
-  and text, and on no other. The one exception is two meals with different codes on a flight, which
-  are both left off it and queued. Any other remark is attached nowhere, and is queued. A dismissed
-  one is recorded with its text, who did it and why, so none vanishes.
-- **Assistance.** Unless the order is held, each remark with an assistance code has been placed. So has
-  each that the export has, under that code, whatever was decided. Any such code on a traveler's
-  unconfirmed flight is on all of their confirmed flights too, unless an applied decision accepts
-  that traveler's `assistance_unconfirmed`.
-- **Laps.** Unless the order is held, each of a listed infant's flights names an adult who is booked
-  on that flight, to the same destination, and is confirmed if the infant is. They leave at the same
-  instant, and if a later entry cancels the adult's departure, one cancels the infant's too. The
-  adult is one whom an `INFT` names, or if none does, the only free one. Even in a held draft, two
-  infants on the same flight never have the same adult.
-- **Holds.** An order is held exactly when a remark of a kind that holds it can't be placed, a
-  traveler's confirmed flight lacks assistance that an unconfirmed one has and that isn't accepted,
-  a day is unclear, a stale decision has a text of a kind that holds it, or an infant has no single
-  lap of their own, or one that's in doubt. One of its review items then says so, and otherwise none
-  does. A released order is upcoming exactly when one of its flights lands after `--as-of`.
+- **Alternatives** are just the flights described above, and come last. They never split a confirmed
+  connection, whose flights share a journey unless the second turns back.
+- **Remarks.** None vanishes: it's attached, queued, dismissed or skipped. If its references have one
+  reading, it's on just those travelers and flights, with its code and free text. Otherwise it's
+  queued, and attached nowhere. Two meals with different codes on one flight are both left off it,
+  and queued.
+- **Assistance.** In a released order, every remark with an assistance code is attached. No decision
+  can drop that code, though a reread may change its traveler, flights and free text. A code on a
+  traveler's unconfirmed flight is on all of their confirmed flights too, unless a reviewer has
+  accepted their `assistance_unconfirmed`.
+- **Laps.** In a released order, an infant who is in the names has an adult on each of their own
+  flights. That's an adult whom an `INFT` names, or if none is named, the only free one. The adult is
+  booked on that flight, leaves at the same instant for the same airport, and is confirmed if the
+  infant is. If a later entry cancels the adult's departure, one cancels the infant's too. Even in a
+  held draft, no adult has two infants on one flight.
+- **Holds.** An order is held exactly when a review item says so, and that's just when:
+  - a remark of a kind that holds an order can't be placed, or a stale decision has such a text
+  - a confirmed flight lacks assistance that an unconfirmed one has, and nobody has accepted that
+  - an infant has no single lap of their own, or has one that's in doubt, or
+  - a flight's day is unclear.
+- **Upcoming.** A released order is upcoming exactly when one of its flights lands after `--as-of`.
+- **Decisions.** One is only applied if it has the booking's locator and version, and isn't of a kind
+  that's refused. If so, an `add` is always applied, and so is a reread or dismissal of a remark that
+  the export has. No other decision changes a remark. A dismissal is recorded with the remark's text,
+  who did it and why.
+- **Skipping.** A remark is skipped exactly when its code is listed and it's none of the three kinds
+  that are never skipped. It's then attached nowhere. The booking's skipped remarks are each recorded
+  once, in order, with their number and text, and no other is. Whatever is listed, the order is held if
+  a remark mentions assistance and can't be placed, or if the names list no infant and there's an
+  `INFT` or a note about one.
 
-Two more things are proved of a run. Each order is counted under its own standing and adds nothing to
-the records of the other two, so a held order is never among the released ones. And files are only
-written by one save, which never follows a malformed line of either file.
+Two more things are proved of a run. Each order is counted once, as upcoming, historical or held, and
+a held one is never added to the released ones. And files are only written by one save, which never
+follows a line that was refused as malformed.
 
-The proofs stop at these, which they take on trust and which are only tested:
+**It isn't proved that a traveler gets all that they asked for.** The proofs follow a remark's
+references by the rules above, and free text never changes where it goes. So a remark that moves off a
+discarded entry may cover less of the trip. If ZZ1 LHR-JFK becomes ZZ1 LHR-DUB and DUB-JFK, a wheelchair
+for the old entry is only on LHR-DUB, and the order is released. Nor is it proved that a baby is on
+all of their adult's flights, or that a second baby who isn't in the names is noticed.
+[REVIEWS.md](REVIEWS.md) has these cases.
 
-- Reading the export and the limits, including times, status codes, names and who is an infant.
-- Working out a booking's version, reading the decisions, refusing a repeated one, handing each
-  booking its own, and gathering their outcomes in the file's order.
-- Reading the list of codes to skip, and that no review item is about a skipped remark.
-- Which of `no_booking`, `refused` and `no_match` a decision gets, and what a `stale_decision` says.
-- Reading a remark's text into a code and references, what each code is, whether text mentions
-  assistance or an unlisted infant, and which kinds of remark hold an order. A remark that's wrongly
-  refused here would be queued, and might hold its order, with every proof still true.
-- Whether a name in a remark fits a traveler, whom an entry lists, a flight's local day and
+The proofs rely on these jobs, which are only tested:
+
+- Reading the options, the limits and every line of the export, including times, status codes, names
+  and who is an infant. Refusing a repeated locator.
+- Reading a remark's code and references, what each code is, whether text mentions assistance or an
+  infant, and which kinds of remark hold an order. A good remark could be queued by mistake, and hold
+  its order, with every proof still true.
+- Telling whether a name in a remark fits a traveler, whom an entry lists, a flight's local day and
   whether that's unclear, and which entries are the same flight.
-- The review items about flights, repeated bags and left-out infants, which problem is given for a
-  remark that can't be placed, and the problem, traveler and entries that are given for a hold.
-- Writing the records as JSON, each under its file's name, refusing a repeated locator, and saving
-  all of the files or none without replacing any.
+- Working out a booking's version, reading the decisions, refusing a repeated one, giving each booking
+  its own, and choosing between `no_booking`, `refused` and `no_match`.
+- Queuing the items about flights, repeated bags and left-out infants, and none about a skipped remark.
+  Giving each item the right problem, traveler and entries, and saying what's stale.
+- Putting each order, review item, outcome and skipped remark in the right file, in order, as JSON.
+  Saving all of the files or none, without replacing any.
 
 The proofs are about calls that return, so they don't rule out a crash. The tests compare drawn
 bookings, with every kind of reference in their remarks, with plain models of the journeys, remarks,
