@@ -85,3 +85,69 @@ Flights and meals:
     the first is discarded.
 14. **Landing at JFK and leaving SYD five minutes later** is an ordinary overland gap.
 15. **`SPML .SEAFOOD` and `SPML .NO SEAFOOD`** are both attached.
+
+## 2027-01-08, a second review, of commit ed2db4f
+
+**I found no new bug.** The code hasn't changed, so the one above is still there. I read the code
+again, and ran the built program where the first review didn't:
+
+- Options in other orders and forms, and `--out` as an empty, current or missing folder. Closed output,
+  a limit on file size, and a save that's killed and run again.
+- An export that's renamed over, shortened, appended to or overwritten while it's being read.
+- 30,000 random bookings, and then the same with their lines, remarks and names in other orders, and
+  their remarks in other case and spacing. The same orders were held, and the released ones had the
+  same flights, laps and service codes.
+- Accepting all 32,279 of their items that can be accepted, copied from review.jsonl. Each was
+  applied, and no other item changed.
+- 2,000,000 bookings, whose orders make a file of 5 GB. That took 34 s and 5 GB of memory.
+- About 45 bookings by hand, on who counts as an adult, requests for a baby, flight numbers that are
+  used twice, and remarks at the edge of a limit.
+
+### For the owner to decide
+
+These go on from the list above. Again I saw each, and unless it says otherwise, the order is released
+with nothing in the queue.
+
+Assistance:
+
+16. **A baby's oxygen goes to the mother.** With `LEE/ANN MRS` and `LEE/CY (INF)`, `OXYG .FOR INFANT`
+    and `OXYG .2LPM -LEE/CY` are attached to Ann alone, since she has the only seat. So is `MEDA ALL`.
+17. **One minute can send a wheelchair to another trip.** She flies LHR-DUB-JFK on 1 March and LHR-JFK
+    on 20 March. With 360 minutes in Dublin, `WCHC LHRJFK` is ambiguous and holds the order. With 361,
+    which is past the limit, it's released on 20 March alone. A connection that's too short does the
+    same, though that's queued.
+18. **A through flight is only covered until midnight.** ZZ1 leaves LHR on 1 March, and goes on from
+    SIN to SYD on 2 March. `WCHC ZZ1 01MAR` is on LHR-SIN alone.
+19. **A waitlist and the confirmed flight that it stands for can differ.** A wheelchair on the confirmed
+    one isn't on the waitlist, which may clear. And if ZZ1 is canceled, waitlisted again and rebooked as
+    ZZ3, `GFML /S1` moves to the waitlist alone. Only `unconfirmed_alternative` is queued.
+20. **No decision rightly releases the others when a wheelchair user cancels.** Traveler 2 has no
+    flights left, so `WCHR /P2` holds the order, and dismissing it is refused. Rereading it as
+    `WCHR /P1` releases the order, with a wheelchair that traveler 1 never asked for.
+
+Babies:
+
+21. **A mother can hold twins on two planes at once.** She's on ZZ1 with Cy and on ZZ3 with Di, both
+    LHR-JFK at 10:00, and is the only adult. The order is released with `flights_overlap`, which a
+    reviewer may accept, though one baby can't have a lap. Rule 2 in NOTES.md could be read to forbid it.
+22. **A baby stays on a flight that the mother seems to have left.** Both have ZZ1 LHR-EDI at 10:00, and
+    a later entry puts her alone on ZZ3 LHR-EDI at 15:00. The hours between count as an overland gap.
+23. **A baby can be put on a child's lap, or an empty seat's.** `LEE/SAM MISS` is given one despite
+    `UMNR /P1 .UM08`, or a `CHLD` remark, which is only queued as a note. An extra seat that's booked
+    as `LEE/EXST`, or as `LEE/CBBG` for a cello, is given a mother's second twin.
+24. **Some signs of an unlisted baby don't hold the order.** `OSI 2 INFANTS` is only queued as a note,
+    since it's plural, and `--skip OSI` skips it and `OSI WITH BABY`. `BBML /P1` goes to the adult.
+
+Flights and files:
+
+25. **A confirmed flight is lost if its number leaves that airport again the same day,** even for
+    another place. With ZZ1 KOI-WRY at 08:00, ZZ2 WRY-KOI at 12:00 and ZZ1 KOI-NRL at 16:00, all HK, the
+    first is discarded. The trip then starts at WRY, and `WCHC /S1` moves to KOI-NRL.
+26. **UTC and British summer time can disagree about a day without a hold.** ZZ1 from LHR is HK at
+    `2027-06-01T23:30:00Z` and TK at `2027-06-02T00:45:00+01:00`, 15 minutes later. Both are released,
+    with `flights_overlap`, and `WCHC /S1` is only on the old one. README.md says that this is held as
+    `unclear_day`. Only NOTES.md has the exception for offsets that are an hour apart.
+27. **An export that's overwritten during a run can be read as half old and half new.** I overwrote
+    200,000 bookings with 200,000 others, in lines of the same length. The run exited 0, with 89,690 of
+    the old and 110,310 of the new. A plain `cp` was noticed in five runs of five, with exit 2, but not
+    when the run was paused meanwhile. Renaming a new export over the old one is safe.
