@@ -1,4 +1,4 @@
-// Worked cases of decisions and skipping, run through the real main. The versions are the owner's.
+// The owner's worked cases, run through the real main. The versions are the owner's too.
 import json
 import server/scenarios { CommandResult, read_file, run_command, write_file }
 import ./main
@@ -387,5 +387,56 @@ test "a bad list of codes is a wrong option" with scenarios {
     expect ran.stderr
       == "remodel: --skip must be codes of letters and digits with commas between, "
         + "such as DOCS,TKNE (see --help)\n"
+  })
+}
+
+const withdrawn = outbound.replace("HK", "UN")
+
+const first_hop = `{"flight":"ZZ1","from":"LHR","to":"DUB","departs":"2027-03-01T10:00:00Z",`
+  + `"arrives":"2027-03-01T11:00:00Z","status":"TK"}`
+
+const second_hop = `{"flight":"ZZ1","from":"DUB","to":"JFK","departs":"2027-03-01T12:00:00Z",`
+  + `"arrives":"2027-03-01T15:00:00-05:00","status":"TK"}`
+
+test "a remark is queued if its entry's flight gains a stop" with scenarios {
+  export = [
+    booking("STOP1A", [ann], [withdrawn, first_hop, second_hop], ["WCHC /S1", "OXYG /S1"]),
+    booking("STOP1B", [ann], [outbound, first_hop, second_hop], ["WCHC /S1", "VGML /S1"]),
+    booking("STOP1C", [ann], [withdrawn, first_hop, second_hop], ["XBAG /S1"]),
+  ]
+  run_with("", export, [], ran => {
+    expect ran == CommandResult { stdout: "1 upcoming, 0 historical, 2 held; 5 items to review\n" }
+    expect orders("upcoming") == ["STOP1C"]
+    expect queue() == [
+      "STOP1A flight_discarded true WCHC /S1",
+      "STOP1A flight_discarded true OXYG /S1",
+      "STOP1B flight_discarded true WCHC /S1",
+      "STOP1B flight_discarded false VGML /S1",
+      "STOP1C flight_discarded false XBAG /S1",
+    ]
+  })
+}
+
+test "a description that fits a discarded entry never covers just part of the way" with scenarios {
+  renumbered = second_hop.replace("ZZ1", "ZZ7")
+  next_day = renumbered.replace("03-01", "03-02").replace("TK", "HK")
+  evening = outbound.replace("ZZ1", "ZZ3").replace("T10", "T20").replace("T13", "T23")
+  back = `{"flight":"ZZ8","from":"DUB","to":"LHR","departs":"2027-03-01T15:00:00Z",`
+    + `"arrives":"2027-03-01T16:00:00Z","status":"HK"}`
+  export = [
+    booking("FITS2A", [ann], [withdrawn, first_hop, renumbered], ["WCHC ZZ1"]),
+    booking("FITS2B", [ann], [first_hop, second_hop.replace("TK", "UN"), next_day], ["WCHC 01MAR"]),
+    booking("FITS2C", [ann], [withdrawn, first_hop, next_day], ["WCHC LHRJFK"]),
+    booking("FITS2D", [ann], [withdrawn, first_hop, second_hop], ["WCHC LHRJFK"]),
+    booking("FITS2E", [ann], [withdrawn, first_hop, evening, back], ["WCHC /S1"]),
+  ]
+  run_with("", export, [], ran => {
+    expect ran == CommandResult { stdout: "2 upcoming, 0 historical, 3 held; 3 items to review\n" }
+    expect orders("upcoming") == ["FITS2D, P1S2 WCHC [1], P1S3 WCHC [1]", "FITS2E, P1S3 WCHC [1]"]
+    expect queue() == [
+      "FITS2A ambiguous_flight true WCHC ZZ1",
+      "FITS2B ambiguous_flight true WCHC 01MAR",
+      "FITS2C flight_discarded true WCHC LHRJFK",
+    ]
   })
 }
