@@ -100,10 +100,11 @@ fn draw_entry(edit rng: Rng, earlier: [Entry]) -> Entry {
   }
 
   other = rng.choice(earlier) else return fresh
-  match rng.below(5) {
+  match rng.below(6) {
     0 | 1 => Entry { ..fresh, origin: other.destination, slot: min(other.slot + 4, 24) }
     2 => Entry { ..fresh, origin: other.origin, destination: other.destination }
     3 => Entry { ..other, zone: fresh.zone, state: fresh.state, party: fresh.party }
+    4 => Entry { ..other, destination: fresh.destination, state: fresh.state }
     else => fresh
   }
 }

@@ -304,7 +304,10 @@ test "no remark vanishes, or reaches the wrong traveler or route" (
           expect traveler.number == number
         }
 
-        if request.entry is some(number) { expect leg.origin == entries[number - 1].origin.code }
+        if request.entry is some(number) {
+          expect leg.origin == entries[number - 1].origin.code
+          expect leg.destination == entries[number - 1].destination.code
+        }
       }
     }
 

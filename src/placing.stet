@@ -189,6 +189,10 @@ pub fn entries_meant(
     }
   }
 
+  // My remark never moves to a flight that goes somewhere else, or covers just part of the way.
+  claim if succeeds { goes_nowhere_else(flights, traveler, which, result) }
+  claim if succeeds { goes_all_the_way(flights, traveler, which, result) }
+
   if which == Which {} {
     if itinerary.entries.is_empty() { fail Problem.no_such_flight }
     return itinerary.entries

@@ -245,6 +245,40 @@ spec fn has_one_successor(flights: [Flight], traveler: Size, entry: Int) -> Bool
     }
 }
 
+// The references point to this entry of the traveler's, which may have been discarded.
+spec fn points_to(flights: [Flight], traveler: Size, which: Which, entry: Int) -> Bool {
+  not gives_no_flight(which)
+    and is_described(flights, traveler, which, entry)
+    and (which.numbers.is_empty() or which.numbers.has(entry + 1))
+}
+
+// Each of these entries lands where one does that the references point to. That needn't hold of a
+// remark that's for every flight, or of a route, which may be a whole journey.
+spec fn goes_nowhere_else(
+  flights: [Flight],
+  traveler: Size,
+  which: Which,
+  entries: [Size],
+) -> Bool {
+  gives_no_flight(which)
+    or (which.numbers.is_empty() and which.route is not none)
+    or every entry in entries {
+      any given, flight in flights {
+        points_to(flights, traveler, which, given)
+          and flights.get(entry)?.destination == flight.destination
+      }
+    }
+}
+
+// Wherever an entry lands that the references point to, so does one of these.
+spec fn goes_all_the_way(flights: [Flight], traveler: Size, which: Which, entries: [Size]) -> Bool {
+  every given, flight in flights {
+    if points_to(flights, traveler, which, given) {
+      any entry in entries { flights.get(entry)?.destination == flight.destination }
+    }
+  }
+}
+
 pub spec fn is_increasing(indexes: [Size]) -> Bool {
   every later in 0..indexes.size {
     every earlier in 0..later { indexes[earlier] < indexes[later] }

@@ -42,14 +42,14 @@ fn Sample.heirs(self, traveler: Int, number: Int) -> List<Int> {
   active = model_active(@entries, traveler)
   if active.has(number) { return [number] }
   gone = @entry(number)
-  same = active.filter(other => are_one_flight(@entry(other), gone))
-  if not same.is_empty() { return same }
-
-  active.filter(other => {
+  rebookings = active.filter(other => {
     entry = @entry(other)
     (entry.origin, entry.destination) == (gone.origin, gone.destination)
       and are_on_one_day(entry, gone)
   })
+
+  same = rebookings.filter(other => @entry(other).number == gone.number)
+  if same.is_empty() { rebookings } else { same }
 }
 
 // Returns none unless the request has just one reading for this traveler.
@@ -68,6 +68,10 @@ fn Sample.flights_meant(self, request: Request, traveler: Int) -> List<Int>? {
     }
 
     return meant
+  }
+
+  if request.route is none and fitting.any(number => @heirs(traveler, number).is_empty()) {
+    return none
   }
 
   journeys = model_journeys(@entries, traveler)
