@@ -2,6 +2,9 @@
 
 ## Open questions about the spec
 
+- **Does a traveler "keep" a flight that was rebooked under another number?** `WCHC ZZ1` may fit two
+  discarded entries, of which just one is replaced. That counts as kept, so the remark is
+  `ambiguous_flight`. Otherwise it would go to the replacement alone, against rule 14.
 - **May `--skip` drop a request for assistance?** The ticket skips every remark with a listed code,
   but `--skip OSI` would then release `OSI CANNOT WALK` unread, against SPEC.md and rule 3. So the rule
   wins. A remark with an assistance code is never skipped, and nor is one that mentions assistance
@@ -33,6 +36,7 @@
 11. A decision is only carried out on the version of my booking that its reviewer saw.
 12. A remark is only skipped if `--skip` lists its code, so without the option none is.
 13. Each skipped remark is in skipped.jsonl exactly once, and is neither attached nor queued.
+14. My remark never moves from a discarded entry to a flight that goes somewhere else.
 
 ## Other rules
 

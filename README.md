@@ -163,7 +163,16 @@ A remark is a code, then any of these references, and then any free text after a
 | `ZZ801` `01MAR` `NRTHNL` `NRT-HNL` | The one flight that fits them all. A route may be a whole journey |
 | no flight | All of the traveler's flights |
 
-A remark on a discarded entry moves to the same flight, or to a rebooking on the same route and day.
+Only a flight to the same destination replaces a discarded entry: the same flight, or else a rebooking
+on that route and day. A remark on the entry moves there, and with neither it's `flight_discarded`. So
+if ZZ1 LHR-JFK gains a stop in Dublin, `WCHC /S1` holds the order, while `WCHC LHRJFK` covers the new
+journey.
+
+A flight number or day with no route or `/S` is `ambiguous_flight` if it fits both a flight that the
+traveler keeps, even by a rebooking, and a discarded entry of theirs that nothing replaces. **Some of
+these items are needless,** as with `WCHR ZZ1` after ZZ1 moves to the next day. A reviewer can reread
+the remark with its new entry.
+
 `INFT` names an adult, and the infant too if there are several. Without it, an infant goes to the
 only free adult on the flight.
 

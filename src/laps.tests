@@ -133,3 +133,9 @@ test "a lap isn't in doubt if both departures are canceled, by one entry or by o
   expect outcome(entries, [], mother_and_baby)
     == ["[1]", "[1 lap P1]", "canceled_and_active P1 [1]", "canceled_and_active P2 [1]", "upcoming"]
 }
+
+test "an INFT doesn't move to a flight that now stops short" {
+  entries = ["{nonstop} UN", "ZZ1 LHR DUB 01T10:00Z 01T11:00Z TK"]
+  expect links(couple, entries, ["INFT /P2 /S1"]) == "flight_discarded ambiguous_adult"
+  expect links(couple, entries, ["INFT /P2 ZZ1"]) == "ambiguous_flight ambiguous_adult"
+}

@@ -191,7 +191,9 @@ pub fn entries_meant(
 
   // My remark never moves to a flight that goes somewhere else, or covers just part of the way.
   claim if succeeds { goes_nowhere_else(flights, traveler, which, result) }
-  claim if succeeds { goes_all_the_way(flights, traveler, which, result) }
+  claim if succeeds { goes_all_the_way(flights, traveler, which, result) } by {
+    clear_references_go_all_the_way(flights, itinerary, traveler, which, result)
+  }
 
   if which == Which {} {
     if itinerary.entries.is_empty() { fail Problem.no_such_flight }
@@ -199,7 +201,14 @@ pub fn entries_meant(
   }
 
   if which.numbers.is_empty() {
-    return entries_described(flights, itinerary, traveler, which)
+    entries = entries_described(flights, itinerary, traveler, which)
+
+    // With no route, nothing says that these go as far as the lost entry did.
+    if which.route is none and describes_lost_entry(flights, itinerary, traveler, which) {
+      fail Problem.ambiguous_flight
+    }
+
+    return entries
   }
 
   distinct(which.numbers.map(number => entry_numbered(flights, itinerary, traveler, which, number)))
@@ -314,13 +323,33 @@ fn entries_reached(
   reached
 }
 
+// An entry is lost if it was discarded and nothing replaces it.
+fn describes_lost_entry(
+  flights: [Flight],
+  itinerary: Itinerary,
+  traveler: Size,
+  which: Which,
+) -> Bool {
+  proved require itinerary.is_exact(flights, traveler)
+  claim result == fits_lost_entry(flights, traveler, which)
+
+  for entry, flight in flights {
+    if not (flight.lists(traveler) and describes(which, flight)) { continue }
+    readings = successors(flights, itinerary, traveler, entry)
+    if readings.is_empty() { return true }
+    prove stands_for(flights, traveler, readings[0], entry)
+  }
+
+  false
+}
+
 fn only_reading<T: Copy>(readings: [T], if_none: Problem) -> T {
   if readings.size > 1 { fail Problem.ambiguous_flight }
   readings.first() else fail if_none
 }
 
-// Returns the active entries that may stand for this one: itself, or else the same flight, or else
-// a rebooking on the same route and local day.
+// Returns the active entries that may stand for this one: itself, or else the same flight to the
+// same destination, or else a rebooking on the same route and local day.
 fn successors(flights: [Flight], itinerary: Itinerary, traveler: Size, entry: Size) -> List<Size> {
   proved require itinerary.is_exact(flights, traveler)
   claim every active: Size {
@@ -330,7 +359,10 @@ fn successors(flights: [Flight], itinerary: Itinerary, traveler: Size, entry: Si
 
   if itinerary.entries.has(entry) { return [entry] }
   discarded = flights[entry]
-  same = itinerary.entries.filter(active => flights[active].is_same_as(discarded))
+  same = itinerary.entries.filter(active => {
+    flights[active].is_same_as(discarded) and flights[active].destination == discarded.destination
+  })
+
   if not same.is_empty() { return same }
 
   itinerary.entries.filter(active => {

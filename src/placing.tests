@@ -147,3 +147,20 @@ test "ALL on an entry doesn't reach other entries for the same flight" {
   entries = ["ZZ1 LHR CDG 01T09:00Z 01T10:00Z HK 1", "ZZ1 LHR CDG 01T09:00Z 01T10:00Z HK 2"]
   expect placed(["LEE/ANN", "LEE/BO"], entries, "WCHR ALL /S1") == "P1S1"
 }
+
+test "a number that fits a lost entry is ambiguous if it also fits one that's kept or replaced" {
+  entries = [
+    "ZZ1 LHR JFK 01T10:00Z 01T18:00Z UN",
+    "ZZ1 LHR DUB 01T10:00Z 01T11:00Z UN",
+    each("ZZ1 LHR JFK 02T10:00Z 02T18:00Z TK", "ZZ5 LHR DUB 01T12:00Z 01T13:00Z HK"),
+  ]
+  expect placed(["LEE/ANN"], entries, "WCHR ZZ1") == "ambiguous_flight"
+  expect placed(["LEE/ANN"], entries[..2], "WCHR ZZ1") == "flight_discarded"
+}
+
+test "a lost entry makes nothing ambiguous beside a route or /S, or if it's someone else's" {
+  entries = ["ZZ1 LHR JFK 01T10:00Z 01T18:00Z UN 1", "ZZ1 LHR JFK 02T10:00Z 02T18:00Z TK"]
+  names = ["LEE/ANN", "LEE/BO"]
+  expect placed(names, entries, "WCHR /P1 ZZ1 {each("LHRJFK", "/S2", "02MAR")}") == "P1S2"
+  expect placed(names, entries, "WCHR /P2 ZZ1") == "P2S2"
+}

@@ -174,6 +174,14 @@ pub spec fn are_flights_clear(
   }
 
   has_one_reading(flights, itinerary, traveler, which)
+    and (which.route is not none or not fits_lost_entry(flights, traveler, which))
+}
+
+spec fn fits_lost_entry(flights: [Flight], traveler: Size, which: Which) -> Bool {
+  any entry in 0..flights.size {
+    is_described(flights, traveler, which, entry)
+      and every active: Size { not stands_for(flights, traveler, active, entry) }
+  }
 }
 
 // A description has to fit one flight or one journey, or a flight that is a whole journey.
@@ -218,20 +226,22 @@ spec fn is_reached(flights: [Flight], traveler: Size, which: Which, active: Size
   }
 }
 
-// An active entry stands for itself. A discarded one moves to the same flight, or if there's none,
-// to a rebooking on the same route and local day.
+// An active entry stands for itself. A discarded one only moves to a flight with its destination:
+// the same flight, or if there's none, a rebooking on the same route and local day.
 spec fn stands_for(flights: [Flight], traveler: Size, active: Size, entry: Int) -> Bool {
   opaque
   if not (0 <= entry < flights.size and is_active(flights, active, traveler)) { return false }
   if is_active(flights, entry, traveler) { return active == entry }
+  if flights[active].destination != flights[entry].destination { return false }
   if any same: Size {
-    is_active(flights, same, traveler) and flights[same].is_same_as(flights[entry])
+    is_active(flights, same, traveler)
+      and flights[same].is_same_as(flights[entry])
+      and flights[same].destination == flights[entry].destination
   } {
     return flights[active].is_same_as(flights[entry])
   }
 
   flights[active].origin == flights[entry].origin
-    and flights[active].destination == flights[entry].destination
     and flights[active].leaves_on_day_of(flights[entry])
 }
 
@@ -277,6 +287,21 @@ spec fn goes_all_the_way(flights: [Flight], traveler: Size, which: Which, entrie
       any entry in entries { flights.get(entry)?.destination == flight.destination }
     }
   }
+}
+
+proof fn clear_references_go_all_the_way(
+  flights: [Flight],
+  itinerary: Itinerary,
+  traveler: Size,
+  which: Which,
+  entries: [Size],
+) {
+  require are_flights_clear(flights, itinerary, traveler, which)
+  require every entry: Size {
+    entries.has(entry) == is_meant(flights, itinerary, traveler, which, entry)
+  }
+
+  claim goes_all_the_way(flights, traveler, which, entries)
 }
 
 pub spec fn is_increasing(indexes: [Size]) -> Bool {
