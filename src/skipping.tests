@@ -76,6 +76,11 @@ test "an assistance code is never skipped" {
   expect after_skipping("WCHR", waiting) == ["WCHR [1]", "assistance_unconfirmed", "held"]
 }
 
+test "nor is a remark that begins with one, whatever it's joined to" {
+  code = each("SSRWCHR", "ssrblnd", "WCHR1", "1WCHR")
+  expect after_skipping(code, with_remarks(["{code} /P1"])) == ["unknown_code", "held"]
+}
+
 test "a mention of assistance that can't be placed still holds the order" {
   (text, problem) = each(
     ("OSI CANNOT WALK", "assistance_in_text"),

@@ -440,3 +440,51 @@ test "a description that fits a discarded entry never covers just part of the wa
     ]
   })
 }
+
+test "a badly written assistance code can't be decided away" with scenarios {
+  remarks = ["WCHR-LEE/ANN", "wchr.ramp", "WCHR\u{a0}/P1", "SSRWCHR ZZ HK1"]
+  export = [
+    booking("DROP3A", [ann], [outbound], remarks).replace("\u{a0}", `\u00a0`),
+    booking("DROP3B", [ann], [outbound], ["WCHR BLND /P1"]),
+    booking("DROP3C", [ann], [outbound], ["WCHR,BLND"]),
+  ]
+  decisions = [
+    decision("DROP3A", "7bd0dde8bdaf1e97", `"dismiss":1`),
+    decision("DROP3A", "7bd0dde8bdaf1e97", `"dismiss":2`),
+    decision("DROP3A", "7bd0dde8bdaf1e97", `"dismiss":3`),
+    decision("DROP3A", "7bd0dde8bdaf1e97", `"reread":4,"as":"VGML"`),
+    decision("DROP3B", "926db3d5718f89e7", `"reread":1,"as":"WCHR /P1"`),
+    decision("DROP3C", "c0a07c6f52b229e2", `"reread":1,"as":"BLND /P1"`),
+  ]
+  run_on(export, decisions, ran => {
+    expect ran == CommandResult {
+      stdout: "0 upcoming, 0 historical, 3 held; 6 items to review; decisions applied: 0 of 6\n",
+    }
+
+    expect fields("outcomes", ["outcome"]).all(outcome => outcome == "refused")
+  })
+}
+
+test "a reread is applied if it and the adds keep every protected code" with scenarios {
+  export = [
+    booking("KEEP4A", [ann], [outbound], ["WCHR BLND /P1"]),
+    booking("KEEP4B", ["MAAS/JAN MR", "MAAS/JO MRS"], [outbound], ["WCHR -MAAS/J .NOT WCHC"]),
+    booking("KEEP4C", [ann], [outbound], ["WCHR-LEE/ANN", "OSI NEEDS WCHR", "WHCR"]),
+  ]
+  decisions = [
+    decision("KEEP4A", "e1cc1e3a47c95cea", `"reread":1,"as":"BLND /P1"`),
+    decision("KEEP4A", "e1cc1e3a47c95cea", `"add":"WCHR /P1"`),
+    decision("KEEP4B", "1ea722b918874350", `"reread":1,"as":"WCHR /P2"`),
+    decision("KEEP4C", "4e826eaf79229a0f", `"reread":1,"as":"WCHR /P1"`),
+    decision("KEEP4C", "4e826eaf79229a0f", `"dismiss":2`),
+    decision("KEEP4C", "4e826eaf79229a0f", `"dismiss":3`),
+  ]
+  run_on(export, decisions, ran => {
+    expect ran == CommandResult {
+      stdout: "3 upcoming, 0 historical, 0 held; 0 items to review; decisions applied: 6 of 6\n",
+    }
+
+    expect orders("upcoming")
+      == ["KEEP4A, P1S1 BLND [1], P1S1 WCHR [2]", "KEEP4B, P2S1 WCHR [1]", "KEEP4C, P1S1 WCHR [1]"]
+  })
+}
