@@ -86,7 +86,7 @@ pub fn Sample.line(self) -> Text {
   export_line("[{names}]", @entries, @requests.map(request => request.text()))
 }
 
-fn one_of<T: Copy>(edit rng: Rng, choices: [T]) -> T { choices[rng.below(choices.size)] }
+pub fn one_of<T: Copy>(edit rng: Rng, choices: [T]) -> T { choices[rng.below(choices.size)] }
 
 fn draw_entry(edit rng: Rng, earlier: [Entry]) -> Entry {
   fresh = Entry {

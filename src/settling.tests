@@ -1,5 +1,7 @@
 import json
+import random { Rng }
 import ./decisions { read_decision }
+import ./draws { one_of }
 import ./orders { Remodeled, remodel }
 import ./review { Problem }
 import ./samples { booking, march, sample_limits }
@@ -78,6 +80,53 @@ test "an assistance code can be reread, but never dismissed or changed" {
 test "assistance that's already placed can't be dismissed either" {
   expect settled(with_remarks(["BLND /P1"]), [`"dismiss":1`])
     == ["refused", "P1S1 BLND [1]", "upcoming"]
+}
+
+// Asks for these codes as an agent might type them. Its names and free text may mention others.
+fn draw_text(edit rng: Rng, codes: [Text]) -> Text {
+  lead = one_of(edit rng, ["", "", " ", "*", "SSR ", "SSR", "SSR/", "1.SSR\u{a0}"])
+  joint = one_of(edit rng, [" ", ",", "/", "-", ".", "1", "\u{a0}", " AND ", " /P1 ", "\t-"])
+  tail =
+    one_of(edit rng, ["", " /P1", "-LEE/ANN", ".RAMP", "\u{a0}/P1", " -MAAS/J .X", " .NOT BLND -X"])
+  text = lead + codes.join(joint) + tail
+  if rng.chance(0.3) { text.lower_ascii() } else { text }
+}
+
+test "however I ask for assistance, no decision releases me without each code" (seed: u64) {
+  var rng = random.new(seed)
+  pool: List<Text> = ["WCHR", "BLND", "MAAS", "VGML"]
+  for _ in 0..20 {
+    asked = List.filled_by(rng.between(1, 3), _ => one_of(edit rng, pool[..3]))
+    text = draw_text(edit rng, asked)
+
+    // An add counts even if it can't be placed, since it then holds the order.
+    var actions = List<Text>(), added = List<Text>()
+    while rng.chance(0.6) {
+      (code, is_stale) = (one_of(edit rng, pool), rng.chance(0.1))
+      add = "\"add\":\"{code} /P{one_of(edit rng, [1, 1, 1, 9])}\""
+      actions.push(if is_stale { "old {add}" } else { add })
+      if not is_stale { added.push(code) }
+    }
+
+    new_code = one_of(edit rng, pool)
+    keeps_all = asked.has(new_code) and asked.all(code => code == new_code or added.has(code))
+    choices: List<(Text, Outcome)> = [
+      ("\"reread\":1,\"as\":\"{new_code} /P1\"", if keeps_all { :applied } else { :refused }),
+      (`"dismiss":1`, :refused),
+      (`"dismiss":2`, :no_match),
+    ]
+    (action, expected) = one_of(edit rng, choices)
+    at = rng.below(actions.size + 1)
+    actions.insert(at, action)
+
+    sample = with_remarks([text])
+    lines = settled(sample, actions)
+    expect (text, actions, lines[at]) == (text, actions, "{expected}")
+    missing = asked.filter(code => not lines.any(line => line.starts_with("P1S1 {code}")))
+    if not missing.is_empty() {
+      expect (text, actions, lines.last()) == (text, actions, "held")
+    }
+  }
 }
 
 test "a remark that the export lacks is no match" {
