@@ -5,6 +5,9 @@
 - **Does a traveler "keep" a flight that was rebooked under another number?** `WCHC ZZ1` may fit two
   discarded entries, of which just one is replaced. That counts as kept, so the remark is
   `ambiguous_flight`. Otherwise it would go to the replacement alone, against rule 14.
+- **Should an `add` that keeps a protected code be for the same traveler?** The ticket only asks for the
+  code. So one `add` of `BLND /P1` lets both `WCHR BLND /P1` and `WCHR BLND /P2` be reread as `WCHR`,
+  and traveler 2 is released with no BLND.
 - **May `--skip` drop a request for assistance?** The ticket skips every remark with a listed code,
   but `--skip OSI` would then release `OSI CANNOT WALK` unread, against SPEC.md and rule 3. So the rule
   wins. A remark with an assistance code is never skipped, and nor is one that mentions assistance
@@ -21,7 +24,8 @@
 2. My baby has an adult's lap on every flight. That adult is on the same flight, and holds no other
    baby. Otherwise the order isn't released. If the names list my baby, no decision waives this.
 3. If I asked for assistance and it can't be placed, nothing of my order is released. A reviewer may
-   dismiss or reword a mere mention, but no decision releases an assistance code of mine unplaced.
+   dismiss or reword a mere mention, but no decision releases my order without each of my protected
+   assistance codes.
 4. My connections are judged by the time that really passes, using the supplied offsets and limits,
    and never by comparing the clocks of two places.
 5. No remark vanishes. It's attached to a traveler's flight, or it's in the review queue, or it's
@@ -109,8 +113,8 @@
 - A reread remark's code is read as any other, so `ssr wchr` may be reread as `WCHR /P1`.
 - A `stale_decision` has no remark, text or traveler, and comes after its booking's other items.
 - Bad lines of the decisions are reported before those of the export, and are counted with them.
-- A reviewer may dismiss a request that has no assistance code of its own, such as `OSI NEEDS WCHR` or
-  a mistyped `WHCR`, since the program can't tell it from a needless hold.
+- The assistance code that a remark is read with is always protected, even after a name, as in
+  `SSR -LEE WCHR/P1`. Only an ordinary space begins a remark's names or free text.
 - If the names list no infant, a reviewer may dismiss an `INFT` or `OSI 1INF`, which releases the order
   with no baby in it.
 - Listing an assistance code in `--skip` isn't a wrong option. It just skips nothing.

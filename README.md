@@ -70,9 +70,17 @@ Each line that isn't blank has the texts `locator`, `version`, `by` and `reason`
 | `"accept": "flights_overlap", "traveler": 1, "entries": [1, 2]` | The item with exactly that problem, traveler and list leaves the queue, and no longer holds the order. It's matched after the booking's other decisions |
 
 Any of the export's remarks may be reread or dismissed, queued or not, and a new text is placed,
-queued and held like any other. **Only a remark's own assistance code is protected.** Dismissing
-`OSI CANNOT WALK`, a mistyped `WHCR` or an `OSI 1INF` lifts its hold, so do that only when nobody
-needs the help, or no baby is coming.
+queued and held like any other.
+
+But if a remark's first word is an assistance code, then each assistance code among its words is
+*protected*, up to its names or free text (a space, and then a hyphen or a dot). A word is a run of
+letters, in either case, and a leading SSR is ignored, even in `SSRWCHR`. Such a remark can't be
+dismissed. A reread has to have one of its protected codes, and each of the others needs an applied
+`add` for that booking, anywhere in the file. So to settle `WCHR BLND /P1`, reread it as `WCHR /P1` and
+add `BLND /P1`.
+
+**Nothing else is protected.** Dismissing `OSI NEEDS WCHR`, a mistyped `WHCR` or an `OSI 1INF` lifts its
+hold, so do that only when nobody needs the help, or no baby is coming.
 
 A line is malformed if it has a missing, unknown or mistyped field, a blank text, or other than one
 action. So is one with the same locator and version as an earlier line that decides the same remark
@@ -87,7 +95,7 @@ with its own fields, its `line` and its `outcome`.
 |-|-|
 | no_booking | The export lacks that locator |
 | stale | The booking has another version. `stale_decision` is queued, with the line's number as `decision`. It holds the order if the `as` or `add` text would as a remark that can't be placed. Look at the booking again, and then delete the line or give it the new version |
-| refused | It dismisses a remark with an assistance code, or rereads one under another code. Or it accepts anything but `flights_overlap`, `connection_too_short`, `canceled_and_active`, `unconfirmed_alternative`, `infant_left_out` or `assistance_unconfirmed` |
+| refused | It dismisses a remark with a protected code, or rereads one without keeping them all. Or it accepts anything but `flights_overlap`, `connection_too_short`, `canceled_and_active`, `unconfirmed_alternative`, `infant_left_out` or `assistance_unconfirmed` |
 | no_match | There's no such remark in the export, or no such item |
 | applied | It was carried out. A reread or a dismissal also has `was`, the export's text |
 
@@ -113,7 +121,7 @@ skipped. The list makes no difference to a stale decision.
 **These are never skipped, even if their code is listed.** They're attached, or hold the order, as
 they would without the option:
 
-- A remark with an assistance code, such as `WCHR`.
+- A remark with a protected assistance code, such as `WCHR` or `SSRWCHR`.
 - One that mentions assistance and can't be placed, such as `OSI CANNOT WALK`.
 - An `INFT`, or a note such as `OSI 1INF`, if the names list no infant.
 
@@ -261,10 +269,14 @@ decisions leave it. A skipped one counts for nothing under Remarks, Laps and Hol
   reading, it's on just those travelers and flights, with its code and free text. Otherwise it's
   queued, and attached nowhere. Two meals with different codes on one flight are both left off it,
   and queued.
-- **Assistance.** In a released order, every remark with an assistance code is attached. No decision
-  can drop that code, though a reread may change its traveler, flights and free text. A code on a
-  traveler's unconfirmed flight is on all of their confirmed flights too, unless a reviewer has
-  accepted their `assistance_unconfirmed`.
+- **Discarded entries.** If a remark's flight references fit a traveler's entry, and it's placed for
+  them, it's for a flight to that entry's destination. With `/S`, or with just a flight number or a day,
+  it's for no flight that goes anywhere else.
+- **Assistance.** In a released order, every remark with an assistance code is attached. A remark with
+  protected codes is never dismissed, and if it's reread, a released order has each of them. The
+  decisions may change their traveler, flights and free text. A code on a traveler's unconfirmed flight
+  is on all of their confirmed flights too, unless a reviewer has accepted their
+  `assistance_unconfirmed`.
 - **Laps.** In a released order, an infant who is in the names has an adult on each of their own
   flights. That's an adult whom an `INFT` names, or if none is named, the only free one. The adult is
   booked on that flight, leaves at the same instant for the same airport, and is confirmed if the
@@ -304,6 +316,8 @@ The proofs rely on these jobs, which are only tested:
 - Reading a remark's code and references, what each code is, whether text mentions assistance or an
   infant, and which kinds of remark hold an order. A good remark could be queued by mistake, and hold
   its order, with every proof still true.
+- Finding a remark's protected codes, and holding the order while a badly written one, such as
+  `WCHR BLND`, hasn't been reread.
 - Telling whether a name in a remark fits a traveler, whom an entry lists, a flight's local day and
   whether that's unclear, and which entries are the same flight.
 - Working out a booking's version, reading the decisions, refusing a repeated one, giving each booking

@@ -45,8 +45,29 @@ pub fn mentions_infant(text: Str) -> Bool {
   has_word(text, word => word is "INF" | "INFT" | "INFANT")
 }
 
-// A word is a run of letters, so WALKÜRE isn't WALK. It's passed on with a to z in capitals.
+// If the first word is an assistance code, returns each one that's among the words. A leading SSR
+// doesn't count, even if it's joined to the code.
+pub fn leading_assistance_codes(text: Str) -> List<Text> {
+  claim every code in result { category_of(code) == :assistance }
+
+  upper = in_capitals(text)
+  var words = words_of(upper)
+  if not words.is_empty() { words[0] = words[0].trim_prefix("SSR") }
+  first = words.first_where(word => not word.is_empty()) else return []
+  if assistance_codes.has(first) { assistance_codes.filter(code => words.has(code)) } else { [] }
+}
+
 fn has_word(text: Str, is_wanted: fn(Str) -> Bool) -> Bool {
-  upper = unicode.nfc(text).upper_ascii()
-  unicode.split_where(upper, c => not unicode.is_letter(c)).any(is_wanted)
+  upper = in_capitals(text)
+  words_of(upper).any(is_wanted)
+}
+
+// Accents are joined to their letters first, so that they don't end a word.
+fn in_capitals(text: Str) -> Text { unicode.nfc(text).upper_ascii() }
+
+// A word is a run of letters, so WALKÜRE isn't WALK.
+fn words_of(text: Str) -> List<Str> {
+  var words = unicode.split_where(text, c => not unicode.is_letter(c))
+  words.retain(word => not word.is_empty())
+  words
 }

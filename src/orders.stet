@@ -20,12 +20,12 @@ import ./plans {
   Plan, Standing, are_lap_requests, asks, can_place, has_vital_unplaced, make_itineraries,
   make_plan, places_or_queues, records_just_what_is_asked,
 }
-import ./remarks { category_of_remark, code_of_remark }
+import ./remarks { category_of_remark, code_of_remark, protected_codes }
 import ./review { Issue, Problem, any_holds, any_holds_firmly }
 import ./services { Request, has_clash, has_remark }
 import ./settling {
   Settled, Verdict, are_decided, are_judged, decided_remarks, has_vital_stale, is_accepted,
-  is_dismissed, is_waived, settle,
+  is_dismissed, is_waived, keeps_assistance_codes, settle,
 }
 import ./skipping {
   SkipList, Skipped, are_safe_to_release, are_sifted, lists_skipped, sift_remarks,
@@ -143,6 +143,7 @@ pub fn remodel(
 
   // No decision releases an order without an assistance code that the export asks for.
   claim result.standing == :held or has_exported_assistance(booking, result.order)
+  claim result.standing == :held or has_protected_codes(booking, result.decided, result.order)
 
   // Nobody's assistance depends on a waitlist clearing, unless a reviewer has accepted that.
   claim result.standing == :held or confirms_assistance(result.order, decisions, result.verdicts)
@@ -180,6 +181,7 @@ pub fn remodel(
   proof order_keeps_rules(booking, plan, order)
   proof order_has_services(booking, remarks, plan, order)
   proof order_has_assistance(booking, remarks, plan, order)
+  proof order_keeps_codes(booking, decided, order)
   settled = settle(booking, decisions, plan.issues)
   proof settling_keeps_issues(booking, remarks, plan, decisions, settled)
   proof sifting_keeps_holds(booking, plan.itineraries, skip_list, decided, remarks, settled.queue)

@@ -1,7 +1,9 @@
 // Reads a coded remark: [SSR] CODE [REFERENCE...] [-NAME...] [.FREE TEXT]
 import time
 import unicode
-import ./codes { Category, category_of, mentions_assistance, mentions_infant }
+import ./codes {
+  Category, category_of, leading_assistance_codes, mentions_assistance, mentions_infant,
+}
 import ./flights { Designator, is_airport }
 import ./names { Name }
 import ./review { Problem }
@@ -129,6 +131,21 @@ fn read_route(word: Str) -> Route? {
 pub fn code_of_remark(text: Str) -> Text { split_remark(text).code }
 
 pub fn category_of_remark(text: Str) -> Category { category_of(code_of_remark(text)) }
+
+// Returns the assistance codes that no decision or list may drop, however badly they're written.
+pub fn protected_codes(text: Str) -> List<Text> {
+  claim every code in result { category_of(code) == :assistance }
+  claim if category_of_remark(text) == :assistance { result.has(code_of_remark(text)) }
+
+  (before_free_text, _) = text.cut_text(" .")
+  (before_names, _) = before_free_text.cut_text(" -")
+  var codes = leading_assistance_codes(before_names)
+
+  // The code that it's read with may come after a name, as in SSR -LEE WCHR/P1.
+  own = code_of_remark(text)
+  if category_of(own) is :assistance { codes.push_unique(own) }
+  codes
+}
 
 // Returns whether this remark has to hold the order if it can't be placed. An unknown code may be a
 // mistyped request for assistance, and an INFT may be the only record of an infant.

@@ -174,3 +174,12 @@ test "a word for an infant changes no other problem, and doesn't count outside a
 test "a name in a remark is read even if a booking couldn't list it" {
   expect read_remark("VGML -{each("RAJ/INFANT", "LEE/ANN/BO")}").who.names.size == 1
 }
+
+test "which codes are protected" {
+  expect protected_codes(each("ssr Blnd,wchr /P1", "BLND/X WCHR.BLND")) == ["WCHR", "BLND"]
+  expect protected_codes("WCHR {each("-MAAS/J", ".NOT WCHC", "BLNDÉ", "BLND\u{30c}", "SSRBLND")}")
+    == ["WCHR"]
+  expect protected_codes("SSR -LEE WCHR/P1") == ["WCHR"]
+  text = each("OSI NEEDS WCHR", "WHCR", "WCHRS BLND", "VGML WCHR", "SSR -MAAS", " .WCHR", "SSR", "")
+  expect protected_codes(text) == []
+}

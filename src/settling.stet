@@ -6,7 +6,7 @@ import json { Json }
 import ./bookings { Booking }
 import ./decisions { Decision, Item, Written }
 import ./plans { holds_if_unplaced }
-import ./remarks { category_of_remark, code_of_remark, is_vital, notes_unlisted_infant }
+import ./remarks { code_of_remark, is_vital, notes_unlisted_infant, protected_codes }
 import ./review { Issue, Problem, any_holds }
 
 pub type Outcome = no_booking | stale | refused | no_match | applied
@@ -17,23 +17,47 @@ pub data Verdict { line: Int, written: Flat<Written>, outcome: Outcome, was: Tex
 
 pub Verdict is Json
 
-// Returns the outcome of a decision that the export alone rules out.
-fn obstacle(booking: Booking, decision: Decision) -> Outcome? {
-  claim (result is none) == is_allowed(booking, decision)
-  claim (result == :stale) == is_stale(booking, decision) and result != :applied
+// Returns the outcome of each decision that's ruled out before any is carried out.
+fn obstacles_to(booking: Booking, decisions: [Decision]) -> List<Outcome?> {
+  claim result.size == decisions.size
+  claim every at, decision in decisions { is_obstacle(booking, decisions, decision, result[at]) }
 
+  added = added_codes(booking, decisions)
+  decisions.map(decision => obstacle_to(booking, added, decision))
+}
+
+fn added_codes(booking: Booking, decisions: [Decision]) -> Set<Text> {
+  claim every code: Text { result.has(code) == is_added(booking, decisions, code) }
+
+  var codes = Set<Text>()
+  for at, decision in decisions {
+    invariant every code: Text { codes.has(code) == is_added(booking, decisions[..at], code) }
+
+    if decision.written.locator == booking.locator
+        and decision.written.version == booking.version
+        and decision.action is :add(text) {
+      codes.add(code_of_remark(text))
+    }
+  }
+
+  codes
+}
+
+fn obstacle_to(booking: Booking, added: Set<Text>, decision: Decision) -> Outcome? {
   if decision.written.locator != booking.locator { return :no_booking }
   if decision.written.version != booking.version { return :stale }
 
   match decision.action {
     :reread(number, text) => {
       was = booking.remark_numbered(number) else return :no_match
-      changes_code = code_of_remark(text) != code_of_remark(was)
-      if category_of_remark(was) is :assistance and changes_code { :refused } else { none }
+      (protected, new_code) = (protected_codes(was), code_of_remark(text))
+      keeps_all =
+        protected.has(new_code) and protected.all(code => code == new_code or added.has(code))
+      if protected.is_empty() or keeps_all { none } else { :refused }
     }
     :dismiss(number) => {
       was = booking.remark_numbered(number) else return :no_match
-      if category_of_remark(was) is :assistance { :refused } else { none }
+      if protected_codes(was).is_empty() { none } else { :refused }
     }
     :add(_) => none
     :accept(item) => if can_be_accepted(item.problem) { none } else { :refused }
@@ -50,11 +74,12 @@ pub fn decided_remarks(booking: Booking, decisions: [Decision]) -> List<Text?> {
   claim are_decided(booking, decisions, result)
   claim keeps_assistance_codes(booking, result)
 
+  obstacles = obstacles_to(booking, decisions)
   var remarks: List<Text?> = booking.remarks.map(text => some(text))
   for at, decision in decisions {
-    invariant are_decided(booking, decisions[..at], remarks)
+    invariant are_decided_by(booking, decisions, decisions[..at], remarks)
 
-    if obstacle(booking, decision) is not none { continue }
+    if obstacles[at] is not none { continue }
     match decision.action {
       :reread(number, text) => remarks[number - 1] = text
       :dismiss(number) => remarks[number - 1] = none
@@ -74,16 +99,17 @@ pub fn settle(booking: Booking, decisions: [Decision], issues: [Issue]) -> Settl
   claim are_judged(booking, decisions, result.verdicts)
   claim result.settles(booking, decisions, issues)
 
+  obstacles = obstacles_to(booking, decisions)
   var accepted = Set<Item>(), stale = List<Issue>()
   for at, decision in decisions {
     invariant any_holds(stale) == has_vital_stale(booking, decisions[..at])
     invariant every item: Item {
       accepted.has(item) == any done in decisions[..at] {
-        is_allowed(booking, done) and done.action == :accept(item)
+        is_allowed(booking, decisions, done) and done.action == :accept(item)
       }
     }
 
-    match obstacle(booking, decision) {
+    match obstacles[at] {
       none => if decision.action is :accept(item) { accepted.add(item) }
       some(:stale) => stale.push(stale_issue(booking, decision))
       else => {}
@@ -114,7 +140,10 @@ pub fn settle(booking: Booking, decisions: [Decision], issues: [Issue]) -> Settl
 
   Settled {
     queue: queue + stale,
-    verdicts: decisions.map(decision => verdict_on(booking, decision, matched)),
+    verdicts: List.filled_by(
+      decisions.size,
+      at => verdict_on(booking, decisions, at, obstacles[at], matched),
+    ),
   }
 }
 
@@ -138,15 +167,23 @@ fn stale_issue(booking: Booking, decision: Decision) -> Issue {
   Issue { problem: :stale_decision, holds_order, decision: decision.line }
 }
 
-fn verdict_on(booking: Booking, decision: Decision, matched: Set<Item>) -> Verdict {
-  claim result.judges(booking, decision)
-  claim if decision.action is :accept(item) {
-    (result.outcome == :applied) == (is_allowed(booking, decision) and matched.has(item))
+fn verdict_on(
+  booking: Booking,
+  decisions: [Decision],
+  at: Size,
+  obstacle: Outcome?,
+  matched: Set<Item>,
+) -> Verdict {
+  proved require at < decisions.size and is_obstacle(booking, decisions, decisions[at], obstacle)
+  claim result.judges(booking, decisions, decisions[at])
+  claim if decisions[at].action is :accept(item) {
+    (result.outcome == :applied)
+      == (is_allowed(booking, decisions, decisions[at]) and matched.has(item))
   }
 
+  decision = decisions[at]
   is_unmatched = decision.action is :accept(item) and not matched.has(item)
-  outcome: Outcome = obstacle(booking, decision)
-    else if is_unmatched { :no_match } else { :applied }
+  outcome: Outcome = obstacle else if is_unmatched { :no_match } else { :applied }
   was: Text? = if outcome is :applied and decision.action.remark() is some(number) {
     booking.remarks[number - 1]
   } else {

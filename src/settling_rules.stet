@@ -5,36 +5,64 @@ spec fn is_stale(booking: Booking, decision: Decision) -> Bool {
   decision.written.locator == booking.locator and decision.written.version != booking.version
 }
 
-// The decision is for this very version of the booking, and is one that a reviewer may make.
-spec fn is_allowed(booking: Booking, decision: Decision) -> Bool {
-  decision.written.locator == booking.locator
-    and decision.written.version == booking.version
-    and match decision.action {
-      :reread(number, text) => 1 <= number <= booking.remarks.size
-        and (category_of_remark(booking.remarks[number - 1]) != :assistance
-          or code_of_remark(text) == code_of_remark(booking.remarks[number - 1]))
-      :dismiss(number) => 1 <= number <= booking.remarks.size
-        and category_of_remark(booking.remarks[number - 1]) != :assistance
-      :add(_) => true
-      :accept(item) => any problem: Problem {
-        problem.name == item.problem and problem.is_acceptable()
-      }
+spec fn is_current(booking: Booking, decision: Decision) -> Bool {
+  decision.written.locator == booking.locator and decision.written.version == booking.version
+}
+
+spec fn is_added(booking: Booking, decisions: [Decision], code: Text) -> Bool {
+  any decision in decisions {
+    is_current(booking, decision) and decision.action is :add(text) and code_of_remark(text) == code
+  }
+}
+
+// The new text has one of the old one's protected codes, and each of the others is added.
+spec fn may_reread(booking: Booking, decisions: [Decision], was: Str, text: Str) -> Bool {
+  protected = protected_codes(was)
+  protected.is_empty()
+    or (protected.has(code_of_remark(text)) and every code in protected {
+      code == code_of_remark(text) or is_added(booking, decisions, code)
+    })
+}
+
+// The decision is for this very version of the booking, and is one that a reviewer may make, given
+// the booking's other decisions.
+spec fn is_allowed(booking: Booking, decisions: [Decision], decision: Decision) -> Bool {
+  is_current(booking, decision) and match decision.action {
+    :reread(number, text) => 1 <= number <= booking.remarks.size
+      and may_reread(booking, decisions, booking.remarks[number - 1], text)
+    :dismiss(number) => 1 <= number <= booking.remarks.size
+      and protected_codes(booking.remarks[number - 1]).is_empty()
+    :add(_) => true
+    :accept(item) => any problem: Problem {
+      problem.name == item.problem and problem.is_acceptable()
     }
+  }
+}
+
+spec fn is_obstacle(
+  booking: Booking,
+  decisions: [Decision],
+  decision: Decision,
+  obstacle: Outcome?,
+) -> Bool {
+  (obstacle is none) == is_allowed(booking, decisions, decision)
+    and (obstacle == :stale) == is_stale(booking, decision)
+    and obstacle != :applied
 }
 
 // Each decision is on record as it was written. Only one that's allowed is applied, and it always
 // is, unless it's an acceptance, which also needs its item.
 pub spec fn are_judged(booking: Booking, decisions: [Decision], verdicts: [Verdict]) -> Bool {
   verdicts.size == decisions.size
-    and every at, decision in decisions { verdicts[at].judges(booking, decision) }
+    and every at, decision in decisions { verdicts[at].judges(booking, decisions, decision) }
 }
 
-spec fn Verdict.judges(self, booking: Booking, decision: Decision) -> Bool {
+spec fn Verdict.judges(self, booking: Booking, decisions: [Decision], decision: Decision) -> Bool {
   @line == decision.line
     and @written.value == decision.written
     and (@outcome == :stale) == is_stale(booking, decision)
-    and (if @outcome == :applied { is_allowed(booking, decision) })
-    and (if is_allowed(booking, decision) and decision.action is not :accept(_) {
+    and (if @outcome == :applied { is_allowed(booking, decisions, decision) })
+    and (if is_allowed(booking, decisions, decision) and decision.action is not :accept(_) {
       @outcome == :applied
     })
     and (if @outcome == :applied and decision.action is :reread(number, _) | :dismiss(number) {
@@ -42,21 +70,38 @@ spec fn Verdict.judges(self, booking: Booking, decision: Decision) -> Bool {
     })
 }
 
-// Each of the export's remarks is as an allowed decision has it, or else is untouched. After them
-// come the added ones, in order.
 pub spec fn are_decided(booking: Booking, decisions: [Decision], remarks: [Text?]) -> Bool {
-  remarks.size >= booking.remarks.size
-    and (every index, text in booking.remarks {
-      (any decision in decisions { rewrites(booking, decision, index, remarks[index]) })
-        or (remarks[index] == text and every decision in decisions {
-          not (is_allowed(booking, decision) and decision.action.remark() == index + 1)
-        })
-    })
-    and remarks[booking.remarks.size..] == added_by(booking, decisions)
+  are_decided_by(booking, decisions, decisions, remarks)
 }
 
-spec fn rewrites(booking: Booking, decision: Decision, index: Size, remark: Text?) -> Bool {
-  is_allowed(booking, decision) and match decision.action {
+// Each of the export's remarks is as an allowed decision in `done` has it, or else is untouched.
+// After them come the added ones, in order.
+spec fn are_decided_by(
+  booking: Booking,
+  decisions: [Decision],
+  done: [Decision],
+  remarks: [Text?],
+) -> Bool {
+  remarks.size >= booking.remarks.size
+    and (every index, text in booking.remarks {
+      (any decision in done {
+        rewrites(booking, decisions, decision, index, remarks[index])
+      })
+        or (remarks[index] == text and every decision in done {
+          not (is_allowed(booking, decisions, decision) and decision.action.remark() == index + 1)
+        })
+    })
+    and remarks[booking.remarks.size..] == added_by(booking, done)
+}
+
+spec fn rewrites(
+  booking: Booking,
+  decisions: [Decision],
+  decision: Decision,
+  index: Size,
+  remark: Text?,
+) -> Bool {
+  is_allowed(booking, decisions, decision) and match decision.action {
     :reread(number, text) => number == index + 1 and remark == text
     :dismiss(number) => number == index + 1 and remark is none
     else => false
@@ -65,25 +110,35 @@ spec fn rewrites(booking: Booking, decision: Decision, index: Size, remark: Text
 
 spec fn added_by(booking: Booking, decisions: [Decision]) -> [Text?] {
   claim every remark in result { remark is not none }
+  claim every decision in decisions {
+    if is_current(booking, decision) and decision.action is :add(text) { result.has(some(text)) }
+  }
 
   last = decisions.last() else return []
   before = added_by(booking, decisions[..decisions.size - 1])
-  if is_allowed(booking, last) and last.action is :add(text) {
+  if is_current(booking, last) and last.action is :add(text) {
     before + [some(text)]
   } else {
     before
   }
 }
 
-// Each remark that the export has with an assistance code is still there with that code.
+// A remark of the export's that has protected codes is untouched, or else it still has one of them,
+// and each of the others is the code of another remark.
 pub spec fn keeps_assistance_codes(booking: Booking, remarks: [Text?]) -> Bool {
-  every index, was in booking.remarks {
-    if category_of_remark(was) == :assistance {
-      index < remarks.size
-        and remarks[index] is some(text)
-        and code_of_remark(text) == code_of_remark(was)
+  remarks.size >= booking.remarks.size and every index, was in booking.remarks {
+    if remarks[index] != was and protected_codes(was) returns protected {
+      every code in protected {
+        has_code(remarks, code)
+          and remarks[index] is some(text)
+          and protected.has(code_of_remark(text))
+      }
     }
   }
+}
+
+spec fn has_code(remarks: [Text?], code: Text) -> Bool {
+  any remark in remarks { remark is some(text) and code_of_remark(text) == code }
 }
 
 // An applied decision dismisses this remark, and its verdict has the remark's text.
@@ -123,7 +178,9 @@ spec fn is_named_by(issue: Issue, item: Item) -> Bool {
 
 pub spec fn is_accepted(booking: Booking, decisions: [Decision], issue: Issue) -> Bool {
   any decision in decisions {
-    is_allowed(booking, decision) and decision.action is :accept(item) and is_named_by(issue, item)
+    is_allowed(booking, decisions, decision)
+      and decision.action is :accept(item)
+      and is_named_by(issue, item)
   }
 }
 
@@ -142,7 +199,8 @@ pub spec fn Settled.settles(
     and every at, decision in decisions {
       if decision.action is :accept(item) {
         (@verdicts.get(at)?.outcome == :applied)
-          == (is_allowed(booking, decision) and any issue in issues { is_named_by(issue, item) })
+          == (is_allowed(booking, decisions, decision)
+            and any issue in issues { is_named_by(issue, item) })
       }
     }
 }

@@ -6,7 +6,9 @@ import ./bookings { Booking }
 import ./codes { category_of, mentions_assistance }
 import ./itineraries { Itinerary, are_exact }
 import ./plans { can_place, is_placeable, places_or_queues }
-import ./remarks { category_of_remark, code_of_remark, is_vital, notes_unlisted_infant }
+import ./remarks {
+  category_of_remark, code_of_remark, is_vital, notes_unlisted_infant, protected_codes,
+}
 import ./review { Issue, any_holds }
 
 pub type SkipList { codes: Set<Text> = Set() }  // in capitals
@@ -83,7 +85,7 @@ fn should_skip(booking: Booking, itineraries: [Itinerary], skip_list: SkipList, 
   if not skip_list.has(code) { return false }
 
   category = category_of(code)
-  if category is :assistance { return false }
+  if not protected_codes(text).is_empty() { return false }
   if category is :infant and booking.names.all(name => name.kind is not :infant) { return false }
   if notes_unlisted_infant(text, booking.names) { return false }
 

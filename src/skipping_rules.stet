@@ -17,6 +17,7 @@ spec fn is_skipped(
 ) -> Bool {
   skip_list.has(code_of_remark(text))
     and category_of_remark(text) != :assistance
+    and protected_codes(text).is_empty()
     and not needs_reviewer(booking, itineraries, text)
 }
 
