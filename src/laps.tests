@@ -78,9 +78,9 @@ test "an infant who was dropped from a rebooking is queued, and the order is rel
   expect links(names, [outbound + " 1"], []) == "infant_left_out RELEASED"
   expect links(names, [outbound, "ZZ3 CDG FCO 01T12:00Z 01T14:00Z HK 1"], [])
     == "P2S1>P1 infant_left_out RELEASED"
+  expect links(names, [outbound, inbound + " 1"], []) == "P2S1>P1 infant_left_out RELEASED"
 
-  // An infant may stay behind after a journey, and a canceled trip leaves nobody out.
-  expect links(names, [outbound, inbound + " 1"], []) == "P2S1>P1"
+  // A canceled trip leaves nobody out.
   expect links(names, [outbound.replace("HK", "XX")], []) == ""
 }
 

@@ -19,6 +19,7 @@ const from_dublin = `{"flight":"ZZ6","from":"DUB","to":"JFK","departs":"2027-03-
 
 const ann = "LEE/ANN MRS"
 const bo = "LEE/BO MR"
+const cy = "LEE/CY (INF)"
 const eve = "LEE/EVE (INF)"
 
 fn booking(locator: Str, names: [Str], flights: [Str], remarks: [Str]) -> Text {
@@ -486,5 +487,29 @@ test "a reread is applied if it and the adds keep every protected code" with sce
 
     expect orders("upcoming")
       == ["KEEP4A, P1S1 BLND [1], P1S1 WCHR [2]", "KEEP4B, P2S1 WCHR [1]", "KEEP4C, P1S1 WCHR [1]"]
+  })
+}
+
+test "a baby who is left off the flight home is queued" with scenarios {
+  alone = `"HK","names":[1]`
+  rebooked =
+    home.replace("ZZ2", "ZZ4").replace("T18", "T20").replace("T06", "T08").replace(`"HK"`, alone)
+  by_dublin = home.replace("ZZ2", "ZZ6").replace("LHR", "DUB").replace(`"HK"`, alone)
+  onward = `{"flight":"ZZ8","from":"DUB","to":"LHR","departs":"2027-03-09T08:00:00Z",`
+    + `"arrives":"2027-03-09T09:00:00Z","status":"HK","names":[1]}`
+  waitlist = `{"flight":"ZZ3","from":"LHR","to":"JFK","departs":"2027-03-01T15:00:00Z",`
+    + `"arrives":"2027-03-01T18:00:00-05:00","status":"HL","names":[1]}`
+  export = [
+    booking("HOME5A", [ann, cy], [outbound, home.replace("HK", "UN"), rebooked], ["INFT /P1"]),
+    booking("HOME5B", [ann, cy], [outbound, onward, by_dublin], []),
+    booking("HOME5C", [ann, cy], [outbound, waitlist], []),
+  ]
+  run_with("", export, [], ran => {
+    expect ran == CommandResult { stdout: "3 upcoming, 0 historical, 0 held; 3 items to review\n" }
+    expect fields("review", ["locator", "problem", "traveler", "entries"]) == [
+      "HOME5A infant_left_out 2 [3]",
+      "HOME5B infant_left_out 2 [2,3]",
+      "HOME5C unconfirmed_alternative 1 [2]",
+    ]
   })
 }
