@@ -142,7 +142,7 @@ pub fn model_active(entries: [Entry], traveler: Int) -> List<Int> {
   kept.sorted_by(number => (entries[number - 1].slot, number))
 }
 
-fn model_alternatives(entries: [Entry], traveler: Int) -> List<Int> {
+pub fn model_alternatives(entries: [Entry], traveler: Int) -> List<Int> {
   active = model_active(entries, traveler)
   seats = active.map(number => entries[number - 1]).filter(entry => entry.is_confirmed())
   var busy_slots = Set<Int>()

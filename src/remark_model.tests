@@ -2,8 +2,8 @@
 // code with the program. Numbers count from 1 here. A pairing is a traveler and an entry.
 import ./draws { Request, Sample, draw_samples }
 import ./model {
-  Entry, Zone, are_on_one_day, are_one_flight, legs_of, model_active, model_flight_problems,
-  model_has_unclear_day, model_journeys, remodel_line,
+  Entry, Party, Zone, are_on_one_day, are_one_flight, legs_of, model_active, model_alternatives,
+  model_flight_problems, model_has_unclear_day, model_journeys, remodel_line,
 }
 import ./orders { Remodeled }
 import ./review { Problem }
@@ -363,24 +363,16 @@ test "each infant is on the lap that's meant, and an order is held only when it 
   }
 }
 
-// Returns the entries that the infant's adults fly without them, in the journeys that they share.
+// Returns the entries that the infant's adults fly without them, alternatives aside.
 fn Sample.entries_missed(self, remodeled: Remodeled, infant: Int) -> List<Int> {
-  own = model_active(@entries, infant)
-  var missed = List<Int>()
-  for leg in legs_of(remodeled.order.travelers[infant - 1]) {
-    if leg.on_lap_of is none { continue }
-    (adult, lap) = @lap_for(infant, leg.entry) else panic("check_laps has compared the laps")
-    for journey in model_journeys(@entries, adult) {
-      if not journey.any(((number, _)) => number == lap) { continue }
-      for (number, _) in journey {
-        if own.all(each => not are_one_flight(@entry(each), @entry(number))) {
-          missed.push_unique(number)
-        }
-      }
-    }
-  }
-
-  missed
+  legs = legs_of(remodeled.order.travelers[infant - 1])
+  adults = legs.filter_map(leg => leg.on_lap_of)
+  List.filled_by(@entries.size, at => Int(at + 1)).filter(number => {
+    legs.all(leg => not are_one_flight(@entry(leg.entry), @entry(number))) and adults.any(adult => {
+      model_active(@entries, adult).has(number)
+        and not model_alternatives(@entries, adult).has(number)
+    })
+  })
 }
 
 // Describes the items about this traveler that don't hold the order, other than clashing meals.
@@ -407,24 +399,26 @@ fn Sample.warnings(self, remodeled: Remodeled, traveler: Int) -> List<Text> {
   warnings.sorted()
 }
 
-test "each traveler's doubtful flights, repeated bags and missed flights are queued" (seed: u64) {
-  for sample in draw_samples(seed, 10) {
-    line = sample.line()
-    remodeled = check_laps(sample)
-    for traveler in everyone {
-      queued = remodeled.review
-        .filter(
-          item => item.traveler == traveler
-            and not item.holds_order
-            and item.problem is not :meals_conflict
-        )
-        .map(
-          item => "{item.problem} {item.entries}{item.remark.map(number => " for remark {number}") else ""}"
-        )
-      expect (line, traveler, queued.sorted())
-        == (line, traveler, sample.warnings(remodeled, traveler))
-    }
+fn check_warnings(sample: Sample) {
+  line = sample.line()
+  remodeled = check_laps(sample)
+  for traveler in everyone {
+    queued = remodeled.review
+      .filter(
+        item => item.traveler == traveler
+          and not item.holds_order
+          and item.problem is not :meals_conflict
+      )
+      .map(
+        item => "{item.problem} {item.entries}{item.remark.map(number => " for remark {number}") else ""}"
+      )
+    expect (line, traveler, queued.sorted())
+      == (line, traveler, sample.warnings(remodeled, traveler))
   }
+}
+
+test "each traveler's doubtful flights, repeated bags and missed flights are queued" (seed: u64) {
+  for sample in draw_samples(seed, 10) { check_warnings(sample) }
 }
 
 // Each infant has an entry of their own and Ann has two, all for ZZ1 from New York. They
@@ -449,4 +443,26 @@ test "no adult holds two infants on one flight, however its entries are written"
   remodeled = check_laps(Sample { people: [:ann, :al, :cy, :di], entries, requests: [] })
   laps = remodeled.order.travelers[2..].map(infant => legs_of(infant)[0].on_lap_of)
   if are_one_flight(first, second) { expect laps != [1, 1] and remodeled.standing == :held }
+}
+
+// The draws seldom give an infant two adults and several journeys. Entry 4 may be an alternative.
+test "whoever is listed on each part of a trip, each flight that a baby misses is queued" {
+  out = Entry {
+    number: 1,
+    origin: :heathrow,
+    destination: :paris,
+    slot: 0,
+    zone: :utc,
+    state: :confirmed,
+    party: :ann_and_baby,
+  }
+
+  entries: List<Entry> = [
+    Entry { ..out, origin: :new_york, destination: :heathrow, slot: 24, party: each(Party.all) },
+    Entry { ..out, origin: :paris, destination: :new_york, slot: 12, party: each(Party.all) },
+    out,
+    Entry { ..out, number: 2, slot: 3, state: :waitlisted, party: each(:ann, :everyone) },
+  ]
+  requests: List<Request> = [Request { code: :infant, travelers: [2, 3], entries: [each(2, 4)] }]
+  check_warnings(Sample { people: [:ann, :al, :cy, :sam], entries, requests })
 }
