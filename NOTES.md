@@ -101,8 +101,7 @@
   a confirmed adult.
 - If two infants on the same flight would get the same adult, even through different entries, the
   one who's listed first keeps that lap in the held draft, and the other is queued.
-- An infant who has no flights while others do, or who misses part of their adult's journey, is
-  queued. That alone doesn't hold the order.
+- The `infant_left_out` of an infant who has no flights lists no entries.
 - If separate later entries cancel an adult's departure and their infant's, the lap isn't in doubt.
   The order is released, with `canceled_and_active` for both, as when one entry cancels both.
 - A decision's field is mistyped if it's null, and unknown if it belongs to another action, as `as`

@@ -184,6 +184,11 @@ the remark with its new entry.
 `INFT` names an adult, and the infant too if there are several. Without it, an infant goes to the
 only free adult on the flight.
 
+An infant is queued as `infant_left_out` if they have no flights while others do, or if an adult who
+holds them on any flight has one that they aren't on, alternatives aside. There's one item for the
+infant, with those entries in ascending order, and it doesn't hold the order. **Some of these are
+needless,** as when a parent flies on alone. A reviewer may accept those.
+
 ### Holds
 
 An order is held if an infant lacks a lap, or if a remark can't be placed that asks for assistance,

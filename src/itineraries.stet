@@ -108,10 +108,6 @@ fn is_alternative(flights: [Flight], seats: [Size], flight: Flight, limits: Limi
   false
 }
 
-pub fn Itinerary.journey_with(self, entry: Size) -> read Journey {
-  @journeys.first_where(journey => journey.entries.has(entry)) else panic("the entry is active")
-}
-
 pub fn Itinerary.issues(self, flights: [Flight], traveler: Size) -> List<Issue> {
   claim not any_holds(result) and none_waivable(result)
 

@@ -328,7 +328,7 @@ pub fn laps_in_doubt(flights: [Flight], links: Map<Pairing, Pairing>) -> List<Is
 }
 
 // A rebooking that lists only those with seats drops the infant from a flight. This finds an infant
-// who has no flights while others do, or whose adult flies part of a journey without them.
+// who has no flights while others do, or one of whose adults takes any flight without them.
 pub fn left_out_infants(
   booking: Booking,
   itineraries: [Itinerary],
@@ -340,10 +340,11 @@ pub fn left_out_infants(
   for traveler, name in booking.names {
     if name.kind is not :infant { continue }
     own = itineraries[traveler].entries
+    adults = Set.of(own.filter_map(entry => links.get(Pairing { traveler, entry })?.traveler))
     var missed = List<Size>()
-    for entry in own {
-      lap = links.get(Pairing { traveler, entry }) else continue
-      for adult_entry in itineraries[lap.traveler].journey_with(lap.entry).entries {
+    for adult in adults {
+      for adult_entry in itineraries[adult].entries {
+        if itineraries[adult].alternatives.has(adult_entry) { continue }
         is_aboard = own.any(each => booking.flights[each].is_same_as(booking.flights[adult_entry]))
         if not is_aboard { missed.push_unique(adult_entry) }
       }
@@ -351,7 +352,7 @@ pub fn left_out_infants(
 
     stays_home = own.is_empty() and itineraries.any(itinerary => not itinerary.entries.is_empty())
     if stays_home or not missed.is_empty() {
-      issues.push(Issue { problem: :infant_left_out, traveler, entries: missed })
+      issues.push(Issue { problem: :infant_left_out, traveler, entries: missed.sorted() })
     }
   }
 

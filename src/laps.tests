@@ -91,7 +91,8 @@ test "a lap holds one infant even if their offsets put one departure on two days
     "ZZ1 JFK LHR 01T22:15-05:00 02T10:15Z TK 1",
     "ZZ1 JFK LHR 02T22:00-05:00 03T10:00Z HK 1",
   ]
-  expect links(twins[1..], entries, []) == "P2S1>P1 unclear_day unclear_day lap_taken lap_in_doubt"
+  expect links(twins[1..], entries, [])
+    == "P2S1>P1 unclear_day unclear_day lap_taken lap_in_doubt infant_left_out"
 }
 
 test "an infant isn't released with an adult who may really fly a day later" {

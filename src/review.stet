@@ -26,7 +26,7 @@ pub table Problem         | explanation: Str {
   ambiguous_adult         | "more than one adult could hold the infant on this flight"
   lap_taken               | "the adult already holds another infant on this flight"
   lap_in_doubt            | "the infant's adult leaves at another time, or their departure alone is canceled"
-  infant_left_out         | "the infant has no flights, or misses part of their adult's journey"
+  infant_left_out         | "the infant has no flights, or an adult who holds them takes these without them"
   stale_decision          | "the booking has changed since this decision, so it wasn't carried out"
 }
 
