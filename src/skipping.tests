@@ -102,11 +102,11 @@ test "the only record of an infant still holds the order" {
   expect after_skipping("INFT", with_remarks(["INFT /P1"])) == ["not_infant_and_adult", "held"]
 }
 
-test "a listed infant's remarks are skipped, but the infant still needs a lap" {
+test "a note about a listed infant is skipped, but an INFT never is" {
   expect after_skipping("INFT,OSI", with_remarks(["INFT /P1", "OSI 1INF"], [ann, baby]))
-    == ["skipped 1 INFT /P1", "skipped 2 OSI 1INF", "lap P1", "upcoming"]
+    == ["skipped 2 OSI 1INF", "INFT [1]", "lap P1", "upcoming"]
   expect after_skipping("INFT", with_remarks(["INFT /P1"], [ann, "LEE/BO", baby]))
-    == ["skipped 1 INFT /P1", "ambiguous_adult", "held"]
+    == ["INFT [1]", "lap P1", "upcoming"]
 }
 
 test "a remark goes by the text that a decision gives it" {

@@ -513,3 +513,20 @@ test "a baby who is left off the flight home is queued" with scenarios {
     ]
   })
 }
+
+test "listing INFT gives no baby to another adult" with scenarios {
+  without_ann = outbound.replace(`"HK"`, `"HK","names":[2,3]`)
+  export = [
+    booking("LAPS6A", [ann, bo, cy], [without_ann], ["INFT /P1"]),
+    booking("LAPS6B", [ann, bo, cy], [outbound], ["INFT /P2", "OSI 1INF"]),
+  ]
+  run_with("--skip INFT,OSI", export, [], ran => {
+    expect ran == CommandResult {
+      stdout: "1 upcoming, 0 historical, 1 held; 1 item to review; remarks skipped: 1\n",
+    }
+
+    expect queue() == ["LAPS6A no_adult_on_flight true"]
+    expect orders("upcoming") == ["LAPS6B, P3S1 lap P2, P3S1 INFT [1]"]
+    expect skipped() == ["LAPS6B 2 OSI 1INF"]
+  })
+}
