@@ -137,6 +137,9 @@ pub fn remodel(
   claim result.standing == :held or has_every_lap(booking, result.order)
   claim shares_no_lap(booking, result.order)
 
+  // No list of codes changes whose lap my baby is on, which the remarks settle before it's applied.
+  claim are_lap_requests(booking, result.itineraries, result.decided, result.lap_requests)
+
   // Each remark is on just the travelers and flights that it means.
   claim has_just_what_is_asked(booking, result.remarks, result.order, result.itineraries)
   claim result.standing == :held or has_all_assistance(result.decided, result.order)

@@ -3,15 +3,21 @@
 import random
 import ./bookings { read_booking }
 import ./draws { Code, Request, Sample, draw_samples }
-import ./model { remodel_line }
-import ./orders { ReviewItem, remodel }
+import ./model { legs_of, remodel_line }
+import ./orders { Order, ReviewItem, remodel }
 import ./samples { march, sample_limits }
 import ./skipping { SkipList, Skipped }
 
 fn Sample.needs(self, request: Request) -> Bool {
   is_assistance = request.code is :wheelchair | :escort or request.note == "NEEDS A WHEELCHAIR"
-  is_baby = request.code is :infant or (request.code is :note and request.note == "WITH 1INF")
-  is_assistance or (is_baby and not @people.any(person => person.age is :infant))
+  is_only_record = request.code is :note
+    and request.note == "WITH 1INF"
+    and not @people.any(person => person.age is :infant)
+  is_assistance or request.code is :infant or is_only_record
+}
+
+fn laps_in(order: Order) -> List<Int?> {
+  order.travelers.flat_map(legs_of).map(leg => leg.on_lap_of)
 }
 
 // Returns how many remarks were skipped.
@@ -40,6 +46,7 @@ fn check_skipping(sample: Sample, codes: [Code]) -> Size {
   skip_list = SkipList.read(listed) else panic("bad codes in a test")
   remodeled = remodel(booking, sample_limits(), march("01T00:00Z").instant, [], skip_list)
   shown = "--skip {listed}\n{sample.line()}"
+  expect (shown, laps_in(remodeled.order)) == (shown, laps_in(remodel_line(sample.line()).order))
   expect (shown, remodeled.skipped) == (shown, skipped)
   expect (shown, remodeled.order) == (shown, edited.order)
   expect (shown, remodeled.review, remodeled.standing) == (shown, queued, edited.standing)
