@@ -8,14 +8,6 @@
 - **Should an `add` that keeps a protected code be for the same traveler?** The ticket only asks for the
   code. So one `add` of `BLND /P1` lets both `WCHR BLND /P1` and `WCHR BLND /P2` be reread as `WCHR`,
   and traveler 2 is released with no BLND.
-- **May `--skip` drop a request for assistance?** The ticket skips every remark with a listed code,
-  but `--skip OSI` would then release `OSI CANNOT WALK` unread, against SPEC.md and rule 3. So the rule
-  wins. A remark with an assistance code is never skipped, and nor is one that mentions assistance
-  and can't be placed. A needless hold, as for the surname MAAS in a DOCS, still takes a decision.
-- **May `--skip` drop the only record of a baby?** That would release a baby with no lap, against
-  rule 2, and only a reviewer has been allowed to say that none is coming. So if the names list no
-  infant, an `INFT` or a note such as `OSI 1INF` isn't skipped, and holds the order. If they list one,
-  both are skipped, even though they might be about a second baby.
 
 ## Rules that must always hold
 
@@ -41,6 +33,7 @@
 12. A remark is only skipped if `--skip` lists its code, so without the option none is.
 13. Each skipped remark is in skipped.jsonl exactly once, and is neither attached nor queued.
 14. My remark never moves from a discarded entry to a flight that goes somewhere else.
+15. No list of codes to skip changes whose lap my baby is on.
 
 ## Other rules
 
@@ -116,6 +109,8 @@
   `SSR -LEE WCHR/P1`. Only an ordinary space begins a remark's names or free text.
 - If the names list no infant, a reviewer may dismiss an `INFT` or `OSI 1INF`, which releases the order
   with no baby in it.
-- Listing an assistance code in `--skip` isn't a wrong option. It just skips nothing.
+- Listing INFT or an assistance code in `--skip` isn't a wrong option. It just skips nothing.
+- If the names list an infant, a note such as `OSI 1INF` may be skipped, though it might be about a
+  second baby.
 - The remarks of a held order are skipped and recorded like those of a released one.
 - If `--skip` is given twice, only the last list counts.

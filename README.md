@@ -123,10 +123,8 @@ they would without the option:
 
 - A remark with a protected assistance code, such as `WCHR` or `SSRWCHR`.
 - One that mentions assistance and can't be placed, such as `OSI CANNOT WALK`.
-- An `INFT`, or a note such as `OSI 1INF`, if the names list no infant.
-
-Take care with listing INFT. An infant then goes to the only free adult, whoever the remark named, and
-the order is held if there isn't just one.
+- An `INFT`, so no list changes whose lap a baby is on.
+- A note such as `OSI 1INF`, if the names list no infant.
 
 ## The export
 
@@ -297,11 +295,11 @@ decisions leave it. A skipped one counts for nothing under Remarks, Laps and Hol
   that's refused. If so, an `add` is always applied, and so is a reread or dismissal of a remark that
   the export has. No other decision changes a remark. A dismissal is recorded with the remark's text,
   who did it and why.
-- **Skipping.** A remark is skipped exactly when its code is listed and it's none of the three kinds
+- **Skipping.** A remark is skipped exactly when its code is listed and it's none of the four kinds
   that are never skipped. It's then attached nowhere. The booking's skipped remarks are each recorded
   once, in order, with their number and text, and no other is. Whatever is listed, the order is held if
   a remark mentions assistance and can't be placed, or if the names list no infant and there's an
-  `INFT` or a note about one.
+  `INFT` or a note about one. No list changes which adults are named for an infant.
 
 Two more things are proved of a run. Each order is counted once, as upcoming, historical or held, and
 a held one is never added to the released ones. And files are only written by one save, which never

@@ -5,7 +5,8 @@ import json { Json }
 import ./bookings { Booking }
 import ./codes { category_of, mentions_assistance }
 import ./itineraries { Itinerary, are_exact }
-import ./plans { can_place, is_placeable, places_or_queues }
+import ./laps { LapRequest }
+import ./plans { are_lap_requests, can_place, is_placeable, places_or_queues }
 import ./remarks {
   category_of_remark, code_of_remark, is_vital, notes_unlisted_infant, protected_codes,
 }
@@ -76,7 +77,7 @@ pub fn sift_remarks(
 }
 
 // Nobody reads a skipped remark before its order is released, so the list can't drop a request for
-// assistance or the only record of an infant.
+// assistance, the name of an infant's adult, or the only record of an infant.
 fn should_skip(booking: Booking, itineraries: [Itinerary], skip_list: SkipList, text: Str) -> Bool {
   proved require are_exact(booking, itineraries)
   claim result == is_skipped(booking, itineraries, skip_list, text)
@@ -84,9 +85,7 @@ fn should_skip(booking: Booking, itineraries: [Itinerary], skip_list: SkipList, 
   code = code_of_remark(text)
   if not skip_list.has(code) { return false }
 
-  category = category_of(code)
-  if not protected_codes(text).is_empty() { return false }
-  if category is :infant and booking.names.all(name => name.kind is not :infant) { return false }
+  if category_of(code) is :infant or not protected_codes(text).is_empty() { return false }
   if notes_unlisted_infant(text, booking.names) { return false }
 
   // In a remark that can be placed, a mention is only a reference, such as the surname MAAS.

@@ -5,10 +5,9 @@ part of skipping
 spec fn needs_reviewer(booking: Booking, itineraries: [Itinerary], text: Str) -> Bool {
   (mentions_assistance(text) and not can_place(booking, itineraries, text))
     or notes_unlisted_infant(text, booking.names)
-    or (category_of_remark(text) == :infant
-      and every name in booking.names { name.kind != :infant })
 }
 
+// `returns _` says that reading the code ends, which a proof needs before it can use the category.
 spec fn is_skipped(
   booking: Booking,
   itineraries: [Itinerary],
@@ -16,7 +15,8 @@ spec fn is_skipped(
   text: Str,
 ) -> Bool {
   skip_list.has(code_of_remark(text))
-    and category_of_remark(text) != :assistance
+    and category_of_remark(text) returns _
+    and category_of_remark(text) is not :assistance | :infant
     and protected_codes(text).is_empty()
     and not needs_reviewer(booking, itineraries, text)
 }
@@ -96,4 +96,17 @@ pub proof fn sifting_keeps_holds(
   require are_sifted(booking, itineraries, skip_list, remarks, kept)
   require places_or_queues(booking, itineraries, kept, queue)
   claim any_holds(queue) or are_safe_to_release(booking, itineraries, remarks)
+}
+
+pub proof fn sifting_keeps_laps(
+  booking: Booking,
+  itineraries: [Itinerary],
+  skip_list: SkipList,
+  remarks: [Text?],
+  kept: [Text?],
+  requests: [LapRequest],
+) {
+  require are_sifted(booking, itineraries, skip_list, remarks, kept)
+  require are_lap_requests(booking, itineraries, kept, requests)
+  claim are_lap_requests(booking, itineraries, remarks, requests)
 }
