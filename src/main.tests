@@ -220,3 +220,21 @@ test "skipped remarks are saved in the export's order, even a held order's" with
 test "whatever fails, the skipped remarks are saved with the orders or not at all" with scenarios {
   with_export([line("A", "01", ["OSI VIP"])], () => check_all_or_nothing("{command} --skip OSI"))
 }
+
+test "no option may be given twice, in any form, even with the same value" with scenarios {
+  (name, value) = each(
+    ("--limits", "limits"),
+    ("--out", "out"),
+    ("--as-of", "2027-03-05T00:00:00Z"),
+    ("--decisions", "decided"),
+    ("--skip", "OSI"),
+  )
+  again = "{name}{each(" ", "=")}{value}"
+  arguments = each("{again} {deciding} --skip OSI", "{deciding} --skip OSI {again}")
+  with_export([line("A", "09")], () => {
+    write_file("decided", "")
+    expect run_command(arguments)
+      == CommandResult { exit_code: 2, stderr: "remodel: {name} was given twice (see --help)\n" }
+    expect read_file("out/upcoming.jsonl") is none
+  })
+}

@@ -44,11 +44,19 @@ fn run_on(export: [Str], decisions: [Str], check: fn(CommandResult)) {
 
 fn run_with(options: Str, export: [Str], decisions: [Str], check: fn(CommandResult)) {
   scenarios.run(main.main, autostart: false, () => {
-    write_file("export", export.join("\n") + "\n")
-    write_file("decided", decisions.join("\n") + "\n")
-    write_file("limits", `{"default":{"min_minutes":45,"max_minutes":360}}`)
-    check(run_command("export --limits limits {options} --out out --as-of 2027-01-07T00:00:00Z"))
+    write_inputs(export, decisions)
+    check(run_remodel(options))
   })
+}
+
+fn write_inputs(export: [Str], decisions: [Str]) {
+  write_file("export", export.join("\n") + "\n")
+  write_file("decided", decisions.join("\n") + "\n")
+  write_file("limits", `{"default":{"min_minutes":45,"max_minutes":360}}`)
+}
+
+fn run_remodel(options: Str) -> CommandResult {
+  run_command("export --limits limits {options} --out out --as-of 2027-01-07T00:00:00Z")
 }
 
 fn records(name: Str) -> List<json.Doc> {
@@ -528,5 +536,20 @@ test "listing INFT gives no baby to another adult" with scenarios {
     expect queue() == ["LAPS6A no_adult_on_flight true"]
     expect orders("upcoming") == ["LAPS6B, P3S1 lap P2, P3S1 INFT [1]"]
     expect skipped() == ["LAPS6B 2 OSI 1INF"]
+  })
+}
+
+test "a second file of decisions or list of codes is a wrong option" with scenarios {
+  export = [
+    booking("TWICE7", [ann], [outbound], []),
+    booking("TWICE8", [ann], [outbound], ["ADTK .BY 01FEB", "OSI VIP"]),
+  ]
+  (name, first, second) = each(("--decisions", "decided", "more"), ("--skip", "ADTK", "OSI"))
+  scenarios.run(main.main, autostart: false, () => {
+    write_inputs(export, [decision("TWICE7", "f0d88595093c76f6", `"add":"WCHR /P1"`)])
+    write_file("more", decision("TWICE7", "f0d88595093c76f6", `"add":"VGML /P1"`))
+    expect run_remodel("{name} {first} {name} {second}")
+      == CommandResult { exit_code: 2, stderr: "remodel: {name} was given twice (see --help)\n" }
+    expect read_file("out/review.jsonl") is none
   })
 }
