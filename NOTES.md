@@ -113,4 +113,3 @@
 - If the names list an infant, a note such as `OSI 1INF` may be skipped, though it might be about a
   second baby.
 - The remarks of a held order are skipped and recorded like those of a released one.
-- If `--skip` is given twice, only the last list counts.

@@ -22,7 +22,7 @@ files, which only you can read. Each has one JSON record on each line.
 The exit code is 0 if the results were written, even with held orders. It's 1 for malformed input,
 where every bad line of the export and the decisions is reported and nothing is written, 2 for a
 wrong option or an unreadable file, and 3 if the results can't be saved, as when the folder already
-has files in it.
+has files in it. An option that's given twice is wrong, even with the same value.
 
 ## Releasing a held order
 

@@ -118,7 +118,7 @@ fn report(exit_code: u8, message: Str) -> u8 {
 }
 
 fn main() -> u8 {
-  options = cli.read<Options>("remodel") catch e { return cli.report(e) }
+  options = cli.read<Options>("remodel", reject_repeats: true) catch e { return cli.report(e) }
   run(options) catch failure {
     return match failure {
       :bad_input(message) => report(1, message)
