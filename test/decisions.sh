@@ -3,7 +3,8 @@
 set -eu
 
 # Writes BOOKINGS bookings of TRAVELERS travelers, and the decisions that release them. Each
-# traveler has a wheelchair that's held, and WAITS alternatives to their flight.
+# traveler has two assistance codes in one remark, which is held, and
+# WAITS alternatives to their flight.
 generate() {
   python3 - "$@" <<'END'
 import hashlib, json, sys
@@ -17,12 +18,13 @@ flights = [
 with open("export.jsonl", "w") as export, open("decided.jsonl", "w") as decided:
     for number in range(bookings):
         line = json.dumps({"locator": f"L{number}", "names": ["LEE/ANN"] * travelers,
-                           "flights": flights, "remarks": ["WCHR /P0"] * travelers})
+                           "flights": flights, "remarks": ["WCHR BLND"] * travelers})
         print(line, file=export)
         signed = {"locator": f"L{number}", "version": hashlib.sha256(line.encode()).hexdigest()[:16],
                   "by": "desk 4", "reason": "asked"}
         for traveler in range(1, travelers + 1):
-            actions = [{"reread": traveler, "as": f"WCHR /P{traveler}"}] + [
+            actions = [{"reread": traveler, "as": f"WCHR /P{traveler}"}, {"add": f"BLND /P{traveler}"}]
+            actions += [
                 {"accept": "unconfirmed_alternative", "traveler": traveler, "entries": [2 + wait]}
                 for wait in range(waits)
             ]
@@ -33,7 +35,7 @@ END
 
 check() {
   generate "$@"
-  count=$(($1 * $2 * (1 + $3)))
+  count=$(($1 * $2 * (2 + $3)))
   start=$(date +%s)
   "$PROGRAM" export.jsonl --limits limits.json --decisions decided.jsonl --out results \
     --as-of 2027-01-01T00:00:00Z > summary
@@ -47,3 +49,4 @@ check() {
 echo '{"default":{"min_minutes":45,"max_minutes":360}}' > limits.json
 check 50000 1 0
 check 1 1000 100
+check 1 20000 0
