@@ -306,11 +306,11 @@ a held one is never added to the released ones. And files are only written by on
 follows a line that was refused as malformed.
 
 **It isn't proved that a traveler gets all that they asked for.** The proofs follow a remark's
-references by the rules above, and free text never changes where it goes. So a remark that moves off a
-discarded entry may cover less of the trip. If ZZ1 LHR-JFK becomes ZZ1 LHR-DUB and DUB-JFK, a wheelchair
-for the old entry is only on LHR-DUB, and the order is released. Nor is it proved that a baby is on
-all of their adult's flights, or that a second baby who isn't in the names is noticed.
-[REVIEWS.md](REVIEWS.md) has these cases.
+references by the rules above, and free text never changes where it goes. So `WCHC ZZ1 01MAR` only
+covers a through flight until midnight, and a route that fits both a later trip and a discarded entry
+with no replacement goes to the later trip alone. Nor is it proved that a baby is on all of their
+adult's flights, or that a second baby who isn't in the names is noticed. [REVIEWS.md](REVIEWS.md) has
+more such cases.
 
 The proofs rely on these jobs, which are only tested:
 

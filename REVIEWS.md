@@ -1,5 +1,9 @@
 # Reviews
 
+Each review describes the commit that it names. Since then, the bug and cases 1, 5 and 8 have been
+mended. So have the second `--decisions` in 3, `--skip INFT` in 9, and the remark that moves in 25. The
+owner has settled that `--skip` otherwise stays as it is.
+
 ## 2027-01-08, of commit 6fb09eb
 
 I read the code and its claims, and ran the built program on:
