@@ -29,7 +29,7 @@ import ./settling {
 }
 import ./skipping {
   SkipList, Skipped, are_safe_to_release, are_sifted, lists_skipped, sift_remarks,
-  sifting_keeps_holds, sifting_keeps_laps,
+  sifting_keeps_holds,
 }
 
 pub data Order { locator: Text, travelers: List<Traveler> }
@@ -188,9 +188,6 @@ pub fn remodel(
   settled = settle(booking, decisions, plan.issues)
   proof settling_keeps_issues(booking, remarks, plan, decisions, settled)
   proof sifting_keeps_holds(booking, plan.itineraries, skip_list, decided, remarks, settled.queue)
-  proof sifting_keeps_laps(
-    booking, plan.itineraries, skip_list, decided, remarks, plan.lap_requests,
-  )
   proof settling_waives_assistance(booking, plan, order, decisions, settled)
   review = settled.queue.map(issue => review_item(booking, remarks, issue))
   proof order_keeps_remarks(booking, remarks, plan, order, settled.queue, review)

@@ -30,9 +30,7 @@ fn added_codes(booking: Booking, decisions: [Decision]) -> Set<Text> {
   claim every code: Text { result.has(code) == is_added(booking, decisions, code) }
 
   var codes = Set<Text>()
-  for at, decision in decisions {
-    invariant every code: Text { codes.has(code) == is_added(booking, decisions[..at], code) }
-
+  for decision in decisions {
     if decision.written.locator == booking.locator
         and decision.written.version == booking.version
         and decision.action is :add(text) {

@@ -5,8 +5,7 @@ import json { Json }
 import ./bookings { Booking }
 import ./codes { category_of, mentions_assistance }
 import ./itineraries { Itinerary, are_exact }
-import ./laps { LapRequest }
-import ./plans { are_lap_requests, can_place, is_placeable, places_or_queues }
+import ./plans { can_place, is_placeable, places_or_queues }
 import ./remarks {
   category_of_remark, code_of_remark, is_vital, notes_unlisted_infant, protected_codes,
 }

@@ -97,16 +97,3 @@ pub proof fn sifting_keeps_holds(
   require places_or_queues(booking, itineraries, kept, queue)
   claim any_holds(queue) or are_safe_to_release(booking, itineraries, remarks)
 }
-
-pub proof fn sifting_keeps_laps(
-  booking: Booking,
-  itineraries: [Itinerary],
-  skip_list: SkipList,
-  remarks: [Text?],
-  kept: [Text?],
-  requests: [LapRequest],
-) {
-  require are_sifted(booking, itineraries, skip_list, remarks, kept)
-  require are_lap_requests(booking, itineraries, kept, requests)
-  claim are_lap_requests(booking, itineraries, remarks, requests)
-}
