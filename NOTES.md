@@ -5,6 +5,9 @@
 - **Does a traveler "keep" a flight that was rebooked under another number?** `WCHC ZZ1` may fit two
   discarded entries, of which just one is replaced. That counts as kept, so the remark is
   `ambiguous_flight`. Otherwise it would go to the replacement alone, against rule 14.
+- **Should a route be ambiguous too, if it fits a discarded entry that nothing replaces?** The ticket
+  leaves routes out. So if LHR-JFK on 1 March becomes an overnight stop in Dublin, and she flies LHR-JFK
+  again on 20 March, `WCHC LHRJFK` is released on 20 March alone.
 - **Should an `add` that keeps a protected code be for the same traveler?** The ticket only asks for the
   code. So one `add` of `BLND /P1` lets both `WCHR BLND /P1` and `WCHR BLND /P2` be reread as `WCHR`,
   and traveler 2 is released with no BLND.
