@@ -1,13 +1,12 @@
-import ./orders { remodel }
 import ./outcomes { outcome }
-import ./samples { booking, march, sample_limits }
+import ./samples { booking, remodel_sample }
 
 const outbound = "ZZ1 LHR CDG 01T09:00Z 01T10:00Z HK"
 const inbound = "ZZ2 CDG LHR 05T09:00Z 05T10:00Z HK"
 
 // Describes the links, as in "P3S1>P1", and then the problems, all of which have to hold the order.
 fn links(names: [Str], entries: [Str], remarks: [Str]) -> Text {
-  remodeled = remodel(booking(names, entries, remarks), sample_limits(), march("01T00:00Z").instant)
+  remodeled = remodel_sample(booking(names, entries, remarks))
   var parts = List<Text>()
   for traveler in remodeled.order.travelers {
     for leg in traveler.journeys.flat_map(journey => journey.flights) {

@@ -4,7 +4,7 @@ import server/scenarios {
   CommandResult, check_all_or_nothing, read_file, run_command, start_command, write_file,
 }
 import ./bookings { read_booking }
-import ./samples { booking, limits_json }
+import ./samples { booking, decision, limits_json }
 
 const command = "export --limits limits --out out --as-of 2027-03-05T00:00:00Z"
 
@@ -124,19 +124,18 @@ test "whatever fails, all four files are there or none is" with scenarios {
 
 const deciding = "{command} --decisions decided"
 
-fn decision(booking_line: Str, action: Str) -> Text {
+fn decision_on(booking_line: Str, action: Str) -> Text {
   seen = read_booking(booking_line)
-  "\{\"locator\":\"{seen.locator}\",\"version\":\"{seen.version}\","
-    + "\"by\":\"desk 4\",\"reason\":\"asked\",{action}}"
+  decision(action, seen.locator, seen.version)
 }
 
 test "every decision has an outcome, in the file's order" with scenarios {
   (first, second) = (line("A", "09", ["WCHR /P2"]), line("B", "09", ["OSI VIP"]))
   decisions = [
-    decision(second, `"dismiss":1`),
-    decision(line("C", "09"), `"add":"WCHR"`),
-    decision(first, `"reread":1,"as":"WCHR /P1"`),
-    decision(line("B", "08"), `"add":"VGML"`),
+    decision_on(second, `"dismiss":1`),
+    decision_on(line("C", "09"), `"add":"WCHR"`),
+    decision_on(first, `"reread":1,"as":"WCHR /P1"`),
+    decision_on(line("B", "08"), `"add":"VGML"`),
   ]
   with_export([first, second], () => {
     write_file("decided", decisions.join("\r\n \r\n"))
@@ -166,7 +165,7 @@ test "there are outcomes just when the option is given, even for an empty file" 
 
 test "every bad line of both files is reported, and nothing is written" with scenarios {
   with_export([line("A", "01"), "[]"], () => {
-    dismissal = decision(line("A", "01"), `"dismiss":1`)
+    dismissal = decision_on(line("A", "01"), `"dismiss":1`)
     write_file("decided", concat(["{dismissal}\n[]\n\n{dismissal}\n".bytes, [0xff]]))
     expect run_command(deciding) == CommandResult {
       exit_code: 1,
@@ -193,7 +192,7 @@ test "an unreadable file exits with 2, even if the other has a bad line" with sc
 test "whatever fails, all five files are there or none is" with scenarios {
   noted = line("A", "01", ["OSI VIP"])
   with_export([noted], () => {
-    write_file("decided", decision(noted, `"dismiss":1`))
+    write_file("decided", decision_on(noted, `"dismiss":1`))
     check_all_or_nothing(deciding)
   })
 }

@@ -2,8 +2,8 @@
 // program. The world is small, so that generated flights often connect, repeat and overlap.
 import json
 import ./bookings { read_booking }
-import ./orders { Leg, Remodeled, Traveler, remodel }
-import ./samples { march, sample_limits }
+import ./orders { Leg, Remodeled, Traveler }
+import ./samples { remodel_sample }
 
 const twins = `["LEE/ANN","LEE/BO","LEE/CY (INF)","LEE/DI (INF)"]`
 
@@ -83,9 +83,7 @@ pub fn export_line(names: Str, entries: [Entry], remarks: [Text]) -> Text {
   "\{\"locator\":\"A\",\"names\":{names},\"flights\":[{flights.join(",")}],\"remarks\":[{remarks_json}]}"
 }
 
-pub fn remodel_line(line: Str) -> Remodeled {
-  remodel(read_booking(line), sample_limits(), march("01T00:00Z").instant)
-}
+pub fn remodel_line(line: Str) -> Remodeled { remodel_sample(read_booking(line)) }
 
 fn remodel_entries(entries: [Entry], remarks: [Text]) -> Remodeled {
   remodel_line(export_line(twins, entries, remarks))

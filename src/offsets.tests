@@ -3,8 +3,8 @@
 import ./bookings { Booking }
 import ./flights { Flight, LocalTime }
 import ./model { legs_of }
-import ./orders { Remodeled, remodel }
-import ./samples { booking, flight, march, sample_limits }
+import ./orders { Remodeled }
+import ./samples { booking, flight, march, remodel_sample }
 
 // Returns an entry that leaves this many hours after 2 March begins at the airport.
 fn entry_at(text: Str, hour: Int, zone: Str, written_in: Str) -> Flight {
@@ -18,7 +18,7 @@ fn entry_at(text: Str, hour: Int, zone: Str, written_in: Str) -> Flight {
 }
 
 fn remodel_with(sample: Booking, take flights: List<Flight>) -> Remodeled {
-  remodel(Booking { ..sample, flights }, sample_limits(), march("01T00:00Z").instant)
+  remodel_sample(Booking { ..sample, flights })
 }
 
 // Remodels the two entries at many hours, and checks the orders in which they're on different days.
@@ -109,7 +109,7 @@ test "offsets that differ hold no order unless they leave a day in doubt" {
     "ZZ1 BOS LHR 13T03:00Z 15T12:00Z HK",       // another airport
   )
   sample = booking(["LEE/ANN"], ["ZZ1 JFK LHR 13T23:30-05:00 14T12:00Z HK", other])
-  expect remodel(sample, sample_limits(), march("01T00:00Z").instant).standing == :upcoming
+  expect remodel_sample(sample).standing == :upcoming
 }
 
 test "two entries that leave at one instant are on one day for every purpose, in any offsets" {

@@ -1,8 +1,8 @@
 import json
-import ./samples { booking, march, sample_limits }
+import ./samples { booking, remodel_sample }
 
 fn remodel_on(day: Str, names: [Str], entries: [Str]) -> Remodeled {
-  remodel(booking(names, entries), sample_limits(), march(day).instant)
+  remodel_sample(booking(names, entries), as_of: day)
 }
 
 test "an order as it's written" {
@@ -30,7 +30,7 @@ test "an order as it's written" {
 test "a lap, a service and a traveler's review item as they're written" {
   entries = ["ZZ1 OSL LHR 01T09:00Z 01T10:00Z HK", "ZZ1 OSL LHR 01T09:00Z 01T10:00Z XX 2"]
   sample = booking(["LEE/ANN", "LEE/CY (INF)"], entries, ["BBML .NO DAIRY"])
-  remodeled = remodel(sample, sample_limits(), march("01T00:00Z").instant)
+  remodeled = remodel_sample(sample)
   expect json.encode(remodeled.order.travelers[1].journeys[0].flights[0]).ends_with(
     `"status":"confirmed","on_lap_of":1,`
       + `"services":[{"kind":"meal","code":"BBML","note":"NO DAIRY","remarks":[1]}]}`

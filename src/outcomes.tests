@@ -1,6 +1,6 @@
 // Describes what becomes of a booking, in short texts that a test can compare.
-import ./orders { Leg, remodel }
-import ./samples { booking, march, sample_limits }
+import ./orders { Leg }
+import ./samples { booking, remodel_sample }
 
 // Describes a leg, as in "3 connection 120 WCHR lap P1".
 fn describe(leg: Leg) -> Text {
@@ -13,7 +13,7 @@ fn describe(leg: Leg) -> Text {
 
 // Returns a line of journeys for each traveler, a line for each review item, and the standing.
 pub fn outcome(entries: [Str], remarks: [Str] = [], names: [Str] = ["LEE/ANN MRS"]) -> List<Text> {
-  remodeled = remodel(booking(names, entries, remarks), sample_limits(), march("01T00:00Z").instant)
+  remodeled = remodel_sample(booking(names, entries, remarks))
   travelers = remodeled.order.travelers.map(traveler => {
     traveler.journeys.map(journey => "[{journey.flights.map(describe).join(", ")}]").join(" ")
   })

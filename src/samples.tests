@@ -1,9 +1,12 @@
-// Helpers that build test data from short texts.
+// Helpers that build test data from short texts, and remodel it.
 import json
 import ./bookings { Booking }
+import ./decisions { read_decision }
 import ./flights { Designator, Flight, LocalTime }
 import ./limits { Limits }
 import ./names { Name }
+import ./orders { Remodeled, remodel }
+import ./skipping { SkipList }
 
 // Reads a time in March 2027, such as "01T09:00Z" or "02T18:30-05:00".
 pub fn march(text: Str) -> LocalTime {
@@ -39,4 +42,36 @@ pub fn booking(names: [Str], entries: [Str], remarks: [Str] = []) -> Booking {
     remarks: remarks.map(remark => "{remark}"),
     version: "v1",
   }
+}
+
+// Returns a line of the decisions. The action is its last fields, such as "dismiss":1.
+pub fn decision(
+  action: Str,
+  locator: Str = "ABC123",
+  version: Str = "v1",
+  reason: Str = "asked",
+) -> Text {
+  "\{\"locator\":\"{locator}\",\"version\":\"{version}\",\"by\":\"desk 4\","
+    + "\"reason\":\"{reason}\",{action}}"
+}
+
+pub fn accept(problem: Str, traveler: Int, entries: [Int]) -> Text {
+  "\"accept\":\"{problem}\",\"traveler\":{traveler},\"entries\":{entries}"
+}
+
+// Each action becomes a decision for the sample. One that begins with "old " is for another
+// version.
+pub fn remodel_sample(
+  sample: Booking,
+  actions: [Str] = [],
+  skip: Str? = none,
+  as_of: Str = "01T00:00Z",
+) -> Remodeled {
+  decisions = List.filled_by(actions.size, at => {
+    version = if actions[at].starts_with("old ") { "v0" } else { sample.version[..] }
+    read_decision(at + 1, decision(actions[at].trim_prefix("old "), sample.locator, version))
+  })
+
+  skip_list = skip.map(codes => SkipList.read(codes) else panic("bad codes in a test"))
+  remodel(sample, sample_limits(), march(as_of).instant, decisions, skip_list else SkipList())
 }

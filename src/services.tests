@@ -1,14 +1,10 @@
-import ./orders { Remodeled, remodel }
+import ./orders { Remodeled }
 import ./outcomes { outcome }
-import ./samples { booking, march, sample_limits }
+import ./samples { booking, remodel_sample }
 
 fn with_remarks(remarks: [Str]) -> Remodeled {
   entries = ["ZZ1 LHR CDG 01T09:00Z 01T10:00Z HK", "ZZ2 CDG LHR 05T09:00Z 05T10:00Z HK"]
-  remodel(
-    booking(["LEE/ANN", "LEE/BO"], entries, remarks),
-    sample_limits(),
-    march("01T00:00Z").instant,
-  )
+  remodel_sample(booking(["LEE/ANN", "LEE/BO"], entries, remarks))
 }
 
 // Lists the services as in "P1S2 VGML [1, 3]", which ends with the remarks' numbers.

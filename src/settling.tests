@@ -1,29 +1,16 @@
 import json
 import random { Rng }
-import ./decisions { read_decision }
 import ./draws { one_of }
-import ./orders { Remodeled, remodel }
 import ./review { Problem }
-import ./samples { booking, march, sample_limits }
+import ./samples { accept, booking, remodel_sample }
 
 const couple: List<Text> = ["LEE/ANN", "LEE/BO"]
 const family: List<Text> = ["LEE/ANN", "LEE/BO", "LEE/CY (INF)"]
 const outbound = "ZZ1 LHR JFK 01T09:00Z 01T17:00Z HK"
 
-// An action is a decision's last fields. One that begins with "old " is for another version.
-fn decide(sample: Booking, actions: [Str]) -> Remodeled {
-  decisions = List.filled_by(actions.size, at => {
-    version = if actions[at].starts_with("old ") { "v0" } else { "v1" }
-    signed = `"locator":"ABC123","by":"desk 4","reason":"asked"`
-    read_decision(at + 1, "\{{signed},\"version\":\"{version}\",{actions[at].trim_prefix("old ")}}")
-  })
-
-  remodel(sample, sample_limits(), march("01T00:00Z").instant, decisions)
-}
-
 // Returns a line for each outcome, service, lap and review item, and then the standing.
 fn settled(sample: Booking, actions: [Str]) -> List<Text> {
-  remodeled = decide(sample, actions)
+  remodeled = remodel_sample(sample, actions)
   var lines = remodeled.verdicts.map(verdict => "{verdict.outcome}")
   for traveler in remodeled.order.travelers {
     for leg in traveler.journeys.flat_map(journey => journey.flights) {
@@ -137,7 +124,7 @@ test "a remark that the export lacks is no match" {
 
 test "a verdict has its decision's fields, and the export's text if it changed one" {
   actions = [`"reread":1,"as":"KSML /P1"`, `"dismiss":2`, `"dismiss":3`, `"add":"XBAG /P1"`]
-  verdicts = decide(with_remarks(["VGML", "OSI VIP", "DEAF"]), actions).verdicts
+  verdicts = remodel_sample(with_remarks(["VGML", "OSI VIP", "DEAF"]), actions).verdicts
   signed = `"locator":"ABC123","version":"v1","by":"desk 4","reason":"asked"`
   expect verdicts.map(verdict => json.encode(verdict).replace(signed, "…")) == [
     `{"line":1,…,"reread":1,"as":"KSML /P1","outcome":"applied","was":"VGML"}`,
@@ -155,7 +142,7 @@ test "a decision for another version changes nothing, and is queued under its li
     "applied", "stale", "applied", "P1S1 VGML [1]", "P1S1 XBAG [2]", "P1S1 BIKE [3]",
     "stale_decision []", "upcoming",
   ]
-  expect json.encode(decide(sample, actions).review)
+  expect json.encode(remodel_sample(sample, actions).review)
     == `[{"locator":"ABC123","version":"v1","problem":"stale_decision","holds_order":false,`
       + `"explanation":"the booking has changed since this decision, so it wasn't carried out",`
       + `"entries":[],"decision":2}]`
@@ -177,10 +164,6 @@ test "a stale note about an infant doesn't hold an order that lists one" {
     == ["stale", "P2S1 lap P1", "stale_decision []", "upcoming"]
 }
 
-fn accept(problem: Str, traveler: Int, entries: [Int]) -> Text {
-  "\"accept\":\"{problem}\",\"traveler\":{traveler},\"entries\":{entries}"
-}
-
 const waitlist_home = "ZZ2 JFK LHR 08T09:00Z 08T17:00Z HL"
 
 test "an accepted item leaves the queue, and nothing else changes" {
@@ -195,11 +178,12 @@ test "an accepted item leaves the queue, and nothing else changes" {
     ],
     ["WCHR /P1 /S5"],
   )
-  before = decide(sample, [])
+  before = remodel_sample(sample, [])
   expect Set.of(before.review.map(item => item.problem)).size == 6
 
   chosen = before.review[each(0..6)]
-  after = decide(sample, [accept(chosen.problem.name, chosen.traveler else 0, chosen.entries)])
+  after =
+    remodel_sample(sample, [accept(chosen.problem.name, chosen.traveler else 0, chosen.entries)])
   expect after.verdicts.map(verdict => verdict.outcome) == [:applied]
   expect after.review == before.review.filter(item => item != chosen)
   expect after.order == before.order
@@ -236,7 +220,7 @@ test "an acceptance needs the very problem, traveler, list and version" {
 
 test "one traveler's acceptance doesn't release another's assistance" {
   sample = booking(couple, [outbound, waitlist_home], ["WCHR ALL /S2"])
-  remodeled = decide(sample, [accept("assistance_unconfirmed", 2, [1])])
+  remodeled = remodel_sample(sample, [accept("assistance_unconfirmed", 2, [1])])
   expect remodeled.review.map(item => item.traveler) == [1] and remodeled.standing == :held
 }
 

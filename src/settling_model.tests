@@ -3,12 +3,11 @@
 import json
 import random { Rng }
 import ./bookings { read_booking }
-import ./decisions { read_decision }
 import ./draws { Request, Sample, draw_request, draw_samples }
 import ./model { remodel_line }
-import ./orders { ReviewItem, remodel }
+import ./orders { ReviewItem }
 import ./review { Problem }
-import ./samples { march, sample_limits }
+import ./samples { accept, remodel_sample }
 
 type Choice = reread(Int, Request) | dismiss(Int) | add(Request) | accept(Problem, Int, List<Int>)
 
@@ -19,8 +18,7 @@ fn Choice.fields(self) -> Text {
     :reread(number, request) => "\"reread\":{number},\"as\":{json.quote(request.text())}"
     :dismiss(number) => "\"dismiss\":{number}"
     :add(request) => "\"add\":{json.quote(request.text())}"
-    :accept(problem, traveler, entries) =>
-      "\"accept\":\"{problem}\",\"traveler\":{traveler},\"entries\":{entries}"
+    :accept(problem, traveler, entries) => accept(problem.name, traveler, entries)
   }
 }
 
@@ -94,17 +92,14 @@ fn Sample.is_held_by(self, request: Request) -> Bool {
 // Returns the outcomes.
 fn check_decisions(sample: Sample, decisions: [Drawn]) -> List<Text> {
   booking = read_booking(sample.line())
-  lines = decisions.map(drawn => {
-    version = if drawn.is_stale { "old" } else { booking.version }
-    "\{\"locator\":\"A\",\"version\":\"{version}\",\"by\":\"me\",\"reason\":\"asked\","
-      + "{drawn.choice.fields()}}"
+  actions = decisions.map(drawn => {
+    if drawn.is_stale { "old {drawn.choice.fields()}" } else { drawn.choice.fields() }
   })
 
-  read_lines = List.filled_by(lines.size, at => read_decision(at + 1, lines[at]))
-  remodeled = remodel(booking, sample_limits(), march("01T00:00Z").instant, read_lines)
+  remodeled = remodel_sample(booking, actions)
   edited = remodel_line(sample.edited_by(decisions).line())
   outcomes = decisions.map(drawn => sample.outcome_of(drawn, edited.review))
-  shown = "{sample.line()}\n{lines.join("\n")}"
+  shown = "{sample.line()}\n{actions.join("\n")}"
   expect (shown, remodeled.verdicts.map(verdict => "{verdict.outcome}")) == (shown, outcomes)
   expect (shown, remodeled.order) == (shown, edited.order)
 

@@ -1,11 +1,7 @@
-import ./decisions { read_decision }
-import ./orders { remodel }
-import ./samples { booking, march, sample_limits }
-
-fn listing(codes: Str) -> SkipList { SkipList.read(codes) else panic("bad codes in a test") }
+import ./samples { booking, remodel_sample }
 
 test "a list is read in either case, and may repeat a code" {
-  expect "{listing("adtk,Foid,ADTK,1,v6ml")}" == "ADTK,FOID,1,V6ML"
+  expect SkipList.read("adtk,Foid,ADTK,1,v6ml").map(list => "{list}") == "ADTK,FOID,1,V6ML"
 }
 
 test "a list has nothing but letters, digits and the commas between codes" {
@@ -37,15 +33,9 @@ fn with_remarks(remarks: [Str], names: [Str] = [ann]) -> Booking {
   booking(names, [outbound], remarks)
 }
 
-fn decision(version: Str, action: Str) -> Text {
-  "\{\"locator\":\"ABC123\",\"version\":\"{version}\",\"by\":\"me\",\"reason\":\"asked\",{action}}"
-}
-
 // Returns a line for each skipped remark, service, lap and review item, and then the standing.
-fn after_skipping(codes: Str, sample: Booking, decided: [Text] = []) -> List<Text> {
-  decisions = List.filled_by(decided.size, at => read_decision(at + 1, decided[at]))
-  as_of = march("01T00:00Z").instant
-  remodeled = remodel(sample, sample_limits(), as_of, decisions, listing(codes))
+fn after_skipping(codes: Str, sample: Booking, actions: [Str] = []) -> List<Text> {
+  remodeled = remodel_sample(sample, actions, codes)
   var lines = remodeled.skipped.map(record => "skipped {record.remark} {record.text}")
   for traveler in remodeled.order.travelers {
     for leg in traveler.journeys.flat_map(journey => journey.flights) {
@@ -111,9 +101,9 @@ test "a note about a listed infant is skipped, but an INFT never is" {
 
 test "a remark goes by the text that a decision gives it" {
   decided = [
-    decision("v1", `"reread":1,"as":"OSI LIVES IN A LANE"`),
-    decision("v1", `"reread":2,"as":"OSI HAS A DOG"`),
-    decision("v1", `"dismiss":3`),
+    `"reread":1,"as":"OSI LIVES IN A LANE"`,
+    `"reread":2,"as":"OSI HAS A DOG"`,
+    `"dismiss":3`,
   ]
   expect after_skipping("OSI", with_remarks(["OSI 1 MILL WALK", "OSI VIP", "OSI VIP"]), decided)
     == ["skipped 1 OSI LIVES IN A LANE", "assistance_in_text", "held"]
@@ -121,6 +111,6 @@ test "a remark goes by the text that a decision gives it" {
 
 test "a stale decision holds the order even if its code is listed" {
   action = each(`"add":"ADTK"`, `"reread":1,"as":"ADTK"`)
-  expect after_skipping("ADTK,OSI", with_remarks(["OSI VIP"]), [decision("v0", action)])
+  expect after_skipping("ADTK,OSI", with_remarks(["OSI VIP"]), ["old {action}"])
     == ["skipped 1 OSI VIP", "stale_decision", "held"]
 }

@@ -4,9 +4,9 @@ import random
 import ./bookings { read_booking }
 import ./draws { Code, Request, Sample, draw_samples }
 import ./model { legs_of, remodel_line }
-import ./orders { Order, ReviewItem, remodel }
-import ./samples { march, sample_limits }
-import ./skipping { SkipList, Skipped }
+import ./orders { Order, ReviewItem }
+import ./samples { remodel_sample }
+import ./skipping { Skipped }
 
 fn Sample.needs(self, request: Request) -> Bool {
   is_assistance = request.code is :wheelchair | :escort or request.note == "NEEDS A WHEELCHAIR"
@@ -43,8 +43,7 @@ fn check_skipping(sample: Sample, codes: [Code]) -> Size {
     .map(item => ReviewItem { ..item, version: booking.version })
 
   listed = codes.map(code => code.text).join(",")
-  skip_list = SkipList.read(listed) else panic("bad codes in a test")
-  remodeled = remodel(booking, sample_limits(), march("01T00:00Z").instant, [], skip_list)
+  remodeled = remodel_sample(booking, skip: listed)
   shown = "--skip {listed}\n{sample.line()}"
   expect (shown, laps_in(remodeled.order)) == (shown, laps_in(remodel_line(sample.line()).order))
   expect (shown, remodeled.skipped) == (shown, skipped)

@@ -2,6 +2,7 @@
 import json
 import server/scenarios { CommandResult, read_file, run_command, write_file }
 import ./main
+import ./samples { accept, decision }
 
 const outbound = `{"flight":"ZZ1","from":"LHR","to":"JFK","departs":"2027-03-01T10:00:00Z",`
   + `"arrives":"2027-03-01T13:00:00-05:00","status":"HK"}`
@@ -28,15 +29,6 @@ fn booking(locator: Str, names: [Str], flights: [Str], remarks: [Str]) -> Text {
 }
 
 fn quoted(texts: [Str]) -> Text { texts.map(text => json.quote(text)).join(",") }
-
-fn decision(locator: Str, version: Str, action: Str, reason: Str = "asked") -> Text {
-  "\{\"locator\":\"{locator}\",\"version\":\"{version}\",\"by\":\"desk 4\","
-    + "\"reason\":\"{reason}\",{action}}"
-}
-
-fn accept(problem: Str, traveler: Int, entries: [Int]) -> Text {
-  "\"accept\":\"{problem}\",\"traveler\":{traveler},\"entries\":{entries}"
-}
 
 fn run_on(export: [Str], decisions: [Str], check: fn(CommandResult)) {
   run_with("--decisions decided", export, decisions, check)
@@ -113,10 +105,10 @@ test "remarks are reread" with scenarios {
     booking("READ1D", [ann, bo], [outbound], ["WCHR"]),
   ]
   decisions = [
-    decision("READ1A", "6ba32445ea34d8f7", `"reread":1,"as":"WCHC /P2"`),
-    decision("READ1B", "b6db432004e3432a", `"reread":2,"as":"WCHR /S1"`),
-    decision("READ1C", "7791711fee4e2ba5", `"reread":1,"as":"WCHC /P1"`),
-    decision("READ1D", "a92b25e0baed11bf", `"reread":1,"as":"WCHR /P5"`),
+    decision(`"reread":1,"as":"WCHC /P2"`, "READ1A", "6ba32445ea34d8f7"),
+    decision(`"reread":2,"as":"WCHR /S1"`, "READ1B", "b6db432004e3432a"),
+    decision(`"reread":1,"as":"WCHC /P1"`, "READ1C", "7791711fee4e2ba5"),
+    decision(`"reread":1,"as":"WCHR /P5"`, "READ1D", "a92b25e0baed11bf"),
   ]
   run_on(export, decisions, ran => {
     expect ran == CommandResult {
@@ -145,10 +137,10 @@ test "remarks are dismissed" with scenarios {
     booking("DISM2C", [ann, bo, eve], [outbound], ["INFT /P1", "INFT /P2"]),
   ]
   decisions = [
-    decision("DISM2A", "0758a67e40803392", `"dismiss":1`),
-    decision("DISM2A", "0758a67e40803392", `"dismiss":2`),
-    decision("DISM2B", "acedbb7e7a993422", `"dismiss":1`),
-    decision("DISM2C", "f686f8a2ce9d951c", `"dismiss":1`),
+    decision(`"dismiss":1`, "DISM2A", "0758a67e40803392"),
+    decision(`"dismiss":2`, "DISM2A", "0758a67e40803392"),
+    decision(`"dismiss":1`, "DISM2B", "acedbb7e7a993422"),
+    decision(`"dismiss":1`, "DISM2C", "f686f8a2ce9d951c"),
   ]
   run_on(export, decisions, ran => {
     expect ran == CommandResult {
@@ -168,10 +160,10 @@ test "remarks are added" with scenarios {
     booking("ADD3B", [ann, bo, eve, "LEE/FAY (INF)"], [outbound], []),
   ]
   decisions = [
-    decision("ADD3A", "a6854f165e0245a7", `"add":"INFT /P2 /S1"`),
-    decision("ADD3B", "801ecfeabb92c9fb", `"add":"INFT /P1,3"`),
-    decision("ADD3A", "a6854f165e0245a7", `"add":"INFT /P1 /S2"`),
-    decision("ADD3B", "801ecfeabb92c9fb", `"add":"INFT /P1,4"`),
+    decision(`"add":"INFT /P2 /S1"`, "ADD3A", "a6854f165e0245a7"),
+    decision(`"add":"INFT /P1,3"`, "ADD3B", "801ecfeabb92c9fb"),
+    decision(`"add":"INFT /P1 /S2"`, "ADD3A", "a6854f165e0245a7"),
+    decision(`"add":"INFT /P1,4"`, "ADD3B", "801ecfeabb92c9fb"),
   ]
   run_on(export, decisions, ran => {
     expect ran == CommandResult {
@@ -194,10 +186,10 @@ test "items are accepted" with scenarios {
     booking("TAKE4C", [ann], [outbound, waitlist_home], ["WCHR /S2"]),
   ]
   decisions = [
-    decision("TAKE4A", "cbc2ec0a34f64e6c", accept("assistance_unconfirmed", 1, [1])),
-    decision("TAKE4B", "7a4c5225aa3bab42", accept("connection_too_short", 1, [1, 2])),
-    decision("TAKE4B", "7a4c5225aa3bab42", accept("unconfirmed_alternative", 1, [3])),
-    decision("TAKE4C", "90d1bb92bc8fbe13", accept("assistance_unconfirmed", 1, [2])),
+    decision(accept("assistance_unconfirmed", 1, [1]), "TAKE4A", "cbc2ec0a34f64e6c"),
+    decision(accept("connection_too_short", 1, [1, 2]), "TAKE4B", "7a4c5225aa3bab42"),
+    decision(accept("unconfirmed_alternative", 1, [3]), "TAKE4B", "7a4c5225aa3bab42"),
+    decision(accept("assistance_unconfirmed", 1, [2]), "TAKE4C", "90d1bb92bc8fbe13"),
   ]
   run_on(export, decisions, ran => {
     expect ran == CommandResult {
@@ -218,11 +210,11 @@ test "assistance codes and laps can't be waived" with scenarios {
     booking("KEEP5C", [ann, eve], [outbound, canceled], []),
   ]
   decisions = [
-    decision("KEEP5A", "d727da59a904831c", `"dismiss":1`),
-    decision("KEEP5B", "862f00de9d485b1d", `"reread":1,"as":"VGML /P1"`),
-    decision("KEEP5B", "862f00de9d485b1d", `"reread":2,"as":"DEAF /P1"`),
-    decision("KEEP5C", "f72fcf9db8fa9012", accept("lap_in_doubt", 2, [1])),
-    decision("KEEP5C", "f72fcf9db8fa9012", accept("canceled_and_active", 1, [1])),
+    decision(`"dismiss":1`, "KEEP5A", "d727da59a904831c"),
+    decision(`"reread":1,"as":"VGML /P1"`, "KEEP5B", "862f00de9d485b1d"),
+    decision(`"reread":2,"as":"DEAF /P1"`, "KEEP5B", "862f00de9d485b1d"),
+    decision(accept("lap_in_doubt", 2, [1]), "KEEP5C", "f72fcf9db8fa9012"),
+    decision(accept("canceled_and_active", 1, [1]), "KEEP5C", "f72fcf9db8fa9012"),
   ]
   run_on(export, decisions, ran => {
     expect ran == CommandResult {
@@ -241,10 +233,10 @@ test "decisions that no longer fit the export" with scenarios {
     booking("OLD6C", [ann], [outbound], ["VGML"]),
   ]
   decisions = [
-    decision("OLD6A", "71cf22466d959247", `"add":"WCHR /P1"`),
-    decision("OLD6B", "85eded75e301faac", `"dismiss":1`),
-    decision("GONE6", "18a9327f66f95e5c", `"dismiss":1`),
-    decision("OLD6C", "60f78b9825880210", `"dismiss":2`),
+    decision(`"add":"WCHR /P1"`, "OLD6A", "71cf22466d959247"),
+    decision(`"dismiss":1`, "OLD6B", "85eded75e301faac"),
+    decision(`"dismiss":1`, "GONE6", "18a9327f66f95e5c"),
+    decision(`"dismiss":2`, "OLD6C", "60f78b9825880210"),
   ]
   run_on(export, decisions, ran => {
     expect ran == CommandResult {
@@ -267,12 +259,12 @@ test "malformed decisions" with scenarios {
   ]
   version = "7f1a711eb14d2908"
   decisions = [
-    decision("BAD7A", version, `"dismiss":1`),
-    decision("BAD7A", version, `"reread":1,"as":"VGML"`),
-    decision("BAD7A", version, `"dismiss":2,"add":"VGML"`),
-    decision("BAD7A", version, `"dismiss":3`, reason: " "),
-    decision("BAD7A", version, `"reread":4`),
-    decision("BAD7A", version, `"ad":"WCHR"`),
+    decision(`"dismiss":1`, "BAD7A", version),
+    decision(`"reread":1,"as":"VGML"`, "BAD7A", version),
+    decision(`"dismiss":2,"add":"VGML"`, "BAD7A", version),
+    decision(`"dismiss":3`, "BAD7A", version, reason: " "),
+    decision(`"reread":4`, "BAD7A", version),
+    decision(`"ad":"WCHR"`, "BAD7A", version),
   ]
   run_on(export, decisions, ran => {
     expect ran.exit_code == 1 and ran.stdout == "" and read_file("out/review.jsonl") is none
@@ -283,8 +275,8 @@ test "malformed decisions" with scenarios {
 
 test "white space is ignored, and an acceptance waits for a later line" with scenarios {
   line = booking("LATE8A", [ann], [to_dublin, from_dublin, waitlist_home], ["WCHR /S3"])
-  waiver = decision("LATE8A", "ef8e3fadff6cce82", accept("assistance_unconfirmed", 1, [2]))
-  request = decision("LATE8A", "ef8e3fadff6cce82", `"add":"WCHR /S1"`)
+  waiver = decision(accept("assistance_unconfirmed", 1, [2]), "LATE8A", "ef8e3fadff6cce82")
+  request = decision(`"add":"WCHR /S1"`, "LATE8A", "ef8e3fadff6cce82")
   run_on(["  {line} \r"], ["", waiver, "", request], ran => {
     expect ran == CommandResult {
       stdout: "1 upcoming, 0 historical, 0 held; 0 items to review; decisions applied: 2 of 2\n",
@@ -361,10 +353,10 @@ test "decisions come before skipping" with scenarios {
   line = booking("DESK5A", [ann], [outbound], remarks)
   version = "86635ba062b686a9"
   decisions = [
-    decision("DESK5A", version, `"dismiss":1`),
-    decision("DESK5A", version, `"reread":2,"as":"KSML"`),
-    decision("DESK5A", version, `"reread":3,"as":"DOCS .P/GBR/123"`),
-    decision("DESK5A", version, `"add":"OSI CALLED 05JAN"`),
+    decision(`"dismiss":1`, "DESK5A", version),
+    decision(`"reread":2,"as":"KSML"`, "DESK5A", version),
+    decision(`"reread":3,"as":"DOCS .P/GBR/123"`, "DESK5A", version),
+    decision(`"add":"OSI CALLED 05JAN"`, "DESK5A", version),
   ]
   run_with("--decisions decided --skip DOCS,OSI,ADTK", [line], decisions, ran => {
     expect ran == CommandResult {
@@ -458,12 +450,12 @@ test "a badly written assistance code can't be decided away" with scenarios {
     booking("DROP3C", [ann], [outbound], ["WCHR,BLND"]),
   ]
   decisions = [
-    decision("DROP3A", "7bd0dde8bdaf1e97", `"dismiss":1`),
-    decision("DROP3A", "7bd0dde8bdaf1e97", `"dismiss":2`),
-    decision("DROP3A", "7bd0dde8bdaf1e97", `"dismiss":3`),
-    decision("DROP3A", "7bd0dde8bdaf1e97", `"reread":4,"as":"VGML"`),
-    decision("DROP3B", "926db3d5718f89e7", `"reread":1,"as":"WCHR /P1"`),
-    decision("DROP3C", "c0a07c6f52b229e2", `"reread":1,"as":"BLND /P1"`),
+    decision(`"dismiss":1`, "DROP3A", "7bd0dde8bdaf1e97"),
+    decision(`"dismiss":2`, "DROP3A", "7bd0dde8bdaf1e97"),
+    decision(`"dismiss":3`, "DROP3A", "7bd0dde8bdaf1e97"),
+    decision(`"reread":4,"as":"VGML"`, "DROP3A", "7bd0dde8bdaf1e97"),
+    decision(`"reread":1,"as":"WCHR /P1"`, "DROP3B", "926db3d5718f89e7"),
+    decision(`"reread":1,"as":"BLND /P1"`, "DROP3C", "c0a07c6f52b229e2"),
   ]
   run_on(export, decisions, ran => {
     expect ran == CommandResult {
@@ -481,12 +473,12 @@ test "a reread is applied if it and the adds keep every protected code" with sce
     booking("KEEP4C", [ann], [outbound], ["WCHR-LEE/ANN", "OSI NEEDS WCHR", "WHCR"]),
   ]
   decisions = [
-    decision("KEEP4A", "e1cc1e3a47c95cea", `"reread":1,"as":"BLND /P1"`),
-    decision("KEEP4A", "e1cc1e3a47c95cea", `"add":"WCHR /P1"`),
-    decision("KEEP4B", "1ea722b918874350", `"reread":1,"as":"WCHR /P2"`),
-    decision("KEEP4C", "4e826eaf79229a0f", `"reread":1,"as":"WCHR /P1"`),
-    decision("KEEP4C", "4e826eaf79229a0f", `"dismiss":2`),
-    decision("KEEP4C", "4e826eaf79229a0f", `"dismiss":3`),
+    decision(`"reread":1,"as":"BLND /P1"`, "KEEP4A", "e1cc1e3a47c95cea"),
+    decision(`"add":"WCHR /P1"`, "KEEP4A", "e1cc1e3a47c95cea"),
+    decision(`"reread":1,"as":"WCHR /P2"`, "KEEP4B", "1ea722b918874350"),
+    decision(`"reread":1,"as":"WCHR /P1"`, "KEEP4C", "4e826eaf79229a0f"),
+    decision(`"dismiss":2`, "KEEP4C", "4e826eaf79229a0f"),
+    decision(`"dismiss":3`, "KEEP4C", "4e826eaf79229a0f"),
   ]
   run_on(export, decisions, ran => {
     expect ran == CommandResult {
@@ -546,8 +538,8 @@ test "a second file of decisions or list of codes is a wrong option" with scenar
   ]
   (name, first, second) = each(("--decisions", "decided", "more"), ("--skip", "ADTK", "OSI"))
   scenarios.run(main.main, autostart: false, () => {
-    write_inputs(export, [decision("TWICE7", "f0d88595093c76f6", `"add":"WCHR /P1"`)])
-    write_file("more", decision("TWICE7", "f0d88595093c76f6", `"add":"VGML /P1"`))
+    write_inputs(export, [decision(`"add":"WCHR /P1"`, "TWICE7", "f0d88595093c76f6")])
+    write_file("more", decision(`"add":"VGML /P1"`, "TWICE7", "f0d88595093c76f6"))
     expect run_remodel("{name} {first} {name} {second}")
       == CommandResult { exit_code: 2, stderr: "remodel: {name} was given twice (see --help)\n" }
     expect read_file("out/review.jsonl") is none
