@@ -1,10 +1,8 @@
 import ./outcomes { outcome }
+import ./samples { from_dublin, home, marked, nonstop, to_dublin }
 
-const to_dublin = "ZZ5 LHR DUB 01T08:00Z 01T09:00Z HK"
-const from_dublin = "ZZ6 DUB JFK 01T11:00Z 01T14:00-05:00 HK"
 const later_to_dublin = "ZZ7 LHR DUB 01T08:30Z 01T09:30Z HL"
 const to_london = "ZZ5 DUB LHR 01T08:00Z 01T09:00Z HK"
-const nonstop = "ZZ1 LHR JFK 01T10:00Z 01T13:00-05:00 HK"
 
 test "a waitlist for a later first flight leaves the wheelchair on the confirmed connection" {
   expect outcome([to_dublin, later_to_dublin, from_dublin], ["WCHR LHRJFK"])
@@ -12,7 +10,7 @@ test "a waitlist for a later first flight leaves the wheelchair on the confirmed
 }
 
 test "a route that fits a confirmed journey and an alternative is ambiguous" {
-  expect outcome([to_dublin, nonstop.replace("HK", "HL"), from_dublin], ["WCHR LHRJFK"]) == [
+  expect outcome([to_dublin, marked(nonstop, "HL"), from_dublin], ["WCHR LHRJFK"]) == [
     "[1, 3 connection 120] [2]",
     "unconfirmed_alternative P1 [2]",
     "ambiguous_flight []",
@@ -21,11 +19,7 @@ test "a route that fits a confirmed journey and an alternative is ambiguous" {
 }
 
 test "an alternative makes no overland gap, and gets a meal that's for every flight" {
-  entries = [
-    nonstop,
-    "ZZ3 LHR JFK 01T19:00Z 01T22:00-05:00 HL",
-    "ZZ2 JFK LHR 08T18:00-05:00 09T06:00Z HK",
-  ]
+  entries = [nonstop, "ZZ3 LHR JFK 01T19:00Z 01T22:00-05:00 HL", home]
   expect outcome(entries, ["VGML"])
     == ["[1 VGML] [3 stopover 10380 VGML] [2 VGML]", "unconfirmed_alternative P1 [2]", "upcoming"]
 }
@@ -113,7 +107,7 @@ test "alternatives come after a later trip, by departure and then by entry" {
     "ZZ8 LHR JFK 01T07:00Z 01T10:00-05:00 NN",
     "ZZ3 LHR JFK 01T08:00+01:00 01T10:00-05:00 HL",
     nonstop,
-    "ZZ2 JFK LHR 08T18:00-05:00 09T06:00Z HL",
+    marked(home, "HL"),
   ]
   expect outcome(entries)[0] == "[4] [5 stopover 10380] [2] [3] [1]"
 }
@@ -124,12 +118,7 @@ test "a waitlist that's no alternative can still make a turnaround of a confirme
 }
 
 test "a route that fits only an alternative is attached to it alone" {
-  entries = [
-    "ZZ4 OSL LHR 01T05:00Z 01T07:00Z HK",
-    to_dublin,
-    from_dublin,
-    nonstop.replace("HK", "HL"),
-  ]
+  entries = ["ZZ4 OSL LHR 01T05:00Z 01T07:00Z HK", to_dublin, from_dublin, marked(nonstop, "HL")]
   expect outcome(entries, ["WCHR LHRJFK"]) == [
     "[1, 2 connection 60, 3 connection 120] [4 WCHR]",
     "unconfirmed_alternative P1 [4]",

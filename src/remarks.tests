@@ -1,4 +1,5 @@
 import ./outcomes { outcome }
+import ./samples { nonstop }
 
 test "a remark with every kind of reference" {
   expect read_remark("ssr wchr/P1,2 /S3 zz0101/1MAR LHR-JFK -LEE/ANN MS .Can't do stairs - at all ")
@@ -97,7 +98,7 @@ test "free text is kept without the space around it, and is none if that's all i
 
 // Returns the review items and the standing of a booking that has one flight.
 fn verdict_on(remarks: [Str], names: [Str] = ["LEE/ANN MRS"]) -> List<Text> {
-  copy outcome(["ZZ1 LHR JFK 01T10:00Z 01T13:00-05:00 HK"], remarks, names)[names.size..]
+  copy outcome([nonstop], remarks, names)[names.size..]
 }
 
 test "a plain request in a note holds the order" {

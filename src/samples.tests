@@ -8,9 +8,11 @@ import ./names { Name }
 import ./orders { Remodeled, remodel }
 import ./skipping { SkipList }
 
-// Reads a time in March 2027, such as "01T09:00Z" or "02T18:30-05:00".
+// Writes out a time in March 2027, such as "01T09:00Z" or "02T18:30-05:00".
+pub fn in_march(text: Str) -> Text { "2027-03-{text[..8]}:00{text[8..]}" }
+
 pub fn march(text: Str) -> LocalTime {
-  LocalTime.read("2027-03-{text[..8]}:00{text[8..]}") else panic("bad time in a test")
+  LocalTime.read(in_march(text)) else panic("bad time in a test")
 }
 
 // Reads an entry such as "ZZ1 LHR JFK 01T09:00Z 01T12:00-05:00 HK", which may end in name numbers.
@@ -27,6 +29,23 @@ pub fn flight(text: Str) -> Flight {
     name_numbers: if numbers.is_empty() { none } else { numbers },
   }
 }
+
+pub const ann = "LEE/ANN MRS"
+pub const bo = "LEE/BO MR"
+pub const cy = "LEE/CY (INF)"
+
+// A trip to New York, which can also be flown in the evening or by way of Dublin.
+pub const nonstop = "ZZ1 LHR JFK 01T10:00Z 01T13:00-05:00 HK"
+pub const evening = "ZZ3 LHR JFK 01T20:00Z 01T23:00-05:00 HK"
+pub const to_dublin = "ZZ5 LHR DUB 01T08:00Z 01T09:00Z HK"
+pub const from_dublin = "ZZ6 DUB JFK 01T11:00Z 01T14:00-05:00 HK"
+pub const home = "ZZ2 JFK LHR 08T18:00-05:00 09T06:00Z HK"
+
+pub const to_paris = "ZZ1 LHR CDG 01T09:00Z 01T10:00Z HK"
+pub const from_paris = "ZZ2 CDG LHR 05T09:00Z 05T10:00Z HK"
+
+// Gives a confirmed entry another status, which may be followed by name numbers.
+pub fn marked(entry: Str, status: Str) -> Text { entry.replace("HK", status) }
 
 pub const limits_json = `{"default":{"min_minutes":45,"max_minutes":360},`
   + `"airports":{"JFK":{"min_minutes":90,"max_minutes":480}},`

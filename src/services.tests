@@ -1,10 +1,12 @@
 import ./orders { Remodeled }
 import ./outcomes { outcome }
-import ./samples { booking, remodel_sample }
+import ./samples {
+  booking, evening, from_dublin, from_paris, home, marked, nonstop, remodel_sample, to_dublin,
+  to_paris,
+}
 
 fn with_remarks(remarks: [Str]) -> Remodeled {
-  entries = ["ZZ1 LHR CDG 01T09:00Z 01T10:00Z HK", "ZZ2 CDG LHR 05T09:00Z 05T10:00Z HK"]
-  remodel_sample(booking(["LEE/ANN", "LEE/BO"], entries, remarks))
+  remodel_sample(booking(["LEE/ANN", "LEE/BO"], [to_paris, from_paris], remarks))
 }
 
 // Lists the services as in "P1S2 VGML [1, 3]", which ends with the remarks' numbers.
@@ -80,38 +82,35 @@ test "a dot with nothing after it doesn't make a second bag" {
   expect remodeled.review.map(item => item.problem) == [:repeated_bag]
 }
 
-const nonstop = "ZZ1 LHR JFK 01T10:00Z 01T13:00-05:00"
-const evening = "ZZ3 LHR JFK 01T20:00Z 01T23:00-05:00"
-const to_dublin = "ZZ5 LHR DUB 01T08:00Z 01T09:00Z"
-const from_dublin = "ZZ6 DUB JFK 01T11:00Z 01T14:00-05:00"
-const home = "ZZ2 JFK LHR 08T18:00-05:00 09T06:00Z"
-
 test "a wheelchair that moves from a canceled flight to a waitlist holds the order" {
-  rerouted = ["{nonstop} UN", "{to_dublin} HK", "{from_dublin} HK", "{evening} HL", "{home} HK"]
+  rerouted = [marked(nonstop, "UN"), to_dublin, from_dublin, marked(evening, "HL"), home]
   expect outcome(rerouted, ["WCHR /S1", "WCHR /S5"]) == [
     "[2, 3 connection 120] [4 overland 60 WCHR] [5 stopover 9780 WCHR]",
     "assistance_unconfirmed P1 [2, 3]",
     "held",
   ]
-  expect outcome(["{nonstop} XX", "{evening} HK", "{nonstop} HL"], ["WCHR /S1"])
+  expect outcome([marked(nonstop, "XX"), evening, marked(nonstop, "HL")], ["WCHR /S1"])
     == ["[2] [3 WCHR]", "unconfirmed_alternative P1 [3]", "assistance_unconfirmed P1 [2]", "held"]
 }
 
 test "a traveler is queued once, however many codes their confirmed flight lacks" {
-  expect outcome(["{nonstop} HK", "{home} NN"], ["BLND", "WCHR /S2", "MAAS /S2"])[1..]
+  expect outcome([nonstop, marked(home, "NN")], ["BLND", "WCHR /S2", "MAAS /S2"])[1..]
     == ["assistance_unconfirmed P1 [1]", "held"]
 }
 
 test "a waitlist holds no order if each confirmed flight has its assistance codes" {
   remarks: List<Str> = each(["WCHR"], ["WCHR /S1", "VGML /S2"])
-  expect outcome(["{nonstop} HK", "{evening} HL"], remarks)[1..]
+  expect outcome([nonstop, marked(evening, "HL")], remarks)[1..]
     == ["unconfirmed_alternative P1 [2]", "upcoming"]
-  expect outcome(["{nonstop} HK", "{home} HL"], ["WCHR /S1 .RAMP ONLY", "WCHR /S2"])[1..]
+  expect outcome([nonstop, marked(home, "HL")], ["WCHR /S1 .RAMP ONLY", "WCHR /S2"])[1..]
     == ["upcoming"]
 }
 
 test "assistance on a waitlist holds no order if that traveler has no confirmed flight" {
-  expect outcome(["{evening} HL", "{home} NN"], ["WCHR /S1"])[1..] == ["upcoming"]
-  expect outcome(["{nonstop} HK 1", "{evening} HL 2"], ["WCHR /P2"], ["LEE/ANN MRS", "LEE/BO MR"])
-    == ["[1]", "[2 WCHR]", "upcoming"]
+  expect outcome([marked(evening, "HL"), marked(home, "NN")], ["WCHR /S1"])[1..] == ["upcoming"]
+  expect outcome(
+    [nonstop + " 1", marked(evening, "HL 2")],
+    ["WCHR /P2"],
+    ["LEE/ANN MRS", "LEE/BO MR"],
+  ) == ["[1]", "[2 WCHR]", "upcoming"]
 }

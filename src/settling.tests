@@ -2,11 +2,10 @@ import json
 import random { Rng }
 import ./draws { one_of }
 import ./review { Problem }
-import ./samples { accept, booking, remodel_sample }
+import ./samples { accept, booking, home, marked, nonstop, remodel_sample }
 
 const couple: List<Text> = ["LEE/ANN", "LEE/BO"]
 const family: List<Text> = ["LEE/ANN", "LEE/BO", "LEE/CY (INF)"]
-const outbound = "ZZ1 LHR JFK 01T09:00Z 01T17:00Z HK"
 
 // Returns a line for each outcome, service, lap and review item, and then the standing.
 fn settled(sample: Booking, actions: [Str]) -> List<Text> {
@@ -27,7 +26,7 @@ fn settled(sample: Booking, actions: [Str]) -> List<Text> {
   lines + ["{remodeled.standing}"]
 }
 
-fn with_remarks(remarks: [Str]) -> Booking { booking(couple, [outbound], remarks) }
+fn with_remarks(remarks: [Str]) -> Booking { booking(couple, [nonstop], remarks) }
 
 test "a reread remark keeps its number, and is placed or queued by its new text" {
   sample = with_remarks(["VGML /P1", "OSI CANNOT WALK"])
@@ -40,13 +39,13 @@ test "a reread remark keeps its number, and is placed or queued by its new text"
 test "a dismissed remark affects nothing, and the others keep their numbers" {
   expect settled(with_remarks(["VGML /P1", "KSML /P1", "ADTK"]), [`"dismiss":1`, `"dismiss":3`])
     == ["applied", "applied", "P1S1 KSML [2]", "upcoming"]
-  expect settled(booking(family, [outbound], ["INFT /P1", "INFT /P2"]), [`"dismiss":1`])
+  expect settled(booking(family, [nonstop], ["INFT /P1", "INFT /P2"]), [`"dismiss":1`])
     == ["applied", "P3S1 INFT [2]", "P3S1 lap P2", "upcoming"]
 }
 
 test "an order is held if a decision takes away its infant's lap" {
   action = each(`"dismiss":1`, `"reread":1,"as":"OSI VIP"`, `"add":"INFT /P2"`)
-  lines = settled(booking(family, [outbound], ["INFT /P1"]), [action])
+  lines = settled(booking(family, [nonstop], ["INFT /P1"]), [action])
   expect lines[0] == "applied" and lines.last_items(2) == ["ambiguous_adult [1]", "held"]
 }
 
@@ -160,11 +159,9 @@ test "a stale text holds the order if it would as a remark that can't be placed"
 }
 
 test "a stale note about an infant doesn't hold an order that lists one" {
-  expect settled(booking(["LEE/ANN", "LEE/CY (INF)"], [outbound]), [`old "add":"OSI 1INF"`])
+  expect settled(booking(["LEE/ANN", "LEE/CY (INF)"], [nonstop]), [`old "add":"OSI 1INF"`])
     == ["stale", "P2S1 lap P1", "stale_decision []", "upcoming"]
 }
-
-const waitlist_home = "ZZ2 JFK LHR 08T09:00Z 08T17:00Z HL"
 
 test "an accepted item leaves the queue, and nothing else changes" {
   sample = booking(
@@ -202,7 +199,7 @@ test "just six problems can be accepted" {
 test "an acceptance needs the very problem, traveler, list and version" {
   sample = booking(
     couple,
-    [outbound, "ZZ3 JFK LAX 02T09:00Z 02T15:00Z HK", waitlist_home],
+    [nonstop, "ZZ3 JFK LAX 02T09:00Z 02T15:00Z HK", marked(home, "HL")],
     ["WCHR /P1 /S3"],
   )
   right = accept("assistance_unconfirmed", 1, [1, 2])
@@ -219,13 +216,13 @@ test "an acceptance needs the very problem, traveler, list and version" {
 }
 
 test "one traveler's acceptance doesn't release another's assistance" {
-  sample = booking(couple, [outbound, waitlist_home], ["WCHR ALL /S2"])
+  sample = booking(couple, [nonstop, marked(home, "HL")], ["WCHR ALL /S2"])
   remodeled = remodel_sample(sample, [accept("assistance_unconfirmed", 2, [1])])
   expect remodeled.review.map(item => item.traveler) == [1] and remodeled.standing == :held
 }
 
 test "an acceptance is matched after the other decisions, wherever it is" {
-  sample = booking(couple, [outbound, waitlist_home])
+  sample = booking(couple, [nonstop, marked(home, "HL")])
   (waiver, request) = (accept("assistance_unconfirmed", 1, [1]), `"add":"WCHR /P1 /S2"`)
   expect settled(sample, [waiver, request]) == ["applied", "applied", "P1S2 WCHR [1]", "upcoming"]
   expect settled(sample, [request, waiver, `"add":"WCHR /P1 /S1"`])
@@ -233,7 +230,7 @@ test "an acceptance is matched after the other decisions, wherever it is" {
 }
 
 test "accepting an adult's canceled flight leaves the lap in doubt" {
-  sample = booking(["LEE/ANN", "LEE/CY (INF)"], [outbound, outbound.replace("HK", "XX 1")])
+  sample = booking(["LEE/ANN", "LEE/CY (INF)"], [nonstop, marked(nonstop, "XX 1")])
   expect settled(sample, [accept("canceled_and_active", 1, [1]), accept("lap_in_doubt", 2, [1])])
     == ["applied", "refused", "P2S1 lap P1", "lap_in_doubt [1]", "held"]
 }

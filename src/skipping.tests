@@ -1,4 +1,4 @@
-import ./samples { booking, remodel_sample }
+import ./samples { ann, bo, booking, cy, home, marked, nonstop, remodel_sample }
 
 test "a list is read in either case, and may repeat a code" {
   expect SkipList.read("adtk,Foid,ADTK,1,v6ml").map(list => "{list}") == "ADTK,FOID,1,V6ML"
@@ -25,12 +25,8 @@ test "a list has nothing but letters, digits and the commas between codes" {
   expect SkipList.read(text) is none
 }
 
-const ann = "LEE/ANN"
-const baby = "LEE/CY (INF)"
-const outbound = "ZZ1 LHR JFK 01T09:00Z 01T17:00Z HK"
-
 fn with_remarks(remarks: [Str], names: [Str] = [ann]) -> Booking {
-  booking(names, [outbound], remarks)
+  booking(names, [nonstop], remarks)
 }
 
 // Returns a line for each skipped remark, service, lap and review item, and then the standing.
@@ -62,7 +58,7 @@ test "an assistance code is never skipped" {
   expect after_skipping("WCHR", with_remarks(["ssr wchr"])) == ["WCHR [1]", "upcoming"]
   expect after_skipping("WCHR", with_remarks(["WCHR /P2"])) == ["no_such_traveler", "held"]
 
-  waiting = booking([ann], [outbound, "ZZ2 JFK LHR 08T09:00Z 08T17:00Z HL"], ["WCHR /S2"])
+  waiting = booking([ann], [nonstop, marked(home, "HL")], ["WCHR /S2"])
   expect after_skipping("WCHR", waiting) == ["WCHR [1]", "assistance_unconfirmed", "held"]
 }
 
@@ -93,9 +89,9 @@ test "the only record of an infant still holds the order" {
 }
 
 test "a note about a listed infant is skipped, but an INFT never is" {
-  expect after_skipping("INFT,OSI", with_remarks(["INFT /P1", "OSI 1INF"], [ann, baby]))
+  expect after_skipping("INFT,OSI", with_remarks(["INFT /P1", "OSI 1INF"], [ann, cy]))
     == ["skipped 2 OSI 1INF", "INFT [1]", "lap P1", "upcoming"]
-  expect after_skipping("INFT", with_remarks(["INFT /P1"], [ann, "LEE/BO", baby]))
+  expect after_skipping("INFT", with_remarks(["INFT /P1"], [ann, bo, cy]))
     == ["INFT [1]", "lap P1", "upcoming"]
 }
 

@@ -2,30 +2,24 @@
 import json
 import server/scenarios { CommandResult, read_file, run_command, write_file }
 import ./main
-import ./samples { accept, decision }
+import ./samples {
+  accept, ann, bo, cy, decision, evening, from_dublin, home, in_march, marked, nonstop, to_dublin,
+}
 
-const outbound = `{"flight":"ZZ1","from":"LHR","to":"JFK","departs":"2027-03-01T10:00:00Z",`
-  + `"arrives":"2027-03-01T13:00:00-05:00","status":"HK"}`
-
-const home = `{"flight":"ZZ2","from":"JFK","to":"LHR","departs":"2027-03-08T18:00:00-05:00",`
-  + `"arrives":"2027-03-09T06:00:00Z","status":"HK"}`
-
-const waitlist_home = home.replace("HK", "HL")
-
-const to_dublin = `{"flight":"ZZ5","from":"LHR","to":"DUB","departs":"2027-03-01T08:00:00Z",`
-  + `"arrives":"2027-03-01T09:00:00Z","status":"HK"}`
-
-const from_dublin = `{"flight":"ZZ6","from":"DUB","to":"JFK","departs":"2027-03-01T11:00:00Z",`
-  + `"arrives":"2027-03-01T14:00:00-05:00","status":"HK"}`
-
-const ann = "LEE/ANN MRS"
-const bo = "LEE/BO MR"
-const cy = "LEE/CY (INF)"
 const eve = "LEE/EVE (INF)"
 
-fn booking(locator: Str, names: [Str], flights: [Str], remarks: [Str]) -> Text {
-  "\{\"locator\":\"{locator}\",\"names\":[{quoted(names)}],\"flights\":[{flights.join(",")}],"
-    + "\"remarks\":[{quoted(remarks)}]}"
+fn export_line(locator: Str, names: [Str], entries: [Str], remarks: [Str]) -> Text {
+  "\{\"locator\":\"{locator}\",\"names\":[{quoted(names)}],"
+    + "\"flights\":[{entries.map(entry_json).join(",")}],\"remarks\":[{quoted(remarks)}]}"
+}
+
+// This doesn't use the program's own JSON, so that a mistake there can't cancel itself out.
+fn entry_json(entry: Str) -> Text {
+  words = entry.words().list()
+  names = if words.size > 6 { ",\"names\":[{words[6..].join(",")}]" } else { "" }
+  "\{\"flight\":\"{words[0]}\",\"from\":\"{words[1]}\",\"to\":\"{words[2]}\","
+    + "\"departs\":\"{in_march(words[3])}\",\"arrives\":\"{in_march(words[4])}\","
+    + "\"status\":\"{words[5]}\"{names}}"
 }
 
 fn quoted(texts: [Str]) -> Text { texts.map(text => json.quote(text)).join(",") }
@@ -94,15 +88,15 @@ fn orders(name: Str) -> List<Text> {
 
 test "remarks are reread" with scenarios {
   export = [
-    booking("READ1A", ["MOREAU/JEAN MR", "MOREAU/JULIE MRS"], [outbound], ["WCHC -MOREAU/J"]),
-    booking(
+    export_line("READ1A", ["MOREAU/JEAN MR", "MOREAU/JULIE MRS"], [nonstop], ["WCHC -MOREAU/J"]),
+    export_line(
       "READ1B",
       [ann],
-      [outbound, home],
+      [nonstop, home],
       ["VGML", "SSR WCHR ZZ HK1 LHRJFK0001Y01MAR-1LEE/ANNMRS"],
     ),
-    booking("READ1C", [ann], [outbound], ["OSI PAX CANNOT WALK"]),
-    booking("READ1D", [ann, bo], [outbound], ["WCHR"]),
+    export_line("READ1C", [ann], [nonstop], ["OSI PAX CANNOT WALK"]),
+    export_line("READ1D", [ann, bo], [nonstop], ["WCHR"]),
   ]
   decisions = [
     decision(`"reread":1,"as":"WCHC /P2"`, "READ1A", "6ba32445ea34d8f7"),
@@ -127,14 +121,14 @@ test "remarks are reread" with scenarios {
 
 test "remarks are dismissed" with scenarios {
   export = [
-    booking(
+    export_line(
       "DISM2A",
       ["BLINDELL/AL MR"],
-      [outbound],
+      [nonstop],
       ["CTCM -BLINDELL/AL .4412345", "ADTK .BY 01FEB"],
     ),
-    booking("DISM2B", [ann], [outbound], ["VGML", "KSML"]),
-    booking("DISM2C", [ann, bo, eve], [outbound], ["INFT /P1", "INFT /P2"]),
+    export_line("DISM2B", [ann], [nonstop], ["VGML", "KSML"]),
+    export_line("DISM2C", [ann, bo, eve], [nonstop], ["INFT /P1", "INFT /P2"]),
   ]
   decisions = [
     decision(`"dismiss":1`, "DISM2A", "0758a67e40803392"),
@@ -156,8 +150,8 @@ test "remarks are dismissed" with scenarios {
 
 test "remarks are added" with scenarios {
   export = [
-    booking("ADD3A", [ann, bo, eve], [outbound, home], ["VGML /P1"]),
-    booking("ADD3B", [ann, bo, eve, "LEE/FAY (INF)"], [outbound], []),
+    export_line("ADD3A", [ann, bo, eve], [nonstop, home], ["VGML /P1"]),
+    export_line("ADD3B", [ann, bo, eve, "LEE/FAY (INF)"], [nonstop], []),
   ]
   decisions = [
     decision(`"add":"INFT /P2 /S1"`, "ADD3A", "a6854f165e0245a7"),
@@ -178,12 +172,12 @@ test "remarks are added" with scenarios {
 }
 
 test "items are accepted" with scenarios {
-  too_soon = from_dublin.replace("T11:00", "T09:40").replace("T14:00", "T12:40")
-  alternative = to_dublin.replace("ZZ5", "ZZ7").replace(":00:00Z", ":10:00Z").replace("HK", "HL")
+  too_soon = "ZZ6 DUB JFK 01T09:40Z 01T12:40-05:00 HK"
+  alternative = "ZZ7 LHR DUB 01T08:10Z 01T09:10Z HL"
   export = [
-    booking("TAKE4A", [ann], [outbound, waitlist_home], ["WCHR /S2"]),
-    booking("TAKE4B", [ann], [to_dublin, too_soon, alternative], []),
-    booking("TAKE4C", [ann], [outbound, waitlist_home], ["WCHR /S2"]),
+    export_line("TAKE4A", [ann], [nonstop, marked(home, "HL")], ["WCHR /S2"]),
+    export_line("TAKE4B", [ann], [to_dublin, too_soon, alternative], []),
+    export_line("TAKE4C", [ann], [nonstop, marked(home, "HL")], ["WCHR /S2"]),
   ]
   decisions = [
     decision(accept("assistance_unconfirmed", 1, [1]), "TAKE4A", "cbc2ec0a34f64e6c"),
@@ -203,11 +197,11 @@ test "items are accepted" with scenarios {
 }
 
 test "assistance codes and laps can't be waived" with scenarios {
-  canceled = outbound.replace(`"HK"`, `"XX","names":[1]`)
+  canceled = marked(nonstop, "XX 1")
   export = [
-    booking("KEEP5A", [ann, bo], [outbound], ["SSR WCHR"]),
-    booking("KEEP5B", [ann, bo], [outbound], ["WCHR", "BLND"]),
-    booking("KEEP5C", [ann, eve], [outbound, canceled], []),
+    export_line("KEEP5A", [ann, bo], [nonstop], ["SSR WCHR"]),
+    export_line("KEEP5B", [ann, bo], [nonstop], ["WCHR", "BLND"]),
+    export_line("KEEP5C", [ann, eve], [nonstop, canceled], []),
   ]
   decisions = [
     decision(`"dismiss":1`, "KEEP5A", "d727da59a904831c"),
@@ -228,9 +222,9 @@ test "assistance codes and laps can't be waived" with scenarios {
 
 test "decisions that no longer fit the export" with scenarios {
   export = [
-    booking("OLD6A", [bo, ann], [outbound], []),
-    booking("OLD6B", [ann], [outbound, home], ["OSI VIP"]),
-    booking("OLD6C", [ann], [outbound], ["VGML"]),
+    export_line("OLD6A", [bo, ann], [nonstop], []),
+    export_line("OLD6B", [ann], [nonstop, home], ["OSI VIP"]),
+    export_line("OLD6C", [ann], [nonstop], ["VGML"]),
   ]
   decisions = [
     decision(`"add":"WCHR /P1"`, "OLD6A", "71cf22466d959247"),
@@ -255,7 +249,7 @@ test "decisions that no longer fit the export" with scenarios {
 
 test "malformed decisions" with scenarios {
   export = [
-    booking("BAD7A", [ann], [outbound], ["OSI VIP", "RMK PAID", "RMK CALLED", "RMK EMAILED"]),
+    export_line("BAD7A", [ann], [nonstop], ["OSI VIP", "RMK PAID", "RMK CALLED", "RMK EMAILED"]),
   ]
   version = "7f1a711eb14d2908"
   decisions = [
@@ -274,7 +268,7 @@ test "malformed decisions" with scenarios {
 }
 
 test "white space is ignored, and an acceptance waits for a later line" with scenarios {
-  line = booking("LATE8A", [ann], [to_dublin, from_dublin, waitlist_home], ["WCHR /S3"])
+  line = export_line("LATE8A", [ann], [to_dublin, from_dublin, marked(home, "HL")], ["WCHR /S3"])
   waiver = decision(accept("assistance_unconfirmed", 1, [2]), "LATE8A", "ef8e3fadff6cce82")
   request = decision(`"add":"WCHR /S1"`, "LATE8A", "ef8e3fadff6cce82")
   run_on(["  {line} \r"], ["", waiver, "", request], ran => {
@@ -292,8 +286,8 @@ fn skipped() -> List<Text> { fields("skipped", ["locator", "remark", "text"]) }
 fn routine_export() -> List<Text> {
   remarks = ["DOCS .P/GBR/123", "TKNE .1251234567890C1", "VGML", "ADTK .BY 01FEB", "OSI VIP"]
   [
-    booking("SKIP1A", [ann], [outbound], remarks),
-    booking("SKIP1B", [ann], [outbound.replace("2027", "2026")], ["ADTK .BY 01FEB"]),
+    export_line("SKIP1A", [ann], [nonstop], remarks),
+    export_line("SKIP1B", [ann], [nonstop], ["ADTK .BY 01FEB"]).replace("2027", "2026"),
   ]
 }
 
@@ -324,8 +318,8 @@ test "nothing is skipped without the option" with scenarios {
 test "a whole code is matched, in either case" with scenarios {
   remarks = ["ssr adtk .BY 01FEB", "ADTK/P1", "FOID /P9 ZZ HK1", "RMK ADTK SENT"]
   export = [
-    booking("CODE3A", [ann], [outbound], remarks),
-    booking("CODE3B", [ann], [outbound], ["ADTKX", "DOCS .P/GBR/123"]),
+    export_line("CODE3A", [ann], [nonstop], remarks),
+    export_line("CODE3B", [ann], [nonstop], ["ADTKX", "DOCS .P/GBR/123"]),
   ]
   run_with("--skip adtk,Foid,ADTK,DOC", export, [], ran => {
     expect ran == CommandResult {
@@ -338,7 +332,7 @@ test "a whole code is matched, in either case" with scenarios {
 }
 
 test "skipped services neither repeat nor conflict" with scenarios {
-  line = booking("BAGS4A", [ann], [outbound], ["XBAG .23KG", "XBAG .23KG", "KSML", "VGML"])
+  line = export_line("BAGS4A", [ann], [nonstop], ["XBAG .23KG", "XBAG .23KG", "KSML", "VGML"])
   run_with("--skip XBAG,KSML", [line], [], ran => {
     expect ran == CommandResult {
       stdout: "1 upcoming, 0 historical, 0 held; 0 items to review; remarks skipped: 3\n",
@@ -350,7 +344,7 @@ test "skipped services neither repeat nor conflict" with scenarios {
 
 test "decisions come before skipping" with scenarios {
   remarks = ["ADTK .BY 01FEB", "OSI KOSHER MEAL PLEASE", "DCOS .P/GBR/123", "OSI VIP"]
-  line = booking("DESK5A", [ann], [outbound], remarks)
+  line = export_line("DESK5A", [ann], [nonstop], remarks)
   version = "86635ba062b686a9"
   decisions = [
     decision(`"dismiss":1`, "DESK5A", version),
@@ -371,7 +365,7 @@ test "decisions come before skipping" with scenarios {
 }
 
 test "skipped.jsonl is saved even if it's empty" with scenarios {
-  line = booking("NONE6A", [ann, bo], [outbound], ["VGML /P1", "FOID /P2 .PP123"])
+  line = export_line("NONE6A", [ann, bo], [nonstop], ["VGML /P1", "FOID /P2 .PP123"])
   run_with("--skip ADTK", [line], [], ran => {
     expect ran == CommandResult {
       stdout: "0 upcoming, 0 historical, 1 held; 1 item to review; remarks skipped: 0\n",
@@ -391,19 +385,15 @@ test "a bad list of codes is a wrong option" with scenarios {
   })
 }
 
-const withdrawn = outbound.replace("HK", "UN")
-
-const first_hop = `{"flight":"ZZ1","from":"LHR","to":"DUB","departs":"2027-03-01T10:00:00Z",`
-  + `"arrives":"2027-03-01T11:00:00Z","status":"TK"}`
-
-const second_hop = `{"flight":"ZZ1","from":"DUB","to":"JFK","departs":"2027-03-01T12:00:00Z",`
-  + `"arrives":"2027-03-01T15:00:00-05:00","status":"TK"}`
+const withdrawn = marked(nonstop, "UN")
+const first_hop = "ZZ1 LHR DUB 01T10:00Z 01T11:00Z TK"
+const second_hop = "ZZ1 DUB JFK 01T12:00Z 01T15:00-05:00 TK"
 
 test "a remark is queued if its entry's flight gains a stop" with scenarios {
   export = [
-    booking("STOP1A", [ann], [withdrawn, first_hop, second_hop], ["WCHC /S1", "OXYG /S1"]),
-    booking("STOP1B", [ann], [outbound, first_hop, second_hop], ["WCHC /S1", "VGML /S1"]),
-    booking("STOP1C", [ann], [withdrawn, first_hop, second_hop], ["XBAG /S1"]),
+    export_line("STOP1A", [ann], [withdrawn, first_hop, second_hop], ["WCHC /S1", "OXYG /S1"]),
+    export_line("STOP1B", [ann], [nonstop, first_hop, second_hop], ["WCHC /S1", "VGML /S1"]),
+    export_line("STOP1C", [ann], [withdrawn, first_hop, second_hop], ["XBAG /S1"]),
   ]
   run_with("", export, [], ran => {
     expect ran == CommandResult { stdout: "1 upcoming, 0 historical, 2 held; 5 items to review\n" }
@@ -420,16 +410,19 @@ test "a remark is queued if its entry's flight gains a stop" with scenarios {
 
 test "a description that fits a discarded entry never covers just part of the way" with scenarios {
   renumbered = second_hop.replace("ZZ1", "ZZ7")
-  next_day = renumbered.replace("03-01", "03-02").replace("TK", "HK")
-  evening = outbound.replace("ZZ1", "ZZ3").replace("T10", "T20").replace("T13", "T23")
-  back = `{"flight":"ZZ8","from":"DUB","to":"LHR","departs":"2027-03-01T15:00:00Z",`
-    + `"arrives":"2027-03-01T16:00:00Z","status":"HK"}`
+  next_day = "ZZ7 DUB JFK 02T12:00Z 02T15:00-05:00 HK"
+  back = "ZZ8 DUB LHR 01T15:00Z 01T16:00Z HK"
   export = [
-    booking("FITS2A", [ann], [withdrawn, first_hop, renumbered], ["WCHC ZZ1"]),
-    booking("FITS2B", [ann], [first_hop, second_hop.replace("TK", "UN"), next_day], ["WCHC 01MAR"]),
-    booking("FITS2C", [ann], [withdrawn, first_hop, next_day], ["WCHC LHRJFK"]),
-    booking("FITS2D", [ann], [withdrawn, first_hop, second_hop], ["WCHC LHRJFK"]),
-    booking("FITS2E", [ann], [withdrawn, first_hop, evening, back], ["WCHC /S1"]),
+    export_line("FITS2A", [ann], [withdrawn, first_hop, renumbered], ["WCHC ZZ1"]),
+    export_line(
+      "FITS2B",
+      [ann],
+      [first_hop, second_hop.replace("TK", "UN"), next_day],
+      ["WCHC 01MAR"],
+    ),
+    export_line("FITS2C", [ann], [withdrawn, first_hop, next_day], ["WCHC LHRJFK"]),
+    export_line("FITS2D", [ann], [withdrawn, first_hop, second_hop], ["WCHC LHRJFK"]),
+    export_line("FITS2E", [ann], [withdrawn, first_hop, evening, back], ["WCHC /S1"]),
   ]
   run_with("", export, [], ran => {
     expect ran == CommandResult { stdout: "2 upcoming, 0 historical, 3 held; 3 items to review\n" }
@@ -445,9 +438,9 @@ test "a description that fits a discarded entry never covers just part of the wa
 test "a badly written assistance code can't be decided away" with scenarios {
   remarks = ["WCHR-LEE/ANN", "wchr.ramp", "WCHR\u{a0}/P1", "SSRWCHR ZZ HK1"]
   export = [
-    booking("DROP3A", [ann], [outbound], remarks).replace("\u{a0}", `\u00a0`),
-    booking("DROP3B", [ann], [outbound], ["WCHR BLND /P1"]),
-    booking("DROP3C", [ann], [outbound], ["WCHR,BLND"]),
+    export_line("DROP3A", [ann], [nonstop], remarks).replace("\u{a0}", `\u00a0`),
+    export_line("DROP3B", [ann], [nonstop], ["WCHR BLND /P1"]),
+    export_line("DROP3C", [ann], [nonstop], ["WCHR,BLND"]),
   ]
   decisions = [
     decision(`"dismiss":1`, "DROP3A", "7bd0dde8bdaf1e97"),
@@ -468,9 +461,9 @@ test "a badly written assistance code can't be decided away" with scenarios {
 
 test "a reread is applied if it and the adds keep every protected code" with scenarios {
   export = [
-    booking("KEEP4A", [ann], [outbound], ["WCHR BLND /P1"]),
-    booking("KEEP4B", ["MAAS/JAN MR", "MAAS/JO MRS"], [outbound], ["WCHR -MAAS/J .NOT WCHC"]),
-    booking("KEEP4C", [ann], [outbound], ["WCHR-LEE/ANN", "OSI NEEDS WCHR", "WHCR"]),
+    export_line("KEEP4A", [ann], [nonstop], ["WCHR BLND /P1"]),
+    export_line("KEEP4B", ["MAAS/JAN MR", "MAAS/JO MRS"], [nonstop], ["WCHR -MAAS/J .NOT WCHC"]),
+    export_line("KEEP4C", [ann], [nonstop], ["WCHR-LEE/ANN", "OSI NEEDS WCHR", "WHCR"]),
   ]
   decisions = [
     decision(`"reread":1,"as":"BLND /P1"`, "KEEP4A", "e1cc1e3a47c95cea"),
@@ -491,18 +484,14 @@ test "a reread is applied if it and the adds keep every protected code" with sce
 }
 
 test "a baby who is left off the flight home is queued" with scenarios {
-  alone = `"HK","names":[1]`
-  rebooked =
-    home.replace("ZZ2", "ZZ4").replace("T18", "T20").replace("T06", "T08").replace(`"HK"`, alone)
-  by_dublin = home.replace("ZZ2", "ZZ6").replace("LHR", "DUB").replace(`"HK"`, alone)
-  onward = `{"flight":"ZZ8","from":"DUB","to":"LHR","departs":"2027-03-09T08:00:00Z",`
-    + `"arrives":"2027-03-09T09:00:00Z","status":"HK","names":[1]}`
-  waitlist = `{"flight":"ZZ3","from":"LHR","to":"JFK","departs":"2027-03-01T15:00:00Z",`
-    + `"arrives":"2027-03-01T18:00:00-05:00","status":"HL","names":[1]}`
+  rebooked = "ZZ4 JFK LHR 08T20:00-05:00 09T08:00Z HK 1"
+  by_dublin = "ZZ6 JFK DUB 08T18:00-05:00 09T06:00Z HK 1"
+  onward = "ZZ8 DUB LHR 09T08:00Z 09T09:00Z HK 1"
+  waitlist = "ZZ3 LHR JFK 01T15:00Z 01T18:00-05:00 HL 1"
   export = [
-    booking("HOME5A", [ann, cy], [outbound, home.replace("HK", "UN"), rebooked], ["INFT /P1"]),
-    booking("HOME5B", [ann, cy], [outbound, onward, by_dublin], []),
-    booking("HOME5C", [ann, cy], [outbound, waitlist], []),
+    export_line("HOME5A", [ann, cy], [nonstop, marked(home, "UN"), rebooked], ["INFT /P1"]),
+    export_line("HOME5B", [ann, cy], [nonstop, onward, by_dublin], []),
+    export_line("HOME5C", [ann, cy], [nonstop, waitlist], []),
   ]
   run_with("", export, [], ran => {
     expect ran == CommandResult { stdout: "3 upcoming, 0 historical, 0 held; 3 items to review\n" }
@@ -515,10 +504,10 @@ test "a baby who is left off the flight home is queued" with scenarios {
 }
 
 test "listing INFT gives no baby to another adult" with scenarios {
-  without_ann = outbound.replace(`"HK"`, `"HK","names":[2,3]`)
+  without_ann = nonstop + " 2 3"
   export = [
-    booking("LAPS6A", [ann, bo, cy], [without_ann], ["INFT /P1"]),
-    booking("LAPS6B", [ann, bo, cy], [outbound], ["INFT /P2", "OSI 1INF"]),
+    export_line("LAPS6A", [ann, bo, cy], [without_ann], ["INFT /P1"]),
+    export_line("LAPS6B", [ann, bo, cy], [nonstop], ["INFT /P2", "OSI 1INF"]),
   ]
   run_with("--skip INFT,OSI", export, [], ran => {
     expect ran == CommandResult {
@@ -533,8 +522,8 @@ test "listing INFT gives no baby to another adult" with scenarios {
 
 test "a second file of decisions or list of codes is a wrong option" with scenarios {
   export = [
-    booking("TWICE7", [ann], [outbound], []),
-    booking("TWICE8", [ann], [outbound], ["ADTK .BY 01FEB", "OSI VIP"]),
+    export_line("TWICE7", [ann], [nonstop], []),
+    export_line("TWICE8", [ann], [nonstop], ["ADTK .BY 01FEB", "OSI VIP"]),
   ]
   (name, first, second) = each(("--decisions", "decided", "more"), ("--skip", "ADTK", "OSI"))
   scenarios.run(main.main, autostart: false, () => {
