@@ -2,7 +2,8 @@
 // program. The world is small, so that generated flights often connect, repeat and overlap.
 import json
 import ./bookings { read_booking }
-import ./orders { Leg, Remodeled, Traveler }
+import ./descriptions { legs_of }
+import ./orders { Remodeled }
 import ./samples { remodel_sample }
 
 const twins = `["LEE/ANN","LEE/BO","LEE/CY (INF)","LEE/DI (INF)"]`
@@ -207,10 +208,6 @@ pub fn model_flight_problems(entries: [Entry], traveler: Int) -> List<Text> {
   }
 
   problems
-}
-
-pub fn legs_of(traveler: Traveler) -> List<Leg> {
-  traveler.journeys.flat_map(journey => journey.flights)
 }
 
 test "journeys match the model" (entries: List<Entry>) {

@@ -1,8 +1,8 @@
 // Here the test knows what the program can't: that the airport's true offset is `zone`. One of two
 // flights is written in it, and the other in any offset.
 import ./bookings { Booking }
+import ./descriptions { attached_in, legs_of, queued_in }
 import ./flights { Flight, LocalTime }
-import ./model { legs_of }
 import ./orders { Remodeled }
 import ./samples { booking, flight, march, remodel_sample }
 
@@ -67,11 +67,11 @@ test "my waitlist is never released as an alternative to another day's flight" {
   })
 }
 
-// Lists what was decided for the first traveler, without the times as they're written.
-fn decisions(remodeled: Remodeled) -> List<Text> {
-  legs = legs_of(remodeled.order.travelers[0])
-  legs.map(leg => "entry {leg.entry} has {leg.services.map(service => service.code)}")
-    + remodeled.review.map(item => "{item.problem} {item.entries}")
+// Lists what the order has, without the times as they're written.
+fn untimed(remodeled: Remodeled) -> List<Text> {
+  legs_of(remodeled.order.travelers[0]).map(leg => "entry {leg.entry}")
+    + attached_in(remodeled.order)
+    + queued_in(remodeled)
 }
 
 test "if I'm released, it's with the order that the airport's own time would have given me" {
@@ -95,7 +95,7 @@ test "if I'm released, it's with the order that the airport's own time would hav
         entry_at(later, second, zone, zone),
       ])
       expect local.standing == :upcoming
-      if mixed.standing is not :held { expect decisions(mixed) == decisions(local) }
+      if mixed.standing is not :held { expect untimed(mixed) == untimed(local) }
     }
   }
 }
@@ -128,7 +128,6 @@ test "two entries that leave at one instant are on one day for every purpose, in
     travelers = remodeled.order.travelers
     expect legs_of(travelers[0]).map(leg => (leg.entry, leg.services.size)) == [(3, 1)]
     expect legs_of(travelers[1]).map(leg => leg.on_lap_of) == [1]
-    expect remodeled.review.map(item => "{item.problem} {item.entries}")
-      == ["unconfirmed_alternative [5]"]
+    expect queued_in(remodeled) == ["unconfirmed_alternative P3 [5]"]
   }
 }

@@ -1,4 +1,5 @@
 import json
+import ./descriptions { queued_in }
 import ./samples { booking, remodel_sample }
 
 fn remodel_on(day: Str, names: [Str], entries: [Str]) -> Remodeled {
@@ -74,21 +75,20 @@ test "flights that don't fit together are queued, and the order is released" {
     ],
   )
   expect remodeled.standing == :upcoming
-  expect remodeled.review.map(item => "{item.problem} {item.entries}")
-    == ["canceled_and_active [1]", "connection_too_short [1, 2]", "flights_overlap [2, 3]"]
-  expect remodeled.review.all(item => item.traveler == 1)
+  expect queued_in(remodeled)
+    == ["canceled_and_active P1 [1]", "connection_too_short P1 [1, 2]", "flights_overlap P1 [2, 3]"]
 }
 
 test "an order is held if only their offsets put two nights' flights on one day" {
   entries = ["ZZ1 JFK LHR 02T03:00Z 02T10:00Z HK", "ZZ1 JFK LHR 02T22:00-05:00 03T10:00Z HK"]
   remodeled = remodel_on("01T00:00Z", ["LEE/ANN"], entries)
   expect remodeled.standing == :held
-  expect remodeled.review.map(item => "{item.problem} {item.entries}") == ["unclear_day [1, 2]"]
+  expect queued_in(remodeled) == ["unclear_day [1, 2]"]
 }
 
 test "an order is held if only their offsets put a flight and its retiming on different days" {
   entries = ["ZZ1 JFK BOS 01T18:00-05:00 01T19:00-05:00 HK", "ZZ1 JFK BOS 02T01:00Z 02T02:00Z TK"]
   remodeled = remodel_on("01T00:00Z", ["LEE/ANN"], entries)
-  expect remodeled.review.map(item => "{item.problem} {item.entries}") == ["unclear_day [1, 2]"]
+  expect queued_in(remodeled) == ["unclear_day [1, 2]"]
   expect remodeled.standing == :held
 }

@@ -1,8 +1,9 @@
 // Compares where drawn remarks and infants end up with a slow model of README.md, which shares no
 // code with the program. Numbers count from 1 here. A pairing is a traveler and an entry.
+import ./descriptions { legs_of }
 import ./draws { Request, Sample, draw_samples }
 import ./model {
-  Entry, Party, Zone, are_on_one_day, are_one_flight, legs_of, model_active, model_alternatives,
+  Entry, Party, Zone, are_on_one_day, are_one_flight, model_active, model_alternatives,
   model_flight_problems, model_has_unclear_day, model_journeys, remodel_line,
 }
 import ./orders { Remodeled }

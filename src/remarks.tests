@@ -1,5 +1,5 @@
-import ./outcomes { outcome }
-import ./samples { nonstop }
+import ./descriptions { describe }
+import ./samples { ann, booking, nonstop }
 
 test "a remark with every kind of reference" {
   expect read_remark("ssr wchr/P1,2 /S3 zz0101/1MAR LHR-JFK -LEE/ANN MS .Can't do stairs - at all ")
@@ -96,16 +96,18 @@ test "free text is kept without the space around it, and is none if that's all i
   }
 }
 
-// Returns the review items and the standing of a booking that has one flight.
-fn verdict_on(remarks: [Str], names: [Str] = ["LEE/ANN MRS"]) -> List<Text> {
-  copy outcome([nonstop], remarks, names)[names.size..]
+fn on_one_flight(remarks: [Str], names: [Str] = [ann]) -> List<Text> {
+  describe(booking(names, [nonstop], remarks))
 }
 
 test "a plain request in a note holds the order" {
   note = each("OSI PAX CANNOT WALK", "OSI guide dog", "OSI PAX NEEDS WCHAIR", "OSI W/CHAIR RQD")
-  expect verdict_on([note]) == ["assistance_in_text []", "held"]
-  expect verdict_on(["OSI CONTACT MR WALKER", "RMK CHAIRMAN OF DOGAN LTD"])
-    == ["not_a_service []", "not_a_service []", "upcoming"]
+  expect on_one_flight([note]) == ["assistance_in_text: {note}", "held"]
+  expect on_one_flight(["OSI CONTACT MR WALKER", "RMK CHAIRMAN OF DOGAN LTD"]) == [
+    "not_a_service: OSI CONTACT MR WALKER",
+    "not_a_service: RMK CHAIRMAN OF DOGAN LTD",
+    "upcoming",
+  ]
 }
 
 // Returns the word in each case, between each kind of character that isn't a letter.
@@ -132,20 +134,20 @@ test "a plain word holds the order wherever mentions count, unless it's part of 
   word = each("WALK", "DOG", "WCHAIR", "CHAIR")
   layout = each("OSI @", "RMK PAX .NEEDS @ TOO", " .@", "VGML .@", "XBAG /P1 .@", "XBAG /P9 @")
   for text in as_whole_word(word) {
-    expect (text, verdict_on([layout.replace("@", text)]).last()) == (text, "held")
+    expect (text, on_one_flight([layout.replace("@", text)]).last()) == (text, "held")
   }
 
   for text in inside_longer_words(word) + ["DOG\u{306}AN"] {
-    expect (text, verdict_on([layout.replace("@", text)]).last()) == (text, "upcoming")
+    expect (text, on_one_flight([layout.replace("@", text)]).last()) == (text, "upcoming")
   }
 }
 
 test "a note about an infant holds the order if none is listed" {
-  expect verdict_on([each("OSI 1INF LEE/CY", "RMK .travels with infant")])
-    == ["unlisted_infant []", "held"]
-  expect verdict_on(["OSI 1INF LEE/EVE"], ["LEE/ANN MRS", "LEE/EVE (INF)"])
-    == ["not_a_service []", "upcoming"]
-  expect verdict_on(["RMK INFO SENT"]) == ["not_a_service []", "upcoming"]
+  note = each("OSI 1INF LEE/CY", "RMK .travels with infant")
+  expect on_one_flight([note]) == ["unlisted_infant: {note}", "held"]
+  expect on_one_flight(["OSI 1INF LEE/EVE"], ["LEE/ANN MRS", "LEE/EVE (INF)"])
+    == ["P2S1 lap P1", "not_a_service: OSI 1INF LEE/EVE", "upcoming"]
+  expect on_one_flight(["RMK INFO SENT"]) == ["not_a_service: RMK INFO SENT", "upcoming"]
 }
 
 test "any note with a whole word for an infant holds just the orders that have no infant" {
@@ -154,22 +156,25 @@ test "any note with a whole word for an infant holds just the orders that have n
   without_infant = ["LEE/ANN", "LEE/AL (CHD)"]
   for text in as_whole_word(word) {
     note = layout.replace("@", text)
-    expect (note, verdict_on([note], without_infant)) == (note, ["unlisted_infant []", "held"])
-    expect (note, verdict_on([note], ["LEE/ANN", "LEE/CY (INF)"]))
-      == (note, ["not_a_service []", "upcoming"])
+    expect (note, on_one_flight([note], without_infant))
+      == (note, ["unlisted_infant: {note}", "held"])
+    expect (note, on_one_flight([note], ["LEE/ANN", "LEE/CY (INF)"]))
+      == (note, ["P2S1 lap P1", "not_a_service: {note}", "upcoming"])
   }
 
   for text in inside_longer_words(word) {
     note = layout.replace("@", text)
-    expect (note, verdict_on([note], without_infant)) == (note, ["not_a_service []", "upcoming"])
+    expect (note, on_one_flight([note], without_infant))
+      == (note, ["not_a_service: {note}", "upcoming"])
   }
 }
 
 test "a word for an infant changes no other problem, and doesn't count outside a note" {
-  expect verdict_on(["OSI INFANT NEEDS OXYGEN"]) == ["assistance_in_text []", "held"]
-  expect verdict_on(["INF LEE/CY"]) == ["unknown_code []", "held"]
-  expect verdict_on(["BBML .FOR INFANT"]) == ["no_such_traveler []", "upcoming"]
-  expect verdict_on(["XBAG .INFANT SEAT"]) == ["upcoming"]
+  expect on_one_flight(["OSI INFANT NEEDS OXYGEN"])
+    == ["assistance_in_text: OSI INFANT NEEDS OXYGEN", "held"]
+  expect on_one_flight(["INF LEE/CY"]) == ["unknown_code: INF LEE/CY", "held"]
+  expect on_one_flight(["BBML .FOR INFANT"]) == ["no_such_traveler: BBML .FOR INFANT", "upcoming"]
+  expect on_one_flight(["XBAG .INFANT SEAT"]) == ["P1S1 XBAG [1]", "upcoming"]
 }
 
 test "a name in a remark is read even if a booking couldn't list it" {

@@ -1,5 +1,6 @@
 import json
 import random { Rng }
+import ./descriptions { describe }
 import ./draws { one_of }
 import ./review { Problem }
 import ./samples { accept, booking, home, marked, nonstop, remodel_sample }
@@ -7,64 +8,45 @@ import ./samples { accept, booking, home, marked, nonstop, remodel_sample }
 const couple: List<Text> = ["LEE/ANN", "LEE/BO"]
 const family: List<Text> = ["LEE/ANN", "LEE/BO", "LEE/CY (INF)"]
 
-// Returns a line for each outcome, service, lap and review item, and then the standing.
-fn settled(sample: Booking, actions: [Str]) -> List<Text> {
-  remodeled = remodel_sample(sample, actions)
-  var lines = remodeled.verdicts.map(verdict => "{verdict.outcome}")
-  for traveler in remodeled.order.travelers {
-    for leg in traveler.journeys.flat_map(journey => journey.flights) {
-      place = "P{traveler.number}S{leg.entry}"
-      for service in leg.services { lines.push("{place} {service.code} {service.remarks}") }
-      if leg.on_lap_of is some(adult) { lines.push("{place} lap P{adult}") }
-    }
-  }
-
-  for item in remodeled.review {
-    lines.push("{item.problem} {item.text else "{item.entries}"}")
-  }
-
-  lines + ["{remodeled.standing}"]
-}
-
 fn with_remarks(remarks: [Str]) -> Booking { booking(couple, [nonstop], remarks) }
 
 test "a reread remark keeps its number, and is placed or queued by its new text" {
   sample = with_remarks(["VGML /P1", "OSI CANNOT WALK"])
-  expect settled(sample, [`"reread":2,"as":"WCHC /P2"`])
+  expect describe(sample, [`"reread":2,"as":"WCHC /P2"`])
     == ["applied", "P1S1 VGML [1]", "P2S1 WCHC [2]", "upcoming"]
-  expect settled(sample, [`"reread":2,"as":"WCHC /P5"`, `"reread":1,"as":"OSI VIP"`])
-    == ["applied", "applied", "not_a_service OSI VIP", "no_such_traveler WCHC /P5", "held"]
+  expect describe(sample, [`"reread":2,"as":"WCHC /P5"`, `"reread":1,"as":"OSI VIP"`])
+    == ["applied", "applied", "not_a_service: OSI VIP", "no_such_traveler: WCHC /P5", "held"]
 }
 
 test "a dismissed remark affects nothing, and the others keep their numbers" {
-  expect settled(with_remarks(["VGML /P1", "KSML /P1", "ADTK"]), [`"dismiss":1`, `"dismiss":3`])
+  expect describe(with_remarks(["VGML /P1", "KSML /P1", "ADTK"]), [`"dismiss":1`, `"dismiss":3`])
     == ["applied", "applied", "P1S1 KSML [2]", "upcoming"]
-  expect settled(booking(family, [nonstop], ["INFT /P1", "INFT /P2"]), [`"dismiss":1`])
+  expect describe(booking(family, [nonstop], ["INFT /P1", "INFT /P2"]), [`"dismiss":1`])
     == ["applied", "P3S1 INFT [2]", "P3S1 lap P2", "upcoming"]
 }
 
 test "an order is held if a decision takes away its infant's lap" {
   action = each(`"dismiss":1`, `"reread":1,"as":"OSI VIP"`, `"add":"INFT /P2"`)
-  lines = settled(booking(family, [nonstop], ["INFT /P1"]), [action])
-  expect lines[0] == "applied" and lines.last_items(2) == ["ambiguous_adult [1]", "held"]
+  lines = describe(booking(family, [nonstop], ["INFT /P1"]), [action])
+  expect lines[0] == "applied" and lines.last_items(2) == ["ambiguous_adult P3 [1]", "held"]
 }
 
 test "added remarks are numbered after the booking's own, and can't be decided again" {
   actions = [`"add":"XBAG /P1"`, `"dismiss":1`, `"add":"VGML /P2"`, `"dismiss":2`]
-  expect settled(with_remarks(["OSI VIP"]), actions)
+  expect describe(with_remarks(["OSI VIP"]), actions)
     == ["applied", "applied", "applied", "no_match", "P1S1 XBAG [2]", "P2S1 VGML [3]", "upcoming"]
 }
 
 test "an assistance code can be reread, but never dismissed or changed" {
   sample = with_remarks([each("WCHR", "ssr wchr", "WCHR/P3")])
   action = each(`"dismiss":1`, `"reread":1,"as":"WCHS /P1"`, `"reread":1,"as":"OSI WCHR"`)
-  expect settled(sample, [action]) == ["refused"] + settled(sample, [])
-  expect settled(sample, [`"reread":1,"as":"SSR Wchr/P1"`])
+  expect describe(sample, [action]) == ["refused"] + describe(sample, [])
+  expect describe(sample, [`"reread":1,"as":"SSR Wchr/P1"`])
     == ["applied", "P1S1 WCHR [1]", "upcoming"]
 }
 
 test "assistance that's already placed can't be dismissed either" {
-  expect settled(with_remarks(["BLND /P1"]), [`"dismiss":1`])
+  expect describe(with_remarks(["BLND /P1"]), [`"dismiss":1`])
     == ["refused", "P1S1 BLND [1]", "upcoming"]
 }
 
@@ -106,7 +88,7 @@ test "however I ask for assistance, no decision releases me without each code" (
     actions.insert(at, action)
 
     sample = with_remarks([text])
-    lines = settled(sample, actions)
+    lines = describe(sample, actions)
     expect (text, actions, lines[at]) == (text, actions, "{expected}")
     missing = asked.filter(code => not lines.any(line => line.starts_with("P1S1 {code}")))
     if not missing.is_empty() {
@@ -118,7 +100,7 @@ test "however I ask for assistance, no decision releases me without each code" (
 test "a remark that the export lacks is no match" {
   number = each(0, -1, 2, Int.min_value(), Int.max_value())
   action = each("\"dismiss\":{number}", "\"reread\":{number},\"as\":\"WCHR\"")
-  expect settled(with_remarks(["VGML /P1"]), [action]) == ["no_match", "P1S1 VGML [1]", "upcoming"]
+  expect describe(with_remarks(["VGML /P1"]), [action]) == ["no_match", "P1S1 VGML [1]", "upcoming"]
 }
 
 test "a verdict has its decision's fields, and the export's text if it changed one" {
@@ -137,9 +119,9 @@ test "a decision for another version changes nothing, and is queued under its li
   action = each(`"dismiss":1`, `"dismiss":9`, `"reread":1,"as":"KSML /P1"`, `"add":"OSI VIP"`)
   actions: List<Text> = [`"add":"XBAG /P1"`, "old {action}", `"add":"BIKE /P1"`]
   sample = with_remarks(["VGML /P1"])
-  expect settled(sample, actions) == [
+  expect describe(sample, actions) == [
     "applied", "stale", "applied", "P1S1 VGML [1]", "P1S1 XBAG [2]", "P1S1 BIKE [3]",
-    "stale_decision []", "upcoming",
+    "stale_decision", "upcoming",
   ]
   expect json.encode(remodel_sample(sample, actions).review)
     == `[{"locator":"ABC123","version":"v1","problem":"stale_decision","holds_order":false,`
@@ -148,19 +130,19 @@ test "a decision for another version changes nothing, and is queued under its li
 }
 
 test "a stale decision is never refused" {
-  expect settled(with_remarks(["WCHR /P1"]), [`old "dismiss":1`])
-    == ["stale", "P1S1 WCHR [1]", "stale_decision []", "upcoming"]
+  expect describe(with_remarks(["WCHR /P1"]), [`old "dismiss":1`])
+    == ["stale", "P1S1 WCHR [1]", "stale_decision", "upcoming"]
 }
 
 test "a stale text holds the order if it would as a remark that can't be placed" {
   text = each("WCHR /P1", "WHCR", "INFT /P1", "OSI CANNOT WALK", "VGML .BLIND", "OSI 1INF")
   action = each("old \"add\":\"{text}\"", "old \"reread\":9,\"as\":\"{text}\"")
-  expect settled(with_remarks([]), [action]) == ["stale", "stale_decision []", "held"]
+  expect describe(with_remarks([]), [action]) == ["stale", "stale_decision", "held"]
 }
 
 test "a stale note about an infant doesn't hold an order that lists one" {
-  expect settled(booking(["LEE/ANN", "LEE/CY (INF)"], [nonstop]), [`old "add":"OSI 1INF"`])
-    == ["stale", "P2S1 lap P1", "stale_decision []", "upcoming"]
+  expect describe(booking(["LEE/ANN", "LEE/CY (INF)"], [nonstop]), [`old "add":"OSI 1INF"`])
+    == ["stale", "P2S1 lap P1", "stale_decision", "upcoming"]
 }
 
 test "an accepted item leaves the queue, and nothing else changes" {
@@ -189,7 +171,7 @@ test "an accepted item leaves the queue, and nothing else changes" {
 
 test "just six problems can be accepted" {
   names = Problem.all.map(problem => "{problem}") + ["FLIGHTS_OVERLAP", "anything"]
-  allowed = names.filter(name => settled(with_remarks([]), [accept(name, 1, [1])])[0] != "refused")
+  allowed = names.filter(name => describe(with_remarks([]), [accept(name, 1, [1])])[0] != "refused")
   expect allowed == [
     "flights_overlap", "connection_too_short", "canceled_and_active", "unconfirmed_alternative",
     "assistance_unconfirmed", "infant_left_out",
@@ -209,10 +191,10 @@ test "an acceptance needs the very problem, traveler, list and version" {
     accept("assistance_unconfirmed", 1, [1]),
     accept("assistance_unconfirmed", 1, [2, 1]),
   )
-  expect settled(sample, [right]) == ["applied", "P1S3 WCHR [1]", "upcoming"]
-  expect settled(sample, [wrong]) == ["no_match"] + settled(sample, [])
-  expect settled(sample, ["old {right}"])
-    == ["stale", "P1S3 WCHR [1]", "assistance_unconfirmed [1, 2]", "stale_decision []", "held"]
+  expect describe(sample, [right]) == ["applied", "P1S3 WCHR [1]", "upcoming"]
+  expect describe(sample, [wrong]) == ["no_match"] + describe(sample, [])
+  expect describe(sample, ["old {right}"])
+    == ["stale", "P1S3 WCHR [1]", "assistance_unconfirmed P1 [1, 2]", "stale_decision", "held"]
 }
 
 test "one traveler's acceptance doesn't release another's assistance" {
@@ -224,13 +206,13 @@ test "one traveler's acceptance doesn't release another's assistance" {
 test "an acceptance is matched after the other decisions, wherever it is" {
   sample = booking(couple, [nonstop, marked(home, "HL")])
   (waiver, request) = (accept("assistance_unconfirmed", 1, [1]), `"add":"WCHR /P1 /S2"`)
-  expect settled(sample, [waiver, request]) == ["applied", "applied", "P1S2 WCHR [1]", "upcoming"]
-  expect settled(sample, [request, waiver, `"add":"WCHR /P1 /S1"`])
+  expect describe(sample, [waiver, request]) == ["applied", "applied", "P1S2 WCHR [1]", "upcoming"]
+  expect describe(sample, [request, waiver, `"add":"WCHR /P1 /S1"`])
     == ["applied", "no_match", "applied", "P1S1 WCHR [2]", "P1S2 WCHR [1]", "upcoming"]
 }
 
 test "accepting an adult's canceled flight leaves the lap in doubt" {
   sample = booking(["LEE/ANN", "LEE/CY (INF)"], [nonstop, marked(nonstop, "XX 1")])
-  expect settled(sample, [accept("canceled_and_active", 1, [1]), accept("lap_in_doubt", 2, [1])])
-    == ["applied", "refused", "P2S1 lap P1", "lap_in_doubt [1]", "held"]
+  expect describe(sample, [accept("canceled_and_active", 1, [1]), accept("lap_in_doubt", 2, [1])])
+    == ["applied", "refused", "P2S1 lap P1", "lap_in_doubt P2 [1]", "held"]
 }

@@ -1,4 +1,5 @@
-import ./samples { ann, bo, booking, cy, home, marked, nonstop, remodel_sample }
+import ./descriptions { describe }
+import ./samples { ann, bo, booking, cy, home, marked, nonstop }
 
 test "a list is read in either case, and may repeat a code" {
   expect SkipList.read("adtk,Foid,ADTK,1,v6ml").map(list => "{list}") == "ADTK,FOID,1,V6ML"
@@ -29,42 +30,30 @@ fn with_remarks(remarks: [Str], names: [Str] = [ann]) -> Booking {
   booking(names, [nonstop], remarks)
 }
 
-// Returns a line for each skipped remark, service, lap and review item, and then the standing.
-fn after_skipping(codes: Str, sample: Booking, actions: [Str] = []) -> List<Text> {
-  remodeled = remodel_sample(sample, actions, codes)
-  var lines = remodeled.skipped.map(record => "skipped {record.remark} {record.text}")
-  for traveler in remodeled.order.travelers {
-    for leg in traveler.journeys.flat_map(journey => journey.flights) {
-      for service in leg.services { lines.push("{service.code} {service.remarks}") }
-      if leg.on_lap_of is some(adult) { lines.push("lap P{adult}") }
-    }
-  }
-
-  lines + remodeled.review.map(item => "{item.problem}") + ["{remodeled.standing}"]
-}
-
 test "a skipped remark affects nothing, and the others keep their numbers" {
-  expect after_skipping("KSML,ADTK", with_remarks(["KSML", "ADTK", "VGML"]))
-    == ["skipped 1 KSML", "skipped 2 ADTK", "VGML [3]", "upcoming"]
+  expect describe(with_remarks(["KSML", "ADTK", "VGML"]), skip: "KSML,ADTK")
+    == ["skipped 1 KSML", "skipped 2 ADTK", "P1S1 VGML [3]", "upcoming"]
 }
 
 test "only a remark's whole code is matched" {
   sample = with_remarks(["SSR DOCS", "RMK OSI", "", " .OSI"])
-  expect after_skipping("SSR,DOC,DOCSX,OSI", sample)
-    == ["not_a_service", "not_a_service", "not_a_service", "not_a_service", "upcoming"]
+  expect describe(sample, skip: "SSR,DOC,DOCSX,OSI")
+    == sample.remarks.map(text => "not_a_service: {text}") + ["upcoming"]
 }
 
 test "an assistance code is never skipped" {
-  expect after_skipping("WCHR", with_remarks(["ssr wchr"])) == ["WCHR [1]", "upcoming"]
-  expect after_skipping("WCHR", with_remarks(["WCHR /P2"])) == ["no_such_traveler", "held"]
+  expect describe(with_remarks(["ssr wchr"]), skip: "WCHR") == ["P1S1 WCHR [1]", "upcoming"]
+  expect describe(with_remarks(["WCHR /P2"]), skip: "WCHR")
+    == ["no_such_traveler: WCHR /P2", "held"]
 
   waiting = booking([ann], [nonstop, marked(home, "HL")], ["WCHR /S2"])
-  expect after_skipping("WCHR", waiting) == ["WCHR [1]", "assistance_unconfirmed", "held"]
+  expect describe(waiting, skip: "WCHR")
+    == ["P1S2 WCHR [1]", "assistance_unconfirmed P1 [1]", "held"]
 }
 
 test "nor is a remark that begins with one, whatever it's joined to" {
   code = each("SSRWCHR", "ssrblnd", "WCHR1", "1WCHR")
-  expect after_skipping(code, with_remarks(["{code} /P1"])) == ["unknown_code", "held"]
+  expect describe(with_remarks(["{code} /P1"]), skip: code) == ["unknown_code: {code} /P1", "held"]
 }
 
 test "a mention of assistance that can't be placed still holds the order" {
@@ -74,25 +63,26 @@ test "a mention of assistance that can't be placed still holds the order" {
     ("XBAG -WHEELCHAIR", "no_such_traveler"),
     ("ADTK .NEEDS WCHR", "unknown_code"),
   )
-  expect after_skipping("OSI,XBAG,ADTK", with_remarks([text, "OSI VIP"]))
-    == ["skipped 2 OSI VIP", problem, "held"]
+  expect describe(with_remarks([text, "OSI VIP"]), skip: "OSI,XBAG,ADTK")
+    == ["skipped 2 OSI VIP", "{problem}: {text}", "held"]
 }
 
 test "a service is skipped even if its traveler's name looks like assistance" {
-  expect after_skipping("XBAG", with_remarks(["XBAG -MAAS"], ["MAAS/ANN"]))
+  expect describe(with_remarks(["XBAG -MAAS"], ["MAAS/ANN"]), skip: "XBAG")
     == ["skipped 1 XBAG -MAAS", "upcoming"]
 }
 
 test "the only record of an infant still holds the order" {
-  expect after_skipping("OSI", with_remarks(["OSI 1INF"])) == ["unlisted_infant", "held"]
-  expect after_skipping("INFT", with_remarks(["INFT /P1"])) == ["not_infant_and_adult", "held"]
+  expect describe(with_remarks(["OSI 1INF"]), skip: "OSI") == ["unlisted_infant: OSI 1INF", "held"]
+  expect describe(with_remarks(["INFT /P1"]), skip: "INFT")
+    == ["not_infant_and_adult: INFT /P1", "held"]
 }
 
 test "a note about a listed infant is skipped, but an INFT never is" {
-  expect after_skipping("INFT,OSI", with_remarks(["INFT /P1", "OSI 1INF"], [ann, cy]))
-    == ["skipped 2 OSI 1INF", "INFT [1]", "lap P1", "upcoming"]
-  expect after_skipping("INFT", with_remarks(["INFT /P1"], [ann, bo, cy]))
-    == ["INFT [1]", "lap P1", "upcoming"]
+  expect describe(with_remarks(["INFT /P1", "OSI 1INF"], [ann, cy]), skip: "INFT,OSI")
+    == ["skipped 2 OSI 1INF", "P2S1 INFT [1]", "P2S1 lap P1", "upcoming"]
+  expect describe(with_remarks(["INFT /P1"], [ann, bo, cy]), skip: "INFT")
+    == ["P3S1 INFT [1]", "P3S1 lap P1", "upcoming"]
 }
 
 test "a remark goes by the text that a decision gives it" {
@@ -101,12 +91,19 @@ test "a remark goes by the text that a decision gives it" {
     `"reread":2,"as":"OSI HAS A DOG"`,
     `"dismiss":3`,
   ]
-  expect after_skipping("OSI", with_remarks(["OSI 1 MILL WALK", "OSI VIP", "OSI VIP"]), decided)
-    == ["skipped 1 OSI LIVES IN A LANE", "assistance_in_text", "held"]
+  expect describe(with_remarks(["OSI 1 MILL WALK", "OSI VIP", "OSI VIP"]), decided, skip: "OSI")
+    == [
+      "applied",
+      "applied",
+      "applied",
+      "skipped 1 OSI LIVES IN A LANE",
+      "assistance_in_text: OSI HAS A DOG",
+      "held",
+    ]
 }
 
 test "a stale decision holds the order even if its code is listed" {
   action = each(`"add":"ADTK"`, `"reread":1,"as":"ADTK"`)
-  expect after_skipping("ADTK,OSI", with_remarks(["OSI VIP"]), ["old {action}"])
-    == ["skipped 1 OSI VIP", "stale_decision", "held"]
+  expect describe(with_remarks(["OSI VIP"]), ["old {action}"], skip: "ADTK,OSI")
+    == ["stale", "skipped 1 OSI VIP", "stale_decision", "held"]
 }

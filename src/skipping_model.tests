@@ -2,8 +2,9 @@
 // export by hand and remodels that with no list.
 import random
 import ./bookings { read_booking }
+import ./descriptions { legs_of }
 import ./draws { Code, Request, Sample, draw_samples }
-import ./model { legs_of, remodel_line }
+import ./model { remodel_line }
 import ./orders { Order, ReviewItem }
 import ./samples { remodel_sample }
 import ./skipping { Skipped }

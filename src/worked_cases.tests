@@ -1,7 +1,9 @@
 // The owner's worked cases, run through the real main. The versions are the owner's too.
 import json
 import server/scenarios { CommandResult, read_file, run_command, write_file }
+import ./descriptions { attached_in, journeys_in }
 import ./main
+import ./orders { Order }
 import ./samples {
   accept, ann, bo, cy, decision, evening, from_dublin, home, in_march, marked, nonstop, to_dublin,
 }
@@ -45,13 +47,14 @@ fn run_remodel(options: Str) -> CommandResult {
   run_command("export --limits limits {options} --out out --as-of 2027-01-07T00:00:00Z")
 }
 
-fn records(name: Str) -> List<json.Doc> {
-  (read_file("out/{name}.jsonl") else panic("{name} is missing")).lines().map(json.parse)
+fn saved_lines(name: Str) -> List<Text> {
+  (read_file("out/{name}.jsonl") else panic("{name} is missing")).lines().map(line => "{line}")
 }
 
 // Describes each record by those of these fields that it has.
 fn fields(name: Str, wanted: [Str]) -> List<Text> {
-  records(name).map(record => {
+  saved_lines(name).map(line => {
+    record = json.parse(line)
     wanted.filter_map(field => record.root().get(field)?.json().replace("\"", "")).join(" ")
   })
 }
@@ -62,28 +65,13 @@ fn queue() -> List<Text> {
   fields("review", ["locator", "problem", "holds_order", "text", "decision"])
 }
 
-// Describes each order by its services, its laps and the gaps between its journeys.
-fn orders(name: Str) -> List<Text> {
-  records(name).map(order => {
-    var text = "{order.at("locator").text()}"
-    for traveler in order.at("travelers").items() {
-      for journey in traveler.at("journeys").items() {
-        for leg in journey.at("flights").items() {
-          place = "P{traveler.at("number").int()}S{leg.at("entry").int()}"
-          if leg.get("gap_before") is some(gap) and gap.at("kind").text() == "too_short" {
-            text.add(", {place} too_short")
-          }
+fn orders_in(name: Str) -> List<Order> {
+  saved_lines(name).map(line => json.decode_strict<Order>(line))
+}
 
-          if leg.get("on_lap_of") is some(adult) { text.add(", {place} lap P{adult.int()}") }
-          for service in leg.at("services").items() {
-            text.add(", {place} {service.at("code").text()} {service.at("remarks").json()}")
-          }
-        }
-      }
-    }
-
-    text
-  })
+// Describes each order by its locator and what's attached.
+fn attached(name: Str) -> List<Text> {
+  orders_in(name).map(order => ([order.locator].list() + attached_in(order)).join(", "))
 }
 
 test "remarks are reread" with scenarios {
@@ -109,7 +97,7 @@ test "remarks are reread" with scenarios {
       stdout: "3 upcoming, 0 historical, 1 held; 1 item to review; decisions applied: 4 of 4\n",
     }
 
-    expect orders("upcoming") == [
+    expect attached("upcoming") == [
       "READ1A, P2S1 WCHC [1]",
       "READ1B, P1S1 VGML [1], P1S1 WCHR [2], P1S2 VGML [1]",
       "READ1C, P1S1 WCHC [1]",
@@ -141,8 +129,8 @@ test "remarks are dismissed" with scenarios {
       stdout: "3 upcoming, 0 historical, 0 held; 0 items to review; decisions applied: 4 of 4\n",
     }
 
-    expect orders("upcoming")
-      == ["DISM2A", "DISM2B, P1S1 KSML [2]", "DISM2C, P3S1 lap P2, P3S1 INFT [2]"]
+    expect attached("upcoming")
+      == ["DISM2A", "DISM2B, P1S1 KSML [2]", "DISM2C, P3S1 INFT [2], P3S1 lap P2"]
     expect fields("outcomes", ["was"])
       == ["CTCM -BLINDELL/AL .4412345", "ADTK .BY 01FEB", "VGML", "INFT /P1"]
   })
@@ -164,8 +152,8 @@ test "remarks are added" with scenarios {
       stdout: "1 upcoming, 0 historical, 1 held; 1 item to review; decisions applied: 4 of 4\n",
     }
 
-    expect orders("upcoming") == [
-      "ADD3A, P1S1 VGML [1], P1S2 VGML [1], P3S1 lap P2, P3S1 INFT [2], P3S2 lap P1, P3S2 INFT [3]",
+    expect attached("upcoming") == [
+      "ADD3A, P1S1 VGML [1], P1S2 VGML [1], P3S1 INFT [2], P3S1 lap P2, P3S2 INFT [3], P3S2 lap P1",
     ]
     expect queue() == ["ADD3B lap_taken true"]
   })
@@ -191,7 +179,8 @@ test "items are accepted" with scenarios {
     }
 
     expect outcomes() == ["1 applied", "2 applied", "3 applied", "4 no_match"]
-    expect orders("upcoming") == ["TAKE4A, P1S2 WCHR [1]", "TAKE4B, P1S2 too_short"]
+    expect attached("upcoming") == ["TAKE4A, P1S2 WCHR [1]", "TAKE4B"]
+    expect journeys_in(orders_in("upcoming")[1]) == ["[1] [2 too_short 40] [3]"]
     expect queue() == ["TAKE4C assistance_unconfirmed true"]
   })
 }
@@ -238,7 +227,7 @@ test "decisions that no longer fit the export" with scenarios {
     }
 
     expect outcomes() == ["1 stale", "2 stale", "3 no_booking", "4 no_match"]
-    expect orders("held") == ["OLD6A"]
+    expect attached("held") == ["OLD6A"]
     expect queue() == [
       "OLD6A stale_decision true 1",
       "OLD6B not_a_service false OSI VIP",
@@ -277,7 +266,7 @@ test "white space is ignored, and an acceptance waits for a later line" with sce
     }
 
     expect outcomes() == ["2 applied", "4 applied"]
-    expect orders("upcoming") == ["LATE8A, P1S1 WCHR [2], P1S3 WCHR [1]"]
+    expect attached("upcoming") == ["LATE8A, P1S1 WCHR [2], P1S3 WCHR [1]"]
   })
 }
 
@@ -297,7 +286,7 @@ test "routine remarks are skipped" with scenarios {
       stdout: "1 upcoming, 1 historical, 0 held; 0 items to review; remarks skipped: 5\n",
     }
 
-    expect orders("upcoming") == ["SKIP1A, P1S1 VGML [3]"]
+    expect attached("upcoming") == ["SKIP1A, P1S1 VGML [3]"]
     expect skipped() == [
       "SKIP1A 1 DOCS .P/GBR/123",
       "SKIP1A 2 TKNE .1251234567890C1",
@@ -338,7 +327,7 @@ test "skipped services neither repeat nor conflict" with scenarios {
       stdout: "1 upcoming, 0 historical, 0 held; 0 items to review; remarks skipped: 3\n",
     }
 
-    expect orders("upcoming") == ["BAGS4A, P1S1 VGML [4]"]
+    expect attached("upcoming") == ["BAGS4A, P1S1 VGML [4]"]
   })
 }
 
@@ -358,7 +347,7 @@ test "decisions come before skipping" with scenarios {
         + "remarks skipped: 3\n",
     }
 
-    expect orders("upcoming") == ["DESK5A, P1S1 KSML [2]"]
+    expect attached("upcoming") == ["DESK5A, P1S1 KSML [2]"]
     expect skipped()
       == ["DESK5A 3 DOCS .P/GBR/123", "DESK5A 4 OSI VIP", "DESK5A 5 OSI CALLED 05JAN"]
   })
@@ -397,7 +386,7 @@ test "a remark is queued if its entry's flight gains a stop" with scenarios {
   ]
   run_with("", export, [], ran => {
     expect ran == CommandResult { stdout: "1 upcoming, 0 historical, 2 held; 5 items to review\n" }
-    expect orders("upcoming") == ["STOP1C"]
+    expect attached("upcoming") == ["STOP1C"]
     expect queue() == [
       "STOP1A flight_discarded true WCHC /S1",
       "STOP1A flight_discarded true OXYG /S1",
@@ -426,7 +415,7 @@ test "a description that fits a discarded entry never covers just part of the wa
   ]
   run_with("", export, [], ran => {
     expect ran == CommandResult { stdout: "2 upcoming, 0 historical, 3 held; 3 items to review\n" }
-    expect orders("upcoming") == ["FITS2D, P1S2 WCHC [1], P1S3 WCHC [1]", "FITS2E, P1S3 WCHC [1]"]
+    expect attached("upcoming") == ["FITS2D, P1S2 WCHC [1], P1S3 WCHC [1]", "FITS2E, P1S3 WCHC [1]"]
     expect queue() == [
       "FITS2A ambiguous_flight true WCHC ZZ1",
       "FITS2B ambiguous_flight true WCHC 01MAR",
@@ -478,7 +467,7 @@ test "a reread is applied if it and the adds keep every protected code" with sce
       stdout: "3 upcoming, 0 historical, 0 held; 0 items to review; decisions applied: 6 of 6\n",
     }
 
-    expect orders("upcoming")
+    expect attached("upcoming")
       == ["KEEP4A, P1S1 BLND [1], P1S1 WCHR [2]", "KEEP4B, P2S1 WCHR [1]", "KEEP4C, P1S1 WCHR [1]"]
   })
 }
@@ -515,7 +504,7 @@ test "listing INFT gives no baby to another adult" with scenarios {
     }
 
     expect queue() == ["LAPS6A no_adult_on_flight true"]
-    expect orders("upcoming") == ["LAPS6B, P3S1 lap P2, P3S1 INFT [1]"]
+    expect attached("upcoming") == ["LAPS6B, P3S1 INFT [1], P3S1 lap P2"]
     expect skipped() == ["LAPS6B 2 OSI 1INF"]
   })
 }
