@@ -38,6 +38,7 @@ table Family | people: [Person] {
 
 pub table Code | text: Str {
   vegan        | "VGML"
+  kosher       | "KSML"
   baby_meal    | "BBML"
   bag          | "XBAG"
   wheelchair   | "WCHR"

@@ -39,7 +39,7 @@ pub table State | code: Str {
   canceled      | "XX"
 }
 
-type Small = Int where 1 <= it <= 4
+pub type Small = Int where 1 <= it <= 4
 type Slot = Int where 0 <= it <= 24
 
 pub data Entry {
@@ -265,53 +265,6 @@ test "whatever I wait for during my connection, my wheelchair is on both flights
     expect others.any(other => (other.origin, other.destination) == (:heathrow, :new_york))
   } else {
     expect legs.all(leg => leg.services.any(service => service.code == "WCHR"))
-  }
-}
-
-table Code   | text: Str {
-  vegan      | "VGML"
-  kosher     | "KSML"
-  bag        | "XBAG"
-  wheelchair | "WCHR"
-  infant     | "INFT"
-}
-
-data Request { code: Code, traveler: Small?, entry: Small? }
-
-fn Request.text(self) -> Text {
-  who = @traveler.map(number => " /P{number}") else ""
-  which = @entry.map(number => " /S{number}") else ""
-  "{@code.text}{who}{which}"
-}
-
-test "no remark vanishes, or reaches the wrong traveler or route" (
-  entries: List<Entry>,
-  requests: List<Request>,
-) {
-  remodeled = remodel_entries(entries, requests.map(request => request.text()))
-  for at, request in requests {
-    var is_attached = false
-    for traveler in remodeled.order.travelers {
-      for leg in legs_of(traveler) {
-        if not leg.services.any(service => service.remarks.has(at + 1)) { continue }
-        is_attached = true
-        if request.traveler is some(number) and request.code is not :infant {
-          expect traveler.number == number
-        }
-
-        if request.entry is some(number) {
-          expect leg.origin == entries[number - 1].origin.code
-          expect leg.destination == entries[number - 1].destination.code
-        }
-      }
-    }
-
-    expect is_attached or remodeled.review.any(item => item.remark == at + 1)
-    if request.code is :wheelchair and not is_attached { expect remodeled.standing == :held }
-    if request is Request { code: :wheelchair, traveler: some(number), entry: none } {
-      legs = legs_of(remodeled.order.travelers[number - 1])
-      expect legs.all(leg => leg.services.any(service => service.remarks.has(at + 1)))
-    }
   }
 }
 

@@ -1,9 +1,9 @@
 // Compares where drawn remarks and infants end up with a slow model of README.md, which shares no
 // code with the program. Numbers count from 1 here. A pairing is a traveler and an entry.
 import ./descriptions { legs_of }
-import ./draws { Request, Sample, draw_samples }
+import ./draws { Code, Request, Sample, draw_samples }
 import ./model {
-  Entry, Party, Zone, are_on_one_day, are_one_flight, model_active, model_alternatives,
+  Entry, Party, Small, Zone, are_on_one_day, are_one_flight, model_active, model_alternatives,
   model_flight_problems, model_has_unclear_day, model_journeys, remodel_line,
 }
 import ./orders { Remodeled }
@@ -158,10 +158,12 @@ fn Sample.pairings_meant(self, request: Request) -> List<(Int, Int)> {
   pairings.sorted()
 }
 
+const meals: List<Code> = [:vegan, :kosher, :baby_meal]
+
 fn Sample.has_two_meals(self, pairing: (Int, Int)) -> Bool {
-  [draws.Code.vegan, :baby_meal].all(code => {
+  meals.count(code => {
     @requests.any(request => request.code == code and @pairings_meant(request).has(pairing))
-  })
+  }) > 1
 }
 
 fn Sample.is_vital(self, request: Request) -> Bool {
@@ -187,7 +189,7 @@ fn check_remarks(sample: Sample) {
     }
 
     pairings = sample.pairings_meant(request)
-    is_meal = request.code is :vegan | :baby_meal
+    is_meal = meals.has(request.code)
     clashing = pairings.filter(pairing => is_meal and sample.has_two_meals(pairing))
     expect (line, at, attached.sorted())
       == (line, at, pairings.filter(pairing => not clashing.has(pairing)))
@@ -234,6 +236,45 @@ test "the draws have every kind of reference, both placed and refused" {
   expect seen.size == 20 and seen.all((_, count) => count >= 10)
 }
 
+// This doesn't ask the model. Each remark has a code, and perhaps a traveler and an entry.
+test "no remark vanishes, or reaches the wrong traveler or route" (
+  entries: List<Entry>,
+  asked: List<(Code, Small?, Small?)>,
+) {
+  requests = asked.map(((code, traveler, entry)) => Request {
+    code,
+    travelers: if traveler is some(number) { [number] } else { [] },
+    entries: if entry is some(number) { [number] } else { [] },
+  })
+
+  remodeled = remodel_line(Sample { people: [:ann, :al, :cy, :di], entries, requests }.line())
+  for at, request in requests {
+    var is_attached = false
+    for traveler in remodeled.order.travelers {
+      for leg in legs_of(traveler) {
+        if not leg.services.any(service => service.remarks.has(at + 1)) { continue }
+        is_attached = true
+        if request.travelers.first() is some(number) and request.code is not :infant {
+          expect traveler.number == number
+        }
+
+        if request.entries.first() is some(number) {
+          expect leg.origin == entries[number - 1].origin.code
+          expect leg.destination == entries[number - 1].destination.code
+        }
+      }
+    }
+
+    expect is_attached or remodeled.review.any(item => item.remark == at + 1)
+    if request.code is not :wheelchair | :escort { continue }
+    if not is_attached { expect remodeled.standing == :held }
+    if request.travelers.first() is some(number) and request.entries.is_empty() {
+      legs = legs_of(remodeled.order.travelers[number - 1])
+      expect legs.all(leg => leg.services.any(service => service.remarks.has(at + 1)))
+    }
+  }
+}
+
 // Returns the pairings of the infants for whom a remark names this adult.
 fn Sample.pairings_named_for(self, adult: Int) -> List<(Int, Int)> {
   @requests
@@ -268,7 +309,7 @@ fn Sample.lap_for(self, infant: Int, number: Int) -> (Int, Int)? {
 fn Sample.entries_unassisted(self, traveler: Int) -> List<Int> {
   active = model_active(@entries, traveler)
   var lacking = List<Int>()
-  for code in [draws.Code.wheelchair, :escort] {
+  for code in [Code.wheelchair, :escort] {
     assisted = @requests
       .filter(request => request.code == code)
       .flat_map(request => @pairings_meant(request))

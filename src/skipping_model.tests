@@ -56,7 +56,7 @@ fn check_skipping(sample: Sample, codes: [Code]) -> Size {
 test "skipping does what striking remarks out of the export would" (seed: u64) {
   var rng = random.new(seed)
   for sample in draw_samples(seed, 5) {
-    codes = List.filled_by(rng.between(1, 8), _ => Code.all[rng.below(Code.all.size)])
+    codes = List.filled_by(rng.between(1, Code.all.size), _ => Code.all[rng.below(Code.all.size)])
     _ = check_skipping(sample, codes)
   }
 }
