@@ -43,8 +43,8 @@ fn write_inputs(export: [Str], decisions: [Str]) {
   write_file("limits", `{"default":{"min_minutes":45,"max_minutes":360}}`)
 }
 
-fn run_remodel(options: Str) -> CommandResult {
-  run_command("export --limits limits {options} --out out --as-of 2027-01-07T00:00:00Z")
+fn run_remodel(options: Str, as_of: Str = "2027-01-07T00:00:00Z") -> CommandResult {
+  run_command("export --limits limits {options} --out out --as-of {as_of}")
 }
 
 fn saved_lines(name: Str) -> List<Text> {
@@ -521,5 +521,141 @@ test "a second file of decisions or list of codes is a wrong option" with scenar
     expect run_remodel("{name} {first} {name} {second}")
       == CommandResult { exit_code: 2, stderr: "remodel: {name} was given twice (see --help)\n" }
     expect read_file("out/review.jsonl") is none
+  })
+}
+
+test "an airport's limits and a listed change of airport decide what connects" with scenarios {
+  to_honolulu = "ZZ801 NRT HNL 01T21:00+09:00 01T09:00-10:00 HK"
+  in_time = [to_honolulu, "ZZ442 HNL LAX 01T17:00-10:00 02T00:30-08:00 HK"]
+  too_soon = [to_honolulu, "ZZ440 HNL LAX 01T10:29-10:00 01T18:00-08:00 HK"]
+  listed = ["ZZ12 OSL LHR 01T08:00+01:00 01T09:20Z HK", "ZZ77 LGW MCO 01T12:20Z 01T17:00-05:00 HK"]
+  reversed = [
+    "ZZ14 OSL LGW 01T08:00+01:00 01T09:20Z HK",
+    "ZZ79 LHR MCO 01T12:20Z 01T17:00-05:00 HK",
+  ]
+  export = [
+    export_line("GAPS1A", [ann], in_time, ["WCHR NRTLAX"]),
+    export_line("GAPS1B", [ann], too_soon, []),
+    export_line("GAPS1C", [ann], listed, ["WCHR OSLMCO"]),
+    export_line("GAPS1D", [ann], reversed, ["WCHR OSLMCO"]),
+  ]
+  scenarios.run(main.main, autostart: false, () => {
+    write_inputs(export, [])
+    write_file("limits", samples.limits_json.replace("JFK", "HNL"))
+    expect run_remodel("")
+      == CommandResult { stdout: "3 upcoming, 0 historical, 1 held; 2 items to review\n" }
+    expect queue()
+      == ["GAPS1B connection_too_short false", "GAPS1D no_such_flight true WCHR OSLMCO"]
+  })
+}
+
+test "an order is historical from the instant that its last flight lands" with scenarios {
+  export = [
+    export_line("ASOF2A", [ann], [nonstop], []),
+    export_line("ASOF2B", [ann], [nonstop.replace("13:00", "13:01")], []),
+    export_line("ASOF2C", [ann], [nonstop, home], []),
+    export_line("ASOF2D", [ann], [marked(home, "XX")], []),
+    export_line("ASOF2E", [ann], [nonstop], ["WCHR /P2"]),
+  ]
+  scenarios.run(main.main, autostart: false, () => {
+    write_inputs(export, [])
+    expect run_remodel("", as_of: "2027-03-01T18:00:00Z")
+      == CommandResult { stdout: "2 upcoming, 2 historical, 1 held; 1 item to review\n" }
+    expect attached("historical") == ["ASOF2A", "ASOF2D"]
+    expect queue() == ["ASOF2E no_such_traveler true WCHR /P2"]
+  })
+}
+
+test "a retiming in UTC leaves the day unclear, and a change of the clocks doesn't" with scenarios {
+  retimed = ["ZZ1 JFK BOS 01T18:00-05:00 01T19:00-05:00 HK", "ZZ1 JFK BOS 02T01:00Z 02T02:00Z TK"]
+  two_nights = [
+    "ZZ1 JFK BOS 13T23:30-05:00 14T00:30-05:00 HK",
+    "ZZ1 JFK BOS 14T23:30-04:00 15T00:30-04:00 HK",
+  ]
+  export = [export_line("DAYS3A", [ann], retimed, []), export_line("DAYS3B", [ann], two_nights, [])]
+  run_with("", export, [], ran => {
+    expect ran == CommandResult { stdout: "1 upcoming, 0 historical, 1 held; 1 item to review\n" }
+    expect queue() == ["DAYS3A unclear_day true"]
+  })
+}
+
+test "each twin needs an adult of their own" with scenarios {
+  di = "LEE/DI (INF)"
+  export = [
+    export_line("TWIN4A", [ann, cy, di], [nonstop + " 1 2", nonstop + " 3"], []),
+    export_line("TWIN4B", [ann, bo, cy, di], [nonstop], ["INFT /P1,4"]),
+    export_line("TWIN4C", ["LEE/SAM MSTR", cy], [nonstop], []),
+  ]
+  run_with("", export, [], ran => {
+    expect ran == CommandResult { stdout: "1 upcoming, 0 historical, 2 held; 2 items to review\n" }
+    expect queue() == ["TWIN4A lap_taken true", "TWIN4C no_adult_on_flight true"]
+  })
+}
+
+test "references of each kind, and a number that fits a lost entry" with scenarios {
+  remarks = ["INFT -LEE/B", "BBML", "XBAG ALL ZZ2", "XBAG /P1 08MAR", "VGML /P2", "KSML /P2 /S2"]
+  half_rebooked = [
+    withdrawn,
+    "ZZ1 DUB JFK 08T12:00Z 08T15:00-05:00 UN",
+    "ZZ3 LHR JFK 01T15:00Z 01T18:00-05:00 HK",
+  ]
+  export = [
+    export_line("REFS5A", [ann, bo, cy], [nonstop, home], remarks),
+    export_line("REFS5B", [ann], half_rebooked, ["WCHC ZZ1"]),
+  ]
+  run_with("", export, [], ran => {
+    expect ran == CommandResult { stdout: "1 upcoming, 0 historical, 1 held; 4 items to review\n" }
+    expect queue() == [
+      "REFS5A repeated_bag false XBAG /P1 08MAR",
+      "REFS5A meals_conflict false VGML /P2",
+      "REFS5A meals_conflict false KSML /P2 /S2",
+      "REFS5B ambiguous_flight true WCHC ZZ1",
+    ]
+  })
+}
+
+test "a code after a name is protected, and a stale note may be an infant's record" with scenarios {
+  export = [
+    export_line("HOLD6A", [ann], [nonstop], ["SSR -LEE WCHR/P1"]),
+    export_line("HOLD6B", [ann], [nonstop], []),
+    export_line("HOLD6C", [ann, cy], [nonstop], []),
+  ]
+  decisions = [
+    decision(`"dismiss":1`, "HOLD6A", "b13aef392604e6dc"),
+    decision(`"add":"OSI 1INF"`, "HOLD6B", "0123456789abcdef"),
+    decision(`"add":"OSI 1INF"`, "HOLD6C", "0123456789abcdef"),
+  ]
+  run_on(export, decisions, ran => {
+    expect ran == CommandResult {
+      stdout: "2 upcoming, 0 historical, 1 held; 2 items to review; decisions applied: 0 of 3\n",
+    }
+
+    expect outcomes() == ["1 refused", "2 stale", "3 stale"]
+    expect queue() == ["HOLD6B stale_decision true 2", "HOLD6C stale_decision false 3"]
+  })
+}
+
+test "a repeated locator stops the run" with scenarios {
+  export = [
+    export_line("SAME7", [ann], [nonstop], []),
+    export_line("OTHER7", [bo], [nonstop], []),
+    export_line("SAME7", [ann], [home], []),
+  ]
+  run_with("", export, [], ran => {
+    expect ran.exit_code == 1 and ran.stdout == "" and ran.stderr.contains("SAME7")
+    expect read_file("out/upcoming.jsonl") is none
+  })
+}
+
+test "a folder that has a file in it is left as it is" with scenarios {
+  scenarios.run(main.main, autostart: false, () => {
+    write_inputs([export_line("FULL8", [ann], [nonstop], [])], [])
+    write_file("out/upcoming.jsonl", "earlier\n")
+    expect run_remodel("") == CommandResult {
+      exit_code: 3,
+      stderr: "remodel: can't save the results in out: it already exists\n",
+    }
+
+    expect read_file("out/upcoming.jsonl") == "earlier\n" and read_file("out/review.jsonl") is none
   })
 }
