@@ -1,5 +1,6 @@
-// The records that the new system gets. Travelers, entries and remarks count from 1 in these.
-part order_rules, order_proofs
+// Remodels one booking into its order. The records are in order_records.stet, and the terms of the
+// claims are in order_rules.stet.
+part order_records, order_writing, order_rules, order_proofs
 
 import json { Json }
 import ./assistance { is_unassisted, queues_unassisted }
@@ -31,63 +32,6 @@ import ./skipping {
   SkipList, Skipped, are_safe_to_release, are_sifted, lists_skipped, sift_remarks,
   sifting_keeps_holds,
 }
-
-pub data Order { locator: Text, travelers: List<Traveler> }
-
-pub data Traveler {
-  number: Int,
-  name: Name,
-  kind: Kind,
-  journeys: List<Journey>,
-  discarded_entries: List<Int>,
-}
-
-pub data Journey { origin: Text, destination: Text, flights: List<Leg> }
-
-// One traveler on one flight.
-pub data Leg {
-  entry: Int,
-  flight: Designator,
-  origin: Text,
-  destination: Text,
-  departs: LocalTime,
-  arrives: LocalTime,
-  status: Status,
-  gap_before: Gap?,
-  on_lap_of: Int?,
-  services: List<Service>,
-}
-
-pub data Gap { kind: journeys.Gap, minutes: Int, overland_from: Text? }
-
-pub data Service { kind: Category, code: Text, note: Text?, remarks: List<Int> }
-
-pub data ReviewItem {
-  locator: Text,
-  version: Text,
-  problem: Problem,
-  holds_order: Bool,
-  explanation: Text,
-  remark: Int?,
-  text: Text?,
-  traveler: Int?,
-  entries: List<Int>,
-  decision: Int?,
-}
-
-pub Order is Json
-
-pub Journey is Json {
-  origin as "from"
-  destination as "to"
-}
-
-pub Leg is Json {
-  origin as "from"
-  destination as "to"
-}
-
-pub ReviewItem is Json
 
 pub data Remodeled {
   order: Order,
@@ -201,141 +145,5 @@ pub fn remodel(
     remarks: proof_only(remarks),
     itineraries: proof_only(plan.itineraries),
     lap_requests: plan.lap_requests,
-  }
-}
-
-fn traveler_of(booking: Booking, plan: Plan, traveler: Size) -> Traveler {
-  proved require are_exact(booking, plan.itineraries) and traveler < booking.names.size
-  claim result.is_named(booking, traveler) and result.lists_discards(booking.flights, traveler)
-  claim legs_follow(result.legs(), booking, plan, traveler, plan.itineraries[traveler].entries)
-  claim result.shows(booking.flights, plan.itineraries[traveler].journeys)
-
-  itinerary = plan.itineraries[traveler]
-  written = List.filled_by(itinerary.journeys.size, at => journey_of(booking, plan, traveler, at))
-  proof journeys_follow(written, booking, plan, traveler, itinerary.journeys)
-  Traveler {
-    number: traveler + 1,
-    name: booking.names[traveler],
-    kind: booking.names[traveler].kind,
-    journeys: written,
-    discarded_entries: discarded_numbers(booking.flights, itinerary, traveler),
-  }
-}
-
-fn discarded_numbers(flights: [Flight], itinerary: Itinerary, traveler: Size) -> List<Int> {
-  proved require itinerary.is_exact(flights, traveler)
-  claim every number: Int {
-    result.has(number) == is_discarded(flights, number - 1, traveler)
-  }
-
-  var numbers = List<Int>()
-  for entry, flight in flights {
-    invariant every number: Int {
-      numbers.has(number) == (number <= entry and is_discarded(flights, number - 1, traveler))
-    }
-
-    if flight.lists(traveler) and not itinerary.entries.has(entry) { numbers.push(entry + 1) }
-  }
-
-  numbers
-}
-
-fn journey_of(booking: Booking, plan: Plan, traveler: Size, position: Size) -> Journey {
-  proved require traveler < plan.itineraries.size
-    and position < plan.itineraries[traveler].journeys.size
-  claim legs_follow(
-    result.flights,
-    booking,
-    plan,
-    traveler,
-    plan.itineraries[traveler].journeys[position].entries,
-  )
-  claim result.shows(booking.flights, plan.itineraries[traveler].journeys, position)
-
-  planned = plan.itineraries[traveler].journeys
-  journey = planned[position]
-  Journey {
-    origin: booking.flights[journey.first()].origin,
-    destination: booking.flights[journey.last()].destination,
-    flights: List.filled_by(journey.entries.size, at => {
-      gap = gap_before(booking.flights, planned, position, at)
-      leg_of(booking, plan, Pairing { traveler, entry: journey.entries[at] }, gap)
-    }),
-  }
-}
-
-fn leg_of(booking: Booking, plan: Plan, pairing: Pairing, gap: Gap?) -> Leg {
-  claim result.follows(booking, plan, pairing) and result.gap_before == gap
-
-  flight = booking.flights[pairing.entry]
-  Leg {
-    entry: pairing.entry + 1,
-    flight: flight.designator,
-    origin: flight.origin,
-    destination: flight.destination,
-    departs: flight.departs,
-    arrives: flight.arrives,
-    status: flight.status(),
-    gap_before: gap,
-    on_lap_of: plan.laps.get(pairing).map(lap => lap.traveler + 1),
-    services: services_of(plan.services.attached_to(pairing)),
-  }
-}
-
-fn services_of(attached: [services.Service]) -> List<Service> {
-  claim every service in result { service.has_remarks() }
-  claim every index: Size, request: Request {
-    provides(result, index, request) == has_remark(attached, index, request)
-  }
-
-  attached.map(service => Service {
-    kind: service.request.category,
-    code: service.request.code,
-    note: service.request.note,
-    remarks: service.remarks.map(remark => remark + 1),
-  })
-}
-
-// Returns the gap before the flight at `at` in the journey at `position`. There's none for the
-// traveler's first flight, or for an alternative.
-fn gap_before(flights: [Flight], planned: [journeys.Journey], position: Size, at: Size) -> Gap? {
-  claim is_gap_before(result, flights, planned, position, at)
-
-  journey = planned[position]
-  next = flights[journey.entries[at]]
-  if at > 0 {
-    return gap_between(flights[journey.entries[at - 1]], next, :connection)
-  }
-
-  kind = try journey.gap_before
-  gap_between(flights[planned[position - 1].last()], next, kind)
-}
-
-fn gap_between(previous: Flight, next: Flight, kind: journeys.Gap) -> Gap {
-  claim result.kind == kind and result.measures(previous, next)
-
-  Gap {
-    kind,
-    minutes: journeys.time_between(previous, next).seconds() / 60,
-    overland_from: if previous.destination == next.origin { none } else { previous.destination },
-  }
-}
-
-fn review_item(booking: Booking, remarks: [Text?], issue: Issue) -> ReviewItem {
-  claim result.reports(booking, remarks, issue)
-
-  ReviewItem {
-    locator: booking.locator,
-    version: booking.version,
-    problem: issue.problem,
-    holds_order: issue.holds_order,
-    explanation: issue.problem.explanation,
-    remark: issue.remark.map(remark => remark + 1),
-    text: issue.remark.map(
-      remark => remarks[remark] else panic("a dismissed remark is never queued")
-    ),
-    traveler: issue.traveler.map(traveler => traveler + 1),
-    entries: issue.entries.map(entry => entry + 1),
-    decision: issue.decision,
   }
 }
