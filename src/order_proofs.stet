@@ -1,10 +1,10 @@
 // The proof that writing out a plan keeps the promises in order_rules.stet.
 part of orders
 
-spec fn ReviewItem.reports(self, booking: Booking, remarks: [Text?], issue: Issue) -> Bool {
+spec fn ReviewItem.reports(self, booking: Booking, kept: [Text?], issue: Issue) -> Bool {
   @problem == issue.problem
     and @holds_order == issue.holds_order
-    and (if issue.remark is some(index) { @quotes(booking, remarks, index) })
+    and (if issue.remark is some(index) { @quotes(booking, kept, index) })
     and (if issue.traveler is some(traveler) { @traveler == traveler + 1 })
     and @entries.size == issue.entries.size
     and every at, entry in issue.entries { @entries[at] == entry + 1 }
@@ -139,22 +139,22 @@ proof fn legs_are_pairings(booking: Booking, plan: Plan, order: Order, pairing: 
   }
 }
 
-proof fn order_has_services(booking: Booking, remarks: [Text?], plan: Plan, order: Order) {
+proof fn order_has_services(booking: Booking, kept: [Text?], plan: Plan, order: Order) {
   require order.follows(booking, plan)
-  require records_just_what_is_asked(booking, plan.itineraries, remarks, plan.services)
-  claim has_just_what_is_asked(booking, remarks, order, plan.itineraries)
+  require records_just_what_is_asked(booking, plan.itineraries, kept, plan.services)
+  claim has_just_what_is_asked(booking, kept, order, plan.itineraries)
 
   prove every pairing: Pairing, request: Request {
     plan.services.has_other_meal(pairing, request)
-      == is_other_meal_asked(booking, remarks, plan.itineraries, pairing, request)
+      == is_other_meal_asked(booking, kept, plan.itineraries, pairing, request)
   }
 }
 
-proof fn order_has_assistance(booking: Booking, remarks: [Text?], plan: Plan, order: Order) {
+proof fn order_has_assistance(booking: Booking, kept: [Text?], plan: Plan, order: Order) {
   require order.follows(booking, plan),
-    records_just_what_is_asked(booking, plan.itineraries, remarks, plan.services)
-  require places_or_queues(booking, plan.itineraries, remarks, plan.issues)
-  claim any_holds_firmly(plan.issues) or has_all_assistance(remarks, order)
+    records_just_what_is_asked(booking, plan.itineraries, kept, plan.services)
+  require places_or_queues(booking, plan.itineraries, kept, plan.issues)
+  claim any_holds_firmly(plan.issues) or has_all_assistance(kept, order)
 
   prove every pairing: Pairing, index: Size, request: Request {
     if pairing.traveler < booking.names.size
@@ -221,15 +221,15 @@ proof fn order_confirms_assistance(booking: Booking, plan: Plan, order: Order) {
 // An acceptance takes no remark out of the queue, and lifts no firm hold.
 proof fn settling_keeps_issues(
   booking: Booking,
-  remarks: [Text?],
+  kept: [Text?],
   plan: Plan,
   decisions: [Decision],
   settled: Settled,
 ) {
   require settled.settles(booking, decisions, plan.issues)
-  require places_or_queues(booking, plan.itineraries, remarks, plan.issues)
+  require places_or_queues(booking, plan.itineraries, kept, plan.issues)
   require plan.services.queues_clashes(plan.issues)
-  claim places_or_queues(booking, plan.itineraries, remarks, settled.queue)
+  claim places_or_queues(booking, plan.itineraries, kept, settled.queue)
   claim plan.services.queues_clashes(settled.queue)
 }
 
@@ -258,24 +258,24 @@ proof fn settling_waives_assistance(
 
 proof fn order_keeps_remarks(
   booking: Booking,
-  remarks: [Text?],
+  kept: [Text?],
   plan: Plan,
   order: Order,
   queue: [Issue],
   review: [ReviewItem],
 ) {
   require order.follows(booking, plan)
-  require records_just_what_is_asked(booking, plan.itineraries, remarks, plan.services)
-  require places_or_queues(booking, plan.itineraries, remarks, queue)
+  require records_just_what_is_asked(booking, plan.itineraries, kept, plan.services)
+  require places_or_queues(booking, plan.itineraries, kept, queue)
   require plan.services.queues_clashes(queue)
   require review.size == queue.size
-  require every at, issue in queue { review[at].reports(booking, remarks, issue) }
-  claim queues_clashing_meals(booking, remarks, plan.itineraries, review)
-  claim keeps_every_remark(booking, remarks, order, review)
+  require every at, issue in queue { review[at].reports(booking, kept, issue) }
+  claim queues_clashing_meals(booking, kept, plan.itineraries, review)
+  claim keeps_every_remark(booking, kept, order, review)
 
   prove every pairing: Pairing, index: Size {
     if has_clash(queue, index, pairing) {
-      any item in review { item.is_clash(booking, remarks, index, pairing) }
+      any item in review { item.is_clash(booking, kept, index, pairing) }
     }
   }
 

@@ -169,7 +169,7 @@ spec fn are_held_apart(flights: [Flight], legs: [Leg], other_legs: [Leg]) -> Boo
 
 spec fn has_just_what_is_asked(
   booking: Booking,
-  remarks: [Text?],
+  kept: [Text?],
   order: Order,
   itineraries: [Itinerary],
 ) -> Bool {
@@ -177,7 +177,7 @@ spec fn has_just_what_is_asked(
     if order.travelers.get(pairing.traveler) is some(traveler) {
       every leg in traveler.legs() {
         if leg.entry == pairing.entry + 1 {
-          leg.has_services_asked(booking, remarks, itineraries, pairing)
+          leg.has_services_asked(booking, kept, itineraries, pairing)
         }
       }
     }
@@ -188,39 +188,39 @@ spec fn has_just_what_is_asked(
 spec fn Leg.has_services_asked(
   self,
   booking: Booking,
-  remarks: [Text?],
+  kept: [Text?],
   itineraries: [Itinerary],
   pairing: Pairing,
 ) -> Bool {
   (every service in @services { service.has_remarks() }) and every index: Size, request: Request {
     provides(@services, index, request)
-      == (is_asked(booking, remarks, itineraries, index, pairing, request)
-        and not is_other_meal_asked(booking, remarks, itineraries, pairing, request))
+      == (is_asked(booking, kept, itineraries, index, pairing, request)
+        and not is_other_meal_asked(booking, kept, itineraries, pairing, request))
   }
 }
 
 spec fn is_asked(
   booking: Booking,
-  remarks: [Text?],
+  kept: [Text?],
   itineraries: [Itinerary],
   index: Size,
   pairing: Pairing,
   request: Request,
 ) -> Bool {
-  index < remarks.size
-    and remarks[index] is some(text)
+  index < kept.size
+    and kept[index] is some(text)
     and asks(booking, itineraries, text, pairing, request)
 }
 
 spec fn is_other_meal_asked(
   booking: Booking,
-  remarks: [Text?],
+  kept: [Text?],
   itineraries: [Itinerary],
   pairing: Pairing,
   request: Request,
 ) -> Bool {
   any index: Size, other: Request {
-    is_asked(booking, remarks, itineraries, index, pairing, other) and request.clashes_with(other)
+    is_asked(booking, kept, itineraries, index, pairing, other) and request.clashes_with(other)
   }
 }
 
@@ -238,8 +238,8 @@ spec fn provides(written: [Service], index: Size, request: Request) -> Bool {
   }
 }
 
-spec fn has_all_assistance(remarks: [Text?], order: Order) -> Bool {
-  every index, remark in remarks {
+spec fn has_all_assistance(decided: [Text?], order: Order) -> Bool {
+  every index, remark in decided {
     if remark is some(text) and category_of_remark(text) == :assistance {
       any traveler in order.travelers {
         any leg in traveler.legs() { leg.assists(index, code_of_remark(text)) }
@@ -263,11 +263,11 @@ spec fn has_exported_assistance(booking: Booking, order: Order) -> Bool {
 
 // The order has each of the export's protected codes. Of a remark that was left as it is, this only
 // covers the code that it's read with. It's tested that any other one holds the order.
-spec fn has_protected_codes(booking: Booking, remarks: [Text?], order: Order) -> Bool {
-  remarks.size >= booking.remarks.size and every index, text in booking.remarks {
+spec fn has_protected_codes(booking: Booking, decided: [Text?], order: Order) -> Bool {
+  decided.size >= booking.remarks.size and every index, text in booking.remarks {
     if protected_codes(text) returns protected {
       every code in protected {
-        order.has_assistance(code) or (remarks[index] == text and code != code_of_remark(text))
+        order.has_assistance(code) or (decided[index] == text and code != code_of_remark(text))
       }
     }
   }
@@ -312,14 +312,14 @@ spec fn Leg.has_assistance(self, code: Text) -> Bool {
 
 spec fn keeps_every_remark(
   booking: Booking,
-  remarks: [Text?],
+  kept: [Text?],
   order: Order,
   review: [ReviewItem],
 ) -> Bool {
-  every index, remark in remarks {
+  every index, remark in kept {
     remark is none
       or is_attached(order, index)
-      or any item in review { item.quotes(booking, remarks, index) }
+      or any item in review { item.quotes(booking, kept, index) }
   }
 }
 
@@ -331,9 +331,9 @@ spec fn is_attached(order: Order, index: Size) -> Bool {
   }
 }
 
-spec fn ReviewItem.quotes(self, booking: Booking, remarks: [Text?], index: Size) -> Bool {
-  index < remarks.size
-    and remarks[index] is some(text)
+spec fn ReviewItem.quotes(self, booking: Booking, kept: [Text?], index: Size) -> Bool {
+  index < kept.size
+    and kept[index] is some(text)
     and @locator == booking.locator
     and @remark == index + 1
     and @text == text
@@ -341,14 +341,14 @@ spec fn ReviewItem.quotes(self, booking: Booking, remarks: [Text?], index: Size)
 
 spec fn queues_clashing_meals(
   booking: Booking,
-  remarks: [Text?],
+  kept: [Text?],
   itineraries: [Itinerary],
   review: [ReviewItem],
 ) -> Bool {
   every pairing: Pairing, index: Size, request: Request {
-    if is_asked(booking, remarks, itineraries, index, pairing, request)
-        and is_other_meal_asked(booking, remarks, itineraries, pairing, request) {
-      any item in review { item.is_clash(booking, remarks, index, pairing) }
+    if is_asked(booking, kept, itineraries, index, pairing, request)
+        and is_other_meal_asked(booking, kept, itineraries, pairing, request) {
+      any item in review { item.is_clash(booking, kept, index, pairing) }
     }
   }
 }
@@ -356,12 +356,12 @@ spec fn queues_clashing_meals(
 spec fn ReviewItem.is_clash(
   self,
   booking: Booking,
-  remarks: [Text?],
+  kept: [Text?],
   index: Size,
   pairing: Pairing,
 ) -> Bool {
   @problem == :meals_conflict
-    and @quotes(booking, remarks, index)
+    and @quotes(booking, kept, index)
     and @traveler == pairing.traveler + 1
     and @entries == [pairing.entry + 1]
 }

@@ -118,8 +118,8 @@ fn gap_between(previous: Flight, next: Flight, kind: journeys.Gap) -> Gap {
   }
 }
 
-fn review_item(booking: Booking, remarks: [Text?], issue: Issue) -> ReviewItem {
-  claim result.reports(booking, remarks, issue)
+fn review_item(booking: Booking, kept: [Text?], issue: Issue) -> ReviewItem {
+  claim result.reports(booking, kept, issue)
 
   ReviewItem {
     locator: booking.locator,
@@ -128,9 +128,7 @@ fn review_item(booking: Booking, remarks: [Text?], issue: Issue) -> ReviewItem {
     holds_order: issue.holds_order,
     explanation: issue.problem.explanation,
     remark: issue.remark.map(remark => remark + 1),
-    text: issue.remark.map(
-      remark => remarks[remark] else panic("a dismissed remark is never queued")
-    ),
+    text: issue.remark.map(remark => kept[remark] else panic("a dismissed remark is never queued")),
     traveler: issue.traveler.map(traveler => traveler + 1),
     entries: issue.entries.map(entry => entry + 1),
     decision: issue.decision,

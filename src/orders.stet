@@ -29,8 +29,8 @@ import ./settling {
   is_dismissed, is_waived, keeps_assistance_codes, settle,
 }
 import ./skipping {
-  SkipList, Skipped, are_safe_to_release, are_sifted, lists_skipped, sift_remarks,
-  sifting_keeps_holds,
+  SkipList, Skipped, are_kept, are_safe_to_release, lists_skipped, skip_remarks,
+  skipping_keeps_holds,
 }
 
 pub data Remodeled {
@@ -40,9 +40,10 @@ pub data Remodeled {
   verdicts: List<Verdict>,  // one for each decision
   skipped: List<Skipped>,
 
-  // These exist only for the claims on `remodel`, which say what they hold.
-  decided: ProofOnly<List<Text?>>,
-  remarks: ProofOnly<List<Text?>>,
+  // These exist only for the claims on `remodel`. A remark that's been taken out is none, so that
+  // the others keep their numbers.
+  decided: ProofOnly<List<Text?>>,  // the remarks as the decisions leave them
+  kept: ProofOnly<List<Text?>>,     // the same, without those that are skipped
   itineraries: ProofOnly<List<Itinerary>>,
   lap_requests: ProofOnly<List<LapRequest>>,
 }
@@ -59,8 +60,8 @@ pub fn remodel(
   claim are_decided(booking, decisions, result.decided)
 
   // After that, a remark is only skipped if its code is listed, and is then recorded exactly once.
-  claim are_sifted(booking, result.itineraries, skip_list, result.decided, result.remarks)
-  claim lists_skipped(booking, result.decided, result.remarks, result.skipped)
+  claim are_kept(booking, result.itineraries, skip_list, result.decided, result.kept)
+  claim lists_skipped(booking, result.decided, result.kept, result.skipped)
   claim every record in result.skipped { skip_list.has(code_of_remark(record.text)) }
 
   // No list of codes releases an order whose assistance or baby nobody has looked into.
@@ -76,7 +77,7 @@ pub fn remodel(
   claim shows_itineraries(booking, result.order, result.itineraries)
 
   // Each infant is on the lap that's meant, and alone there.
-  claim are_lap_requests(booking, result.itineraries, result.remarks, result.lap_requests)
+  claim are_lap_requests(booking, result.itineraries, result.kept, result.lap_requests)
   claim has_laps_meant(booking, result.order, result.lap_requests)
   claim result.standing == :held or has_every_lap(booking, result.order)
   claim shares_no_lap(booking, result.order)
@@ -85,7 +86,7 @@ pub fn remodel(
   claim are_lap_requests(booking, result.itineraries, result.decided, result.lap_requests)
 
   // Each remark is on just the travelers and flights that it means.
-  claim has_just_what_is_asked(booking, result.remarks, result.order, result.itineraries)
+  claim has_just_what_is_asked(booking, result.kept, result.order, result.itineraries)
   claim result.standing == :held or has_all_assistance(result.decided, result.order)
 
   // No decision releases an order without an assistance code that the export asks for.
@@ -96,16 +97,16 @@ pub fn remodel(
   claim result.standing == :held or confirms_assistance(result.order, decisions, result.verdicts)
 
   // No remark vanishes, and nor does a meal that's left off just one of its flights.
-  claim keeps_every_remark(booking, result.remarks, result.order, result.review)
+  claim keeps_every_remark(booking, result.kept, result.order, result.review)
   claim every index, remark in result.decided {
     if remark is none { is_dismissed(booking, decisions, result.verdicts, index) }
   }
 
-  claim queues_clashing_meals(booking, result.remarks, result.itineraries, result.review)
+  claim queues_clashing_meals(booking, result.kept, result.itineraries, result.review)
 
   // An order is held only when it has to be, and for a reason that's in the queue.
   claim (result.standing == :held)
-    == (has_vital_unplaced(booking, result.itineraries, result.remarks)
+    == (has_vital_unplaced(booking, result.itineraries, result.kept)
       or not confirms_assistance(result.order, decisions, result.verdicts)
       or not can_link_all(booking, result.lap_requests)
       or has_lap_in_doubt(booking, result.lap_requests)
@@ -118,31 +119,30 @@ pub fn remodel(
     or (result.standing == :upcoming) == has_travel_left(result.order, as_of)
 
   itineraries = make_itineraries(booking, limits)
-  unsifted = decided_remarks(booking, decisions)
-  spec decided = unsifted
-  sifted = sift_remarks(booking, itineraries, unsifted, skip_list)
-  remarks = sifted.kept
-  plan = make_plan(booking, itineraries, remarks)
+  var kept = decided_remarks(booking, decisions)
+  spec decided = kept
+  skipped = skip_remarks(booking, itineraries, edit kept, skip_list)
+  plan = make_plan(booking, itineraries, kept)
   travelers = List.filled_by(booking.names.size, traveler => traveler_of(booking, plan, traveler))
   order = Order { locator: booking.locator, travelers }
   proof order_keeps_rules(booking, plan, order)
-  proof order_has_services(booking, remarks, plan, order)
-  proof order_has_assistance(booking, remarks, plan, order)
+  proof order_has_services(booking, kept, plan, order)
+  proof order_has_assistance(booking, kept, plan, order)
   proof order_keeps_codes(booking, decided, order)
   settled = settle(booking, decisions, plan.issues)
-  proof settling_keeps_issues(booking, remarks, plan, decisions, settled)
-  proof sifting_keeps_holds(booking, plan.itineraries, skip_list, decided, remarks, settled.queue)
+  proof settling_keeps_issues(booking, kept, plan, decisions, settled)
+  proof skipping_keeps_holds(booking, plan.itineraries, skip_list, decided, kept, settled.queue)
   proof settling_waives_assistance(booking, plan, order, decisions, settled)
-  review = settled.queue.map(issue => review_item(booking, remarks, issue))
-  proof order_keeps_remarks(booking, remarks, plan, order, settled.queue, review)
+  review = settled.queue.map(issue => review_item(booking, kept, issue))
+  proof order_keeps_remarks(booking, kept, plan, order, settled.queue, review)
   Remodeled {
     order,
     standing: plan.standing(booking, settled.queue, as_of),
     review,
     verdicts: settled.verdicts,
-    skipped: sifted.skipped,
+    skipped,
     decided: proof_only(decided),
-    remarks: proof_only(remarks),
+    kept: proof_only(kept),
     itineraries: proof_only(plan.itineraries),
     lap_requests: plan.lap_requests,
   }

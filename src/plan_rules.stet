@@ -35,13 +35,13 @@ pub spec fn asks(
 pub spec fn records_just_what_is_asked(
   booking: Booking,
   itineraries: [Itinerary],
-  remarks: [Text?],
+  kept: [Text?],
   services: Services,
 ) -> Bool {
   every pairing: Pairing, index: Size, request: Request {
     services.records(pairing, index, request)
-      == (index < remarks.size
-        and remarks[index] is some(text)
+      == (index < kept.size
+        and kept[index] is some(text)
         and asks(booking, itineraries, text, pairing, request))
   }
 }
@@ -50,10 +50,10 @@ pub spec fn records_just_what_is_asked(
 pub spec fn places_or_queues(
   booking: Booking,
   itineraries: [Itinerary],
-  remarks: [Text?],
+  kept: [Text?],
   issues: [Issue],
 ) -> Bool {
-  every index, remark in remarks {
+  every index, remark in kept {
     if remark is some(text) {
       if can_place(booking, itineraries, text) {
         has_a_flight(booking, itineraries, text)
@@ -111,12 +111,8 @@ pub spec fn holds_if_unplaced(booking: Booking, text: Str) -> Bool {
   is_vital(text) or notes_unlisted_infant(text, booking.names)
 }
 
-pub spec fn has_vital_unplaced(
-  booking: Booking,
-  itineraries: [Itinerary],
-  remarks: [Text?],
-) -> Bool {
-  any remark in remarks {
+pub spec fn has_vital_unplaced(booking: Booking, itineraries: [Itinerary], kept: [Text?]) -> Bool {
+  any remark in kept {
     remark is some(text)
       and holds_if_unplaced(booking, text)
       and not can_place(booking, itineraries, text)

@@ -33,22 +33,22 @@ pub fn make_itineraries(booking: Booking, limits: Limits) -> List<Itinerary> {
   booking.travelers().map(traveler => Itinerary(booking.flights, traveler, limits))
 }
 
-// The remarks stand in for the booking's own, which reviewers may have changed. One that's none was
-// dismissed or skipped.
-pub fn make_plan(booking: Booking, take itineraries: List<Itinerary>, remarks: [Text?]) -> Plan {
+// The kept remarks stand in for the booking's own, which reviewers may have changed. One that's
+// none was dismissed or skipped.
+pub fn make_plan(booking: Booking, take itineraries: List<Itinerary>, kept: [Text?]) -> Plan {
   proved require are_exact(booking, itineraries)
   claim identical(result.itineraries, old itineraries)
   claim any_holds_firmly(result.issues) or all_linked(booking, result.laps)
   claim any_holds_firmly(result.issues) or all_leave_together(booking.flights, result.laps)
   claim none_shared(booking.flights, result.laps)
-  claim are_lap_requests(booking, result.itineraries, remarks, result.lap_requests)
+  claim are_lap_requests(booking, result.itineraries, kept, result.lap_requests)
   claim are_as_meant(booking, result.lap_requests, result.laps)
-  claim records_just_what_is_asked(booking, result.itineraries, remarks, result.services)
-  claim places_or_queues(booking, result.itineraries, remarks, result.issues)
+  claim records_just_what_is_asked(booking, result.itineraries, kept, result.services)
+  claim places_or_queues(booking, result.itineraries, kept, result.issues)
   claim result.services.queues_clashes(result.issues)
   claim queues_unassisted(booking, result.services, result.issues)
   claim any_holds_firmly(result.issues)
-    == (has_vital_unplaced(booking, result.itineraries, remarks)
+    == (has_vital_unplaced(booking, result.itineraries, kept)
       or not can_link_all(booking, result.lap_requests)
       or has_lap_in_doubt(booking, result.lap_requests)
       or has_unclear_day(booking.flights))
@@ -60,7 +60,7 @@ pub fn make_plan(booking: Booking, take itineraries: List<Itinerary>, remarks: [
     issues.append(itinerary.issues(booking.flights, traveler))
   }
 
-  placed = place_remarks(booking, itineraries, remarks)
+  placed = place_remarks(booking, itineraries, kept)
   laps = link_infants(booking, itineraries, placed.lap_requests)
   spec lap_requests = placed.lap_requests
   issues.append(placed.issues)
@@ -80,23 +80,23 @@ pub fn make_plan(booking: Booking, take itineraries: List<Itinerary>, remarks: [
 
 data Placed { services: Services, lap_requests: List<LapRequest>, issues: List<Issue> }
 
-fn place_remarks(booking: Booking, itineraries: [Itinerary], remarks: [Text?]) -> Placed {
+fn place_remarks(booking: Booking, itineraries: [Itinerary], kept: [Text?]) -> Placed {
   proved require are_exact(booking, itineraries)
-  claim records_just_what_is_asked(booking, itineraries, remarks, result.services)
-  claim places_or_queues(booking, itineraries, remarks, result.issues)
-  claim are_lap_requests(booking, itineraries, remarks, result.lap_requests)
-  claim any_holds(result.issues) == has_vital_unplaced(booking, itineraries, remarks)
+  claim records_just_what_is_asked(booking, itineraries, kept, result.services)
+  claim places_or_queues(booking, itineraries, kept, result.issues)
+  claim are_lap_requests(booking, itineraries, kept, result.lap_requests)
+  claim any_holds(result.issues) == has_vital_unplaced(booking, itineraries, kept)
   claim none_waivable(result.issues)
 
   var services = Services(), lap_requests = List<LapRequest>(), issues = List<Issue>()
-  for index, remark in remarks {
+  for index, remark in kept {
     // The claims hold for the remarks so far.
-    invariant records_just_what_is_asked(booking, itineraries, remarks[..index], services)
-    invariant places_or_queues(booking, itineraries, remarks[..index], issues)
+    invariant records_just_what_is_asked(booking, itineraries, kept[..index], services)
+    invariant places_or_queues(booking, itineraries, kept[..index], issues)
 
     // The lap requests are those of the INFT remarks so far.
-    invariant are_lap_requests(booking, itineraries, remarks[..index], lap_requests)
-    invariant any_holds(issues) == has_vital_unplaced(booking, itineraries, remarks[..index])
+    invariant are_lap_requests(booking, itineraries, kept[..index], lap_requests)
+    invariant any_holds(issues) == has_vital_unplaced(booking, itineraries, kept[..index])
 
     text = remark else continue
     placement = place_remark(booking, itineraries, text) catch problem {

@@ -73,20 +73,20 @@ pub fn decided_remarks(booking: Booking, decisions: [Decision]) -> List<Text?> {
   claim keeps_assistance_codes(booking, result)
 
   obstacles = obstacles_to(booking, decisions)
-  var remarks: List<Text?> = booking.remarks.map(text => some(text))
+  var decided: List<Text?> = booking.remarks.map(text => some(text))
   for at, decision in decisions {
-    invariant are_decided_by(booking, decisions, decisions[..at], remarks)
+    invariant are_decided_by(booking, decisions, decisions[..at], decided)
 
     if obstacles[at] is not none { continue }
     match decision.action {
-      :reread(number, text) => remarks[number - 1] = text
-      :dismiss(number) => remarks[number - 1] = none
-      :add(text) => remarks.push(text)
+      :reread(number, text) => decided[number - 1] = text
+      :dismiss(number) => decided[number - 1] = none
+      :add(text) => decided.push(text)
       :accept(_) => {}
     }
   }
 
-  remarks
+  decided
 }
 
 pub data Settled { queue: List<Issue>, verdicts: List<Verdict> }

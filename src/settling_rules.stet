@@ -70,8 +70,8 @@ spec fn Verdict.judges(self, booking: Booking, decisions: [Decision], decision: 
     })
 }
 
-pub spec fn are_decided(booking: Booking, decisions: [Decision], remarks: [Text?]) -> Bool {
-  are_decided_by(booking, decisions, decisions, remarks)
+pub spec fn are_decided(booking: Booking, decisions: [Decision], decided: [Text?]) -> Bool {
+  are_decided_by(booking, decisions, decisions, decided)
 }
 
 // Each of the export's remarks is as an allowed decision in `done` has it, or else is untouched.
@@ -80,18 +80,18 @@ spec fn are_decided_by(
   booking: Booking,
   decisions: [Decision],
   done: [Decision],
-  remarks: [Text?],
+  decided: [Text?],
 ) -> Bool {
-  remarks.size >= booking.remarks.size
+  decided.size >= booking.remarks.size
     and (every index, text in booking.remarks {
       (any decision in done {
-        rewrites(booking, decisions, decision, index, remarks[index])
+        rewrites(booking, decisions, decision, index, decided[index])
       })
-        or (remarks[index] == text and every decision in done {
+        or (decided[index] == text and every decision in done {
           not (is_allowed(booking, decisions, decision) and decision.action.remark() == index + 1)
         })
     })
-    and remarks[booking.remarks.size..] == added_by(booking, done)
+    and decided[booking.remarks.size..] == added_by(booking, done)
 }
 
 spec fn rewrites(
@@ -125,20 +125,20 @@ spec fn added_by(booking: Booking, decisions: [Decision]) -> [Text?] {
 
 // A remark of the export's that has protected codes is untouched, or else it still has one of them,
 // and each of the others is the code of another remark.
-pub spec fn keeps_assistance_codes(booking: Booking, remarks: [Text?]) -> Bool {
-  remarks.size >= booking.remarks.size and every index, was in booking.remarks {
-    if remarks[index] != was and protected_codes(was) returns protected {
+pub spec fn keeps_assistance_codes(booking: Booking, decided: [Text?]) -> Bool {
+  decided.size >= booking.remarks.size and every index, was in booking.remarks {
+    if decided[index] != was and protected_codes(was) returns protected {
       every code in protected {
-        has_code(remarks, code)
-          and remarks[index] is some(text)
+        has_code(decided, code)
+          and decided[index] is some(text)
           and protected.has(code_of_remark(text))
       }
     }
   }
 }
 
-spec fn has_code(remarks: [Text?], code: Text) -> Bool {
-  any remark in remarks { remark is some(text) and code_of_remark(text) == code }
+spec fn has_code(decided: [Text?], code: Text) -> Bool {
+  any remark in decided { remark is some(text) and code_of_remark(text) == code }
 }
 
 // An applied decision dismisses this remark, and its verdict has the remark's text.

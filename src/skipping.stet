@@ -39,40 +39,41 @@ pub data Skipped { locator: Text, version: Text, remark: Int, text: Text }
 
 pub Skipped is Json
 
-// A skipped remark is none in `kept`, as a dismissed one is, so the others keep their numbers.
-pub data Sifted { kept: List<Text?>, skipped: List<Skipped> }
-
-pub fn sift_remarks(
+// Takes the skipped remarks out of the decided ones, and returns their records. Each becomes none,
+// as a dismissed one is, so the others keep their numbers.
+pub fn skip_remarks(
   booking: Booking,
   itineraries: [Itinerary],
-  take remarks: List<Text?>,
+  edit kept: List<Text?>,
   skip_list: SkipList,
-) -> Sifted {
+) -> List<Skipped> {
   proved require are_exact(booking, itineraries)
-  claim are_sifted(booking, itineraries, skip_list, old remarks, result.kept)
-  claim lists_skipped(booking, old remarks, result.kept, result.skipped)
+  claim are_kept(booking, itineraries, skip_list, old kept, kept)
+  claim lists_skipped(booking, old kept, kept, result)
 
-  if skip_list.codes.is_empty() { return Sifted { kept: remarks, skipped: [] } }
+  if skip_list.codes.is_empty() { return [] }
 
-  var kept = List<Text?>(), skipped = List<Skipped>()
-  for index, remark in remarks {
-    invariant are_sifted(booking, itineraries, skip_list, remarks[..index], kept)
-    invariant lists_skipped(booking, remarks[..index], kept, skipped)
+  spec decided = kept
+  var skipped = List<Skipped>()
+  for index in 0..kept.size {
+    invariant kept.size == decided.size
+      and every later in index..kept.size { kept[later] == decided[later] }
+    invariant are_kept(booking, itineraries, skip_list, decided[..index], kept[..index])
+    invariant lists_skipped(booking, decided[..index], kept[..index], skipped)
 
-    if remark is some(text) and should_skip(booking, itineraries, skip_list, text) {
-      kept.push(none)
+    if kept[index] is some(text) and should_skip(booking, itineraries, skip_list, text) {
       skipped.push(Skipped {
         locator: booking.locator,
         version: booking.version,
         remark: index + 1,
         text,
       })
-    } else {
-      kept.push(remark)
+
+      kept[index] = none
     }
   }
 
-  Sifted { kept, skipped }
+  skipped
 }
 
 // Nobody reads a skipped remark before its order is released, so the list can't drop a request for

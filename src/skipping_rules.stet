@@ -22,14 +22,14 @@ spec fn is_skipped(
 }
 
 // Just the skipped remarks are taken out, and the others keep their places.
-pub spec fn are_sifted(
+pub spec fn are_kept(
   booking: Booking,
   itineraries: [Itinerary],
   skip_list: SkipList,
-  remarks: [Text?],
+  decided: [Text?],
   kept: [Text?],
 ) -> Bool {
-  kept.size == remarks.size and every index, remark in remarks {
+  kept.size == decided.size and every index, remark in decided {
     if remark is some(text) and is_skipped(booking, itineraries, skip_list, text) {
       kept[index] is none
     } else {
@@ -41,33 +41,33 @@ pub spec fn are_sifted(
 // Each remark that was taken out has exactly one record. There's no other, and they're in order.
 pub spec fn lists_skipped(
   booking: Booking,
-  remarks: [Text?],
+  decided: [Text?],
   kept: [Text?],
   skipped: [Skipped],
 ) -> Bool {
-  kept.size == remarks.size
-    and (every index, remark in remarks {
+  kept.size == decided.size
+    and (every index, remark in decided {
       skipped.count(record => record.remark == index + 1)
         == if kept[index] == remark { 0 } else { 1 }
     })
-    and (every record in skipped { record.quotes(booking, remarks) })
+    and (every record in skipped { record.quotes(booking, decided) })
     and every at in 1..skipped.size { skipped[at - 1].remark < skipped[at].remark }
 }
 
-spec fn Skipped.quotes(self, booking: Booking, remarks: [Text?]) -> Bool {
+spec fn Skipped.quotes(self, booking: Booking, decided: [Text?]) -> Bool {
   @locator == booking.locator
     and @version == booking.version
-    and 1 <= @remark <= remarks.size
-    and remarks[@remark - 1] == @text
+    and 1 <= @remark <= decided.size
+    and decided[@remark - 1] == @text
 }
 
 // No remark mentions assistance that can't be placed, or an infant when the names list none.
 pub spec fn are_safe_to_release(
   booking: Booking,
   itineraries: [Itinerary],
-  remarks: [Text?],
+  decided: [Text?],
 ) -> Bool {
-  every remark in remarks {
+  every remark in decided {
     if remark is some(text) { is_safe_to_release(booking, itineraries, text) }
   }
 }
@@ -85,15 +85,15 @@ spec fn is_safe_to_release(booking: Booking, itineraries: [Itinerary], text: Str
   }
 }
 
-pub proof fn sifting_keeps_holds(
+pub proof fn skipping_keeps_holds(
   booking: Booking,
   itineraries: [Itinerary],
   skip_list: SkipList,
-  remarks: [Text?],
+  decided: [Text?],
   kept: [Text?],
   queue: [Issue],
 ) {
-  require are_sifted(booking, itineraries, skip_list, remarks, kept)
+  require are_kept(booking, itineraries, skip_list, decided, kept)
   require places_or_queues(booking, itineraries, kept, queue)
-  claim any_holds(queue) or are_safe_to_release(booking, itineraries, remarks)
+  claim any_holds(queue) or are_safe_to_release(booking, itineraries, decided)
 }
