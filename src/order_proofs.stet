@@ -168,12 +168,6 @@ proof fn order_has_assistance(booking: Booking, kept: [Text?], plan: Plan, order
   }
 }
 
-proof fn order_keeps_codes(booking: Booking, decided: [Text?], order: Order) {
-  require keeps_assistance_codes(booking, decided)
-  claim if has_all_assistance(decided, order) { has_exported_assistance(booking, order) }
-  claim if has_all_assistance(decided, order) { has_protected_codes(booking, decided, order) }
-}
-
 proof fn leg_has_assistance(booking: Booking, plan: Plan, pairing: Pairing, leg: Leg, code: Text) {
   require leg.follows(booking, plan, pairing)
   claim leg.has_assistance(code) == plan.services.assists(pairing, code)

@@ -238,6 +238,7 @@ spec fn provides(written: [Service], index: Size, request: Request) -> Bool {
   }
 }
 
+// Each remark with an assistance code is attached, with that code.
 spec fn has_all_assistance(decided: [Text?], order: Order) -> Bool {
   every index, remark in decided {
     if remark is some(text) and category_of_remark(text) == :assistance {
@@ -245,37 +246,6 @@ spec fn has_all_assistance(decided: [Text?], order: Order) -> Bool {
         any leg in traveler.legs() { leg.assists(index, code_of_remark(text)) }
       }
     }
-  }
-}
-
-// A remark of the export's that asks for just one assistance code is attached with that code.
-spec fn has_exported_assistance(booking: Booking, order: Order) -> Bool {
-  every index, text in booking.remarks {
-    if category_of_remark(text) == :assistance
-        and protected_codes(text) returns protected
-        and protected.size == 1 {
-      any traveler in order.travelers {
-        any leg in traveler.legs() { leg.assists(index, code_of_remark(text)) }
-      }
-    }
-  }
-}
-
-// The order has each of the export's protected codes. Of a remark that was left as it is, this only
-// covers the code that it's read with. It's tested that any other one holds the order.
-spec fn has_protected_codes(booking: Booking, decided: [Text?], order: Order) -> Bool {
-  decided.size >= booking.remarks.size and every index, text in booking.remarks {
-    if protected_codes(text) returns protected {
-      every code in protected {
-        order.has_assistance(code) or (decided[index] == text and code != code_of_remark(text))
-      }
-    }
-  }
-}
-
-spec fn Order.has_assistance(self, code: Text) -> Bool {
-  any traveler in @travelers {
-    any leg in traveler.legs() { leg.has_assistance(code) }
   }
 }
 

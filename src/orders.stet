@@ -21,12 +21,12 @@ import ./plans {
   Plan, Standing, are_lap_requests, asks, can_place, has_vital_unplaced, make_itineraries,
   make_plan, places_or_queues, records_just_what_is_asked,
 }
-import ./remarks { category_of_remark, code_of_remark, protected_codes }
+import ./remarks { category_of_remark, code_of_remark }
 import ./review { Issue, Problem, any_holds, any_holds_firmly }
 import ./services { Request, has_clash, has_remark }
 import ./settling {
   Settled, Verdict, are_decided, are_judged, decided_remarks, has_vital_stale, is_accepted,
-  is_dismissed, is_waived, keeps_assistance_codes, settle,
+  is_dismissed, is_waived, keeps_protected_codes, settle,
 }
 import ./skipping {
   SkipList, Skipped, are_kept, are_safe_to_release, lists_skipped, skip_remarks,
@@ -48,6 +48,7 @@ pub data Remodeled {
   lap_requests: ProofOnly<List<LapRequest>>,
 }
 
+// The claims are under the same headings as in README.md, in the order that the work is done.
 pub fn remodel(
   booking: Booking,
   limits: Limits,
@@ -55,56 +56,51 @@ pub fn remodel(
   decisions: [Decision] = [],
   skip_list: SkipList = SkipList(),
 ) -> Remodeled {
-  // Only a decision for this version of the booking is applied, and only those change its remarks.
-  claim are_judged(booking, decisions, result.verdicts)
-  claim are_decided(booking, decisions, result.decided)
-
-  // After that, a remark is only skipped if its code is listed, and is then recorded exactly once.
-  claim are_kept(booking, result.itineraries, skip_list, result.decided, result.kept)
-  claim lists_skipped(booking, result.decided, result.kept, result.skipped)
-  claim every record in result.skipped { skip_list.has(code_of_remark(record.text)) }
-
-  // No list of codes releases an order whose assistance or baby nobody has looked into.
-  claim result.standing == :held or are_safe_to_release(booking, result.itineraries, result.decided)
-
-  // Each active pairing is there once, just as the booking has it.
+  // Flights. Each active pairing is there once, just as the booking has it.
   claim has_each_pairing_once(booking, result.order)
   claim copies_booking(booking, result.order)
 
-  // The order has just the journeys and gaps that the rules call for.
+  // Journeys. The order has just the journeys, gaps and alternatives that the rules call for.
   claim are_exact(booking, result.itineraries)
   claim all_grouped(booking, limits, result.itineraries)
   claim shows_itineraries(booking, result.order, result.itineraries)
 
-  // Each infant is on the lap that's meant, and alone there.
-  claim are_lap_requests(booking, result.itineraries, result.kept, result.lap_requests)
-  claim has_laps_meant(booking, result.order, result.lap_requests)
-  claim result.standing == :held or has_every_lap(booking, result.order)
-  claim shares_no_lap(booking, result.order)
-
-  // No list of codes changes whose lap my baby is on, which the remarks settle before it's applied.
-  claim are_lap_requests(booking, result.itineraries, result.decided, result.lap_requests)
-
-  // Each remark is on just the travelers and flights that it means.
-  claim has_just_what_is_asked(booking, result.kept, result.order, result.itineraries)
-  claim result.standing == :held or has_all_assistance(result.decided, result.order)
-
-  // No decision releases an order without an assistance code that the export asks for.
-  claim result.standing == :held or has_exported_assistance(booking, result.order)
-  claim result.standing == :held or has_protected_codes(booking, result.decided, result.order)
-
-  // Nobody's assistance depends on a waitlist clearing, unless a reviewer has accepted that.
-  claim result.standing == :held or confirms_assistance(result.order, decisions, result.verdicts)
-
-  // No remark vanishes, and nor does a meal that's left off just one of its flights.
-  claim keeps_every_remark(booking, result.kept, result.order, result.review)
+  // Decisions. Only one for this version of the booking is applied, only those change its remarks,
+  // and each dismissal is on record.
+  claim are_judged(booking, decisions, result.verdicts)
+  claim are_decided(booking, decisions, result.decided)
   claim every index, remark in result.decided {
     if remark is none { is_dismissed(booking, decisions, result.verdicts, index) }
   }
 
+  // Skipping. A remark is only skipped if its code is listed, and is then recorded exactly once. No
+  // list releases an order whose assistance or baby nobody has looked into.
+  claim are_kept(booking, result.itineraries, skip_list, result.decided, result.kept)
+  claim lists_skipped(booking, result.decided, result.kept, result.skipped)
+  claim every record in result.skipped { skip_list.has(code_of_remark(record.text)) }
+  claim result.standing == :held or are_safe_to_release(booking, result.itineraries, result.decided)
+
+  // Remarks. Each is on just the travelers and flights that it means. None vanishes, and nor does a
+  // meal that's left off just one of its flights.
+  claim has_just_what_is_asked(booking, result.kept, result.order, result.itineraries)
+  claim keeps_every_remark(booking, result.kept, result.order, result.review)
   claim queues_clashing_meals(booking, result.kept, result.itineraries, result.review)
 
-  // An order is held only when it has to be, and for a reason that's in the queue.
+  // Assistance. No decision drops a protected code from the remarks. A released order has each
+  // request that's then among them, and none waits on a waitlist unless a reviewer accepts that.
+  claim keeps_protected_codes(booking, result.decided)
+  claim result.standing == :held or has_all_assistance(result.decided, result.order)
+  claim result.standing == :held or confirms_assistance(result.order, decisions, result.verdicts)
+
+  // Laps. Each infant is on the lap that's meant, and alone there. The remarks name the same adults
+  // before and after skipping, so no list changes whose lap my baby is on.
+  claim are_lap_requests(booking, result.itineraries, result.decided, result.lap_requests)
+  claim are_lap_requests(booking, result.itineraries, result.kept, result.lap_requests)
+  claim has_laps_meant(booking, result.order, result.lap_requests)
+  claim shares_no_lap(booking, result.order)
+  claim result.standing == :held or has_every_lap(booking, result.order)
+
+  // Holds. An order is held only when it has to be, and for a reason that's in the queue.
   claim (result.standing == :held)
     == (has_vital_unplaced(booking, result.itineraries, result.kept)
       or not confirms_assistance(result.order, decisions, result.verdicts)
@@ -114,7 +110,7 @@ pub fn remodel(
       or has_vital_stale(booking, decisions))
   claim (result.standing == :held) == result.review.any(item => item.holds_order)
 
-  // A released order is upcoming until its last flight lands.
+  // Upcoming. A released order is upcoming until its last flight lands.
   claim result.standing == :held
     or (result.standing == :upcoming) == has_travel_left(result.order, as_of)
 
@@ -123,18 +119,19 @@ pub fn remodel(
   spec decided = kept
   skipped = skip_remarks(booking, itineraries, edit kept, skip_list)
   plan = make_plan(booking, itineraries, kept)
+  settled = settle(booking, decisions, plan.issues)
   travelers = List.filled_by(booking.names.size, traveler => traveler_of(booking, plan, traveler))
   order = Order { locator: booking.locator, travelers }
+  review = settled.queue.map(issue => review_item(booking, kept, issue))
+
   proof order_keeps_rules(booking, plan, order)
   proof order_has_services(booking, kept, plan, order)
   proof order_has_assistance(booking, kept, plan, order)
-  proof order_keeps_codes(booking, decided, order)
-  settled = settle(booking, decisions, plan.issues)
   proof settling_keeps_issues(booking, kept, plan, decisions, settled)
   proof skipping_keeps_holds(booking, plan.itineraries, skip_list, decided, kept, settled.queue)
   proof settling_waives_assistance(booking, plan, order, decisions, settled)
-  review = settled.queue.map(issue => review_item(booking, kept, issue))
   proof order_keeps_remarks(booking, kept, plan, order, settled.queue, review)
+
   Remodeled {
     order,
     standing: plan.standing(booking, settled.queue, as_of),

@@ -70,7 +70,7 @@ fn can_be_accepted(problem: Str) -> Bool {
 // Returns the remarks as the decisions leave them. A dismissed one is none, and keeps its place.
 pub fn decided_remarks(booking: Booking, decisions: [Decision]) -> List<Text?> {
   claim are_decided(booking, decisions, result)
-  claim keeps_assistance_codes(booking, result)
+  claim keeps_protected_codes(booking, result)
 
   obstacles = obstacles_to(booking, decisions)
   var decided: List<Text?> = booking.remarks.map(text => some(text))

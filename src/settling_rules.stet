@@ -125,7 +125,7 @@ spec fn added_by(booking: Booking, decisions: [Decision]) -> [Text?] {
 
 // A remark of the export's that has protected codes is untouched, or else it still has one of them,
 // and each of the others is the code of another remark.
-pub spec fn keeps_assistance_codes(booking: Booking, decided: [Text?]) -> Bool {
+pub spec fn keeps_protected_codes(booking: Booking, decided: [Text?]) -> Bool {
   decided.size >= booking.remarks.size and every index, was in booking.remarks {
     if decided[index] != was and protected_codes(was) returns protected {
       every code in protected {
