@@ -108,7 +108,9 @@ spec fn names_adult(
 }
 
 pub spec fn holds_if_unplaced(booking: Booking, text: Str) -> Bool {
-  is_vital(text) or notes_unlisted_infant(text, booking.names)
+  category_of_remark(text) is :assistance | :infant | :unknown
+    or mentions_assistance(text)
+    or notes_unlisted_infant(text, booking.names)
 }
 
 pub spec fn has_vital_unplaced(booking: Booking, itineraries: [Itinerary], kept: [Text?]) -> Bool {

@@ -3,6 +3,7 @@ part plan_rules
 
 import ./assistance { queues_unassisted, unconfirmed_assistance }
 import ./bookings { Booking }
+import ./codes { mentions_assistance }
 import ./itineraries { Itinerary, all_grouped, are_exact }
 import ./laps {
   LapRequest, all_leave_together, all_linked, are_as_meant, can_link_all, can_request_lap,
@@ -112,12 +113,11 @@ fn place_remarks(booking: Booking, itineraries: [Itinerary], kept: [Text?]) -> P
 }
 
 fn unplaced_issue(booking: Booking, remark: Size, text: Str, problem: Problem) -> Issue {
-  lacks_infant = notes_unlisted_infant(text, booking.names)
-  Issue {
-    problem: if lacks_infant and problem is :not_a_service { :unlisted_infant } else { problem },
-    holds_order: is_vital(text) or lacks_infant,
-    remark,
-  }
+  holds_order = is_vital(text, booking.names)
+
+  // A note that mentions no assistance can only be vital for its infant.
+  is_about_infant = holds_order and problem is :not_a_service
+  Issue { problem: if is_about_infant { :unlisted_infant } else { problem }, holds_order, remark }
 }
 
 pub fn is_placeable(booking: Booking, itineraries: [Itinerary], text: Str) -> Bool {

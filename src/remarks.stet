@@ -148,9 +148,11 @@ pub fn protected_codes(text: Str) -> List<Text> {
 }
 
 // Returns whether this remark has to hold the order if it can't be placed. An unknown code may be a
-// mistyped request for assistance, and an INFT may be the only record of an infant.
-pub fn is_vital(text: Str) -> Bool {
-  category_of_remark(text) is :assistance | :infant | :unknown or mentions_assistance(text)
+// mistyped request for assistance, and an INFT or a note may be the only record of an infant.
+pub fn is_vital(text: Str, names: [Name]) -> Bool {
+  category_of_remark(text) is :assistance | :infant | :unknown
+    or mentions_assistance(text)
+    or notes_unlisted_infant(text, names)
 }
 
 // Returns whether this is a note about an infant, though none of the names is an infant's.

@@ -1,5 +1,5 @@
 import ./descriptions { describe }
-import ./samples { ann, booking, nonstop }
+import ./samples { ann, booking, cy, nonstop }
 
 test "a remark with every kind of reference" {
   expect read_remark("ssr wchr/P1,2 /S3 zz0101/1MAR LHR-JFK -LEE/ANN MS .Can't do stairs - at all ")
@@ -68,17 +68,19 @@ test "assistance under another code is noticed" {
   text =
     each("OSI pax needs wheelchair", "RMK WHEEL CHAIR", "VGML /P1 .ALSO WCHR,THANKS", " .blind")
   expect read_remark(text) fails :assistance_in_text
-  expect is_vital(text)
+  expect is_vital(text, [])
   expect read_remark("VGML -MAAS/JAN").category == :meal
 }
 
 test "which remarks are vital" {
-  expect is_vital(each("WCHR", "ssr blnd/P9", "INFT", "WHCR", "VGML WCHR", "SSR -LEE/ANN"))
-  expect not is_vital(each("VGML /P9", "XBAG", "OSI VIP", ""))
+  expect is_vital(each("WCHR", "ssr blnd/P9", "INFT", "WHCR", "VGML WCHR", "SSR -LEE/ANN"), [])
+  expect not is_vital(each("VGML /P9", "XBAG", "OSI VIP", ""), [])
+  expect is_vital("OSI 1INF", booking([ann], []).names)
+  expect not is_vital("OSI 1INF", booking([ann, cy], []).names)
 }
 
 test "any text after an assistance code is read or refused, and stays vital" (rest: Text) {
-  expect is_vital("WCHC {rest}")
+  expect is_vital("WCHC {rest}", [])
   remark = read_remark("WCHC {rest}") catch problem {
     expect problem == :unreadable_reference
     return

@@ -6,7 +6,7 @@ import json { Json }
 import ./bookings { Booking }
 import ./decisions { Decision, Item, Written }
 import ./plans { holds_if_unplaced }
-import ./remarks { code_of_remark, is_vital, notes_unlisted_infant, protected_codes }
+import ./remarks { code_of_remark, is_vital, protected_codes }
 import ./review { Issue, Problem, any_holds }
 
 pub type Outcome = no_booking | stale | refused | no_match | applied
@@ -160,8 +160,7 @@ fn item_of(issue: Issue) -> Item? {
 fn stale_issue(booking: Booking, decision: Decision) -> Issue {
   claim result.holds_order == has_vital_text(booking, decision)
 
-  holds_order = decision.action.new_text() is some(text)
-    and (is_vital(text) or notes_unlisted_infant(text, booking.names))
+  holds_order = decision.action.new_text() is some(text) and is_vital(text, booking.names)
   Issue { problem: :stale_decision, holds_order, decision: decision.line }
 }
 

@@ -6,9 +6,7 @@ import ./bookings { Booking }
 import ./codes { category_of, mentions_assistance }
 import ./itineraries { Itinerary, are_exact }
 import ./plans { can_place, is_placeable, places_or_queues }
-import ./remarks {
-  category_of_remark, code_of_remark, is_vital, notes_unlisted_infant, protected_codes,
-}
+import ./remarks { category_of_remark, code_of_remark, notes_unlisted_infant, protected_codes }
 import ./review { Issue, any_holds }
 
 pub type SkipList { codes: Set<Text> = Set() }  // in capitals

@@ -75,8 +75,7 @@ pub spec fn are_safe_to_release(
 // The prover can't tell that reading a text never runs out of memory, so `returns` supposes it.
 spec fn is_safe_to_release(booking: Booking, itineraries: [Itinerary], text: Str) -> Bool {
   opaque
-  if is_vital(text) returns _
-      and category_of_remark(text) returns category
+  if category_of_remark(text) returns category
       and mentions_assistance(text) returns has_mention
       and notes_unlisted_infant(text, booking.names) returns has_unlisted_infant {
     (if has_mention { can_place(booking, itineraries, text) })
