@@ -5,7 +5,7 @@ import unicode
 pub type Category = meal | bag | assistance | infant | note | unknown
 pub Category is Json
 
-const assistance_codes: List<Text> = [
+pub const assistance_codes: List<Text> = [
   "WCHR", "WCHS", "WCHC", "WCOB", "WCBD", "WCBW", "WCLB", "WCMP",  // wheelchairs
   "BLND", "DEAF", "DPNA", "MAAS", "UMNR",                          // escorts
   "MEDA", "STCR", "OXYG", "AOXY", "POXY", "PPOC",                  // medical needs
@@ -45,28 +45,16 @@ pub fn mentions_infant(text: Str) -> Bool {
   has_word(text, word => word is "INF" | "INFT" | "INFANT")
 }
 
-// If the first word is an assistance code, returns each one that's among the words. A leading SSR
-// doesn't count, even if it's joined to the code.
-pub fn leading_assistance_codes(text: Str) -> List<Text> {
-  claim every code in result { category_of(code) == :assistance }
-
-  upper = in_capitals(text)
-  var words = words_of(upper)
-  if not words.is_empty() { words[0] = words[0].trim_prefix("SSR") }
-  first = words.first_where(word => not word.is_empty()) else return []
-  if assistance_codes.has(first) { assistance_codes.filter(code => words.has(code)) } else { [] }
-}
-
 fn has_word(text: Str, is_wanted: fn(Str) -> Bool) -> Bool {
   upper = in_capitals(text)
   words_of(upper).any(is_wanted)
 }
 
 // Accents are joined to their letters first, so that they don't end a word.
-fn in_capitals(text: Str) -> Text { unicode.nfc(text).upper_ascii() }
+pub fn in_capitals(text: Str) -> Text { unicode.nfc(text).upper_ascii() }
 
 // A word is a run of letters, so WALKÜRE isn't WALK.
-fn words_of(text: Str) -> List<Str> {
+pub fn words_of(text: Str) -> List<Str> {
   var words = unicode.split_where(text, c => not unicode.is_letter(c))
   words.retain(word => not word.is_empty())
   words

@@ -2,7 +2,8 @@
 import time
 import unicode
 import ./codes {
-  Category, category_of, leading_assistance_codes, mentions_assistance, mentions_infant,
+  Category, assistance_codes, category_of, in_capitals, mentions_assistance, mentions_infant,
+  words_of,
 }
 import ./flights { Designator, is_airport }
 import ./names { Name }
@@ -24,30 +25,45 @@ pub data Which {
 pub data DayOfYear { day: Int, month: Int }
 pub data Route { origin: Text, destination: Text }
 
-data Parts { code: Text, references: List<Text>, names: List<Text>, note: Text? }
+// The lead is all that comes before the names and the free text, just as it's written.
+data Parts { lead: Str, code: Text, references: List<Text>, names: List<Text>, note: Text? }
 
 fn split_remark(text: Str) -> Parts {
   (head, after_dot) = text.cut_text(" .")
   free_text = unicode.trim(after_dot else "")
-  pieces = head.split_text(" -").list()
-  var references = "{pieces[0]}", names = List<Text>()
-  for piece in pieces[1..] {
-    // No name has a digit, so a word with one is a reference, even after a name.
-    names.push(piece.words().filter(word => not has_digit(word)).join(" "))
-    for word in piece.words() {
-      if has_digit(word) { references.add(" {word}") }
+  (lead, after_hyphen) = head.cut_text(" -")
+  var references = "{lead}", names = List<Text>()
+  if after_hyphen is some(named) {
+    for piece in named.split_text(" -") {
+      // No name has a digit, so a word with one is a reference, even after a name.
+      names.push(piece.words().filter(word => not has_digit(word)).join(" "))
+      for word in piece.words() {
+        if has_digit(word) { references.add(" {word}") }
+      }
     }
   }
 
   spaced = references.upper_ascii().replace("/", " /")
-  var words = spaced.words().map(word => "{word}")
-  if words.size > 1 and words[0] == "SSR" { _ = words.remove(0) }
+  var words = spaced.words().list()
+  strip_ssr(edit words, even_if_joined: false)
   code = if words.is_empty() { "" } else { words.remove(0) }
   Parts {
+    lead,
     code,
-    references: words,
+    references: words.map(word => "{word}"),
     names,
     note: if free_text.is_blank() { none } else { "{free_text}" },
+  }
+}
+
+// SSR is no part of the code, unless there's nothing else. A remark that joins them, as in SSRWCHR,
+// isn't read as a request, but its code is still protected.
+fn strip_ssr(edit words: List<Str>, even_if_joined: Bool) {
+  rest = words.first()?.strip_prefix("SSR") else return
+  if rest.is_empty() {
+    if words.size > 1 { _ = words.remove(0) }
+  } else if even_if_joined {
+    words[0] = rest
   }
 }
 
@@ -133,18 +149,17 @@ pub fn code_of_remark(text: Str) -> Text { split_remark(text).code }
 pub fn category_of_remark(text: Str) -> Category { category_of(code_of_remark(text)) }
 
 // Returns the assistance codes that no decision or list may drop, however badly they're written.
+// That's the one that the remark is read with, and each one in a lead whose first word is one.
 pub fn protected_codes(text: Str) -> List<Text> {
   claim every code in result { category_of(code) == :assistance }
   claim if category_of_remark(text) == :assistance { result.has(code_of_remark(text)) }
 
-  (before_free_text, _) = text.cut_text(" .")
-  (before_names, _) = before_free_text.cut_text(" -")
-  var codes = leading_assistance_codes(before_names)
-
-  // The code that it's read with may come after a name, as in SSR -LEE WCHR/P1.
-  own = code_of_remark(text)
-  if category_of(own) is :assistance { codes.push_unique(own) }
-  codes
+  parts = split_remark(text)
+  lead = in_capitals(parts.lead)
+  var words = words_of(lead)
+  strip_ssr(edit words, even_if_joined: true)
+  is_request = words.first() is some(first) and assistance_codes.has(first)
+  assistance_codes.filter(code => code == parts.code or (is_request and words.has(code)))
 }
 
 // Returns whether this remark has to hold the order if it can't be placed. An unknown code may be a
