@@ -58,13 +58,12 @@ fn obstacle_to(booking: Booking, added: Set<Text>, decision: Decision) -> Outcom
       if protected_codes(was).is_empty() { none } else { :refused }
     }
     :add(_) => none
-    :accept(item) => if can_be_accepted(item.problem) { none } else { :refused }
+    :accept(item) => if Problem.from_name(item.problem)?.can_accept == true {
+      none
+    } else {
+      :refused
+    }
   }
-}
-
-fn can_be_accepted(problem: Str) -> Bool {
-  problem is "flights_overlap" | "connection_too_short" | "canceled_and_active"
-    | "unconfirmed_alternative" | "infant_left_out" | "assistance_unconfirmed"
 }
 
 // Returns the remarks as the decisions leave them. A dismissed one is none, and keeps its place.
