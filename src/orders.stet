@@ -26,7 +26,7 @@ import ./review { Issue, Problem, any_holds, any_holds_firmly }
 import ./services { Request, has_clash, has_remark }
 import ./settling {
   Settled, Verdict, are_decided, are_judged, decided_remarks, has_vital_stale, is_accepted,
-  is_dismissed, is_waived, keeps_protected_codes, settle,
+  is_dismissed, is_waived, keeps_protected_codes, rule_on, settle,
 }
 import ./skipping {
   SkipList, Skipped, are_kept, are_safe_to_release, lists_skipped, skip_remarks,
@@ -115,11 +115,12 @@ pub fn remodel(
     or (result.standing == :upcoming) == has_travel_left(result.order, as_of)
 
   itineraries = make_itineraries(booking, limits)
-  var kept = decided_remarks(booking, decisions)
+  rulings = rule_on(booking, decisions)
+  var kept = decided_remarks(booking, decisions, rulings)
   spec decided = kept
   skipped = skip_remarks(booking, itineraries, edit kept, skip_list)
   plan = make_plan(booking, itineraries, kept)
-  settled = settle(booking, decisions, plan.issues)
+  settled = settle(booking, decisions, rulings, plan.issues)
   travelers = List.filled_by(booking.names.size, traveler => traveler_of(booking, plan, traveler))
   order = Order { locator: booking.locator, travelers }
   review = settled.queue.map(issue => review_item(booking, kept, issue))

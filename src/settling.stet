@@ -17,13 +17,22 @@ pub data Verdict { line: Int, written: Flat<Written>, outcome: Outcome, was: Tex
 
 pub Verdict is Json
 
-// Returns the outcome of each decision that's ruled out before any is carried out.
-fn obstacles_to(booking: Booking, decisions: [Decision]) -> List<Outcome?> {
-  claim result.size == decisions.size
-  claim every at, decision in decisions { is_obstacle(booking, decisions, decision, result[at]) }
+// How a decision stands before any is carried out. An acceptance that's allowed still needs its
+// item.
+pub table Ruling | outcome: Outcome {
+  allowed        | :applied
+  other_booking  | :no_booking
+  other_version  | :stale
+  forbidden      | :refused
+  no_such_remark | :no_match
+}
+
+// Returns a ruling for each decision.
+pub fn rule_on(booking: Booking, decisions: [Decision]) -> List<Ruling> {
+  claim are_ruled(booking, decisions, result)
 
   added = added_codes(booking, decisions)
-  decisions.map(decision => obstacle_to(booking, added, decision))
+  decisions.map(decision => ruling_on(booking, added, decision))
 }
 
 fn added_codes(booking: Booking, decisions: [Decision]) -> Set<Text> {
@@ -41,42 +50,42 @@ fn added_codes(booking: Booking, decisions: [Decision]) -> Set<Text> {
   codes
 }
 
-fn obstacle_to(booking: Booking, added: Set<Text>, decision: Decision) -> Outcome? {
-  if decision.written.locator != booking.locator { return :no_booking }
-  if decision.written.version != booking.version { return :stale }
+fn ruling_on(booking: Booking, added: Set<Text>, decision: Decision) -> Ruling {
+  if decision.written.locator != booking.locator { return :other_booking }
+  if decision.written.version != booking.version { return :other_version }
 
   match decision.action {
     :reread(number, text) => {
-      was = booking.remark_numbered(number) else return :no_match
+      was = booking.remark_numbered(number) else return :no_such_remark
       (protected, new_code) = (protected_codes(was), code_of_remark(text))
       keeps_all =
         protected.has(new_code) and protected.all(code => code == new_code or added.has(code))
-      if protected.is_empty() or keeps_all { none } else { :refused }
+      if protected.is_empty() or keeps_all { :allowed } else { :forbidden }
     }
     :dismiss(number) => {
-      was = booking.remark_numbered(number) else return :no_match
-      if protected_codes(was).is_empty() { none } else { :refused }
+      was = booking.remark_numbered(number) else return :no_such_remark
+      if protected_codes(was).is_empty() { :allowed } else { :forbidden }
     }
-    :add(_) => none
+    :add(_) => :allowed
     :accept(item) => if Problem.from_name(item.problem)?.can_accept == true {
-      none
+      :allowed
     } else {
-      :refused
+      :forbidden
     }
   }
 }
 
 // Returns the remarks as the decisions leave them. A dismissed one is none, and keeps its place.
-pub fn decided_remarks(booking: Booking, decisions: [Decision]) -> List<Text?> {
+pub fn decided_remarks(booking: Booking, decisions: [Decision], rulings: [Ruling]) -> List<Text?> {
+  proved require are_ruled(booking, decisions, rulings)
   claim are_decided(booking, decisions, result)
   claim keeps_protected_codes(booking, result)
 
-  obstacles = obstacles_to(booking, decisions)
   var decided: List<Text?> = booking.remarks.map(text => some(text))
   for at, decision in decisions {
     invariant are_decided_by(booking, decisions, decisions[..at], decided)
 
-    if obstacles[at] is not none { continue }
+    if rulings[at] is not :allowed { continue }
     match decision.action {
       :reread(number, text) => decided[number - 1] = text
       :dismiss(number) => decided[number - 1] = none
@@ -85,6 +94,7 @@ pub fn decided_remarks(booking: Booking, decisions: [Decision]) -> List<Text?> {
     }
   }
 
+  proof decisions_keep_codes(booking, decisions, decided)
   decided
 }
 
@@ -92,41 +102,55 @@ pub data Settled { queue: List<Issue>, verdicts: List<Verdict> }
 
 // The issues are those of the booking with its decided remarks, so the order of the decisions
 // doesn't matter to an acceptance.
-pub fn settle(booking: Booking, decisions: [Decision], issues: [Issue]) -> Settled {
+pub fn settle(
+  booking: Booking,
+  decisions: [Decision],
+  rulings: [Ruling],
+  issues: [Issue],
+) -> Settled {
+  proved require are_ruled(booking, decisions, rulings)
   claim are_judged(booking, decisions, result.verdicts)
   claim result.settles(booking, decisions, issues)
 
-  obstacles = obstacles_to(booking, decisions)
-  var accepted = Set<Item>(), stale = List<Issue>()
+  (queue, matched) = without_accepted(issues, accepted_items(booking, decisions, rulings))
+  Settled {
+    queue: queue + stale_issues(booking, decisions, rulings),
+    verdicts: List.filled_by(
+      decisions.size,
+      at => verdict_on(booking, decisions, at, rulings[at], matched),
+    ),
+  }
+}
+
+fn accepted_items(booking: Booking, decisions: [Decision], rulings: [Ruling]) -> Set<Item> {
+  proved require are_ruled(booking, decisions, rulings)
+  claim every item: Item {
+    result.has(item) == any decision in decisions {
+      is_allowed(booking, decisions, decision) and decision.action == :accept(item)
+    }
+  }
+
+  var accepted = Set<Item>()
   for at, decision in decisions {
-    invariant any_holds(stale) == has_vital_stale(booking, decisions[..at])
     invariant every item: Item {
       accepted.has(item) == any done in decisions[..at] {
         is_allowed(booking, decisions, done) and done.action == :accept(item)
       }
     }
 
-    match obstacles[at] {
-      none => if decision.action is :accept(item) { accepted.add(item) }
-      some(:stale) => stale.push(stale_issue(booking, decision))
-      else => {}
-    }
+    if rulings[at] is :allowed and decision.action is :accept(item) { accepted.add(item) }
   }
+
+  accepted
+}
+
+// Returns the issues that stay in the queue, and the accepted items that named one of the others.
+fn without_accepted(issues: [Issue], accepted: Set<Item>) -> (List<Issue>, Set<Item>) {
+  claim leaves_unaccepted(issues, accepted, result.0, result.1)
 
   var queue = List<Issue>(), matched = Set<Item>()
   for at, issue in issues {
-    invariant every done in issues[..at] {
-      is_accepted(booking, decisions, done) or queue.has(done)
-    }
-
-    invariant any_holds(queue) == any done in issues[..at] {
-      done.holds_order and not is_accepted(booking, decisions, done)
-    }
-
-    invariant every item: Item {
-      matched.has(item)
-        == (accepted.has(item) and any done in issues[..at] { is_named_by(done, item) })
-    }
+    invariant leaves_unaccepted(issues[..at], accepted, queue, matched)
 
     if not accepted.is_empty() and item_of(issue) is some(item) and accepted.has(item) {
       matched.add(item)
@@ -135,13 +159,7 @@ pub fn settle(booking: Booking, decisions: [Decision], issues: [Issue]) -> Settl
     }
   }
 
-  Settled {
-    queue: queue + stale,
-    verdicts: List.filled_by(
-      decisions.size,
-      at => verdict_on(booking, decisions, at, obstacles[at], matched),
-    ),
-  }
+  (queue, matched)
 }
 
 fn item_of(issue: Issue) -> Item? {
@@ -155,22 +173,31 @@ fn item_of(issue: Issue) -> Item? {
   }
 }
 
-// The decision may be the only record of a request, so it holds the order as a remark would.
-fn stale_issue(booking: Booking, decision: Decision) -> Issue {
-  claim result.holds_order == has_vital_text(booking, decision)
+// A stale decision may be the only record of a request, so it holds the order as a remark would.
+fn stale_issues(booking: Booking, decisions: [Decision], rulings: [Ruling]) -> List<Issue> {
+  proved require are_ruled(booking, decisions, rulings)
+  claim any_holds(result) == has_vital_stale(booking, decisions)
 
-  holds_order = decision.action.new_text() is some(text) and is_vital(text, booking.names)
-  Issue { problem: :stale_decision, holds_order, decision: decision.line }
+  var issues = List<Issue>()
+  for at, decision in decisions {
+    invariant any_holds(issues) == has_vital_stale(booking, decisions[..at])
+
+    if rulings[at] is not :other_version { continue }
+    holds_order = decision.action.new_text() is some(text) and is_vital(text, booking.names)
+    issues.push(Issue { problem: :stale_decision, holds_order, decision: decision.line })
+  }
+
+  issues
 }
 
 fn verdict_on(
   booking: Booking,
   decisions: [Decision],
   at: Size,
-  obstacle: Outcome?,
+  ruling: Ruling,
   matched: Set<Item>,
 ) -> Verdict {
-  proved require at < decisions.size and is_obstacle(booking, decisions, decisions[at], obstacle)
+  proved require at < decisions.size and is_ruled(booking, decisions, decisions[at], ruling)
   claim result.judges(booking, decisions, decisions[at])
   claim if decisions[at].action is :accept(item) {
     (result.outcome == :applied)
@@ -178,8 +205,8 @@ fn verdict_on(
   }
 
   decision = decisions[at]
-  is_unmatched = decision.action is :accept(item) and not matched.has(item)
-  outcome: Outcome = obstacle else if is_unmatched { :no_match } else { :applied }
+  is_unmatched = ruling is :allowed and decision.action is :accept(item) and not matched.has(item)
+  outcome: Outcome = if is_unmatched { :no_match } else { ruling.outcome }
   was: Text? = if outcome is :applied and decision.action.remark() is some(number) {
     booking.remarks[number - 1]
   } else {

@@ -39,15 +39,19 @@ spec fn is_allowed(booking: Booking, decisions: [Decision], decision: Decision) 
   }
 }
 
-spec fn is_obstacle(
+pub spec fn are_ruled(booking: Booking, decisions: [Decision], rulings: [Ruling]) -> Bool {
+  rulings.size == decisions.size
+    and every at, decision in decisions { is_ruled(booking, decisions, decision, rulings[at]) }
+}
+
+spec fn is_ruled(
   booking: Booking,
   decisions: [Decision],
   decision: Decision,
-  obstacle: Outcome?,
+  ruling: Ruling,
 ) -> Bool {
-  (obstacle is none) == is_allowed(booking, decisions, decision)
-    and (obstacle == :stale) == is_stale(booking, decision)
-    and obstacle != :applied
+  (ruling == :allowed) == is_allowed(booking, decisions, decision)
+    and (ruling == :other_version) == is_stale(booking, decision)
 }
 
 // Each decision is on record as it was written. Only one that's allowed is applied, and it always
@@ -141,6 +145,15 @@ spec fn has_code(decided: [Text?], code: Text) -> Bool {
   any remark in decided { remark is some(text) and code_of_remark(text) == code }
 }
 
+proof fn decisions_keep_codes(booking: Booking, decisions: [Decision], decided: [Text?]) {
+  require are_decided(booking, decisions, decided)
+  claim keeps_protected_codes(booking, decided)
+
+  prove every code: Text {
+    if is_added(booking, decisions, code) { has_code(decided, code) }
+  }
+}
+
 // An applied decision dismisses this remark, and its verdict has the remark's text.
 pub spec fn is_dismissed(
   booking: Booking,
@@ -174,6 +187,25 @@ spec fn is_named_by(issue: Issue, item: Item) -> Bool {
     and issue.traveler is some(traveler)
     and item.traveler == traveler + 1
     and item.entries == issue.entries.map(entry => entry + 1)
+}
+
+spec fn is_among(issue: Issue, items: Set<Item>) -> Bool {
+  any item: Item { items.has(item) and is_named_by(issue, item) }
+}
+
+// The queue has each issue that no accepted item names, and just those can hold the order.
+spec fn leaves_unaccepted(
+  issues: [Issue],
+  accepted: Set<Item>,
+  queue: [Issue],
+  matched: Set<Item>,
+) -> Bool {
+  (every issue in issues { is_among(issue, accepted) or queue.has(issue) })
+    and any_holds(queue)
+      == (any issue in issues { issue.holds_order and not is_among(issue, accepted) })
+    and every item: Item {
+      matched.has(item) == (accepted.has(item) and any issue in issues { is_named_by(issue, item) })
+    }
 }
 
 pub spec fn is_accepted(booking: Booking, decisions: [Decision], issue: Issue) -> Bool {
