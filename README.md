@@ -274,7 +274,7 @@ decisions leave it. A skipped one counts for nothing under Remarks, Laps and Hol
   and queued.
 - **Discarded entries.** If a remark's flight references fit a traveler's entry, and it's placed for
   them, it's for a flight to that entry's destination. With `/S`, or with just a flight number or a day,
-  it's for no flight that goes anywhere else. These claims are in [src/placing.stet](src/placing.stet).
+  it's for no flight that goes anywhere else. These claims are in [src/placing_flights.stet](src/placing_flights.stet).
 - **Assistance.** In a released order, every remark with an assistance code is attached. A remark with
   protected codes is never dismissed, and if it's reread, a released order has each of them. The
   decisions may change their traveler, flights and free text. A code on a traveler's unconfirmed flight

@@ -3,12 +3,12 @@ part lap_rules
 
 import ./bookings { Booking }
 import ./flights { Flight }
+import ./indexes { is_increasing }
 import ./itineraries { Itinerary, are_exact }
 import ./names { Kind }
 import ./pairings { Pairing, is_active, is_canceled_later, is_contradicted, pairings_of }
-import ./placing {
-  are_flights_clear, are_known, entries_meant, is_given, is_increasing, is_meant, travelers_given,
-}
+import ./placing_flights { are_flights_clear, entries_meant, is_meant }
+import ./placing_travelers { are_known, is_given, travelers_given }
 import ./remarks { Remark, Who }
 import ./review { Issue, Problem, any_holds, none_waivable }
 

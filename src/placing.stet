@@ -1,15 +1,33 @@
-// Works out which travelers and flights a remark means. Where there's more than one reading, these
-// functions fail with a Problem and don't guess.
-part placing_rules
-
+// Works out which pairings a remark for a service means. Where there's more than one reading, this
+// fails with a Problem and doesn't guess.
 import ./bookings { Booking }
-import ./flights { Flight }
 import ./itineraries { Itinerary, are_exact }
-import ./journeys { Journey }
-import ./names { Name }
 import ./pairings { Pairing, is_active, pairings_of }
-import ./remarks { Remark, Which, Who }
+import ./placing_flights { are_flights_clear, entries_meant, is_meant }
+import ./placing_travelers { are_travelers_clear, is_served, travelers_served }
+import ./remarks { Remark }
 import ./review { Problem }
+
+// This pairing is one that a remark for a service is about.
+pub spec fn serves(
+  booking: Booking,
+  itineraries: [Itinerary],
+  remark: Remark,
+  pairing: Pairing,
+) -> Bool {
+  is_served(booking, remark, pairing.traveler)
+    and itineraries.get(pairing.traveler) is some(itinerary)
+    and is_meant(booking.flights, itinerary, pairing.traveler, remark.which, pairing.entry)
+}
+
+// The remark has just one reading, which gives each of its travelers a flight.
+pub spec fn can_serve(booking: Booking, itineraries: [Itinerary], remark: Remark) -> Bool {
+  are_travelers_clear(booking, remark) and every traveler, itinerary in itineraries {
+    if is_served(booking, remark, traveler) {
+      are_flights_clear(booking.flights, itinerary, traveler, remark.which)
+    }
+  }
+}
 
 // A remark is placed for everyone and every flight that it names, or not at all.
 pub fn place_service(booking: Booking, itineraries: [Itinerary], remark: Remark) -> List<Pairing> {
@@ -44,379 +62,4 @@ pub fn place_service(booking: Booking, itineraries: [Itinerary], remark: Remark)
 
   if pairings.is_empty() { fail Problem.no_such_traveler }
   pairings
-}
-
-fn travelers_served(booking: Booking, itineraries: [Itinerary], remark: Remark) -> List<Size> {
-  proved require are_exact(booking, itineraries)
-  claim (succeeds and not result.is_empty()) == are_travelers_clear(booking, remark)
-  claim if succeeds {
-    every traveler: Size { result.has(traveler) == is_served(booking, remark, traveler) }
-  }
-
-  numbered = travelers_numbered(booking, remark.who)
-  named = travelers_named(booking, remark.who)
-  if numbered.is_empty() and named.is_empty() {
-    return travelers_implied(booking, itineraries, remark)
-  }
-
-  if remark.who.is_everyone { fail Problem.travelers_disagree }
-  if named.is_empty() { return numbered }
-  proof increasing_lists_agree(numbered, named)
-  if numbered.is_empty() or numbered == named { named } else { fail Problem.travelers_disagree }
-}
-
-// With no name, a baby meal is for an infant, and anything else is for someone with a seat.
-fn travelers_implied(booking: Booking, itineraries: [Itinerary], remark: Remark) -> List<Size> {
-  proved require are_exact(booking, itineraries)
-  claim if succeeds {
-    every traveler: Size {
-      result.has(traveler) == is_implied(booking, remark, traveler)
-    }
-  }
-
-  claim if succeeds and not remark.who.is_everyone { result.size <= 1 }
-  claim if fails {
-    not remark.who.is_everyone and every only: Size {
-      if is_implied(booking, remark, only) {
-        any other: Size { other != only and is_implied(booking, remark, other) }
-      }
-    }
-  }
-
-  candidates = booking.travelers().filter(traveler => {
-    (booking.names[traveler].kind is :infant) == (remark.code == "BBML")
-      and concerns(booking.flights, traveler, remark.which)
-  })
-
-  prove every traveler, itinerary in itineraries {
-    is_flying(booking.flights, traveler) == not itinerary.entries.is_empty()
-  } by {
-    has_active_entries(booking.flights, itinerary, traveler)
-  }
-
-  if remark.who.is_everyone {
-    return candidates.filter(traveler => not itineraries[traveler].entries.is_empty())
-  }
-
-  if candidates.size > 1 { fail Problem.ambiguous_traveler }
-  if candidates.is_empty() and remark.which != Which {} { fail Problem.no_such_flight }
-  candidates
-}
-
-// Returns everyone whom the references give, by number or by name.
-pub fn travelers_given(booking: Booking, who: Who) -> List<Size> {
-  claim succeeds == are_known(booking, who)
-  claim if succeeds {
-    is_increasing(result)
-      and every traveler: Size { result.has(traveler) == is_given(booking, who, traveler) }
-  }
-
-  distinct(travelers_numbered(booking, who) + travelers_named(booking, who))
-}
-
-fn travelers_numbered(booking: Booking, who: Who) -> List<Size> {
-  claim succeeds == every number in who.numbers { 1 <= number <= booking.names.size }
-  claim if succeeds {
-    is_increasing(result)
-      and every traveler: Size { result.has(traveler) == is_numbered(booking, who, traveler) }
-  }
-
-  distinct(
-    who.numbers.map(
-      number => index_of(number, booking.names.size) else fail Problem.no_such_traveler
-    )
-  )
-}
-
-fn travelers_named(booking: Booking, who: Who) -> List<Size> {
-  claim succeeds == every name in who.names { is_unique(booking, name) }
-  claim if succeeds {
-    is_increasing(result)
-      and every traveler: Size { result.has(traveler) == is_named(booking, who, traveler) }
-  }
-
-  distinct(who.names.map(name => traveler_named(booking, name)))
-}
-
-fn traveler_named(booking: Booking, name: Name) -> Size {
-  claim succeeds == is_unique(booking, name)
-  claim if succeeds { answers_to(booking, name, result) }
-
-  match booking.travelers().filter(traveler => booking.names[traveler].fits(name)) {
-    [] => fail Problem.no_such_traveler
-    [traveler] => traveler
-    else => fail Problem.ambiguous_traveler
-  }
-}
-
-// Discarded entries count here. A request may be from someone who has since left the flight, so it
-// can't pass to whoever remains.
-fn concerns(flights: [Flight], traveler: Size, which: Which) -> Bool {
-  claim result == was_booked_on(flights, traveler, which)
-
-  if which == Which {} { return true }
-  if not which.numbers.is_empty() {
-    return which.numbers.any(number => {
-      index_of(number, flights.size) is some(entry) and flights[entry].lists(traveler)
-    })
-  }
-
-  listed = flights.filter(flight => flight.lists(traveler))
-  if which.designator is none and which.route is some(route) {
-    return listed.any(flight => flight.origin == route.origin and is_on_day(which, flight))
-      and listed.any(flight => flight.destination == route.destination)
-  }
-
-  listed.any(flight => describes(which, flight))
-}
-
-// Returns the traveler's active entries that the references mean. No reference means all of them.
-pub fn entries_meant(
-  flights: [Flight],
-  itinerary: Itinerary,
-  traveler: Size,
-  which: Which,
-) -> List<Size> {
-  proved require itinerary.is_exact(flights, traveler)
-  claim if succeeds {
-    every entry in result { itinerary.entries.has(entry) }
-  }
-
-  claim succeeds == are_flights_clear(flights, itinerary, traveler, which)
-  claim if succeeds {
-    not result.is_empty() and every entry: Size {
-      result.has(entry) == is_meant(flights, itinerary, traveler, which, entry)
-    }
-  }
-
-  // My remark never moves to a flight that goes somewhere else, or covers just part of the way.
-  claim if succeeds { goes_nowhere_else(flights, traveler, which, result) }
-  claim if succeeds { goes_all_the_way(flights, traveler, which, result) } by {
-    clear_references_go_all_the_way(flights, itinerary, traveler, which, result)
-  }
-
-  if which == Which {} {
-    if itinerary.entries.is_empty() { fail Problem.no_such_flight }
-    return itinerary.entries
-  }
-
-  if which.numbers.is_empty() {
-    entries = entries_described(flights, itinerary, traveler, which)
-
-    // With no route, nothing says that these go as far as the lost entry did.
-    if which.route is none and describes_lost_entry(flights, itinerary, traveler, which) {
-      fail Problem.ambiguous_flight
-    }
-
-    return entries
-  }
-
-  distinct(which.numbers.map(number => entry_numbered(flights, itinerary, traveler, which, number)))
-}
-
-fn entry_numbered(
-  flights: [Flight],
-  itinerary: Itinerary,
-  traveler: Size,
-  which: Which,
-  number: Int,
-) -> Size {
-  proved require itinerary.is_exact(flights, traveler)
-  claim succeeds
-    == (is_described(flights, traveler, which, number - 1)
-      and has_one_successor(flights, traveler, number - 1))
-  claim if succeeds { itinerary.entries.has(result) }
-  claim if succeeds {
-    every active: Size {
-      (active == result) == stands_for(flights, traveler, active, number - 1)
-    }
-  }
-
-  entry = index_of(number, flights.size) else fail Problem.no_such_flight
-  if not (flights[entry].lists(traveler) and describes(which, flights[entry])) {
-    fail Problem.no_such_flight
-  }
-
-  readings = successors(flights, itinerary, traveler, entry)
-  prove every active in readings { stands_for(flights, traveler, active, entry) }
-  only_reading(readings, :flight_discarded)
-}
-
-fn entries_described(
-  flights: [Flight],
-  itinerary: Itinerary,
-  traveler: Size,
-  which: Which,
-) -> List<Size> {
-  proved require itinerary.is_exact(flights, traveler)
-  proved require which.numbers.is_empty() and not gives_no_flight(which)
-  claim if succeeds {
-    every entry in result { itinerary.entries.has(entry) }
-  }
-
-  claim succeeds == has_one_reading(flights, itinerary, traveler, which)
-  claim if succeeds {
-    not result.is_empty() and every entry: Size {
-      result.has(entry) == is_meant(flights, itinerary, traveler, which, entry)
-    }
-  }
-
-  var readings = journeys_described(flights, itinerary, which)
-  spec spanned = readings
-  reached = entries_reached(flights, itinerary, traveler, which)
-  prove every reading in spanned {
-    every entry in reading { itinerary.entries.has(entry) }
-  }
-
-  for done, entry in reached {
-    invariant spanned.is_prefix_of(readings)
-    invariant every earlier in reached[..done] { readings.has([earlier]) }
-    invariant every at in spanned.size..readings.size {
-      readings[at].size == 1
-        and reached.has(readings[at][0])
-        and (at == 0 or readings[at] != readings[0])
-    }
-
-    readings.push_unique([entry])
-  }
-
-  prove every at in spanned.size..readings.size {
-    is_reached(flights, traveler, which, readings[at][0])
-  }
-
-  prove if readings.size > 1 and spanned.size == 0 { readings[0][0] != readings[1][0] }
-  prove if readings.size > 1 and spanned.size == 1 { spanned[0] != [readings[1][0]] }
-  prove if readings.size > 1 { not has_one_reading(flights, itinerary, traveler, which) } by {
-    cases spanned.size == 0
-  }
-
-  was_listed = flights.any(flight => flight.lists(traveler) and describes(which, flight))
-  only_reading(readings, if was_listed { :flight_discarded } else { :no_such_flight })
-}
-
-// Returns the active entries that stand for the ones described, perhaps with repeats.
-fn entries_reached(
-  flights: [Flight],
-  itinerary: Itinerary,
-  traveler: Size,
-  which: Which,
-) -> List<Size> {
-  proved require itinerary.is_exact(flights, traveler)
-  claim every active: Size {
-    result.has(active) == is_reached(flights, traveler, which, active)
-  }
-
-  var reached = List<Size>()
-  for entry, flight in flights {
-    invariant every active: Size {
-      reached.has(active) == any earlier in 0..entry {
-        is_described(flights, traveler, which, earlier)
-          and stands_for(flights, traveler, active, earlier)
-      }
-    }
-
-    if flight.lists(traveler) and describes(which, flight) {
-      reached.append(successors(flights, itinerary, traveler, entry))
-    }
-  }
-
-  reached
-}
-
-// An entry is lost if it was discarded and nothing replaces it.
-fn describes_lost_entry(
-  flights: [Flight],
-  itinerary: Itinerary,
-  traveler: Size,
-  which: Which,
-) -> Bool {
-  proved require itinerary.is_exact(flights, traveler)
-  claim result == fits_lost_entry(flights, traveler, which)
-
-  for entry, flight in flights {
-    if not (flight.lists(traveler) and describes(which, flight)) { continue }
-    readings = successors(flights, itinerary, traveler, entry)
-    if readings.is_empty() { return true }
-    prove stands_for(flights, traveler, readings[0], entry)
-  }
-
-  false
-}
-
-fn only_reading<T: Copy>(readings: [T], if_none: Problem) -> T {
-  if readings.size > 1 { fail Problem.ambiguous_flight }
-  readings.first() else fail if_none
-}
-
-// Returns the active entries that may stand for this one: itself, or else the same flight to the
-// same destination, or else a rebooking on the same route and local day.
-fn successors(flights: [Flight], itinerary: Itinerary, traveler: Size, entry: Size) -> List<Size> {
-  proved require itinerary.is_exact(flights, traveler)
-  claim every active: Size {
-    result.count(each => each == active)
-      == if stands_for(flights, traveler, active, entry) { 1 } else { 0 }
-  }
-
-  if itinerary.entries.has(entry) { return [entry] }
-  discarded = flights[entry]
-  same = itinerary.entries.filter(active => {
-    flights[active].is_same_as(discarded) and flights[active].destination == discarded.destination
-  })
-
-  if not same.is_empty() { return same }
-
-  itinerary.entries.filter(active => {
-    flights[active].origin == discarded.origin
-      and flights[active].destination == discarded.destination
-      and flights[active].leaves_on_day_of(discarded)
-  })
-}
-
-// A route with no flight number may give the two ends of a whole journey.
-fn journeys_described(flights: [Flight], itinerary: Itinerary, which: Which) -> List<List<Size>> {
-  claim result == itinerary.journeys
-    .filter(journey => spans_journey(flights, which, journey))
-    .map(journey => journey.entries)
-
-  route = which.route else return []
-  if which.designator is not none { return [] }
-
-  itinerary.journeys
-    .filter(journey => {
-      flights[journey.first()].origin == route.origin
-        and flights[journey.last()].destination == route.destination
-        and is_on_day(which, flights[journey.first()])
-    })
-    .map(journey => journey.entries)
-}
-
-fn describes(which: Which, flight: Flight) -> Bool {
-  claim result == fits(which, flight)
-
-  if which.designator is some(designator) and designator != flight.designator { return false }
-  if which.route is some(route)
-      and (route.origin != flight.origin or route.destination != flight.destination) {
-    return false
-  }
-
-  is_on_day(which, flight)
-}
-
-fn is_on_day(which: Which, flight: Flight) -> Bool {
-  wanted = which.day else return true
-  date = flight.departs.date()
-  date.day == wanted.day and date.month == wanted.month
-}
-
-fn index_of(number: Int, count: Size) -> Size? {
-  if 1 <= number <= count { number - 1 } else { none }
-}
-
-fn distinct(take indexes: List<Size>) -> List<Size> {
-  claim is_increasing(result)
-    and every index: Size { result.has(index) == (old indexes).has(index) }
-
-  indexes.sort()
-  indexes.dedup()
-  indexes
 }

@@ -1,100 +1,13 @@
-// Which travelers and flights a remark means, and when that's clear. These say it without the lists
-// that the code builds.
-part of placing
+// Which flights a remark means, and when that's clear. These say it without the lists that the code
+// builds.
+part of placing_flights
 
-// This pairing is one that a remark for a service is about.
-pub spec fn serves(
-  booking: Booking,
-  itineraries: [Itinerary],
-  remark: Remark,
-  pairing: Pairing,
-) -> Bool {
-  is_served(booking, remark, pairing.traveler)
-    and itineraries.get(pairing.traveler) is some(itinerary)
-    and is_meant(booking.flights, itinerary, pairing.traveler, remark.which, pairing.entry)
-}
-
-// The remark has just one reading, which gives each of its travelers a flight.
-pub spec fn can_serve(booking: Booking, itineraries: [Itinerary], remark: Remark) -> Bool {
-  are_travelers_clear(booking, remark) and every traveler, itinerary in itineraries {
-    if is_served(booking, remark, traveler) {
-      are_flights_clear(booking.flights, itinerary, traveler, remark.which)
-    }
-  }
-}
-
-spec fn is_served(booking: Booking, remark: Remark, traveler: Size) -> Bool {
-  if gives_nobody(remark.who) {
-    is_implied(booking, remark, traveler)
-  } else {
-    is_given(booking, remark.who, traveler)
-  }
-}
-
-spec fn are_travelers_clear(booking: Booking, remark: Remark) -> Bool {
-  who = remark.who
-  has_one_reading = if gives_nobody(who) {
-    who.is_everyone or every first: Size, second: Size {
-      if is_implied(booking, remark, first) and is_implied(booking, remark, second) {
-        first == second
-      }
-    }
-  } else {
-    not who.is_everyone
-      and (who.numbers.is_empty() or who.names.is_empty() or every traveler: Size {
-        is_numbered(booking, who, traveler) == is_named(booking, who, traveler)
-      })
-  }
-
-  are_known(booking, who)
-    and has_one_reading
-    and any traveler: Size { is_served(booking, remark, traveler) }
-}
-
-spec fn gives_nobody(who: Who) -> Bool { who.numbers.is_empty() and who.names.is_empty() }
-
-pub spec fn is_given(booking: Booking, who: Who, traveler: Size) -> Bool {
-  is_numbered(booking, who, traveler) or is_named(booking, who, traveler)
-}
-
-spec fn is_numbered(booking: Booking, who: Who, traveler: Size) -> Bool {
-  traveler < booking.names.size and who.numbers.has(traveler + 1)
-}
-
-spec fn is_named(booking: Booking, who: Who, traveler: Size) -> Bool {
-  any name in who.names { answers_to(booking, name, traveler) }
-}
-
-spec fn answers_to(booking: Booking, name: Name, traveler: Size) -> Bool {
-  traveler < booking.names.size and booking.names[traveler].fits(name)
-}
-
-// Each number and each name picks out one traveler.
-pub spec fn are_known(booking: Booking, who: Who) -> Bool {
-  (every number in who.numbers { 1 <= number <= booking.names.size })
-    and every name in who.names { is_unique(booking, name) }
-}
-
-spec fn is_unique(booking: Booking, name: Name) -> Bool {
-  (any traveler: Size { answers_to(booking, name, traveler) }) and every first: Size, second: Size {
-    if answers_to(booking, name, first) and answers_to(booking, name, second) { first == second }
-  }
-}
-
-// ALL leaves out those who have no flights left.
-spec fn is_implied(booking: Booking, remark: Remark, traveler: Size) -> Bool {
-  traveler < booking.names.size
-    and (booking.names[traveler].kind == :infant) == (remark.code == "BBML")
-    and was_booked_on(booking.flights, traveler, remark.which)
-    and (if remark.who.is_everyone { is_flying(booking.flights, traveler) })
-}
-
-spec fn is_flying(flights: [Flight], traveler: Size) -> Bool {
+pub spec fn is_flying(flights: [Flight], traveler: Size) -> Bool {
   any entry: Size { is_active(flights, entry, traveler) }
 }
 
 // Discarded entries count, and so do any two entries that could be the ends of a route.
-spec fn was_booked_on(flights: [Flight], traveler: Size, which: Which) -> Bool {
+pub spec fn was_booked_on(flights: [Flight], traveler: Size, which: Which) -> Bool {
   opaque
   if gives_no_flight(which) { return true }
   if not which.numbers.is_empty() {
@@ -302,28 +215,4 @@ proof fn clear_references_go_all_the_way(
   }
 
   claim goes_all_the_way(flights, traveler, which, entries)
-}
-
-pub spec fn is_increasing(indexes: [Size]) -> Bool {
-  every later in 0..indexes.size {
-    every earlier in 0..later { indexes[earlier] < indexes[later] }
-  }
-}
-
-proof fn increasing_lists_agree(first: [Size], second: [Size]) {
-  require is_increasing(first), is_increasing(second)
-  claim first == second or any index: Size { first.has(index) != second.has(index) }
-
-  if every index: Size { first.has(index) == second.has(index) } {
-    same_members_sorted(first, second, (a, b) => a < b)
-  }
-}
-
-proof fn has_active_entries(flights: [Flight], itinerary: Itinerary, traveler: Size) {
-  require itinerary.is_exact(flights, traveler)
-  claim every entry: Size {
-    itinerary.entries.has(entry) == is_active(flights, entry, traveler)
-  }
-
-  claim is_flying(flights, traveler) == not itinerary.entries.is_empty()
 }
