@@ -63,7 +63,7 @@ pub spec fn is_meant(
   opaque
   if gives_no_flight(which) { return is_active(flights, entry, traveler) }
   if not which.numbers.is_empty() {
-    return any number in which.numbers { stands_for(flights, traveler, entry, number - 1) }
+    return any number in which.numbers { replaces(flights, traveler, entry, number - 1) }
   }
 
   is_reached(flights, traveler, which, entry) or any journey in itinerary.journeys {
@@ -82,7 +82,7 @@ pub spec fn are_flights_clear(
   if not which.numbers.is_empty() {
     return every number in which.numbers {
       is_described(flights, traveler, which, number - 1)
-        and has_one_successor(flights, traveler, number - 1)
+        and has_one_replacement(flights, traveler, number - 1)
     }
   }
 
@@ -92,9 +92,12 @@ pub spec fn are_flights_clear(
 
 spec fn fits_lost_entry(flights: [Flight], traveler: Size, which: Which) -> Bool {
   any entry in 0..flights.size {
-    is_described(flights, traveler, which, entry)
-      and every active: Size { not stands_for(flights, traveler, active, entry) }
+    is_described(flights, traveler, which, entry) and is_lost(flights, traveler, entry)
   }
+}
+
+spec fn is_lost(flights: [Flight], traveler: Size, entry: Int) -> Bool {
+  every active: Size { not replaces(flights, traveler, active, entry) }
 }
 
 // A description has to fit one flight or one journey, or a flight that is a whole journey.
@@ -135,13 +138,13 @@ spec fn is_described(flights: [Flight], traveler: Size, which: Which, entry: Int
 
 spec fn is_reached(flights: [Flight], traveler: Size, which: Which, active: Size) -> Bool {
   any entry in 0..flights.size {
-    is_described(flights, traveler, which, entry) and stands_for(flights, traveler, active, entry)
+    is_described(flights, traveler, which, entry) and replaces(flights, traveler, active, entry)
   }
 }
 
-// An active entry stands for itself. A discarded one only moves to a flight with its destination:
+// An active entry replaces itself. A discarded one only moves to a flight with its destination:
 // the same flight, or if there's none, a rebooking on the same route and local day.
-spec fn stands_for(flights: [Flight], traveler: Size, active: Size, entry: Int) -> Bool {
+spec fn replaces(flights: [Flight], traveler: Size, active: Size, entry: Int) -> Bool {
   opaque
   if not (0 <= entry < flights.size and is_active(flights, active, traveler)) { return false }
   if is_active(flights, entry, traveler) { return active == entry }
@@ -158,11 +161,10 @@ spec fn stands_for(flights: [Flight], traveler: Size, active: Size, entry: Int) 
     and flights[active].leaves_on_day_of(flights[entry])
 }
 
-spec fn has_one_successor(flights: [Flight], traveler: Size, entry: Int) -> Bool {
-  (any active: Size { stands_for(flights, traveler, active, entry) })
+spec fn has_one_replacement(flights: [Flight], traveler: Size, entry: Int) -> Bool {
+  (any active: Size { replaces(flights, traveler, active, entry) })
     and every first: Size, second: Size {
-      if stands_for(flights, traveler, first, entry)
-          and stands_for(flights, traveler, second, entry) {
+      if replaces(flights, traveler, first, entry) and replaces(flights, traveler, second, entry) {
         first == second
       }
     }

@@ -62,14 +62,7 @@ pub fn entries_meant(
   }
 
   if which.numbers.is_empty() {
-    entries = entries_described(flights, itinerary, traveler, which)
-
-    // With no route, nothing says that these go as far as the lost entry did.
-    if which.route is none and describes_lost_entry(flights, itinerary, traveler, which) {
-      fail Problem.ambiguous_flight
-    }
-
-    return entries
+    return entries_described(flights, itinerary, traveler, which)
   }
 
   distinct(which.numbers.map(number => entry_numbered(flights, itinerary, traveler, which, number)))
@@ -85,11 +78,11 @@ fn entry_numbered(
   proved require itinerary.is_exact(flights, traveler)
   claim succeeds
     == (is_described(flights, traveler, which, number - 1)
-      and has_one_successor(flights, traveler, number - 1))
+      and has_one_replacement(flights, traveler, number - 1))
   claim if succeeds { itinerary.entries.has(result) }
   claim if succeeds {
     every active: Size {
-      (active == result) == stands_for(flights, traveler, active, number - 1)
+      (active == result) == replaces(flights, traveler, active, number - 1)
     }
   }
 
@@ -98,11 +91,12 @@ fn entry_numbered(
     fail Problem.no_such_flight
   }
 
-  readings = successors(flights, itinerary, traveler, entry)
-  prove every active in readings { stands_for(flights, traveler, active, entry) }
-  only_reading(readings, :flight_discarded)
+  replacements = replacements_of(flights, itinerary, traveler, entry)
+  prove every active in replacements { replaces(flights, traveler, active, entry) }
+  only_one(replacements, :flight_discarded)
 }
 
+// A description has a reading for each journey that it spans, and for each entry that it reaches.
 fn entries_described(
   flights: [Flight],
   itinerary: Itinerary,
@@ -115,7 +109,7 @@ fn entries_described(
     every entry in result { itinerary.entries.has(entry) }
   }
 
-  claim succeeds == has_one_reading(flights, itinerary, traveler, which)
+  claim succeeds == are_flights_clear(flights, itinerary, traveler, which)
   claim if succeeds {
     not result.is_empty() and every entry: Size {
       result.has(entry) == is_meant(flights, itinerary, traveler, which, entry)
@@ -124,7 +118,7 @@ fn entries_described(
 
   var readings = journeys_described(flights, itinerary, which)
   spec spanned = readings
-  reached = entries_reached(flights, itinerary, traveler, which)
+  Reach { entries: reached, has_lost_entry } = take reach_of(flights, itinerary, traveler, which)
   prove every reading in spanned {
     every entry in reading { itinerary.entries.has(entry) }
   }
@@ -151,86 +145,82 @@ fn entries_described(
     cases spanned.size == 0
   }
 
-  was_listed = flights.any(flight => flight.lists(traveler) and describes(which, flight))
-  only_reading(readings, if was_listed { :flight_discarded } else { :no_such_flight })
+  entries = only_one(readings, if has_lost_entry { :flight_discarded } else { :no_such_flight })
+
+  // With no route, nothing says that these go as far as the lost entry did.
+  if has_lost_entry and which.route is none { fail Problem.ambiguous_flight }
+  entries
 }
 
-// Returns the active entries that stand for the ones described, perhaps with repeats.
-fn entries_reached(
-  flights: [Flight],
-  itinerary: Itinerary,
-  traveler: Size,
-  which: Which,
-) -> List<Size> {
+// What replaces the entries that a description fits. One is lost if nothing replaces it.
+data Reach { entries: List<Size>, has_lost_entry: Bool }
+
+// The entries may have repeats.
+fn reach_of(flights: [Flight], itinerary: Itinerary, traveler: Size, which: Which) -> Reach {
   proved require itinerary.is_exact(flights, traveler)
   claim every active: Size {
-    result.has(active) == is_reached(flights, traveler, which, active)
+    result.entries.has(active) == is_reached(flights, traveler, which, active)
   }
 
-  var reached = List<Size>()
+  claim result.has_lost_entry == fits_lost_entry(flights, traveler, which)
+
+  var entries = List<Size>(), has_lost_entry = false
   for entry, flight in flights {
     invariant every active: Size {
-      reached.has(active) == any earlier in 0..entry {
+      entries.has(active) == any earlier in 0..entry {
         is_described(flights, traveler, which, earlier)
-          and stands_for(flights, traveler, active, earlier)
+          and replaces(flights, traveler, active, earlier)
       }
     }
 
-    if flight.lists(traveler) and describes(which, flight) {
-      reached.append(successors(flights, itinerary, traveler, entry))
+    invariant has_lost_entry == any earlier in 0..entry {
+      is_described(flights, traveler, which, earlier) and is_lost(flights, traveler, earlier)
     }
+
+    if not (flight.lists(traveler) and describes(which, flight)) { continue }
+    replacements = replacements_of(flights, itinerary, traveler, entry)
+    prove replacements.is_empty() or replaces(flights, traveler, replacements[0], entry)
+    if replacements.is_empty() { has_lost_entry = true }
+    entries.append(replacements)
   }
 
-  reached
+  Reach { entries, has_lost_entry }
 }
 
-// An entry is lost if it was discarded and nothing replaces it.
-fn describes_lost_entry(
+fn only_one<T: Copy>(choices: [T], if_none: Problem) -> T {
+  if choices.size > 1 { fail Problem.ambiguous_flight }
+  choices.first() else fail if_none
+}
+
+// An active entry is its own replacement. For a discarded one, the same flight comes before a
+// rebooking under another number.
+fn replacements_of(
   flights: [Flight],
   itinerary: Itinerary,
   traveler: Size,
-  which: Which,
-) -> Bool {
-  proved require itinerary.is_exact(flights, traveler)
-  claim result == fits_lost_entry(flights, traveler, which)
-
-  for entry, flight in flights {
-    if not (flight.lists(traveler) and describes(which, flight)) { continue }
-    readings = successors(flights, itinerary, traveler, entry)
-    if readings.is_empty() { return true }
-    prove stands_for(flights, traveler, readings[0], entry)
-  }
-
-  false
-}
-
-fn only_reading<T: Copy>(readings: [T], if_none: Problem) -> T {
-  if readings.size > 1 { fail Problem.ambiguous_flight }
-  readings.first() else fail if_none
-}
-
-// Returns the active entries that may stand for this one: itself, or else the same flight to the
-// same destination, or else a rebooking on the same route and local day.
-fn successors(flights: [Flight], itinerary: Itinerary, traveler: Size, entry: Size) -> List<Size> {
+  entry: Size,
+) -> List<Size> {
   proved require itinerary.is_exact(flights, traveler)
   claim every active: Size {
     result.count(each => each == active)
-      == if stands_for(flights, traveler, active, entry) { 1 } else { 0 }
+      == if replaces(flights, traveler, active, entry) { 1 } else { 0 }
   }
 
   if itinerary.entries.has(entry) { return [entry] }
   discarded = flights[entry]
   same = itinerary.entries.filter(active => {
-    flights[active].is_same_as(discarded) and flights[active].destination == discarded.destination
+    flights[active].designator == discarded.designator and can_replace(flights[active], discarded)
   })
 
   if not same.is_empty() { return same }
+  itinerary.entries.filter(active => can_replace(flights[active], discarded))
+}
 
-  itinerary.entries.filter(active => {
-    flights[active].origin == discarded.origin
-      and flights[active].destination == discarded.destination
-      and flights[active].leaves_on_day_of(discarded)
-  })
+// The flight is on the same route and local day.
+fn can_replace(flight: Flight, discarded: Flight) -> Bool {
+  flight.origin == discarded.origin
+    and flight.destination == discarded.destination
+    and flight.leaves_on_day_of(discarded)
 }
 
 // A route with no flight number may give the two ends of a whole journey.

@@ -39,7 +39,7 @@ fn Request.spans(self, first: Entry, last: Entry) -> Bool {
 }
 
 // Returns the active entries that a remark on this one could move to.
-fn Sample.heirs(self, traveler: Int, number: Int) -> List<Int> {
+fn Sample.replacements(self, traveler: Int, number: Int) -> List<Int> {
   active = model_active(@entries, traveler)
   if active.has(number) { return [number] }
   gone = @entry(number)
@@ -65,20 +65,23 @@ fn Sample.flights_meant(self, request: Request, traveler: Int) -> List<Int>? {
     var meant = List<Int>()
     for number in request.entries {
       if not fitting.has(number) { return none }
-      meant.push_unique(try only(@heirs(traveler, number)))
+      meant.push_unique(try only(@replacements(traveler, number)))
     }
 
     return meant
   }
 
-  if request.route is none and fitting.any(number => @heirs(traveler, number).is_empty()) {
+  if request.route is none and fitting.any(number => @replacements(traveler, number).is_empty()) {
     return none
   }
 
   journeys = model_journeys(@entries, traveler)
     .map(journey => journey.map(((number, _)) => number))
     .filter(numbers => request.spans(@entry(numbers[0]), @entry(numbers[numbers.size - 1])))
-  only(journeys + fitting.flat_map(number => @heirs(traveler, number)).map(heir => [heir].list()))
+  only(
+    journeys
+      + fitting.flat_map(number => @replacements(traveler, number)).map(number => [number].list())
+  )
 }
 
 const everyone: List<Int> = [1, 2, 3, 4]
