@@ -178,21 +178,6 @@ pub spec fn has_lap_in_doubt(booking: Booking, requests: [LapRequest]) -> Bool {
   }
 }
 
-// The two infants would be on one adult's lap at once.
-pub spec fn would_share(
-  flights: [Flight],
-  infant: Pairing,
-  lap: Pairing,
-  other: Pairing,
-  other_lap: Pairing,
-) -> Bool {
-  lap == other_lap
-    or (lap.traveler == other_lap.traveler
-      and infant.entry < flights.size
-      and other.entry < flights.size
-      and flights[other.entry].is_same_as(flights[infant.entry]))
-}
-
 pub spec fn none_shared(flights: [Flight], links: Map<Pairing, Pairing>) -> Bool {
   every infant, lap in links {
     every other, other_lap in links {

@@ -11,6 +11,7 @@ import ./placing_flights { are_flights_clear, entries_meant, is_meant }
 import ./placing_travelers { are_known, is_given, travelers_given }
 import ./remarks { Remark, Who }
 import ./review { Issue, Problem, any_holds, none_waivable }
+import ./seating { Seating, would_share }
 
 // What an INFT remark says. It may name no adult.
 pub data LapRequest { infant: Size, entries: List<Size>, adult: Size? }
@@ -74,7 +75,7 @@ fn of_kind(booking: Booking, travelers: [Size], kind: Kind) -> List<Size> {
 
 // Each link is from an infant's pairing to the adult's. They needn't be on the same entry, since a
 // flight may be listed once for each of them.
-pub data Laps { links: Map<Pairing, Pairing> = Map(), issues: List<Issue> = [] }
+pub data Laps { links: Map<Pairing, Pairing>, issues: List<Issue> }
 
 pub fn link_infants(booking: Booking, itineraries: [Itinerary], requests: [LapRequest]) -> Laps {
   proved require are_exact(booking, itineraries)
@@ -86,87 +87,53 @@ pub fn link_infants(booking: Booking, itineraries: [Itinerary], requests: [LapRe
   claim any_holds(result.issues)
     or has_lap_in_doubt(booking, requests) != all_leave_together(booking.flights, result.links)
 
-  // An adult's lap is taken on their own entry, and they carry an infant on the infant's entry.
-  var laps = Laps {}, taken = Set<Pairing>(), carrying = Set<Pairing>()
+  var seating = Seating(), issues = List<Issue>()
   infants = infant_pairings(booking, itineraries)
   for at, infant in infants {
-    invariant laps.issues.any(issue => issue.holds_order)
-      or every done in infants[..at] { laps.links.has(done) }
-    invariant every linked, lap in laps.links {
-      taken.has(lap)
-        and carrying.has(Pairing { traveler: lap.traveler, entry: linked.entry })
-        and can_hold(booking, lap, linked.entry)
+    invariant are_as_meant(booking, requests, seating.links)
+    invariant none_shared(booking.flights, seating.links)
+    invariant every linked, _ in seating.links { infants[..at].has(linked) }
+    invariant any_holds(issues) or every done in infants[..at] { seating.links.has(done) }
+    invariant if can_link_all(booking, requests) { issues.is_empty() }
+    invariant none_waivable(issues)
+
+    lap = free_lap(booking, itineraries, requests, seating, infant) catch problem {
+      issues.push(hold_for(infant, problem))
+      continue
     }
 
-    invariant none_shared(booking.flights, laps.links)
-    invariant none_waivable(laps.issues)
-    invariant are_as_meant(booking, requests, laps.links)
-    invariant if can_link_all(booking, requests) { laps.issues.is_empty() }
-    invariant every linked, _ in laps.links { infants[..at].has(linked) }
-    invariant every lap in taken {
-      any _, other_lap in laps.links { other_lap == lap }
-    }
-
-    invariant every carried in carrying {
-      any linked, lap in laps.links {
-        lap.traveler == carried.traveler and linked.entry == carried.entry
-      }
-    }
-
-    prove is_infant_pairing(booking, infant) and not infants[..at].has(infant)
-    prove not laps.links.has(infant)
-
-    _ = {
-      lap = choose_lap(booking, itineraries, requests, infant)
-      if taken.has(lap) or is_carrying(booking.flights, carrying, lap.traveler, infant.entry) {
-        prove any other, other_lap in laps.links {
-          would_share(booking.flights, infant, lap, other, other_lap)
-        }
-
-        prove not can_link_all(booking, requests)
-        fail Problem.lap_taken
-      }
-
-      prove every other, other_lap in laps.links {
-        not would_share(booking.flights, infant, lap, other, other_lap)
-      }
-
-      prove every other, other_lap in laps.links {
-        not would_share(booking.flights, other, other_lap, infant, lap)
-      }
-
-      taken.add(lap)
-      carrying.add(Pairing { traveler: lap.traveler, entry: infant.entry })
-      laps.links[infant] = lap
-    } catch problem {
-      laps.issues.push(Issue {
-        problem,
-        holds_order: true,
-        traveler: infant.traveler,
-        entries: [infant.entry],
-      })
-    }
+    seating.link(infant, lap)
   }
 
-  proof links_are_the_laps_meant(booking, requests, laps.links)
-  laps
+  proof links_are_the_laps_meant(booking, requests, seating.links)
+  Laps { links: seating.links, issues }
 }
 
-// Two infants' entries can be the same flight and still match different entries of the adult's, if
-// their offsets put one departure on two days.
-fn is_carrying(flights: [Flight], carrying: Set<Pairing>, adult: Size, infant_entry: Size) -> Bool {
-  claim result == any entry, flight in flights {
-    carrying.has(Pairing { traveler: adult, entry }) and flight.is_same_as(flights[infant_entry])
-  }
+fn hold_for(infant: Pairing, problem: Problem) -> Issue {
+  Issue { problem, holds_order: true, traveler: infant.traveler, entries: [infant.entry] }
+}
 
-  for entry, flight in flights {
-    if flight.is_same_as(flights[infant_entry])
-        and carrying.has(Pairing { traveler: adult, entry }) {
-      return true
+// Returns the lap that's meant for the infant, unless another infant already has it.
+fn free_lap(
+  booking: Booking,
+  itineraries: [Itinerary],
+  requests: [LapRequest],
+  seating: Seating,
+  infant: Pairing,
+) -> Pairing {
+  proved require are_exact(booking, itineraries), are_as_meant(booking, requests, seating.links)
+  proved require is_infant_pairing(booking, infant), not seating.links.has(infant)
+  claim if fails { not can_link_all(booking, requests) }
+  claim if succeeds {
+    is_lap_meant(booking, requests, infant, result) and every other, other_lap in seating.links {
+      not would_share(booking.flights, infant, result, other, other_lap)
+        and not would_share(booking.flights, other, other_lap, infant, result)
     }
   }
 
-  false
+  lap = choose_lap(booking, itineraries, requests, infant)
+  if seating.is_taken(booking.flights, infant, lap) { fail Problem.lap_taken }
+  lap
 }
 
 fn infant_pairings(booking: Booking, itineraries: [Itinerary]) -> List<Pairing> {
@@ -315,12 +282,7 @@ pub fn laps_in_doubt(flights: [Flight], links: Map<Pairing, Pairing>) -> List<Is
       and not is_contradicted(flights, infant.entry, infant.traveler)
     if is_canceled_alone
         or flights[lap.entry].departs.instant != flights[infant.entry].departs.instant {
-      issues.push(Issue {
-        problem: :lap_in_doubt,
-        holds_order: true,
-        traveler: infant.traveler,
-        entries: [infant.entry],
-      })
+      issues.push(hold_for(infant, :lap_in_doubt))
     }
   }
 
