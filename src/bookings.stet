@@ -5,9 +5,9 @@ import sha256
 import ./flights { Flight }
 import ./names { Name }
 
-pub type Locator = Text where is_locator(it), "must be capital letters and digits"
+pub type Locator = Text where is_capitals_and_digits(it), "must be capital letters and digits"
 
-fn is_locator(text: Str) -> Bool {
+pub fn is_capitals_and_digits(text: Str) -> Bool {
   not text.is_empty() and text.bytes.all(c => c is 'A'..='Z' | '0'..='9')
 }
 
@@ -35,6 +35,11 @@ pub fn Booking.remark_numbered(self, number: Int) -> read Text? {
 
 pub data Malformed { reason: Text }
 
+// The decoder sees one line at a time, so its line number isn't the file's.
+pub fn undecodable(error: json.Error) -> Malformed {
+  Malformed { reason: "{error}".replace("line 1: ", "") }
+}
+
 // Unknown fields are refused, since a misspelled "remarks" would otherwise lose every request.
 pub fn read_booking(line: [u8]) -> Booking {
   var booking = json.decode_strict<Booking>(line) catch e {
@@ -43,8 +48,7 @@ pub fn read_booking(line: [u8]) -> Booking {
       refuse_shared_names(written.names)
     }
 
-    // The decoder sees one line at a time, so its line number isn't the export's.
-    fail Malformed { reason: "{e}".replace("line 1: ", "") }
+    fail undecodable(e)
   }
 
   if booking.names.is_empty() { fail Malformed { reason: `"names": can't be empty` } }

@@ -1,6 +1,6 @@
 // A reviewer's decision: one line of JSON. Remarks, travelers and entries count from 1 in these.
 import json { Json }
-import ./bookings { Malformed }
+import ./bookings { Malformed, undecodable }
 
 pub type Words = Text where not it.is_blank(), "can't be blank"
 
@@ -42,11 +42,7 @@ pub fn Action.new_text(self) -> read Text? {
 pub data Decision { line: Int, written: Written, action: Action }
 
 pub fn read_decision(line_number: Int, line: [u8]) -> Decision {
-  written = json.decode_strict<Written>(line) catch e {
-    // The decoder sees one line at a time, so its line number isn't the file's.
-    fail Malformed { reason: "{e}".replace("line 1: ", "") }
-  }
-
+  written = json.decode_strict<Written>(line) catch e { fail undecodable(e) }
   Decision { line: line_number, written, action: written.action() }
 }
 

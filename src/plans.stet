@@ -1,4 +1,5 @@
-// Makes every decision about one booking. The orders module only writes them out.
+// Works out one booking's itineraries, services and laps, and the issues that they raise.
+// Reviewers' decisions are settling's job, and the orders module writes the plan out.
 part plan_rules
 
 import ./assistance { queues_unassisted, unconfirmed_assistance }

@@ -191,7 +191,8 @@ fn issues_on(pairing: Pairing, services: [Service]) -> List<Issue> {
 }
 
 fn issues_for(problem: Problem, remarks: [Size], pairing: Pairing) -> List<Issue> {
-  claim not any_holds(result) and (problem == :assistance_unconfirmed or none_waivable(result))
+  proved require problem is :meals_conflict | :repeated_bag
+  claim not any_holds(result) and none_waivable(result)
   claim if problem == :meals_conflict {
     every index in remarks { has_clash(result, index, pairing) }
   }

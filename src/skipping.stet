@@ -2,7 +2,7 @@
 part skipping_rules
 
 import json { Json }
-import ./bookings { Booking }
+import ./bookings { Booking, is_capitals_and_digits }
 import ./codes { category_of, mentions_assistance }
 import ./itineraries { Itinerary, are_exact }
 import ./plans { can_place, is_placeable, places_or_queues }
@@ -24,12 +24,12 @@ pub SkipList is FromText {
 
   fn read(text: Str) -> SkipList? {
     codes = text.split(',').map(code => code.upper_ascii())
-    if codes.all(code => is_code(code)) { SkipList { codes: Set.of(codes) } } else { none }
+    if codes.all(code => is_capitals_and_digits(code)) {
+      SkipList { codes: Set.of(codes) }
+    } else {
+      none
+    }
   }
-}
-
-fn is_code(text: Str) -> Bool {
-  not text.is_empty() and text.bytes.all(c => c is 'A'..='Z' | '0'..='9')
 }
 
 // `remark` counts from 1.
