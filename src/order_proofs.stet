@@ -284,3 +284,12 @@ proof fn order_keeps_remarks(
     legs_are_pairings(booking, plan, order, pairing)
   }
 }
+
+proof fn order_lands_with_plan(booking: Booking, plan: Plan, order: Order, as_of: Moment) {
+  require order.follows(booking, plan)
+  claim has_travel_left(order, as_of) == any itinerary in plan.itineraries {
+    any entry in itinerary.entries {
+      booking.flights.get(entry) is some(flight) and flight.arrives.instant > as_of
+    }
+  }
+}

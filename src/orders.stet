@@ -133,6 +133,9 @@ pub fn remodel(
   proof settling_waives_assistance(booking, plan, order, decisions, settled)
   proof order_keeps_remarks(booking, kept, plan, order, settled.queue, review)
 
+  // Without this, the claim about upcoming orders takes a long search.
+  proof order_lands_with_plan(booking, plan, order, as_of)
+
   Remodeled {
     order,
     standing: plan.standing(booking, settled.queue, as_of),
