@@ -90,8 +90,9 @@ pub fn link_infants(booking: Booking, itineraries: [Itinerary], requests: [LapRe
   var seating = Seating(), issues = List<Issue>()
   infants = infant_pairings(booking, itineraries)
   for at, infant in infants {
+    // Each link so far is the one that's meant, and no two share a lap.
     invariant are_as_meant(booking, requests, seating.links)
-    invariant none_shared(booking.flights, seating.links)
+      and none_shared(booking.flights, seating.links)
     invariant every linked, _ in seating.links { infants[..at].has(linked) }
     invariant any_holds(issues) or every done in infants[..at] { seating.links.has(done) }
     invariant if can_link_all(booking, requests) { issues.is_empty() }

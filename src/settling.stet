@@ -132,12 +132,6 @@ fn accepted_items(booking: Booking, decisions: [Decision], rulings: [Ruling]) ->
 
   var accepted = Set<Item>()
   for at, decision in decisions {
-    invariant every item: Item {
-      accepted.has(item) == any done in decisions[..at] {
-        is_allowed(booking, decisions, done) and done.action == :accept(item)
-      }
-    }
-
     if rulings[at] is :allowed and decision.action is :accept(item) { accepted.add(item) }
   }
 
@@ -180,8 +174,6 @@ fn stale_issues(booking: Booking, decisions: [Decision], rulings: [Ruling]) -> L
 
   var issues = List<Issue>()
   for at, decision in decisions {
-    invariant any_holds(issues) == has_vital_stale(booking, decisions[..at])
-
     if rulings[at] is not :other_version { continue }
     holds_order = decision.action.new_text() is some(text) and is_vital(text, booking.names)
     issues.push(Issue { problem: :stale_decision, holds_order, decision: decision.line })

@@ -148,10 +148,6 @@ spec fn has_code(decided: [Text?], code: Text) -> Bool {
 proof fn decisions_keep_codes(booking: Booking, decisions: [Decision], decided: [Text?]) {
   require are_decided(booking, decisions, decided)
   claim keeps_protected_codes(booking, decided)
-
-  prove every code: Text {
-    if is_added(booking, decisions, code) { has_code(decided, code) }
-  }
 }
 
 // An applied decision dismisses this remark, and its verdict has the remark's text.

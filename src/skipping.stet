@@ -54,9 +54,6 @@ pub fn skip_remarks(
   spec decided = kept
   var skipped = List<Skipped>()
   for index in 0..kept.size {
-    invariant kept.size == decided.size
-      and every later in index..kept.size { kept[later] == decided[later] }
-    invariant are_kept(booking, itineraries, skip_list, decided[..index], kept[..index])
     invariant lists_skipped(booking, decided[..index], kept[..index], skipped)
 
     if kept[index] is some(text) and should_skip(booking, itineraries, skip_list, text) {
