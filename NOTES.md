@@ -47,7 +47,7 @@ These are the ones that neither SPEC.md nor README.md gives.
 
 ### Remarks
 
-- A remark may begin with SSR. Only an ordinary space begins its names or its free text.
+- A remark may begin with SSR. Its names or free text only begin after an ordinary space.
 - A remark with an unreadable reference is queued whole, and so is one that fits only some of the
   travelers or flights that it names.
 - Names match regardless of case, spaces, hyphens, apostrophes and dots, but accents count. A given
@@ -69,8 +69,8 @@ These are the ones that neither SPEC.md nor README.md gives.
   has no place for it.
 - Free text that mentions assistance under another code holds the order, and that remark isn't
   attached. In a note, or a remark that can't be placed, a name such as MAAS counts as a mention.
-- The letters of any alphabet are part of a word, so WALKÜRE isn't WALK. Anything else ends the word,
-  even a curly quote or a no-break space.
+- A mention is found in either case, and its words are runs of letters of any alphabet. So `W/CHAIR`
+  counts, and WALKER and WALKÜRE don't. Anything else ends a word, even a no-break space.
 
 ### Infants
 
