@@ -64,8 +64,10 @@ They rely on these jobs, which are only tested:
 
 - Reading the options, the limits, the export and the decisions, working out versions, and refusing
   repeats.
-- Reading a remark's code, references and protected codes, and finding mentions of assistance or an
-  infant. Holding the order while a badly written request, such as `WCHR BLND`, hasn't been reread.
+- Reading a remark's code and references, knowing what each code is, and finding mentions of assistance
+  or an infant. A good remark could be queued by mistake with every proof still true.
+- Finding a remark's protected codes, and holding the order while a badly written one, such as
+  `WCHR BLND`, hasn't been reread.
 - Telling whom a name fits, whom an entry lists, a flight's local day and whether that's unclear, and
   which entries are the same flight.
 - Giving each booking its own decisions, and choosing between `no_booking`, `refused` and `no_match`.
@@ -164,7 +166,8 @@ An order is held just for these reasons. What no decision can settle has to be m
 - A remark can't be placed, and it asks for assistance, mentions it, is an `INFT` or has an unknown code.
 - `unlisted_infant`: the booking lists no infant, and a note has the whole word INF, INFT or INFANT,
   as in `OSI 1INF LEE/CY`. If it mentions assistance too, it's queued as `assistance_in_text`.
-- `stale_decision`: a stale decision's `as` or `add` text is a remark of one of those kinds.
+- `stale_decision`: a stale decision's `as` or `add` text would hold the order if it were a remark
+  that can't be placed.
 - `assistance_unconfirmed`: a traveler has an assistance code on a waitlisted or requested flight, and
   a confirmed flight of theirs lacks that code, whatever the free text. It's queued once for the
   traveler, with those confirmed entries in ascending order.
